@@ -1,0 +1,34 @@
+// The BM25 formula, for one word or phrase in one field.
+
+const k1 = 1.2  // How slowly repeats of a word stop adding to the score.
+const b = 0.75  // How much a field's length counts against it.
+
+// The inverse document frequency of a token that `matching` of the `total` records contain. This
+// form is never negative, so a match never lowers a score.
+pub fn rarity(matching: Int, total: Int) -> F64 {
+  require 0 <= matching <= total
+
+  (1.0 + (F64(total - matching) + 0.5) / (F64(matching) + 0.5)).ln()
+}
+
+// Holds what depends on the collection as a whole. Each search makes its own, so none is stale.
+pub type Scorer { scale: F64, cost_per_token: F64 }
+
+// `tokens` is the total length of the field over all of the `records`.
+pub fn Scorer.new(weight: F64, rarity_sum: F64, tokens: u32, records: u32) -> Scorer {
+  require tokens >= 1, records >= 1
+
+  average_length = F64(tokens) / F64(records)
+  Scorer { scale: weight * rarity_sum * (k1 + 1.0), cost_per_token: k1 * b / average_length }
+}
+
+// Scores `count` occurrences in a field of `length` tokens.
+//
+// This is the usual count / (count + …), divided through so that count appears once. Each step then
+// moves one way as count or length grows, so even after rounding, more occurrences or a shorter
+// field never score less.
+pub fn Scorer.score(self, count: u32, length: u32) -> F64 {
+  require count >= 1
+
+  @scale / (1.0 + (k1 * (1.0 - b) + @cost_per_token * F64(length)) / F64(count))
+}

@@ -1,0 +1,25 @@
+fn sample() -> Corpus {
+  var corpus = Corpus.new(2)
+  _ = corpus.add([["a"], ["b", "a", "c", "a"]])
+  _ = corpus.add([[], ["c", "a"]])
+  corpus
+}
+
+// Returns the record, the field's length and the positions of each of a token's postings.
+fn Corpus.places(self, token: Str, field: Int) -> List<(u32, u32, List<u32>)> {
+  list = @term(token)?.list(field) else return []
+  list.postings.map(posting => (posting.record, posting.length, list.positions_of(posting).list()))
+}
+
+test "each field has its own postings and positions" {
+  corpus = sample()
+  expect corpus.places("a", 0) == [(0, 1, [0])]
+  expect corpus.places("a", 1) == [(0, 4, [1, 3]), (1, 2, [1])]
+  expect corpus.places("b", 0) == [] and corpus.term("d") is none
+}
+
+test "a record counts once for a token, however often and wherever it has it" {
+  corpus = sample()
+  expect corpus.term("a")?.record_count == 2 and corpus.term("b")?.record_count == 1
+  expect corpus.record_count == 2 and corpus.field_totals == [1, 6]
+}

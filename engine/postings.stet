@@ -1,0 +1,25 @@
+// Where one token occurs in one field, over all records.
+
+// The field's length is kept here, so that scoring a posting reads nothing else.
+pub data Posting { record: u32, count: u32, length: u32, first_position: u32 } where count >= 1
+
+// The postings are in order of record. Each one's positions are a rising run in `positions`.
+pub type PostingList { pub readonly postings: List<Posting> = [], positions: List<u32> = [] }
+
+pub fn PostingList.new() -> PostingList { PostingList {} }
+
+// Adds a record whose field of `length` tokens has the token at these positions.
+pub fn PostingList.push(edit self, record: u32, length: u32, positions: [u32]) {
+  require positions.size >= 1
+  require @postings.is_empty() or @postings[@postings.size - 1].record < record
+
+  first_position = u32(@positions.size)
+  @postings.push(Posting { record, count: u32(positions.size), length, first_position })
+  @positions.extend(positions)
+}
+
+pub fn PostingList.positions_of(self, posting: Posting) -> [u32] {
+  from self
+
+  @positions[posting.first_position..Int(posting.first_position) + posting.count]
+}

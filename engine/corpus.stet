@@ -1,5 +1,7 @@
 // The inverted index, and the statistics that BM25 needs. Records are numbered in the order that
 // they were added, which is also the order among ties.
+//
+// Removing a record corrects the statistics at once, but leaves its postings in place.
 
 import ./postings { PostingList }
 
@@ -8,8 +10,12 @@ pub type Term { pub readonly record_count: u32 = 0, lists: List<FieldList> = [] 
 
 type FieldList { field: Size, list: PostingList }
 
+// What removal has to undo. A term's number is its position in the corpus's `terms`.
+type Record { lengths: List<u32>, terms: List<u32> }
+
 pub type Corpus {
   terms: Map<Text, Term> = Map(),
+  records: List<Record?> = [],  // A record that was removed leaves none.
   pub readonly record_count: u32 = 0,
   pub readonly field_totals: List<u32>,  // How many tokens each field has, over all records.
 }
@@ -18,10 +24,14 @@ pub fn Corpus.new(field_count: Size) -> Corpus {
   Corpus { field_totals: List.filled(field_count, u32(0)) }
 }
 
+pub fn Corpus.has(self, record: u32) -> Bool { @records[record] is not none }
+
+// Returns none if no record has the token now.
 pub fn Corpus.term(self, token: Str) -> read Term? {
   from self
 
-  @terms.get(token)
+  term = try @terms.get(token)
+  if term.record_count > 0 { term } else { none }
 }
 
 pub fn Term.list(self, field: Int) -> read PostingList? {
@@ -32,13 +42,15 @@ pub fn Term.list(self, field: Int) -> read PostingList? {
 pub fn Corpus.add(edit self, fields: [List<Text>]) -> u32 {
   require fields.size == @field_totals.size
 
-  record = @record_count
+  record = u32(@records.size)
   var terms = List<u32>()
   for field, tokens in fields { @add_field(record, field, tokens, edit terms) }
 
   terms.sort()
   terms.dedup()
+  terms.shrink_to_fit()
   for term in terms { @terms.value_at(term).record_count += 1 }
+  @records.push(Record { lengths: fields.map(tokens => u32(tokens.size)), terms })
   @record_count += 1
   record
 }
@@ -75,4 +87,11 @@ fn Term.list_to_edit(edit self, field: Size) -> edit PostingList {
   }
 
   @lists[at].list
+}
+
+pub fn Corpus.remove(edit self, record: u32) {
+  removed = @records[record].take() else panic("a record is removed only once")
+  for term in removed.terms { @terms.value_at(term).record_count -= 1 }
+  for field, length in removed.lengths { @field_totals[field] -= length }
+  @record_count -= 1
 }

@@ -23,3 +23,11 @@ test "a record counts once for a token, however often and wherever it has it" {
   expect corpus.term("a")?.record_count == 2 and corpus.term("b")?.record_count == 1
   expect corpus.record_count == 2 and corpus.field_totals == [1, 6]
 }
+
+test "removing a record takes it out of every statistic" {
+  var corpus = sample()
+  corpus.remove(0)
+  expect not corpus.has(0) and corpus.has(1)
+  expect corpus.term("a")?.record_count == 1 and corpus.term("b") is none
+  expect corpus.record_count == 1 and corpus.field_totals == [0, 2]
+}

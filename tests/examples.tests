@@ -1,0 +1,85 @@
+// Each rule of the package, on a few records that can be checked by hand.
+
+import ranked_search { BadWeight, Index, Query, WrongFieldCount, simple_tokens }
+
+// The ids count up from 0.
+fn index_of(weights: [F64], records: [(Str, Str)]) -> Index<Int> {
+  var index = Index<Int>.new(weights)
+  for id, (name, description) in records { index.put(id, [name, description], simple_tokens) }
+  index
+}
+
+fn found(index: Index<Int>, query: Query, limit: Size = 10) -> List<Int> {
+  index.search(query, limit, simple_tokens).map(hit => hit.id)
+}
+
+test "a score is the weighted sum of each field's BM25" {
+  index = index_of([3.0, 1.0], [("bolt", "bolt bolt steel"), ("wing nut set", "brass")])
+  [hit] = index.search(Query.words("Bolt"), 10, simple_tokens) else panic("one record has it")
+
+  // ln 2 × (3 × 2.2 / (1 + 1.2 × 0.625) + 2 × 2.2 / (2 + 1.2 × 1.375))
+  expect hit.id == 0 and hit.score.is_near(3.449729764, 1e-9)
+}
+
+test "the weights decide which field counts for more" {
+  records = [("nut", "bolt"), ("bolt", "nut")]
+  expect found(index_of([2.0, 1.0], records), Query.words("bolt")) == [1, 0]
+  expect found(index_of([1.0, 2.0], records), Query.words("bolt")) == [0, 1]
+}
+
+test "a field of weight 0 matches, and scores nothing" {
+  index = index_of([1.0, 0.0], [("nut", "bolt"), ("bolt", "nut")])
+  expect found(index, Query.words("bolt")) == [1, 0]
+  expect index.search(Query.words("bolt"), 2, simple_tokens)[1].score == 0.0
+}
+
+test "ties are in the order of putting, and a replaced record goes last" {
+  var index = index_of([1.0, 1.0], [("a", ""), ("a", ""), ("a", "")])
+  expect found(index, Query.words("a"), 2) == [0, 1]
+  index.put(0, ["a", ""], simple_tokens)
+  expect found(index, Query.words("a")) == [1, 2, 0] and index.count() == 3
+}
+
+test "a replaced or removed record's old words find nothing" {
+  var index = index_of([1.0, 1.0], [("old", ""), ("gone", "")])
+  index.put(0, ["new", ""], simple_tokens)
+  expect index.remove(1)
+  expect not index.remove(1) and not index.has(1) and index.has(0)
+  expect found(index, Query.words("old gone")) == [] and found(index, Query.words("new")) == [0]
+}
+
+test "empty indexes, records, queries and limits find nothing" {
+  expect found(index_of([1.0, 1.0], []), Query.words("a")) == []
+  index = index_of([1.0, 1.0], [("", ""), ("a", "")])
+  expect found(index, Query {}) == [] and found(index, Query.words("?!")) == []
+  expect found(index, Query.words("a"), 0) == [] and found(index, Query.words("a"), 1 << 56) == [1]
+}
+
+test "a bad weight is refused" {
+  expect Index<Int>.new([1.0, each(-1.0, F64.nan(), F64.infinity())]) fails BadWeight { field: 1 }
+}
+
+data Unreadable {}
+
+test "a refused replacement keeps the old record" {
+  var index = index_of([1.0, 1.0], [("old", "")])
+  expect index.put(0, ["new"], simple_tokens) fails WrongFieldCount { expected: 2, given: 1 }
+  expect index.put(0, ["new", "?"], text => {
+    if text == "?" { fail Unreadable {} }
+    simple_tokens(text)
+  }) fails Unreadable {}
+
+  expect found(index, Query.words("old")) == [0] and found(index, Query.words("new")) == []
+}
+
+data PartNumber { maker: Text, serial: Int }
+
+fn comma_separated(text: Str) -> List<Text> { text.split(',').map(tag => "{tag.trim()}") }
+
+test "the caller brings its own id type and tokeniser" {
+  var index = Index<PartNumber>.new([1.0])
+  id = PartNumber { maker: "Acme", serial: 7 }
+  index.put(id, ["Hex Bolt, M8"], comma_separated)
+  expect index.search(Query.words("Hex Bolt"), 1, comma_separated).map(hit => hit.id) == [id]
+  expect index.search(Query.words("Hex"), 1, comma_separated).is_empty()
+}

@@ -1,0 +1,110 @@
+// Runs the same changes and searches on an index and on the plain model.
+
+import random { Rng }
+import ranked_search { Index, Query }
+import ./model { Model, split_at_spaces }
+
+type Pair { index: Index<Int>, model: Model }
+
+fn Pair.new(weights: [F64]) -> Pair {
+  Pair { index: Index.new(weights), model: Model.new(weights) }
+}
+
+fn Pair.put(edit self, id: Int, fields: [Text]) {
+  @index.put(id, fields.map(text => text[..]), split_at_spaces)
+  @model.put(id, fields)
+}
+
+fn Pair.remove(edit self, id: Int) { expect @index.remove(id) == @model.remove(id) }
+
+fn Pair.compare(self, query: Query) {
+  expect @index.count() == @model.count()
+  all = @model.search(query)
+  for limit in [0, 1, 2, 5, 20, all.size + 1] {
+    hits = @index.search(query, limit, split_at_spaces)
+    expect hits.map(hit => (hit.id, hit.score)) == all.first_items(limit)
+  }
+}
+
+// With so few words and ids, records often tie and steps often name the same record.
+type Word = a | b | c
+type Id = u8 where it < 6
+type Step = put(Id, List<Word>, List<Word>) | remove(Id) | search(List<Word>)
+
+table Weight | value: F64 {
+  zero       | 0.0
+  tiny       | 5e-324
+  tenth      | 0.1
+  one        | 1.0
+  three      | 3.0
+  huge       | 1.7e308
+}
+
+fn text_of(words: [Word]) -> Text { words.map(word => "{word.name}").join(" ") }
+
+test "any few steps give the model's answers" (first: Weight, second: Weight, steps: List<Step>) {
+  var pair = Pair.new([first.value, second.value])
+  for step in steps {
+    match step {
+      :put(id, title, body) => pair.put(id, [text_of(title), text_of(body)])
+      :remove(id) => pair.remove(id)
+      :search(words) => pair.compare(Query.words(text_of(words)))
+    }
+
+    pair.compare(Query.words("a b c"))
+  }
+}
+
+// Low numbers are common and high ones are rare.
+fn random_text(edit rng: Rng, length: Int, vocabulary: Int) -> Text {
+  List.filled_by(length, _ => "w{rng.below(1 + rng.below(vocabulary))}").join(" ")
+}
+
+fn random_query(edit rng: Rng, vocabulary: Int) -> Query {
+  Query.words(random_text(edit rng, rng.between(1, 6), vocabulary))
+}
+
+// Each era has its own field lengths and share of removals, so the averages and the rarities move
+// far from what they were when the older records were added.
+test "a collection whose statistics keep shifting gives the model's answers" (seed: u32) {
+  set_time_limit(120s)
+  var rng = random.new(seed)
+  weights = List.filled_by(rng.between(1, 3), _ => [0.0, 0.3, 1.0, 1.0, 4.0][rng.below(5)])
+  vocabulary = [3, 8, 30][rng.below(3)]
+  var pair = Pair.new(weights)
+  for era in 0..4 {
+    longest = weights.map(_ => [0, 2, 6, 30][rng.below(4)])
+    removals = if era == 0 { 0.0 } else { [0.1, 0.5, 0.95][rng.below(3)] }
+    for _ in 0..400 {
+      id = rng.below(600)
+      if rng.chance(removals) {
+        pair.remove(id)
+      } else {
+        pair.put(id, longest.map(most => random_text(edit rng, rng.between(0, most), vocabulary)))
+      }
+    }
+
+    for _ in 0..6 { pair.compare(random_query(edit rng, vocabulary)) }
+  }
+}
+
+// This uses no model, so it holds even if the model shares a mistake with the package.
+test "a removed record leaves no trace in any answer" (
+  records: List<(List<Word>, List<Word>, Bool)>,
+  words: List<Word>,
+) {
+  var with_all = Index<Int>.new([2.0, 1.0]), never_added = Index<Int>.new([2.0, 1.0])
+  for id, (title, body, is_kept) in records {
+    with_all.put(id, [text_of(title), text_of(body)], split_at_spaces)
+    if is_kept {
+      never_added.put(id, [text_of(title), text_of(body)], split_at_spaces)
+    }
+  }
+
+  for id, (_, _, is_kept) in records {
+    if not is_kept { with_all.remove(id) }
+  }
+
+  query = Query.words(text_of(words))
+  expect with_all.search(query, 3, split_at_spaces) == never_added.search(query, 3, split_at_spaces)
+}

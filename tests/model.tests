@@ -1,0 +1,73 @@
+// A plain search, which keeps no index and scores every record from its words. It calls nothing of
+// the package's.
+
+import ranked_search { Part, Query }
+
+data Row { id: Int, fields: List<List<Text>> }
+
+// The rows are in the order that they were put.
+pub type Model { weights: List<F64>, rows: List<Row> = [] }
+
+pub fn Model.new(weights: [F64]) -> Model { Model { weights } }
+
+pub fn split_at_spaces(text: Str) -> List<Text> { text.words().map(word => "{word}") }
+
+pub fn Model.count(self) -> Size { @rows.size }
+
+pub fn Model.put(edit self, id: Int, fields: [Text]) {
+  _ = @remove(id)
+  @rows.push(Row { id, fields: fields.map(text => split_at_spaces(text)) })
+}
+
+pub fn Model.remove(edit self, id: Int) -> Bool {
+  at = @rows.find_where(row => row.id == id) else return false
+  @rows.remove(at)
+  true
+}
+
+// Returns the id and score of every record that matches, best first. The arithmetic is in the same
+// order as the package's, so that scores can be compared to the last bit.
+pub fn Model.search(self, query: Query) -> List<(Int, F64)> {
+  scored = tokens_of(query.optional)
+  rarities = scored.map(token => @rarity(token))
+  averages = List.filled_by(@weights.size, field => @average_length(field))
+  var hits = List<(Int, F64)>()
+  for row in @rows {
+    if not scored.any(token => row.has(token)) { continue }
+    var score = 0.0
+    for at, token in scored {
+      for field, words in row.fields {
+        count = words.count(word => word == token)
+        if count == 0 { continue }
+        damping = 1.2 * 0.25 + 1.2 * 0.75 / averages[field] * F64(words.size)
+        score += @weights[field] * rarities[at] * 2.2 / (1.0 + damping / F64(count))
+      }
+    }
+
+    hits.push((row.id, score))
+  }
+
+  hits.sorted_by(((_, score)) => -score)
+}
+
+fn Model.average_length(self, field: Int) -> F64 {
+  F64(@rows.sum(row => Int(row.fields[field].size))) / F64(@rows.size)
+}
+
+fn Model.rarity(self, token: Text) -> F64 {
+  matching = @rows.count(row => row.fields.any(words => words.has(token)))
+  (1.0 + (F64(@rows.size - matching) + 0.5) / (F64(matching) + 0.5)).ln()
+}
+
+fn Row.has(self, token: Text) -> Bool { @fields.any(words => words.has(token)) }
+
+fn tokens_of(parts: [Part]) -> List<Text> {
+  var tokens = List<Text>()
+  for part in parts {
+    match part {
+      :words(text) => for word in split_at_spaces(text) { tokens.push_unique(word) }
+    }
+  }
+
+  tokens
+}

@@ -75,7 +75,22 @@ pub fn Index.remove(edit self, id: Id) -> ignorable Bool {
   record = @numbers.swap_remove(id) else return false
   @corpus.remove(record)
   @ids[record] = none
+  if @corpus.is_mostly_removed() { @compact() }
   true
+}
+
+// Frees what deleted and replaced records left behind, in time proportional to the index's size.
+// It changes no search's answer. `put` and `remove` call it once more than half of the index is
+// waste, so you only need it to choose when that pause comes.
+pub fn Index.compact(edit self) {
+  @corpus.compact()
+  @ids.retain(id => id is not none)
+  @ids.shrink_to_fit()
+  @numbers.shrink_to_fit()
+  for record, slot in @ids {
+    id = slot else panic("the removed ids were just dropped")
+    @numbers[id] = u32(record)
+  }
 }
 
 // Returns the `limit` best records that match, best first. Among equal scores, the record that was

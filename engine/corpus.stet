@@ -1,7 +1,8 @@
 // The inverted index, and the statistics that BM25 needs. Records are numbered in the order that
 // they were added, which is also the order among ties.
 //
-// Removing a record corrects the statistics at once, but leaves its postings in place.
+// Removing a record corrects the statistics at once, but leaves its postings in place until
+// the next compaction.
 
 import ./postings { PostingList }
 
@@ -13,11 +14,16 @@ type FieldList { field: Size, list: PostingList }
 // What removal has to undo. A term's number is its position in the corpus's `terms`.
 type Record { lengths: List<u32>, terms: List<u32> }
 
+// A record's size is its tokens plus one, so that an empty record counts too.
+fn Record.size(self) -> Int { 1 + @lengths.sum(length => Int(length)) }
+
 pub type Corpus {
   terms: Map<Text, Term> = Map(),
   records: List<Record?> = [],  // A record that was removed leaves none.
   pub readonly record_count: u32 = 0,
   pub readonly field_totals: List<u32>,  // How many tokens each field has, over all records.
+  live_size: Int = 0,
+  removed_size: Int = 0,  // The size of the records that were removed since the last compaction.
 }
 
 pub fn Corpus.new(field_count: Size) -> Corpus {
@@ -50,7 +56,9 @@ pub fn Corpus.add(edit self, fields: [List<Text>]) -> u32 {
   terms.dedup()
   terms.shrink_to_fit()
   for term in terms { @terms.value_at(term).record_count += 1 }
-  @records.push(Record { lengths: fields.map(tokens => u32(tokens.size)), terms })
+  added = Record { lengths: fields.map(tokens => u32(tokens.size)), terms }
+  @live_size += added.size()
+  @records.push(added)
   @record_count += 1
   record
 }
@@ -94,4 +102,45 @@ pub fn Corpus.remove(edit self, record: u32) {
   for term in removed.terms { @terms.value_at(term).record_count -= 1 }
   for field, length in removed.lengths { @field_totals[field] -= length }
   @record_count -= 1
+  @live_size -= removed.size()
+  @removed_size += removed.size()
+}
+
+// Compacting only then keeps its cost in proportion to what was removed.
+pub fn Corpus.is_mostly_removed(self) -> Bool { @removed_size > @live_size }
+
+// Drops what removed records left behind. The others keep their order, and are numbered from 0.
+pub fn Corpus.compact(edit self) {
+  new_records = renumbering(@records.map(record => record is not none))
+  new_terms = renumbering(@terms.map((_, term) => term.record_count > 0))
+
+  @terms.retain((_, term) => term.record_count > 0)
+  @terms.shrink_to_fit()
+  for at in 0..@terms.size {
+    edit lists = @terms.value_at(at).lists
+    for edit each in lists { each.list = each.list.renumbered(new_records) }
+    lists.retain(each => not each.list.postings.is_empty())
+  }
+
+  @records.retain(record => record is not none)
+  @records.shrink_to_fit()
+  for edit slot in @records {
+    edit record = slot else panic("the removed records were just dropped")
+    for edit term in record.terms {
+      term = new_terms[term] else panic("a record keeps its terms")
+    }
+  }
+
+  @removed_size = 0
+}
+
+// Returns the position that each item will have once those that aren't kept are dropped.
+fn renumbering(kept: [Bool]) -> List<u32?> {
+  var numbers = List<u32?>(), next: u32 = 0
+  for is_kept in kept {
+    numbers.push(if is_kept { next } else { none })
+    if is_kept { next += 1 }
+  }
+
+  numbers
 }

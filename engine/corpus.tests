@@ -31,3 +31,16 @@ test "removing a record takes it out of every statistic" {
   expect corpus.term("a")?.record_count == 1 and corpus.term("b") is none
   expect corpus.record_count == 1 and corpus.field_totals == [0, 2]
 }
+
+test "compaction drops a removed record's postings and terms, and renumbers the rest" {
+  var corpus = sample()
+  corpus.remove(0)
+  expect corpus.is_mostly_removed()
+  corpus.compact()
+  expect not corpus.is_mostly_removed()
+  expect corpus.terms.keys() == ["a", "c"] and corpus.terms["a"].lists.size == 1
+  expect corpus.places("a", 1) == [(0, 2, [1])] and corpus.places("c", 1) == [(0, 2, [0])]
+
+  corpus.remove(0)
+  expect corpus.term("a") is none and corpus.term("c") is none
+}

@@ -23,3 +23,14 @@ pub fn PostingList.positions_of(self, posting: Posting) -> [u32] {
 
   @positions[posting.first_position..Int(posting.first_position) + posting.count]
 }
+
+// Returns the postings of the records that have a new number, under that number.
+pub fn PostingList.renumbered(self, numbers: [u32?]) -> PostingList {
+  var list = PostingList.new()
+  for posting in @postings {
+    record = numbers[posting.record] else continue
+    list.push(record, posting.length, @positions_of(posting))
+  }
+
+  list
+}

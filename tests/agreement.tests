@@ -29,7 +29,7 @@ fn Pair.compare(self, query: Query) {
 // With so few words and ids, records often tie and steps often name the same record.
 type Word = a | b | c
 type Id = u8 where it < 6
-type Step = put(Id, List<Word>, List<Word>) | remove(Id) | search(List<Word>)
+type Step = put(Id, List<Word>, List<Word>) | remove(Id) | compact | search(List<Word>)
 
 table Weight | value: F64 {
   zero       | 0.0
@@ -48,6 +48,7 @@ test "any few steps give the model's answers" (first: Weight, second: Weight, st
     match step {
       :put(id, title, body) => pair.put(id, [text_of(title), text_of(body)])
       :remove(id) => pair.remove(id)
+      :compact => pair.index.compact()
       :search(words) => pair.compare(Query.words(text_of(words)))
     }
 

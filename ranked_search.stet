@@ -18,6 +18,15 @@ pub data Hit<Id> { id: Id, score: F64 }
 pub data BadWeight { field: Int }
 pub data WrongFieldCount { expected: Int, given: Int }
 
+// An index holds up to 2^31 - 1 tokens, with each record counting as one more.
+pub data Full {}
+
+Full is Shown {
+  fn text(self) -> Text {
+    "the index can't hold more than {corpus.max_size} tokens and records"
+  }
+}
+
 BadWeight is Shown {
   fn text(self) -> Text {
     "the weight of field {@field} has to be finite and not negative"
@@ -59,14 +68,19 @@ pub fn Index.put<Id: Key + Copy + Owned, E>(
   id: Id,
   fields: [Str],
   tokenize: fn(Str) -> List<Text> fails E,
-) fails E | WrongFieldCount {
+) fails E | WrongFieldCount | Full {
   if fields.size != @weights.size {
     fail WrongFieldCount { expected: @weights.size, given: fields.size }
   }
 
-  tokenized = fields.map(text => tokenize(text))
+  @put_tokens(id, fields.map(text => tokenize(text)), corpus.max_size)
+}
+
+// The limit is a parameter so that a test can reach it.
+fn Index.put_tokens(edit self, id: Id, fields: [List<Text>], limit: Int) {
+  if not @corpus.has_room(fields, @numbers.get(id), limit) { fail Full {} }
   @remove(id)
-  @numbers[id] = @corpus.add(tokenized)
+  @numbers[id] = @corpus.add(fields)
   @ids.push(id)
 }
 

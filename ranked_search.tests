@@ -19,3 +19,18 @@ test "removing one large record among many small ones frees it" {
   index.remove(10)
   expect index.ids.size == 10
 }
+
+test "a full index refuses a record, but takes a replacement that fits" {
+  var index = Index<Int>.new([1.0])
+  index.put_tokens(0, [["a", "b"]], 6)
+  index.put_tokens(1, [["c", "d"]], 6)
+  before = index
+  expect index.put_tokens(2, [[]], 6) fails Full {}
+  expect index.put_tokens(1, [["x", "y", "z"]], 6) fails Full {}
+  expect index == before
+
+  index.put_tokens(1, [["x", "y"]], 6)
+  index.remove(0)
+  index.put_tokens(2, [["a", "b"]], 6)
+  expect index.count() == 2
+}

@@ -6,6 +6,10 @@
 
 import ./postings { PostingList }
 
+// The most that the records' sizes may add up to. As much again may be awaiting compaction, and
+// every number, count and position still fits in 32 bits.
+pub const max_size = (1 << 31) - 1
+
 // A token has a list only for the fields that it has occurred in.
 pub type Term { pub readonly record_count: u32 = 0, lists: List<FieldList> = [] }
 
@@ -42,6 +46,13 @@ pub fn Corpus.term(self, token: Str) -> read Term? {
 
 pub fn Term.list(self, field: Int) -> read PostingList? {
   (try @lists.first_where(each => each.field == field)).list
+}
+
+// Whether a record with these tokens would fit, once the one that it replaces has been removed.
+pub fn Corpus.has_room(self, fields: [List<Text>], replaced: u32?, limit: Int) -> Bool {
+  var size = @live_size + 1 + fields.sum(tokens => Int(tokens.size))
+  if replaced is some(number) and @records[number] is some(record) { size -= record.size() }
+  size <= limit
 }
 
 // Adds a record, given each field's tokens, and returns its number.

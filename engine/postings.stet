@@ -1,5 +1,7 @@
 // Where one token occurs in one field, over all records.
 
+import ./rising
+
 // The field's length is kept here, so that scoring a posting reads nothing else.
 pub data Posting { record: u32, count: u32, length: u32, first_position: u32 } where count >= 1
 
@@ -16,6 +18,14 @@ pub fn PostingList.push(edit self, record: u32, length: u32, positions: [u32]) {
   first_position = u32(@positions.size)
   @postings.push(Posting { record, count: u32(positions.size), length, first_position })
   @positions.extend(positions)
+}
+
+// Returns the first posting from `start` on that's for this record or a later one, or else the
+// number of postings.
+pub fn PostingList.find(self, start: Size, record: Int) -> Size {
+  require start <= @postings.size
+
+  rising.gallop(@postings, start, record, posting => posting.record)
 }
 
 pub fn PostingList.positions_of(self, posting: Posting) -> [u32] {

@@ -2,28 +2,52 @@
 
 import ./best { Best, Scored }
 import ./bm25 { Scorer }
-import ./corpus { Corpus }
+import ./corpus { Corpus, Term }
+import ./matcher { Matcher, no_record }
+import ./postings { PostingList }
 import ./query { Clauses }
 
 pub fn rank(corpus: Corpus, weights: [F64], clauses: Clauses, limit: Size) -> List<Scored> {
-  var scores = Map<u32, F64>()
-  for token in clauses.scored {
-    term = corpus.term(token) else continue
-    rarity = bm25.rarity(term.record_count, corpus.record_count)
-    for field, weight in weights {
-      list = term.list(field) else continue
-      if corpus.field_totals[field] == 0 { continue }
-      scorer = Scorer.new(weight, rarity, corpus.field_totals[field], corpus.record_count)
-      for posting in list.postings {
-        scores.get_or_insert(posting.record, 0.0) += scorer.score(posting.count, posting.length)
-      }
+  var matchers = List<Matcher>(), best = Best.new(limit)
+  for phrase in clauses.scored { matchers.append(matchers_for(corpus, weights, phrase)) }
+
+  while matchers.map(each => each.record()).min() is some(record) and record < no_record {
+    var total: F64? = none
+    for edit each in matchers {
+      if each.record() != record { continue }
+      if each.score() is some(score) { total = (total else 0.0) + score }
+      each.seek(record + 1)
+    }
+
+    if total is some(score) and corpus.has(u32(record)) {
+      best.offer(Scored { record: u32(record), score })
     }
   }
 
-  var best = Best.new(limit)
-  for record in scores.keys().sorted() {
-    if corpus.has(record) { best.offer(Scored { record, score: scores[record] }) }
+  best.in_order()
+}
+
+// Returns a matcher for each field that has all of the phrase's tokens.
+fn matchers_for(corpus: Corpus, weights: [F64], phrase: [Text]) -> List<Matcher> {
+  from corpus
+
+  var terms = List<read Term>(), rarity = 0.0
+  for token in phrase {
+    term = corpus.term(token) else return []
+    rarity += bm25.rarity(term.record_count, corpus.record_count)
+    terms.push(term)
   }
 
-  best.in_order()
+  var matchers = List<Matcher>()
+  for field, weight in weights {
+    var lists = List<read PostingList>()
+    for term in terms { lists.push(term.list(field) else break) }
+
+    // A field with no tokens left can still have the postings of removed records.
+    tokens = corpus.field_totals[field]
+    if lists.size < terms.size or tokens == 0 { continue }
+    matchers.push(Matcher.new(lists, Scorer.new(weight, rarity, tokens, corpus.record_count)))
+  }
+
+  matchers
 }

@@ -1,7 +1,7 @@
 // Runs the same changes and searches on an index and on the plain model.
 
 import random { Rng }
-import ranked_search { Index, Query }
+import ranked_search { Index, Part, Query }
 import ./model { Model, split_at_spaces }
 
 type Pair { index: Index<Int>, model: Model }
@@ -29,7 +29,9 @@ fn Pair.compare(self, query: Query) {
 // With so few words and ids, records often tie and steps often name the same record.
 type Word = a | b | c
 type Id = u8 where it < 6
-type Step = put(Id, List<Word>, List<Word>) | remove(Id) | compact | search(List<Word>)
+type Wanted { optional: List<Piece> }
+type Piece { words: List<Word>, is_phrase: Bool }
+type Step = put(Id, List<Word>, List<Word>) | remove(Id) | compact | search(Wanted)
 
 table Weight | value: F64 {
   zero       | 0.0
@@ -42,6 +44,12 @@ table Weight | value: F64 {
 
 fn text_of(words: [Word]) -> Text { words.map(word => "{word.name}").join(" ") }
 
+fn Piece.part(self) -> Part {
+  if @is_phrase { :phrase(text_of(@words)) } else { :words(text_of(@words)) }
+}
+
+fn Wanted.query(self) -> Query { Query { optional: @optional.map(piece => piece.part()) } }
+
 test "any few steps give the model's answers" (first: Weight, second: Weight, steps: List<Step>) {
   var pair = Pair.new([first.value, second.value])
   for step in steps {
@@ -49,10 +57,11 @@ test "any few steps give the model's answers" (first: Weight, second: Weight, st
       :put(id, title, body) => pair.put(id, [text_of(title), text_of(body)])
       :remove(id) => pair.remove(id)
       :compact => pair.index.compact()
-      :search(words) => pair.compare(Query.words(text_of(words)))
+      :search(wanted) => pair.compare(wanted.query())
     }
 
     pair.compare(Query.words("a b c"))
+    pair.compare(Query { optional: [:phrase("a b"), :phrase("a a")] })
   }
 }
 
@@ -61,8 +70,16 @@ fn random_text(edit rng: Rng, length: Int, vocabulary: Int) -> Text {
   List.filled_by(length, _ => "w{rng.below(1 + rng.below(vocabulary))}").join(" ")
 }
 
+fn random_parts(edit rng: Rng, count: Int, vocabulary: Int) -> List<Part> {
+  List.filled_by(count, _ => if rng.chance(0.3) {
+    Part.phrase(random_text(edit rng, rng.between(2, 3), vocabulary))
+  } else {
+    Part.words(random_text(edit rng, 1, vocabulary))
+  })
+}
+
 fn random_query(edit rng: Rng, vocabulary: Int) -> Query {
-  Query.words(random_text(edit rng, rng.between(1, 6), vocabulary))
+  Query { optional: random_parts(edit rng, rng.between(1, 6), vocabulary) }
 }
 
 // Each era has its own field lengths and share of removals, so the averages and the rarities move
@@ -92,7 +109,7 @@ test "a collection whose statistics keep shifting gives the model's answers" (se
 // This uses no model, so it holds even if the model shares a mistake with the package.
 test "a removed record leaves no trace in any answer" (
   records: List<(List<Word>, List<Word>, Bool)>,
-  words: List<Word>,
+  wanted: Wanted,
 ) {
   var with_all = Index<Int>.new([2.0, 1.0]), never_added = Index<Int>.new([2.0, 1.0])
   for id, (title, body, is_kept) in records {
@@ -106,6 +123,6 @@ test "a removed record leaves no trace in any answer" (
     if not is_kept { with_all.remove(id) }
   }
 
-  query = Query.words(text_of(words))
+  query = wanted.query()
   expect with_all.search(query, 3, split_at_spaces) == never_added.search(query, 3, split_at_spaces)
 }

@@ -48,6 +48,35 @@ test "a replaced or removed record's old words find nothing" {
   expect found(index, Query.words("old gone")) == [] and found(index, Query.words("new")) == [0]
 }
 
+test "a phrase matches consecutive tokens, in order, within one field" {
+  index = index_of(
+    [1.0, 1.0],
+    [
+      ("steel hex bolt", ""),
+      ("hex", "bolt"),
+      ("hex head bolt", ""),
+      ("bolt hex", ""),
+      ("hex nut", "long bolt"),  // The positions are consecutive, but in different fields.
+      ("", "Hex-Bolt"),
+    ],
+  )
+
+  expect found(index, Query.phrase("hex bolt")).sorted() == [0, 5]
+  expect found(index, Query.phrase("hex screw")) == []
+}
+
+test "a phrase can repeat a token, and its occurrences can overlap" {
+  index = index_of([1.0, 1.0], [("no yes no", ""), ("no no yes", ""), ("no no no", "")])
+  expect found(index, Query.phrase("no no")) == [2, 1]
+  expect found(index, Query.phrase("no no no no")) == []
+}
+
+test "a word that's asked for twice counts once" {
+  index = index_of([1.0, 1.0], [("a", ""), ("b", "")])
+  twice = Query { optional: [:words("a a"), :phrase("a")] }
+  expect index.search(twice, 1, simple_tokens) == index.search(Query.words("a"), 1, simple_tokens)
+}
+
 test "empty indexes, records, queries and limits find nothing" {
   expect found(index_of([1.0, 1.0], []), Query.words("a")) == []
   index = index_of([1.0, 1.0], [("", ""), ("a", "")])

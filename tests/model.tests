@@ -28,16 +28,16 @@ pub fn Model.remove(edit self, id: Int) -> Bool {
 // Returns the id and score of every record that matches, best first. The arithmetic is in the same
 // order as the package's, so that scores can be compared to the last bit.
 pub fn Model.search(self, query: Query) -> List<(Int, F64)> {
-  scored = tokens_of(query.optional)
-  rarities = scored.map(token => @rarity(token))
+  scored = phrases_of(query.optional)
+  rarities = scored.map(phrase => phrase.sum(token => @rarity(token)))
   averages = List.filled_by(@weights.size, field => @average_length(field))
   var hits = List<(Int, F64)>()
   for row in @rows {
-    if not scored.any(token => row.has(token)) { continue }
+    if not scored.any(phrase => row.has(phrase)) { continue }
     var score = 0.0
-    for at, token in scored {
+    for at, phrase in scored {
       for field, words in row.fields {
-        count = words.count(word => word == token)
+        count = occurrences(phrase, words)
         if count == 0 { continue }
         damping = 1.2 * 0.25 + 1.2 * 0.75 / averages[field] * F64(words.size)
         score += @weights[field] * rarities[at] * 2.2 / (1.0 + damping / F64(count))
@@ -59,15 +59,22 @@ fn Model.rarity(self, token: Text) -> F64 {
   (1.0 + (F64(@rows.size - matching) + 0.5) / (F64(matching) + 0.5)).ln()
 }
 
-fn Row.has(self, token: Text) -> Bool { @fields.any(words => words.has(token)) }
+fn Row.has(self, phrase: [Text]) -> Bool { @fields.any(words => occurrences(phrase, words) > 0) }
 
-fn tokens_of(parts: [Part]) -> List<Text> {
-  var tokens = List<Text>()
+fn occurrences(phrase: [Text], words: [Text]) -> Int {
+  var count = 0
+  for start in 0..words.size { count += Int(words[start..].starts_with(phrase)) }
+  count
+}
+
+fn phrases_of(parts: [Part]) -> List<List<Text>> {
+  var phrases = List<List<Text>>()
   for part in parts {
     match part {
-      :words(text) => for word in split_at_spaces(text) { tokens.push_unique(word) }
+      :words(text) => for word in split_at_spaces(text) { phrases.push_unique([word]) }
+      :phrase(text) => if not text.is_blank() { phrases.push_unique(split_at_spaces(text)) }
     }
   }
 
-  tokens
+  phrases
 }

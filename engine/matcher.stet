@@ -1,0 +1,84 @@
+// Walks the records that have one phrase in one field. A single word is a phrase of one token.
+
+import ./bm25 { Scorer }
+import ./postings { Posting, PostingList }
+import ./rising
+
+// Comes after every record's number.
+pub const no_record = 1 << 32
+
+type Cursor { list: read PostingList, at: Size, record: Int }
+
+fn Cursor.new(list: read PostingList) -> Cursor {
+  var cursor = Cursor { list, at: 0, record: 0 }
+  cursor.move_to(0)
+  cursor
+}
+
+fn Cursor.move_to(edit self, at: Size) {
+  @at = at
+  @record = if at < @list.postings.size { @list.postings[at].record } else { no_record }
+}
+
+fn Cursor.seek(edit self, record: Int) {
+  if @record < record { @move_to(@list.find(@at + 1, record)) }
+}
+
+fn Cursor.posting(self) -> Posting { @list.postings[@at] }
+
+fn Cursor.positions(self) -> [u32] { @list.positions_of(@posting()) }
+
+// Another token of the phrase, which has to be `distance` positions after the lead.
+type Follower { cursor: Cursor, distance: Int }
+
+// The matcher stops wherever the phrase's rarest token is, which is its lead. The other tokens are
+// looked at only when the score is asked for.
+pub type Matcher {
+  lead: Cursor,
+  followers: List<Follower>,
+  scorer: Scorer,
+  scratch: List<u32> = [],
+}
+
+// Takes the list of each of the phrase's tokens, in order.
+pub fn Matcher.new(lists: [read PostingList], scorer: Scorer) -> Matcher {
+  lead = lists.find_min_by(list => list.postings.size) else panic("a phrase has a token")
+  var followers = List<Follower>()
+  for at, list in lists {
+    if at != lead {
+      followers.push(Follower { cursor: Cursor.new(list), distance: at - lead })
+    }
+  }
+
+  Matcher { lead: Cursor.new(lists[lead]), followers, scorer }
+}
+
+// The next record that may have the phrase, or no_record.
+pub fn Matcher.record(self) -> Int { @lead.record }
+
+// Passes over the records before this one.
+pub fn Matcher.seek(edit self, record: Int) { @lead.seek(record) }
+
+// The phrase's score in the current record, or none if it isn't there.
+pub fn Matcher.score(edit self) -> F64? {
+  count = @count()
+  if count == 0 { none } else { @scorer.score(count, @lead.posting().length) }
+}
+
+fn Matcher.count(edit self) -> u32 {
+  if @followers.is_empty() { return @lead.posting().count }
+
+  record = @lead.record
+  for edit follower in @followers {
+    follower.cursor.seek(record)
+    if follower.cursor.record != record { return 0 }
+  }
+
+  @scratch.clear()
+  @scratch.extend(@lead.positions())
+  for follower in @followers {
+    rising.keep_followed(edit @scratch, follower.cursor.positions(), follower.distance)
+  }
+
+  u32(@scratch.size)
+}

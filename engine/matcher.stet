@@ -1,11 +1,8 @@
 // Walks the records that have one phrase in one field. A single word is a phrase of one token.
 
 import ./bm25 { Scorer }
-import ./postings { Posting, PostingList }
+import ./postings { Posting, PostingList, no_record }
 import ./rising
-
-// Comes after every record's number.
-pub const no_record = 1 << 32
 
 type Cursor { list: read PostingList, at: Size, record: Int }
 

@@ -1,12 +1,31 @@
 // Where one token occurs in one field, over all records.
 
+import ./bm25 { Scorer }
+import ./peaks { Peak }
 import ./rising
+
+// Comes after every record's number.
+pub const no_record = 1 << 32
+
+const block_size = 64
 
 // The field's length is kept here, so that scoring a posting reads nothing else.
 pub data Posting { record: u32, count: u32, length: u32, first_position: u32 } where count >= 1
 
+fn Posting.peak(self) -> Peak { Peak { count: @count, length: @length } }
+
+// Summarizes block_size postings in a row.
+type Block { last_record: u32, peaks: List<Peak> }
+
 // The postings are in order of record. Each one's positions are a rising run in `positions`.
-pub type PostingList { pub readonly postings: List<Posting> = [], positions: List<u32> = [] }
+//
+// The tail, after the last full block, has no summary. So a rare token needs no memory for one.
+pub type PostingList {
+  pub readonly postings: List<Posting> = [],
+  positions: List<u32> = [],
+  blocks: List<Block> = [],
+  peaks: List<Peak> = [],  // These cover all of the blocks.
+}
 
 pub fn PostingList.new() -> PostingList { PostingList {} }
 
@@ -18,6 +37,15 @@ pub fn PostingList.push(edit self, record: u32, length: u32, positions: [u32]) {
   first_position = u32(@positions.size)
   @postings.push(Posting { record, count: u32(positions.size), length, first_position })
   @positions.extend(positions)
+  if @postings.size % block_size != 0 { return }
+
+  var block = Block { last_record: record, peaks: [] }
+  for posting in @postings.last_items(block_size) {
+    peaks.include(edit block.peaks, posting.peak())
+  }
+
+  for peak in block.peaks { peaks.include(edit @peaks, peak) }
+  @blocks.push(block)
 }
 
 // Returns the first posting from `start` on that's for this record or a later one, or else the
@@ -25,7 +53,41 @@ pub fn PostingList.push(edit self, record: u32, length: u32, positions: [u32]) {
 pub fn PostingList.find(self, start: Size, record: Int) -> Size {
   require start <= @postings.size
 
-  rising.gallop(@postings, start, record, posting => posting.record)
+  block_start = @find_block(start, record) * block_size
+  rising.gallop(@postings, max(start, block_start), record, posting => posting.record)
+}
+
+// Returns the number of blocks if the record would be in the tail.
+fn PostingList.find_block(self, start: Size, record: Int) -> Size {
+  rising.gallop(@blocks, start / block_size, record, block => block.last_record)
+}
+
+// No record in a stretch that stops just before `end` scores more than `ceiling`.
+pub data Bound { end: Int, ceiling: F64 }
+
+// Bounds the stretch from this record to the end of its block, leaving out the postings before
+// `start`.
+pub fn PostingList.bound(self, start: Size, record: Int, scorer: Scorer) -> Bound {
+  require start <= @postings.size
+
+  block = @blocks.get(@find_block(start, record))
+    else return Bound { end: no_record, ceiling: @tail_ceiling(scorer) }
+
+  Bound { end: Int(block.last_record) + 1, ceiling: peaks.ceiling(block.peaks, scorer) }
+}
+
+// The highest score in the whole list.
+pub fn PostingList.ceiling(self, scorer: Scorer) -> F64 {
+  max(peaks.ceiling(@peaks, scorer), @tail_ceiling(scorer))
+}
+
+fn PostingList.tail_ceiling(self, scorer: Scorer) -> F64 {
+  var highest = 0.0
+  for posting in @postings[@blocks.size * block_size..] {
+    highest = max(highest, scorer.score(posting.count, posting.length))
+  }
+
+  highest
 }
 
 pub fn PostingList.positions_of(self, posting: Posting) -> [u32] {

@@ -3,8 +3,8 @@
 import ./best { Best, Scored }
 import ./bm25 { Scorer }
 import ./corpus { Corpus, Term }
-import ./matcher { Matcher, no_record }
-import ./postings { PostingList }
+import ./matcher { Matcher }
+import ./postings { PostingList, no_record }
 import ./query { Clauses }
 
 pub fn rank(corpus: Corpus, weights: [F64], clauses: Clauses, limit: Size) -> List<Scored> {

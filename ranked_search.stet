@@ -116,7 +116,7 @@ pub fn Index.search<Id: Key + Copy + Owned, E>(
   tokenize: fn(Str) -> List<Text> fails E,
 ) -> List<Hit<Id>> fails E {
   clauses = queries.clauses_of(query, tokenize)
-  search.rank(@corpus, @weights, clauses, limit).map(scored => Hit {
+  search.rank(@corpus, @weights, clauses, limit).best.map(scored => Hit {
     id: @ids[scored.record] else panic("a search finds only records that are in the index"),
     score: scored.score,
   })

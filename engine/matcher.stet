@@ -1,7 +1,7 @@
 // Walks the records that have one phrase in one field. A single word is a phrase of one token.
 
 import ./bm25 { Scorer }
-import ./postings { Posting, PostingList, no_record }
+import ./postings { Bound, Posting, PostingList, no_record }
 import ./rising
 
 type Cursor { list: read PostingList, at: Size, record: Int }
@@ -29,11 +29,13 @@ fn Cursor.positions(self) -> [u32] { @list.positions_of(@posting()) }
 type Follower { cursor: Cursor, distance: Int }
 
 // The matcher stops wherever the phrase's rarest token is, which is its lead. The other tokens are
-// looked at only when the score is asked for.
+// looked at only when the score is asked for. A phrase occurs no more often than its lead, so the
+// lead's bounds hold for the phrase.
 pub type Matcher {
   lead: Cursor,
   followers: List<Follower>,
   scorer: Scorer,
+  last_bound: Bound = Bound { end: 0, ceiling: 0.0 },
   scratch: List<u32> = [],
 }
 
@@ -55,6 +57,21 @@ pub fn Matcher.record(self) -> Int { @lead.record }
 
 // Passes over the records before this one.
 pub fn Matcher.seek(edit self, record: Int) { @lead.seek(record) }
+
+// No record scores more than this.
+pub fn Matcher.ceiling(self) -> F64 { @lead.list.ceiling(@scorer) }
+
+// Bounds a stretch that starts at this record, which mustn't be before the last call's.
+pub fn Matcher.bound(edit self, record: Int) -> Bound {
+  if record >= @last_bound.end { @last_bound = @lead.list.bound(@lead.at, record, @scorer) }
+  @last_bound
+}
+
+// The most that the current record can score, without looking at any positions.
+pub fn Matcher.best_case(self) -> F64 {
+  posting = @lead.posting()
+  @scorer.score(posting.count, posting.length)
+}
 
 // The phrase's score in the current record, or none if it isn't there.
 pub fn Matcher.score(edit self) -> F64? {

@@ -1,30 +1,16 @@
-// Finds the best records for a query, by scoring every record that matches.
+// Turns a query's clauses into matchers, with the collection's statistics as they are now.
 
-import ./best { Best, Scored }
 import ./bm25 { Scorer }
 import ./corpus { Corpus, Term }
 import ./matcher { Matcher }
-import ./postings { PostingList, no_record }
+import ./postings { PostingList }
 import ./query { Clauses }
+import ./wand { Ranking }
 
-pub fn rank(corpus: Corpus, weights: [F64], clauses: Clauses, limit: Size) -> List<Scored> {
-  var matchers = List<Matcher>(), best = Best.new(limit)
+pub fn rank(corpus: Corpus, weights: [F64], clauses: Clauses, limit: Size) -> Ranking {
+  var matchers = List<Matcher>()
   for phrase in clauses.scored { matchers.append(matchers_for(corpus, weights, phrase)) }
-
-  while matchers.map(each => each.record()).min() is some(record) and record < no_record {
-    var total: F64? = none
-    for edit each in matchers {
-      if each.record() != record { continue }
-      if each.score() is some(score) { total = (total else 0.0) + score }
-      each.seek(record + 1)
-    }
-
-    if total is some(score) and corpus.has(u32(record)) {
-      best.offer(Scored { record: u32(record), score })
-    }
-  }
-
-  best.in_order()
+  wand.rank(matchers, limit, record => corpus.has(record))
 }
 
 // Returns a matcher for each field that has all of the phrase's tokens.

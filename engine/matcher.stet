@@ -79,7 +79,8 @@ pub fn Matcher.score(edit self) -> F64? {
   if count == 0 { none } else { @scorer.score(count, @lead.posting().length) }
 }
 
-fn Matcher.count(edit self) -> u32 {
+// How often the phrase occurs in the current record.
+pub fn Matcher.count(edit self) -> u32 {
   if @followers.is_empty() { return @lead.posting().count }
 
   record = @lead.record

@@ -4,8 +4,9 @@
 // one field. A part that has no tokens is ignored.
 pub type Part = words(Text) | phrase(Text)
 
-// A record is found if it has any optional part.
-pub data Query { optional: List<Part> = [] }
+// A record is found if it has all that's required, nothing that's excluded, and at least one word
+// or phrase that's required or optional. Each of those that it has adds to its score, once.
+pub data Query { required: List<Part> = [], optional: List<Part> = [], excluded: List<Part> = [] }
 
 // Finds records that have any of these words.
 pub fn Query.words(text: Str) -> Query { Query { optional: [:words(text)] } }
@@ -13,12 +14,21 @@ pub fn Query.words(text: Str) -> Query { Query { optional: [:words(text)] } }
 // Finds records that have this phrase.
 pub fn Query.phrase(text: Str) -> Query { Query { optional: [:phrase(text)] } }
 
-// A query as phrases of one or more tokens, with no repeats, in the order that their scores are
-// added.
-pub data Clauses { scored: List<List<Text>> }
+// A query as phrases of one or more tokens, with no repeats. `scored` has the required ones and
+// then the optional ones, which is the order that their scores are added in.
+pub data Clauses {
+  scored: List<List<Text>>,
+  required: List<List<Text>>,
+  excluded: List<List<Text>>,
+}
 
 pub fn clauses_of<E>(query: Query, tokenize: fn(Str) -> List<Text> fails E) -> Clauses fails E {
-  Clauses { scored: phrases_of(query.optional, tokenize).keys() }
+  required = phrases_of(query.required, tokenize)
+  Clauses {
+    scored: required.union(phrases_of(query.optional, tokenize)).keys(),
+    required: required.keys(),
+    excluded: phrases_of(query.excluded, tokenize).keys(),
+  }
 }
 
 fn phrases_of<E>(parts: [Part], tokenize: fn(Str) -> List<Text> fails E) -> Set<List<Text>> {

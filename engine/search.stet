@@ -2,15 +2,17 @@
 
 import ./bm25 { Scorer }
 import ./corpus { Corpus, Term }
+import ./filter { Filter }
 import ./matcher { Matcher }
 import ./postings { PostingList }
 import ./query { Clauses }
 import ./wand { Ranking }
 
 pub fn rank(corpus: Corpus, weights: [F64], clauses: Clauses, limit: Size) -> Ranking {
-  var matchers = List<Matcher>()
-  for phrase in clauses.scored { matchers.append(matchers_for(corpus, weights, phrase)) }
-  wand.rank(matchers, limit, record => corpus.has(record))
+  scored = clauses.scored.flat_map(phrase => matchers_for(corpus, weights, phrase))
+  required = clauses.required.map(phrase => matchers_for(corpus, weights, phrase))
+  excluded = clauses.excluded.flat_map(phrase => matchers_for(corpus, weights, phrase))
+  wand.rank(scored, Filter { corpus, required, excluded }, limit)
 }
 
 // Returns a matcher for each field that has all of the phrase's tokens.

@@ -28,6 +28,12 @@ test "records that have only the common word are skipped" {
   expect ranking.records() == [0, 100] and ranking.visited <= 100 + 30
 }
 
+test "records that lack a required word are skipped, even when every result is wanted" {
+  corpus = corpus_of(3000, n => if n % 100 == 0 { "common rare" } else { "common" })
+  ranking = ranked(corpus, Query { required: [:words("rare common")] }, 3000)
+  expect ranking.best.size == 30 and ranking.visited == 30
+}
+
 test "records that could only tie are skipped" {
   ranking = ranked(corpus_of(3000, _ => "a b"), each(Query.words("a b"), Query.phrase("a b")), 3)
   expect ranking.records() == [0, 1, 2] and ranking.visited == 3

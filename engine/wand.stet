@@ -2,19 +2,20 @@
 // no more than the worst score that's being kept.
 
 import ./best { Best, Scored }
+import ./filter { Filter }
 import ./matcher { Matcher }
 import ./postings { Bound, no_record }
 
 // `visited` counts the records that weren't skipped.
 pub data Ranking { best: List<Scored>, visited: Int }
 
-// Ranks the records that pass `is_allowed`. Their scores are added in the order of the matchers.
-pub fn rank(take matchers: List<Matcher>, limit: Size, is_allowed: fn(u32) -> Bool) -> Ranking {
+// Ranks the records that the filter allows. Their scores are added in the order of the matchers.
+pub fn rank(take matchers: List<Matcher>, take filter: Filter, limit: Size) -> Ranking {
   var queue = Queue.new(matchers), best = Best.new(limit), visited = 0
   var candidate = 0  // Every record before this one has been dealt with.
   loop {
     threshold = best.threshold()
-    candidate = max(candidate, queue.pivot(threshold))
+    candidate = filter.skip(max(candidate, queue.pivot(threshold)))
     if candidate == no_record { break }
 
     reach = queue.reach(candidate)
@@ -27,7 +28,7 @@ pub fn rank(take matchers: List<Matcher>, limit: Size, is_allowed: fn(u32) -> Bo
     } else {
       visited += 1
       record = u32(candidate)
-      if queue.best_case(reach) > threshold and is_allowed(record) {
+      if queue.best_case(reach) > threshold and filter.allows(record) {
         if queue.score(reach) is some(score) { best.offer(Scored { record, score }) }
       }
 

@@ -29,7 +29,7 @@ fn Pair.compare(self, query: Query) {
 // With so few words and ids, records often tie and steps often name the same record.
 type Word = a | b | c
 type Id = u8 where it < 6
-type Wanted { optional: List<Piece> }
+type Wanted { required: Piece?, optional: List<Piece>, excluded: Piece? }
 type Piece { words: List<Word>, is_phrase: Bool }
 type Step = put(Id, List<Word>, List<Word>) | remove(Id) | compact | search(Wanted)
 
@@ -48,7 +48,13 @@ fn Piece.part(self) -> Part {
   if @is_phrase { :phrase(text_of(@words)) } else { :words(text_of(@words)) }
 }
 
-fn Wanted.query(self) -> Query { Query { optional: @optional.map(piece => piece.part()) } }
+fn Wanted.query(self) -> Query {
+  Query {
+    required: if @required is some(piece) { [piece.part()] } else { [] },
+    optional: @optional.map(piece => piece.part()),
+    excluded: if @excluded is some(piece) { [piece.part()] } else { [] },
+  }
+}
 
 test "any few steps give the model's answers" (first: Weight, second: Weight, steps: List<Step>) {
   var pair = Pair.new([first.value, second.value])
@@ -79,7 +85,11 @@ fn random_parts(edit rng: Rng, count: Int, vocabulary: Int) -> List<Part> {
 }
 
 fn random_query(edit rng: Rng, vocabulary: Int) -> Query {
-  Query { optional: random_parts(edit rng, rng.between(1, 6), vocabulary) }
+  Query {
+    required: random_parts(edit rng, [0, 0, 0, 1, 2][rng.below(5)], vocabulary),
+    optional: random_parts(edit rng, rng.between(0, 6), vocabulary),
+    excluded: random_parts(edit rng, [0, 0, 0, 1, 2][rng.below(5)], vocabulary),
+  }
 }
 
 // Each era has its own field lengths and share of removals, so the averages and the rarities move
@@ -102,7 +112,7 @@ test "a collection whose statistics keep shifting gives the model's answers" (se
       }
     }
 
-    for _ in 0..6 { pair.compare(random_query(edit rng, vocabulary)) }
+    for _ in 0..10 { pair.compare(random_query(edit rng, vocabulary)) }
   }
 }
 

@@ -77,6 +77,22 @@ test "a word that's asked for twice counts once" {
   expect index.search(twice, 1, simple_tokens) == index.search(Query.words("a"), 1, simple_tokens)
 }
 
+test "required words can be in different fields, and optional ones then only rank" {
+  index = index_of([1.0, 1.0], [("hex", "bolt"), ("hex bolt", "steel"), ("hex", "steel")])
+  expect found(index, Query { required: [:words("hex bolt")] }).sorted() == [0, 1]
+  expect found(index, Query { required: [:words("bolt")], optional: [:words("steel")] }) == [1, 0]
+  expect found(index, Query { required: [:words("hex unheard")] }) == []
+  expect found(index, Query { required: [:phrase("?")], optional: [:words("bolt")] }).size == 2
+}
+
+test "an excluded word or phrase rules a record out, and finds nothing by itself" {
+  index = index_of([1.0, 1.0], [("nut", "brass plated"), ("nut", "plated brass"), ("nut", "")])
+  nuts = Query.words("nut")
+  expect found(index, Query { ..nuts, excluded: [:words("brass tin")] }) == [2]
+  expect found(index, Query { ..nuts, excluded: [:phrase("brass plated")] }) == [1, 2]
+  expect found(index, Query { excluded: [:words("brass")] }) == []
+}
+
 test "empty indexes, records, queries and limits find nothing" {
   expect found(index_of([1.0, 1.0], []), Query.words("a")) == []
   index = index_of([1.0, 1.0], [("", ""), ("a", "")])

@@ -28,12 +28,16 @@ pub fn Model.remove(edit self, id: Int) -> Bool {
 // Returns the id and score of every record that matches, best first. The arithmetic is in the same
 // order as the package's, so that scores can be compared to the last bit.
 pub fn Model.search(self, query: Query) -> List<(Int, F64)> {
-  scored = phrases_of(query.optional)
+  required = phrases_of(query.required)
+  excluded = phrases_of(query.excluded)
+  scored = phrases_of(query.required + query.optional)
   rarities = scored.map(phrase => phrase.sum(token => @rarity(token)))
   averages = List.filled_by(@weights.size, field => @average_length(field))
   var hits = List<(Int, F64)>()
   for row in @rows {
     if not scored.any(phrase => row.has(phrase)) { continue }
+    if not required.all(phrase => row.has(phrase)) { continue }
+    if excluded.any(phrase => row.has(phrase)) { continue }
     var score = 0.0
     for at, phrase in scored {
       for field, words in row.fields {

@@ -1,5 +1,7 @@
 // What a search asks for, as text and then as tokens.
 
+import unicode
+
 // Each token of `words` is looked for by itself. Those of a `phrase` have to be consecutive, and in
 // one field. A part that has no tokens is ignored.
 pub type Part = words(Text) | phrase(Text)
@@ -13,6 +15,40 @@ pub fn Query.words(text: Str) -> Query { Query { optional: [:words(text)] } }
 
 // Finds records that have this phrase.
 pub fn Query.phrase(text: Str) -> Query { Query { optional: [:phrase(text)] } }
+
+// Reads what a person types into a search box, such as `budget +"annual report" -draft`.
+//
+// Quotes make a phrase, and one that isn't closed runs to the end. A leading + requires a word or
+// a phrase, and a leading - excludes it. Any text is accepted.
+pub fn Query.parse(text: Str) -> Query {
+  var query = Query {}, rest = unicode.trim(text)
+  while not rest.is_empty() {
+    sign = rest[0]
+    is_signed = sign is '+' | '-'
+    (part, after) = read_part(if is_signed { rest[1..] } else { rest }, is_signed)
+    match sign {
+      '+' => query.required.push(part)
+      '-' => query.excluded.push(part)
+      else => query.optional.push(part)
+    }
+
+    rest = unicode.trim(after)
+  }
+
+  query
+}
+
+// Returns the part that the text begins with, and what follows it.
+fn read_part(text: Str, is_signed: Bool) -> (Part, Str) {
+  if text.strip_prefix("\"") is some(quoted) {
+    (phrase, after) = quoted.cut('"')
+    return (:phrase(phrase), after else "")
+  }
+
+  // A signed word's tokens stay together, or -e-mail would exclude every record that says "mail".
+  (word, after) = unicode.split_prefix_where(text, c => not c.is_space())
+  (if is_signed { :phrase(word) } else { :words(word) }, after)
+}
 
 // A query as phrases of one or more tokens, with no repeats. `scored` has the required ones and
 // then the optional ones, which is the order that their scores are added in.

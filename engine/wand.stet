@@ -24,7 +24,7 @@ pub fn rank(take matchers: List<Matcher>, take filter: Filter, limit: Size) -> R
       candidate = bound.end
       queue.seek(queue.strongest(reach), candidate)
     } else if queue.entries[0].record < candidate {
-      queue.seek(queue.strongest(queue.reach(candidate - 1)), candidate)
+      queue.catch_up(candidate, bound.ceiling - threshold)
     } else {
       visited += 1
       record = u32(candidate)
@@ -73,6 +73,19 @@ fn Queue.seek(edit self, start: Int, record: Int) {
   }
 
   @entries[at] = entry
+}
+
+// Moves the entries that lag behind a record up to it, nearest first. It stops once those that turn
+// out not to have the record have used up the `lead` that its bound had over the threshold. That
+// only saves work, so its rounding doesn't matter.
+fn Queue.catch_up(edit self, record: Int, lead: F64) {
+  var lost = 0.0
+  for at in reverse 0..@reach(record - 1) {
+    moved = @entries[at].matcher
+    @seek(at, record)
+    if @matchers[moved].record() > record { lost += @matchers[moved].bound(record).ceiling }
+    if lost >= lead { return }
+  }
 }
 
 // The first record that enough matchers may have for it to beat the threshold, or no_record.

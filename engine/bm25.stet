@@ -13,6 +13,7 @@ pub fn rarity(matching: Int, total: Int) -> F64 {
 
 // Holds what depends on the collection as a whole. Each search makes its own, so none is stale.
 pub type Scorer { scale: F64, cost_per_token: F64 }
+  where scale >= 0.0 and 0.0 <= cost_per_token <= 1e10
 
 // `tokens` is the total length of the field over all of the `records`.
 pub fn Scorer.new(weight: F64, rarity_sum: F64, tokens: u32, records: u32) -> Scorer {
@@ -29,6 +30,32 @@ pub fn Scorer.new(weight: F64, rarity_sum: F64, tokens: u32, records: u32) -> Sc
 // field never score less.
 pub fn Scorer.score(self, count: u32, length: u32) -> F64 {
   require count >= 1
+  claim result >= 0.0
 
-  @scale / (1.0 + (k1 * (1.0 - b) + @cost_per_token * F64(length)) / F64(count))
+  @scale / (1.0 + @damping(length) / F64(count))
+}
+
+fn Scorer.damping(self, length: u32) -> F64 { k1 * (1.0 - b) + @cost_per_token * F64(length) }
+
+// This is about the rounded scores that a search really computes.
+pub proof fn more_and_shorter_scores_no_less(
+  scorer: Scorer,
+  count: u32,
+  length: u32,
+  more: u32,
+  shorter: u32,
+) {
+  require 1 <= count <= more, shorter <= length
+  claim scorer.score(count, length) <= scorer.score(more, shorter)
+
+  prove F64(shorter) <= F64(length)
+  prove 1.0 <= F64(count) <= F64(more)
+  prove scorer.cost_per_token * F64(shorter) <= scorer.cost_per_token * F64(length)
+
+  low = scorer.damping(shorter)
+  high = scorer.damping(length)
+  prove 0.0 <= low <= high <= 1e21
+  prove low / F64(more) <= high / F64(more)
+  prove high / F64(more) <= high / F64(count)
+  prove 1.0 <= 1.0 + low / F64(more) <= 1.0 + high / F64(count) <= 1e22
 }

@@ -10,8 +10,19 @@ pub data Peak { count: u32, length: u32 } where count >= 1
 
 fn Peak.covers(self, other: Peak) -> Bool { @count >= other.count and @length <= other.length }
 
+pub spec fn is_covered(peaks: [Peak], count: u32, length: u32) -> Bool {
+  any peak in peaks { peak.count >= count and peak.length <= length }
+}
+
 // Makes the peaks cover one more posting.
 pub fn include(edit peaks: List<Peak>, new: Peak) {
+  claim is_covered(peaks, new.count, new.length)
+  claim every count: u32 {
+    every length: u32 {
+      if is_covered(old peaks, count, length) { is_covered(peaks, count, length) }
+    }
+  }
+
   if peaks.any(peak => peak.covers(new)) { return }
   peaks.retain(peak => not new.covers(peak))
   peaks.push(new)
@@ -19,10 +30,24 @@ pub fn include(edit peaks: List<Peak>, new: Peak) {
 
 // The highest score of any posting that the peaks cover.
 pub fn ceiling(peaks: [Peak], scorer: Scorer) -> F64 {
+  claim result >= 0.0
+  claim every peak in peaks { scorer.score(peak.count, peak.length) <= result }
+
   var highest = 0.0
-  for peak in peaks {
+  for at, peak in peaks {
+    invariant highest >= 0.0
+    invariant every done in peaks[..at] { scorer.score(done.count, done.length) <= highest }
+
     highest = max(highest, scorer.score(peak.count, peak.length))
   }
 
   highest
+}
+
+pub proof fn ceiling_is_safe(peaks: [Peak], scorer: Scorer, count: u32, length: u32) {
+  require count >= 1, is_covered(peaks, count, length)
+  claim scorer.score(count, length) <= ceiling(peaks, scorer)
+
+  at = peaks.find_where(peak => peak.count >= count and peak.length <= length) else return
+  bm25.more_and_shorter_scores_no_less(scorer, count, length, peaks[at].count, peaks[at].length)
 }

@@ -68,10 +68,7 @@ pub fn Matcher.bound(edit self, record: Int) -> Bound {
 }
 
 // The most that the current record can score, without looking at any positions.
-pub fn Matcher.best_case(self) -> F64 {
-  posting = @lead.posting()
-  @scorer.score(posting.count, posting.length)
-}
+pub fn Matcher.best_case(self) -> F64 { @lead.posting().score(@scorer) }
 
 // The phrase's score in the current record, or none if it isn't there.
 pub fn Matcher.score(edit self) -> F64? {

@@ -12,6 +12,8 @@ const block_size = 64
 // The field's length is kept here, so that scoring a posting reads nothing else.
 pub data Posting { record: u32, count: u32, length: u32, first_position: u32 } where count >= 1
 
+pub fn Posting.score(self, scorer: Scorer) -> F64 { scorer.score(@count, @length) }
+
 fn Posting.peak(self) -> Peak { Peak { count: @count, length: @length } }
 
 // Summarizes block_size postings in a row.
@@ -26,6 +28,22 @@ pub type PostingList {
   blocks: List<Block> = [],
   peaks: List<Peak> = [],  // These cover all of the blocks.
 }
+  claim @blocks.size == @postings.size / block_size
+  claim every i in 0..@postings.size {
+    every j in 0..i { @postings[j].record < @postings[i].record }
+  }
+
+  claim every at, block in @blocks {
+    block.last_record == @postings[at * block_size + block_size - 1].record
+  }
+
+  claim every i in 0..@blocks.size * block_size {
+    @postings[i].is_under(@blocks[i / block_size].peaks) and @postings[i].is_under(@peaks)
+  }
+
+spec fn Posting.is_under(self, summary: [Peak]) -> Bool {
+  peaks.is_covered(summary, @count, @length)
+}
 
 pub fn PostingList.new() -> PostingList { PostingList {} }
 
@@ -33,6 +51,17 @@ pub fn PostingList.new() -> PostingList { PostingList {} }
 pub fn PostingList.push(edit self, record: u32, length: u32, positions: [u32]) {
   require positions.size >= 1
   require @postings.is_empty() or @postings[@postings.size - 1].record < record
+  claim @postings
+    == old @postings + [
+      Posting {
+        record,
+        count: u32(positions.size),
+        length,
+        first_position: u32(old @positions.size),
+      },
+    ]
+
+  claim @positions == old @positions + positions
 
   first_position = u32(@positions.size)
   @postings.push(Posting { record, count: u32(positions.size), length, first_position })
@@ -52,6 +81,8 @@ pub fn PostingList.push(edit self, record: u32, length: u32, positions: [u32]) {
 // number of postings.
 pub fn PostingList.find(self, start: Size, record: Int) -> Size {
   require start <= @postings.size
+  claim start <= result <= @postings.size
+  claim every i in start..@postings.size { (@postings[i].record < record) == (i < result) }
 
   block_start = @find_block(start, record) * block_size
   rising.gallop(@postings, max(start, block_start), record, posting => posting.record)
@@ -69,22 +100,48 @@ pub data Bound { end: Int, ceiling: F64 }
 // `start`.
 pub fn PostingList.bound(self, start: Size, record: Int, scorer: Scorer) -> Bound {
   require start <= @postings.size
+  claim result.end > record or record >= no_record
+  claim every i in start..@postings.size {
+    if record <= @postings[i].record < result.end { @postings[i].score(scorer) <= result.ceiling }
+  }
 
-  block = @blocks.get(@find_block(start, record))
-    else return Bound { end: no_record, ceiling: @tail_ceiling(scorer) }
+  at = @find_block(start, record)
+  block = @blocks.get(at) else return Bound { end: no_record, ceiling: @tail_ceiling(scorer) }
+  prove every i in start..@postings.size {
+    if record <= @postings[i].record <= block.last_record { i / block_size == at }
+  }
+
+  prove every i in at * block_size..(at + 1) * block_size {
+    @postings[i].score(scorer) <= peaks.ceiling(block.peaks, scorer)
+  } by {
+    peaks.ceiling_is_safe(block.peaks, scorer, @postings[i].count, @postings[i].length)
+  }
 
   Bound { end: Int(block.last_record) + 1, ceiling: peaks.ceiling(block.peaks, scorer) }
 }
 
 // The highest score in the whole list.
 pub fn PostingList.ceiling(self, scorer: Scorer) -> F64 {
+  claim every posting in @postings { posting.score(scorer) <= result }
+
+  prove every i in 0..@blocks.size * block_size {
+    @postings[i].score(scorer) <= peaks.ceiling(@peaks, scorer)
+  } by {
+    peaks.ceiling_is_safe(@peaks, scorer, @postings[i].count, @postings[i].length)
+  }
+
   max(peaks.ceiling(@peaks, scorer), @tail_ceiling(scorer))
 }
 
 fn PostingList.tail_ceiling(self, scorer: Scorer) -> F64 {
+  claim result >= 0.0
+  claim every i in @blocks.size * block_size..@postings.size {
+    @postings[i].score(scorer) <= result
+  }
+
   var highest = 0.0
   for posting in @postings[@blocks.size * block_size..] {
-    highest = max(highest, scorer.score(posting.count, posting.length))
+    highest = max(highest, posting.score(scorer))
   }
 
   highest

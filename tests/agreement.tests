@@ -71,6 +71,17 @@ test "any few steps give the model's answers" (first: Weight, second: Weight, st
   }
 }
 
+// For some of these weights, the two light fields change the last record's score only if they're
+// added to each other first. They are in its score, but not in the sum of its ceilings.
+test "a record that wins only by rounding isn't skipped" {
+  light = F64(each(1..40)) * 1e-17
+  var pair = Pair.new([light, light, 1.0])
+  pair.put(0, ["b", "b", "a"])
+  pair.put(1, ["b", "b", "a"])
+  pair.put(2, ["a", "a", "a"])
+  pair.compare(Query.words("a"))
+}
+
 // Low numbers are common and high ones are rare.
 fn random_text(edit rng: Rng, length: Int, vocabulary: Int) -> Text {
   List.filled_by(length, _ => "w{rng.below(1 + rng.below(vocabulary))}").join(" ")

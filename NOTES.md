@@ -16,3 +16,16 @@
 4. A phrase matches only consecutive tokens within one field.
 5. A call that's refused leaves my index as it was.
 6. An index whose records keep changing doesn't keep growing.
+
+## Other rules
+- A word or phrase that a query has twice counts once, even if it's both required and optional.
+- A query part with no tokens is ignored, even a required one. A query with nothing required or
+  optional finds nothing.
+- Each token of an excluded `:words` part rules a record out by itself.
+- A phrase's occurrences may overlap, so "no no" occurs twice in "no no no".
+- Positions count the tokens that the tokeniser returns, so a phrase can span a stop word that it drops.
+- `Query.parse` splits unquoted text at spaces before the tokeniser sees it. A quote or a sign counts
+  only at the start of a word, and a quote that isn't closed runs to the end. A signed word with
+  several tokens, such as `-e-mail`, is a phrase.
+- A field of weight 0 still counts toward a word's idf, and can meet a required or excluded part.
+- Weights near the largest float can make scores infinite, and those tie.

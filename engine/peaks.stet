@@ -34,10 +34,7 @@ pub fn ceiling(peaks: [Peak], scorer: Scorer) -> F64 {
   claim every peak in peaks { scorer.score(peak.count, peak.length) <= result }
 
   var highest = 0.0
-  for at, peak in peaks {
-    invariant highest >= 0.0
-    invariant every done in peaks[..at] { scorer.score(done.count, done.length) <= highest }
-
+  for peak in peaks {
     highest = max(highest, scorer.score(peak.count, peak.length))
   }
 

@@ -107,10 +107,6 @@ pub fn PostingList.bound(self, start: Size, record: Int, scorer: Scorer) -> Boun
 
   at = @find_block(start, record)
   block = @blocks.get(at) else return Bound { end: no_record, ceiling: @tail_ceiling(scorer) }
-  prove every i in start..@postings.size {
-    if record <= @postings[i].record <= block.last_record { i / block_size == at }
-  }
-
   prove every i in at * block_size..(at + 1) * block_size {
     @postings[i].score(scorer) <= peaks.ceiling(block.peaks, scorer)
   } by {

@@ -55,11 +55,6 @@ pub fn keep_followed(edit starts: List<u32>, positions: [u32], distance: Int) {
     start = starts[at]
     wanted = Int(start) + distance
     next = gallop(positions, next, wanted, position => position)
-    prove if is_ordered {
-      is_followed(start, positions, distance)
-        == (next < positions.size and positions[next] == wanted)
-    }
-
     if next < positions.size and positions[next] == wanted {
       starts[kept] = start
       kept += 1

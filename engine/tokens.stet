@@ -1,22 +1,118 @@
 // The default tokeniser.
 
+import hint
+import masks
 import unicode
 
-pub fn split(text: Str) -> List<Text> {
-  var tokens = List<Text>(), start = 0
-  for (at, c) in unicode.char_indices(text) {
-    // A mark, such as an accent or a vowel sign, continues a word but doesn't begin one.
-    if is_letter_or_digit(c) or (start < at and is_mark(c)) { continue }
-    if start < at { tokens.push(folded(text[start..at])) }
-    start = at + c.utf8_size()
+// A short token is copied with this many bytes and then cut to size. That's faster than a copy
+// whose length varies, and the allocator would round up to it anyway.
+const short_size = 16
+
+// Spaces that let a whole block, or a short token's copy, be read at the end of the text.
+const padding: Text = " ".repeat(64)
+
+// No token crosses an ASCII separator, so each run between two of them is split by itself. A run
+// that's all ASCII is one token.
+pub simd fn split(text: Str) -> List<Text> {
+  var lower = ""
+  lower.reserve(text.size + padding.size)
+  lower.add(text)
+  lower.add(padding)
+  lower.lower_from(0)
+
+  edges = run_edges(lower.bytes)
+  var tokens = List<Text>()
+  tokens.reserve(edges.size / 2)
+  for run in 0..edges.size / 2 {
+    (start, end) = (edges[2 * run], edges[2 * run + 1])
+    ahead = lower[start..]
+    bytes = ahead.bytes[..short_size]
+    size = end - start
+    ascii_size = masks.bitmask_x16(k => bytes[k] >= 128).trailing_zeros()
+    if size <= ascii_size and ahead.is_boundary(short_size) {
+      var token: Text = copy ahead[..short_size]
+      token.truncate(size)
+      tokens.push(token)
+    } else {
+      split_run(ahead[..size], edit tokens)
+    }
   }
 
-  if start < text.size { tokens.push(folded(text[start..])) }
   tokens
 }
 
+// Returns where each run starts and then where it ends. The text has to end with the padding.
+inline fn run_edges(text: [u8]) -> List<Size> {
+  var edges = List<Size>(), in_run: u64 = 0
+  edges.reserve(text.size / 2)
+  for number in 0..text.size / 64 {
+    block = text.chunk(number, 64)
+    inside = masks.bitmask_x64(k => may_be_in_token(block[k]))
+    var changes = inside ^ ((inside <<% 1) | in_run)
+    in_run = inside >> 63
+
+    // Writing a fixed number, and dropping the spare ones, saves a branch that's hard to predict.
+    size = edges.size + changes.count_ones()
+    while changes != 0 {
+      at = edges.size
+      edges.grow_by(32, 0)
+      for edit edge in edges[at..at + 32] {
+        edge = 64 * number + masks.first_set_bit(changes)
+        changes = masks.clear_first_set_bit(changes)
+      }
+    }
+
+    edges.truncate(size)
+  }
+
+  edges
+}
+
+inline fn may_be_in_token(byte: u8) -> Bool {
+  (byte >= 128) | (byte -% 'a' < 26) | (byte -% '0' < 10)
+}
+
+fn split_run(run: Str, edit tokens: List<Text>) {
+  hint.no_inline()
+  if is_folded_word(run.bytes) {
+    tokens.push(run)
+    return
+  }
+
+  var start = 0
+  for (at, c) in unicode.char_indices(run) {
+    // A mark, such as an accent or a vowel sign, continues a word but doesn't begin one.
+    if is_letter_or_digit(c) or (start < at and is_mark(c)) { continue }
+    if start < at { tokens.push(folded(run[start..at])) }
+    start = at + c.utf8_size()
+  }
+
+  if start < run.size { tokens.push(folded(run[start..])) }
+}
+
+// Says which characters of two bytes are letters that folding leaves alone. None of those combines
+// with the letter before it, so a word of them is left alone too.
+const is_folded_letter: List<Bool> = List.filled_by(0x800, code => is_own_key(code))
+
+fn is_own_key(code: Int) -> Bool {
+  c = Char.of(u32(code)) else return false
+  unicode.is_letter(c) and unicode.name_key("{c}") == "{c}"
+}
+
+// The run's ASCII is already in lower case.
+fn is_folded_word(run: [u8]) -> Bool {
+  for at, byte in run {
+    if byte < 0xc0 { continue }
+    if byte >= 0xe0 or not is_folded_letter[Int(byte & 31) * 64 + (run[at + 1] & 63)] {
+      return false
+    }
+  }
+
+  true
+}
+
 fn is_letter_or_digit(c: Char) -> Bool {
-  if Int(c) < 128 { return c is 'a'..='z' | 'A'..='Z' | '0'..='9' }
+  if Int(c) < 128 { return c is 'a'..='z' | '0'..='9' }
   unicode.is_letter(c) or unicode.is_digit(c)
 }
 
@@ -25,5 +121,5 @@ fn is_mark(c: Char) -> Bool {
 }
 
 fn folded(word: Str) -> Text {
-  if word.is_ascii() { word.lower_ascii() } else { unicode.name_key(word) }
+  if word.is_ascii() { word } else { unicode.name_key(word) }
 }

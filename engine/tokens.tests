@@ -1,3 +1,5 @@
+import unicode
+
 test split {
   ""                         => []
   " ,.- "                    => []
@@ -17,4 +19,58 @@ test "an accent gives the same token however it was typed" {
 test "texts that are joined by a space keep their tokens" (left: Text, right: Text) {
   expect split("{left} {right}") == split(left) + split(right)
   expect split(left).all(token => not token.is_empty())
+}
+
+// Reads a character at a time, and folds every word in the same way.
+fn plain_split(text: Str) -> List<Text> {
+  var tokens = List<Text>(), word = ""
+  for c in "{text} ".chars {
+    is_accent = unicode.category(c) is :nonspacing_mark | :spacing_mark | :enclosing_mark
+    if unicode.is_letter(c) or unicode.is_digit(c) or (is_accent and not word.is_empty()) {
+      word.push_char(c)
+    } else if not word.is_empty() {
+      tokens.push(unicode.name_key(word))
+      word.clear()
+    }
+  }
+
+  tokens
+}
+
+test "any text is split as the plain version splits it" (text: Text) {
+  expect split(text) == plain_split(text)
+}
+
+const pieces: List<Text> = [
+  "a",
+  "Z",
+  "7",
+  " ",
+  ", ",
+  "é",
+  "É",
+  "ß",
+  "\u{301}",
+  "’",
+  "語",
+  "😀",
+  "\u{a0}",
+]
+
+test "tokens of any size can be anywhere in a block" (runs: List<(u8, u8)>) {
+  text = runs.map(((piece, count)) => pieces[piece % pieces.size].repeat(count % 19)).join("")
+  expect split(text) == plain_split(text)
+}
+
+test "a text can end anywhere in a block" {
+  text = each("a", "a ", "é").repeat(each(0..=130))
+  expect split(text) == plain_split(text)
+}
+
+test "each character of one or two bytes is folded as the plain version folds it" {
+  for code in 0..0x800 {
+    c = Char.of(u32(code)) else panic("the surrogates come later")
+    text = "{c} A{c} {c}{c}e é{c} σ{c}"
+    expect split(text) == plain_split(text)
+  }
 }

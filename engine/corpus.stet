@@ -5,6 +5,7 @@
 // the next compaction.
 
 import ./postings { PostingList }
+import ./vocabulary { Vocabulary }
 
 // The most that the records' sizes may add up to. As much again may be awaiting compaction, and
 // every number, count and position still fits in 32 bits.
@@ -22,7 +23,8 @@ type Record { lengths: List<u32>, terms: List<u32> }
 fn Record.size(self) -> Int { 1 + @lengths.sum(length => Int(length)) }
 
 pub type Corpus {
-  terms: Map<Text, Term> = Map(),
+  vocabulary: Vocabulary = Vocabulary.new(),
+  terms: List<Term> = [],
   records: List<Record?> = [],  // A record that was removed leaves none.
   pub readonly record_count: u32 = 0,
   pub readonly field_totals: List<u32>,  // How many tokens each field has, over all records.
@@ -40,7 +42,7 @@ pub fn Corpus.has(self, record: u32) -> Bool { @records[record] is not none }
 pub fn Corpus.term(self, token: Str) -> read Term? {
   from self
 
-  term = try @terms.get(token)
+  term = @terms[try @vocabulary.find(token)]
   if term.record_count > 0 { term } else { none }
 }
 
@@ -66,7 +68,7 @@ pub fn Corpus.add(edit self, fields: [List<Text>]) -> u32 {
   terms.sort()
   terms.dedup()
   terms.shrink_to_fit()
-  for term in terms { @terms.value_at(term).record_count += 1 }
+  for term in terms { @terms[term].record_count += 1 }
   added = Record { lengths: fields.map(tokens => u32(tokens.size)), terms }
   @live_size += added.size()
   @records.push(added)
@@ -79,17 +81,17 @@ data Occurrence { term: u32, position: u32 }
 // Adds a posting for each different token of a field, and pushes its term's number onto `terms`.
 fn Corpus.add_field(edit self, record: u32, field: Size, tokens: [Text], edit terms: List<u32>) {
   var occurrences = List<Occurrence>()
-  for position, token in tokens {
-    term = u32(@terms.position_or_insert(token, Term {}))
+  for position, term in @vocabulary.add(tokens) {
     occurrences.push(Occurrence { term, position: u32(position) })
   }
 
+  @terms.grow_to(@vocabulary.size, Term {})
   occurrences.sort_by_int(each => each.term)  // The sort is stable, so positions stay in order.
   positions = occurrences.map(each => each.position)
   var start = 0
   for at, occurrence in occurrences {
     if occurrences.get(at + 1)?.term == occurrence.term { continue }
-    edit list = @terms.value_at(occurrence.term).list_to_edit(field)
+    edit list = @terms[occurrence.term].list_to_edit(field)
     list.push(record, u32(tokens.size), positions[start..at + 1])
     terms.push(occurrence.term)
     start = at + 1
@@ -110,7 +112,7 @@ fn Term.list_to_edit(edit self, field: Size) -> edit PostingList {
 
 pub fn Corpus.remove(edit self, record: u32) {
   removed = @records[record].take() else panic("a record is removed only once")
-  for term in removed.terms { @terms.value_at(term).record_count -= 1 }
+  for term in removed.terms { @terms[term].record_count -= 1 }
   for field, length in removed.lengths { @field_totals[field] -= length }
   @record_count -= 1
   @live_size -= removed.size()
@@ -123,12 +125,13 @@ pub fn Corpus.is_mostly_removed(self) -> Bool { @removed_size > @live_size }
 // Drops what removed records left behind. The others keep their order, and are numbered from 0.
 pub fn Corpus.compact(edit self) {
   new_records = renumbering(@records.map(record => record is not none))
-  new_terms = renumbering(@terms.map((_, term) => term.record_count > 0))
+  new_terms = renumbering(@terms.map(term => term.record_count > 0))
 
-  @terms.retain((_, term) => term.record_count > 0)
+  @vocabulary.renumber(new_terms)
+  @terms.retain(term => term.record_count > 0)
   @terms.shrink_to_fit()
   for at in 0..@terms.size {
-    edit lists = @terms.value_at(at).lists
+    edit lists = @terms[at].lists
     for edit each in lists { each.list = each.list.renumbered(new_records) }
     lists.retain(each => not each.list.postings.is_empty())
   }

@@ -38,7 +38,8 @@ test "compaction drops a removed record's postings and terms, and renumbers the 
   expect corpus.is_mostly_removed()
   corpus.compact()
   expect not corpus.is_mostly_removed()
-  expect corpus.terms.keys() == ["a", "c"] and corpus.terms["a"].lists.size == 1
+  expect ["a", "b", "c"].map(token => corpus.vocabulary.find(token)) == [0, none, 1]
+  expect corpus.terms.size == 2 and corpus.terms[0].lists.size == 1
   expect corpus.places("a", 1) == [(0, 2, [1])] and corpus.places("c", 1) == [(0, 2, [0])]
 
   corpus.remove(0)

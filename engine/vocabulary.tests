@@ -1,0 +1,48 @@
+// The plain version is a Map, in which a token's position is its term.
+fn compare(vocabulary: Vocabulary, plain: Map<Text, Bool>, tokens: [Text]) {
+  expect vocabulary.size == plain.size
+  for token in tokens {
+    expect vocabulary.find(token) == plain.position(token).map(at => u32(at))
+  }
+}
+
+fn add_and_drop(tokens: [Text], is_kept: fn(Int) -> Bool) {
+  var vocabulary = Vocabulary.new(), plain = Map<Text, Bool>()
+  compare(vocabulary, plain, tokens)
+  expect vocabulary.add(tokens) == tokens.map(token => u32(plain.position_or_insert(token, true)))
+  compare(vocabulary, plain, tokens)
+
+  var kept = Map<Text, Bool>(), numbers = List<u32?>()
+  for term, token in plain.keys() {
+    numbers.push(if is_kept(term) { u32(kept.position_or_insert(token, true)) } else { none })
+  }
+
+  vocabulary.renumber(numbers)
+  compare(vocabulary, kept, tokens)
+  expect vocabulary.add(tokens) == tokens.map(token => u32(kept.position_or_insert(token, true)))
+}
+
+test "any tokens are numbered as a Map numbers them" (tokens: List<Text>, dropped: Set<u8>) {
+  add_and_drop(tokens + tokens, term => not dropped.has(u8.wrap(term)))
+}
+
+test "tokens that differ in one byte, or only in size, are told apart" {
+  filler = each("a", "\u{0}")
+  var tokens = List<Text>()
+  for size in 0..=longest_short + 2 {
+    tokens.push(filler.repeat(size))
+    for at in 0..size {
+      tokens.push("{filler.repeat(at)}b{filler.repeat(size - at - 1)}")
+    }
+  }
+
+  add_and_drop(tokens, term => term % 3 != 0)
+}
+
+test "tokens that were made to collide are still found" {
+  tokens = List.filled_by(30_000, n => "{n}").filter(token => home(key_of(token.bytes), 256) == 7)
+  var vocabulary = Vocabulary.new()
+  _ = vocabulary.add(tokens)
+  expect not vocabulary.crowded.is_empty()
+  add_and_drop(tokens, term => term % 3 != 0)
+}

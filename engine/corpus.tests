@@ -5,31 +5,40 @@ fn sample() -> Corpus {
   corpus
 }
 
-// Returns the record, the field's length and the positions of each of a token's postings.
-fn Corpus.places(self, token: Str, field: Int) -> List<(u32, u32, List<u32>)> {
-  list = @term(token)?.list(field) else return []
-  list.postings.map(posting => (posting.record, posting.length, list.positions_of(posting).list()))
+// Returns the record and the count of each of a token's postings.
+fn Corpus.places(self, token: Str, field: Int) -> List<(u32, u32)> {
+  list = @fields[field].list(@term(token) else return []) else return []
+  list.postings.map(posting => (posting.record, posting.count))
 }
 
-test "each field has its own postings and positions" {
+fn Corpus.records_with(self, token: Str) -> u32 { @record_counts[@term(token) else return 0] }
+
+fn Corpus.field_totals(self) -> List<u32> { @fields.map(field => field.token_count) }
+
+fn Corpus.occurrences(self, record: u32, phrase: [Text]) -> u32 {
+  @fields[1].texts.occurrences(record, phrase.filter_map(token => @term(token)))
+}
+
+test "each field has its own postings and text" {
   corpus = sample()
-  expect corpus.places("a", 0) == [(0, 1, [0])]
-  expect corpus.places("a", 1) == [(0, 4, [1, 3]), (1, 2, [1])]
+  expect corpus.places("a", 0) == [(0, 1)] and corpus.places("a", 1) == [(0, 2), (1, 1)]
   expect corpus.places("b", 0) == [] and corpus.term("d") is none
+  expect corpus.fields.map(field => field.texts.lengths) == [[1, 0], [4, 2]]
+  expect corpus.occurrences(0, ["b", "a", "c", "a"]) == 1 and corpus.occurrences(1, ["c", "a"]) == 1
 }
 
 test "a record counts once for a token, however often and wherever it has it" {
   corpus = sample()
-  expect corpus.term("a")?.record_count == 2 and corpus.term("b")?.record_count == 1
-  expect corpus.record_count == 2 and corpus.field_totals == [1, 6]
+  expect corpus.records_with("a") == 2 and corpus.records_with("b") == 1
+  expect corpus.record_count == 2 and corpus.field_totals() == [1, 6]
 }
 
 test "removing a record takes it out of every statistic" {
   var corpus = sample()
   corpus.remove(0)
   expect not corpus.has(0) and corpus.has(1)
-  expect corpus.term("a")?.record_count == 1 and corpus.term("b") is none
-  expect corpus.record_count == 1 and corpus.field_totals == [0, 2]
+  expect corpus.records_with("a") == 1 and corpus.term("b") is none
+  expect corpus.record_count == 1 and corpus.field_totals() == [0, 2]
 }
 
 test "compaction drops a removed record's postings and terms, and renumbers the rest" {
@@ -39,8 +48,9 @@ test "compaction drops a removed record's postings and terms, and renumbers the 
   corpus.compact()
   expect not corpus.is_mostly_removed()
   expect ["a", "b", "c"].map(token => corpus.vocabulary.find(token)) == [0, none, 1]
-  expect corpus.terms.size == 2 and corpus.terms[0].lists.size == 1
-  expect corpus.places("a", 1) == [(0, 2, [1])] and corpus.places("c", 1) == [(0, 2, [0])]
+  expect corpus.fields.map(field => field.lists.size) == [0, 2]
+  expect corpus.places("a", 1) == [(0, 1)] and corpus.places("c", 1) == [(0, 1)]
+  expect corpus.fields[1].texts.lengths == [2] and corpus.occurrences(0, ["c", "a"]) == 1
 
   corpus.remove(0)
   expect corpus.term("a") is none and corpus.term("c") is none

@@ -2,7 +2,7 @@
 
 import ./bm25 { Scorer }
 import ./postings { Bound, Posting, PostingList, no_record }
-import ./rising
+import ./texts { Texts }
 
 type Cursor { list: read PostingList, at: Size, record: Int }
 
@@ -23,33 +23,32 @@ fn Cursor.seek(edit self, record: Int) {
 
 fn Cursor.posting(self) -> Posting { @list.postings[@at] }
 
-fn Cursor.positions(self) -> [u32] { @list.positions_of(@posting()) }
-
-// Another token of the phrase, which has to be `distance` positions after the lead.
-type Follower { cursor: Cursor, distance: Int }
-
 // The matcher stops wherever the phrase's rarest token is, which is its lead. The other tokens are
 // looked at only when the score is asked for. A phrase occurs no more often than its lead, so the
 // lead's bounds hold for the phrase.
 pub type Matcher {
   lead: Cursor,
-  followers: List<Follower>,
+  followers: List<Cursor>,
+  terms: List<u32>,
+  texts: read Texts,
   scorer: Scorer,
   last_bound: Bound = Bound { end: 0, ceiling: 0.0 },
-  scratch: List<u32> = [],
 }
 
 // Takes the list of each of the phrase's tokens, in order.
-pub fn Matcher.new(lists: [read PostingList], scorer: Scorer) -> Matcher {
+pub fn Matcher.new(
+  lists: [read PostingList],
+  terms: [u32],
+  texts: read Texts,
+  scorer: Scorer,
+) -> Matcher {
   lead = lists.find_min_by(list => list.postings.size) else panic("a phrase has a token")
-  var followers = List<Follower>()
+  var followers = List<Cursor>()
   for at, list in lists {
-    if at != lead {
-      followers.push(Follower { cursor: Cursor.new(list), distance: at - lead })
-    }
+    if at != lead { followers.push(Cursor.new(list)) }
   }
 
-  Matcher { lead: Cursor.new(lists[lead]), followers, scorer }
+  Matcher { lead: Cursor.new(lists[lead]), followers, terms, texts, scorer }
 }
 
 // The next record that may have the phrase, or no_record.
@@ -82,15 +81,9 @@ pub fn Matcher.count(edit self) -> u32 {
 
   record = @lead.record
   for edit follower in @followers {
-    follower.cursor.seek(record)
-    if follower.cursor.record != record { return 0 }
+    follower.seek(record)
+    if follower.record != record { return 0 }
   }
 
-  @scratch.clear()
-  @scratch.extend(@lead.positions())
-  for follower in @followers {
-    rising.keep_followed(edit @scratch, follower.cursor.positions(), follower.distance)
-  }
-
-  u32(@scratch.size)
+  @texts.occurrences(u32(record), @terms)
 }

@@ -10,7 +10,7 @@ pub const no_record = 1 << 32
 const block_size = 64
 
 // The field's length is kept here, so that scoring a posting reads nothing else.
-pub data Posting { record: u32, count: u32, length: u32, first_position: u32 } where count >= 1
+pub data Posting { record: u32, count: u32, length: u32 } where count >= 1
 
 pub fn Posting.score(self, scorer: Scorer) -> F64 { scorer.score(@count, @length) }
 
@@ -19,12 +19,11 @@ fn Posting.peak(self) -> Peak { Peak { count: @count, length: @length } }
 // Summarizes block_size postings in a row.
 type Block { last_record: u32, peaks: List<Peak> }
 
-// The postings are in order of record. Each one's positions are a rising run in `positions`.
+// The postings are in order of record.
 //
 // The tail, after the last full block, has no summary. So a rare token needs no memory for one.
 pub type PostingList {
   pub readonly postings: List<Posting> = [],
-  positions: List<u32> = [],
   blocks: List<Block> = [],
   peaks: List<Peak> = [],  // These cover all of the blocks.
 }
@@ -47,25 +46,13 @@ spec fn Posting.is_under(self, summary: [Peak]) -> Bool {
 
 pub fn PostingList.new() -> PostingList { PostingList {} }
 
-// Adds a record whose field of `length` tokens has the token at these positions.
-pub fn PostingList.push(edit self, record: u32, length: u32, positions: [u32]) {
-  require positions.size >= 1
+// Adds a record whose field of `length` tokens has the token `count` times.
+pub fn PostingList.push(edit self, record: u32, count: u32, length: u32) {
+  require count >= 1
   require @postings.is_empty() or @postings[@postings.size - 1].record < record
-  claim @postings
-    == old @postings + [
-      Posting {
-        record,
-        count: u32(positions.size),
-        length,
-        first_position: u32(old @positions.size),
-      },
-    ]
+  claim @postings == old @postings + [Posting { record, count, length }]
 
-  claim @positions == old @positions + positions
-
-  first_position = u32(@positions.size)
-  @postings.push(Posting { record, count: u32(positions.size), length, first_position })
-  @positions.extend(positions)
+  @postings.push(Posting { record, count, length })
   if @postings.size % block_size != 0 { return }
 
   var block = Block { last_record: record, peaks: [] }
@@ -143,18 +130,12 @@ fn PostingList.tail_ceiling(self, scorer: Scorer) -> F64 {
   highest
 }
 
-pub fn PostingList.positions_of(self, posting: Posting) -> [u32] {
-  from self
-
-  @positions[posting.first_position..Int(posting.first_position) + posting.count]
-}
-
 // Returns the postings of the records that have a new number, under that number.
 pub fn PostingList.renumbered(self, numbers: [u32?]) -> PostingList {
   var list = PostingList.new()
   for posting in @postings {
     record = numbers[posting.record] else continue
-    list.push(record, posting.length, @positions_of(posting))
+    list.push(record, posting.count, posting.length)
   }
 
   list

@@ -5,7 +5,7 @@ fn random_list(seed: u32, size: Size) -> PostingList {
   var rng = random.new(seed), list = PostingList.new()
   for at in 0..size {
     count = rng.between(1, 9)
-    list.push(u32(3 * at), u32(count + rng.below(200)), List.filled_by(count, n => u32(n)))
+    list.push(u32(3 * at), u32(count), u32(count + rng.below(200)))
   }
 
   list

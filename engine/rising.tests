@@ -10,9 +10,3 @@ test "galloping finds each item of a long list" {
   items = List.filled_by(100, at => u32(2 * at))
   for at in 0..=100 { expect gallop(items, 0, 2 * at - 1, n => n) == at }
 }
-
-test "a start is kept if it's followed at that distance" (a: List<u8>, b: List<u8>, distance: i8) {
-  var starts = in_order(a)
-  keep_followed(edit starts, in_order(b), distance)
-  expect starts == in_order(a).filter(start => b.any(n => Int(n) == Int(start) + distance))
-}

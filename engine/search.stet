@@ -1,7 +1,7 @@
 // Turns a query's clauses into matchers, with the collection's statistics as they are now.
 
 import ./bm25 { Scorer }
-import ./corpus { Corpus, Term }
+import ./corpus { Corpus }
 import ./filter { Filter }
 import ./matcher { Matcher }
 import ./postings { PostingList }
@@ -19,22 +19,29 @@ pub fn rank(corpus: Corpus, weights: [F64], clauses: Clauses, limit: Size) -> Ra
 fn matchers_for(corpus: Corpus, weights: [F64], phrase: [Text]) -> List<Matcher> {
   from corpus
 
-  var terms = List<read Term>(), rarity = 0.0
+  var terms = List<u32>(), rarity = 0.0
   for token in phrase {
     term = corpus.term(token) else return []
-    rarity += bm25.rarity(term.record_count, corpus.record_count)
+    rarity += bm25.rarity(corpus.record_counts[term], corpus.record_count)
     terms.push(term)
   }
 
   var matchers = List<Matcher>()
-  for field, weight in weights {
+  for at, field in corpus.fields {
     var lists = List<read PostingList>()
-    for term in terms { lists.push(term.list(field) else break) }
+    for term in terms { lists.push(field.list(term) else break) }
 
     // A field with no tokens left can still have the postings of removed records.
-    tokens = corpus.field_totals[field]
+    tokens = field.token_count
     if lists.size < terms.size or tokens == 0 { continue }
-    matchers.push(Matcher.new(lists, Scorer.new(weight, rarity, tokens, corpus.record_count)))
+    matchers.push(
+      Matcher.new(
+        lists,
+        terms,
+        field.texts,
+        Scorer.new(weights[at], rarity, tokens, corpus.record_count),
+      )
+    )
   }
 
   matchers

@@ -1,0 +1,55 @@
+// These differ in only one of the three parts that a term is stored in.
+const confusable: List<u32> = [0, 1, 256, 1 << 23, 0xffff_ffff]
+
+fn terms_of(choices: [u8]) -> List<u32> { choices.map(n => confusable[n % confusable.size]) }
+
+fn texts_of(records: [List<u32>]) -> Texts {
+  var texts = Texts.new()
+  for terms in records {
+    texts.push(terms, List.filled_by(terms.size, at => u8(not terms[..at].has(terms[at]))))
+  }
+
+  texts
+}
+
+fn plain_occurrences(terms: [u32], phrase: [u32]) -> Int {
+  var count = 0
+  for start in 0..terms.size { count += Int(terms[start..].starts_with(phrase)) }
+  count
+}
+
+test "a phrase is counted as a scan counts it" (choices: List<List<u8>>, wanted: List<u8>) {
+  records = choices.map(each => terms_of(each).repeat(5))
+  texts = texts_of(records)
+  for size in [2, 3, 4, 5, wanted.size].filter(size => 2 <= size <= wanted.size) {
+    phrase = terms_of(wanted[..size])
+    for record, terms in records {
+      expect texts.occurrences(u32(record), phrase) == plain_occurrences(terms, phrase)
+    }
+  }
+}
+
+test "a phrase is found anywhere in a block, and never runs into the next record" {
+  before = List.filled(each(0..=130), u32(7))
+  texts = texts_of([before + [1, 2, 3], before + [1, 2], [3]])
+  expect [0, 1, 2].map(record => texts.occurrences(u32(record), [1, 2, 3])) == [1, 0, 0]
+  expect texts.occurrences(0, before + [1, 2]) == 1
+}
+
+test "a length is exact however long it is, until its record is removed" {
+  length = each(0, 1, 65_534, 65_535, 65_536)
+  var texts = texts_of([[1], List.filled(length, u32(0))]), counts: List<u32> = [5, 5]
+  expect texts.length(1) == length
+  texts.remove(1, edit counts)
+  expect texts.length(1) == 0 and counts == [u32(5 - min(length, 1)), 5]
+}
+
+test "renumbering gives what adding only the rest would have" {
+  var texts = texts_of([[0, 1], [300, 2, 300], [], [1], [2]])
+  var new_terms = List<u32?>.filled(301, none)
+  (new_terms[2], new_terms[300]) = (0, 1)
+  texts.renumber([none, 0, 1, none, 2], new_terms)
+  expected = texts_of([[1, 0, 1], [], [0]])
+  expect texts.low[..4] == expected.low[..4]
+  expect Texts { ..texts, low: expected.low } == expected
+}

@@ -4,7 +4,7 @@
 // Removing a record corrects the statistics at once, but leaves its postings in place until
 // the next compaction.
 
-import ./postings { PostingList }
+import ./postings { Posting, PostingList }
 import ./texts { Texts }
 import ./vocabulary { Vocabulary }
 
@@ -123,8 +123,10 @@ fn Field.add(
     @lists.prefetch(@list_numbers[term])
   }
 
+  for term in different { @lists[@list_numbers[term]].prefetch_for(record) }
   for term in different {
-    @lists[@list_numbers[term]].push(record, tallies[term] & ~in_earlier_field, u32(terms.size))
+    count = tallies[term] & ~in_earlier_field
+    @lists[@list_numbers[term]].push(record, count, earlier => @texts.length(earlier))
     tallies[term] = in_earlier_field
   }
 }
@@ -163,10 +165,13 @@ pub fn Corpus.compact(edit self) {
 
 fn Field.renumber(edit self, new_records: [u32?], new_terms: [u32?]) {
   @texts.renumber(new_records, new_terms)
-  for edit list in @lists { list = list.renumbered(new_records) }
+  var scratch = List<Posting>()
+  for edit list in @lists {
+    list.renumber(new_records, edit scratch, record => @texts.length(record))
+  }
 
-  new_lists = renumbering(@lists.map(list => not list.postings.is_empty()))
-  @lists.retain(list => not list.postings.is_empty())
+  new_lists = renumbering(@lists.map(list => list.size > 0))
+  @lists.retain(list => list.size > 0)
   @lists.shrink_to_fit()
   for term, number in @list_numbers.take() {
     if new_terms[term] is none { continue }

@@ -8,7 +8,7 @@ fn sample() -> Corpus {
 // Returns the record and the count of each of a token's postings.
 fn Corpus.places(self, token: Str, field: Int) -> List<(u32, u32)> {
   list = @fields[field].list(@term(token) else return []) else return []
-  list.postings.map(posting => (posting.record, posting.count))
+  list.postings().map(posting => (posting.record, posting.count))
 }
 
 fn Corpus.records_with(self, token: Str) -> u32 { @record_counts[@term(token) else return 0] }

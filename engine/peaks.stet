@@ -4,6 +4,7 @@
 // posting scores no more than one with as many occurrences in a field that's no longer. So we keep
 // the postings that no other outdoes in both ways, and score those afresh in each search.
 
+import masks
 import ./bm25 { Scorer }
 
 pub data Peak { count: u32, length: u32 } where count >= 1
@@ -47,4 +48,42 @@ pub proof fn ceiling_is_safe(peaks: [Peak], scorer: Scorer, count: u32, length: 
 
   at = peaks.find_where(peak => peak.count >= count and peak.length <= length) else return
   bm25.more_and_shorter_scores_no_less(scorer, count, length, peaks[at].count, peaks[at].length)
+}
+
+const tabled_counts = 32
+
+// Finds the peaks of many postings at once, by keeping the shortest length for each count.
+pub type Shortest {
+  // Each is one less than a length. A length of 0 wraps around, and so is never the shortest.
+  by_count: [u32; tabled_counts] = [u32.max_value(); tabled_counts],
+  larger: List<Peak> = [],
+}
+
+pub fn Shortest.new() -> Shortest { Shortest {} }
+
+// A length of 0 stands for a record that was removed, and is ignored.
+pub inline fn Shortest.add(edit self, count: u32, length: u32) {
+  if count < tabled_counts {
+    @by_count[count] = min(@by_count[count], length -% 1)
+  } else if length > 0 {
+    include(edit @larger, Peak { count, length })
+  }
+}
+
+pub inline fn Shortest.push_peaks(self, edit peaks: List<Peak>) {
+  var shortest = u32.max_value()
+  for peak in @larger {
+    peaks.push(peak)
+    shortest = min(shortest, peak.length - 1)
+  }
+
+  var used = u64(masks.bitmask_x32(count => @by_count[count] < shortest))
+  while used != 0 {
+    count = used.bit_width() - 1
+    used ^= 1 << count
+    if @by_count[count] < shortest {
+      shortest = @by_count[count]
+      peaks.push(Peak { count: u32(count), length: shortest + 1 })
+    }
+  }
 }

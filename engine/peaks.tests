@@ -21,3 +21,15 @@ test "only the postings that nothing outdoes are kept" {
 
   expect peaks == [Peak { count: 5, length: 50 }, Peak { count: 2, length: 9 }]
 }
+
+test "the table finds the same peaks as including each posting" (postings: List<(u8, u8)>) {
+  var shortest = Shortest.new(), expected = List<Peak>(), found = List<Peak>()
+  for (number, length) in postings {
+    count = u32(number % 40) + 1
+    shortest.add(count, length)
+    if length > 0 { include(edit expected, Peak { count, length }) }
+  }
+
+  shortest.push_peaks(edit found)
+  expect found.sorted_by(peak => peak.count) == expected.sorted_by(peak => peak.count)
+}

@@ -1,142 +1,326 @@
-// Where one token occurs in one field, over all records.
+// Which records have one term in one field, and how often.
 
+import hint
+import masks
 import ./bm25 { Scorer }
-import ./peaks { Peak }
+import ./peaks { Peak, Shortest }
 import ./rising
 
 // Comes after every record's number.
 pub const no_record = 1 << 32
 
-const block_size = 64
+// How many places a block has.
+const sparse_block = 64
+const dense_block = 1024
 
-// The field's length is kept here, so that scoring a posting reads nothing else.
-pub data Posting { record: u32, count: u32, length: u32 } where count >= 1
+// A list becomes dense once one record in this many has the term, and stays so until half as many
+// do.
+const dense_share = 16
 
-pub fn Posting.score(self, scorer: Scorer) -> F64 { scorer.score(@count, @length) }
+pub data Posting { record: u32, count: u32 }
 
-fn Posting.peak(self) -> Peak { Peak { count: @count, length: @length } }
-
-// Summarizes block_size postings in a row.
-type Block { last_record: u32, peaks: List<Peak> }
-
-// The postings are in order of record.
+// A list is a row of places, in order of record, and has one of two forms:
+// - A sparse list's place is four bytes, which hold a record above `count_bits` bits of its count.
+//   Those are 8, until the records' numbers need some of them.
+// - A dense list has a place of one byte for every record, which holds the count, or 0.
 //
-// The tail, after the last full block, has no summary. So a rare token needs no memory for one.
+// A count that doesn't fit is stored as all ones, and can be found in the summary.
+//
+// `bytes` has zeros after the last posting, but never goes past the end of that posting's block. So
+// `push` notices a full block when it runs out of room. The places after the last summarized block
+// are the tail.
 pub type PostingList {
-  pub readonly postings: List<Posting> = [],
-  blocks: List<Block> = [],
-  peaks: List<Peak> = [],  // These cover all of the blocks.
+  bytes: List<u8> = [],
+  pub readonly size: u32 = 0,
+  count_bits: CountBits = 8,
+  is_dense: Bool = false,
+  summary: Box<Summary>? = none,  // A rare term needs no memory for one.
 }
-  claim @blocks.size == @postings.size / block_size
-  claim every i in 0..@postings.size {
-    every j in 0..i { @postings[j].record < @postings[i].record }
-  }
 
-  claim every at, block in @blocks {
-    block.last_record == @postings[at * block_size + block_size - 1].record
-  }
+type CountBits = u8 where it <= 8
 
-  claim every i in 0..@blocks.size * block_size {
-    @postings[i].is_under(@blocks[i / block_size].peaks) and @postings[i].is_under(@peaks)
-  }
+// A block's peaks are in `block_peaks`, after those of the block before.
+type Block { last_record: u32, peaks_end: u32 }
 
-spec fn Posting.is_under(self, summary: [Peak]) -> Bool {
-  peaks.is_covered(summary, @count, @length)
+type Summary {
+  blocks: List<Block> = [],
+  block_peaks: List<Peak> = [],
+  peaks: List<Peak> = [],  // These cover all of the blocks.
+  large: List<Posting> = [],
 }
 
 pub fn PostingList.new() -> PostingList { PostingList {} }
 
-// Adds a record whose field of `length` tokens has the token `count` times.
-pub fn PostingList.push(edit self, record: u32, count: u32, length: u32) {
-  require count >= 1
-  require @postings.is_empty() or @postings[@postings.size - 1].record < record
-  claim @postings == old @postings + [Posting { record, count, length }]
+inline fn PostingList.count_mask(self) -> u32 { (u32(1) << @count_bits) - 1 }
 
-  @postings.push(Posting { record, count, length })
-  if @postings.size % block_size != 0 { return }
-
-  var block = Block { last_record: record, peaks: [] }
-  for posting in @postings.last_items(block_size) {
-    peaks.include(edit block.peaks, posting.peak())
-  }
-
-  for peak in block.peaks { peaks.include(edit @peaks, peak) }
-  @blocks.push(block)
+fn PostingList.block_size(self) -> Int {
+  if @is_dense { dense_block } else { sparse_block }
 }
 
-// Returns the first posting from `start` on that's for this record or a later one, or else the
-// number of postings.
-pub fn PostingList.find(self, start: Size, record: Int) -> Size {
-  require start <= @postings.size
-  claim start <= result <= @postings.size
-  claim every i in start..@postings.size { (@postings[i].record < record) == (i < result) }
+fn PostingList.blocks(self) -> [Block] {
+  if @summary is some(summary) { summary.blocks[..] } else { [] }
+}
 
-  block_start = @find_block(start, record) * block_size
-  rising.gallop(@postings, max(start, block_start), record, posting => posting.record)
+fn PostingList.summary_to_edit(edit self) -> edit Summary {
+  if @summary is none { @summary = Box.of(Summary {}) }
+  edit summary = @summary else panic("it was just made")
+  summary.value
+}
+
+// A dense list has three spare bytes, so that `push` can write four to either form.
+pub fn PostingList.place_count(self) -> Size {
+  if @is_dense { @bytes.size - 3 } else { @size }
+}
+
+// Where in `bytes` this record's posting would be added. The form can't be predicted, so this and
+// `push` don't branch on it.
+inline fn PostingList.offset_for(self, record: u32) -> Int {
+  [4 * Int(@size), Int(record)][Int(@is_dense)]
+}
+
+pub inline fn PostingList.prefetch_for(self, record: u32) { @bytes.prefetch(@offset_for(record)) }
+
+// Adds a record that comes after all of the list's. `length_of` gives the length of the field in an
+// earlier record, or 0 if that was removed.
+pub inline fn PostingList.push(edit self, record: u32, count: u32, length_of: fn(u32) -> u32) {
+  require count >= 1
+
+  at = @offset_for(record)
+  word = (u64(record) * u64(not @is_dense)) << @count_bits | u64(count)
+  if at + 4 <= @bytes.size and count < @count_mask() and word >> 32 == 0 {
+    @bytes.store_le32(at, u32(word))
+    @size += 1
+  } else {
+    @make_room_and_push(Posting { record, count }, length_of)
+  }
+}
+
+fn PostingList.make_room_and_push(edit self, posting: Posting, length_of: fn(u32) -> u32) {
+  hint.no_inline()
+  if @needs_new_form(posting.record) {
+    var postings = @postings()
+    postings.push(posting)
+    self = PostingList.of(postings, length_of)
+    return
+  }
+
+  if @is_dense {
+    block = Int(posting.record) / dense_block
+    @grow_to((block + 1) * dense_block + 3)
+    @summarize(block, length_of)
+  } else if 4 * Int(@size) == @bytes.size {
+    @grow_to(
+      4 * if @size < sparse_block { max(4, 2 * Int(@size)) } else { Int(@size) + sparse_block }
+    )
+    @summarize(@size / sparse_block, length_of)
+  }
+
+  @write(posting)
+}
+
+fn PostingList.needs_new_form(self, record: u32) -> Bool {
+  if @is_dense { return 2 * dense_share * Int(@size) < record }
+  record.leading_zeros() < @count_bits or suits_dense(@size, record)
+}
+
+fn suits_dense(size: Size, last_record: u32) -> Bool {
+  size >= 2 * sparse_block and dense_share * size > last_record
+}
+
+// A List would double its memory. This reserves what `capacity_for` gives, which wastes less.
+fn PostingList.grow_to(edit self, size: Size) {
+  @bytes.reserve_exact(capacity_for(size) - @bytes.size)
+  @bytes.grow_to(size, 0)
+}
+
+// Rounds up to a number that has at most two significant bits.
+fn capacity_for(size: Size) -> Size { size.round_up(1 << max(u64(size).bit_width() - 2, 0)) }
+
+// The list has to have room.
+inline fn PostingList.write(edit self, posting: Posting) {
+  count = min(posting.count, @count_mask())
+  if count == @count_mask() and posting.count > 1 { @summary_to_edit().large.push(posting) }
+  word = if @is_dense { count } else { posting.record << @count_bits | count }
+  @bytes.store_le32(@offset_for(posting.record), word)
+  @size += 1
+}
+
+// Makes a list in the form that suits these postings, which have to be in order.
+pub fn PostingList.of(postings: [Posting], length_of: fn(u32) -> u32) -> PostingList {
+  last = postings.last()?.record else return PostingList {}
+  var list = PostingList { is_dense: suits_dense(postings.size, last) }
+  if list.is_dense {
+    list.grow_to((Int(last) + 1).round_up(dense_block) + 3)
+  } else {
+    list.count_bits = u8(min(8, last.leading_zeros()))
+    step = min(sparse_block, 1 << u64(max(3, postings.size - 1)).bit_width())
+    list.grow_to(4 * postings.size.round_up(step))
+  }
+
+  for posting in postings { list.write(posting) }
+  list.summarize((list.place_count() - 1) / list.block_size(), length_of)
+  list
+}
+
+// Summarizes blocks until this many have been.
+simd fn PostingList.summarize(edit self, count: Int, length_of: fn(u32) -> u32) {
+  for block in @blocks().size..count {
+    (from, to) = (block * @block_size(), (block + 1) * @block_size())
+    var shortest = Shortest.new()
+    @each(from, to, posting => shortest.add(posting.count, length_of(posting.record)))
+    last_record = u32(@record_at(to - 1))
+
+    edit summary = @summary_to_edit()
+    first_peak = summary.block_peaks.size
+    shortest.push_peaks(edit summary.block_peaks)
+    for peak in summary.block_peaks[first_peak..] { peaks.include(edit summary.peaks, peak) }
+    summary.blocks.push(Block { last_record, peaks_end: u32(summary.block_peaks.size) })
+  }
+}
+
+// Gives the count that a record's place stands for.
+inline fn PostingList.full_count(self, record: u32, stored: u32) -> u32 {
+  if stored < @count_mask() { stored } else { @large_count(record) }
+}
+
+// With one bit or none for a count, a 1 is stored as all ones too.
+fn PostingList.large_count(self, record: u32) -> u32 {
+  hint.no_inline()
+  summary = @summary else return 1
+  at = summary.large.partition_point(posting => posting.record < record)
+  if summary.large.get(at) is some(posting) and posting.record == record {
+    posting.count
+  } else {
+    1
+  }
+}
+
+inline fn PostingList.sparse_at(self, place: Int) -> Posting {
+  word = @bytes.load_le32(4 * place)
+  record = word >> @count_bits
+  Posting { record, count: @full_count(record, word & @count_mask()) }
+}
+
+// Visits the postings in a range of places. In a dense list, it has to start at a multiple of 64.
+inline fn PostingList.each(self, from: Int, to: Int, visit: fn(Posting)) {
+  if not @is_dense {
+    for place in from..to { visit(@sparse_at(place)) }
+    return
+  }
+
+  for base in from..to by 64 {
+    counts = @bytes[base..base + 64]
+    var present = masks.bitmask_x64(k => counts[k] != 0)
+    while present != 0 {
+      k = masks.first_set_bit(present)
+      record = u32(base + k)
+      visit(Posting { record, count: @full_count(record, counts[k]) })
+      present = masks.clear_first_set_bit(present)
+    }
+  }
+}
+
+pub simd fn PostingList.postings(self) -> List<Posting> {
+  var all = List<Posting>()
+  @each(0, @place_count(), posting => all.push(posting))
+  all
+}
+
+// The record that a place is for, or no_record past the last place.
+pub inline fn PostingList.record_at(self, place: Size) -> Int {
+  if place >= @place_count() { return no_record }
+  if @is_dense { place } else { @bytes.load_le32(4 * place) >> @count_bits }
+}
+
+pub fn PostingList.count_at(self, place: Size) -> u32 {
+  if @is_dense { @full_count(u32(place), @bytes[place]) } else { @sparse_at(place).count }
+}
+
+// Returns the first place from `start` on that has a posting for this record or a later one, or
+// else the number of places.
+pub fn PostingList.find(self, start: Size, record: Int) -> Size {
+  require start <= @place_count()
+
+  end = @place_count()
+  if @is_dense {
+    var place = min(max(start, record), end)
+    while place < end and @bytes[place] == 0 { place += 1 }
+    return place
+  }
+
+  block = @find_block(start, record)
+  var low = max(start, block * sparse_block), size = min(end, (block + 1) * sparse_block) - low
+  while size > 0 {
+    half = size / 2
+    low += (size - half) * Int(@bytes.load_le32(4 * (low + half)) >> @count_bits < record)
+    size = half
+  }
+
+  low
 }
 
 // Returns the number of blocks if the record would be in the tail.
 fn PostingList.find_block(self, start: Size, record: Int) -> Size {
-  rising.gallop(@blocks, start / block_size, record, block => block.last_record)
+  blocks = @blocks()
+  rising.gallop(blocks, min(start / @block_size(), blocks.size), record, block => block.last_record)
 }
 
 // No record in a stretch that stops just before `end` scores more than `ceiling`.
 pub data Bound { end: Int, ceiling: F64 }
 
-// Bounds the stretch from this record to the end of its block, leaving out the postings before
+// Bounds the stretch from this record to the end of its block, leaving out the places before
 // `start`.
-pub fn PostingList.bound(self, start: Size, record: Int, scorer: Scorer) -> Bound {
-  require start <= @postings.size
-  claim result.end > record or record >= no_record
-  claim every i in start..@postings.size {
-    if record <= @postings[i].record < result.end { @postings[i].score(scorer) <= result.ceiling }
-  }
-
+pub fn PostingList.bound(
+  self,
+  start: Size,
+  record: Int,
+  scorer: Scorer,
+  length_of: fn(u32) -> u32,
+) -> Bound {
   at = @find_block(start, record)
-  block = @blocks.get(at) else return Bound { end: no_record, ceiling: @tail_ceiling(scorer) }
-  prove every i in at * block_size..(at + 1) * block_size {
-    @postings[i].score(scorer) <= peaks.ceiling(block.peaks, scorer)
-  } by {
-    peaks.ceiling_is_safe(block.peaks, scorer, @postings[i].count, @postings[i].length)
-  }
+  block = @blocks().get(at)
+    else return Bound { end: no_record, ceiling: @tail_ceiling(scorer, length_of) }
+  Bound { end: Int(block.last_record) + 1, ceiling: peaks.ceiling(@peaks_of(at, at + 1), scorer) }
+}
 
-  Bound { end: Int(block.last_record) + 1, ceiling: peaks.ceiling(block.peaks, scorer) }
+// The peaks of a range of blocks.
+inline fn PostingList.peaks_of(self, from: Int, to: Int) -> [Peak] {
+  summary = @summary else return []
+  first = if from == 0 { 0 } else { summary.blocks[from - 1].peaks_end }
+  summary.block_peaks[first..summary.blocks[to - 1].peaks_end]
 }
 
 // The highest score in the whole list.
-pub fn PostingList.ceiling(self, scorer: Scorer) -> F64 {
-  claim every posting in @postings { posting.score(scorer) <= result }
-
-  prove every i in 0..@blocks.size * block_size {
-    @postings[i].score(scorer) <= peaks.ceiling(@peaks, scorer)
-  } by {
-    peaks.ceiling_is_safe(@peaks, scorer, @postings[i].count, @postings[i].length)
-  }
-
-  max(peaks.ceiling(@peaks, scorer), @tail_ceiling(scorer))
+pub fn PostingList.ceiling(self, scorer: Scorer, length_of: fn(u32) -> u32) -> F64 {
+  tail = @tail_ceiling(scorer, length_of)
+  if @summary is some(summary) { max(peaks.ceiling(summary.peaks, scorer), tail) } else { tail }
 }
 
-fn PostingList.tail_ceiling(self, scorer: Scorer) -> F64 {
-  claim result >= 0.0
-  claim every i in @blocks.size * block_size..@postings.size {
-    @postings[i].score(scorer) <= result
-  }
-
+simd fn PostingList.tail_ceiling(self, scorer: Scorer, length_of: fn(u32) -> u32) -> F64 {
   var highest = 0.0
-  for posting in @postings[@blocks.size * block_size..] {
-    highest = max(highest, posting.score(scorer))
-  }
+  @each(@blocks().size * @block_size(), @place_count(), posting => {
+    length = length_of(posting.record)
+    if length > 0 { highest = max(highest, scorer.score(posting.count, length)) }
+  })
 
   highest
 }
 
-// Returns the postings of the records that have a new number, under that number.
-pub fn PostingList.renumbered(self, numbers: [u32?]) -> PostingList {
-  var list = PostingList.new()
-  for posting in @postings {
-    record = numbers[posting.record] else continue
-    list.push(record, posting.count, posting.length)
-  }
+// Keeps the postings of the records that have a new number, under that number. `length_of` is given
+// the new numbers, and `scratch` is only there to be reused.
+pub simd fn PostingList.renumber(
+  edit self,
+  numbers: [u32?],
+  edit scratch: List<Posting>,
+  length_of: fn(u32) -> u32,
+) {
+  scratch.grow_to(@size, Posting { record: 0, count: 0 })
+  var kept = 0
+  @each(0, @place_count(), posting => {
+    number = numbers[posting.record]
+    scratch[kept] = Posting { ..posting, record: number else 0 }
+    kept += Int(number is not none)
+  })
 
-  list
+  self = PostingList.of(scratch[..kept], length_of)
 }

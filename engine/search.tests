@@ -15,11 +15,18 @@ fn ranked(corpus: Corpus, wanted: Query, limit: Size) -> Ranking {
 
 fn Ranking.records(self) -> List<u32> { @best.map(scored => scored.record) }
 
+// A common word's blocks have 1,024 places, and a rarer word's have 64.
 test "one word's search reads only the blocks that can improve on what it has" {
-  corpus = corpus_of(3000, n => if n == 2000 { "a a" } else if n == 0 { "a" } else { "a b c" })
+  (gap, block_size) = each((1, 1024), (20, 64))
+  corpus = corpus_of(12_000, n => match n {
+    0 => "a"
+    8000 => "a a"
+    else => if n % gap == 0 { "a b c" } else { "d b c" }
+  })
+
   ranking = ranked(corpus, Query.words("a"), 1)
-  expect ranking.records() == [2000] and ranking.visited <= 1 + 64
-  expect ranked(corpus, Query.words("a"), 3000).visited == 3000
+  expect ranking.records() == [8000] and ranking.visited <= 1 + block_size
+  expect ranked(corpus, Query.words("a"), 12_000).visited == 12_000 / gap
 }
 
 test "records that have only the common word are skipped" {

@@ -37,6 +37,29 @@ pub fn Scorer.score(self, count: u32, length: u32) -> F64 {
 
 fn Scorer.damping(self, length: u32) -> F64 { k1 * (1.0 - b) + @cost_per_token * F64(length) }
 
+// A test, with no division, of whether a posting may score as much as is needed. It can pass one
+// that falls just short, but never fails one that doesn't.
+pub type Cutoff { length_per_count: F32, allowance: F32 }
+
+// Solves the formula for the length. The margins are far wider than any rounding here or in
+// `score`, except among the tiniest floats, so a need that small passes everything.
+pub fn Scorer.cutoff(self, need: F64) -> Cutoff {
+  if need < 1e-290 {
+    return Cutoff { length_per_count: F32.infinity(), allowance: 0.0 }
+  }
+
+  damping_per_count = @scale / need * (1.0 + 1e-5) - 1.0
+  Cutoff {
+    length_per_count: F32(damping_per_count / @cost_per_token),
+    allowance: F32(k1 * (1.0 - b) / @cost_per_token),
+  }
+}
+
+// A shorter length than the field's is safe to give. A count or a length of 0 doesn't pass.
+pub inline fn Cutoff.passes(self, count: u32, length: u32) -> Bool {
+  (F32(length) + @allowance < F32(count) * @length_per_count) & (length != 0)
+}
+
 // This is about the rounded scores that a search really computes.
 pub proof fn more_and_shorter_scores_no_less(
   scorer: Scorer,

@@ -45,6 +45,9 @@ pub fn Corpus.new(field_count: Size) -> Corpus {
 
 pub fn Corpus.has(self, record: u32) -> Bool { @is_present[record] }
 
+// The number that the next record will get.
+pub fn Corpus.next_record(self) -> Int { @is_present.size }
+
 // Returns none if no record has the token now.
 pub fn Corpus.term(self, token: Str) -> u32? {
   term = try @vocabulary.find(token)

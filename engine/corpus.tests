@@ -23,7 +23,7 @@ test "each field has its own postings and text" {
   corpus = sample()
   expect corpus.places("a", 0) == [(0, 1)] and corpus.places("a", 1) == [(0, 2), (1, 1)]
   expect corpus.places("b", 0) == [] and corpus.term("d") is none
-  expect corpus.fields.map(field => field.texts.lengths) == [[1, 0], [4, 2]]
+  expect corpus.fields.map(field => field.texts.lengths[..2].list()) == [[1, 0], [4, 2]]
   expect corpus.occurrences(0, ["b", "a", "c", "a"]) == 1 and corpus.occurrences(1, ["c", "a"]) == 1
 }
 
@@ -50,7 +50,7 @@ test "compaction drops a removed record's postings and terms, and renumbers the 
   expect ["a", "b", "c"].map(token => corpus.vocabulary.find(token)) == [0, none, 1]
   expect corpus.fields.map(field => field.lists.size) == [0, 2]
   expect corpus.places("a", 1) == [(0, 1)] and corpus.places("c", 1) == [(0, 1)]
-  expect corpus.fields[1].texts.lengths == [2] and corpus.occurrences(0, ["c", "a"]) == 1
+  expect corpus.fields[1].texts.lengths[..2] == [2, 0] and corpus.occurrences(0, ["c", "a"]) == 1
 
   corpus.remove(0)
   expect corpus.term("a") is none and corpus.term("c") is none

@@ -1,21 +1,24 @@
-// Decides which records a search may return. Each call's record mustn't be before the last call's.
+// Decides which records a search may return.
 
-import ./corpus { Corpus }
+import ./best { Scored }
 import ./matcher { Matcher }
-import ./postings { no_record }
+import ./postings { Hit, no_record }
 
-// Each required phrase has a matcher for each field that it may be in.
-pub data Filter { corpus: read Corpus, required: List<List<Matcher>>, excluded: List<Matcher> }
+// A required phrase has a matcher for each field that it may be in. Those are among the search's
+// scored matchers, and this is their range.
+pub data Required { from: Size, to: Size }
+
+pub data Filter { required: List<Required>, excluded: List<Matcher> }
 
 // Passes over records that lack a required phrase's lead. The one that it stops at may still not
 // be allowed.
-pub fn Filter.skip(edit self, start: Int) -> Int {
+pub fn Filter.skip(self, edit matchers: [Matcher], start: Int) -> Int {
   var record = start
-  for edit fields in @required {
+  for range in @required {
     var nearest = no_record
-    for edit field in fields {
+    for edit field in matchers[range.from..range.to] {
       field.seek(record)
-      nearest = min(nearest, field.record())
+      nearest = min(nearest, field.record)
     }
 
     record = nearest
@@ -24,20 +27,32 @@ pub fn Filter.skip(edit self, start: Int) -> Int {
   record
 }
 
-pub fn Filter.allows(edit self, record: u32) -> Bool {
-  if not @corpus.has(record) { return false }
-  for edit fields in @required {
-    if not any_matches(edit fields, record) { return false }
+// Drops the candidates that aren't allowed. `hits` is only there to be reused.
+pub fn Filter.apply(
+  self,
+  matchers: [Matcher],
+  edit candidates: List<Scored>,
+  edit hits: List<Hit>,
+) {
+  if not @excluded.is_empty() { keep(edit candidates, @excluded, false, edit hits) }
+  for range in @required {
+    keep(edit candidates, matchers[range.from..range.to], true, edit hits)
   }
-
-  not any_matches(edit @excluded, record)
 }
 
-fn any_matches(edit matchers: [Matcher], record: u32) -> Bool {
-  for edit each in matchers {
-    each.seek(record)
-    if each.record() == record and each.count() > 0 { return true }
+// Keeps the candidates that one of the matchers finds, or else those that none does.
+fn keep(edit candidates: List<Scored>, matchers: [Matcher], if_found: Bool, edit hits: List<Hit>) {
+  if candidates.is_empty() { return }
+  var is_found = List.filled(candidates.size, false), size = 0
+  for each in matchers {
+    each.find_among(candidates, edit hits)
+    for hit in hits { is_found[hit.slot] = true }
   }
 
-  false
+  for at in 0..candidates.size {
+    candidates[size] = candidates[at]
+    size += Int(is_found[at] == if_found)
+  }
+
+  candidates.truncate(size)
 }

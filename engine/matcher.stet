@@ -1,94 +1,113 @@
-// Walks the records that have one phrase in one field. A single word is a phrase of one token.
+// Finds and scores one phrase in one field. A single word is a phrase of one token.
 
+import ./best { Scored }
 import ./bm25 { Scorer }
-import ./postings { Bound, PostingList }
+import ./postings { Hit, PostingList }
 import ./texts { Texts }
 
-type Cursor { list: read PostingList, at: Size, record: Int }
-
-fn Cursor.new(list: read PostingList) -> Cursor {
-  var cursor = Cursor { list, at: 0, record: 0 }
-  cursor.move_to(list.find(0, 0))
-  cursor
-}
-
-fn Cursor.move_to(edit self, at: Size) {
-  @at = at
-  @record = @list.record_at(at)
-}
-
-fn Cursor.seek(edit self, record: Int) {
-  if @record < record { @move_to(@list.find(@at + 1, record)) }
-}
-
-fn Cursor.count(self) -> u32 { @list.count_at(@at) }
-
-// The matcher stops wherever the phrase's rarest token is, which is its lead. The other tokens are
-// looked at only when the score is asked for. A phrase occurs no more often than its lead, so the
-// lead's bounds hold for the phrase.
+// The phrase's rarest token is its lead, and the others follow, from rare to common. A phrase
+// occurs no more often than its lead, so the lead's bounds hold for the phrase.
 pub type Matcher {
-  lead: Cursor,
-  followers: List<Cursor>,
-  terms: List<u32>,
+  lead: read PostingList,
+  followers: List<read PostingList>,
+  phrase: List<u32>,  // This is empty for a single word.
   texts: read Texts,
   scorer: Scorer,
-  last_bound: Bound = Bound { end: 0, ceiling: 0.0 },
+  place: Size = 0,                // In the lead.
+  pub readonly record: Int = -1,  // The next that may have the phrase, once `seek` has been called.
 }
 
-// Takes the list of each of the phrase's tokens, in order.
-pub fn Matcher.new(
-  lists: [read PostingList],
-  terms: [u32],
+pub fn Matcher.of_word(list: read PostingList, texts: read Texts, scorer: Scorer) -> Matcher {
+  Matcher { lead: list, followers: [], phrase: [], texts, scorer }
+}
+
+// Takes the list and the term of each of the phrase's tokens.
+pub fn Matcher.of_phrase(
+  take lists: List<read PostingList>,
+  phrase: [u32],
   texts: read Texts,
   scorer: Scorer,
 ) -> Matcher {
-  lead = lists.find_min_by(list => list.size) else panic("a phrase has a token")
-  var followers = List<Cursor>()
-  for at, list in lists {
-    if at != lead { followers.push(Cursor.new(list)) }
-  }
-
-  Matcher { lead: Cursor.new(lists[lead]), followers, terms, texts, scorer }
+  var followers = lists
+  followers.sort_with((a, b) => a.size < b.size)
+  lead = followers.remove(0)
+  Matcher { lead, followers, phrase, texts, scorer }
 }
 
-// The next record that may have the phrase, or no_record.
-pub fn Matcher.record(self) -> Int { @lead.record }
+// How many postings there are to read.
+pub fn Matcher.size(self) -> Int { @lead.size }
 
 // Passes over the records before this one.
-pub fn Matcher.seek(edit self, record: Int) { @lead.seek(record) }
+pub fn Matcher.seek(edit self, record: Int) {
+  if @record >= record { return }
+  @place = @lead.find(@place, record)
+  @record = @lead.record_at(@place)
+}
 
 // No record scores more than this.
-pub fn Matcher.ceiling(self) -> F64 { @lead.list.ceiling(@scorer, record => @texts.length(record)) }
+pub fn Matcher.ceiling(self) -> F64 { @lead.ceiling(@scorer, record => @texts.length(record)) }
 
-// Bounds a stretch that starts at this record, which mustn't be before the last call's.
-pub fn Matcher.bound(edit self, record: Int) -> Bound {
-  if record >= @last_bound.end {
-    @last_bound = @lead.list.bound(@lead.at, record, @scorer, each => @texts.length(each))
-  }
-
-  @last_bound
+// No record from the current one to just before `end` scores more than this.
+pub fn Matcher.bound(self, end: Int, ceiling: F64) -> F64 {
+  if @record >= end { 0.0 } else { @lead.bound(@place, end, @scorer) else ceiling }
 }
 
-// The most that the current record can score, without looking at any positions.
-pub fn Matcher.best_case(self) -> F64 { @scorer.score(@lead.count(), @length()) }
-
-fn Matcher.length(self) -> u32 { @texts.length(u32(@lead.record)) }
-
-// The phrase's score in the current record, or none if it isn't there.
-pub fn Matcher.score(edit self) -> F64? {
-  count = @count()
-  if count == 0 { none } else { @scorer.score(count, @length()) }
+// Sets `hits` to the records, from the current one to just before `end`, that have the phrase. It
+// may leave out any that score less than `need`. Returns how many places it read.
+pub fn Matcher.collect(self, end: Int, need: F64, edit hits: List<Hit>) -> Int {
+  hits.clear()
+  if @record >= end { return 0 }
+  cutoff = @scorer.cutoff(need)
+  visited = @lead.collect(@place, end, cutoff, @texts.lengths, edit hits)
+  @confirm(edit hits, hit => cutoff.passes(hit.count, @texts.lengths[hit.record]))
+  visited
 }
 
-// How often the phrase occurs in the current record.
-pub fn Matcher.count(edit self) -> u32 {
-  if @followers.is_empty() { return @lead.count() }
+pub inline fn Matcher.score(self, hit: Hit) -> F64 {
+  @scorer.score(hit.count, @texts.length(hit.record))
+}
 
-  record = @lead.record
-  for edit follower in @followers {
-    follower.seek(record)
-    if follower.record != record { return 0 }
+// Adds the phrase's score to each candidate that has it, but may pass over one that would still
+// have less than `need`. `hits` is only there to be reused.
+pub fn Matcher.add_scores(self, edit candidates: [Scored], need: F64, edit hits: List<Hit>) {
+  @lead.look_up(candidates, edit hits)
+  @confirm(edit hits, hit => candidates[hit.slot].score + @score(hit) >= need)
+  for hit in hits { candidates[hit.slot].score += @score(hit) }
+}
+
+// Sets `hits` to the candidates that have the phrase.
+pub fn Matcher.find_among(self, candidates: [Scored], edit hits: List<Hit>) {
+  @lead.look_up(candidates, edit hits)
+  @confirm(edit hits, _ => true)
+}
+
+// Turns the lead's hits into the phrase's. Reading a record's text costs most, so that's done last,
+// and only if `is_wanted` accepts the most occurrences that the tokens' counts allow.
+inline fn Matcher.confirm(self, edit hits: List<Hit>, is_wanted: fn(Hit) -> Bool) {
+  if @phrase.is_empty() { return }
+  for follower in @followers { follower.narrow(edit hits) }
+
+  var size = 0
+  for at in 0..hits.size {
+    hit = hits[at]
+    hits[size] = hit
+    size += Int(is_wanted(hit))
   }
 
-  @texts.occurrences(u32(record), @terms)
+  hits.truncate(size)
+  count_phrase(@texts, @phrase, edit hits)
+}
+
+simd fn count_phrase(texts: Texts, phrase: [u32], edit hits: List<Hit>) {
+  for hit in hits { texts.prefetch_start(hit.record) }
+  for hit in hits.first_items(8) { texts.prefetch_text(hit.record) }
+  var size = 0
+  for at in 0..hits.size {
+    if at + 8 < hits.size { texts.prefetch_text(hits[at + 8].record) }
+    hit = Hit { ..hits[at], count: texts.occurrences(hits[at].record, phrase) }
+    hits[size] = hit
+    size += Int(hit.count > 0)
+  }
+
+  hits.truncate(size)
 }

@@ -2,7 +2,8 @@
 
 import hint
 import masks
-import ./bm25 { Scorer }
+import ./best { Scored }
+import ./bm25 { Cutoff, Scorer }
 import ./peaks { Peak, Shortest }
 import ./rising
 
@@ -232,10 +233,6 @@ pub inline fn PostingList.record_at(self, place: Size) -> Int {
   if @is_dense { place } else { @bytes.load_le32(4 * place) >> @count_bits }
 }
 
-pub fn PostingList.count_at(self, place: Size) -> u32 {
-  if @is_dense { @full_count(u32(place), @bytes[place]) } else { @sparse_at(place).count }
-}
-
 // Returns the first place from `start` on that has a posting for this record or a later one, or
 // else the number of places.
 pub fn PostingList.find(self, start: Size, record: Int) -> Size {
@@ -265,22 +262,21 @@ fn PostingList.find_block(self, start: Size, record: Int) -> Size {
   rising.gallop(blocks, min(start / @block_size(), blocks.size), record, block => block.last_record)
 }
 
-// No record in a stretch that stops just before `end` scores more than `ceiling`.
-pub data Bound { end: Int, ceiling: F64 }
+// A stretch of more blocks than this is likely to score about as much as the whole list.
+const most_bounded_blocks = 4
 
-// Bounds the stretch from this record to the end of its block, leaving out the places before
-// `start`.
-pub fn PostingList.bound(
-  self,
-  start: Size,
-  record: Int,
-  scorer: Scorer,
-  length_of: fn(u32) -> u32,
-) -> Bound {
-  at = @find_block(start, record)
-  block = @blocks().get(at)
-    else return Bound { end: no_record, ceiling: @tail_ceiling(scorer, length_of) }
-  Bound { end: Int(block.last_record) + 1, ceiling: peaks.ceiling(@peaks_of(at, at + 1), scorer) }
+// No posting from the place `start` to just before the record `end` scores more than this. Returns
+// none if that takes in the tail or many blocks, so that the list's ceiling has to do.
+pub fn PostingList.bound(self, start: Size, end: Int, scorer: Scorer) -> F64? {
+  first = start / @block_size()
+  blocks = @blocks()
+  for at in first..min(first + most_bounded_blocks, blocks.size) {
+    if Int(blocks[at].last_record) + 1 >= end {
+      return peaks.ceiling(@peaks_of(first, at + 1), scorer)
+    }
+  }
+
+  none
 }
 
 // The peaks of a range of blocks.
@@ -304,6 +300,148 @@ simd fn PostingList.tail_ceiling(self, scorer: Scorer, length_of: fn(u32) -> u32
   })
 
   highest
+}
+
+// A posting that a search has found. `slot` is its position among the candidates that were looked
+// up.
+pub data Hit { record: u32, count: u32, slot: u32 }
+
+const no_hit = Hit { record: 0, count: 0, slot: 0 }
+
+// Pushes the postings that pass the cutoff, from the place `start` to just before the record `end`.
+// It skips each block whose peaks don't pass, and returns how many places it read.
+pub simd fn PostingList.collect(
+  self,
+  start: Size,
+  end: Int,
+  cutoff: Cutoff,
+  lengths: [u16],
+  edit hits: List<Hit>,
+) -> Int {
+  stop = if @is_dense { min(end, @place_count()) } else { @find(start, end) }
+  block_count = @blocks().size
+  var from = start, block = start / @block_size(), visited = 0
+  while from < stop {
+    to = min((block + 1) * @block_size(), stop)
+    if block >= block_count
+        or @peaks_of(block, block + 1).any(peak => cutoff.passes(peak.count, peak.length)) {
+      if @is_dense {
+        @collect_dense(from, to, cutoff, lengths, edit hits)
+      } else {
+        @collect_sparse(from, to, cutoff, lengths, edit hits)
+      }
+
+      visited += to - from
+    }
+
+    (from, block) = (to, block + 1)
+  }
+
+  visited
+}
+
+inline fn PostingList.collect_sparse(
+  self,
+  from: Int,
+  to: Int,
+  cutoff: Cutoff,
+  lengths: [u16],
+  edit hits: List<Hit>,
+) {
+  var size = hits.size
+  hits.grow_by(to - from, no_hit)
+  for place in from..to {
+    posting = @sparse_at(place)
+    hits[size] = Hit { record: posting.record, count: posting.count, slot: 0 }
+    size += Int(cutoff.passes(posting.count, lengths[posting.record]))
+  }
+
+  hits.truncate(size)
+}
+
+inline fn PostingList.collect_dense(
+  self,
+  from: Int,
+  to: Int,
+  cutoff: Cutoff,
+  lengths: [u16],
+  edit hits: List<Hit>,
+) {
+  for base in from / 64 * 64..to by 64 {
+    counts = @bytes[base..base + 64]
+    sizes = lengths[base..base + 64]
+    var chosen = masks.bitmask_x64(k => cutoff.passes(counts[k], sizes[k]))
+    chosen |= masks.bitmask_x64(k => (counts[k] == 255) & (sizes[k] != 0))
+    chosen &= (u64.max_value() <<% max(from - base, 0))
+      & (u64.max_value() >> max(base + 64 - to, 0))
+    while chosen != 0 {
+      k = masks.first_set_bit(chosen)
+      record = u32(base + k)
+      hits.push(Hit { record, count: @full_count(record, counts[k]), slot: 0 })
+      chosen = masks.clear_first_set_bit(chosen)
+    }
+  }
+}
+
+// Sets `hits` to the postings of these candidates, which have to be in order.
+pub fn PostingList.look_up(self, candidates: [Scored], edit hits: List<Hit>) {
+  hits.truncate(candidates.size)
+  hits.grow_to(candidates.size, no_hit)
+  for slot, each in candidates {
+    hits[slot] = Hit { record: each.record, count: u32.max_value(), slot: u32(slot) }
+  }
+
+  @narrow(edit hits)
+}
+
+// How many binary searches are run side by side, so that their reads from memory overlap.
+const lanes = 16
+
+// Keeps the hits whose records are in this list too, and lowers each count to this list's.
+pub simd fn PostingList.narrow(self, edit hits: List<Hit>) {
+  var size = 0
+  if @is_dense {
+    for at in 0..hits.size {
+      hit = hits[at]
+      count = @full_count(hit.record, @bytes.get(hit.record) else 0)
+      hits[size] = Hit { ..hit, count: min(hit.count, count) }
+      size += Int(count > 0)
+    }
+  } else {
+    var from = 0
+    for base in 0..hits.size by lanes {
+      group = min(lanes, hits.size - base)
+      to = if hits.size <= lanes {
+        Int(@size)
+      } else {
+        @find(from, Int(hits[base + group - 1].record) + 1)
+      }
+
+      if from == to { continue }
+
+      // Each lane ends at the last place whose record isn't after its own, or else at `from`.
+      var places = [from; lanes], width = to - from
+      while width > 1 {
+        half = width / 2
+        for k in 0..group {
+          record = @bytes.load_le32(4 * (places[k] + half)) >> @count_bits
+          places[k] += half * Int(record <= hits[base + k].record)
+        }
+
+        width -= half
+      }
+
+      for k in 0..group {
+        (hit, posting) = (hits[base + k], @sparse_at(places[k]))
+        hits[size] = Hit { ..hit, count: min(hit.count, posting.count) }
+        size += Int(posting.record == hit.record)
+      }
+
+      from = to
+    }
+  }
+
+  hits.truncate(size)
 }
 
 // Keeps the postings of the records that have a new number, under that number. `length_of` is given

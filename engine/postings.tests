@@ -80,11 +80,65 @@ test "each bound is the best score in its stretch" (seed: u32, average_length: u
   scorer = Scorer.new(1.0, 1.0, u32(average_length) + 1, 1)
   expect list.ceiling(scorer, length_of) == best_score(postings, scorer)
 
-  var record = 0
-  while record < no_record {
-    bound = list.bound(0, record, scorer, length_of)
-    inside = postings.filter(posting => record <= posting.record < bound.end)
-    expect inside.size <= list.block_size() and bound.ceiling == best_score(inside, scorer)
-    record = bound.end
+  blocks = list.blocks()
+  for first in 0..blocks.size {
+    start = first * list.block_size()
+    for block in blocks[first..].first_items(most_bounded_blocks) {
+      inside =
+        postings.filter(posting => list.record_at(start) <= posting.record <= block.last_record)
+      expect list.bound(start, Int(block.last_record) + 1, scorer) == best_score(inside, scorer)
+    }
+
+    expect list.bound(start, Int(blocks[blocks.size - 1].last_record) + 2, scorer) is none
   }
+}
+
+test "narrowing keeps the hits that the list has" (seed: u32, share: u8) {
+  postings = random_postings(seed)
+  var rng = random.new(seed), hits = List<Hit>(), expected = List<Hit>()
+  for at, posting in postings {
+    hit = Hit {
+      record: posting.record,
+      count: if rng.chance(0.5) { 4 } else { 256 },
+      slot: u32(at),
+    }
+
+    if at > 0 and postings[at - 1].record < hit.record - 1 and rng.below(512) < share {
+      hits.push(Hit { ..hit, record: hit.record - 1 })
+    }
+
+    if rng.below(255) < share {
+      hits.push(hit)
+      expected.push(Hit { ..hit, count: min(hit.count, posting.count) })
+    }
+  }
+
+  if postings.last()?.record != u32.max_value() {
+    hits.push(Hit { ..no_hit, record: u32.max_value() })
+  }
+
+  pushed(postings).narrow(edit hits)
+  expect hits == expected
+}
+
+test "collecting gives every posting in a range that passes" (
+  seed: u32,
+  from: u16,
+  size: u16,
+  need: u8,
+) {
+  postings = random_postings(seed).filter(posting => posting.record < 20_000)
+  lengths = List.filled_by(20_064, record => u16(length_of(u32(record))))
+  (start, end) = (Int(from) % 3000, min(Int(from) % 3000 + size, 20_000))
+  cutoff = Scorer.new(1.0, 1.0, 200, 1).cutoff(F64(need) / 115.0)
+  list = pushed(postings)
+  var hits = List<Hit>()
+  _ = list.collect(list.find(0, start), end, cutoff, lengths, edit hits)
+
+  // A dense list may also give a posting whose count is too large to test.
+  found = hits.map(hit => Posting { record: hit.record, count: hit.count })
+  expect found.filter(each => each.count < 255 or cutoff.passes(each.count, lengths[each.record]))
+    == postings.filter(
+      each => start <= each.record < end and cutoff.passes(each.count, lengths[each.record])
+    )
 }

@@ -2,17 +2,22 @@
 
 import ./bm25 { Scorer }
 import ./corpus { Corpus }
-import ./filter { Filter }
+import ./filter { Filter, Required }
 import ./matcher { Matcher }
 import ./postings { PostingList }
 import ./query { Clauses }
 import ./wand { Ranking }
 
 pub fn rank(corpus: Corpus, weights: [F64], clauses: Clauses, limit: Size) -> Ranking {
-  scored = clauses.scored.flat_map(phrase => matchers_for(corpus, weights, phrase))
-  required = clauses.required.map(phrase => matchers_for(corpus, weights, phrase))
+  var scored = List<Matcher>(), required = List<Required>()
+  for at, phrase in clauses.scored {
+    from = scored.size
+    scored.append(matchers_for(corpus, weights, phrase))
+    if at < clauses.required.size { required.push(Required { from, to: scored.size }) }
+  }
+
   excluded = clauses.excluded.flat_map(phrase => matchers_for(corpus, weights, phrase))
-  wand.rank(scored, Filter { corpus, required, excluded }, limit)
+  wand.rank(scored, Filter { required, excluded }, corpus.next_record(), limit)
 }
 
 // Returns a matcher for each field that has all of the phrase's tokens.
@@ -28,20 +33,19 @@ fn matchers_for(corpus: Corpus, weights: [F64], phrase: [Text]) -> List<Matcher>
 
   var matchers = List<Matcher>()
   for at, field in corpus.fields {
+    // A field with no tokens left can still have the postings of removed records.
+    if field.token_count == 0 { continue }
+    scorer = Scorer.new(weights[at], rarity, field.token_count, corpus.record_count)
+    if terms is [term] {
+      matchers.push(Matcher.of_word(field.list(term) else continue, field.texts, scorer))
+      continue
+    }
+
     var lists = List<read PostingList>()
     for term in terms { lists.push(field.list(term) else break) }
-
-    // A field with no tokens left can still have the postings of removed records.
-    tokens = field.token_count
-    if lists.size < terms.size or tokens == 0 { continue }
-    matchers.push(
-      Matcher.new(
-        lists,
-        terms,
-        field.texts,
-        Scorer.new(weights[at], rarity, tokens, corpus.record_count),
-      )
-    )
+    if lists.size == terms.size {
+      matchers.push(Matcher.of_phrase(lists, terms, field.texts, scorer))
+    }
   }
 
   matchers

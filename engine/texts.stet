@@ -8,7 +8,8 @@ import masks
 // A length of this or more is looked up in `starts`.
 const long_length: u16 = 0xffff
 
-// `low` has this many spare bytes at its end, so that a whole block can be read from any place.
+// `low` and `lengths` have this many spare items at their ends, so that a whole block can be read
+// from any place.
 const block_size = 64
 
 // A term is stored in three parts. A phrase is first looked for in `low` alone, which has its
@@ -19,7 +20,7 @@ pub type Texts {
   middle: List<u16> = [],
   high: List<u16> = [],
   starts: List<u32> = [0],
-  pub readonly lengths: List<u16> = [],  // A record that was removed has 0.
+  pub readonly lengths: List<u16> = List.filled(block_size, u16(0)),  // A removed record has 0.
 }
 
 pub fn Texts.new() -> Texts { Texts {} }
@@ -45,8 +46,9 @@ pub simd fn Texts.push(edit self, terms: [u32], firsts: [u8]) {
     for term in terms { @high.push(u16(term >> 23)) }
   }
 
+  @lengths[@starts.size - 1] = u16.of(terms.size) else long_length
+  @lengths.push(0)
   @starts.push(u32(end))
-  @lengths.push(u16.of(terms.size) else long_length)
 }
 
 inline fn Texts.term(self, at: Int) -> u32 {
@@ -68,6 +70,13 @@ pub fn Texts.remove(edit self, record: u32, edit record_counts: [u32]) {
   }
 
   @lengths[record] = 0
+}
+
+pub inline fn Texts.prefetch_start(self, record: u32) { @starts.prefetch(record) }
+
+pub inline fn Texts.prefetch_text(self, record: u32) {
+  (start, end) = (Int(@starts[record]), Int(@starts[Int(record) + 1]))
+  for line in 0..6 { @low.prefetch(min(start + 64 * line, end)) }
 }
 
 // How often the record has these terms in a row. The occurrences may overlap.
@@ -106,7 +115,7 @@ inline fn Texts.has_at(self, at: Int, phrase: [u32]) -> Bool {
 // Keeps the records that have a new number, and gives their terms new numbers too. No term's may
 // be larger than its old one.
 pub fn Texts.renumber(edit self, new_records: [u32?], new_terms: [u32?]) {
-  require new_records.size == @lengths.size
+  require new_records.size == @starts.size - 1
 
   var to = 0, kept = 0, start = 0
   for record, number in new_records {
@@ -132,7 +141,8 @@ pub fn Texts.renumber(edit self, new_records: [u32?], new_terms: [u32?]) {
   cut(edit @middle, to)
   cut(edit @high, to)
   cut(edit @starts, kept + 1)
-  cut(edit @lengths, kept)
+  cut(edit @lengths, kept + block_size)
+  @lengths[kept..].fill(0)
 }
 
 fn cut<T>(edit list: List<T>, size: Size) {

@@ -1,142 +1,185 @@
-// Block-max WAND. It visits records in order, and passes over any stretch whose ceilings add up to
-// no more than the worst score that's being kept.
+// Block-max WAND. It goes through the records in order. The lists' ceilings give a pivot, which is
+// the first record that could beat the worst score being kept. The blocks' bounds then say whether
+// anything in the stretch from there could. If so, that stretch's records are scored together.
 
 import ./best { Best, Scored }
 import ./filter { Filter }
 import ./matcher { Matcher }
-import ./postings { Bound, no_record }
+import ./postings { Hit, no_record }
+import ./stretch { Step, Work }
 
-// `visited` counts the records that weren't skipped.
+// A stretch is sized for its leaders to have about this many postings. The first ones are shorter,
+// since the threshold rises fastest then.
+const most_postings = 2048
+
+// With this many leaders, their scores are added in a table, which has this many rows at most.
+const many_leaders = 6
+const table_size = 4096
+
+// `visited` counts the leaders' places that weren't skipped.
 pub data Ranking { best: List<Scored>, visited: Int }
 
+type Search {
+  matchers: List<Matcher>,
+  ceilings: List<F64>,
+  order: List<Size>,  // The matchers that can score most for their size come first.
+  filter: Filter,
+  record_count: Int,  // This includes the removed ones that still have a number.
+  steps: List<Step> = [],
+  work: Work = Work {},
+}
+
 // Ranks the records that the filter allows. Their scores are added in the order of the matchers.
-pub fn rank(take matchers: List<Matcher>, take filter: Filter, limit: Size) -> Ranking {
-  var queue = Queue.new(matchers), best = Best.new(limit), visited = 0
-  var candidate = 0  // Every record before this one has been dealt with.
+pub fn rank(
+  take matchers: List<Matcher>,
+  take filter: Filter,
+  record_count: Int,
+  limit: Size,
+) -> Ranking {
+  ceilings = matchers.map(each => each.ceiling())
+  worth = List.filled_by(matchers.size, at => ceilings[at] / F64(matchers[at].size()))
+  var order: List<Size> = List.filled_by(matchers.size, at => at)
+  order.sort_with((a, b) => worth[a] > worth[b])
+
+  var best = Best.new(limit, matchers.size)
+  var search = Search { matchers, ceilings, order, filter, record_count }
+  if limit < record_count {
+    search.sample(limit)
+    best.expect_at_least(search.work.candidates)
+  }
+
+  var start = 0
+  var budget = if best.bar() > 0.0 { 16 * min(limit, 1024) } else { min(4 * limit, most_postings) }
   loop {
     threshold = best.threshold()
-    candidate = filter.skip(max(candidate, queue.pivot(threshold)))
-    if candidate == no_record { break }
+    start = search.filter.skip(edit search.matchers, search.pivot(start, threshold))
+    if start >= record_count { break }
 
-    reach = queue.reach(candidate)
-    bound = queue.bound(reach, candidate)
-    if bound.ceiling <= threshold {
-      candidate = bound.end
-      queue.seek(queue.strongest(reach), candidate)
-    } else if queue.entries[0].record < candidate {
-      queue.catch_up(candidate, bound.ceiling - threshold)
-    } else {
-      visited += 1
-      record = u32(candidate)
-      if queue.best_case(reach) > threshold and filter.allows(record) {
-        if queue.score(reach) is some(score) { best.offer(Scored { record, score }) }
-      }
-
-      candidate += 1
-      for at in reverse 0..reach { queue.seek(at, candidate) }
+    end = min(start + search.span(best.bar(), budget), record_count)
+    if search.bound(start, end) > threshold {
+      search.score_stretch(start, end, best.bar())
+      best.offer(
+        search.work.candidates,
+        (edit kept) => rescore(search.matchers, edit kept, edit search.work.hits),
+      )
     }
+
+    start = end
+    budget = min(4 * budget, most_postings)
   }
 
-  Ranking { best: best.in_order(), visited }
+  found = best.in_order((edit kept) => rescore(search.matchers, edit kept, edit search.work.hits))
+  Ranking { best: found, visited: search.work.visited }
 }
 
-// A copy of what the inner loops need to know about a matcher.
-type Entry { record: Int, matcher: Size, ceiling: F64 }
-
-fn Entry.is_before(self, other: Entry) -> Bool {
-  @record < other.record or (@record == other.record and @matcher < other.matcher)
-}
-
-// The entries are in order of record, and then of matcher. So a record's scores are always added in
-// the same order, and round in the same way, whatever was skipped.
-type Queue { matchers: List<Matcher>, entries: List<Entry> }
-
-fn Queue.new(take matchers: List<Matcher>) -> Queue {
-  var entries = List<Entry>()
-  for at, each in matchers {
-    entries.push(Entry { record: each.record(), matcher: at, ceiling: each.ceiling() })
+// Makes candidates of a few records of the most promising matchers, with only those matchers'
+// scores. They give the search a threshold to start from.
+fn Search.sample(edit self, limit: Size) {
+  wanted = 4 * limit
+  for at in @order {
+    edit leader = @matchers[at]
+    leader.seek(0)
+    @work.lead(
+      leader,
+      min(@record_count * min(wanted, leader.size()) / leader.size(), @record_count),
+      0.0,
+    )
+    if @work.visited >= wanted { break }
   }
 
-  entries.sort_with((a, b) => a.is_before(b))
-  Queue { matchers, entries }
+  @filter.apply(@matchers, edit @work.candidates, edit @work.hits)
 }
 
-// Moves one entry's matcher on to a record, and the entry to its new place.
-fn Queue.seek(edit self, start: Int, record: Int) {
-  var entry = @entries[start], at = start
-  edit moved = @matchers[entry.matcher]
-  moved.seek(record)
-  entry.record = moved.record()
-  while at + 1 < @entries.size and @entries[at + 1].is_before(entry) {
-    @entries[at] = @entries[at + 1]
-    at += 1
-  }
-
-  @entries[at] = entry
-}
-
-// Moves the entries that lag behind a record up to it, nearest first. It stops once those that turn
-// out not to have the record have used up the `lead` that its bound had over the threshold. That
-// only saves work, so its rounding doesn't matter.
-fn Queue.catch_up(edit self, record: Int, lead: F64) {
-  var lost = 0.0
-  for at in reverse 0..@reach(record - 1) {
-    moved = @entries[at].matcher
-    @seek(at, record)
-    if @matchers[moved].record() > record { lost += @matchers[moved].bound(record).ceiling }
-    if lost >= lead { return }
-  }
-}
-
-// The first record that enough matchers may have for it to beat the threshold, or no_record.
-fn Queue.pivot(self, threshold: F64) -> Int {
-  var sum = 0.0
-  for at, entry in @entries {
-    sum += entry.ceiling
-    if in_any_order(sum, at + 1) > threshold { return entry.record }
+// The first record from `start` on that enough matchers may have for it to beat the threshold, or
+// no_record.
+fn Search.pivot(edit self, start: Int, threshold: F64) -> Int {
+  for edit each in @matchers { each.seek(start) }
+  var queue = List.filled_by(@matchers.size, at => (@matchers[at].record, @ceilings[at])), sum = 0.0
+  queue.sort_with((a, b) => a.0 < b.0)
+  for at, (record, ceiling) in queue {
+    sum += ceiling
+    if in_any_order(sum, at + 1) > threshold { return record }
   }
 
   no_record
 }
 
-// How many entries are at this record or before it. The others don't have it.
-fn Queue.reach(self, record: Int) -> Int {
-  @entries.find_where(entry => entry.record > record) else @entries.size
-}
-
-// Bounds the total score in a stretch that starts at this record. It stops where a block does, or
-// where another matcher joins in.
-fn Queue.bound(edit self, reach: Int, record: Int) -> Bound {
-  var sum = 0.0, end = @entries.get(reach)?.record else no_record
-  for entry in @entries[..reach] {
-    bound = @matchers[entry.matcher].bound(record)
-    sum += bound.ceiling
-    end = min(end, bound.end)
+// How many records a stretch should have for its leaders to have `budget` postings.
+fn Search.span(edit self, bar: F64, budget: Int) -> Int {
+  @steps.clear()
+  for at in @order { @steps.push(Step { matcher: at, bound: @ceilings[at] }) }
+  leaders = @steps[..@choose_leaders(bar)]
+  postings = leaders.sum(step => @matchers[step.matcher].size())
+  if leaders.size >= many_leaders {
+    return (@record_count * 8 * budget / postings).clamp(1, table_size)
   }
 
-  Bound { end, ceiling: in_any_order(sum, reach) }
+  max(1, @record_count * budget / max(1, postings))
 }
 
-// Which of the first entries can score most. It's usually the rarest, so it will move furthest.
-fn Queue.strongest(self, count: Int) -> Int {
-  @entries[..count].find_max_by(entry => entry.ceiling) else panic("the pivot's entry is in reach")
-}
-
-// What the first entries' record would score if each phrase were wherever its lead is.
-fn Queue.best_case(self, reach: Int) -> F64 {
-  var sum = 0.0
-  for entry in @entries[..reach] { sum += @matchers[entry.matcher].best_case() }
-  sum
-}
-
-// The score of the first entries' record, or none if it turns out to have none of their phrases.
-fn Queue.score(edit self, reach: Int) -> F64? {
-  var total: F64? = none
-  for entry in @entries[..reach] {
-    if @matchers[entry.matcher].score() is some(score) { total = (total else 0.0) + score }
+// Bounds each matcher's score in a stretch, and returns a bound on the total. It's added up in the
+// same order as a score, so a stretch whose records could only tie is skipped.
+fn Search.bound(edit self, start: Int, end: Int) -> F64 {
+  for edit each in @matchers { each.seek(start) }
+  bounds = List.filled_by(@matchers.size, at => @matchers[at].bound(end, @ceilings[at]))
+  @steps.clear()
+  for at in @order {
+    if @matchers[at].record < end { @steps.push(Step { matcher: at, bound: bounds[at] }) }
   }
 
-  total
+  bounds.sum()
+}
+
+// Puts the leaders first in `steps`, and returns how many there are. They're either the fewest that
+// leave the others unable to reach the bar, or one required phrase's, whichever is less to read.
+fn Search.choose_leaders(edit self, bar: F64) -> Size {
+  var count = @steps.size, rest = 0.0
+  while count > 0 and rest + @steps[count - 1].bound < bar {
+    rest += @steps[count - 1].bound
+    count -= 1
+  }
+
+  var postings = @steps[..count].sum(step => @matchers[step.matcher].size())
+  for range in @filter.required {
+    size = @matchers[range.from..range.to].sum(each => each.size())
+    if size >= postings { continue }
+    (postings, count) = (size, 0)
+    for at in 0..@steps.size {
+      if not (range.from <= @steps[at].matcher < range.to) { continue }
+      @steps[count..at + 1].rotate_right(1)
+      count += 1
+    }
+  }
+
+  count
+}
+
+// Leaves the stretch's allowed records that reach the bar as the candidates.
+fn Search.score_stretch(edit self, start: Int, end: Int, bar: F64) {
+  count = @choose_leaders(bar)
+  @steps[count..].sort_with((a, b) => a.bound > b.bound)
+  var rest = 0.0
+  for edit step in reverse @steps {
+    step.rest = rest
+    rest += step.bound
+  }
+
+  @work.candidates.clear()
+  if count >= many_leaders and end - start <= table_size {
+    @work.lead_together(@matchers, @steps[..count], start, end, bar - @steps[count - 1].rest)
+  } else {
+    for step in @steps[..count] { @work.lead(@matchers[step.matcher], end, bar - step.rest) }
+  }
+
+  for step in @steps[count..] { @work.follow(@matchers[step.matcher], bar - step.rest) }
+  @filter.apply(@matchers, edit @work.candidates, edit @work.hits)
+}
+
+// Replaces estimates with true scores. Two numbers have only one sum, so that needs three.
+fn rescore(matchers: [Matcher], edit records: [Scored], edit hits: List<Hit>) {
+  if matchers.size <= 2 or records.is_empty() { return }
+  for edit each in records { each.score = 0.0 }
+  for each in matchers { each.add_scores(edit records, 0.0, edit hits) }
 }
 
 // Given one sum of `count` numbers that aren't negative, returns a bound on their sum in any order.

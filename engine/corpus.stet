@@ -6,41 +6,66 @@
 
 import ./postings { Posting, PostingList }
 import ./texts { Texts }
-import ./vocabulary { Vocabulary }
+import ./vocabulary { Lookup, Vocabulary }
 
 // The most that the records' sizes may add up to. As much again may be awaiting compaction, and
 // every number, count and position still fits in 32 bits.
 pub const max_size = (1 << 31) - 1
 
-const no_list: u32 = 0xffff_ffff
-
-// A term has a list only in the fields that it has occurred in.
 pub type Field {
   pub readonly texts: Texts = Texts.new(),
   pub readonly token_count: u32 = 0,  // Over all records.
-  lists: List<PostingList> = [],
-  list_numbers: List<u32> = [],  // By term. It may stop short of the newest ones.
 }
 
-pub fn Field.list(self, term: u32) -> read PostingList? { @lists.get(try @list_numbers.get(term)) }
-
-pub type Corpus {
-  pub readonly fields: List<Field>,
-  pub readonly record_count: u32 = 0,
-  pub readonly record_counts: List<u32> = [],  // How many records have each term.
-  vocabulary: Vocabulary = Vocabulary.new(),
-  tallies: List<u32> = [],      // By term. They're all 0, except while a record is being added.
-  is_present: List<Bool> = [],  // By record.
-  live_size: Int = 0,
-  removed_size: Int = 0,  // The size of the records that were removed since the last compaction.
-}
+// Each term has a row of numbers in `rows`, so that a put finds them all in one read from memory:
+// - How many records have it.
+// - A tally, which is 0 except while a record is being added.
+// - For each field, 1 more than the position of its list, or 0 if it has none there.
+const records_column = 0
+const tally_column = 1
+const first_list_column = 2
 
 // A tally counts a term in the field that's being added, and has this bit if an earlier field of
 // the record had it.
 const in_earlier_field: u32 = 1 << 31
 
+// A posting that a record is about to get.
+type Entry { term: u32 = 0, list: u32 = 0, count: u32 = 0 }
+
+// What `add` works in. It's kept since memory that was just used is quicker than any that's new.
+type Scratch {
+  lookups: List<Lookup> = [],
+  terms: List<u32> = [],
+  firsts: List<u8> = [],
+  entries: List<Entry> = [],
+}
+
+// Scratch space for more tokens than this isn't kept.
+const most_scratch = 1 << 16
+
+pub type Corpus {
+  pub readonly fields: List<Field>,
+  pub readonly record_count: u32 = 0,
+  vocabulary: Vocabulary = Vocabulary.new(),
+  rows: List<u32> = [],
+  lists: List<PostingList> = [],
+  list_fields: List<u32> = [],
+  is_present: List<Bool> = [],  // By record.
+  live_size: Int = 0,
+  removed_size: Int = 0,  // The size of the records that were removed since the last compaction.
+  scratch: Scratch = Scratch {},
+}
+
 pub fn Corpus.new(field_count: Size) -> Corpus {
   Corpus { fields: List.filled(field_count, Field {}) }
+}
+
+fn Corpus.row_size(self) -> Int { first_list_column + @fields.size }
+
+pub fn Corpus.records_with(self, term: u32) -> u32 { @rows[term * @row_size() + records_column] }
+
+pub fn Corpus.list(self, term: u32, field: Int) -> read PostingList? {
+  @lists.get(Int(@rows[term * @row_size() + first_list_column + field]) - 1)
 }
 
 pub fn Corpus.has(self, record: u32) -> Bool { @is_present[record] }
@@ -51,7 +76,7 @@ pub fn Corpus.next_record(self) -> Int { @is_present.size }
 // Returns none if no record has the token now.
 pub fn Corpus.term(self, token: Str) -> u32? {
   term = try @vocabulary.find(token)
-  if @record_counts[term] > 0 { term } else { none }
+  if @records_with(term) > 0 { term } else { none }
 }
 
 // A record's size is its tokens plus one, so that an empty record counts too.
@@ -71,76 +96,97 @@ pub fn Corpus.add(edit self, fields: [List<Text>]) -> u32 {
   require fields.size == @fields.size
 
   record = u32(@is_present.size)
-  var tallied = List<u32>()
+  row_size = @row_size()
+  @vocabulary.add(
+    fields,
+    edit @scratch.lookups,
+    edit @scratch.terms,
+    term => @rows.prefetch(term * row_size),
+  )
+  @rows.grow_to(@vocabulary.size * row_size, 0)
+  token_count = @scratch.terms.size
+  @scratch.firsts.grow_to(token_count, 0)
+  @scratch.entries.grow_to(token_count, Entry {})
+
+  var start = 0, entry_count = 0
   for at, tokens in fields {
-    terms = @vocabulary.add(tokens)
-    @record_counts.grow_to(@vocabulary.size, 0)
-    @tallies.grow_to(@vocabulary.size, 0)
-    (different, firsts) = tally(terms, edit @tallies, edit @record_counts)
-    @fields[at].add(record, terms, firsts, different, edit @tallies)
-    tallied.extend(different)
+    entry_count += @add_field(at, start, start + tokens.size, entry_count)
+    start += tokens.size
   }
 
-  for term in tallied { @tallies[term] = 0 }
+  @add_postings(record, entry_count)
+  if token_count > most_scratch { @scratch = Scratch {} }
   @is_present.push(true)
-  @live_size += @size_of(record)
+  @live_size += 1 + token_count
   @record_count += 1
   record
 }
 
-// Counts a field's terms. Returns each of them once, and a 1 for each place where a term is new to
-// the record. Whether it's new can't be predicted, so no branch asks.
-fn tally(terms: [u32], edit tallies: [u32], edit record_counts: [u32]) -> (List<u32>, List<u8>) {
-  var different = List.filled(terms.size, u32(0)), firsts = List.filled(terms.size, u8(0))
+// Stores the text that's in a range of the scratch terms. Writes an entry for each different term
+// from `first_entry` on, and returns how many.
+fn Corpus.add_field(edit self, field: Size, start: Int, end: Int, first_entry: Int) -> Int {
+  (row_size, list_column) = (@row_size(), first_list_column + field)
+  terms = @scratch.terms[start..end]
+  edit firsts = @scratch.firsts[start..end]
+  edit entries = @scratch.entries[first_entry..first_entry + terms.size]
+  edit rows = @rows[..]
+
+  // Whether a term is new can't be predicted, so no branch asks.
   var size = 0
   for at, term in terms {
-    before = tallies[term]
-    tallies[term] = before + 1
-    record_counts[term] += u32(before == 0)
+    edit tally = rows[term * row_size + tally_column]
+    before = tally
+    tally += 1
     firsts[at] = u8(before == 0)
-    different[size] = term
+    entries[size].term = term
     size += Int(before & ~in_earlier_field == 0)
+    @lists.prefetch(Int(rows[term * row_size + list_column]) - 1)
   }
 
-  different.truncate(size)
-  (different, firsts)
-}
-
-fn Field.add(
-  edit self,
-  record: u32,
-  terms: [u32],
-  firsts: [u8],
-  different: [u32],
-  edit tallies: [u32],
-) {
-  @texts.push(terms, firsts)
-  @token_count += u32(terms.size)
-  for term in different {
-    if term >= @list_numbers.size { @list_numbers.grow_to(Int(term) + 1, no_list) }
-    if @list_numbers[term] == no_list {
-      @list_numbers[term] = u32(@lists.size)
+  for edit entry in entries[..size] {
+    edit row = rows.chunk(entry.term, row_size)
+    if row[list_column] == 0 {
       @lists.push(PostingList.new())
+      @list_fields.push(u32(field))
+      row[list_column] = u32(@lists.size)
     }
 
-    @lists.prefetch(@list_numbers[term])
+    entry.list = row[list_column] - 1
+    entry.count = row[tally_column] & ~in_earlier_field
+    row[records_column] += u32(row[tally_column] < in_earlier_field)
+    row[tally_column] = in_earlier_field
+    @lists[entry.list].prefetch_for(u32(@is_present.size))
   }
 
-  for term in different { @lists[@list_numbers[term]].prefetch_for(record) }
-  for term in different {
-    count = tallies[term] & ~in_earlier_field
-    @lists[@list_numbers[term]].push(record, count, earlier => @texts.length(earlier))
-    tallies[term] = in_earlier_field
+  @fields[field].texts.push(terms, firsts)
+  @fields[field].token_count += u32(terms.size)
+  size
+}
+
+fn Corpus.add_postings(edit self, record: u32, entry_count: Int) {
+  row_size = @row_size()
+  edit rows = @rows[..]
+  edit lists = @lists[..]
+  for entry in @scratch.entries[..entry_count] {
+    rows[entry.term * row_size + tally_column] = 0
+    lists[entry.list].push(
+      record,
+      entry.count,
+      earlier => @fields[@list_fields[entry.list]].texts.length(earlier),
+    )
   }
 }
 
 pub fn Corpus.remove(edit self, record: u32) {
   require @has(record)
 
-  size = @size_of(record)
+  for field in @fields { field.texts.prefetch_start(record) }
+  for field in @fields { field.texts.prefetch_whole(record) }
+  (size, row_size) = (@size_of(record), @row_size())
+  edit rows = @rows[..]
   for edit field in @fields {
     field.token_count -= field.texts.length(record)
-    field.texts.remove(record, edit @record_counts)
+    field.texts.remove(record, (term, first) => { rows[term * row_size + records_column] -= first })
   }
 
   @is_present[record] = false
@@ -155,31 +201,36 @@ pub fn Corpus.is_mostly_removed(self) -> Bool { @removed_size > @live_size }
 // Drops what removed records left behind. The others keep their order, and are numbered from 0.
 pub fn Corpus.compact(edit self) {
   new_records = renumbering(@is_present)
-  new_terms = renumbering(@record_counts.map(count => count > 0))
+  new_terms = renumbering(List.filled_by(@vocabulary.size, term => @records_with(u32(term)) > 0))
   @vocabulary.renumber(new_terms)
-  for edit field in @fields { field.renumber(new_records, new_terms) }
+  for edit field in @fields { field.texts.renumber(new_records, new_terms) }
 
-  @record_counts.retain(count => count > 0)
-  @record_counts.shrink_to_fit()
-  @tallies = List.filled(@record_counts.size, u32(0))
-  @is_present = List.filled(@record_count, true)
-  @removed_size = 0
-}
-
-fn Field.renumber(edit self, new_records: [u32?], new_terms: [u32?]) {
-  @texts.renumber(new_records, new_terms)
-  var scratch = List<Posting>()
-  for edit list in @lists {
-    list.renumber(new_records, edit scratch, record => @texts.length(record))
+  var postings = List<Posting>()
+  for at, edit list in @lists {
+    texts = @fields[@list_fields[at]].texts
+    list.renumber(new_records, edit postings, record => texts.length(record))
   }
 
   new_lists = renumbering(@lists.map(list => list.size > 0))
   @lists.retain(list => list.size > 0)
   @lists.shrink_to_fit()
-  for term, number in @list_numbers.take() {
-    if new_terms[term] is none { continue }
-    @list_numbers.push(if number == no_list { no_list } else { new_lists[number] else no_list })
+  for at, field in @list_fields.take() {
+    if new_lists[at] is not none { @list_fields.push(field) }
   }
+
+  rows = @rows.take()
+  @rows.reserve_exact(@vocabulary.size * @row_size())
+  for row in rows.chunks(@row_size()) {
+    if row[records_column] == 0 { continue }
+    @rows.extend(row[..first_list_column])
+    for number in row[first_list_column..] {
+      @rows.push(if number > 0 and new_lists[number - 1] is some(new) { new + 1 } else { 0 })
+    }
+  }
+
+  @is_present = List.filled(@record_count, true)
+  @removed_size = 0
+  @scratch = Scratch {}
 }
 
 // Returns the position that each item will have once those that aren't kept are dropped.

@@ -7,11 +7,11 @@ fn sample() -> Corpus {
 
 // Returns the record and the count of each of a token's postings.
 fn Corpus.places(self, token: Str, field: Int) -> List<(u32, u32)> {
-  list = @fields[field].list(@term(token) else return []) else return []
+  list = @list(@term(token) else return [], field) else return []
   list.postings().map(posting => (posting.record, posting.count))
 }
 
-fn Corpus.records_with(self, token: Str) -> u32 { @record_counts[@term(token) else return 0] }
+fn Corpus.holders(self, token: Str) -> u32 { @records_with(@term(token) else return 0) }
 
 fn Corpus.field_totals(self) -> List<u32> { @fields.map(field => field.token_count) }
 
@@ -29,7 +29,7 @@ test "each field has its own postings and text" {
 
 test "a record counts once for a token, however often and wherever it has it" {
   corpus = sample()
-  expect corpus.records_with("a") == 2 and corpus.records_with("b") == 1
+  expect corpus.holders("a") == 2 and corpus.holders("b") == 1
   expect corpus.record_count == 2 and corpus.field_totals() == [1, 6]
 }
 
@@ -37,7 +37,7 @@ test "removing a record takes it out of every statistic" {
   var corpus = sample()
   corpus.remove(0)
   expect not corpus.has(0) and corpus.has(1)
-  expect corpus.records_with("a") == 1 and corpus.term("b") is none
+  expect corpus.holders("a") == 1 and corpus.term("b") is none
   expect corpus.record_count == 1 and corpus.field_totals() == [0, 2]
 }
 
@@ -48,7 +48,7 @@ test "compaction drops a removed record's postings and terms, and renumbers the 
   corpus.compact()
   expect not corpus.is_mostly_removed()
   expect ["a", "b", "c"].map(token => corpus.vocabulary.find(token)) == [0, none, 1]
-  expect corpus.fields.map(field => field.lists.size) == [0, 2]
+  expect corpus.list_fields == [1, 1] and corpus.lists.size == 2
   expect corpus.places("a", 1) == [(0, 1)] and corpus.places("c", 1) == [(0, 1)]
   expect corpus.fields[1].texts.lengths[..2] == [2, 0] and corpus.occurrences(0, ["c", "a"]) == 1
 

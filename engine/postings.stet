@@ -18,6 +18,10 @@ const dense_block = 1024
 // do.
 const dense_share = 16
 
+// A list has room for at least this many postings. Any smaller, and lists would be scattered among
+// the allocator's blocks for short tokens, which would make those slow to allocate.
+const least_room = 8
+
 pub data Posting { record: u32, count: u32 }
 
 // A list is a row of places, in order of record, and has one of two forms:
@@ -111,7 +115,12 @@ fn PostingList.make_room_and_push(edit self, posting: Posting, length_of: fn(u32
     @summarize(block, length_of)
   } else if 4 * Int(@size) == @bytes.size {
     @grow_to(
-      4 * if @size < sparse_block { max(4, 2 * Int(@size)) } else { Int(@size) + sparse_block }
+      4
+        * if @size < sparse_block {
+          max(least_room, 2 * Int(@size))
+        } else {
+          Int(@size) + sparse_block
+        }
     )
     @summarize(@size / sparse_block, length_of)
   }
@@ -154,7 +163,7 @@ pub fn PostingList.of(postings: [Posting], length_of: fn(u32) -> u32) -> Posting
     list.grow_to((Int(last) + 1).round_up(dense_block) + 3)
   } else {
     list.count_bits = u8(min(8, last.leading_zeros()))
-    step = min(sparse_block, 1 << u64(max(3, postings.size - 1)).bit_width())
+    step = min(sparse_block, 1 << u64(max(least_room, postings.size) - 1).bit_width())
     list.grow_to(4 * postings.size.round_up(step))
   }
 

@@ -27,7 +27,7 @@ fn matchers_for(corpus: Corpus, weights: [F64], phrase: [Text]) -> List<Matcher>
   var terms = List<u32>(), rarity = 0.0
   for token in phrase {
     term = corpus.term(token) else return []
-    rarity += bm25.rarity(corpus.record_counts[term], corpus.record_count)
+    rarity += bm25.rarity(corpus.records_with(term), corpus.record_count)
     terms.push(term)
   }
 
@@ -37,12 +37,12 @@ fn matchers_for(corpus: Corpus, weights: [F64], phrase: [Text]) -> List<Matcher>
     if field.token_count == 0 { continue }
     scorer = Scorer.new(weights[at], rarity, field.token_count, corpus.record_count)
     if terms is [term] {
-      matchers.push(Matcher.of_word(field.list(term) else continue, field.texts, scorer))
+      matchers.push(Matcher.of_word(corpus.list(term, at) else continue, field.texts, scorer))
       continue
     }
 
     var lists = List<read PostingList>()
-    for term in terms { lists.push(field.list(term) else break) }
+    for term in terms { lists.push(corpus.list(term, at) else break) }
     if lists.size == terms.size {
       matchers.push(Matcher.of_phrase(lists, terms, field.texts, scorer))
     }

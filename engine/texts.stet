@@ -63,16 +63,28 @@ pub inline fn Texts.length(self, record: u32) -> u32 {
   @starts[Int(record) + 1] - @starts[record]
 }
 
-// Takes 1 from the count of each term whose first place in this record is in this field.
-pub fn Texts.remove(edit self, record: u32, edit record_counts: [u32]) {
-  for at in Int(@starts[record])..Int(@starts[Int(record) + 1]) {
-    record_counts[@term(at)] -= u32(@middle[at] & 1)
+// Gives `visit` each of the record's terms, with the 1 or 0 that it had in `firsts`.
+pub inline fn Texts.remove(edit self, record: u32, visit: fn(u32, u32)) {
+  (start, end) = (Int(@starts[record]), Int(@starts[Int(record) + 1]))
+  if start < @high.size {
+    for at in start..end { visit(@term(at), @middle[at] & 1) }
+  } else {
+    (low, middle) = (@low[start..end], @middle[start..end])
+    for at, bits in middle { visit(u32(low[at]) | u32(bits >> 1) << 8, bits & 1) }
   }
 
   @lengths[record] = 0
 }
 
 pub inline fn Texts.prefetch_start(self, record: u32) { @starts.prefetch(record) }
+
+pub inline fn Texts.prefetch_whole(self, record: u32) {
+  start = Int(@starts[record])
+  for at in start..min(Int(@starts[Int(record) + 1]), start + 256) + 32 by 32 {
+    @low.prefetch(at)
+    @middle.prefetch(at)
+  }
+}
 
 pub inline fn Texts.prefetch_text(self, record: u32) {
   (start, end) = (Int(@starts[record]), Int(@starts[Int(record) + 1]))

@@ -40,7 +40,7 @@ test "a length is exact however long it is, until its record is removed" {
   length = each(0, 1, 65_534, 65_535, 65_536)
   var texts = texts_of([[1], List.filled(length, u32(0))]), counts: List<u32> = [5, 5]
   expect texts.length(1) == length
-  texts.remove(1, edit counts)
+  texts.remove(1, (term, first) => { counts[term] -= first })
   expect texts.length(1) == 0 and counts == [u32(5 - min(length, 1)), 5]
 }
 

@@ -65,22 +65,54 @@ pub fn Vocabulary.find(self, token: Str) -> u32? {
   if @slots[at].ends == 0 { none } else { @slots[at].term }
 }
 
-// Returns each token's term, and adds the tokens that are new.
-pub fn Vocabulary.add(edit self, tokens: [Text]) -> List<u32> {
-  // Asking for all of the slots first lets the reads from memory overlap.
-  keys = tokens.map(token => {
-    key = key_of(token.bytes)
-    @slots.prefetch(home(key, @slots.size))
-    key
-  })
+// A token's key, and its first slot.
+pub type Lookup { middle: u64 = 0, ends: u32 = 0, home: Size = 0 }
 
-  var terms = List.filled(tokens.size, u32(0))
-  for at, key in keys {
-    slot = @slots[home(key, @slots.size)]
-    terms[at] = if slot.key() == key { slot.term } else { @add_one(key, tokens[at]) }
+// Sets `terms` to the term of each token of each field, and adds the tokens that are new. It calls
+// `on_term` as it finds each one. `lookups` is only there to be reused.
+pub inline fn Vocabulary.add(
+  edit self,
+  fields: [List<Text>],
+  edit lookups: List<Lookup>,
+  edit terms: List<u32>,
+  on_term: fn(u32),
+) {
+  size = fields.sum(tokens => Int(tokens.size))
+  lookups.grow_to(size, Lookup {})
+  terms.grow_to(size, 0)
+  terms.truncate(size)
+
+  // Asking for all of the slots first lets the reads from memory overlap.
+  var start = 0
+  for tokens in fields {
+    prepare(@slots, tokens, edit lookups[start..start + tokens.size])
+    start += tokens.size
   }
 
-  terms
+  start = 0
+  for tokens in fields {
+    edit found = terms[start..start + tokens.size]
+    for at, lookup in lookups[start..start + tokens.size] {
+      // If the table has just grown, this is the wrong slot, which only costs time.
+      slot = @slots[lookup.home]
+      is_found = (slot.middle ^ lookup.middle) | u64(slot.ends ^ lookup.ends) == 0
+      key = Key { middle: lookup.middle, ends: lookup.ends }
+      found[at] = if is_found { slot.term } else { @add_one(key, tokens[at]) }
+      on_term(found[at])
+    }
+
+    start += tokens.size
+  }
+}
+
+fn prepare(slots: [Slot], tokens: [Text], edit lookups: [Lookup]) {
+  require lookups.size == tokens.size
+
+  for at, token in tokens {
+    key = key_of(token.bytes)
+    lookups[at] = Lookup { middle: key.middle, ends: key.ends, home: home(key, slots.size) }
+    slots.prefetch(lookups[at].home)
+  }
 }
 
 fn Vocabulary.add_one(edit self, key: Key, token: Str) -> u32 {

@@ -1,3 +1,10 @@
+fn Vocabulary.terms_of(edit self, tokens: [Text]) -> List<u32> {
+  var lookups = List<Lookup>(), terms = List<u32>()
+  half = tokens.size / 2
+  @add([tokens[..half].list(), tokens[half..].list()], edit lookups, edit terms, _ => {})
+  terms
+}
+
 // The plain version is a Map, in which a token's position is its term.
 fn compare(vocabulary: Vocabulary, plain: Map<Text, Bool>, tokens: [Text]) {
   expect vocabulary.size == plain.size
@@ -9,7 +16,8 @@ fn compare(vocabulary: Vocabulary, plain: Map<Text, Bool>, tokens: [Text]) {
 fn add_and_drop(tokens: [Text], is_kept: fn(Int) -> Bool) {
   var vocabulary = Vocabulary.new(), plain = Map<Text, Bool>()
   compare(vocabulary, plain, tokens)
-  expect vocabulary.add(tokens) == tokens.map(token => u32(plain.position_or_insert(token, true)))
+  expect vocabulary.terms_of(tokens)
+    == tokens.map(token => u32(plain.position_or_insert(token, true)))
   compare(vocabulary, plain, tokens)
 
   var kept = Map<Text, Bool>(), numbers = List<u32?>()
@@ -19,7 +27,8 @@ fn add_and_drop(tokens: [Text], is_kept: fn(Int) -> Bool) {
 
   vocabulary.renumber(numbers)
   compare(vocabulary, kept, tokens)
-  expect vocabulary.add(tokens) == tokens.map(token => u32(kept.position_or_insert(token, true)))
+  expect vocabulary.terms_of(tokens)
+    == tokens.map(token => u32(kept.position_or_insert(token, true)))
 }
 
 test "any tokens are numbered as a Map numbers them" (tokens: List<Text>, dropped: Set<u8>) {
@@ -42,7 +51,7 @@ test "tokens that differ in one byte, or only in size, are told apart" {
 test "tokens that were made to collide are still found" {
   tokens = List.filled_by(30_000, n => "{n}").filter(token => home(key_of(token.bytes), 256) == 7)
   var vocabulary = Vocabulary.new()
-  _ = vocabulary.add(tokens)
+  _ = vocabulary.terms_of(tokens)
   expect not vocabulary.crowded.is_empty()
   add_and_drop(tokens, term => term % 3 != 0)
 }

@@ -1,22 +1,23 @@
 // Keeps the best few of the records that a search scores.
 //
-// A search adds up a record's scores in whatever order is quickest. That gives an estimate, which
-// may round differently from the true score. So this keeps every record whose estimate is close to
-// the best few's, and asks for true scores only at the end, or when many are that close.
+// A search offers estimates. So this keeps every record whose estimate is close to the best few's,
+// and asks for true scores only at the end, or when many are that close.
+
+import ./estimate { Candidate, Units }
 
 pub data Scored { record: u32, score: F64 }
 
 pub type Best {
   limit: Size,
-  addends: Size,            // The most numbers that a score is the sum of.
-  kept: List<Scored> = [],  // In order of record.
+  units: Units,
+  kept: List<Candidate> = [],  // In order of record.
   trimmed_size: Size = 0,
-  floor: F64 = 0.0,            // At least `limit` records score this much, unless it's 0.
-  tie: F64 = -F64.infinity(),  // At least `limit` of the records so far score this much.
+  floor: F64 = 0.0,  // At least `limit` records score this much, unless it's 0.
+  tie: F64,          // At least `limit` of the records so far score this much.
 }
 
-pub fn Best.new(limit: Size, addends: Size) -> Best {
-  Best { limit, addends, tie: if limit == 0 { F64.infinity() } else { -F64.infinity() } }
+pub fn Best.new(limit: Size, units: Units) -> Best {
+  Best { limit, units, tie: if limit == 0 { F64.infinity() } else { -F64.infinity() } }
 }
 
 // The score that the next record has to exceed. Records are offered in order, so one that only
@@ -26,78 +27,60 @@ pub fn Best.threshold(self) -> F64 {
 }
 
 // A record whose estimate is below this can't be among the best.
-pub fn Best.bar(self) -> F64 { @lowered(max(@tie, @floor)) }
-
-// Given a sum in one order, returns a number that the sum in any other order is at least. Each
-// addition is off by at most half an epsilon. The rest of the margin covers a search's subtracting
-// its bounds from the bar.
-fn Best.lowered(self, sum: F64) -> F64 {
-  min(sum, F64.max_value()) * (1.0 - 4.0 * F64(@addends + 1) * F64.epsilon())
-}
+pub fn Best.bar(self) -> F32 { @units.bar(max(@tie, @floor)) }
 
 // Learns how high the best scores will be from different records that match, without keeping them.
-// Each one's score may leave some of its addends out.
-pub fn Best.expect_at_least(edit self, samples: [Scored]) {
-  if 1 <= @limit <= samples.size { @floor = max(@floor, @lowered(nth_highest(samples, @limit))) }
+// Each one's estimate may leave some of its matchers out.
+pub fn Best.expect_at_least(edit self, samples: [Candidate]) { @floor = @floor_given(samples) }
+
+fn Best.floor_given(self, samples: [Candidate]) -> F64 {
+  if not (1 <= @limit <= samples.size) { return @floor }
+  max(@floor, @units.least_score(nth_highest(samples.map(each => each.estimate), @limit)))
 }
 
-// Takes the estimates of records that come after all those so far. `rescore` has to replace
-// estimates with true scores.
-pub fn Best.offer(edit self, estimates: [Scored], rescore: fn(edit List<Scored>)) {
-  @kept.extend(estimates)
+// Takes records that come after all those so far.
+pub fn Best.offer(edit self, candidates: [Candidate], true_scores: fn([Candidate]) -> List<F64>) {
+  @kept.extend(candidates)
   if @kept.size < @limit or @kept.size <= @trimmed_size + @limit / 4 { return }
 
   @trim()
-  if @kept.size > @limit + @limit / 2 {
-    rescore(edit @kept)
-    @break_ties()
-  }
-
+  if @kept.size > @limit + @limit / 2 { @break_ties(true_scores(@kept)) }
   @trimmed_size = @kept.size
 }
 
 fn Best.trim(edit self) {
-  @expect_at_least(copy @kept)
-  drop_below(edit @kept, @bar())
+  @floor = @floor_given(@kept)
+  estimate.drop_below(edit @kept, @bar())
 }
 
-// Keeps exactly `limit` records, whose scores have to be true ones.
-fn Best.break_ties(edit self) {
-  tie = if @limit == 0 { F64.infinity() } else { nth_highest(@kept, @limit) }
-  var room = @limit - @kept.count(each => each.score > tie)
-  @kept.retain(each => {
-    if each.score == tie { room -= 1 }
-    each.score > tie or (each.score == tie and room >= 0)
-  })
-
-  @tie = tie
-}
-
-pub fn Best.in_order(take self, rescore: fn(edit List<Scored>)) -> List<Scored> {
-  var best = self
-  if best.kept.size > max(best.limit, best.trimmed_size) { best.trim() }
-  rescore(edit best.kept)
-  best.kept.sort_with((a, b) => a.score > b.score)  // The sort is stable, so earlier records win.
-  best.kept.truncate(best.limit)
-  take best.kept
-}
-
-pub inline fn drop_below(edit records: List<Scored>, bar: F64) {
-  var size = 0
-  for at in 0..records.size {
-    each = records[at]
-    records[size] = each
-    size += Int(each.score >= bar)
+// Keeps exactly `limit` records, given the true scores of those that are kept now.
+fn Best.break_ties(edit self, scores: [F64]) {
+  if @limit > 0 { @tie = nth_highest(scores.list(), @limit) }
+  var room = @limit - scores.count(score => score > @tie), size = 0
+  for at, score in scores {
+    if score == @tie { room -= 1 }
+    @kept[size] = @kept[at]
+    size += Int(score > @tie or (score == @tie and room >= 0))
   }
 
-  records.truncate(size)
+  @kept.truncate(size)
+}
+
+pub fn Best.in_order(edit self, true_scores: fn([Candidate]) -> List<F64>) -> List<Scored> {
+  if @kept.size > max(@limit, @trimmed_size) { @trim() }
+  scores = true_scores(@kept)
+  var all =
+    List.filled_by(scores.size, at => Scored { record: @kept[at].record, score: scores[at] })
+  all.sort_with((a, b) => a.score > b.score)  // The sort is stable, so earlier records win.
+  all.truncate(@limit)
+  all
 }
 
 // This is quickselect, with no branch on a comparison. The highest is number 1.
-fn nth_highest(records: [Scored], n: Int) -> F64 {
-  require 1 <= n <= records.size
+fn nth_highest<T: Ordered + Plain>(take numbers: List<T>, n: Int) -> T {
+  require 1 <= n <= numbers.size
 
-  var scores = records.map(each => each.score), lower = List.filled(records.size, 0.0), wanted = n
+  var scores = numbers, lower = copy scores, wanted = n
   for _ in 0..64 {
     (first, middle, last) = (scores[0], scores[scores.size / 2], scores[scores.size - 1])
     pivot = max(min(first, last), min(max(first, last), middle))

@@ -1,42 +1,49 @@
 type Few = u8 where it <= 5
 
-// Each estimate is the true score, or the float on either side of it.
+// Each estimate is the true score, or the float on either side of it. Scores that differ by less
+// than that have estimates in any order.
 test "it keeps what a stable sort of the true scores would put first" (
   batches: List<List<(Few, Few)>>,
   limit: Few,
 ) {
-  var best = Best.new(limit, 3), all = List<Scored>()
+  step = each(1.0, 1e-12)
+  var best = Best.new(limit, Units.new(1.0, 3)), all = List<Scored>()
   for batch in batches {
-    var estimates = List<Scored>()
+    var candidates = List<Candidate>()
     for (points, error) in batch {
-      scored = Scored { record: u32(all.size), score: 1.0 + F64(points) }
+      scored = Scored { record: u32(all.size), score: 1.0 + step * F64(points) }
       all.push(scored)
-      estimate = F64.from_bits(scored.score.bits() - 1 + u64(error % 3))
-      if estimate >= best.bar() and scored.score > best.threshold() {
-        estimates.push(Scored { ..scored, score: estimate })
+      rough = F32.from_bits(F32(scored.score).bits() - 1 + u32(error % 3))
+      if rough >= best.bar() and scored.score > best.threshold() {
+        candidates.push(Candidate { record: scored.record, estimate: rough })
       }
     }
 
-    best.offer(estimates, (edit kept) => { kept = kept.map(each => all[each.record]) })
+    best.offer(candidates, kept => kept.map(each => all[each.record].score))
   }
 
-  found = best.in_order((edit kept) => { kept = kept.map(each => all[each.record]) })
+  found = best.in_order(kept => kept.map(each => all[each.record].score))
   expect found == all.sorted_by(each => -each.score).first_items(limit)
 }
 
-test "any score gets in until it's full" {
-  var best = Best.new(2, 1)
-  best.offer([Scored { record: 0, score: 5.0 }], (edit _) => {})
-  expect best.threshold() < 0.0 and best.bar() == 0.0
-  best.offer([Scored { record: 1, score: 3.0 }], (edit _) => {})
-  expect 2.999_999_999 < best.threshold() < 3.0
-  best.offer([2, 3].map(record => Scored { record: u32(record), score: 3.0 }), (edit _) => {})
-  expect best.threshold() == 3.0
-  expect Best.new(0, 1).threshold() == F64.infinity()
+fn Best.offer_exactly(edit self, record: u32, score: F32) {
+  @offer([Candidate { record, estimate: score }], kept => kept.map(each => F64(each.estimate)))
 }
 
-test "the nth highest score is the one that a sort puts there" (scores: List<u8>, n: u8) {
-  records = scores.map(score => Scored { record: 0, score: F64(score) })
-  if n >= scores.size { return }
-  expect nth_highest(records, Int(n) + 1) == F64(scores.sorted().reversed()[n])
+test "any score gets in until it's full" {
+  var best = Best.new(2, Units.new(1.0, 1))
+  best.offer_exactly(0, 5.0)
+  expect best.threshold() < 0.0 and best.bar() <= 0.0
+  best.offer_exactly(1, 3.0)
+  expect 2.9999 < best.threshold() < 3.0
+  best.offer_exactly(2, 3.0)
+  best.offer_exactly(3, 3.0)
+  expect best.threshold() == 3.0
+  expect Best.new(0, Units.new(1.0, 1)).threshold() == F64.infinity()
+}
+
+test "the nth highest number is the one that a sort puts there" (numbers: List<u8>, n: u8) {
+  if n < numbers.size {
+    expect nth_highest(numbers, Int(n) + 1) == numbers.sorted().reversed()[n]
+  }
 }

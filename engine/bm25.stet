@@ -3,6 +3,8 @@
 const k1 = 1.2  // How slowly repeats of a word stop adding to the score.
 const b = 0.75  // How much a field's length counts against it.
 
+pub const base_cost = k1 * (1.0 - b)
+
 // The inverse document frequency of a token that `matching` of the `total` records contain. This
 // form is never negative, so a match never lowers a score.
 pub fn rarity(matching: Int, total: Int) -> F64 {
@@ -12,7 +14,7 @@ pub fn rarity(matching: Int, total: Int) -> F64 {
 }
 
 // Holds what depends on the collection as a whole. Each search makes its own, so none is stale.
-pub type Scorer { scale: F64, cost_per_token: F64 }
+pub type Scorer { pub readonly scale: F64, pub readonly cost_per_token: F64 }
   where scale >= 0.0 and 0.0 <= cost_per_token <= 1e10
 
 // `tokens` is the total length of the field over all of the `records`.
@@ -35,30 +37,7 @@ pub fn Scorer.score(self, count: u32, length: u32) -> F64 {
   @scale / (1.0 + @damping(length) / F64(count))
 }
 
-fn Scorer.damping(self, length: u32) -> F64 { k1 * (1.0 - b) + @cost_per_token * F64(length) }
-
-// A test, with no division, of whether a posting may score as much as is needed. It can pass one
-// that falls just short, but never fails one that doesn't.
-pub type Cutoff { length_per_count: F32, allowance: F32 }
-
-// Solves the formula for the length. The margins are far wider than any rounding here or in
-// `score`, except among the tiniest floats, so a need that small passes everything.
-pub fn Scorer.cutoff(self, need: F64) -> Cutoff {
-  if need < 1e-290 {
-    return Cutoff { length_per_count: F32.infinity(), allowance: 0.0 }
-  }
-
-  damping_per_count = @scale / need * (1.0 + 1e-5) - 1.0
-  Cutoff {
-    length_per_count: F32(damping_per_count / @cost_per_token),
-    allowance: F32(k1 * (1.0 - b) / @cost_per_token),
-  }
-}
-
-// A shorter length than the field's is safe to give. A count or a length of 0 doesn't pass.
-pub inline fn Cutoff.passes(self, count: u32, length: u32) -> Bool {
-  (F32(length) + @allowance < F32(count) * @length_per_count) & (length != 0)
-}
+fn Scorer.damping(self, length: u32) -> F64 { base_cost + @cost_per_token * F64(length) }
 
 // This is about the rounded scores that a search really computes.
 pub proof fn more_and_shorter_scores_no_less(

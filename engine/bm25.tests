@@ -17,21 +17,3 @@ test "a rarer token is worth more, and one that's everywhere is still worth some
   expect rarity(1, 1000) > rarity(2, 1000)
   expect rarity(2_000_000_000, 2_000_000_000) > 0.0
 }
-
-test "a cutoff passes a posting that scores just what's needed, and fails one well short of it" (
-  count: Positive,
-  length: Positive,
-  tokens: Positive,
-  records: Positive,
-) {
-  weight = each(0.0, 5e-324, 1e-300, 1e-280, 1.0, 1e300, 1.7e308)
-  scorer = Scorer.new(weight, 3.0, tokens, records)
-  score = scorer.score(count, length)
-  cutoff = scorer.cutoff(min(score, F64.max_value()))
-  expect cutoff.passes(count, length)
-    and not cutoff.passes(0, length)
-    and not cutoff.passes(count, 0)
-  if weight == 1.0 {
-    expect not scorer.cutoff(score * 1.001).passes(count, length)
-  }
-}

@@ -1,6 +1,6 @@
 // Decides which records a search may return.
 
-import ./best { Scored }
+import ./estimate { Candidate }
 import ./matcher { Matcher }
 import ./postings { Hit, no_record }
 
@@ -31,7 +31,7 @@ pub fn Filter.skip(self, edit matchers: [Matcher], start: Int) -> Int {
 pub fn Filter.apply(
   self,
   matchers: [Matcher],
-  edit candidates: List<Scored>,
+  edit candidates: List<Candidate>,
   edit hits: List<Hit>,
 ) {
   if not @excluded.is_empty() { keep(edit candidates, @excluded, false, edit hits) }
@@ -41,7 +41,12 @@ pub fn Filter.apply(
 }
 
 // Keeps the candidates that one of the matchers finds, or else those that none does.
-fn keep(edit candidates: List<Scored>, matchers: [Matcher], if_found: Bool, edit hits: List<Hit>) {
+fn keep(
+  edit candidates: List<Candidate>,
+  matchers: [Matcher],
+  if_found: Bool,
+  edit hits: List<Hit>,
+) {
   if candidates.is_empty() { return }
   var is_found = List.filled(candidates.size, false), size = 0
   for each in matchers {

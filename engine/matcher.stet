@@ -1,7 +1,7 @@
 // Finds and scores one phrase in one field. A single word is a phrase of one token.
 
-import ./best { Scored }
 import ./bm25 { Scorer }
+import ./estimate { Candidate, Estimator, Units }
 import ./postings { Hit, PostingList }
 import ./texts { Texts }
 
@@ -12,9 +12,16 @@ pub type Matcher {
   followers: List<read PostingList>,
   phrase: List<u32>,  // This is empty for a single word.
   texts: read Texts,
-  scorer: Scorer,
-  place: Size = 0,                // In the lead.
-  pub readonly record: Int = -1,  // The next that may have the phrase, once `seek` has been called.
+  pub readonly scorer: Scorer,
+  estimator: Estimator = Estimator.unset(),
+  pub readonly ceiling: F64 = 0.0,  // No record scores more than this.
+  pub readonly bound: F64 = 0.0,    // No record in the stretch scores more than this.
+
+  // The lead's postings before `place` have been passed over, and any from there on are for
+  // `record` or a later one. Bounds move only `block`, which doesn't touch the postings.
+  place: Size = 0,
+  block: Size = 0,
+  pub readonly record: Int = 0,
 }
 
 pub fn Matcher.of_word(list: read PostingList, texts: read Texts, scorer: Scorer) -> Matcher {
@@ -37,46 +44,85 @@ pub fn Matcher.of_phrase(
 // How many postings there are to read.
 pub fn Matcher.size(self) -> Int { @lead.size }
 
-// Passes over the records before this one.
+pub fn Matcher.is_phrase(self) -> Bool { not @phrase.is_empty() }
+
+pub fn Matcher.is_dense(self) -> Bool { @lead.is_dense }
+
+pub fn Matcher.prefetch(self) { @lead.prefetch_tail() }
+
+// A matcher that's scored needs this first.
+pub fn Matcher.prepare(edit self, units: Units) {
+  @estimator = units.estimator(@scorer)
+  @ceiling = @lead.ceiling(@scorer, record => @texts.length(record))
+}
+
+// Moves to the lead's first posting for this record or a later one.
 pub fn Matcher.seek(edit self, record: Int) {
-  if @record >= record { return }
-  @place = @lead.find(@place, record)
+  if @lead.record_at(@place) < record or @lead.is_dense { @place = @lead.find(@place, record) }
   @record = @lead.record_at(@place)
 }
 
-// No record scores more than this.
-pub fn Matcher.ceiling(self) -> F64 { @lead.ceiling(@scorer, record => @texts.length(record)) }
+pub fn Matcher.rewind(edit self) { (@place, @record) = (0, 0) }
 
-// No record from the current one to just before `end` scores more than this.
-pub fn Matcher.bound(self, end: Int, ceiling: F64) -> F64 {
-  if @record >= end { 0.0 } else { @lead.bound(@place, end, @scorer) else ceiling }
+// Sets `bound`. Each stretch has to come after the last.
+pub fn Matcher.bound_stretch(edit self, start: Int, end: Int) {
+  @block = @lead.find_block(@block, start)
+  @bound = if @record >= end { 0.0 } else { @lead.bound(@block, end, @scorer) else @ceiling }
 }
 
-// Sets `hits` to the records, from the current one to just before `end`, that have the phrase. It
-// may leave out any that score less than `need`. Returns how many places it read.
-pub fn Matcher.collect(self, end: Int, need: F64, edit hits: List<Hit>) -> Int {
+// Sets `hits` to the records in a stretch that have the phrase, and moves past them. It may leave
+// out any whose estimate is less than `need`. Returns how many places it read.
+pub fn Matcher.collect(edit self, start: Int, end: Int, need: F32, edit hits: List<Hit>) -> Int {
   hits.clear()
+  @seek(start)
   if @record >= end { return 0 }
-  cutoff = @scorer.cutoff(need)
-  visited = @lead.collect(@place, end, cutoff, @texts.lengths, edit hits)
-  @confirm(edit hits, hit => cutoff.passes(hit.count, @texts.lengths[hit.record]))
+  (from, cutoff) = (@place, @estimator.cutoff(need))
+  @seek(end)
+  stop = if @lead.is_dense { min(@place, end) } else { @place }
+  visited = @lead.collect(from, stop, cutoff, @texts.lengths, edit hits)
+  @confirm(edit hits, hit => cutoff.passes(F32(hit.count), F32(@texts.lengths[hit.record])))
   visited
+}
+
+// Adds a word's estimates to a table that starts at the record `first`, and moves on to `end`.
+// Returns how many places it read.
+pub inline fn Matcher.add_to_table(edit self, first: Int, end: Int, edit sums: [F32]) -> Int {
+  if @record >= end { return 0 }
+  from = @place
+  @place = @lead.add_to_table(from, first, end, @estimator, @texts, edit sums)
+  @record = @lead.record_at(@place)
+  @place - from
 }
 
 pub inline fn Matcher.score(self, hit: Hit) -> F64 {
   @scorer.score(hit.count, @texts.length(hit.record))
 }
 
-// Adds the phrase's score to each candidate that has it, but may pass over one that would still
-// have less than `need`. `hits` is only there to be reused.
-pub fn Matcher.add_scores(self, edit candidates: [Scored], need: F64, edit hits: List<Hit>) {
-  @lead.look_up(candidates, edit hits)
-  @confirm(edit hits, hit => candidates[hit.slot].score + @score(hit) >= need)
-  for hit in hits { candidates[hit.slot].score += @score(hit) }
+pub inline fn Matcher.estimate(self, hit: Hit) -> F32 {
+  @estimator.estimate(F32(hit.count), F32(@texts.length(hit.record)))
+}
+
+// Adds the phrase's estimate to each candidate that has it, and drops those that then have less
+// than `need`. `hits` is only there to be reused.
+pub fn Matcher.add_estimates(
+  self,
+  edit candidates: List<Candidate>,
+  need: F32,
+  edit hits: List<Hit>,
+) {
+  if @lead.is_dense and not @is_phrase() {
+    @lead.add_dense(edit candidates, @estimator, @texts)
+  } else {
+    @lead.look_up(candidates, edit hits)
+    @confirm(edit hits, hit => candidates[hit.slot].estimate + @estimate(hit) >= need)
+    for hit in hits { candidates[hit.slot].estimate += @estimate(hit) }
+  }
+
+  if need > 0.0 { estimate.drop_below(edit candidates, need) }
 }
 
 // Sets `hits` to the candidates that have the phrase.
-pub fn Matcher.find_among(self, candidates: [Scored], edit hits: List<Hit>) {
+pub fn Matcher.find_among(self, candidates: [Candidate], edit hits: List<Hit>) {
   @lead.look_up(candidates, edit hits)
   @confirm(edit hits, _ => true)
 }

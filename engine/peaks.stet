@@ -70,10 +70,10 @@ pub inline fn Shortest.add(edit self, count: u32, length: u32) {
   }
 }
 
-pub inline fn Shortest.push_peaks(self, edit peaks: List<Peak>) {
+pub inline fn Shortest.each_peak(self, visit: fn(Peak)) {
   var shortest = u32.max_value()
   for peak in @larger {
-    peaks.push(peak)
+    visit(peak)
     shortest = min(shortest, peak.length - 1)
   }
 
@@ -83,7 +83,7 @@ pub inline fn Shortest.push_peaks(self, edit peaks: List<Peak>) {
     used ^= 1 << count
     if @by_count[count] < shortest {
       shortest = @by_count[count]
-      peaks.push(Peak { count: u32(count), length: shortest + 1 })
+      visit(Peak { count: u32(count), length: shortest + 1 })
     }
   }
 }

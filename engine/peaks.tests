@@ -30,6 +30,6 @@ test "the table finds the same peaks as including each posting" (postings: List<
     if length > 0 { include(edit expected, Peak { count, length }) }
   }
 
-  shortest.push_peaks(edit found)
+  shortest.each_peak(peak => found.push(peak))
   expect found.sorted_by(peak => peak.count) == expected.sorted_by(peak => peak.count)
 }

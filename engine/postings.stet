@@ -2,10 +2,11 @@
 
 import hint
 import masks
-import ./best { Scored }
-import ./bm25 { Cutoff, Scorer }
+import ./bm25 { Scorer }
+import ./estimate { Candidate, Cutoff, Estimator }
 import ./peaks { Peak, Shortest }
 import ./rising
+import ./texts { Texts }
 
 // Comes after every record's number.
 pub const no_record = 1 << 32
@@ -38,7 +39,7 @@ pub type PostingList {
   bytes: List<u8> = [],
   pub readonly size: u32 = 0,
   count_bits: CountBits = 8,
-  is_dense: Bool = false,
+  pub readonly is_dense: Bool = false,
   summary: Box<Summary>? = none,  // A rare term needs no memory for one.
 }
 
@@ -182,7 +183,7 @@ simd fn PostingList.summarize(edit self, count: Int, length_of: fn(u32) -> u32) 
 
     edit summary = @summary_to_edit()
     first_peak = summary.block_peaks.size
-    shortest.push_peaks(edit summary.block_peaks)
+    shortest.each_peak(peak => summary.block_peaks.push(peak))
     for peak in summary.block_peaks[first_peak..] { peaks.include(edit summary.peaks, peak) }
     summary.blocks.push(Block { last_record, peaks_end: u32(summary.block_peaks.size) })
   }
@@ -254,7 +255,7 @@ pub fn PostingList.find(self, start: Size, record: Int) -> Size {
     return place
   }
 
-  block = @find_block(start, record)
+  block = @find_block(start / sparse_block, record)
   var low = max(start, block * sparse_block), size = min(end, (block + 1) * sparse_block) - low
   while size > 0 {
     half = size / 2
@@ -266,18 +267,18 @@ pub fn PostingList.find(self, start: Size, record: Int) -> Size {
 }
 
 // Returns the number of blocks if the record would be in the tail.
-fn PostingList.find_block(self, start: Size, record: Int) -> Size {
+pub fn PostingList.find_block(self, first: Size, record: Int) -> Size {
   blocks = @blocks()
-  rising.gallop(blocks, min(start / @block_size(), blocks.size), record, block => block.last_record)
+  if @is_dense { return min(record / dense_block, blocks.size) }
+  rising.gallop(blocks, min(first, blocks.size), record, block => block.last_record)
 }
 
 // A stretch of more blocks than this is likely to score about as much as the whole list.
 const most_bounded_blocks = 4
 
-// No posting from the place `start` to just before the record `end` scores more than this. Returns
+// No posting from the block `first` to just before the record `end` scores more than this. Returns
 // none if that takes in the tail or many blocks, so that the list's ceiling has to do.
-pub fn PostingList.bound(self, start: Size, end: Int, scorer: Scorer) -> F64? {
-  first = start / @block_size()
+pub fn PostingList.bound(self, first: Size, end: Int, scorer: Scorer) -> F64? {
   blocks = @blocks()
   for at in first..min(first + most_bounded_blocks, blocks.size) {
     if Int(blocks[at].last_record) + 1 >= end {
@@ -302,13 +303,22 @@ pub fn PostingList.ceiling(self, scorer: Scorer, length_of: fn(u32) -> u32) -> F
 }
 
 simd fn PostingList.tail_ceiling(self, scorer: Scorer, length_of: fn(u32) -> u32) -> F64 {
-  var highest = 0.0
-  @each(@blocks().size * @block_size(), @place_count(), posting => {
-    length = length_of(posting.record)
-    if length > 0 { highest = max(highest, scorer.score(posting.count, length)) }
+  var shortest = Shortest.new(), highest = 0.0
+  @each(
+    @blocks().size * @block_size(),
+    @place_count(),
+    posting => shortest.add(posting.count, length_of(posting.record)),
+  )
+  shortest.each_peak(peak => {
+    highest = max(highest, scorer.score(peak.count, peak.length))
   })
 
   highest
+}
+
+pub fn PostingList.prefetch_tail(self) {
+  for line in 1..=4 { @bytes.prefetch(max(@bytes.size - 64 * line, 0)) }
+  if @summary is some(summary) { summary.peaks.prefetch(0) }
 }
 
 // A posting that a search has found. `slot` is its position among the candidates that were looked
@@ -317,23 +327,23 @@ pub data Hit { record: u32, count: u32, slot: u32 }
 
 const no_hit = Hit { record: 0, count: 0, slot: 0 }
 
-// Pushes the postings that pass the cutoff, from the place `start` to just before the record `end`.
+// Pushes the postings that pass the cutoff, in a range of places.
 // It skips each block whose peaks don't pass, and returns how many places it read.
 pub simd fn PostingList.collect(
   self,
   start: Size,
-  end: Int,
+  stop: Size,
   cutoff: Cutoff,
   lengths: [u16],
   edit hits: List<Hit>,
 ) -> Int {
-  stop = if @is_dense { min(end, @place_count()) } else { @find(start, end) }
   block_count = @blocks().size
   var from = start, block = start / @block_size(), visited = 0
   while from < stop {
     to = min((block + 1) * @block_size(), stop)
     if block >= block_count
-        or @peaks_of(block, block + 1).any(peak => cutoff.passes(peak.count, peak.length)) {
+        or @peaks_of(block, block + 1)
+          .any(peak => cutoff.passes(F32(peak.count), F32(peak.length))) {
       if @is_dense {
         @collect_dense(from, to, cutoff, lengths, edit hits)
       } else {
@@ -362,7 +372,7 @@ inline fn PostingList.collect_sparse(
   for place in from..to {
     posting = @sparse_at(place)
     hits[size] = Hit { record: posting.record, count: posting.count, slot: 0 }
-    size += Int(cutoff.passes(posting.count, lengths[posting.record]))
+    size += Int(cutoff.passes(F32(posting.count), F32(lengths[posting.record])))
   }
 
   hits.truncate(size)
@@ -379,7 +389,7 @@ inline fn PostingList.collect_dense(
   for base in from / 64 * 64..to by 64 {
     counts = @bytes[base..base + 64]
     sizes = lengths[base..base + 64]
-    var chosen = masks.bitmask_x64(k => cutoff.passes(counts[k], sizes[k]))
+    var chosen = masks.bitmask_x64(k => cutoff.passes(F32(counts[k]), F32(sizes[k])))
     chosen |= masks.bitmask_x64(k => (counts[k] == 255) & (sizes[k] != 0))
     chosen &= (u64.max_value() <<% max(from - base, 0))
       & (u64.max_value() >> max(base + 64 - to, 0))
@@ -392,8 +402,92 @@ inline fn PostingList.collect_dense(
   }
 }
 
+// Adds the estimates from the place `start` to just before the record `end` to a table, whose first
+// sum is for the record `first`, a multiple of 64. Returns the place that it stopped at.
+pub inline fn PostingList.add_to_table(
+  self,
+  start: Size,
+  first: Int,
+  end: Int,
+  estimator: Estimator,
+  texts: Texts,
+  edit sums: [F32],
+) -> Size {
+  if @is_dense {
+    return @add_dense_to_table(start, first, end, estimator, texts, edit sums)
+  }
+
+  (bytes, bits, mask, lengths) =
+    (@bytes[..4 * Int(@size)], @count_bits, @count_mask(), texts.lengths[..])
+  var at = 4 * start
+  while at + 4 <= bytes.size {
+    word = bytes.load_le32(at)
+    record = word >> bits
+    if record >= end { break }
+    bytes.prefetch(at + 256)
+    var count = word & mask, length = u32(lengths[record])
+    if count == mask or length == 0xffff {
+      hint.cold_path()
+      (count, length) = (@full_count(record, count), texts.length(record))
+    }
+
+    sums[record - first] += estimator.estimate(F32(count * u32(length != 0)), F32(length))
+    at += 4
+  }
+
+  at / 4
+}
+
+inline fn PostingList.add_dense_to_table(
+  self,
+  start: Size,
+  first: Int,
+  end: Int,
+  estimator: Estimator,
+  texts: Texts,
+  edit sums: [F32],
+) -> Size {
+  stop = min(end, @place_count())
+  for base in start / 64 * 64..stop by 64 {
+    (counts, lengths) = (@bytes[base..base + 64], texts.lengths[base..base + 64])
+    edit row = sums[base - first..base - first + 64]
+    if base >= start
+        and base + 64 <= stop
+        and masks.bitmask_x64(k => (counts[k] == 255) | (lengths[k] == 0xffff)) == 0 {
+      for k in 0..64 {
+        count = if lengths[k] == 0 { 0 } else { counts[k] }
+        row[k] += estimator.estimate(F32(count), F32(lengths[k]))
+      }
+
+      continue
+    }
+
+    for record in u32(max(base, start))..u32(min(base + 64, stop)) {
+      if lengths[record - base] == 0 { continue }
+      count = @full_count(record, counts[record - base])
+      row[record - base] += estimator.estimate(F32(count), F32(texts.length(record)))
+    }
+  }
+
+  stop
+}
+
+// Adds a dense list's estimate to each candidate.
+pub fn PostingList.add_dense(
+  self,
+  edit candidates: [Candidate],
+  estimator: Estimator,
+  texts: Texts,
+) {
+  for each in candidates { @bytes.prefetch(each.record) }
+  for edit each in candidates {
+    count = @full_count(each.record, @bytes.get(each.record) else 0)
+    each.estimate += estimator.estimate(F32(count), F32(texts.length(each.record)))
+  }
+}
+
 // Sets `hits` to the postings of these candidates, which have to be in order.
-pub fn PostingList.look_up(self, candidates: [Scored], edit hits: List<Hit>) {
+pub fn PostingList.look_up(self, candidates: [Candidate], edit hits: List<Hit>) {
   hits.truncate(candidates.size)
   hits.grow_to(candidates.size, no_hit)
   for slot, each in candidates {
@@ -410,6 +504,7 @@ const lanes = 16
 pub simd fn PostingList.narrow(self, edit hits: List<Hit>) {
   var size = 0
   if @is_dense {
+    for hit in hits { @bytes.prefetch(hit.record) }
     for at in 0..hits.size {
       hit = hits[at]
       count = @full_count(hit.record, @bytes.get(hit.record) else 0)

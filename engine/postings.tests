@@ -1,4 +1,5 @@
 import random
+import ./estimate { Units }
 
 // One record in 7 has been removed.
 fn length_of(record: u32) -> u32 {
@@ -86,10 +87,10 @@ test "each bound is the best score in its stretch" (seed: u32, average_length: u
     for block in blocks[first..].first_items(most_bounded_blocks) {
       inside =
         postings.filter(posting => list.record_at(start) <= posting.record <= block.last_record)
-      expect list.bound(start, Int(block.last_record) + 1, scorer) == best_score(inside, scorer)
+      expect list.bound(first, Int(block.last_record) + 1, scorer) == best_score(inside, scorer)
     }
 
-    expect list.bound(start, Int(blocks[blocks.size - 1].last_record) + 2, scorer) is none
+    expect list.bound(first, Int(blocks[blocks.size - 1].last_record) + 2, scorer) is none
   }
 }
 
@@ -130,15 +131,19 @@ test "collecting gives every posting in a range that passes" (
   postings = random_postings(seed).filter(posting => posting.record < 20_000)
   lengths = List.filled_by(20_064, record => u16(length_of(u32(record))))
   (start, end) = (Int(from) % 3000, min(Int(from) % 3000 + size, 20_000))
-  cutoff = Scorer.new(1.0, 1.0, 200, 1).cutoff(F64(need) / 115.0)
+  cutoff = Units.new(2.2, 1).estimator(Scorer.new(1.0, 1.0, 200, 1)).cutoff(F32(need) / 255.0)
   list = pushed(postings)
   var hits = List<Hit>()
-  _ = list.collect(list.find(0, start), end, cutoff, lengths, edit hits)
+  stop = if list.is_dense { min(end, list.place_count()) } else { list.find(0, end) }
+  _ = list.collect(list.find(0, start), stop, cutoff, lengths, edit hits)
 
   // A dense list may also give a posting whose count is too large to test.
   found = hits.map(hit => Posting { record: hit.record, count: hit.count })
-  expect found.filter(each => each.count < 255 or cutoff.passes(each.count, lengths[each.record]))
+  expect found.filter(
+    each => each.count < 255 or cutoff.passes(F32(each.count), F32(lengths[each.record]))
+  )
     == postings.filter(
-      each => start <= each.record < end and cutoff.passes(each.count, lengths[each.record])
+      each => start <= each.record < end
+        and cutoff.passes(F32(each.count), F32(lengths[each.record]))
     )
 }

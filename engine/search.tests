@@ -16,7 +16,7 @@ fn ranked(corpus: Corpus, wanted: Query, limit: Size) -> Ranking {
 fn Ranking.records(self) -> List<u32> { @best.map(scored => scored.record) }
 
 // A common word's blocks have 1,024 places, and a rarer word's have 64. The search reads a sample
-// of 4, the two blocks that have a better record, and the tail.
+// of 6, the two blocks that have a better record, and the tail.
 test "one word's search reads only the blocks that can improve on what it has" {
   (gap, block_size) = each((1, 1024), (20, 64))
   corpus = corpus_of(12_000, n => match n {
@@ -26,7 +26,7 @@ test "one word's search reads only the blocks that can improve on what it has" {
   })
 
   ranking = ranked(corpus, Query.words("a"), 1)
-  expect ranking.records() == [8000] and ranking.visited <= 4 + 3 * block_size
+  expect ranking.records() == [8000] and ranking.visited <= 6 + 3 * block_size
   expect ranked(corpus, Query.words("a"), 12_000).visited == 12_000 / gap
 }
 
@@ -45,7 +45,7 @@ test "records that lack a required word are skipped, even when every result is w
 // The search reads a sample and one short stretch, whose records show that there's a tie.
 test "records that could only tie are skipped" {
   ranking = ranked(corpus_of(3000, _ => "a b"), each(Query.words("a b"), Query.phrase("a b")), 3)
-  expect ranking.records() == [0, 1, 2] and ranking.visited <= 60
+  expect ranking.records() == [0, 1, 2] and ranking.visited <= 18 + 48
 }
 
 test "a block's bound follows the average length" {

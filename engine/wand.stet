@@ -3,29 +3,42 @@
 // anything in the stretch from there could. If so, that stretch's records are scored together.
 
 import ./best { Best, Scored }
+import ./estimate { Candidate, Units }
 import ./filter { Filter }
 import ./matcher { Matcher }
 import ./postings { Hit, no_record }
-import ./stretch { Step, Work }
+import ./stretch { Work }
 
 // A stretch is sized for its leaders to have about this many postings. The first ones are shorter,
 // since the threshold rises fastest then.
-const most_postings = 2048
+const most_postings = 8192
+const sample_per_result = 6
+const first_budget = 16
+const growth = 4
 
-// With this many leaders, their scores are added in a table, which has this many rows at most.
-const many_leaders = 6
-const table_size = 4096
+// What things cost, in about a tenth of a nanosecond.
+const sparse_posting_cost = 25
+const dense_place_cost = 6
+const probe_cost = 60
+const merge_cost = 60
+const table_cost = 8
+const rest_share: F32 = 0.6
 
 // `visited` counts the leaders' places that weren't skipped.
 pub data Ranking { best: List<Scored>, visited: Int }
 
+// `rest` is the sum of the bounds of the steps after this one.
+type Step { matcher: Size, size: Int, bound: F32, rest: F32 = 0.0 }
+
 type Search {
   matchers: List<Matcher>,
-  ceilings: List<F64>,
-  order: List<Size>,  // The matchers that can score most for their size come first.
   filter: Filter,
+  units: Units,
   record_count: Int,  // This includes the removed ones that still have a number.
+  order: List<Step>,  // Their bounds are the ceilings. The highest for their size come first.
   steps: List<Step> = [],
+  queue: List<(Int, F64)> = [],
+  table_leaders: List<Size> = [],
   work: Work = Work {},
 }
 
@@ -36,20 +49,16 @@ pub fn rank(
   record_count: Int,
   limit: Size,
 ) -> Ranking {
-  ceilings = matchers.map(each => each.ceiling())
-  worth = List.filled_by(matchers.size, at => ceilings[at] / F64(matchers[at].size()))
-  var order: List<Size> = List.filled_by(matchers.size, at => at)
-  order.sort_with((a, b) => worth[a] > worth[b])
-
-  var best = Best.new(limit, matchers.size)
-  var search = Search { matchers, ceilings, order, filter, record_count }
-  if limit < record_count {
-    search.sample(limit)
+  var search = Search.new(matchers, filter, record_count), best = Best.new(limit, search.units)
+  postings = search.order.sum(step => step.size)
+  if limit < record_count and postings > 2 * sample_per_result * limit {
+    search.sample(sample_per_result * limit)
     best.expect_at_least(search.work.candidates)
   }
 
   var start = 0
-  var budget = if best.bar() > 0.0 { 16 * min(limit, 1024) } else { min(4 * limit, most_postings) }
+  var budget = min(limit, most_postings)
+    * if best.bar() > 0.0 { first_budget } else { 2 * sample_per_result }
   loop {
     threshold = best.threshold()
     start = search.filter.skip(edit search.matchers, search.pivot(start, threshold))
@@ -60,30 +69,42 @@ pub fn rank(
       search.score_stretch(start, end, best.bar())
       best.offer(
         search.work.candidates,
-        (edit kept) => rescore(search.matchers, edit kept, edit search.work.hits),
+        kept => true_scores(search.matchers, kept, edit search.work.hits),
       )
     }
 
     start = end
-    budget = min(4 * budget, most_postings)
+    budget = min(growth * budget, most_postings)
   }
 
-  found = best.in_order((edit kept) => rescore(search.matchers, edit kept, edit search.work.hits))
+  found = best.in_order(kept => true_scores(search.matchers, kept, edit search.work.hits))
   Ranking { best: found, visited: search.work.visited }
 }
 
+fn Search.new(take scored: List<Matcher>, take filter: Filter, record_count: Int) -> Search {
+  var matchers = scored, order = List<Step>(), highest = 0.0
+  for each in matchers {
+    each.prefetch()
+    highest = max(highest, each.scorer.scale)
+  }
+
+  units = Units.new(highest, matchers.size)
+  for at, edit each in matchers {
+    each.prepare(units)
+    order.push(Step { matcher: at, size: each.size(), bound: units.estimate(each.ceiling) })
+  }
+
+  order.sort_with((a, b) => a.bound * F32(b.size) > b.bound * F32(a.size))
+  Search { matchers, filter, units, record_count, order }
+}
+
 // Makes candidates of a few records of the most promising matchers, with only those matchers'
-// scores. They give the search a threshold to start from.
-fn Search.sample(edit self, limit: Size) {
-  wanted = 4 * limit
-  for at in @order {
-    edit leader = @matchers[at]
-    leader.seek(0)
-    @work.lead(
-      leader,
-      min(@record_count * min(wanted, leader.size()) / leader.size(), @record_count),
-      0.0,
-    )
+// estimates. They give the search a threshold to start from.
+fn Search.sample(edit self, wanted: Int) {
+  for step in @order {
+    edit leader = @matchers[step.matcher]
+    @work.lead(edit leader, 0, @record_count * min(wanted, step.size) / step.size, 0.0)
+    leader.rewind()
     if @work.visited >= wanted { break }
   }
 
@@ -93,93 +114,164 @@ fn Search.sample(edit self, limit: Size) {
 // The first record from `start` on that enough matchers may have for it to beat the threshold, or
 // no_record.
 fn Search.pivot(edit self, start: Int, threshold: F64) -> Int {
-  for edit each in @matchers { each.seek(start) }
-  var queue = List.filled_by(@matchers.size, at => (@matchers[at].record, @ceilings[at])), sum = 0.0
-  queue.sort_with((a, b) => a.0 < b.0)
-  for at, (record, ceiling) in queue {
+  var sum = 0.0
+  @queue.clear()
+  for each in @matchers {
+    if each.record <= start {
+      sum += each.ceiling
+    } else {
+      @queue.push((each.record, each.ceiling))
+    }
+  }
+
+  behind = @matchers.size - @queue.size
+  if behind > 0 and in_any_order(sum, behind) > threshold { return start }
+  @queue.sort_with((a, b) => a.0 < b.0)
+  for at, (record, ceiling) in @queue {
     sum += ceiling
-    if in_any_order(sum, at + 1) > threshold { return record }
+    if in_any_order(sum, behind + at + 1) > threshold { return record }
   }
 
   no_record
 }
 
 // How many records a stretch should have for its leaders to have `budget` postings.
-fn Search.span(edit self, bar: F64, budget: Int) -> Int {
-  @steps.clear()
-  for at in @order { @steps.push(Step { matcher: at, bound: @ceilings[at] }) }
-  leaders = @steps[..@choose_leaders(bar)]
-  postings = leaders.sum(step => @matchers[step.matcher].size())
-  if leaders.size >= many_leaders {
-    return (@record_count * 8 * budget / postings).clamp(1, table_size)
-  }
-
+fn Search.span(self, bar: F32, budget: Int) -> Int {
+  var postings = @order[..count_leaders(@order, bar)].sum(step => step.size)
+  for range in @filter.required { postings = min(postings, @size_of(range)) }
   max(1, @record_count * budget / max(1, postings))
 }
 
-// Bounds each matcher's score in a stretch, and returns a bound on the total. It's added up in the
-// same order as a score, so a stretch whose records could only tie is skipped.
-fn Search.bound(edit self, start: Int, end: Int) -> F64 {
-  for edit each in @matchers { each.seek(start) }
-  bounds = List.filled_by(@matchers.size, at => @matchers[at].bound(end, @ceilings[at]))
-  @steps.clear()
-  for at in @order {
-    if @matchers[at].record < end { @steps.push(Step { matcher: at, bound: bounds[at] }) }
-  }
-
-  bounds.sum()
+fn Search.size_of(self, range: filter.Required) -> Int {
+  @matchers[range.from..range.to].sum(each => each.size())
 }
 
-// Puts the leaders first in `steps`, and returns how many there are. They're either the fewest that
-// leave the others unable to reach the bar, or one required phrase's, whichever is less to read.
-fn Search.choose_leaders(edit self, bar: F64) -> Size {
-  var count = @steps.size, rest = 0.0
-  while count > 0 and rest + @steps[count - 1].bound < bar {
-    rest += @steps[count - 1].bound
+// How many of the first steps it takes to leave the others unable to reach the bar.
+fn count_leaders(steps: [Step], bar: F32) -> Size {
+  var count = steps.size, rest: F32 = 0.0
+  while count > 0 and rest + steps[count - 1].bound < bar {
+    rest += steps[count - 1].bound
     count -= 1
-  }
-
-  var postings = @steps[..count].sum(step => @matchers[step.matcher].size())
-  for range in @filter.required {
-    size = @matchers[range.from..range.to].sum(each => each.size())
-    if size >= postings { continue }
-    (postings, count) = (size, 0)
-    for at in 0..@steps.size {
-      if not (range.from <= @steps[at].matcher < range.to) { continue }
-      @steps[count..at + 1].rotate_right(1)
-      count += 1
-    }
   }
 
   count
 }
 
+// Bounds each matcher's score in a stretch, and returns a bound on the total. It's added up in the
+// same order as a score, so a stretch whose records could only tie is skipped.
+fn Search.bound(edit self, start: Int, end: Int) -> F64 {
+  var sum = 0.0
+  for edit each in @matchers {
+    each.bound_stretch(start, end)
+    sum += each.bound
+  }
+
+  sum
+}
+
 // Leaves the stretch's allowed records that reach the bar as the candidates.
-fn Search.score_stretch(edit self, start: Int, end: Int, bar: F64) {
-  count = @choose_leaders(bar)
-  @steps[count..].sort_with((a, b) => a.bound > b.bound)
-  var rest = 0.0
+fn Search.score_stretch(edit self, start: Int, end: Int, bar: F32) {
+  @steps.clear()
+  for step in @order {
+    matcher = @matchers[step.matcher]
+    if matcher.record < end {
+      @steps.push(Step { ..step, bound: @units.estimate(matcher.bound) })
+    }
+  }
+
+  (table_start, table_end, leaders) = @plan(bar)
+  @steps[leaders..].sort_with((a, b) => a.bound > b.bound)
+  var rest: F32 = 0.0
   for edit step in reverse @steps {
     step.rest = rest
     rest += step.bound
   }
 
   @work.candidates.clear()
-  if count >= many_leaders and end - start <= table_size {
-    @work.lead_together(@matchers, @steps[..count], start, end, bar - @steps[count - 1].rest)
-  } else {
-    for step in @steps[..count] { @work.lead(@matchers[step.matcher], end, bar - step.rest) }
+  for step in @steps[..table_start] {
+    @work.lead(edit @matchers[step.matcher], start, end, bar - step.rest)
   }
 
-  for step in @steps[count..] { @work.follow(@matchers[step.matcher], bar - step.rest) }
+  if table_start < table_end {
+    @table_leaders.clear()
+    for step in @steps[table_start..table_end] { @table_leaders.push(step.matcher) }
+    @work.lead_together(
+      edit @matchers,
+      @table_leaders,
+      start,
+      end,
+      bar - @steps[table_end - 1].rest,
+    )
+  }
+
+  for step in @steps[table_end..leaders] {
+    @work.lead(edit @matchers[step.matcher], start, end, bar - step.rest)
+  }
+
+  for step in @steps[leaders..] { @work.follow(@matchers[step.matcher], bar - step.rest) }
   @filter.apply(@matchers, edit @work.candidates, edit @work.hits)
 }
 
-// Replaces estimates with true scores. Two numbers have only one sum, so that needs three.
-fn rescore(matchers: [Matcher], edit records: [Scored], edit hits: List<Hit>) {
-  if matchers.size <= 2 or records.is_empty() { return }
-  for edit each in records { each.score = 0.0 }
-  for each in matchers { each.add_scores(edit records, 0.0, edit hits) }
+// Puts the leaders first in `steps`. Returns the range of those that are to share the table, and
+// how many there are in all. This only affects the time taken.
+fn Search.plan(edit self, bar: F32) -> (Size, Size, Size) {
+  var count = count_leaders(@steps, bar)
+  postings = @steps[..count].sum(step => step.size)
+
+  // Every result has each required phrase, so the rarest one's matchers can lead alone.
+  if @filter.required.min_by(range => @size_of(range)) is some(range)
+      and @size_of(range) < postings {
+    return (0, 0, move_first(edit @steps, step => range.from <= step.matcher < range.to))
+  }
+
+  phrases = move_first(edit @steps[..count], step => @matchers[step.matcher].is_phrase())
+  words = @steps[phrases..count].sum(step => step.size)
+  if words * merge_cost * (@steps.size - 1) < @record_count * table_cost { return (0, 0, count) }
+
+  // A word is read whole, though it needn't be, if that's likely to be quicker than probing it.
+  var rest = @steps[count..].sum(step => step.bound)
+  needed = count
+  for at in needed..@steps.size {
+    step = @steps[at]
+    matcher = @matchers[step.matcher]
+    if rest < bar * rest_share { break }
+    cost = if matcher.is_dense() {
+      @record_count * dense_place_cost
+    } else {
+      step.size * sparse_posting_cost
+    }
+
+    if matcher.is_phrase() or cost > postings * probe_cost { continue }
+    @steps.swap(count, at)
+    count += 1
+    rest -= step.bound
+  }
+
+  var table_end = count
+  if count == needed and @matchers[@steps[count - 1].matcher].is_dense() { table_end -= 1 }
+  if table_end - phrases < 2 { (0, 0, count) } else { (phrases, table_end, count) }
+}
+
+// Moves the chosen steps to the front, in the order that they're in, and returns how many.
+fn move_first(edit steps: [Step], is_chosen: fn(Step) -> Bool) -> Size {
+  var count = 0
+  for at in 0..steps.size {
+    if not is_chosen(steps[at]) { continue }
+    steps[count..at + 1].rotate_right(1)
+    count += 1
+  }
+
+  count
+}
+
+fn true_scores(matchers: [Matcher], records: [Candidate], edit hits: List<Hit>) -> List<F64> {
+  var scores = List.filled(records.size, 0.0)
+  for each in matchers {
+    each.find_among(records, edit hits)
+    for hit in hits { scores[hit.slot] += each.score(hit) }
+  }
+
+  scores
 }
 
 // Given one sum of `count` numbers that aren't negative, returns a bound on their sum in any order.

@@ -147,3 +147,36 @@ test "a removed record leaves no trace in any answer" (
   query = wanted.query()
   expect with_all.search(query, 3, split_at_spaces) == never_added.search(query, 3, split_at_spaces)
 }
+
+// Most words are rare, as in real text, and a few records are long enough for a count or a length
+// not to fit where it's usually kept.
+fn mail_text(edit rng: Rng, length: Int) -> Text {
+  List.filled_by(length, _ => "w{3000.0.pow(rng.float()).to_int_clamped(1, 3000)}").join(" ")
+}
+
+fn mail_parts(edit rng: Rng, count: Int) -> List<Part> {
+  List.filled_by(count, _ => if rng.chance(0.2) {
+    Part.phrase(mail_text(edit rng, 2))
+  } else {
+    Part.words(mail_text(edit rng, 1))
+  })
+}
+
+test "thousands of records like mail give the model's answers" {
+  set_time_limit(120s)
+  var rng = random.new(each(1, 2)), pair = Pair.new([3.0, 1.0])
+  for id in 0..5000 {
+    length = if id == 1234 { 70_000 } else if id % 1000 == 500 { 4000 } else { 1 + rng.below(20) }
+    pair.put(id, [mail_text(edit rng, rng.between(0, 4)), mail_text(edit rng, length)])
+  }
+
+  for _ in 0..40 {
+    for _ in 0..130 { pair.remove(rng.below(5000)) }
+    pair.put(rng.below(5000), [mail_text(edit rng, 3), mail_text(edit rng, 30)])
+    pair.compare(Query {
+      required: mail_parts(edit rng, Int(rng.chance(0.2))),
+      optional: mail_parts(edit rng, [1, 2, 3, 6, 15][rng.below(5)]),
+      excluded: mail_parts(edit rng, Int(rng.chance(0.2))),
+    })
+  }
+}

@@ -1,0 +1,90 @@
+// Scores in 32-bit floats, which a search uses to decide what it can drop. They take one division,
+// and can be added up in any order, since each decision leaves a margin for their rounding.
+
+import ./bm25 { Scorer }
+
+pub data Candidate { record: u32, estimate: F32 }
+
+// No matcher's estimates are scaled by less, so that a match never has an estimate of 0.
+const least_scale = 1e-20
+
+// Converts between one search's scores and its estimates.
+//
+// The factor brings the highest scale to 1. If that's so large or small that true scores may
+// overflow or lose digits, the factor is 0. Estimates then rule nothing out, and true scores
+// decide.
+pub type Units { factor: F64, addends: F64 }
+
+// `addends` is the most numbers that a score is the sum of.
+pub fn Units.new(highest_scale: F64, addends: Size) -> Units {
+  factor = if 1e-280 < highest_scale < 1e280 { 1.0 / highest_scale } else { 0.0 }
+  Units { factor, addends: F64(addends) }
+}
+
+// Each addition is off by at most half an epsilon, and each addend by a few. This allows for twice
+// that, since a search also adds up bounds and subtracts them from the bar.
+fn Units.lowered(self, sum: F64) -> F64 {
+  sum * (1.0 - (@addends + 16.0) * F64(F32.epsilon())) - 2.0 * @addends * least_scale
+}
+
+// A record that scores this much has an estimate of at least the result.
+pub fn Units.bar(self, score: F64) -> F32 {
+  if @factor == 0.0 { 0.0 } else { F32(@lowered(score * @factor)) }
+}
+
+// A record with this estimate scores at least the result.
+pub fn Units.least_score(self, estimate: F32) -> F64 {
+  if @factor == 0.0 { 0.0 } else { @lowered(F64(estimate)) / @factor }
+}
+
+// The estimate of one matcher's score or bound.
+pub fn Units.estimate(self, score: F64) -> F32 {
+  F32(if @factor == 0.0 { least_scale } else { max(score * @factor, least_scale) })
+}
+
+pub type Estimator { scale: F32, cost_per_token: F32 }
+
+const base_cost = F32(bm25.base_cost)
+
+pub fn Estimator.unset() -> Estimator { Estimator { scale: 0.0, cost_per_token: 1.0 } }
+
+pub fn Units.estimator(self, scorer: Scorer) -> Estimator {
+  Estimator { scale: @estimate(scorer.scale), cost_per_token: F32(scorer.cost_per_token) }
+}
+
+// A count of 0 gives 0.
+pub inline fn Estimator.estimate(self, count: F32, length: F32) -> F32 {
+  @scale * count / (count + base_cost + @cost_per_token * length)
+}
+
+// A test, with no division, of whether a posting's estimate may be as much as is needed. It can
+// pass one that falls just short, but never fails one that doesn't.
+pub type Cutoff { length_per_count: F32, allowance: F32 }
+
+// Solves the formula for the length, with a margin that's far wider than any rounding.
+pub fn Estimator.cutoff(self, need: F32) -> Cutoff {
+  if need <= 0.0 {
+    return Cutoff { length_per_count: F32.infinity(), allowance: 0.0 }
+  }
+
+  Cutoff {
+    length_per_count: (@scale / need * 1.00001 - 1.0) / @cost_per_token,
+    allowance: base_cost / @cost_per_token,
+  }
+}
+
+// A shorter length than the field's is safe to give. A count or a length of 0 doesn't pass.
+pub inline fn Cutoff.passes(self, count: F32, length: F32) -> Bool {
+  (length + @allowance < count * @length_per_count) & (length > 0.0)
+}
+
+pub inline fn drop_below(edit candidates: List<Candidate>, need: F32) {
+  var size = 0
+  for at in 0..candidates.size {
+    each = candidates[at]
+    candidates[size] = each
+    size += Int(each.estimate >= need)
+  }
+
+  candidates.truncate(size)
+}

@@ -1,10 +1,14 @@
 // The inverted index, and the statistics that BM25 needs. Records are numbered in the order that
 // they were added, which is also the order among ties.
 //
+// A record's text is stored at once, but a run of puts gets its postings in batches, which several
+// cores can share. Until then its records are recent, and a search reads their texts.
+//
 // Removing a record corrects the statistics at once, but leaves its postings in place until
 // the next compaction.
 
-import ./postings { Posting, PostingList }
+import ./postings { PostingList }
+import ./shard { Shard, shard_count, shard_of }
 import ./texts { Texts }
 import ./vocabulary { Lookup, Vocabulary }
 
@@ -12,82 +16,61 @@ import ./vocabulary { Lookup, Vocabulary }
 // every number, count and position still fits in 32 bits.
 pub const max_size = (1 << 31) - 1
 
-pub type Field {
-  pub readonly texts: Texts = Texts.new(),
-  pub readonly token_count: u32 = 0,  // Over all records.
-}
+// The recent records' sizes add up to no more than this, nor to more than a small share of the
+// whole.
+const most_recent = 1 << 16
+const recent_share = 64
 
-// Each term has a row of numbers in `rows`, so that a put finds them all in one read from memory:
-// - How many records have it.
-// - A tally, which is 0 except while a record is being added.
-// - For each field, 1 more than the position of its list, or 0 if it has none there.
-const records_column = 0
-const tally_column = 1
-const first_list_column = 2
-
-// A tally counts a term in the field that's being added, and has this bit if an earlier field of
-// the record had it.
-const in_earlier_field: u32 = 1 << 31
-
-// A posting that a record is about to get.
-type Entry { term: u32 = 0, list: u32 = 0, count: u32 = 0 }
-
-// What `add` works in. It's kept since memory that was just used is quicker than any that's new.
-type Scratch {
-  lookups: List<Lookup> = [],
-  terms: List<u32> = [],
-  firsts: List<u8> = [],
-  entries: List<Entry> = [],
-}
+// Less work than this, counted in tokens, isn't worth waking other cores for.
+const least_for_cores = 4096
 
 // Scratch space for more tokens than this isn't kept.
 const most_scratch = 1 << 16
 
 pub type Corpus {
-  pub readonly fields: List<Field>,
+  pub readonly fields: List<Texts>,
+  pub readonly field_totals: List<u32>,  // How many tokens each field has, over all records.
   pub readonly record_count: u32 = 0,
   vocabulary: Vocabulary = Vocabulary.new(),
-  rows: List<u32> = [],
-  lists: List<PostingList> = [],
-  list_fields: List<u32> = [],
-  is_present: List<Bool> = [],  // By record.
+  shards: List<Shard>,
+  is_present: List<Bool> = [],          // By record.
+  pub readonly posted_count: Size = 0,  // The records from this one on are recent.
+  recent_size: Int = 0,
   live_size: Int = 0,
   removed_size: Int = 0,  // The size of the records that were removed since the last compaction.
-  scratch: Scratch = Scratch {},
+
+  // `add` works in these, since memory that was just used is quicker than any that's new.
+  lookups: List<Lookup> = [],
+  terms: List<u32> = [],
 }
 
 pub fn Corpus.new(field_count: Size) -> Corpus {
-  Corpus { fields: List.filled(field_count, Field {}) }
+  Corpus {
+    fields: List.filled(field_count, Texts.new()),
+    field_totals: List.filled(field_count, u32(0)),
+    shards: List.filled(shard_count, Shard.new(field_count)),
+  }
 }
 
-fn Corpus.row_size(self) -> Int { first_list_column + @fields.size }
+pub fn Corpus.recent_count(self) -> Size { @is_present.size - @posted_count }
 
-pub fn Corpus.records_with(self, term: u32) -> u32 { @rows[term * @row_size() + records_column] }
+// A token may have a term though no record has it now.
+pub fn Corpus.term(self, token: Str) -> u32? { @vocabulary.find(token) }
+
+// This and `list` leave out the recent records.
+pub fn Corpus.records_with(self, term: u32) -> u32 { @shards[shard_of(term)].records_with(term) }
 
 pub fn Corpus.list(self, term: u32, field: Int) -> read PostingList? {
-  @lists.get(Int(@rows[term * @row_size() + first_list_column + field]) - 1)
-}
-
-pub fn Corpus.has(self, record: u32) -> Bool { @is_present[record] }
-
-// The number that the next record will get.
-pub fn Corpus.next_record(self) -> Int { @is_present.size }
-
-// Returns none if no record has the token now.
-pub fn Corpus.term(self, token: Str) -> u32? {
-  term = try @vocabulary.find(token)
-  if @records_with(term) > 0 { term } else { none }
+  @shards[shard_of(term)].list(term, field)
 }
 
 // A record's size is its tokens plus one, so that an empty record counts too.
-fn Corpus.size_of(self, record: u32) -> Int {
-  1 + @fields.sum(field => Int(field.texts.length(record)))
-}
+fn Corpus.size_of(self, record: u32) -> Int { 1 + @fields.sum(texts => Int(texts.length(record))) }
 
 // Whether a record with these tokens would fit, once the one that it replaces has been removed.
 pub fn Corpus.has_room(self, fields: [List<Text>], replaced: u32?, limit: Int) -> Bool {
   var size = @live_size + 1 + fields.sum(tokens => Int(tokens.size))
-  if replaced is some(record) { size -= @size_of(record) }
+  if size > limit and replaced is some(record) { size -= @size_of(record) }
   size <= limit
 }
 
@@ -95,101 +78,60 @@ pub fn Corpus.has_room(self, fields: [List<Text>], replaced: u32?, limit: Int) -
 pub fn Corpus.add(edit self, fields: [List<Text>]) -> u32 {
   require fields.size == @fields.size
 
-  record = u32(@is_present.size)
-  row_size = @row_size()
-  @vocabulary.add(
-    fields,
-    edit @scratch.lookups,
-    edit @scratch.terms,
-    term => @rows.prefetch(term * row_size),
-  )
-  @rows.grow_to(@vocabulary.size * row_size, 0)
-  token_count = @scratch.terms.size
-  @scratch.firsts.grow_to(token_count, 0)
-  @scratch.entries.grow_to(token_count, Entry {})
-
-  var start = 0, entry_count = 0
+  @vocabulary.add(fields, edit @lookups, edit @terms)
+  var start = 0
   for at, tokens in fields {
-    entry_count += @add_field(at, start, start + tokens.size, entry_count)
+    @fields[at].push(@terms[start..start + tokens.size])
+    @field_totals[at] += u32(tokens.size)
     start += tokens.size
   }
 
-  @add_postings(record, entry_count)
-  if token_count > most_scratch { @scratch = Scratch {} }
+  if start > most_scratch { (@lookups, @terms) = ([], []) }
+  record = u32(@is_present.size)
   @is_present.push(true)
-  @live_size += 1 + token_count
   @record_count += 1
+  @live_size += 1 + start
+  @recent_size += 1 + start
+  if @recent_size > min(@live_size / recent_share, most_recent) { @post_recent() }
   record
 }
 
-// Stores the text that's in a range of the scratch terms. Writes an entry for each different term
-// from `first_entry` on, and returns how many.
-fn Corpus.add_field(edit self, field: Size, start: Int, end: Int, first_entry: Int) -> Int {
-  (row_size, list_column) = (@row_size(), first_list_column + field)
-  terms = @scratch.terms[start..end]
-  edit firsts = @scratch.firsts[start..end]
-  edit entries = @scratch.entries[first_entry..first_entry + terms.size]
-  edit rows = @rows[..]
-
-  // Whether a term is new can't be predicted, so no branch asks.
-  var size = 0
-  for at, term in terms {
-    edit tally = rows[term * row_size + tally_column]
-    before = tally
-    tally += 1
-    firsts[at] = u8(before == 0)
-    entries[size].term = term
-    size += Int(before & ~in_earlier_field == 0)
-    @lists.prefetch(Int(rows[term * row_size + list_column]) - 1)
-  }
-
-  for edit entry in entries[..size] {
-    edit row = rows.chunk(entry.term, row_size)
-    if row[list_column] == 0 {
-      @lists.push(PostingList.new())
-      @list_fields.push(u32(field))
-      row[list_column] = u32(@lists.size)
-    }
-
-    entry.list = row[list_column] - 1
-    entry.count = row[tally_column] & ~in_earlier_field
-    row[records_column] += u32(row[tally_column] < in_earlier_field)
-    row[tally_column] = in_earlier_field
-    @lists[entry.list].prefetch_for(u32(@is_present.size))
-  }
-
-  @fields[field].texts.push(terms, firsts)
-  @fields[field].token_count += u32(terms.size)
-  size
+// Gives the recent records their postings.
+pub fn Corpus.post_recent(edit self) {
+  if @recent_size == 0 { return }
+  (first, end, term_count, fields) =
+    (@posted_count, @is_present.size, @vocabulary.size, @fields[..])
+  each_on_cores(
+    edit @shards,
+    @recent_size,
+    (number, edit each) => each.add(number, fields, first, end, term_count),
+  )
+  (@posted_count, @recent_size) = (end, 0)
 }
 
-fn Corpus.add_postings(edit self, record: u32, entry_count: Int) {
-  row_size = @row_size()
-  edit rows = @rows[..]
-  edit lists = @lists[..]
-  for entry in @scratch.entries[..entry_count] {
-    rows[entry.term * row_size + tally_column] = 0
-    lists[entry.list].push(
-      record,
-      entry.count,
-      earlier => @fields[@list_fields[entry.list]].texts.length(earlier),
-    )
+inline fn each_on_cores<T>(edit items: [T], work: Int, job: pure fn(Int, edit T)) {
+  if work >= least_for_cores {
+    items.parallel_each(job)
+  } else {
+    for at, edit item in items { job(at, edit item) }
   }
 }
 
 pub fn Corpus.remove(edit self, record: u32) {
-  require @has(record)
+  for texts in @fields { texts.prefetch_start(record) }
+  for texts in @fields { texts.prefetch_whole(record) }
+  if not replace(edit @is_present[record], false) { panic("a record is removed only once") }
+  @post_recent()
 
-  for field in @fields { field.texts.prefetch_start(record) }
-  for field in @fields { field.texts.prefetch_whole(record) }
-  (size, row_size) = (@size_of(record), @row_size())
-  edit rows = @rows[..]
-  for edit field in @fields {
-    field.token_count -= field.texts.length(record)
-    field.texts.remove(record, (term, first) => { rows[term * row_size + records_column] -= first })
+  size = @size_of(record)
+  @terms.clear()
+  for at, edit texts in @fields {
+    @field_totals[at] -= texts.length(record)
+    texts.remove(record, edit @terms)
   }
 
-  @is_present[record] = false
+  shard.uncount(edit @shards, @terms)
+  if size > most_scratch { @terms = [] }
   @record_count -= 1
   @live_size -= size
   @removed_size += size
@@ -200,37 +142,25 @@ pub fn Corpus.is_mostly_removed(self) -> Bool { @removed_size > @live_size }
 
 // Drops what removed records left behind. The others keep their order, and are numbered from 0.
 pub fn Corpus.compact(edit self) {
+  @post_recent()
   new_records = renumbering(@is_present)
   new_terms = renumbering(List.filled_by(@vocabulary.size, term => @records_with(u32(term)) > 0))
+  work = @live_size + @removed_size
   @vocabulary.renumber(new_terms)
-  for edit field in @fields { field.texts.renumber(new_records, new_terms) }
+  each_on_cores(edit @fields, work, (_, edit texts) => texts.renumber(new_records, new_terms))
+  fields = @fields[..]
+  each_on_cores(edit @shards, work, (_, edit each) => each.renumber_records(new_records, fields))
 
-  var postings = List<Posting>()
-  for at, edit list in @lists {
-    texts = @fields[@list_fields[at]].texts
-    list.renumber(new_records, edit postings, record => texts.length(record))
-  }
-
-  new_lists = renumbering(@lists.map(list => list.size > 0))
-  @lists.retain(list => list.size > 0)
-  @lists.shrink_to_fit()
-  for at, field in @list_fields.take() {
-    if new_lists[at] is not none { @list_fields.push(field) }
-  }
-
-  rows = @rows.take()
-  @rows.reserve_exact(@vocabulary.size * @row_size())
-  for row in rows.chunks(@row_size()) {
-    if row[records_column] == 0 { continue }
-    @rows.extend(row[..first_list_column])
-    for number in row[first_list_column..] {
-      @rows.push(if number > 0 and new_lists[number - 1] is some(new) { new + 1 } else { 0 })
+  var before = replace(edit @shards, List.filled(shard_count, Shard.new(@fields.size)))
+  for term, number in new_terms {
+    if number is some(new) {
+      @shards[shard_of(new)].move_in(edit before[shard_of(u32(term))], u32(term))
     }
   }
 
   @is_present = List.filled(@record_count, true)
-  @removed_size = 0
-  @scratch = Scratch {}
+  (@posted_count, @removed_size) = (@record_count, 0)
+  (@lookups, @terms) = ([], [])
 }
 
 // Returns the position that each item will have once those that aren't kept are dropped.

@@ -316,6 +316,8 @@ simd fn PostingList.tail_ceiling(self, scorer: Scorer, length_of: fn(u32) -> u32
   highest
 }
 
+pub fn PostingList.prefetch_start(self) { @bytes.prefetch(0) }
+
 pub fn PostingList.prefetch_tail(self) {
   for line in 1..=4 { @bytes.prefetch(max(@bytes.size - 64 * line, 0)) }
   if @summary is some(summary) { summary.peaks.prefetch(0) }

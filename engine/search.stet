@@ -6,47 +6,71 @@ import ./filter { Filter, Required }
 import ./matcher { Matcher }
 import ./postings { PostingList }
 import ./query { Clauses }
+import ./recent { Match, Tally }
 import ./wand { Ranking }
 
 pub fn rank(corpus: Corpus, weights: [F64], clauses: Clauses, limit: Size) -> Ranking {
-  var scored = List<Matcher>(), required = List<Required>()
-  for at, phrase in clauses.scored {
-    from = scored.size
-    scored.append(matchers_for(corpus, weights, phrase))
-    if at < clauses.required.size { required.push(Required { from, to: scored.size }) }
+  var scored = List<Matcher>(), filter = Filter { required: [], excluded: [] }
+  var tally = Tally.new(corpus)
+  for at, tokens in clauses.scored {
+    (from, is_required) = (scored.size, at < clauses.required.size)
+    phrase = Phrase.of(corpus, tokens)
+    phrase.add_matchers(corpus, weights, edit scored)
+    tally.add(corpus, phrase.recent, is_required, field => phrase.scorer(corpus, weights, field))
+    if is_required { filter.required.push(Required { from, to: scored.size }) }
   }
 
-  excluded = clauses.excluded.flat_map(phrase => matchers_for(corpus, weights, phrase))
-  wand.rank(scored, Filter { required, excluded }, corpus.next_record(), limit)
+  for tokens in clauses.excluded {
+    phrase = Phrase.of(corpus, tokens)
+    phrase.add_matchers(corpus, weights, edit filter.excluded)
+    tally.exclude(phrase.recent)
+  }
+
+  var ranking = wand.rank(scored, filter, corpus.posted_count, limit)
+  tally.merge_into(edit ranking.best, limit)
+  ranking
 }
 
-// Returns a matcher for each field that has all of the phrase's tokens.
-fn matchers_for(corpus: Corpus, weights: [F64], phrase: [Text]) -> List<Matcher> {
-  from corpus
+// A phrase has no terms if one of its tokens is in no record.
+type Phrase { terms: List<u32> = [], rarity: F64 = 0.0, recent: List<Match> = [] }
 
-  var terms = List<u32>(), rarity = 0.0
-  for token in phrase {
-    term = corpus.term(token) else return []
-    rarity += bm25.rarity(corpus.records_with(term), corpus.record_count)
-    terms.push(term)
+fn Phrase.of(corpus: Corpus, tokens: [Text]) -> Phrase {
+  var phrase = Phrase {}
+  for token in tokens {
+    term = corpus.term(token) else return Phrase {}
+    phrase.recent = recent.matches_of(corpus, [term])
+    matching = corpus.records_with(term) + recent.count_records(corpus, phrase.recent)
+    if matching == 0 { return Phrase {} }
+    phrase.rarity += bm25.rarity(matching, corpus.record_count)
+    phrase.terms.push(term)
   }
 
-  var matchers = List<Matcher>()
-  for at, field in corpus.fields {
+  if tokens.size > 1 { phrase.recent = recent.matches_of(corpus, phrase.terms) }
+  phrase
+}
+
+fn Phrase.scorer(self, corpus: Corpus, weights: [F64], field: Size) -> Scorer {
+  Scorer.new(weights[field], @rarity, corpus.field_totals[field], corpus.record_count)
+}
+
+// Adds a matcher for each field that has all of the phrase's terms.
+fn Phrase.add_matchers(self, corpus: read Corpus, weights: [F64], edit matchers: List<Matcher>) {
+  from corpus
+
+  if @terms.is_empty() { return }
+  for field, texts in corpus.fields {
     // A field with no tokens left can still have the postings of removed records.
-    if field.token_count == 0 { continue }
-    scorer = Scorer.new(weights[at], rarity, field.token_count, corpus.record_count)
-    if terms is [term] {
-      matchers.push(Matcher.of_word(corpus.list(term, at) else continue, field.texts, scorer))
+    if corpus.field_totals[field] == 0 { continue }
+    scorer = @scorer(corpus, weights, field)
+    if @terms is [term] {
+      matchers.push(Matcher.of_word(corpus.list(term, field) else continue, texts, scorer))
       continue
     }
 
     var lists = List<read PostingList>()
-    for term in terms { lists.push(corpus.list(term, at) else break) }
-    if lists.size == terms.size {
-      matchers.push(Matcher.of_phrase(lists, terms, field.texts, scorer))
+    for term in @terms { lists.push(corpus.list(term, field) else break) }
+    if lists.size == @terms.size {
+      matchers.push(Matcher.of_phrase(lists, @terms, texts, scorer))
     }
   }
-
-  matchers
 }

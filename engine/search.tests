@@ -6,6 +6,7 @@ import ./tokens
 fn corpus_of(size: Int, text_for: fn(Int) -> Text) -> Corpus {
   var corpus = Corpus.new(1)
   for record in 0..size { _ = corpus.add([tokens.split(text_for(record))]) }
+  corpus.post_recent()
   corpus
 }
 

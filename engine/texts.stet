@@ -12,23 +12,21 @@ const long_length: u16 = 0xffff
 // from any place.
 const block_size = 64
 
-// A term is stored in three parts. A phrase is first looked for in `low` alone, which has its
-// lowest 8 bits. `middle` has the next 15, above a bit that marks the term's first place in its
-// record. `high` has the rest, and only reaches as far as the last term that has any.
+// A term is stored in three parts. It's first looked for in `low` alone, which has its lowest 8
+// bits. `middle` has the next 16. `high` has the rest, and only reaches as far as the last term
+// that has any.
 pub type Texts {
   low: List<u8> = List.filled(block_size, u8(0)),
   middle: List<u16> = [],
-  high: List<u16> = [],
+  high: List<u8> = [],
   starts: List<u32> = [0],
   pub readonly lengths: List<u16> = List.filled(block_size, u16(0)),  // A removed record has 0.
 }
 
 pub fn Texts.new() -> Texts { Texts {} }
 
-// Adds the next record. `firsts` has a 1 where a term is the first of its kind in the whole record.
-pub simd fn Texts.push(edit self, terms: [u32], firsts: [u8]) {
-  require firsts.size == terms.size
-
+// Adds the next record.
+pub simd fn Texts.push(edit self, terms: [u32]) {
   (start, end) = (@middle.size, @middle.size + terms.size)
   @low.grow_by(terms.size, 0)
   @middle.grow_by(terms.size, 0)
@@ -37,13 +35,13 @@ pub simd fn Texts.push(edit self, terms: [u32], firsts: [u8]) {
   var all: u32 = 0
   for at, term in terms {
     low[at] = u8.wrap(term)
-    middle[at] = u16.wrap(term >> 8 << 1) | u16(firsts[at])
+    middle[at] = u16.wrap(term >> 8)
     all |= term
   }
 
-  if all >> 23 != 0 {
+  if all >> 24 != 0 {
     @high.grow_to(start, 0)
-    for term in terms { @high.push(u16(term >> 23)) }
+    for term in terms { @high.push(u8(term >> 24)) }
   }
 
   @lengths[@starts.size - 1] = u16.of(terms.size) else long_length
@@ -52,7 +50,7 @@ pub simd fn Texts.push(edit self, terms: [u32], firsts: [u8]) {
 }
 
 inline fn Texts.term(self, at: Int) -> u32 {
-  u32(@low[at]) | u32(@middle[at] >> 1) << 8 | u32(@high.get(at) else 0) << 23
+  u32(@low[at]) | u32(@middle[at]) << 8 | u32(@high.get(at) else 0) << 24
 }
 
 // How many tokens the field has in this record, or 0 if the record was removed.
@@ -63,14 +61,31 @@ pub inline fn Texts.length(self, record: u32) -> u32 {
   @starts[Int(record) + 1] - @starts[record]
 }
 
-// Gives `visit` each of the record's terms, with the 1 or 0 that it had in `firsts`.
-pub inline fn Texts.remove(edit self, record: u32, visit: fn(u32, u32)) {
+// How many terms the records from this one on have.
+pub fn Texts.size_from(self, record: u32) -> Int { @middle.size - @starts[record] }
+
+// Visits the record's terms whose lowest 8 bits pass a test.
+pub inline fn Texts.each_term_where(self, record: u32, test: fn(u8) -> Bool, visit: fn(u32)) {
+  end = Int(@starts[Int(record) + 1])
+  for base in Int(@starts[record])..end by block_size {
+    low = @low[base..base + block_size]
+    var places =
+      masks.bitmask_x64(k => test(low[k])) & (u64.max_value() >> max(base + block_size - end, 0))
+    while places != 0 {
+      visit(@term(base + masks.first_set_bit(places)))
+      places = masks.clear_first_set_bit(places)
+    }
+  }
+}
+
+// Pushes the record's terms onto `terms`.
+pub simd fn Texts.remove(edit self, record: u32, edit terms: List<u32>) {
   (start, end) = (Int(@starts[record]), Int(@starts[Int(record) + 1]))
   if start < @high.size {
-    for at in start..end { visit(@term(at), @middle[at] & 1) }
+    for at in start..end { terms.push(@term(at)) }
   } else {
     (low, middle) = (@low[start..end], @middle[start..end])
-    for at, bits in middle { visit(u32(low[at]) | u32(bits >> 1) << 8, bits & 1) }
+    for at, bits in middle { terms.push(u32(low[at]) | u32(bits) << 8) }
   }
 
   @lengths[record] = 0
@@ -93,27 +108,45 @@ pub inline fn Texts.prefetch_text(self, record: u32) {
 
 // How often the record has these terms in a row. The occurrences may overlap.
 pub inline fn Texts.occurrences(self, record: u32, phrase: [u32]) -> u32 {
-  require phrase.size >= 2
-
-  last = phrase.size - 1
-  (first_low, second_low, last_low) =
-    (u8.wrap(phrase[0]), u8.wrap(phrase[1]), u8.wrap(phrase[last]))
-  end = Int(@starts[Int(record) + 1]) - last
   var count: u32 = 0
-  for base in Int(@starts[record])..end by block_size {
-    (head, tail) = (@low[base..base + block_size + 1], @low[base + last..base + last + block_size])
-    var places = masks.bitmask_x64(k => {
-      (head[k] == first_low) & (head[k + 1] == second_low) & (tail[k] == last_low)
-    })
+  @each_place(@starts[record], @starts[Int(record) + 1], phrase, _ => { count += 1 })
+  count
+}
 
+// Gives `visit` each record from `first` on that has these terms in a row, and how often it does.
+pub simd fn Texts.count_from(self, first: u32, phrase: [u32], visit: fn(u32, u32)) {
+  var record = Int(first), count: u32 = 0
+  @each_place(@starts[first], @middle.size, phrase, at => {
+    if @starts[record + 1] <= at {
+      if count > 0 { visit(u32(record), replace(edit count, 0)) }
+      while @starts[record + 1] <= at { record += 1 }
+    }
+
+    count += u32(at + phrase.size <= @starts[record + 1])
+  })
+
+  if count > 0 { visit(u32(record), count) }
+}
+
+// Visits each place in a range where the whole phrase starts.
+inline fn Texts.each_place(self, start: Int, stop: Int, phrase: [u32], visit: fn(Int)) {
+  require phrase.size >= 1
+
+  (second, last) = (min(1, phrase.size - 1), phrase.size - 1)
+  lows = [u8.wrap(phrase[0]), u8.wrap(phrase[second]), u8.wrap(phrase[last])]
+  end = stop - last
+  for base in start..end by block_size {
+    span = @low[base..base + last + block_size]
+    (head, next, tail) =
+      (span[..block_size], span[second..second + block_size], span[last..last + block_size])
+    var places =
+      masks.bitmask_x64(k => (head[k] == lows[0]) & (next[k] == lows[1]) & (tail[k] == lows[2]))
     while places != 0 {
       at = base + masks.first_set_bit(places)
-      if at < end and @has_at(at, phrase) { count += 1 }
+      if at < end and @has_at(at, phrase) { visit(at) }
       places = masks.clear_first_set_bit(places)
     }
   }
-
-  count
 }
 
 inline fn Texts.has_at(self, at: Int, phrase: [u32]) -> Bool {
@@ -136,8 +169,8 @@ pub fn Texts.renumber(edit self, new_records: [u32?], new_terms: [u32?]) {
       for at in start..end {
         term = new_terms[@term(at)] else panic("a record keeps its terms")
         @low[to] = u8.wrap(term)
-        @middle[to] = u16.wrap(term >> 8 << 1) | (@middle[at] & 1)
-        if to < @high.size { @high[to] = u16(term >> 23) }
+        @middle[to] = u16.wrap(term >> 8)
+        if to < @high.size { @high[to] = u8(term >> 24) }
         to += 1
       }
 

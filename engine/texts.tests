@@ -1,14 +1,11 @@
 // These differ in only one of the three parts that a term is stored in.
-const confusable: List<u32> = [0, 1, 256, 1 << 23, 0xffff_ffff]
+const confusable: List<u32> = [0, 1, 256, 1 << 24, 0xffff_ffff]
 
 fn terms_of(choices: [u8]) -> List<u32> { choices.map(n => confusable[n % confusable.size]) }
 
 fn texts_of(records: [List<u32>]) -> Texts {
   var texts = Texts.new()
-  for terms in records {
-    texts.push(terms, List.filled_by(terms.size, at => u8(not terms[..at].has(terms[at]))))
-  }
-
+  for terms in records { texts.push(terms) }
   texts
 }
 
@@ -38,10 +35,42 @@ test "a phrase is found anywhere in a block, and never runs into the next record
 
 test "a length is exact however long it is, until its record is removed" {
   length = each(0, 1, 65_534, 65_535, 65_536)
-  var texts = texts_of([[1], List.filled(length, u32(0))]), counts: List<u32> = [5, 5]
+  var texts = texts_of([[1], List.filled(length, u32(0))]), terms = List<u32>()
   expect texts.length(1) == length
-  texts.remove(1, (term, first) => { counts[term] -= first })
-  expect texts.length(1) == 0 and counts == [u32(5 - min(length, 1)), 5]
+  texts.remove(1, edit terms)
+  expect texts.length(1) == 0 and terms == List.filled(length, u32(0))
+}
+
+test "a scan of the last records finds each one's count" (
+  choices: List<List<u8>>,
+  wanted: List<u8>,
+  skipped: u8,
+) {
+  records = choices.map(each => terms_of(each))
+  (first, phrase) = (min(skipped % 3, records.size), terms_of(wanted.first_items(2)))
+  if phrase.is_empty() { return }
+  var found = List.filled(records.size, 0)
+  texts_of(records).count_from(u32(first), phrase, (record, count) => {
+    expect count > 0 and found[record] == 0
+    found[record] = count
+  })
+
+  expect found == List.filled_by(records.size, at => if at < first {
+    0
+  } else {
+    plain_occurrences(records[at], phrase)
+  })
+}
+
+test "a record gives back its terms" (choices: List<List<u8>>) {
+  records = choices.map(each => terms_of(each))
+  var texts = texts_of(records)
+  for record, expected in records {
+    var even = List<u32>(), all = List<u32>()
+    texts.each_term_where(u32(record), low => low % 2 == 0, term => even.push(term))
+    texts.remove(u32(record), edit all)
+    expect all == expected and even == expected.filter(term => term % 2 == 0)
+  }
 }
 
 test "renumbering gives what adding only the rest would have" {

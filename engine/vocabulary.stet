@@ -68,14 +68,13 @@ pub fn Vocabulary.find(self, token: Str) -> u32? {
 // A token's key, and its first slot.
 pub type Lookup { middle: u64 = 0, ends: u32 = 0, home: Size = 0 }
 
-// Sets `terms` to the term of each token of each field, and adds the tokens that are new. It calls
-// `on_term` as it finds each one. `lookups` is only there to be reused.
-pub inline fn Vocabulary.add(
+// Sets `terms` to the term of each token of each field, and adds the tokens that are new. `lookups`
+// is only there to be reused.
+pub fn Vocabulary.add(
   edit self,
   fields: [List<Text>],
   edit lookups: List<Lookup>,
   edit terms: List<u32>,
-  on_term: fn(u32),
 ) {
   size = fields.sum(tokens => Int(tokens.size))
   lookups.grow_to(size, Lookup {})
@@ -98,7 +97,6 @@ pub inline fn Vocabulary.add(
       is_found = (slot.middle ^ lookup.middle) | u64(slot.ends ^ lookup.ends) == 0
       key = Key { middle: lookup.middle, ends: lookup.ends }
       found[at] = if is_found { slot.term } else { @add_one(key, tokens[at]) }
-      on_term(found[at])
     }
 
     start += tokens.size

@@ -1,7 +1,7 @@
 fn Vocabulary.terms_of(edit self, tokens: [Text]) -> List<u32> {
   var lookups = List<Lookup>(), terms = List<u32>()
   half = tokens.size / 2
-  @add([tokens[..half].list(), tokens[half..].list()], edit lookups, edit terms, _ => {})
+  @add([tokens[..half].list(), tokens[half..].list()], edit lookups, edit terms)
   terms
 }
 

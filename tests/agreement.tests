@@ -172,11 +172,27 @@ test "thousands of records like mail give the model's answers" {
 
   for _ in 0..40 {
     for _ in 0..130 { pair.remove(rng.below(5000)) }
-    pair.put(rng.below(5000), [mail_text(edit rng, 3), mail_text(edit rng, 30)])
+    for _ in 0..rng.below(12) {  // These are searched before they have postings.
+      pair.put(5000 + rng.below(1000), [mail_text(edit rng, 3), mail_text(edit rng, 30)])
+    }
+
     pair.compare(Query {
       required: mail_parts(edit rng, Int(rng.chance(0.2))),
       optional: mail_parts(edit rng, [1, 2, 3, 6, 15][rng.below(5)]),
       excluded: mail_parts(edit rng, Int(rng.chance(0.2))),
     })
   }
+}
+
+// A large record comes first, so that the others wait for their postings.
+test "records that were just put give the model's answers" (
+  records: List<(Id, List<Word>, List<Word>)>,
+  wanted: Wanted,
+  weight: Weight,
+) {
+  var pair = Pair.new([weight.value, 1.0])
+  pair.put(99, ["a", "b " + "x ".repeat(2000)])
+  for (id, title, body) in records.first_items(8) { pair.put(id, [text_of(title), text_of(body)]) }
+  pair.compare(wanted.query())
+  pair.compare(Query.words("a b c"))
 }

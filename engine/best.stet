@@ -10,7 +10,7 @@ pub data Scored { record: u32, score: F64 }
 pub type Best {
   limit: Size,
   units: Units,
-  kept: List<Candidate> = [],  // In order of record.
+  pub readonly kept: List<Candidate> = [],  // In order of record.
   trimmed_size: Size = 0,
   floor: F64 = 0.0,  // At least `limit` records score this much, unless it's 0.
   tie: F64,          // At least `limit` of the records so far score this much.

@@ -2,6 +2,7 @@
 // the first record that could beat the worst score being kept. The blocks' bounds then say whether
 // anything in the stretch from there could. If so, that stretch's records are scored together.
 
+import parallel
 import ./best { Best, Scored }
 import ./estimate { Candidate, Units }
 import ./filter { Filter }
@@ -15,6 +16,14 @@ const most_postings = 8192
 const sample_per_result = 6
 const first_budget = 16
 const growth = 4
+
+// Once the threshold has had time to rise, a search that has this many postings still to read
+// splits the rest of its records into parts, for several cores. A phrase's postings count several
+// times over.
+const least_to_split = 16_000
+const settled = 1500
+const part_count = 4
+const phrase_weight = 4
 
 // What things cost, in about a tenth of a nanosecond.
 const sparse_posting_cost = 25
@@ -37,6 +46,7 @@ type Search {
   record_count: Int,  // This includes the removed ones that still have a number.
   order: List<Step>,  // Their bounds are the ceilings. The highest for their size come first.
   steps: List<Step> = [],
+  budget: Int = 0,  // How many postings the next stretch's leaders should have.
   queue: List<(Int, F64)> = [],
   table_leaders: List<Size> = [],
   work: Work = Work {},
@@ -56,25 +66,16 @@ pub fn rank(
     best.expect_at_least(search.work.candidates)
   }
 
-  var start = 0
-  var budget = min(limit, most_postings)
+  search.budget = min(limit, most_postings)
     * if best.bar() > 0.0 { first_budget } else { 2 * sample_per_result }
-  loop {
-    threshold = best.threshold()
-    start = search.filter.skip(edit search.matchers, search.pivot(start, threshold))
-    if start >= record_count { break }
-
-    end = min(start + search.span(best.bar(), budget), record_count)
-    if search.bound(start, end) > threshold {
-      search.score_stretch(start, end, best.bar())
-      best.offer(
-        search.work.candidates,
-        kept => true_scores(search.matchers, kept, edit search.work.hits),
-      )
+  var start = 0
+  while start < record_count {
+    if search.is_worth_splitting(start, best.bar()) {
+      search.finish_in_parts(start, edit best)
+      break
     }
 
-    start = end
-    budget = min(growth * budget, most_postings)
+    start = search.advance(start, record_count, edit best)
   }
 
   found = best.in_order(kept => true_scores(search.matchers, kept, edit search.work.hits))
@@ -96,6 +97,49 @@ fn Search.new(take scored: List<Matcher>, take filter: Filter, record_count: Int
 
   order.sort_with((a, b) => a.bound * F32(b.size) > b.bound * F32(a.size))
   Search { matchers, filter, units, record_count, order }
+}
+
+// Deals with the records up to the next pivot and with a stretch from there, as far as `stop`.
+// Returns the record to go on from.
+fn Search.advance(edit self, from: Int, stop: Int, edit best: Best) -> Int {
+  threshold = best.threshold()
+  start = @filter.skip(edit @matchers, @pivot(from, threshold))
+  if start >= stop { return stop }
+
+  span = @record_count * @budget / max(1, @leading(best.bar()))
+  end = if stop - start < span + span / 2 { stop } else { start + max(1, span) }
+  if @bound(start, end) > threshold {
+    @score_stretch(start, end, best.bar())
+    best.offer(@work.candidates, kept => true_scores(@matchers, kept, edit @work.hits))
+  }
+
+  @budget = min(growth * @budget, most_postings)
+  end
+}
+
+fn Search.is_worth_splitting(self, start: Int, bar: F32) -> Bool {
+  weight = if @matchers.any(each => each.is_phrase()) { phrase_weight } else { 1 }
+  @work.visited * weight >= settled
+    and F64(@leading(bar) * weight) * F64(@record_count - start)
+      >= F64(least_to_split) * F64(@record_count)
+}
+
+// Each part goes on from the same best records, and gives back those of its own that it would keep.
+fn Search.finish_in_parts(edit self, start: Int, edit best: Best) {
+  work = replace(edit @work, Work {})
+  size = (@record_count - start).ceil_div(part_count)
+  parts = parallel.filled_by(part_count, number => {
+    (first, stop) = (start + number * size, min(start + (number + 1) * size, @record_count))
+    var part = copy self, own = copy best, next = first
+    while next < stop { next = part.advance(next, stop, edit own) }
+    (own.kept.filter(each => each.record >= first), part.work.visited)
+  })
+
+  @work = work
+  for (candidates, visited) in parts {
+    best.offer(candidates, kept => true_scores(@matchers, kept, edit @work.hits))
+    @work.visited += visited
+  }
 }
 
 // Makes candidates of a few records of the most promising matchers, with only those matchers'
@@ -135,11 +179,11 @@ fn Search.pivot(edit self, start: Int, threshold: F64) -> Int {
   no_record
 }
 
-// How many records a stretch should have for its leaders to have `budget` postings.
-fn Search.span(self, bar: F32, budget: Int) -> Int {
+// How many postings the leaders have, over all records.
+fn Search.leading(self, bar: F32) -> Int {
   var postings = @order[..count_leaders(@order, bar)].sum(step => step.size)
   for range in @filter.required { postings = min(postings, @size_of(range)) }
-  max(1, @record_count * budget / max(1, postings))
+  postings
 }
 
 fn Search.size_of(self, range: filter.Required) -> Int {

@@ -46,7 +46,7 @@ pub fn Matcher.size(self) -> Int { @lead.size }
 
 pub fn Matcher.is_phrase(self) -> Bool { not @phrase.is_empty() }
 
-pub fn Matcher.is_dense(self) -> Bool { @lead.is_dense }
+pub fn Matcher.is_dense(self) -> Bool { @lead.is_dense() }
 
 pub fn Matcher.prefetch(self) { @lead.prefetch_tail() }
 
@@ -58,7 +58,7 @@ pub fn Matcher.prepare(edit self, units: Units) {
 
 // Moves to the lead's first posting for this record or a later one.
 pub fn Matcher.seek(edit self, record: Int) {
-  if @lead.record_at(@place) < record or @lead.is_dense { @place = @lead.find(@place, record) }
+  if @lead.record_at(@place) < record or @lead.is_dense() { @place = @lead.find(@place, record) }
   @record = @lead.record_at(@place)
 }
 
@@ -78,7 +78,7 @@ pub fn Matcher.collect(edit self, start: Int, end: Int, need: F32, edit hits: Li
   if @record >= end { return 0 }
   (from, cutoff) = (@place, @estimator.cutoff(need))
   @seek(end)
-  stop = if @lead.is_dense { min(@place, end) } else { @place }
+  stop = if @lead.is_dense() { min(@place, end) } else { @place }
   visited = @lead.collect(from, stop, cutoff, @texts.lengths, edit hits)
   @confirm(edit hits, hit => cutoff.passes(F32(hit.count), F32(@texts.lengths[hit.record])))
   visited
@@ -110,7 +110,7 @@ pub fn Matcher.add_estimates(
   need: F32,
   edit hits: List<Hit>,
 ) {
-  if @lead.is_dense and not @is_phrase() {
+  if @lead.is_dense() and not @is_phrase() {
     @lead.add_dense(edit candidates, @estimator, @texts)
   } else {
     @lead.look_up(candidates, edit hits)

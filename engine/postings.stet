@@ -17,32 +17,33 @@ const dense_block = 1024
 
 // A list becomes dense once one record in this many has the term, and stays so until half as many
 // do.
-const dense_share = 16
+const dense_share = 8
 
-// A list has room for at least this many postings. Any smaller, and lists would be scattered among
-// the allocator's blocks for short tokens, which would make those slow to allocate.
-const least_room = 8
+// A list has room for at least this many postings. In 16 bytes, lists would be scattered among the
+// allocator's blocks for short tokens, which would make those slow to allocate.
+const least_room = 10
 
 pub data Posting { record: u32, count: u32 }
 
 // A list is a row of places, in order of record, and has one of two forms:
-// - A sparse list's place is four bytes, which hold a record above `count_bits` bits of its count.
-//   Those are 8, until the records' numbers need some of them.
+// - A sparse list's place holds a record above `count_bits` bits of its count. It's three bytes
+//   with 4 of those bits until the records' numbers outgrow it, and then four bytes with up to 8.
 // - A dense list has a place of one byte for every record, which holds the count, or 0.
 //
 // A count that doesn't fit is stored as all ones, and can be found in the summary.
 //
 // `bytes` has zeros after the last posting, but never goes past the end of that posting's block. So
 // `push` notices a full block when it runs out of room. The places after the last summarized block
-// are the tail.
+// are the tail. Up to three spare bytes let any place be read or written as four.
 pub type PostingList {
   bytes: List<u8> = [],
   pub readonly size: u32 = 0,
-  count_bits: CountBits = 8,
-  pub readonly is_dense: Bool = false,
+  place_size: PlaceSize = 3,
+  count_bits: CountBits = 4,
   summary: Box<Summary>? = none,  // A rare term needs no memory for one.
 }
 
+type PlaceSize = u8 where 1 <= it <= 4
 type CountBits = u8 where it <= 8
 
 // A block's peaks are in `block_peaks`, after those of the block before.
@@ -57,10 +58,19 @@ type Summary {
 
 pub fn PostingList.new() -> PostingList { PostingList {} }
 
+pub inline fn PostingList.is_dense(self) -> Bool { @place_size == 1 }
+
+// The largest number that a place can hold.
+inline fn PostingList.place_mask(self) -> u32 { u32.max_value() >> (32 - 8 * Int(@place_size)) }
+
+inline fn PostingList.word_at(self, place: Int) -> u32 {
+  @bytes.load_le32(place * @place_size) & @place_mask()
+}
+
 inline fn PostingList.count_mask(self) -> u32 { (u32(1) << @count_bits) - 1 }
 
 fn PostingList.block_size(self) -> Int {
-  if @is_dense { dense_block } else { sparse_block }
+  if @is_dense() { dense_block } else { sparse_block }
 }
 
 fn PostingList.blocks(self) -> [Block] {
@@ -73,15 +83,14 @@ fn PostingList.summary_to_edit(edit self) -> edit Summary {
   summary.value
 }
 
-// A dense list has three spare bytes, so that `push` can write four to either form.
 pub fn PostingList.place_count(self) -> Size {
-  if @is_dense { @bytes.size - 3 } else { @size }
+  if @is_dense() { @bytes.size - 3 } else { @size }
 }
 
 // Where in `bytes` this record's posting would be added. The form can't be predicted, so this and
 // `push` don't branch on it.
 inline fn PostingList.offset_for(self, record: u32) -> Int {
-  [4 * Int(@size), Int(record)][Int(@is_dense)]
+  [@place_size * Int(@size), Int(record)][Int(@is_dense())]
 }
 
 pub inline fn PostingList.prefetch_for(self, record: u32) { @bytes.prefetch(@offset_for(record)) }
@@ -92,8 +101,8 @@ pub inline fn PostingList.push(edit self, record: u32, count: u32, length_of: fn
   require count >= 1
 
   at = @offset_for(record)
-  word = (u64(record) * u64(not @is_dense)) << @count_bits | u64(count)
-  if at + 4 <= @bytes.size and count < @count_mask() and word >> 32 == 0 {
+  word = (u64(record) * u64(not @is_dense())) << @count_bits | u64(count)
+  if at + 4 <= @bytes.size and count < @count_mask() and word <= @place_mask() {
     @bytes.store_le32(at, u32(word))
     @size += 1
   } else {
@@ -110,19 +119,12 @@ fn PostingList.make_room_and_push(edit self, posting: Posting, length_of: fn(u32
     return
   }
 
-  if @is_dense {
+  if @is_dense() {
     block = Int(posting.record) / dense_block
-    @grow_to((block + 1) * dense_block + 3)
+    @grow_to((block + 1) * dense_block)
     @summarize(block, length_of)
-  } else if 4 * Int(@size) == @bytes.size {
-    @grow_to(
-      4
-        * if @size < sparse_block {
-          max(least_room, 2 * Int(@size))
-        } else {
-          Int(@size) + sparse_block
-        }
-    )
+  } else if @offset_for(posting.record) + 4 > @bytes.size {
+    @grow_to(room_for(Int(@size) + 1))
     @summarize(@size / sparse_block, length_of)
   }
 
@@ -130,28 +132,35 @@ fn PostingList.make_room_and_push(edit self, posting: Posting, length_of: fn(u32
 }
 
 fn PostingList.needs_new_form(self, record: u32) -> Bool {
-  if @is_dense { return 2 * dense_share * Int(@size) < record }
-  record.leading_zeros() < @count_bits or suits_dense(@size, record)
+  if @is_dense() { return 2 * dense_share * Int(@size) < record }
+  record > @place_mask() >> @count_bits or suits_dense(@size, record)
 }
 
 fn suits_dense(size: Size, last_record: u32) -> Bool {
   size >= 2 * sparse_block and dense_share * size > last_record
 }
 
+// How many places a sparse list of this size has room for.
+fn room_for(size: Size) -> Size {
+  if size > 4 * least_room { return size.round_up(sparse_block) }
+  least_room * if size <= least_room { 1 } else if size <= 2 * least_room { 2 } else { 4 }
+}
+
 // A List would double its memory. This reserves what `capacity_for` gives, which wastes less.
-fn PostingList.grow_to(edit self, size: Size) {
+fn PostingList.grow_to(edit self, places: Size) {
+  size = (places - 1) * @place_size + 4
   @bytes.reserve_exact(capacity_for(size) - @bytes.size)
   @bytes.grow_to(size, 0)
 }
 
-// Rounds up to a number that has at most two significant bits.
-fn capacity_for(size: Size) -> Size { size.round_up(1 << max(u64(size).bit_width() - 2, 0)) }
+// Rounds up to a number that has at most three significant bits.
+fn capacity_for(size: Size) -> Size { size.round_up(1 << max(u64(size).bit_width() - 3, 0)) }
 
 // The list has to have room.
 inline fn PostingList.write(edit self, posting: Posting) {
   count = min(posting.count, @count_mask())
   if count == @count_mask() and posting.count > 1 { @summary_to_edit().large.push(posting) }
-  word = if @is_dense { count } else { posting.record << @count_bits | count }
+  word = if @is_dense() { count } else { posting.record << @count_bits | count }
   @bytes.store_le32(@offset_for(posting.record), word)
   @size += 1
 }
@@ -159,15 +168,16 @@ inline fn PostingList.write(edit self, posting: Posting) {
 // Makes a list in the form that suits these postings, which have to be in order.
 pub fn PostingList.of(postings: [Posting], length_of: fn(u32) -> u32) -> PostingList {
   last = postings.last()?.record else return PostingList {}
-  var list = PostingList { is_dense: suits_dense(postings.size, last) }
-  if list.is_dense {
-    list.grow_to((Int(last) + 1).round_up(dense_block) + 3)
-  } else {
-    list.count_bits = u8(min(8, last.leading_zeros()))
-    step = min(sparse_block, 1 << u64(max(least_room, postings.size) - 1).bit_width())
-    list.grow_to(4 * postings.size.round_up(step))
+  var list = PostingList {}
+  if suits_dense(postings.size, last) {
+    (list.place_size, list.count_bits) = (1, 8)
+  } else if last > list.place_mask() >> list.count_bits {
+    (list.place_size, list.count_bits) = (4, u8(min(8, last.leading_zeros())))
   }
 
+  list.grow_to(
+    if list.is_dense() { (Int(last) + 1).round_up(dense_block) } else { room_for(postings.size) }
+  )
   for posting in postings { list.write(posting) }
   list.summarize((list.place_count() - 1) / list.block_size(), length_of)
   list
@@ -206,15 +216,16 @@ fn PostingList.large_count(self, record: u32) -> u32 {
   }
 }
 
-inline fn PostingList.sparse_at(self, place: Int) -> Posting {
-  word = @bytes.load_le32(4 * place)
+inline fn PostingList.sparse_at(self, place: Int) -> Posting { @posting_in(@word_at(place)) }
+
+inline fn PostingList.posting_in(self, word: u32) -> Posting {
   record = word >> @count_bits
   Posting { record, count: @full_count(record, word & @count_mask()) }
 }
 
 // Visits the postings in a range of places. In a dense list, it has to start at a multiple of 64.
 inline fn PostingList.each(self, from: Int, to: Int, visit: fn(Posting)) {
-  if not @is_dense {
+  if not @is_dense() {
     for place in from..to { visit(@sparse_at(place)) }
     return
   }
@@ -240,7 +251,7 @@ pub simd fn PostingList.postings(self) -> List<Posting> {
 // The record that a place is for, or no_record past the last place.
 pub inline fn PostingList.record_at(self, place: Size) -> Int {
   if place >= @place_count() { return no_record }
-  if @is_dense { place } else { @bytes.load_le32(4 * place) >> @count_bits }
+  if @is_dense() { place } else { @word_at(place) >> @count_bits }
 }
 
 // Returns the first place from `start` on that has a posting for this record or a later one, or
@@ -249,7 +260,7 @@ pub fn PostingList.find(self, start: Size, record: Int) -> Size {
   require start <= @place_count()
 
   end = @place_count()
-  if @is_dense {
+  if @is_dense() {
     var place = min(max(start, record), end)
     while place < end and @bytes[place] == 0 { place += 1 }
     return place
@@ -259,7 +270,7 @@ pub fn PostingList.find(self, start: Size, record: Int) -> Size {
   var low = max(start, block * sparse_block), size = min(end, (block + 1) * sparse_block) - low
   while size > 0 {
     half = size / 2
-    low += (size - half) * Int(@bytes.load_le32(4 * (low + half)) >> @count_bits < record)
+    low += (size - half) * Int(@word_at(low + half) >> @count_bits < record)
     size = half
   }
 
@@ -269,7 +280,7 @@ pub fn PostingList.find(self, start: Size, record: Int) -> Size {
 // Returns the number of blocks if the record would be in the tail.
 pub fn PostingList.find_block(self, first: Size, record: Int) -> Size {
   blocks = @blocks()
-  if @is_dense { return min(record / dense_block, blocks.size) }
+  if @is_dense() { return min(record / dense_block, blocks.size) }
   rising.gallop(blocks, min(first, blocks.size), record, block => block.last_record)
 }
 
@@ -346,7 +357,7 @@ pub simd fn PostingList.collect(
     if block >= block_count
         or @peaks_of(block, block + 1)
           .any(peak => cutoff.passes(F32(peak.count), F32(peak.length))) {
-      if @is_dense {
+      if @is_dense() {
         @collect_dense(from, to, cutoff, lengths, edit hits)
       } else {
         @collect_sparse(from, to, cutoff, lengths, edit hits)
@@ -415,15 +426,16 @@ pub inline fn PostingList.add_to_table(
   texts: Texts,
   edit sums: [F32],
 ) -> Size {
-  if @is_dense {
+  if @is_dense() {
     return @add_dense_to_table(start, first, end, estimator, texts, edit sums)
   }
 
-  (bytes, bits, mask, lengths) =
-    (@bytes[..4 * Int(@size)], @count_bits, @count_mask(), texts.lengths[..])
-  var at = 4 * start
-  while at + 4 <= bytes.size {
-    word = bytes.load_le32(at)
+  (bytes, step, place_mask) = (@bytes[..], Int(@place_size), @place_mask())
+  (bits, mask, lengths) = (@count_bits, @count_mask(), texts.lengths[..])
+  var at = step * start
+  stop = step * Int(@size)
+  while at < stop {
+    word = bytes.load_le32(at) & place_mask
     record = word >> bits
     if record >= end { break }
     bytes.prefetch(at + 256)
@@ -434,10 +446,10 @@ pub inline fn PostingList.add_to_table(
     }
 
     sums[record - first] += estimator.estimate(F32(count * u32(length != 0)), F32(length))
-    at += 4
+    at += step
   }
 
-  at / 4
+  at / step
 }
 
 inline fn PostingList.add_dense_to_table(
@@ -505,7 +517,7 @@ const lanes = 16
 // Keeps the hits whose records are in this list too, and lowers each count to this list's.
 pub simd fn PostingList.narrow(self, edit hits: List<Hit>) {
   var size = 0
-  if @is_dense {
+  if @is_dense() {
     for hit in hits { @bytes.prefetch(hit.record) }
     for at in 0..hits.size {
       hit = hits[at]
@@ -514,6 +526,7 @@ pub simd fn PostingList.narrow(self, edit hits: List<Hit>) {
       size += Int(count > 0)
     }
   } else {
+    (bytes, step, place_mask, bits) = (@bytes[..], Int(@place_size), @place_mask(), @count_bits)
     var from = 0
     for base in 0..hits.size by lanes {
       group = min(lanes, hits.size - base)
@@ -524,21 +537,23 @@ pub simd fn PostingList.narrow(self, edit hits: List<Hit>) {
       }
 
       if from == to { continue }
+      wanted = hits[base..base + group]
 
       // Each lane ends at the last place whose record isn't after its own, or else at `from`.
-      var places = [from; lanes], width = to - from
+      var offsets = [step * from; lanes], width = to - from
       while width > 1 {
         half = width / 2
         for k in 0..group {
-          record = @bytes.load_le32(4 * (places[k] + half)) >> @count_bits
-          places[k] += half * Int(record <= hits[base + k].record)
+          middle = offsets[k] + step * half
+          offsets[k] += step * half
+            * Int((bytes.load_le32(middle) & place_mask) >> bits <= wanted[k].record)
         }
 
         width -= half
       }
 
       for k in 0..group {
-        (hit, posting) = (hits[base + k], @sparse_at(places[k]))
+        (hit, posting) = (hits[base + k], @posting_in(bytes.load_le32(offsets[k]) & place_mask))
         hits[size] = Hit { ..hit, count: min(hit.count, posting.count) }
         size += Int(posting.record == hit.record)
       }

@@ -15,7 +15,7 @@ fn random_postings(seed: u32) -> List<Posting> {
     for _ in 0..rng.below(700) {
       record += rng.between(1, gap)
       if record >= no_record { return postings }
-      count = if rng.chance(0.03) { rng.between(253, 257) } else { rng.between(1, 9) }
+      count = if rng.chance(0.03) { rng.between(253, 257) } else { rng.between(1, 17) }
       postings.push(Posting { record: u32(record), count: u32(count) })
     }
   }
@@ -43,16 +43,16 @@ test "a list gives back what was put in it" (seed: u32, made_at_once: u16) {
 
 test "a list is dense only while its term is common" {
   var list = pushed(spaced(200, 3))
-  expect list.is_dense and not pushed(spaced(200, 30)).is_dense
+  expect list.is_dense() and not pushed(spaced(200, 30)).is_dense()
   list.push(1_000_000, 1, length_of)
-  expect not list.is_dense and list.bytes.size == 4 * 256
+  expect not list.is_dense() and list.bytes.size == 3 * 256 + 1
 }
 
 test "a count is exact however few bits its record leaves" {
-  record = u32.max_value() >> each(0..=9)
+  record = u32.max_value() >> each(0..=13)
   postings = [
     Posting { record: 1, count: 300 },
-    Posting { record, count: each(1, 2, 255, 1 << 30) },
+    Posting { record, count: each(1, 2, 14, 15, 16, 255, 1 << 30) },
   ]
   expect pushed(postings).postings() == postings
 }
@@ -134,7 +134,7 @@ test "collecting gives every posting in a range that passes" (
   cutoff = Units.new(2.2, 1).estimator(Scorer.new(1.0, 1.0, 200, 1)).cutoff(F32(need) / 255.0)
   list = pushed(postings)
   var hits = List<Hit>()
-  stop = if list.is_dense { min(end, list.place_count()) } else { list.find(0, end) }
+  stop = if list.is_dense() { min(end, list.place_count()) } else { list.find(0, end) }
   _ = list.collect(list.find(0, start), stop, cutoff, lengths, edit hits)
 
   // A dense list may also give a posting whose count is too large to test.

@@ -148,8 +148,8 @@ pub fn Corpus.compact(edit self) {
   work = @live_size + @removed_size
   @vocabulary.renumber(new_terms)
   each_on_cores(edit @fields, work, (_, edit texts) => texts.renumber(new_records, new_terms))
-  fields = @fields[..]
-  each_on_cores(edit @shards, work, (_, edit each) => each.renumber_records(new_records, fields))
+  (fields, numbers) = (@fields[..], new_records.map(number => number else postings.dropped))
+  each_on_cores(edit @shards, work, (_, edit each) => each.renumber_records(numbers, fields))
 
   var before = replace(edit @shards, List.filled(shard_count, Shard.new(@fields.size)))
   for term, number in new_terms {

@@ -511,65 +511,119 @@ pub fn PostingList.look_up(self, candidates: [Candidate], edit hits: List<Hit>) 
   @narrow(edit hits)
 }
 
+// Keeps the hits whose records are in this list too, and lowers each count to this list's. The hits
+// have to be in order.
+pub simd fn PostingList.narrow(self, edit hits: List<Hit>) {
+  if @is_dense() { return @narrow_dense(edit hits) }
+  if hits.size <= lanes { return @narrow_by_search(0, @size, edit hits) }
+
+  from = @find(0, hits[0].record)
+  to = @find(from, Int(hits[hits.size - 1].record) + 1)
+  if hits.size >= least_for_table and hits.size * postings_per_search >= to - from {
+    @narrow_by_table(from, to, edit hits)
+  } else {
+    @narrow_by_search(from, to, edit hits)
+  }
+}
+
+// Writes a hit at `size` with its count lowered to a posting's, and keeps it if that's its
+// record's.
+inline fn keep_if_same(edit hits: [Hit], edit size: Int, hit: Hit, posting: Posting) {
+  hits[size] = Hit { ..hit, count: min(hit.count, posting.count) }
+  size += Int((posting.record == hit.record) & (posting.count > 0))
+}
+
+inline fn PostingList.narrow_dense(self, edit hits: List<Hit>) {
+  for hit in hits { @bytes.prefetch(hit.record) }
+  var size = 0
+  for at in 0..hits.size {
+    hit = hits[at]
+    count = @full_count(hit.record, @bytes.get(hit.record) else 0)
+    keep_if_same(edit hits, edit size, hit, Posting { record: hit.record, count })
+  }
+
+  hits.truncate(size)
+}
+
 // How many binary searches are run side by side, so that their reads from memory overlap.
 const lanes = 16
 
-// Keeps the hits whose records are in this list too, and lowers each count to this list's.
-pub simd fn PostingList.narrow(self, edit hits: List<Hit>) {
-  var size = 0
-  if @is_dense() {
-    for hit in hits { @bytes.prefetch(hit.record) }
-    for at in 0..hits.size {
-      hit = hits[at]
-      count = @full_count(hit.record, @bytes.get(hit.record) else 0)
-      hits[size] = Hit { ..hit, count: min(hit.count, count) }
-      size += Int(count > 0)
+// Only the places from `start` to just before `end` may have the hits' records.
+inline fn PostingList.narrow_by_search(self, start: Size, end: Size, edit hits: List<Hit>) {
+  (bytes, step, place_mask, bits) = (@bytes[..], Int(@place_size), @place_mask(), @count_bits)
+  var from = start, size = 0
+  for base in 0..hits.size by lanes {
+    group = min(lanes, hits.size - base)
+    wanted = hits[base..base + group]
+    to = if base + group == hits.size {
+      end
+    } else {
+      @find(from, Int(wanted[group - 1].record) + 1)
     }
-  } else {
-    (bytes, step, place_mask, bits) = (@bytes[..], Int(@place_size), @place_mask(), @count_bits)
-    var from = 0
-    for base in 0..hits.size by lanes {
-      group = min(lanes, hits.size - base)
-      to = if hits.size <= lanes {
-        Int(@size)
-      } else {
-        @find(from, Int(hits[base + group - 1].record) + 1)
-      }
 
-      if from == to { continue }
-      wanted = hits[base..base + group]
+    if from == to { continue }
 
-      // Each lane ends at the last place whose record isn't after its own, or else at `from`.
-      var offsets = [step * from; lanes], width = to - from
-      while width > 1 {
-        half = width / 2
-        for k in 0..group {
-          middle = offsets[k] + step * half
-          offsets[k] += step * half
-            * Int((bytes.load_le32(middle) & place_mask) >> bits <= wanted[k].record)
-        }
-
-        width -= half
-      }
-
+    // Each lane ends at the last place whose record isn't after its own, or else at `from`.
+    var offsets = [step * from; lanes], width = to - from
+    while width > 1 {
+      stride = step * (width / 2)
       for k in 0..group {
-        (hit, posting) = (hits[base + k], @posting_in(bytes.load_le32(offsets[k]) & place_mask))
-        hits[size] = Hit { ..hit, count: min(hit.count, posting.count) }
-        size += Int(posting.record == hit.record)
+        record = (bytes.load_le32(offsets[k] + stride) & place_mask) >> bits
+        offsets[k] += stride * Int(record <= wanted[k].record)
       }
 
-      from = to
+      width -= width / 2
+    }
+
+    for k in 0..group {
+      hit = hits[base + k]
+      keep_if_same(edit hits, edit size, hit, @posting_in(bytes.load_le32(offsets[k]) & place_mask))
+    }
+
+    from = to
+  }
+
+  hits.truncate(size)
+}
+
+// A search takes about as long as copying this many postings to a table.
+const postings_per_search = 24
+const least_for_table = 64
+const table_size = 4096
+
+// Copies the postings of a window of records to a table, and looks up that window's hits. What
+// earlier windows left there does no harm, since it has other records.
+inline fn PostingList.narrow_by_table(self, start: Size, end: Size, edit hits: List<Hit>) {
+  (bytes, step, place_mask, bits) = (@bytes[..], Int(@place_size), @place_mask(), @count_bits)
+  var words = [u32(0); table_size], offset = step * start, at = 0, size = 0
+  words[0] = 1 << bits  // A 0 there would look like record 0.
+  while at < hits.size {
+    window_end = Int(hits[at].record) + table_size
+    while offset < step * end {
+      word = bytes.load_le32(offset) & place_mask
+      if word >> bits >= window_end { break }
+      words[(word >> bits) % table_size] = word
+      offset += step
+    }
+
+    while at < hits.size and hits[at].record < window_end {
+      hit = hits[at]
+      keep_if_same(edit hits, edit size, hit, @posting_in(words[hit.record % table_size]))
+      at += 1
     }
   }
 
   hits.truncate(size)
 }
 
+// The new number of a record that isn't kept. No record keeps one so high.
+pub const dropped = u32.max_value()
+
 // Keeps the postings of the records that have a new number, under that number. `length_of` is given
 // the new numbers, and `scratch` is only there to be reused.
 pub simd fn PostingList.renumber(
   edit self,
-  numbers: [u32?],
+  numbers: [u32],
   edit scratch: List<Posting>,
   length_of: fn(u32) -> u32,
 ) {
@@ -577,8 +631,8 @@ pub simd fn PostingList.renumber(
   var kept = 0
   @each(0, @place_count(), posting => {
     number = numbers[posting.record]
-    scratch[kept] = Posting { ..posting, record: number else 0 }
-    kept += Int(number is not none)
+    scratch[kept] = Posting { ..posting, record: number }
+    kept += Int(number != dropped)
   })
 
   self = PostingList.of(scratch[..kept], length_of)

@@ -52,32 +52,32 @@ fn read_part(text: Str, is_signed: Bool) -> (Part, Str) {
 
 // A query as phrases of one or more tokens, with no repeats. `scored` has the required ones and
 // then the optional ones, which is the order that their scores are added in.
-pub data Clauses {
-  scored: List<List<Text>>,
-  required: List<List<Text>>,
-  excluded: List<List<Text>>,
-}
+pub data Clauses { scored: List<List<Text>>, required_count: Size, excluded: List<List<Text>> }
 
 pub fn clauses_of<E>(query: Query, tokenize: fn(Str) -> List<Text> fails E) -> Clauses fails E {
-  required = phrases_of(query.required, tokenize)
-  Clauses {
-    scored: required.union(phrases_of(query.optional, tokenize)).keys(),
-    required: required.keys(),
-    excluded: phrases_of(query.excluded, tokenize).keys(),
-  }
+  var scored = Set<List<Text>>(), excluded = Set<List<Text>>()
+  add_phrases(query.required, tokenize, edit scored)
+  required_count = scored.size
+  add_phrases(query.optional, tokenize, edit scored)
+  add_phrases(query.excluded, tokenize, edit excluded)
+  Clauses { scored: scored.into_list(), required_count, excluded: excluded.into_list() }
 }
 
-fn phrases_of<E>(parts: [Part], tokenize: fn(Str) -> List<Text> fails E) -> Set<List<Text>> {
-  var phrases = Set<List<Text>>()
+fn add_phrases<E>(
+  parts: [Part],
+  tokenize: fn(Str) -> List<Text> fails E,
+  edit phrases: Set<List<Text>>,
+) {
   for part in parts {
     match part {
-      :words(text) => for token in tokenize(text) { phrases.add([token]) }
+      :words(text) => {
+        tokens = tokenize(text)
+        for token in take tokens { phrases.put([token]) }
+      }
       :phrase(text) => {
         tokens = tokenize(text)
-        if not tokens.is_empty() { phrases.add(tokens) }
+        if not tokens.is_empty() { phrases.put(tokens) }
       }
     }
   }
-
-  phrases
 }

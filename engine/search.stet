@@ -11,9 +11,10 @@ import ./wand { Ranking }
 
 pub fn rank(corpus: Corpus, weights: [F64], clauses: Clauses, limit: Size) -> Ranking {
   var scored = List<Matcher>(), filter = Filter { required: [], excluded: [] }
+  scored.reserve(min(clauses.scored.size * weights.size, 64))
   var tally = Tally.new(corpus)
   for at, tokens in clauses.scored {
-    (from, is_required) = (scored.size, at < clauses.required.size)
+    (from, is_required) = (scored.size, at < clauses.required_count)
     phrase = Phrase.of(corpus, tokens)
     phrase.add_matchers(corpus, weights, edit scored)
     tally.add(corpus, phrase.recent, is_required, field => phrase.scorer(corpus, weights, field))

@@ -155,7 +155,7 @@ pub fn uncount(edit shards: [Shard], terms: [u32]) {
 }
 
 // Keeps the postings of the records that have a new number. The texts already have those numbers.
-pub fn Shard.renumber_records(edit self, numbers: [u32?], fields: [Texts]) {
+pub fn Shard.renumber_records(edit self, numbers: [u32], fields: [Texts]) {
   var scratch = List<Posting>()
   for row in @rows.chunks(@row_size) {
     for field, number in row[first_list_column..] {

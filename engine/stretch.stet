@@ -10,7 +10,7 @@ import ./matcher { Matcher }
 import ./postings { Hit }
 
 // The table of sums has this many records' at a time, which fit in the nearest cache.
-const table_size = 4096
+pub const table_size = 4096
 
 // The lists are kept from one stretch to the next, to save allocating them.
 pub data Work {

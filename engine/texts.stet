@@ -49,9 +49,11 @@ pub simd fn Texts.push(edit self, terms: [u32]) {
   @starts.push(u32(end))
 }
 
-inline fn Texts.term(self, at: Int) -> u32 {
-  u32(@low[at]) | u32(@middle[at]) << 8 | u32(@high.get(at) else 0) << 24
+inline fn joined(low: u8, middle: u16, high: u8) -> u32 {
+  u32(low) | u32(middle) << 8 | u32(high) << 24
 }
+
+inline fn Texts.term(self, at: Int) -> u32 { joined(@low[at], @middle[at], @high.get(at) else 0) }
 
 // How many tokens the field has in this record, or 0 if the record was removed.
 pub inline fn Texts.length(self, record: u32) -> u32 {
@@ -85,7 +87,7 @@ pub simd fn Texts.remove(edit self, record: u32, edit terms: List<u32>) {
     for at in start..end { terms.push(@term(at)) }
   } else {
     (low, middle) = (@low[start..end], @middle[start..end])
-    for at, bits in middle { terms.push(u32(low[at]) | u32(bits) << 8) }
+    for at, bits in middle { terms.push(joined(low[at], bits, 0)) }
   }
 
   @lengths[record] = 0
@@ -163,14 +165,17 @@ pub fn Texts.renumber(edit self, new_records: [u32?], new_terms: [u32?]) {
   require new_records.size == @starts.size - 1
 
   var to = 0, kept = 0, start = 0
+  edit low = @low[..]
+  edit middle = @middle[..]
+  edit high = @high[..]
   for record, number in new_records {
     end = Int(@starts[record + 1])
     if number is not none {
       for at in start..end {
-        term = new_terms[@term(at)] else panic("a record keeps its terms")
-        @low[to] = u8.wrap(term)
-        @middle[to] = u16.wrap(term >> 8)
-        if to < @high.size { @high[to] = u8(term >> 24) }
+        term = new_terms[joined(low[at], middle[at], high.get(at) else 0)]
+          else panic("a record keeps its terms")
+        (low[to], middle[to]) = (u8.wrap(term), u16.wrap(term >> 8))
+        if to < high.size { high[to] = u8(term >> 24) }
         to += 1
       }
 

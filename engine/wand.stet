@@ -270,7 +270,9 @@ fn Search.plan(edit self, bar: F32) -> (Size, Size, Size) {
 
   phrases = move_first(edit @steps[..count], step => @matchers[step.matcher].is_phrase())
   words = @steps[phrases..count].sum(step => step.size)
-  if words * merge_cost * (@steps.size - 1) < @record_count * table_cost { return (0, 0, count) }
+  if words * merge_cost * (@steps.size - 1) < max(@record_count, stretch.table_size) * table_cost {
+    return (0, 0, count)
+  }
 
   // A word is read whole, though it needn't be, if that's likely to be quicker than probing it.
   var rest = @steps[count..].sum(step => step.bound)

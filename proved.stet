@@ -6,7 +6,7 @@ import ./ranked_search { Index, simple_tokens }
 pub data NotAscii {}
 
 pub fn put_ascii(edit index: Index<Int>, id: Int, fields: [Str]) {
-  tested claim if fails { identical(index, old index) }
+  claim if fails { identical(index, old index) }
 
   index.put(id, fields, text => if text.is_ascii() {
     simple_tokens(text)

@@ -69,7 +69,7 @@ pub fn Index.put<Id: Key + Copy + Owned, E>(
   fields: [Str],
   tokenize: fn(Str) -> List<Text> fails E,
 ) fails E | WrongFieldCount | Full {
-  tested claim if fails { identical(self, old self) } else { @has(id) }
+  claim if fails { identical(self, old self) } else { @has(id) }
 
   if fields.size != @weights.size {
     fail WrongFieldCount { expected: @weights.size, given: fields.size }

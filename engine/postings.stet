@@ -1,6 +1,5 @@
 // Which records have one term in one field, and how often.
 
-import hint
 import masks
 import ./bm25 { Scorer }
 import ./estimate { Candidate, Cutoff, Estimator }
@@ -111,7 +110,6 @@ pub inline fn PostingList.push(edit self, record: u32, count: u32, length_of: fn
 }
 
 fn PostingList.make_room_and_push(edit self, posting: Posting, length_of: fn(u32) -> u32) {
-  hint.no_inline()
   if @needs_new_form(posting.record) {
     var postings = @postings()
     postings.push(posting)
@@ -206,7 +204,6 @@ inline fn PostingList.full_count(self, record: u32, stored: u32) -> u32 {
 
 // With one bit or none for a count, a 1 is stored as all ones too.
 fn PostingList.large_count(self, record: u32) -> u32 {
-  hint.no_inline()
   summary = @summary else return 1
   at = summary.large.partition_point(posting => posting.record < record)
   if summary.large.get(at) is some(posting) and posting.record == record {
@@ -441,7 +438,6 @@ pub inline fn PostingList.add_to_table(
     bytes.prefetch(at + 256)
     var count = word & mask, length = u32(lengths[record])
     if count == mask or length == 0xffff {
-      hint.cold_path()
       (count, length) = (@full_count(record, count), texts.length(record))
     }
 

@@ -1,7 +1,6 @@
 // The postings of one share of the terms. Shards have nothing in common, so each can be brought up
 // to date on a core of its own.
 
-import hint
 import ./postings { Posting, PostingList }
 import ./texts { Texts }
 
@@ -107,7 +106,6 @@ inline fn Shard.tally(edit self, terms: [u32], ends: [Size], first: Int, end: In
         if at + lead < terms.size { rows.prefetch((terms[at + lead] >> shard_bits) * row_size) }
         edit row = rows.chunk(terms[at] >> shard_bits, row_size)
         if row[first_list_column + field] == 0 {
-          hint.cold_path()
           @lists.push(PostingList.new())
           row[first_list_column + field] = u32(@lists.size)
         }

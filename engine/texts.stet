@@ -2,7 +2,6 @@
 //
 // Phrases are matched here, so postings need no positions. Removing a record reads its terms here.
 
-import hint
 import masks
 
 // A length of this or more is looked up in `starts`.
@@ -59,7 +58,6 @@ inline fn Texts.term(self, at: Int) -> u32 { joined(@low[at], @middle[at], @high
 pub inline fn Texts.length(self, record: u32) -> u32 {
   length = @lengths[record]
   if length < long_length { return length }
-  hint.cold_path()
   @starts[Int(record) + 1] - @starts[record]
 }
 

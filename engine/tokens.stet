@@ -1,6 +1,5 @@
 // The default tokeniser.
 
-import hint
 import masks
 import unicode
 
@@ -73,7 +72,6 @@ inline fn may_be_in_token(byte: u8) -> Bool {
 }
 
 fn split_run(run: Str, edit tokens: List<Text>) {
-  hint.no_inline()
   if is_folded_word(run.bytes) {
     tokens.push(run)
     return

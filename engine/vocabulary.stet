@@ -1,7 +1,5 @@
 // Gives each different token a number, its term, counting from 0.
 
-import hint
-
 // A short token is spelled out in its slot, so finding it takes one read from memory.
 const longest_short = 11
 
@@ -114,7 +112,6 @@ fn prepare(slots: [Slot], tokens: [Text], edit lookups: [Lookup]) {
 }
 
 fn Vocabulary.add_one(edit self, key: Key, token: Str) -> u32 {
-  hint.no_inline()
   new = u32(@size)
   term = if key == no_key { @long.get_or_insert(token, new) } else { @get_or_insert(key, new) }
   if term == new {

@@ -5,7 +5,7 @@
 import masks
 
 // A length of this or more is looked up in `starts`.
-const long_length: u16 = 0xffff
+pub const long_length: u16 = 0xffff
 
 // `low` and `lengths` have this many spare items at their ends, so that a whole block can be read
 // from any place.

@@ -13,9 +13,11 @@ import ./stretch { Work }
 // A stretch is sized for its leaders to have about this many postings. The first ones are shorter,
 // since the threshold rises fastest then.
 const most_postings = 8192
-const sample_per_result = 6
-const first_budget = 16
+const first_budget = 16  // For each result that's wanted.
 const growth = 4
+
+// How many postings the sample has, for each result that's wanted.
+const sample_per_result = 6
 
 // Once the threshold has had time to rise, a search that has this many postings still to read
 // splits the rest of its records into parts, for several cores. A phrase's postings count several
@@ -31,6 +33,9 @@ const dense_place_cost = 6
 const probe_cost = 60
 const merge_cost = 60
 const table_cost = 8
+
+// Once the other matchers' bounds are below this share of the bar, few candidates get as far as
+// them.
 const rest_share: F32 = 0.6
 
 // `visited` counts the leaders' places that weren't skipped.

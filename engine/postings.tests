@@ -147,3 +147,43 @@ test "collecting gives every posting in a range that passes" (
         and cutoff.passes(F32(each.count), F32(lengths[each.record]))
     )
 }
+
+test "a table of many hits doesn't find record 0 in a list that lacks it" {
+  var postings = spaced(100, 9)[1..].list()
+  postings.push(Posting { record: each(1000, u32.max_value()), count: 1 })
+  var hits = List.filled_by(100, at => Hit { record: u32(9 * at), count: 1, slot: 0 })
+  pushed(postings).narrow(edit hits)
+  expect hits.size == 99
+}
+
+// Record 80 has a count that doesn't fit in either form, record 160 has a length that doesn't fit,
+// and record 240 has been removed.
+test "each way of reading gives large counts and lengths their true estimates" {
+  gap = each(1, 20)
+  var texts = Texts.new(), postings = List<Posting>(), expected = List.filled(320, F32(0))
+  estimator = Units.new(2.2, 1).estimator(Scorer.new(1.0, 1.0, 100, 1))
+  for record in u32(0)..320 {
+    (count, length) = match record {
+      80 => (1000, 1000)
+      160 => (3, 70_000)
+      else => (1, 50)
+    }
+
+    texts.push(List.filled(length, u32(0)))
+    if record % gap != 0 { continue }
+    postings.push(Posting { record, count: u32(count) })
+    if record != 240 {
+      expected[record] = estimator.estimate(F32(count), F32(length))
+    }
+  }
+
+  var terms = List<u32>(), sums = List.filled(320, F32(0)), hits = List<Hit>()
+  texts.remove(240, edit terms)
+  list = PostingList.of(postings, record => texts.length(record))
+  expect list.is_dense() == (gap == 1)
+  _ = list.add_to_table(0, 0, 320, estimator, texts, edit sums)
+  expect sums == expected
+
+  _ = list.collect(0, postings.size, estimator.cutoff(expected[80]), texts.lengths, edit hits)
+  expect hits == [Hit { record: 80, count: 1000, slot: 0 }]
+}

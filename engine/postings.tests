@@ -187,3 +187,12 @@ test "each way of reading gives large counts and lengths their true estimates" {
   _ = list.collect(0, postings.size, estimator.cutoff(expected[80]), texts.lengths, edit hits)
   expect hits == [Hit { record: 80, count: 1000, slot: 0 }]
 }
+
+test "looking up few candidates or many gives the postings that they have" {
+  (postings, count) = (spaced(each(1, 10, 200), each(1, 14)), each(0, 5, 100, 4000))
+  candidates = List.filled_by(count, at => Candidate { record: u32(3 * at), estimate: 0.0 })
+  var hits = [no_hit].list()
+  pushed(postings).look_up(candidates, edit hits)
+  shared = postings.filter(each => each.record % 3 == 0 and each.record < 3 * count)
+  expect hits == shared.map(each => Hit { record: each.record, count: 1, slot: each.record / 3 })
+}

@@ -173,6 +173,20 @@ pub fn PostingList.add_dense(
 
 // Sets `hits` to the postings of these candidates, which have to be in order.
 pub fn PostingList.look_up(self, candidates: [Candidate], edit hits: List<Hit>) {
+  // With far fewer postings than candidates, it's quicker to look for those among these.
+  if candidates.size > 16 * Int(@size) and not @is_dense() {
+    hits.clear()
+    var slot: Size = 0
+    for place in 0..Int(@size) {
+      posting = @sparse_at(place)
+      slot = rising.gallop(candidates, slot, posting.record, each => each.record)
+      if candidates.get(slot)?.record != posting.record { continue }
+      hits.push(Hit { record: posting.record, count: posting.count, slot: u32(slot) })
+    }
+
+    return
+  }
+
   hits.truncate(candidates.size)
   hits.grow_to(candidates.size, no_hit)
   for slot, each in candidates {

@@ -22,10 +22,10 @@ const sample_per_result = 6
 // Once the threshold has had time to rise, a search that has this many postings still to read
 // splits the rest of its records into parts, for several cores. A phrase's postings count several
 // times over.
-const least_to_split = 16_000
+const least_to_split = 40_000
 const settled = 1500
 const part_count = 4
-const phrase_weight = 4
+const phrase_weight = 10
 
 // What things cost, in about a tenth of a nanosecond.
 const sparse_posting_cost = 25

@@ -30,7 +30,7 @@ demo/main.stet is a parts catalogue to start from. Build it with `stet build dem
 | `remove(id)` | Deletes a record, and returns whether it was there. |
 | `search(query, limit, tokenize)` | Returns up to `limit` of `Hit { id, score }`, best first. Among ties, the record that was put earlier comes first. |
 | `has(id)`, `count()` | Say what's in the index. |
-| `compact()` | Frees what deleted and replaced records left behind. `put` and `remove` do this themselves once over half of the index is waste, so call it only to choose when that pause comes. |
+| `compact()` | Frees what deleted and replaced records left behind. `put` and `remove` do this themselves once over half of the index is waste, so call it only to choose when that pause comes. It also adds any postings that are waiting (see Speed). |
 
 ## Queries
 | Query | Finds records with |
@@ -56,35 +56,68 @@ A word's idf is ln(1 + (N - n + 0.5) / (n + 0.5)), where n of the N records have
 phrase's is the sum of its words'. A field's average length is over all N records.
 
 ## Speed
-These times are from test/scale.stet, with a million records of about 100 tokens each. The index
-took about 30 s to build, 3 s to compact, and 30 bytes for each token.
+bench/mail.stet puts 200,000 messages of about 135 words, and then runs 20,000 searches while it
+replaces a fifth of them and deletes two thirds. On four cores that takes 3.5 to 4 s, and on one
+about a fifth longer. The index peaks at about 250 MB, which is 9 bytes for each token.
+
+| In that run | Time for each |
+|-|-:|
+| A put | 6 µs |
+| A replacement | 10 µs |
+| A deletion, with its share of compaction | 3.5 µs |
+| A search of one to six words | 65 µs |
+| A search with a phrase, or with required and excluded words | 80 µs |
+| A search of a passage of 40 words | 0.5 ms |
+
+These times are from test/scale.stet, with a million records of about 100 tokens each. That index
+took about 7 s to build, with the making of its text, and 0.5 s to compact.
 
 | Query | Top 10 | Every match |
 |-|-:|-:|
-| A word that 2% of the records have | 0.1 ms | 3 ms |
-| A word that 92% have | 6 ms | 150 ms |
-| Three words, from common to rare | 2 ms | 120 ms |
-| A phrase of the two commonest words | 30 ms | 130 ms |
-| 30 words | 55 ms | 360 ms |
-| 1,000 words, where skipping gains little | 3.8 s | 4.4 s |
+| A word that 2% of the records have | 0.1 ms | 1.4 ms |
+| A word that 92% have | 0.4 ms | 90 ms |
+| Three words, from common to rare | 0.2 ms | 60 ms |
+| A phrase of the two commonest words | 1 ms | 40 ms |
+| 30 words | 2 ms | 130 ms |
+| 1,000 words | 40 ms | 0.9 s |
+
+- A run of puts, a compaction and a long search use up to four cores. The answers don't depend on
+  how many there are.
+- A run of puts adds its postings in batches. Searches find the waiting records by reading their
+  text, which is at most 65,536 tokens. To spare them that after a bulk load, call `compact()`.
+- A phrase is matched in the text of each record that has all of its words, so it's slower in records
+  as long as books.
+- Each different token takes 4 bytes for every field, which adds up if there are hundreds of fields.
+
+bench/odd.stet times other shapes of collection. Build either benchmark as you would the demo.
+
+## How a search works
+It goes through the records in order, in engine/wand.stet. The lists' ceilings give WAND's pivot, and
+the blocks' bounds say whether the stretch of records from there could beat the worst result so far.
+A stretch that could is scored together, a list at a time and not a record at a time, and a record is
+dropped once its bounds fall short. That uses 32-bit estimates with a margin for their rounding. Only
+the records that remain get true scores.
 
 ## What's proved
-- No posting scores more than the bound of its block, or the ceiling of its list, whatever the
-  weights and the collection's statistics are at the time. That's for the rounded floats that a
-  search really computes. That the bounds are tight, and that they hold for phrases, is only tested.
-- Seeking in a posting list stops at the first posting for that record or a later one.
-- Given two tokens' positions in order, phrase matching keeps exactly the places where the second
-  is at the right distance from the first. Finding those positions is only tested.
+- A block's bound is worked out from its peaks, which are pairs of a count and a length. No posting
+  that some peak covers, with at least its count and at most its length, scores more than that bound.
+  That holds whatever the weights and the collection's statistics are at the time, and for the rounded
+  floats of a true score. That the peaks do cover a block's postings is only tested.
 - A `put` that fails leaves the index as it was. That's checked for Int and Text ids, with
   `simple_tokens`, and for Int ids with a tokeniser that fails.
 
 ## What's only tested
-- That a search returns the same records, scores and order as scoring everything. The WAND loop,
-  which adds the bounds up and skips by them, is compared to the last bit with a plain model
-  (tests/model.tests), through ties, phrases and shifting statistics.
+- That a search returns the same records, scores and order as scoring everything. It's compared to
+  the last bit with a plain model (tests/model.tests), through ties, phrases, shifting statistics and
+  records whose postings are waiting.
+- That each block's bound and each list's ceiling is the best score among its postings, and that
+  the margin around an estimate covers its rounding.
+- That a list gives back the postings that were packed into it, and that seeking in one stops at the
+  right posting.
 - That a deleted or replaced record leaves no trace in any answer, and that compaction changes no
   answer and keeps the index from growing.
-- That scores follow the formula above, and that a phrase never spans two fields.
-- The query parser and `simple_tokens`.
+- That scores follow the formula above, and that a phrase matches only consecutive tokens within one
+  field.
+- The query parser, and `simple_tokens`, which is compared with a plain version.
 
 List accesses and arithmetic that aren't proved safe are checked at run time.

@@ -7,6 +7,7 @@
 // Removing a record corrects the statistics at once, but leaves its postings in place until
 // the next compaction.
 
+import ./numbering { renumbering }
 import ./postings { PostingList }
 import ./shard { Shard, shard_count, shard_of }
 import ./texts { Texts }
@@ -161,15 +162,4 @@ pub fn Corpus.compact(edit self) {
   @is_present = List.filled(@record_count, true)
   (@posted_count, @removed_size) = (@record_count, 0)
   (@lookups, @terms) = ([], [])
-}
-
-// Returns the position that each item will have once those that aren't kept are dropped.
-fn renumbering(kept: [Bool]) -> List<u32?> {
-  var numbers = List<u32?>(), next: u32 = 0
-  for is_kept in kept {
-    numbers.push(if is_kept { next } else { none })
-    if is_kept { next += 1 }
-  }
-
-  numbers
 }

@@ -3,6 +3,7 @@
 // Phrases are matched here, so postings need no positions. Removing a record reads its terms here.
 
 import masks
+import ./numbering { is_renumbering, kept_before }
 
 // A length of this or more is looked up in `starts`.
 pub const long_length: u16 = 0xffff
@@ -21,11 +22,60 @@ pub type Texts {
   starts: List<u32> = [0],
   pub readonly lengths: List<u16> = List.filled(block_size, u16(0)),  // A removed record has 0.
 }
+  claim @starts.size >= 1 and @starts[0] == 0 and @starts[@starts.size - 1] == @middle.size
+  claim every j in 0..@starts.size {
+    every i in 0..j { @starts[i] <= @starts[j] }
+  }
+  claim @low.size == @middle.size + block_size and @high.size <= @middle.size
+  claim @lengths.size == @starts.size - 1 + block_size
+  claim every record in 0..@starts.size - 1 {
+    @lengths[record] == 0
+      or @lengths[record] == min(@starts[record + 1] - @starts[record], long_length)
+  }
 
-pub fn Texts.new() -> Texts { Texts {} }
+// This includes the records that were removed since the last renumbering.
+pub spec fn Texts.record_count(self) -> Int { @starts.size - 1 }
+
+// How many terms are stored, for all of those records.
+pub spec fn Texts.term_count(self) -> Int { @middle.size }
+
+// The terms that a record was given.
+pub spec fn Texts.text(self, record: Int) -> [u32] {
+  opaque
+
+  require 0 <= record < @record_count()
+  claim result.size == @starts[record + 1] - @starts[record]
+  claim every at in 0..result.size {
+    result[at] == term_in(@low, @middle, @high, @starts[record] + at)
+  }
+
+  range_list(@starts[record], @starts[record + 1]).map(at => term_in(@low, @middle, @high, at))
+}
+
+spec fn term_in(low: [u8], middle: [u16], high: [u8], at: Int) -> u32 {
+  joined(low.get(at) else 0, middle.get(at) else 0, high.get(at) else 0)
+}
+
+// What `length` gives, or 0 for a record that's still to come.
+pub spec fn Texts.live_length(self, record: Int) -> Int {
+  if not (0 <= record < @record_count()) or @lengths[record] == 0 { return 0 }
+  @starts[record + 1] - @starts[record]
+}
+
+pub fn Texts.new() -> Texts {
+  claim result.record_count() == 0 and result.term_count() == 0
+
+  Texts {}
+}
 
 // Adds the next record.
 pub simd fn Texts.push(edit self, terms: [u32]) {
+  spec added = (old self).record_count()
+  claim @record_count() == added + 1 and @term_count() == (old self).term_count() + terms.size
+  claim @text(added) == terms and @live_length(added) == terms.size
+  claim every record in 0..added { @text(record) == (old self).text(record) }
+  claim every record in 0..added { @live_length(record) == (old self).live_length(record) }
+
   (start, end) = (@middle.size, @middle.size + terms.size)
   @low.grow_by(terms.size, 0)
   @middle.grow_by(terms.size, 0)
@@ -33,6 +83,14 @@ pub simd fn Texts.push(edit self, terms: [u32]) {
   edit middle = @middle[start..end]
   var all: u32 = 0
   for at, term in terms {
+    invariant every i in 0..at {
+      low[i] == u8.wrap(terms[i]) and middle[i] == u16.wrap(terms[i] >> 8)
+    }
+
+    invariant if all >> 24 == 0 {
+      every i in 0..at { terms[i] >> 24 == 0 }
+    }
+
     low[at] = u8.wrap(term)
     middle[at] = u16.wrap(term >> 8)
     all |= term
@@ -40,7 +98,21 @@ pub simd fn Texts.push(edit self, terms: [u32]) {
 
   if all >> 24 != 0 {
     @high.grow_to(start, 0)
-    for term in terms { @high.push(u8(term >> 24)) }
+    spec padded = @high
+    for at, term in terms {
+      invariant @high.size == start + at and @high[..start] == padded
+      invariant every i in 0..at { @high[start + i] == terms[i] >> 24 }
+
+      @high.push(u8(term >> 24))
+    }
+  }
+
+  prove every at in 0..start {
+    term_in(@low, @middle, @high, at) == term_in(old @low, old @middle, old @high, at)
+  }
+
+  prove every at in 0..terms.size { term_in(@low, @middle, @high, start + at) == terms[at] } by {
+    parts_join_up(terms[at])
   }
 
   @lengths[@starts.size - 1] = u16.of(terms.size) else long_length
@@ -52,10 +124,16 @@ inline fn joined(low: u8, middle: u16, high: u8) -> u32 {
   u32(low) | u32(middle) << 8 | u32(high) << 24
 }
 
+proof fn parts_join_up(term: u32) {
+  claim joined(u8.wrap(term), u16.wrap(term >> 8), u8(term >> 24)) == term
+}
+
 inline fn Texts.term(self, at: Int) -> u32 { joined(@low[at], @middle[at], @high.get(at) else 0) }
 
 // How many tokens the field has in this record, or 0 if the record was removed.
 pub inline fn Texts.length(self, record: u32) -> u32 {
+  claim result == @live_length(record) or record >= @record_count()
+
   length = @lengths[record]
   if length < long_length { return length }
   @starts[Int(record) + 1] - @starts[record]
@@ -80,12 +158,27 @@ pub inline fn Texts.each_term_where(self, record: u32, test: fn(u8) -> Bool, vis
 
 // Pushes the record's terms onto `terms`.
 pub simd fn Texts.remove(edit self, record: u32, edit terms: List<u32>) {
+  claim @record_count() == (old self).record_count() and @term_count() == (old self).term_count()
+  claim record < @record_count() and terms == old terms + @text(record)
+  claim every each in 0..@record_count() { @text(each) == (old self).text(each) }
+  claim every each in 0..@record_count() {
+    @live_length(each) == if each == record { 0 } else { (old self).live_length(each) }
+  }
+
   (start, end) = (Int(@starts[record]), Int(@starts[Int(record) + 1]))
   if start < @high.size {
-    for at in start..end { terms.push(@term(at)) }
+    for at in start..end {
+      invariant terms == old terms + @text(record)[..at - start]
+
+      terms.push(@term(at))
+    }
   } else {
     (low, middle) = (@low[start..end], @middle[start..end])
-    for at, bits in middle { terms.push(joined(low[at], bits, 0)) }
+    for at, bits in middle {
+      invariant terms == old terms + @text(record)[..at]
+
+      terms.push(joined(low[at], bits, 0))
+    }
   }
 
   @lengths[record] = 0
@@ -157,26 +250,74 @@ inline fn Texts.has_at(self, at: Int, phrase: [u32]) -> Bool {
   true
 }
 
-// Keeps the records that have a new number, and gives their terms new numbers too. No term's may
-// be larger than its old one.
+// Whether the second text is the first, with each term under its new number.
+pub spec fn is_renamed(before: [u32], after: [u32], new_terms: [u32?]) -> Bool {
+  after.size == before.size and every at in 0..before.size {
+    before[at] < new_terms.size and new_terms[before[at]] == after[at]
+  }
+}
+
+// Keeps the records that have a new number, and gives their terms new numbers too.
 pub fn Texts.renumber(edit self, new_records: [u32?], new_terms: [u32?]) {
   require new_records.size == @starts.size - 1
+  proved require is_renumbering(new_records) and is_renumbering(new_terms)
+  claim @record_count() == kept_before(new_records, new_records.size)
+  claim every record, number in new_records {
+    if number is some(new) {
+      new < @record_count()
+        and @live_length(new) == (old self).live_length(record)
+        and is_renamed((old self).text(record), @text(new), new_terms)
+    }
+  }
 
+  spec before = self
   var to = 0, kept = 0, start = 0
   edit low = @low[..]
   edit middle = @middle[..]
   edit high = @high[..]
   for record, number in new_records {
+    invariant 0 <= kept <= record and kept == kept_before(new_records, record)
+    invariant @starts.size == before.starts.size and @lengths.size == before.lengths.size
+    invariant start == before.starts[record]
+      and 0 <= to <= start
+      and @starts[kept] == to
+      and @starts[0] == 0
+    invariant every i in record + 1..@starts.size { @starts[i] == before.starts[i] }
+    invariant every i in record..@lengths.size { @lengths[i] == before.lengths[i] }
+    invariant every j in 0..kept + 1 {
+      every i in 0..j { @starts[i] <= @starts[j] }
+    }
+
+    invariant every i in 0..kept {
+      @lengths[i] == 0 or @lengths[i] == min(@starts[i + 1] - @starts[i], long_length)
+    }
+
+    invariant every i in start..middle.size {
+      term_in(low, middle, high, i) == term_in(before.low, before.middle, before.high, i)
+    }
+
+    invariant every r in 0..record {
+      if new_records[r] is some(new) {
+        new < kept
+          and @lengths[new] == before.lengths[r]
+          and @starts[new + 1] - @starts[new] == before.starts[r + 1] - before.starts[r]
+      }
+    }
+
+    invariant every r in 0..record {
+      if new_records[r] is some(new) {
+        every i in @starts[new]..@starts[new + 1] {
+          new_terms.get(
+            term_in(before.low, before.middle, before.high, i - @starts[new] + before.starts[r])
+          ) == some(some(term_in(low, middle, high, i)))
+        }
+      }
+    }
+
     end = Int(@starts[record + 1])
     if number is not none {
-      for at in start..end {
-        term = new_terms[joined(low[at], middle[at], high.get(at) else 0)]
-          else panic("a record keeps its terms")
-        (low[to], middle[to]) = (u8.wrap(term), u16.wrap(term >> 8))
-        if to < high.size { high[to] = u8(term >> 24) }
-        to += 1
-      }
-
+      move_terms(edit low, edit middle, edit high, start, end, to, new_terms)
+      to += end - start
       @lengths[kept] = @lengths[record]
       kept += 1
       @starts[kept] = u32(to)
@@ -191,6 +332,55 @@ pub fn Texts.renumber(edit self, new_records: [u32?], new_terms: [u32?]) {
   cut(edit @starts, kept + 1)
   cut(edit @lengths, kept + block_size)
   @lengths[kept..].fill(0)
+}
+
+// Moves the terms in a range down to `first`, under their new numbers. None of those is larger than
+// the old one, so `high` needn't grow.
+inline fn move_terms(
+  edit low: [u8],
+  edit middle: [u16],
+  edit high: [u8],
+  start: Int,
+  end: Int,
+  first: Int,
+  new_terms: [u32?],
+) {
+  proved require 0 <= first <= start <= end <= middle.size <= low.size, is_renumbering(new_terms)
+  claim every i in 0..middle.size {
+    if i < first or i >= end {
+      term_in(low, middle, high, i) == term_in(old low, old middle, old high, i)
+    }
+  }
+
+  claim every i in first..first + end - start {
+    new_terms.get(term_in(old low, old middle, old high, i - first + start))
+      == some(some(term_in(low, middle, high, i)))
+  }
+
+  for at in start..end {
+    spec next = first + at - start
+
+    invariant every i in 0..middle.size {
+      if i < first or i >= at {
+        term_in(low, middle, high, i) == term_in(old low, old middle, old high, i)
+      }
+    }
+
+    invariant every i in first..next {
+      new_terms.get(term_in(old low, old middle, old high, i - first + start))
+        == some(some(term_in(low, middle, high, i)))
+    }
+
+    to = first + (at - start)
+    term = new_terms[joined(low[at], middle[at], high.get(at) else 0)]
+      else panic("a record keeps its terms")
+    prove term <= term_in(low, middle, high, at)
+    prove to < high.size or term >> 24 == 0
+    proof parts_join_up(term)
+    (low[to], middle[to]) = (u8.wrap(term), u16.wrap(term >> 8))
+    if to < high.size { high[to] = u8(term >> 24) }
+    prove term_in(low, middle, high, to) == term
+  }
 }
 
 fn cut<T>(edit list: List<T>, size: Size) {

@@ -3,7 +3,7 @@
 import ./bm25 { Scorer }
 import ./estimate { Candidate, Estimator, Units }
 import ./postings { Hit, PostingList }
-import ./texts { Texts }
+import ./texts { Texts, occurrences_in }
 
 // The phrase's rarest token is its lead, and the others follow, from rare to common. A phrase
 // occurs no more often than its lead, so the lead's bounds hold for the phrase.
@@ -144,11 +144,25 @@ inline fn Matcher.confirm(self, edit hits: List<Hit>, is_wanted: fn(Hit) -> Bool
   count_phrase(@texts, @phrase, edit hits)
 }
 
+// The hits whose records have the phrase, each with the number of times that it does.
+spec fn phrase_hits(texts: Texts, phrase: [u32], hits: [Hit]) -> [Hit] {
+  hit = hits.last() else return []
+  earlier = phrase_hits(texts, phrase, hits[..hits.size - 1])
+  if hit.record >= texts.record_count() { return earlier }
+  count = occurrences_in(texts.text(hit.record), phrase)
+  if count == 0 { earlier } else { earlier + [Hit { ..hit, count: u32(count) }] }
+}
+
 simd fn count_phrase(texts: Texts, phrase: [u32], edit hits: List<Hit>) {
+  claim hits == phrase_hits(texts, phrase, old hits)
+
   for hit in hits { texts.prefetch_start(hit.record) }
   for hit in hits.first_items(8) { texts.prefetch_text(hit.record) }
   var size = 0
   for at in 0..hits.size {
+    invariant 0 <= size <= at and hits.size == old hits.size and hits[at..] == (old hits)[at..]
+    invariant hits[..size] == phrase_hits(texts, phrase, (old hits)[..at])
+
     if at + 8 < hits.size { texts.prefetch_text(hits[at + 8].record) }
     hit = Hit { ..hits[at], count: texts.occurrences(hits[at].record, phrase) }
     hits[size] = hit

@@ -4,20 +4,66 @@
 import ./best { Scored }
 import ./bm25 { Scorer }
 import ./corpus { Corpus }
+import ./texts { occurrences_in }
 
 // A phrase occurs `count` times in this field of this record.
 pub data Match { record: u32, field: Size, count: u32 }
 
-// The matches are in order of field.
+// Whether each match is a recent record's true count, in one of the first few fields.
+spec fn are_right(matches: [Match], corpus: Corpus, phrase: [u32], field_count: Int) -> Bool {
+  require field_count <= corpus.fields.size
+
+  every each in matches {
+    each.field < field_count
+      and corpus.posted_count <= each.record < corpus.fields[each.field].record_count()
+      and 1 <= each.count == occurrences_in(corpus.fields[each.field].text(each.record), phrase)
+  }
+}
+
+// Whether every recent record that has the phrase in one of the first few fields has a match there.
+spec fn are_all(matches: [Match], corpus: Corpus, phrase: [u32], field_count: Int) -> Bool {
+  require field_count <= corpus.fields.size
+
+  every field in 0..field_count {
+    every record in corpus.posted_count..corpus.fields[field].record_count() {
+      if occurrences_in(corpus.fields[field].text(record), phrase) > 0 {
+        any each in matches { each.field == field and each.record == record }
+      }
+    }
+  }
+}
+
+// By field and then by record, so none comes twice.
+spec fn are_in_order(matches: [Match]) -> Bool {
+  every j in 0..matches.size {
+    every i in 0..j {
+      (matches[i].field, matches[i].record) < (matches[j].field, matches[j].record)
+    }
+  }
+}
+
 pub fn matches_of(corpus: Corpus, phrase: [u32]) -> List<Match> {
+  claim are_right(result, corpus, phrase, corpus.fields.size) and are_in_order(result)
+  claim if corpus.recent_count() > 0 { are_all(result, corpus, phrase, corpus.fields.size) }
+
   var matches = List<Match>()
   if corpus.recent_count() == 0 { return matches }
   for field, texts in corpus.fields {
-    texts.count_from(u32(corpus.posted_count), phrase, (record, count) => matches.push(Match {
-      record,
-      field,
-      count,
-    }))
+    invariant are_right(matches, corpus, phrase, field) and are_in_order(matches)
+    invariant are_all(matches, corpus, phrase, field)
+
+    spec before = matches
+    all = texts.count_from(u32(corpus.posted_count), phrase)
+    for at, found in all {
+      invariant matches.size == before.size + at and matches[..before.size] == before
+      invariant every i in 0..at {
+        matches[before.size + i] == Match { record: all[i].record, field, count: all[i].count }
+      }
+
+      matches.push(Match { record: found.record, field, count: found.count })
+    }
+
+    prove every i in before.size..matches.size { matches[i].record == all[i - before.size].record }
   }
 
   matches

@@ -2,6 +2,8 @@
 //
 // Phrases are matched here, so postings need no positions. Removing a record reads its terms here.
 
+part proofs/texts
+
 import masks
 import ./numbering { is_renumbering, kept_before }
 
@@ -124,10 +126,6 @@ inline fn joined(low: u8, middle: u16, high: u8) -> u32 {
   u32(low) | u32(middle) << 8 | u32(high) << 24
 }
 
-proof fn parts_join_up(term: u32) {
-  claim joined(u8.wrap(term), u16.wrap(term >> 8), u8(term >> 24)) == term
-}
-
 inline fn Texts.term(self, at: Int) -> u32 { joined(@low[at], @middle[at], @high.get(at) else 0) }
 
 // How many tokens the field has in this record, or 0 if the record was removed.
@@ -199,50 +197,145 @@ pub inline fn Texts.prefetch_text(self, record: u32) {
   for line in 0..6 { @low.prefetch(min(start + 64 * line, end)) }
 }
 
-// How often the record has these terms in a row. The occurrences may overlap.
+// How often a text has these terms in a row. The occurrences may overlap.
+pub spec fn occurrences_in(text: [u32], phrase: [u32]) -> Int {
+  opaque
+
+  claim 0 <= result <= text.size
+
+  range_list(0, text.size).count(at => text[at..].starts_with(phrase))
+}
+
 pub inline fn Texts.occurrences(self, record: u32, phrase: [u32]) -> u32 {
-  var count: u32 = 0
-  @each_place(@starts[record], @starts[Int(record) + 1], phrase, _ => { count += 1 })
+  require phrase.size >= 1
+  claim record < @record_count() and result == occurrences_in(@text(record), phrase)
+
+  (start, stop) = (Int(@starts[record]), Int(@starts[Int(record) + 1]))
+  var count: u32 = 0, base = start
+  while base + phrase.size <= stop {
+    invariant start <= base and count == @count_between(start, base, stop, phrase)
+
+    var places = @likely_places(base, phrase)
+    spec likely = places
+    spec var from = 0
+    while places != 0 {
+      invariant 0 <= from <= block_size
+        and count == @count_between(start, base + from, stop, phrase)
+      invariant every k in 0..64 { has_bit(places, k) == (k >= from and has_bit(likely, k)) }
+
+      at = base + masks.first_set_bit(places)
+      proof none_between(self, start, base + from, at, stop, phrase)
+      if @has_at(at, stop, phrase) { count += 1 }
+      spec from = at + 1 - base
+      places = masks.clear_first_set_bit(places)
+    }
+
+    proof none_between(self, start, base + from, base + block_size, stop, phrase)
+    base += block_size
+  }
+
+  proof count_is_whole(self, record, phrase, base)
   count
 }
 
-// Gives `visit` each record from `first` on that has these terms in a row, and how often it does.
-pub simd fn Texts.count_from(self, first: u32, phrase: [u32], visit: fn(u32, u32)) {
-  var record = Int(first), count: u32 = 0
-  @each_place(@starts[first], @middle.size, phrase, at => {
-    if @starts[record + 1] <= at {
-      if count > 0 { visit(u32(record), replace(edit count, 0)) }
-      while @starts[record + 1] <= at { record += 1 }
+// A phrase occurs `count` times in this record.
+pub data Found { record: u32, count: u32 }
+
+// Returns the records from `first` on that have these terms in a row. It reads their texts as one.
+pub simd fn Texts.count_from(self, first: u32, phrase: [u32]) -> List<Found> {
+  require phrase.size >= 1
+  claim every each in result {
+    first <= each.record < @record_count()
+      and 1 <= each.count == occurrences_in(@text(each.record), phrase)
+  }
+
+  claim every record in Int(first)..@record_count() {
+    if occurrences_in(@text(record), phrase) > 0 {
+      any each in result { each.record == record }
+    }
+  }
+
+  claim every j in 0..result.size {
+    every i in 0..j { result[i].record < result[j].record }
+  }
+
+  var found = List<Found>(), record = Int(first), count: u32 = 0, base = Int(@starts[first])
+  while base + phrase.size <= @middle.size {
+    invariant @is_scanned(first, record, base, phrase, found, count)
+
+    var places = @likely_places(base, phrase)
+    spec likely = places
+    spec var scanned = base
+    while places != 0 {
+      invariant base <= scanned <= base + block_size
+      invariant @is_scanned(first, record, scanned, phrase, found, count)
+      invariant every k in 0..64 {
+        has_bit(places, k) == (base + k >= scanned and has_bit(likely, k))
+      }
+
+      at = base + masks.first_set_bit(places)
+      proof scan_passes(self, first, record, scanned, at, phrase, found, count)
+      if @has_at(at, @middle.size, phrase) {
+        while @starts[record + 1] <= at {
+          invariant @is_scanned(first, record, at, phrase, found, count)
+
+          proof scan_leaves(self, first, record, at, phrase, found, count)
+          if count > 0 {
+            found.push(Found { record: u32(record), count: replace(edit count, 0) })
+          }
+
+          record += 1
+        }
+
+        count += u32(at + phrase.size <= @starts[record + 1])
+      }
+
+      prove @is_scanned(first, record, at + 1, phrase, found, count)
+      spec scanned = at + 1
+      places = masks.clear_first_set_bit(places)
     }
 
-    count += u32(at + phrase.size <= @starts[record + 1])
-  })
+    proof scan_passes(self, first, record, scanned, base + block_size, phrase, found, count)
+    base += block_size
+  }
 
-  if count > 0 { visit(u32(record), count) }
+  proof scan_ends(self, first, record, base, phrase, found, count)
+  if count > 0 { found.push(Found { record: u32(record), count }) }
+  found
 }
 
-// Visits each place in a range where the whole phrase starts.
-inline fn Texts.each_place(self, start: Int, stop: Int, phrase: [u32], visit: fn(Int)) {
+// Sets a bit for each place in a block where the phrase may start, going by three of its terms'
+// lowest bits.
+inline fn Texts.likely_places(self, base: Int, phrase: [u32]) -> u64 {
   require phrase.size >= 1
+  claim every at in base..base + block_size {
+    if @is_at(at, phrase) { has_bit(result, at - base) }
+  }
 
   (second, last) = (min(1, phrase.size - 1), phrase.size - 1)
   lows = [u8.wrap(phrase[0]), u8.wrap(phrase[second]), u8.wrap(phrase[last])]
-  end = stop - last
-  for base in start..end by block_size {
-    span = @low[base..base + last + block_size]
-    (head, next, tail) =
-      (span[..block_size], span[second..second + block_size], span[last..last + block_size])
-    var places =
-      masks.bitmask_x64(k => (head[k] == lows[0]) & (next[k] == lows[1]) & (tail[k] == lows[2]))
-    while places != 0 {
-      at = base + masks.first_set_bit(places)
-      if at < end and @has_at(at, phrase) { visit(at) }
-      places = masks.clear_first_set_bit(places)
+  span = @low[base..base + last + block_size]
+  (head, next, tail) =
+    (span[..block_size], span[second..second + block_size], span[last..last + block_size])
+  prove every k in 0..64 {
+    if @is_at(base + k, phrase) {
+      head[k] == lows[0] and next[k] == lows[1] and tail[k] == lows[2]
     }
+  } by {
+    low_part(self, base + k, phrase, 0)
+    low_part(self, base + k, phrase, second)
+    low_part(self, base + k, phrase, last)
   }
+
+  masks.bitmask_x64(k => (head[k] == lows[0]) & (next[k] == lows[1]) & (tail[k] == lows[2]))
 }
 
-inline fn Texts.has_at(self, at: Int, phrase: [u32]) -> Bool {
+// Whether the phrase starts here, and ends by `stop`.
+inline fn Texts.has_at(self, at: Int, stop: Int, phrase: [u32]) -> Bool {
+  proved require at >= 0 and stop <= @middle.size
+  claim result == (at + phrase.size <= stop and @is_at(at, phrase))
+
+  if at + phrase.size > stop { return false }
   for offset, term in phrase {
     if @term(at + offset) != term { return false }
   }

@@ -50,10 +50,10 @@ test "a scan of the last records finds each one's count" (
   (first, phrase) = (min(skipped % 3, records.size), terms_of(wanted.first_items(2)))
   if phrase.is_empty() { return }
   var found = List.filled(records.size, 0)
-  texts_of(records).count_from(u32(first), phrase, (record, count) => {
-    expect count > 0 and found[record] == 0
-    found[record] = count
-  })
+  for counted in texts_of(records).count_from(u32(first), phrase) {
+    expect counted.count > 0 and found[counted.record] == 0
+    found[counted.record] = counted.count
+  }
 
   expect found == List.filled_by(records.size, at => if at < first {
     0

@@ -1,0 +1,189 @@
+// Why scanning the stored terms, a block at a time, counts a phrase as a record's own text would.
+
+part of texts
+
+proof fn parts_join_up(term: u32) {
+  claim joined(u8.wrap(term), u16.wrap(term >> 8), u8(term >> 24)) == term
+}
+
+// Whether the stored terms have the phrase at this place, whichever records they belong to.
+spec fn Texts.is_at(self, at: Int, phrase: [u32]) -> Bool {
+  0 <= at <= @middle.size - phrase.size and every offset in 0..phrase.size {
+    term_in(@low, @middle, @high, at + offset) == phrase[offset]
+  }
+}
+
+proof fn low_part(texts: Texts, at: Int, phrase: [u32], offset: Int) {
+  require texts.is_at(at, phrase), 0 <= offset < phrase.size
+  claim texts.low[at + offset] == u8.wrap(phrase[offset])
+}
+
+// How many occurrences start in `from..to`, and end by `stop`.
+spec fn Texts.count_between(self, from: Int, to: Int, stop: Int, phrase: [u32]) -> Int {
+  decreases to - from
+  claim result >= 0
+
+  if to <= from { return 0 }
+  @count_between(from, to - 1, stop, phrase)
+    + Int(to - 1 + phrase.size <= stop and @is_at(to - 1, phrase))
+}
+
+proof fn none_between(texts: Texts, start: Int, from: Int, to: Int, stop: Int, phrase: [u32]) {
+  require from <= to
+  require every at in from..to { at + phrase.size > stop or not texts.is_at(at, phrase) }
+  decreases to - from
+  claim texts.count_between(start, to, stop, phrase)
+    == texts.count_between(start, from, stop, phrase)
+
+  if from < to { none_between(texts, start, from, to - 1, stop, phrase) }
+}
+
+proof fn same_place(texts: Texts, record: Int, phrase: [u32], at: Int) {
+  require 0 <= record < texts.record_count(), 0 <= at < texts.text(record).size
+
+  spec place = texts.starts[record] + at
+  claim texts.text(record)[at..].starts_with(phrase)
+    == (place + phrase.size <= texts.starts[record + 1] and texts.is_at(place, phrase))
+
+  text = texts.text(record)
+  if at + phrase.size <= text.size {
+    prove every i in 0..phrase.size {
+      text[at..][i] == term_in(texts.low, texts.middle, texts.high, place + i)
+    }
+  }
+}
+
+proof fn counts_agree_before(texts: Texts, record: Int, phrase: [u32], end: Int) {
+  require 0 <= record < texts.record_count(), 0 <= end <= texts.text(record).size
+
+  spec start = Int(texts.starts[record])
+  spec text = texts.text(record)
+
+  decreases end
+
+  claim texts.count_between(start, start + end, texts.starts[record + 1], phrase)
+    == range_list(0, end).count(at => text[at..].starts_with(phrase))
+
+  if end > 0 {
+    counts_agree_before(texts, record, phrase, end - 1)
+    same_place(texts, record, phrase, end - 1)
+  }
+}
+
+// A scan may stop anywhere after the last place that leaves room for the phrase.
+proof fn count_is_whole(texts: Texts, record: Int, phrase: [u32], to: Int) {
+  require 0 <= record < texts.record_count(), phrase.size >= 1
+
+  spec start = Int(texts.starts[record])
+  spec stop = Int(texts.starts[record + 1])
+
+  require to + phrase.size > stop
+
+  claim texts.count_between(start, to, stop, phrase) == occurrences_in(texts.text(record), phrase)
+
+  counts_agree_before(texts, record, phrase, stop - start)
+  none_between(texts, start, min(to, stop), max(to, stop), stop, phrase)
+  unfold occurrences_in(texts.text(record), phrase)
+}
+
+// `found` has just the records in `first..end` that have the phrase, in order.
+spec fn Texts.is_found(self, first: Int, end: Int, phrase: [u32], found: [Found]) -> Bool {
+  0 <= first <= end <= @record_count()
+    and (every each in found {
+      first <= each.record < end and 1 <= each.count == occurrences_in(@text(each.record), phrase)
+    })
+    and (every record in first..end {
+      if occurrences_in(@text(record), phrase) > 0 {
+        any each in found { each.record == record }
+      }
+    })
+    and every j in 0..found.size {
+      every i in 0..j { found[i].record < found[j].record }
+    }
+}
+
+// The state of `count_from`, once it has looked at the places before `place`. Its record may lag
+// behind that, since it only moves on at an occurrence.
+spec fn Texts.is_scanned(
+  self,
+  first: Int,
+  record: Int,
+  place: Int,
+  phrase: [u32],
+  found: [Found],
+  count: Int,
+) -> Bool {
+  @is_found(first, record, phrase, found)
+    and @starts[record] <= place
+    and if record == @record_count() {
+      count == 0
+    } else {
+      count == @count_between(@starts[record], place, @starts[record + 1], phrase)
+        and every at in Int(@starts[record + 1])..place { not @is_at(at, phrase) }
+    }
+}
+
+proof fn scan_passes(
+  texts: Texts,
+  first: Int,
+  record: Int,
+  from: Int,
+  to: Int,
+  phrase: [u32],
+  found: [Found],
+  count: Int,
+) {
+  require texts.is_scanned(first, record, from, phrase, found, count), from <= to
+  require every at in from..to { not texts.is_at(at, phrase) }
+  claim texts.is_scanned(first, record, to, phrase, found, count)
+
+  if record < texts.record_count() {
+    none_between(texts, texts.starts[record], from, to, texts.starts[record + 1], phrase)
+  }
+}
+
+proof fn scan_leaves(
+  texts: Texts,
+  first: Int,
+  record: Int,
+  place: Int,
+  phrase: [u32],
+  found: [Found],
+  count: Int,
+) {
+  require texts.is_scanned(first, record, place, phrase, found, count), phrase.size >= 1
+  require record < texts.record_count(), texts.starts[record + 1] <= place
+  claim count == occurrences_in(texts.text(record), phrase)
+  claim if record + 1 < texts.record_count() {
+    texts.count_between(texts.starts[record + 1], place, texts.starts[record + 2], phrase) == 0
+  }
+
+  count_is_whole(texts, record, phrase, place)
+  if record + 1 < texts.record_count() {
+    next = texts.starts[record + 1]
+    none_between(texts, next, next, place, texts.starts[record + 2], phrase)
+  }
+}
+
+proof fn scan_ends(
+  texts: Texts,
+  first: Int,
+  record: Int,
+  place: Int,
+  phrase: [u32],
+  found: [Found],
+  count: Int,
+) {
+  require texts.is_scanned(first, record, place, phrase, found, count), phrase.size >= 1
+  require place + phrase.size > texts.middle.size
+  claim if record < texts.record_count() { count == occurrences_in(texts.text(record), phrase) }
+  claim every later in record + 1..texts.record_count() {
+    occurrences_in(texts.text(later), phrase) == 0
+  } by {
+    start = texts.starts[later]
+    count_is_whole(texts, later, phrase, max(place, start))
+    none_between(texts, start, start, max(place, start), texts.starts[later + 1], phrase)
+  }
+
+  if record < texts.record_count() { count_is_whole(texts, record, phrase, place) }
+}

@@ -30,6 +30,8 @@ test "the table finds the same peaks as including each posting" (postings: List<
     if length > 0 { include(edit expected, Peak { count, length }) }
   }
 
-  shortest.each_peak(peak => found.push(peak))
+  shortest.push_peaks(edit found)
   expect found.sorted_by(peak => peak.count) == expected.sorted_by(peak => peak.count)
+  scorer = Scorer.new(0.7, 1.3, 50, 1)
+  expect shortest.ceiling(scorer) == ceiling(expected, scorer)
 }

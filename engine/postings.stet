@@ -193,7 +193,7 @@ simd fn PostingList.summarize(edit self, count: Int, length_of: fn(u32) -> u32) 
 
     edit summary = @summary_to_edit()
     first_peak = summary.block_peaks.size
-    shortest.each_peak(peak => summary.block_peaks.push(peak))
+    shortest.push_peaks(edit summary.block_peaks)
     for peak in summary.block_peaks[first_peak..] { peaks.include(edit summary.peaks, peak) }
     summary.blocks.push(Block { last_record, peaks_end: u32(summary.block_peaks.size) })
   }
@@ -313,17 +313,13 @@ pub fn PostingList.ceiling(self, scorer: Scorer, length_of: fn(u32) -> u32) -> F
 }
 
 simd fn PostingList.tail_ceiling(self, scorer: Scorer, length_of: fn(u32) -> u32) -> F64 {
-  var shortest = Shortest.new(), highest = 0.0
+  var shortest = Shortest.new()
   @each(
     @blocks().size * @block_size(),
     @place_count(),
     posting => shortest.add(posting.count, length_of(posting.record)),
   )
-  shortest.each_peak(peak => {
-    highest = max(highest, scorer.score(peak.count, peak.length))
-  })
-
-  highest
+  shortest.ceiling(scorer)
 }
 
 pub fn PostingList.prefetch_start(self) { @bytes.prefetch(0) }

@@ -1,6 +1,6 @@
 // Which records have one term in one field, and how often.
 
-part reading
+part reading, proofs/postings
 
 import masks
 import ./bm25 { Scorer }
@@ -43,6 +43,52 @@ pub type PostingList {
   count_bits: CountBits = 4,
   summary: Box<Summary>? = none,  // A rare term needs no memory for one.
 }
+  // It has one of the forms, and its bytes reach past its last place.
+  claim (@place_size == 1 and @count_bits == 8)
+    or (@place_size == 3 and @count_bits == 4)
+    or @place_size == 4
+  claim if @place_size == 1 {
+    @bytes.size >= 3
+      and @places() % dense_block == 0
+      and @places() <= no_record
+      and (every at in @places()..@bytes.size { @bytes[at] == 0 })
+      and (@size > 0 or every byte in @bytes { byte == 0 })
+  } else {
+    @has_room_for(@size)
+  }
+
+  // The records are in order, and each of a sparse list's places has a posting.
+  claim @place_size == 1 or every j in 0..@places() {
+    every i in 0..j { @record_of(i) < @record_of(j) }
+  }
+  claim @place_size == 1 or every place in 0..@places() { @count_at(place) >= 1 }
+  claim is_in_order(@large()) and every each in @large() { each.count >= 1 }
+
+  // The blocks that are summarized are full, and each knows its last record.
+  claim @block_start(@summary_or_empty().blocks.size) <= @places()
+  claim every at, block in @summary_or_empty().blocks {
+    block.last_record == @record_of(@block_start(at + 1) - 1)
+  }
+
+// How often the list says that a record has the term.
+pub spec fn PostingList.count_of(self, record: Int) -> u32 {
+  opaque
+
+  claim every place in 0..@places() { @record_of(place) != record or @count_at(place) == result }
+  claim result == 0 or any place in 0..@places() { @record_of(place) == record }
+  claim if @place_size == 1 { result == @count_at(record) }
+
+  if @place_size == 1 { return @count_at(record) }
+  place = range_list(0, @places()).find_where(at => @record_of(at) == record) else return 0
+  @count_at(place)
+}
+
+// Whether everything that the list knows of is for records before this one.
+pub spec fn PostingList.ends_before(self, record: Int) -> Bool {
+  (every place in 0..@places() { @count_at(place) == 0 or @record_of(place) < record })
+    and (every each in @large() { each.record < record })
+    and every block in @summary_or_empty().blocks { block.last_record < record }
+}
 
 type PlaceSize = u8 where 1 <= it <= 4
 type CountBits = u8 where it <= 8
@@ -57,7 +103,11 @@ type Summary {
   large: List<Posting> = [],
 }
 
-pub fn PostingList.new() -> PostingList { PostingList {} }
+pub fn PostingList.new() -> PostingList {
+  claim result.ends_before(0) and every record in 0..no_record { result.count_of(record) == 0 }
+
+  PostingList {}
+}
 
 pub inline fn PostingList.is_dense(self) -> Bool { @place_size == 1 }
 
@@ -65,10 +115,18 @@ pub inline fn PostingList.is_dense(self) -> Bool { @place_size == 1 }
 inline fn PostingList.place_mask(self) -> u32 { u32.max_value() >> (32 - 8 * Int(@place_size)) }
 
 inline fn PostingList.word_at(self, place: Int) -> u32 {
-  @bytes.load_le32(place * @place_size) & @place_mask()
+  claim if not @is_dense() { result == word_in(@bytes, @place_size, place) }
+
+  word = @bytes.load_le32(place * @place_size) & @place_mask()
+  proof if not @is_dense() { word_is_loaded(@bytes, @place_size, place) }
+  word
 }
 
-inline fn PostingList.count_mask(self) -> u32 { (u32(1) << @count_bits) - 1 }
+inline fn PostingList.count_mask(self) -> u32 {
+  claim result == all_ones(@count_bits)
+
+  (u32(1) << @count_bits) - 1
+}
 
 fn PostingList.block_size(self) -> Int {
   if @is_dense() { dense_block } else { sparse_block }
@@ -96,25 +154,49 @@ inline fn PostingList.offset_for(self, record: u32) -> Int {
 
 pub inline fn PostingList.prefetch_for(self, record: u32) { @bytes.prefetch(@offset_for(record)) }
 
+// Whether `after` has the postings of `before`, and then this one.
+pub spec fn is_pushed(before: PostingList, after: PostingList, record: u32, count: u32) -> Bool {
+  after.ends_before(record + 1) and every each in 0..no_record {
+    after.count_of(each) == if each == record { count } else { before.count_of(each) }
+  }
+}
+
 // Adds a record that comes after all of the list's. `length_of` gives the length of the field in an
 // earlier record, or 0 if that was removed.
 pub inline fn PostingList.push(edit self, record: u32, count: u32, length_of: fn(u32) -> u32) {
   require count >= 1
+  proved require @ends_before(record)
+  claim is_pushed(old self, self, record, count)
 
   at = @offset_for(record)
   word = (u64(record) * u64(not @is_dense())) << @count_bits | u64(count)
   if at + 4 <= @bytes.size and count < @count_mask() and word <= @place_mask() {
+    proof if not @is_dense() { wide_word_unpacks(record, count, @count_bits) }
     @bytes.store_le32(at, u32(word))
     @size += 1
+    proof stored_next(old @bytes, @bytes, @place_size, at, u32(word))
+    prove is_written(old self, self, record, count)
+    proof written_is_pushed(old self, self, record, count)
   } else {
     @make_room_and_push(Posting { record, count }, length_of)
   }
 }
 
 fn PostingList.make_room_and_push(edit self, posting: Posting, length_of: fn(u32) -> u32) {
+  proved require posting.count >= 1 and @ends_before(posting.record)
+  claim is_pushed(old self, self, posting.record, posting.count)
+
   if @needs_new_form(posting.record) {
     var postings = @postings()
+    spec earlier = postings
+    proof listed_counts(self, earlier)
     postings.push(posting)
+    prove is_in_order(postings)
+    prove every record in 0..no_record {
+      count_in(postings, record)
+        == if record == posting.record { posting.count } else { count_in(earlier, record) }
+    }
+
     self = PostingList.of(postings, length_of)
     return
   }
@@ -148,9 +230,19 @@ fn room_for(size: Size) -> Size {
 
 // A List would double its memory. This reserves what `capacity_for` gives, which wastes less.
 fn PostingList.grow_to(edit self, places: Size) {
+  proved require not @is_dense() or (places % dense_block == 0 and places <= no_record)
+  claim identical(self, PostingList { ..old self, bytes: @bytes })
+  claim @bytes.size == max(old @bytes.size, (places - 1) * @place_size + 4)
+  claim every record in 0..no_record { @count_of(record) == (old self).count_of(record) }
+  claim every record in 0..=no_record {
+    if (old self).ends_before(record) { @ends_before(record) }
+  }
+
   size = (places - 1) * @place_size + 4
   @bytes.reserve_exact(capacity_for(size) - @bytes.size)
   @bytes.grow_to(size, 0)
+  proof if @place_size != 1 { words_stay(old @bytes, @bytes, @place_size, @size) }
+  proof same_places(old self, self)
 }
 
 // Rounds up to a number that has at most three significant bits.
@@ -158,34 +250,80 @@ fn capacity_for(size: Size) -> Size { size.round_up(1 << max(u64(size).bit_width
 
 // The list has to have room.
 inline fn PostingList.write(edit self, posting: Posting) {
-  count = min(posting.count, @count_mask())
-  if count == @count_mask() and posting.count > 1 { @summary_to_edit().large.push(posting) }
+  proved require posting.count >= 1 and @ends_before(posting.record)
+  proved require @is_dense() or posting.record <= @place_mask() >> @count_bits
+  claim is_pushed(old self, self, posting.record, posting.count)
+  claim @place_size == old @place_size and @count_bits == old @count_bits
+  claim @bytes.size == old @bytes.size and @size == old @size + 1
+  claim identical(
+    Summary { ..@summary_or_empty(), large: [] },
+    Summary { ..(old self).summary_or_empty(), large: [] },
+  )
+
+  (at, count) = (@offset_for(posting.record), min(posting.count, @count_mask()))
   word = if @is_dense() { count } else { posting.record << @count_bits | count }
-  @bytes.store_le32(@offset_for(posting.record), word)
+  proof if not @is_dense() { word_unpacks(posting.record, count, @count_bits) }
+  if count == @count_mask() and posting.count > 1 { @summary_to_edit().large.push(posting) }
+  prove every record in 0..Int(posting.record) {
+    count_in(@large(), record) == count_in((old self).large(), record)
+  }
+
+  prove full_in(@large(), @count_bits, posting.record, count) == posting.count
+  @bytes.store_le32(at, word)
   @size += 1
+  proof stored_next(old @bytes, @bytes, @place_size, at, word)
+  prove is_written(old self, self, posting.record, posting.count)
+  proof written_is_pushed(old self, self, posting.record, posting.count)
 }
 
-// Makes a list in the form that suits these postings, which have to be in order.
+// Makes a list in the form that suits these postings.
 pub fn PostingList.of(postings: [Posting], length_of: fn(u32) -> u32) -> PostingList {
+  proved require is_in_order(postings) and every each in postings { each.count >= 1 }
+  claim every record in 0..no_record { result.count_of(record) == count_in(postings, record) }
+  claim result.ends_before(end_of(postings))
+
   last = postings.last()?.record else return PostingList {}
   var list = PostingList {}
   if suits_dense(postings.size, last) {
-    (list.place_size, list.count_bits) = (1, 8)
+    list = PostingList { bytes: [0, 0, 0], place_size: 1, count_bits: 8 }
   } else if last > list.place_mask() >> list.count_bits {
-    (list.place_size, list.count_bits) = (4, u8(min(8, last.leading_zeros())))
+    list = PostingList { place_size: 4, count_bits: u8(min(8, last.leading_zeros())) }
   }
 
+  prove list.is_dense() or last <= list.place_mask() >> list.count_bits
   list.grow_to(
     if list.is_dense() { (Int(last) + 1).round_up(dense_block) } else { room_for(postings.size) }
   )
-  for posting in postings { list.write(posting) }
+  spec empty = list
+  for at, posting in postings {
+    invariant list.place_size == empty.place_size and list.count_bits == empty.count_bits
+    invariant list.bytes.size == empty.bytes.size and list.size == at
+    invariant list.ends_before(end_of(postings[..at])) and list.summary_or_empty().blocks.is_empty()
+    invariant every record in 0..no_record {
+      list.count_of(record)
+        == if record < end_of(postings[..at]) { count_in(postings, record) } else { 0 }
+    }
+
+    list.write(posting)
+  }
+
   list.summarize((list.place_count() - 1) / list.block_size(), length_of)
   list
 }
 
 // Summarizes blocks until this many have been.
 simd fn PostingList.summarize(edit self, count: Int, length_of: fn(u32) -> u32) {
+  proved require @block_start(count) <= @places()
+  claim identical(self, PostingList { ..old self, summary: @summary })
+    and @large() == (old self).large()
+  claim @blocks().size == max(count, (old self).blocks().size)
+  claim every record in 0..no_record { @count_of(record) == (old self).count_of(record) }
+
   for block in @blocks().size..count {
+    invariant identical(self, PostingList { ..old self, summary: @summary })
+      and @large() == (old self).large()
+    invariant @blocks().size == block
+
     (from, to) = (block * @block_size(), (block + 1) * @block_size())
     var shortest = Shortest.new()
     @each(from, to, posting => shortest.add(posting.count, length_of(posting.record)))
@@ -197,15 +335,21 @@ simd fn PostingList.summarize(edit self, count: Int, length_of: fn(u32) -> u32) 
     for peak in summary.block_peaks[first_peak..] { peaks.include(edit summary.peaks, peak) }
     summary.blocks.push(Block { last_record, peaks_end: u32(summary.block_peaks.size) })
   }
+
+  proof same_places(old self, self)
 }
 
 // Gives the count that a record's place stands for.
 inline fn PostingList.full_count(self, record: u32, stored: u32) -> u32 {
+  claim result == full_in(@large(), @count_bits, record, stored)
+
   if stored < @count_mask() { stored } else { @large_count(record) }
 }
 
 // With one bit or none for a count, a 1 is stored as all ones too.
 fn PostingList.large_count(self, record: u32) -> u32 {
+  claim result == max(count_in(@large(), record), 1)
+
   summary = @summary else return 1
   at = summary.large.partition_point(posting => posting.record < record)
   if summary.large.get(at) is some(posting) and posting.record == record {
@@ -215,9 +359,16 @@ fn PostingList.large_count(self, record: u32) -> u32 {
   }
 }
 
-inline fn PostingList.sparse_at(self, place: Int) -> Posting { @posting_in(@word_at(place)) }
+inline fn PostingList.sparse_at(self, place: Int) -> Posting {
+  claim @is_dense() or (result.record == @record_of(place) and result.count == @count_at(place))
+
+  @posting_in(@word_at(place))
+}
 
 inline fn PostingList.posting_in(self, word: u32) -> Posting {
+  claim result.record == record_in(word, @count_bits)
+  claim result.count == full_in(@large(), @count_bits, result.record, stored_in(word, @count_bits))
+
   record = word >> @count_bits
   Posting { record, count: @full_count(record, word & @count_mask()) }
 }
@@ -241,14 +392,56 @@ inline fn PostingList.each(self, from: Int, to: Int, visit: fn(Posting)) {
   }
 }
 
-pub simd fn PostingList.postings(self) -> List<Posting> {
+pub fn PostingList.postings(self) -> List<Posting> {
+  claim @is_listed(result, @places())
+
   var all = List<Posting>()
-  @each(0, @place_count(), posting => all.push(posting))
+  @unpack(edit all)
   all
+}
+
+// Sets `all` to the postings.
+simd fn PostingList.unpack(self, edit all: List<Posting>) {
+  claim @is_listed(all, @places())
+
+  all.clear()
+  if not @is_dense() {
+    all.grow_to(@size, Posting { record: 0, count: 0 })
+    for place, edit posting in all {
+      invariant every i in 0..place {
+        all[i].record == @record_of(i) and all[i].count == @count_at(i)
+      }
+
+      posting = @sparse_at(place)
+    }
+
+    prove every place in 0..@places() { all[place].record == @record_of(place) }
+    return
+  }
+
+  for base in 0..@place_count() by 64 {
+    invariant base % 64 == 0 and @is_listed(all, base)
+
+    counts = @bytes[base..base + 64]
+    var present = masks.bitmask_x64(k => counts[k] != 0)
+    spec var done = 0
+    while present != 0 {
+      invariant 0 <= done <= 64 and @is_listed(all, base + done)
+      invariant every k in 0..64 { has_bit(present, k) == (k >= done and counts[k] != 0) }
+
+      k = masks.first_set_bit(present)
+      record = u32(base + k)
+      all.push(Posting { record, count: @full_count(record, counts[k]) })
+      spec done = k + 1
+      present = masks.clear_first_set_bit(present)
+    }
+  }
 }
 
 // The record that a place is for, or no_record past the last place.
 pub inline fn PostingList.record_at(self, place: Size) -> Int {
+  claim result == if place < @places() { @record_of(place) } else { no_record }
+
   if place >= @place_count() { return no_record }
   if @is_dense() { place } else { @word_at(place) >> @count_bits }
 }
@@ -257,6 +450,9 @@ pub inline fn PostingList.record_at(self, place: Size) -> Int {
 // else the number of places.
 pub fn PostingList.find(self, start: Size, record: Int) -> Size {
   require start <= @place_count()
+  claim start <= result <= @places()
+  claim result == @places() or (@count_at(result) > 0 and @record_of(result) >= record)
+  claim every place in start..result { @count_at(place) == 0 or @record_of(place) < record }
 
   end = @place_count()
   if @is_dense() {
@@ -266,10 +462,15 @@ pub fn PostingList.find(self, start: Size, record: Int) -> Size {
   }
 
   block = @find_block(start / sparse_block, record)
-  var low = max(start, block * sparse_block), size = min(end, (block + 1) * sparse_block) - low
+  stop = if block < @blocks().size { (block + 1) * sparse_block } else { end }
+  var low = max(start, block * sparse_block), size = stop - low
   while size > 0 {
+    invariant start <= low and 0 <= size and low + size <= end
+    invariant every place in start..low { @record_of(place) < record }
+    invariant every place in low + size..end { @record_of(place) >= record }
+
     half = size / 2
-    low += (size - half) * Int(@word_at(low + half) >> @count_bits < record)
+    low += (size - half) * Int(@record_at(low + half) < record)
     size = half
   }
 
@@ -332,21 +533,62 @@ pub fn PostingList.prefetch_tail(self) {
 // The new number of a record that isn't kept. No record keeps one so high.
 pub const dropped = u32.max_value()
 
+// Whether the records that are kept stay in order, and are numbered below `end`.
+pub spec fn keeps_order(numbers: [u32], end: Int) -> Bool {
+  every j in 0..numbers.size {
+    numbers[j] == dropped
+      or (numbers[j] < end and every i in 0..j { numbers[i] == dropped or numbers[i] < numbers[j] })
+  }
+}
+
 // Keeps the postings of the records that have a new number, under that number. `length_of` is given
 // the new numbers, and `scratch` is only there to be reused.
-pub simd fn PostingList.renumber(
+pub fn PostingList.renumber(
   edit self,
   numbers: [u32],
   edit scratch: List<Posting>,
   length_of: fn(u32) -> u32,
 ) {
-  scratch.grow_to(@size, Posting { record: 0, count: 0 })
+  proved require keeps_order(numbers, no_record) and numbers.size <= no_record
+  claim every record, number in numbers {
+    number == dropped or @count_of(number) == (old self).count_of(record)
+  }
+
+  claim every end in 0..=no_record {
+    if keeps_order(numbers, end) { @ends_before(end) }
+  }
+
+  @unpack(edit scratch)
+  spec all = scratch
   var kept = 0
-  @each(0, @place_count(), posting => {
-    number = numbers[posting.record]
-    scratch[kept] = Posting { ..posting, record: number }
+  for at in 0..scratch.size {
+    invariant 0 <= kept <= at and scratch.size == all.size and scratch[at..] == all[at..]
+    invariant is_in_order(scratch[..kept])
+    invariant every i in 0..kept {
+      any j in 0..at {
+        all[j].record < numbers.size
+          and numbers[all[j].record] != dropped
+          and scratch[i].record == numbers[all[j].record]
+          and scratch[i].count == all[j].count
+      }
+    }
+
+    invariant every j in 0..at {
+      all[j].record < numbers.size
+        and (numbers[all[j].record] == dropped or any i in 0..kept {
+          scratch[i].record == numbers[all[j].record] and scratch[i].count == all[j].count
+        })
+    }
+
+    number = numbers[scratch[at].record]
+    scratch[kept] = Posting { ..scratch[at], record: number }
     kept += Int(number != dropped)
-  })
+  }
+
+  proof listed_counts(self, all)
+  prove every record, number in numbers {
+    number == dropped or count_in(scratch[..kept], number) == count_in(all, record)
+  }
 
   self = PostingList.of(scratch[..kept], length_of)
 }

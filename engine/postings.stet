@@ -5,7 +5,7 @@ part reading, proofs/postings
 import masks
 import ./bm25 { Scorer }
 import ./estimate { Candidate, Cutoff, Estimator }
-import ./peaks { Peak, Shortest }
+import ./peaks { Peak, Shortest, is_covered }
 import ./rising
 import ./texts { Texts, long_length }
 
@@ -70,6 +70,42 @@ pub type PostingList {
     block.last_record == @record_of(@block_start(at + 1) - 1)
   }
 
+  // Their peaks are in the same order.
+  claim every block in 0..@block_count() {
+    every earlier in 0..=block {
+      @peaks_start(earlier) <= @peaks_start(block + 1) <= @summary_or_empty().block_peaks.size
+    }
+  }
+  claim @peaks_start(@block_count()) == @summary_or_empty().block_peaks.size
+
+pub spec fn PostingList.block_count(self) -> Int { @summary_or_empty().blocks.size }
+
+// The first record that's in this block or a later one, or in the tail.
+pub spec fn PostingList.first_record(self, block: Int) -> Int {
+  if 1 <= block <= @block_count() {
+    @summary_or_empty().blocks[block - 1].last_record + 1
+  } else {
+    0
+  }
+}
+
+// Whether each block's peaks, and the list's, cover the block's postings, given these lengths, and
+// there's no room for more than one block's places after them.
+pub spec fn PostingList.is_summarized(self, length_of: fn(u32) -> u32) -> Bool {
+  @has_short_tail() and @is_covered(length_of)
+}
+
+// What a record scores by this list, which is 0 if it has no posting or has been removed.
+pub spec fn PostingList.score_of(
+  self,
+  record: u32,
+  scorer: Scorer,
+  length_of: fn(u32) -> u32,
+) -> F64 {
+  count = @count_of(record)
+  if count == 0 or length_of(record) == 0 { 0.0 } else { scorer.score(count, length_of(record)) }
+}
+
 // How often the list says that a record has the term.
 pub spec fn PostingList.count_of(self, record: Int) -> u32 {
   opaque
@@ -105,6 +141,7 @@ type Summary {
 
 pub fn PostingList.new() -> PostingList {
   claim result.ends_before(0) and every record in 0..no_record { result.count_of(record) == 0 }
+  claim result.block_count() == 0 and result.has_short_tail()
 
   PostingList {}
 }
@@ -167,6 +204,7 @@ pub inline fn PostingList.push(edit self, record: u32, count: u32, length_of: fn
   require count >= 1
   proved require @ends_before(record)
   claim is_pushed(old self, self, record, count)
+  claim if (old self).is_summarized(length_of) { @is_summarized(length_of) }
 
   at = @offset_for(record)
   word = (u64(record) * u64(not @is_dense())) << @count_bits | u64(count)
@@ -177,6 +215,7 @@ pub inline fn PostingList.push(edit self, record: u32, count: u32, length_of: fn
     proof stored_next(old @bytes, @bytes, @place_size, at, u32(word))
     prove is_written(old self, self, record, count)
     proof written_is_pushed(old self, self, record, count)
+    proof cover_stays(old self, self, length_of, length_of)
   } else {
     @make_room_and_push(Posting { record, count }, length_of)
   }
@@ -185,6 +224,7 @@ pub inline fn PostingList.push(edit self, record: u32, count: u32, length_of: fn
 fn PostingList.make_room_and_push(edit self, posting: Posting, length_of: fn(u32) -> u32) {
   proved require posting.count >= 1 and @ends_before(posting.record)
   claim is_pushed(old self, self, posting.record, posting.count)
+  claim if (old self).is_summarized(length_of) { @is_summarized(length_of) }
 
   if @needs_new_form(posting.record) {
     var postings = @postings()
@@ -204,13 +244,17 @@ fn PostingList.make_room_and_push(edit self, posting: Posting, length_of: fn(u32
   if @is_dense() {
     block = Int(posting.record) / dense_block
     @grow_to((block + 1) * dense_block)
+    proof cover_stays(old self, self, length_of, length_of)
     @summarize(block, length_of)
   } else if @offset_for(posting.record) + 4 > @bytes.size {
     @grow_to(room_for(Int(@size) + 1))
+    proof cover_stays(old self, self, length_of, length_of)
     @summarize(@size / sparse_block, length_of)
   }
 
+  spec roomy = self
   @write(posting)
+  proof cover_stays(roomy, self, length_of, length_of)
 }
 
 fn PostingList.needs_new_form(self, record: u32) -> Bool {
@@ -224,6 +268,8 @@ fn suits_dense(size: Size, last_record: u32) -> Bool {
 
 // How many places a sparse list of this size has room for.
 fn room_for(size: Size) -> Size {
+  claim size == 0 or result <= ((size - 1) / sparse_block + 1) * sparse_block
+
   if size > 4 * least_room { return size.round_up(sparse_block) }
   least_room * if size <= least_room { 1 } else if size <= 2 * least_room { 2 } else { 4 }
 }
@@ -281,6 +327,7 @@ pub fn PostingList.of(postings: [Posting], length_of: fn(u32) -> u32) -> Posting
   proved require is_in_order(postings) and every each in postings { each.count >= 1 }
   claim every record in 0..no_record { result.count_of(record) == count_in(postings, record) }
   claim result.ends_before(end_of(postings))
+  claim result.is_summarized(length_of)
 
   last = postings.last()?.record else return PostingList {}
   var list = PostingList {}
@@ -318,25 +365,46 @@ simd fn PostingList.summarize(edit self, count: Int, length_of: fn(u32) -> u32) 
     and @large() == (old self).large()
   claim @blocks().size == max(count, (old self).blocks().size)
   claim every record in 0..no_record { @count_of(record) == (old self).count_of(record) }
+  claim if (old self).is_covered(length_of) { @is_covered(length_of) }
 
   for block in @blocks().size..count {
+    invariant if (old self).is_covered(length_of) { @is_covered(length_of) }
     invariant identical(self, PostingList { ..old self, summary: @summary })
       and @large() == (old self).large()
     invariant @blocks().size == block
 
-    (from, to) = (block * @block_size(), (block + 1) * @block_size())
-    var shortest = Shortest.new()
-    @each(from, to, posting => shortest.add(posting.count, length_of(posting.record)))
+    spec before = self
+    to = (block + 1) * @block_size()
+    shortest = @shortest_in(block * @block_size(), to, length_of)
     last_record = u32(@record_at(to - 1))
-
-    edit summary = @summary_to_edit()
-    first_peak = summary.block_peaks.size
-    shortest.push_peaks(edit summary.block_peaks)
-    for peak in summary.block_peaks[first_peak..] { peaks.include(edit summary.peaks, peak) }
-    summary.blocks.push(Block { last_record, peaks_end: u32(summary.block_peaks.size) })
+    @summary_to_edit().add_block(shortest, last_record)
+    proof same_places(before, self)
+    proof if before.is_covered(length_of) { block_is_covered(before, self, shortest, length_of) }
   }
 
   proof same_places(old self, self)
+}
+
+inline fn Summary.add_block(edit self, shortest: Shortest, last_record: u32) {
+  claim is_extended(old self, self, shortest)
+    and @blocks[@blocks.size - 1].last_record == last_record
+
+  first_peak = @block_peaks.size
+  shortest.push_peaks(edit @block_peaks)
+  for at, peak in @block_peaks[first_peak..] {
+    invariant every count: u32 {
+      every length: u32 {
+        if is_covered(old @peaks, count, length)
+            or is_covered(@block_peaks[first_peak..][..at], count, length) {
+          is_covered(@peaks, count, length)
+        }
+      }
+    }
+
+    peaks.include(edit @peaks, peak)
+  }
+
+  @blocks.push(Block { last_record, peaks_end: u32(@block_peaks.size) })
 }
 
 // Gives the count that a record's place stands for.
@@ -373,23 +441,43 @@ inline fn PostingList.posting_in(self, word: u32) -> Posting {
   Posting { record, count: @full_count(record, word & @count_mask()) }
 }
 
-// Visits the postings in a range of places. In a dense list, it has to start at a multiple of 64.
-inline fn PostingList.each(self, from: Int, to: Int, visit: fn(Posting)) {
+// Sums up the postings in a range of places. In a dense list, both ends are multiples of 64.
+inline fn PostingList.shortest_in(self, from: Int, to: Int, length_of: fn(u32) -> u32) -> Shortest {
+  proved require 0 <= from <= to <= @places()
+  proved require not @is_dense() or (from % 64 == 0 and to % 64 == 0)
+  claim @is_under(result, from, to, length_of)
+
+  var shortest = Shortest.new()
   if not @is_dense() {
-    for place in from..to { visit(@sparse_at(place)) }
-    return
+    for place in from..to {
+      invariant @is_under(shortest, from, place, length_of)
+
+      posting = @sparse_at(place)
+      shortest.add(posting.count, length_of(posting.record))
+    }
+
+    return shortest
   }
 
   for base in from..to by 64 {
+    invariant base % 64 == 0 and @is_under(shortest, from, base, length_of)
+
     counts = @bytes[base..base + 64]
     var present = masks.bitmask_x64(k => counts[k] != 0)
+    spec var done = 0
     while present != 0 {
+      invariant 0 <= done <= 64 and @is_under(shortest, from, base + done, length_of)
+      invariant every k in 0..64 { has_bit(present, k) == (k >= done and counts[k] != 0) }
+
       k = masks.first_set_bit(present)
       record = u32(base + k)
-      visit(Posting { record, count: @full_count(record, counts[k]) })
+      shortest.add(@full_count(record, counts[k]), length_of(record))
+      spec done = k + 1
       present = masks.clear_first_set_bit(present)
     }
   }
+
+  shortest
 }
 
 pub fn PostingList.postings(self) -> List<Posting> {
@@ -479,6 +567,11 @@ pub fn PostingList.find(self, start: Size, record: Int) -> Size {
 
 // Returns the number of blocks if the record would be in the tail.
 pub fn PostingList.find_block(self, first: Size, record: Int) -> Size {
+  claim result <= @block_count()
+  claim result == @block_count() or record < @first_record(result + 1)
+  claim (not @is_dense() and result == min(first, @block_count()))
+    or @first_record(result) <= max(record, 0)
+
   blocks = @blocks()
   if @is_dense() { return min(record / dense_block, blocks.size) }
   rising.gallop(blocks, min(first, blocks.size), record, block => block.last_record)
@@ -490,18 +583,52 @@ const most_bounded_blocks = 4
 // No posting from the block `first` to just before the record `end` scores more than this. Returns
 // none if that takes in the tail or many blocks, so that the list's ceiling has to do.
 pub fn PostingList.bound(self, first: Size, end: Int, scorer: Scorer) -> F64? {
+  claim if result is some(bound) { @is_bound(first, end, scorer, bound) }
+
   blocks = @blocks()
   for at in first..min(first + most_bounded_blocks, blocks.size) {
     if Int(blocks[at].last_record) + 1 >= end {
-      return peaks.ceiling(@peaks_of(first, at + 1), scorer)
+      highest = peaks.ceiling(@peaks_of(first, at + 1), scorer)
+      proof blocks_are_bounded(self, first, at + 1, scorer)
+      return highest
     }
   }
 
   none
 }
 
+// Whether each record from the block `first` to just before `end` is in a block whose peaks cover
+// no posting that scores more than `bound`.
+pub spec fn PostingList.is_bound(self, first: Int, end: Int, scorer: Scorer, bound: F64) -> Bool {
+  bound >= 0.0 and 0 <= first < @block_count() and every record in @first_record(first)..end {
+    any block in first..@block_count() {
+      @first_record(block) <= record < @first_record(block + 1)
+        and @is_block_under(block, scorer, bound)
+    }
+  }
+}
+
+pub proof fn bound_is_safe(
+  list: PostingList,
+  first: Size,
+  end: Int,
+  scorer: Scorer,
+  length_of: fn(u32) -> u32,
+) {
+  require list.is_summarized(length_of)
+  claim if list.bound(first, end, scorer) is some(bound) {
+    every record: u32 {
+      if list.first_record(first) <= record < end {
+        list.score_of(record, scorer, length_of) <= bound
+      }
+    }
+  }
+}
+
 // The peaks of a range of blocks.
 inline fn PostingList.peaks_of(self, from: Int, to: Int) -> [Peak] {
+  claim if 0 <= from < to <= @block_count() { result == @peaks_between(from, to) }
+
   summary = @summary else return []
   first = if from == 0 { 0 } else { summary.blocks[from - 1].peaks_end }
   summary.block_peaks[first..summary.blocks[to - 1].peaks_end]
@@ -509,18 +636,35 @@ inline fn PostingList.peaks_of(self, from: Int, to: Int) -> [Peak] {
 
 // The highest score in the whole list.
 pub fn PostingList.ceiling(self, scorer: Scorer, length_of: fn(u32) -> u32) -> F64 {
+  claim result >= 0.0
+  claim if @is_summarized(length_of) {
+    every record: u32 { @score_of(record, scorer, length_of) <= result }
+  }
+
   tail = @tail_ceiling(scorer, length_of)
-  if @summary is some(summary) { max(peaks.ceiling(summary.peaks, scorer), tail) } else { tail }
+  summary = @summary else return tail
+  highest = peaks.ceiling(summary.peaks, scorer)
+  prove every record: u32 {
+    if @is_summarized(length_of) and record < @first_record(@block_count()) {
+      @score_of(record, scorer, length_of) <= highest
+    }
+  } by {
+    has_block(self, 0, @block_count(), record)
+    if @count_of(record) > 0 and length_of(record) > 0 {
+      peaks.ceiling_is_safe(summary.peaks, scorer, @count_of(record), length_of(record))
+    }
+  }
+
+  max(highest, tail)
 }
 
 simd fn PostingList.tail_ceiling(self, scorer: Scorer, length_of: fn(u32) -> u32) -> F64 {
-  var shortest = Shortest.new()
-  @each(
-    @blocks().size * @block_size(),
-    @place_count(),
-    posting => shortest.add(posting.count, length_of(posting.record)),
-  )
-  shortest.ceiling(scorer)
+  claim result >= 0.0
+  claim every record: u32 {
+    if record >= @first_record(@block_count()) { @score_of(record, scorer, length_of) <= result }
+  }
+
+  @shortest_in(@blocks().size * @block_size(), @place_count(), length_of).ceiling(scorer)
 }
 
 pub fn PostingList.prefetch_start(self) { @bytes.prefetch(0) }
@@ -557,6 +701,8 @@ pub fn PostingList.renumber(
   claim every end in 0..=no_record {
     if keeps_order(numbers, end) { @ends_before(end) }
   }
+
+  claim @is_summarized(length_of)
 
   @unpack(edit scratch)
   spec all = scratch

@@ -215,3 +215,182 @@ proof fn listed_counts(list: PostingList, postings: [Posting]) {
   require list.is_listed(postings, list.places())
   claim every record in 0..no_record { count_in(postings, record) == list.count_of(record) }
 }
+
+spec fn PostingList.peaks_start(self, block: Int) -> Int {
+  if 1 <= block <= @block_count() { @summary_or_empty().blocks[block - 1].peaks_end } else { 0 }
+}
+
+spec fn PostingList.peaks_between(self, from: Int, to: Int) -> [Peak] {
+  require 0 <= from < to <= @block_count()
+
+  @summary_or_empty().block_peaks[@peaks_start(from)..@peaks_start(to)]
+}
+
+pub spec fn PostingList.has_short_tail(self) -> Bool {
+  most = @block_start(@block_count() + 1)
+  @bytes.size
+    <= if @place_size == 1 { most + 3 } else if @place_size == 3 { 3 * most + 1 } else { 4 * most }
+}
+
+spec fn PostingList.is_covered(self, length_of: fn(u32) -> u32) -> Bool {
+  every block in 0..@block_count() {
+    every record: u32 {
+      if @first_record(block) <= record < @first_record(block + 1)
+          and @count_of(record) > 0
+          and length_of(record) > 0 {
+        is_covered(@peaks_between(block, block + 1), @count_of(record), length_of(record))
+          and is_covered(@summary_or_empty().peaks, @count_of(record), length_of(record))
+      }
+    }
+  }
+}
+
+// The peaks go on covering their blocks while those postings stay, and each length stays or goes
+// to 0.
+proof fn cover_stays(
+  before: PostingList,
+  after: PostingList,
+  was: fn(u32) -> u32,
+  now: fn(u32) -> u32,
+) {
+  require after.summary_or_empty().blocks == before.summary_or_empty().blocks
+  require after.summary_or_empty().block_peaks == before.summary_or_empty().block_peaks
+  require after.summary_or_empty().peaks == before.summary_or_empty().peaks
+  require every block in before.summary_or_empty().blocks {
+    every record: u32 {
+      record > block.last_record or after.count_of(record) == before.count_of(record)
+    }
+  }
+
+  require every record: u32 {
+    before.count_of(record) == 0 or now(record) == 0 or now(record) == was(record)
+  }
+
+  claim if before.is_covered(was) { after.is_covered(now) }
+}
+
+// Whether the table covers the postings in a range of places.
+spec fn PostingList.is_under(
+  self,
+  shortest: Shortest,
+  from: Int,
+  to: Int,
+  length_of: fn(u32) -> u32,
+) -> Bool {
+  every place in from..min(to, @places()) {
+    if place >= 0 and @count_at(place) > 0 and length_of(u32(@record_of(place))) > 0 {
+      shortest.covers(@count_at(place), length_of(u32(@record_of(place))))
+    }
+  }
+}
+
+// Whether `after` has one more block, whose peaks cover what the table does.
+spec fn is_extended(before: Summary, after: Summary, shortest: Shortest) -> Bool {
+  first = before.block_peaks.size
+  after.large == before.large
+    and after.blocks.size == before.blocks.size + 1
+    and after.blocks[..before.blocks.size] == before.blocks
+    and after.blocks[before.blocks.size].peaks_end == after.block_peaks.size
+    and after.block_peaks.size >= first
+    and after.block_peaks[..first] == before.block_peaks
+    and every count: u32 {
+      every length: u32 {
+        (not shortest.covers(count, length)
+            or (is_covered(after.block_peaks[first..], count, length)
+              and is_covered(after.peaks, count, length)))
+          and (not is_covered(before.peaks, count, length)
+            or is_covered(after.peaks, count, length))
+      }
+    }
+}
+
+proof fn block_is_covered(
+  before: PostingList,
+  after: PostingList,
+  shortest: Shortest,
+  length_of: fn(u32) -> u32,
+) {
+  spec block = before.block_count()
+
+  require before.is_covered(length_of),
+    is_extended(before.summary_or_empty(), after.summary_or_empty(), shortest)
+  require identical(after, PostingList { ..before, summary: after.summary })
+  require before.is_under(
+    shortest,
+    before.block_start(block),
+    before.block_start(block + 1),
+    length_of,
+  )
+  require every record in 0..no_record { after.count_of(record) == before.count_of(record) }
+
+  claim after.is_covered(length_of)
+
+  prove every earlier in 0..block {
+    after.peaks_between(earlier, earlier + 1) == before.peaks_between(earlier, earlier + 1)
+  }
+
+  prove every earlier in 0..=block { after.first_record(earlier) == before.first_record(earlier) }
+  prove every record: u32 {
+    if after.first_record(block) <= record < after.first_record(block + 1)
+        and after.count_of(record) > 0
+        and length_of(record) > 0 {
+      shortest.covers(after.count_of(record), length_of(record))
+    }
+  }
+}
+
+proof fn has_block(list: PostingList, from: Int, to: Int, record: Int) {
+  require 0 <= from <= to <= list.block_count()
+  decreases to
+  claim if list.first_record(from) <= record < list.first_record(to) {
+    any block in from..to {
+      list.first_record(block) <= record < list.first_record(block + 1)
+    }
+  }
+
+  if from < to { has_block(list, from, to - 1, record) }
+}
+
+spec fn PostingList.is_block_under(self, block: Int, scorer: Scorer, bound: F64) -> Bool {
+  require 0 <= block < @block_count()
+
+  every count: u32 {
+    every length: u32 {
+      if count >= 1 and is_covered(@peaks_between(block, block + 1), count, length) {
+        scorer.score(count, length) <= bound
+      }
+    }
+  }
+}
+
+proof fn blocks_are_bounded(list: PostingList, from: Int, to: Int, scorer: Scorer) {
+  require 0 <= from < to <= list.block_count()
+
+  spec all = list.peaks_between(from, to)
+  claim list.is_bound(from, list.first_record(to), scorer, peaks.ceiling(all, scorer))
+
+  prove every block in from..to {
+    every count: u32 {
+      every length: u32 {
+        if count >= 1 and is_covered(list.peaks_between(block, block + 1), count, length) {
+          scorer.score(count, length) <= peaks.ceiling(all, scorer)
+        }
+      }
+    }
+  } by {
+    prove list.peaks_between(block, block + 1)
+      == all[
+        list.peaks_start(block) - list.peaks_start(from)
+          ..list.peaks_start(block + 1) - list.peaks_start(from)
+      ]
+    peaks.ceiling_is_safe(all, scorer, count, length)
+  }
+
+  prove every record in list.first_record(from)..list.first_record(to) {
+    any block in from..to {
+      list.first_record(block) <= record < list.first_record(block + 1)
+    }
+  } by {
+    has_block(list, from, to, record)
+  }
+}

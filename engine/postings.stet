@@ -106,6 +106,17 @@ pub spec fn PostingList.score_of(
   if count == 0 or length_of(record) == 0 { 0.0 } else { scorer.score(count, length_of(record)) }
 }
 
+// Whether the list is right for a term, in the records before `end`: it has their counts, and its
+// peaks cover them at their lengths.
+pub spec fn PostingList.is_list_for(self, texts: Texts, term: Int, end: Int) -> Bool {
+  opaque
+
+  0 <= end <= min(texts.record_count(), no_record)
+    and @ends_before(end)
+    and @is_summarized(record => texts.live_length(record))
+    and every record in 0..end { @count_of(record) == texts.frequency(record, term) }
+}
+
 // How often the list says that a record has the term.
 pub spec fn PostingList.count_of(self, record: Int) -> u32 {
   opaque
@@ -219,6 +230,24 @@ pub inline fn PostingList.push(edit self, record: u32, count: u32, length_of: fn
   } else {
     @make_room_and_push(Posting { record, count }, length_of)
   }
+}
+
+// Does `push` for a field's record.
+pub inline fn PostingList.post(
+  edit self,
+  texts: Texts,
+  record: u32,
+  count: u32,
+  _term: ProofOnly<Int>,
+) {
+  proved require @is_list_for(texts, _term, record) and count == texts.frequency(record, _term)
+  claim @is_list_for(texts, _term, record + 1)
+
+  proof unfold @is_list_for(texts, _term, record)
+  proof cover_stays(self, self, each => texts.live_length(each), each => texts.length(each))
+  @push(record, count, each => texts.length(each))
+  proof cover_stays(self, self, each => texts.length(each), each => texts.live_length(each))
+  proof unfold @is_list_for(texts, _term, record + 1)
 }
 
 fn PostingList.make_room_and_push(edit self, posting: Posting, length_of: fn(u32) -> u32) {

@@ -30,6 +30,7 @@ pub type Texts {
   }
   claim @low.size == @middle.size + block_size and @high.size <= @middle.size
   claim @lengths.size == @starts.size - 1 + block_size
+  claim every spare in @starts.size - 1..@lengths.size { @lengths[spare] == 0 }
   claim every record in 0..@starts.size - 1 {
     @lengths[record] == 0
       or @lengths[record] == min(@starts[record + 1] - @starts[record], long_length)
@@ -59,9 +60,25 @@ spec fn term_in(low: [u8], middle: [u16], high: [u8], at: Int) -> u32 {
 }
 
 // What `length` gives, or 0 for a record that's still to come.
-pub spec fn Texts.live_length(self, record: Int) -> Int {
+pub spec fn Texts.live_length(self, record: Int) -> u32 {
   if not (0 <= record < @record_count()) or @lengths[record] == 0 { return 0 }
-  @starts[record + 1] - @starts[record]
+  u32(@starts[record + 1] - @starts[record])
+}
+
+// How often a record's text has a term.
+pub spec fn Texts.frequency(self, record: Int, term: Int) -> Int {
+  if 0 <= record < @record_count() { count_term(@text(record), term) } else { 0 }
+}
+
+pub spec fn count_term(text: [u32], term: Int) -> Int {
+  claim 0 <= result <= text.size
+  claim (result > 0) == any each in text { each == term }
+
+  if text.last() is some(last) {
+    count_term(text[..text.size - 1], term) + Int(last == term)
+  } else {
+    0
+  }
 }
 
 pub fn Texts.new() -> Texts {
@@ -130,7 +147,7 @@ inline fn Texts.term(self, at: Int) -> u32 { joined(@low[at], @middle[at], @high
 
 // How many tokens the field has in this record, or 0 if the record was removed.
 pub inline fn Texts.length(self, record: u32) -> u32 {
-  claim result == @live_length(record) or record >= @record_count()
+  claim result == @live_length(record)
 
   length = @lengths[record]
   if length < long_length { return length }
@@ -140,18 +157,62 @@ pub inline fn Texts.length(self, record: u32) -> u32 {
 // How many terms the records from this one on have.
 pub fn Texts.size_from(self, record: u32) -> Int { @middle.size - @starts[record] }
 
-// Visits the record's terms whose lowest 8 bits pass a test.
-pub inline fn Texts.each_term_where(self, record: u32, test: fn(u8) -> Bool, visit: fn(u32)) {
-  end = Int(@starts[Int(record) + 1])
-  for base in Int(@starts[record])..end by block_size {
+// Pushes the record's terms whose lowest 8 bits pass a test.
+pub inline fn Texts.push_terms_where(
+  self,
+  record: u32,
+  test: fn(u8) -> Bool,
+  edit terms: List<u32>,
+) {
+  claim record < @record_count() and terms == old terms + terms_where(@text(record), test)
+
+  (start, end) = (Int(@starts[record]), Int(@starts[Int(record) + 1]))
+  spec text = @text(record)
+  var base = start
+  while base < end {
+    invariant start <= base
+      and terms == old terms + terms_where(text[..min(base, end) - start], test)
+
     low = @low[base..base + block_size]
-    var places =
-      masks.bitmask_x64(k => test(low[k])) & (u64.max_value() >> max(base + block_size - end, 0))
+    proof low_parts(self, record)
+    var places = masks.bitmask_x64(k => test(low[k])) & first_bits(end - base)
+    spec var done = base
     while places != 0 {
-      visit(@term(base + masks.first_set_bit(places)))
+      invariant base <= done <= min(base + block_size, end)
+      invariant terms == old terms + terms_where(text[..done - start], test)
+      invariant every k in 0..64 {
+        has_bit(places, k) == (done <= base + k < end and test(low[k]))
+      }
+
+      at = base + masks.first_set_bit(places)
+      prove every i in done - start..at - start {
+        not has_bit(places, i + start - base) and not test(u8.wrap(text[i]))
+      }
+
+      proof none_passes(text, done - start, at - start, test)
+      terms.push(@term(at))
+      spec done = at + 1
       places = masks.clear_first_set_bit(places)
     }
+
+    prove every i in done - start..min(base + block_size, end) - start {
+      not has_bit(places, i + start - base) and not test(u8.wrap(text[i]))
+    }
+
+    proof none_passes(text, done - start, min(base + block_size, end) - start, test)
+    base += block_size
   }
+}
+
+pub spec fn terms_where(text: [u32], test: fn(u8) -> Bool) -> [u32] {
+  text.filter(term => test(u8.wrap(term)))
+}
+
+// A mask of the lowest `count` bits, or of all 64.
+inline fn first_bits(count: Int) -> u64 {
+  claim every k in 0..64 { has_bit(result, k) == (k < count) }
+
+  u64.max_value() >> max(64 - count, 0)
 }
 
 // Pushes the record's terms onto `terms`.

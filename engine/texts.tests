@@ -67,7 +67,7 @@ test "a record gives back its terms" (choices: List<List<u8>>) {
   var texts = texts_of(records)
   for record, expected in records {
     var even = List<u32>(), all = List<u32>()
-    texts.each_term_where(u32(record), low => low % 2 == 0, term => even.push(term))
+    texts.push_terms_where(u32(record), low => low % 2 == 0, edit even)
     texts.remove(u32(record), edit all)
     expect all == expected and even == expected.filter(term => term % 2 == 0)
   }

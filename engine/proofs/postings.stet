@@ -394,3 +394,13 @@ proof fn blocks_are_bounded(list: PostingList, from: Int, to: Int, scorer: Score
     has_block(list, from, to, record)
   }
 }
+
+// A list stays right for further records that lack its term.
+pub proof fn list_extends(list: PostingList, texts: Texts, term: Int, from: Int, to: Int) {
+  require list.is_list_for(texts, term, from), from <= to <= min(texts.record_count(), no_record)
+  require every record in from..to { texts.frequency(record, term) == 0 }
+  claim list.is_list_for(texts, term, to)
+
+  unfold list.is_list_for(texts, term, from)
+  unfold list.is_list_for(texts, term, to)
+}

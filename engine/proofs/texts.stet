@@ -187,3 +187,18 @@ proof fn scan_ends(
 
   if record < texts.record_count() { count_is_whole(texts, record, phrase, place) }
 }
+
+proof fn low_parts(texts: Texts, record: Int) {
+  require 0 <= record < texts.record_count()
+  claim every at, term in texts.text(record) {
+    u8.wrap(term) == texts.low[texts.starts[record] + at]
+  }
+}
+
+proof fn none_passes(text: [u32], from: Int, to: Int, test: fn(u8) -> Bool) {
+  require 0 <= from <= to <= text.size, every at in from..to { not test(u8.wrap(text[at])) }
+  decreases to
+  claim terms_where(text[..to], test) == terms_where(text[..from], test)
+
+  if from < to { none_passes(text, from, to - 1, test) }
+}

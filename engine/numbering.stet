@@ -29,3 +29,39 @@ pub fn renumbering(kept: [Bool]) -> List<u32?> {
 
   numbers
 }
+
+pub proof fn numbers_rise(numbers: [u32?]) {
+  require is_renumbering(numbers)
+  claim every j, later in numbers {
+    if later is some(high) {
+      high < kept_before(numbers, numbers.size) and every i in 0..j {
+        if numbers[i] is some(low) { low < high }
+      }
+    }
+  } by {
+    kept_rises(numbers, j + 1)
+    kept_rises(numbers, j)
+    kept_rises(numbers, numbers.size)
+  }
+}
+
+proof fn kept_rises(numbers: [u32?], end: Int) {
+  require 0 <= end <= numbers.size
+  decreases end
+  claim every at in 0..end {
+    kept_before(numbers, at) + Int(numbers[at] is not none) <= kept_before(numbers, end)
+  }
+
+  if end > 0 { kept_rises(numbers, end - 1) }
+}
+
+// The item before `end` that gets this new number.
+pub spec fn source_of(numbers: [u32?], new: Int, end: Int) -> Int {
+  opaque
+
+  require is_renumbering(numbers), 0 <= end <= numbers.size, 0 <= new < kept_before(numbers, end)
+  decreases end
+  claim 0 <= result < end and numbers[result] is some(number) and number == new
+
+  if new < kept_before(numbers, end - 1) { source_of(numbers, new, end - 1) } else { end - 1 }
+}

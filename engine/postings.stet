@@ -5,6 +5,7 @@ part reading, proofs/postings
 import masks
 import ./bm25 { Scorer }
 import ./estimate { Candidate, Cutoff, Estimator }
+import ./numbering { is_renumbering, source_of }
 import ./peaks { Peak, Shortest, is_covered }
 import ./rising
 import ./texts { Texts, long_length }
@@ -714,24 +715,29 @@ pub spec fn keeps_order(numbers: [u32], end: Int) -> Bool {
   }
 }
 
-// Keeps the postings of the records that have a new number, under that number. `length_of` is given
-// the new numbers, and `scratch` is only there to be reused.
-pub fn PostingList.renumber(
-  edit self,
+// Whether this has the postings of `before` under their records' new numbers, with peaks for the
+// lengths that `texts` has under those.
+pub spec fn PostingList.is_renumbered(
+  self,
+  before: PostingList,
   numbers: [u32],
-  edit scratch: List<Posting>,
-  length_of: fn(u32) -> u32,
-) {
-  proved require keeps_order(numbers, no_record) and numbers.size <= no_record
-  claim every record, number in numbers {
-    number == dropped or @count_of(number) == (old self).count_of(record)
-  }
+  texts: Texts,
+) -> Bool {
+  opaque
 
-  claim every end in 0..=no_record {
-    if keeps_order(numbers, end) { @ends_before(end) }
-  }
+  @ends_before(texts.record_count())
+    and @is_summarized(record => texts.live_length(record))
+    and every record, number in numbers {
+      number == dropped or @count_of(number) == before.count_of(record)
+    }
+}
 
-  claim @is_summarized(length_of)
+// Keeps the postings of the records that have a new number, under that number. The texts already
+// have those numbers, and `scratch` is only there to be reused.
+pub fn PostingList.renumber(edit self, numbers: [u32], texts: Texts, edit scratch: List<Posting>) {
+  proved require keeps_order(numbers, texts.record_count())
+    and max(numbers.size, texts.record_count()) <= no_record
+  claim @is_renumbered(old self, numbers, texts)
 
   @unpack(edit scratch)
   spec all = scratch
@@ -765,5 +771,7 @@ pub fn PostingList.renumber(
     number == dropped or count_in(scratch[..kept], number) == count_in(all, record)
   }
 
-  self = PostingList.of(scratch[..kept], length_of)
+  self = PostingList.of(scratch[..kept], record => texts.length(record))
+  proof cover_stays(self, self, each => texts.length(each), each => texts.live_length(each))
+  proof unfold @is_renumbered(old self, numbers, texts)
 }

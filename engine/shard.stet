@@ -3,7 +3,7 @@
 
 part proofs/shard
 
-import ./postings { Posting, PostingList, no_record }
+import ./postings { Posting, PostingList, keeps_order, no_record }
 import ./texts { Texts, count_term }
 
 // A term's low bits choose its shard, and the rest choose its row there.
@@ -67,6 +67,10 @@ pub spec fn is_held(fields: [Texts], record: Int, term: Int) -> Bool {
 
 pub fn Shard.new(field_count: Size) -> Shard {
   claim result.field_count() == field_count and result.row_count() == 0
+  claim every row: u32 { result.holders_at(row) == 0 }
+  claim every row: u32 {
+    every field in 0..field_count { identical(result.list_at(row, field), PostingList.new()) }
+  }
 
   Shard { row_size: first_list_column + field_count }
 }
@@ -456,41 +460,140 @@ inline fn Shard.prefetch(self, term: u32) { @rows.prefetch(@row_start(term)) }
 // Takes a record that has these terms out of their counts. A term may be given more than once.
 pub fn uncount(edit shards: [Shard], terms: [u32]) {
   require shards.size == shard_count
+  claim every number in 0..shard_count { shards[number].has_lists_of((old shards)[number]) }
+  claim every number in 0..shard_count {
+    every row: u32 {
+      shards[number].holders_at(row)
+        == (old shards)[number].holders_at(row)
+          - Int(count_term(terms, shard_count * row + number) > 0)
+    }
+  }
 
-  for edit each in shards {
+  for number, edit each in shards {
+    invariant every other in 0..shard_count {
+      if other < number {
+        shards[other].is_uncounting((old shards)[other], other, [])
+      } else {
+        identical(shards[other], (old shards)[other])
+      }
+    }
+
     each.make_time(1)
     each.clock += 1
   }
 
   for term in terms { shards[shard_of(term)].prefetch(term) }
-  for term in terms {
-    edit shard = shards[shard_of(term)]
-    start = shard.row_start(term)
-    edit row = shard.rows[start..start + first_list_column]
-    row[records_column] -= u32(row[mark_column] != shard.clock)
-    row[mark_column] = shard.clock
+  for at, term in terms {
+    invariant every number in 0..shard_count {
+      shards[number].is_uncounting((old shards)[number], number, terms[..at])
+    }
+
+    prove every each: Int {
+      count_term(terms[..at + 1], each) == count_term(terms[..at], each) + Int(each == term)
+    }
+
+    shards[shard_of(term)].uncount(term)
   }
+}
+
+// The mark tells whether the term has been taken out already.
+inline fn Shard.uncount(edit self, term: u32) {
+  spec own = term / shard_count
+  claim @is_like(old self) and @clock == old @clock
+  claim every row: u32 {
+    @mark_at(row) == if row == own { Int(@clock) } else { (old self).mark_at(row) }
+  }
+
+  claim every row: u32 {
+    @holders_at(row)
+      == (old self).holders_at(row) - Int(row == own and (old self).mark_at(row) != @clock)
+  }
+
+  edit row = @rows.chunk(term >> shard_bits, @row_size)
+  row[records_column] -= u32(row[mark_column] != @clock)
+  row[mark_column] = @clock
+  proof row_edited(old @rows, @rows, @row_size, own)
 }
 
 // Keeps the postings of the records that have a new number. The texts already have those numbers.
 pub fn Shard.renumber_records(edit self, numbers: [u32], fields: [Texts]) {
+  proved require fields.size == @field_count() and numbers.size <= no_record
+  proved require every texts in fields {
+    texts.record_count() <= no_record and keeps_order(numbers, texts.record_count())
+  }
+
+  claim @is_renumbered(old self, numbers, fields)
+
   var scratch = List<Posting>()
-  for row in @rows.chunks(@row_size) {
-    for field, number in row[first_list_column..] {
-      if number == 0 { continue }
-      @lists.prefetch(Int(number) + 16)
-      if @lists.get(Int(number) + 4) is some(later) { later.prefetch_start() }
-      @lists[number - 1].renumber(numbers, edit scratch, record => fields[field].length(record))
+  for row in u32(0)..u32(@rows.size / @row_size) {
+    invariant @lists.size == old @lists.size
+      and is_renumbering_lists(old self, @lists, numbers, fields, row, 0)
+
+    proof row_edited(@rows, @rows, @row_size, row)
+    for field, number in @rows.chunk(row, @row_size)[first_list_column..] {
+      invariant @lists.size == old @lists.size
+        and is_renumbering_lists(old self, @lists, numbers, fields, row, field)
+
+      prove number == cell(@rows, @row_size, row, first_list_column + field)
+      spec before = @lists
+      if number != 0 {
+        @lists.prefetch(Int(number) + 16)
+        if @lists.get(Int(number) + 4) is some(later) { later.prefetch_start() }
+        @lists[number - 1].renumber(numbers, fields[field], edit scratch)
+      }
+
+      proof list_renumbered(old self, before, @lists, numbers, fields, row, field)
     }
+  }
+
+  proof past_the_end(@rows, @row_size, @rows.size / @row_size)
+  prove every texts in fields {
+    PostingList.new().is_renumbered(PostingList.new(), numbers, texts)
+  } by {
+    postings.empty_is_renumbered(numbers, texts)
   }
 }
 
 // Gives this shard its next term, which was `term` in the other shard. Empty lists are left behind.
 pub fn Shard.move_in(edit self, edit other: Shard, term: u32) {
+  spec source = term / shard_count
+  spec target = (old self).row_count()
+  proved require @field_count() == other.field_count()
+  claim @row_count() == target + 1 and @has_other_rows_of(old self, target)
+  claim other.has_other_rows_of(old other, source)
+  claim @holders_at(target) == (old other).holders_at(source)
+  claim every field in 0..@field_count() {
+    is_moved((old other).list_at(source, field), @list_at(target, field))
+  }
+
   row = other.rows.chunk(term >> shard_bits, @row_size)
+  proof row_edited(other.rows, other.rows, @row_size, source)
   @rows.push(row[records_column])
   @rows.push(0)
-  for number in row[first_list_column..] {
+  for field, number in row[first_list_column..] {
+    invariant @rows.size == old @rows.size + first_list_column + field
+      and @rows[..old @rows.size] == old @rows
+    invariant @rows[old @rows.size + records_column] == row[records_column]
+      and @rows[old @rows.size + mark_column] == 0
+    invariant is_moving(
+      old self,
+      @rows[old @rows.size + first_list_column..],
+      @lists,
+      old other,
+      source,
+    )
+    invariant other.lists.size == old other.lists.size
+    invariant every each: u32 {
+      every column in first_list_column..@row_size {
+        (each == source and column < first_list_column + field)
+          or identical(
+            list_in(other.lists, cell(other.rows, @row_size, each, column)),
+            list_in(old other.lists, cell(other.rows, @row_size, each, column)),
+          )
+      }
+    }
+
+    prove number == cell(other.rows, @row_size, source, first_list_column + field)
     is_kept = number > 0 and other.lists[number - 1].size > 0
     if is_kept {
       @lists.push(replace(edit other.lists[number - 1], PostingList.new()))
@@ -498,4 +601,6 @@ pub fn Shard.move_in(edit self, edit other: Shard, term: u32) {
 
     @rows.push(if is_kept { u32(@lists.size) } else { 0 })
   }
+
+  proof row_added(old @rows, @rows, @row_size, target)
 }

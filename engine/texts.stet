@@ -5,7 +5,7 @@
 part proofs/texts
 
 import masks
-import ./numbering { is_renumbering, kept_before }
+import ./numbering { is_renumbering, kept_before, source_of }
 
 // A length of this or more is looked up in `starts`.
 pub const long_length: u16 = 0xffff
@@ -78,6 +78,14 @@ pub spec fn count_term(text: [u32], term: Int) -> Int {
     count_term(text[..text.size - 1], term) + Int(last == term)
   } else {
     0
+  }
+}
+
+// Whether each of the records that `before` has is still here, or has been removed.
+pub spec fn Texts.has_kept(self, before: Texts) -> Bool {
+  before.record_count() <= @record_count() and every record in 0..before.record_count() {
+    @text(record) == before.text(record)
+      and (@live_length(record) == before.live_length(record) or @live_length(record) == 0)
   }
 }
 
@@ -411,18 +419,29 @@ pub spec fn is_renamed(before: [u32], after: [u32], new_terms: [u32?]) -> Bool {
   }
 }
 
+// Whether these are the texts that `before` has for the records that have a new number.
+pub spec fn Texts.is_renumbered(
+  self,
+  before: Texts,
+  new_records: [u32?],
+  new_terms: [u32?],
+) -> Bool {
+  new_records.size == before.record_count()
+    and @record_count() == kept_before(new_records, new_records.size)
+    and every record, number in new_records {
+      if number is some(new) {
+        new < @record_count()
+          and @live_length(new) == before.live_length(record)
+          and is_renamed(before.text(record), @text(new), new_terms)
+      }
+    }
+}
+
 // Keeps the records that have a new number, and gives their terms new numbers too.
 pub fn Texts.renumber(edit self, new_records: [u32?], new_terms: [u32?]) {
   require new_records.size == @starts.size - 1
   proved require is_renumbering(new_records) and is_renumbering(new_terms)
-  claim @record_count() == kept_before(new_records, new_records.size)
-  claim every record, number in new_records {
-    if number is some(new) {
-      new < @record_count()
-        and @live_length(new) == (old self).live_length(record)
-        and is_renamed((old self).text(record), @text(new), new_terms)
-    }
-  }
+  claim @is_renumbered(old self, new_records, new_terms)
 
   spec before = self
   var to = 0, kept = 0, start = 0

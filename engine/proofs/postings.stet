@@ -404,3 +404,68 @@ pub proof fn list_extends(list: PostingList, texts: Texts, term: Int, from: Int,
   unfold list.is_list_for(texts, term, from)
   unfold list.is_list_for(texts, term, to)
 }
+
+pub proof fn empty_is_right(texts: Texts, term: Int, end: Int) {
+  require 0 <= end <= min(texts.record_count(), no_record)
+  require every record in 0..end { texts.frequency(record, term) == 0 }
+  claim PostingList.new().is_list_for(texts, term, end)
+
+  unfold PostingList.new().is_list_for(texts, term, end)
+}
+
+pub proof fn empty_is_renumbered(numbers: [u32], texts: Texts) {
+  require numbers.size <= no_record
+  claim PostingList.new().is_renumbered(PostingList.new(), numbers, texts)
+
+  unfold PostingList.new().is_renumbered(PostingList.new(), numbers, texts)
+}
+
+pub proof fn emptied_is_right(list: PostingList, texts: Texts, term: Int, end: Int) {
+  require list.size == 0, list.is_list_for(texts, term, end)
+  claim PostingList.new().is_list_for(texts, term, end)
+
+  unfold list.is_list_for(texts, term, end)
+  empty_is_right(texts, term, end)
+}
+
+// A list stays right when records are added to the texts, or removed.
+pub proof fn list_stays_right(list: PostingList, before: Texts, after: Texts, term: Int, end: Int) {
+  require list.is_list_for(before, term, end), after.has_kept(before)
+  claim list.is_list_for(after, term, end)
+
+  unfold list.is_list_for(before, term, end)
+  unfold list.is_list_for(after, term, end)
+  cover_stays(list, list, each => before.live_length(each), each => after.live_length(each))
+}
+
+pub proof fn renumbered_is_right(
+  was: PostingList,
+  list: PostingList,
+  before: Texts,
+  after: Texts,
+  new_records: [u32?],
+  numbers: [u32],
+  new_terms: [u32?],
+  term: Int,
+  new: u32,
+) {
+  require was.is_list_for(before, term, before.record_count()),
+    list.is_renumbered(was, numbers, after)
+  require after.is_renumbered(before, new_records, new_terms),
+    is_renumbering(new_records),
+    is_renumbering(new_terms)
+  require 0 <= term < new_terms.size, new_terms[term] == new, after.record_count() <= dropped
+  require numbers.size == new_records.size,
+    every at, number in numbers { number == (new_records[at] else dropped) }
+  claim list.is_list_for(after, new, after.record_count())
+
+  unfold was.is_list_for(before, term, before.record_count())
+  unfold list.is_renumbered(was, numbers, after)
+  unfold list.is_list_for(after, new, after.record_count())
+  texts.frequencies_stay(before, after, new_records, new_terms, term, new)
+  prove every record in 0..after.record_count() {
+    list.count_of(record) == after.frequency(record, new)
+  } by {
+    prove numbers[source_of(new_records, record, new_records.size)] == record
+  }
+}

@@ -44,6 +44,8 @@ spec fn Shard.is_like(self, other: Shard) -> Bool {
     }
 }
 
+spec fn Shard.mark_at(self, row: Int) -> Int { cell(@rows, @row_size, row, mark_column) }
+
 proof fn row_edited(before: [u32], after: [u32], row_size: Int, row: Int) {
   spec start = row * row_size
 
@@ -544,4 +546,141 @@ proof fn lists_are_done(
       end,
     )
   }
+}
+
+pub spec fn Shard.has_lists_of(self, other: Shard) -> Bool {
+  @field_count() == other.field_count() and every row: u32 {
+    every field in 0..@field_count() { identical(@list_at(row, field), other.list_at(row, field)) }
+  }
+}
+
+// The state of `uncount`. The rows of the terms that are done are marked with the clock.
+spec fn Shard.is_uncounting(self, before: Shard, number: Int, done: [u32]) -> Bool {
+  @is_like(before) and every row: u32 {
+    is_done = count_term(done, shard_count * row + number) > 0
+    (@mark_at(row) == @clock) == is_done
+      and @holders_at(row) == before.holders_at(row) - Int(is_done)
+  }
+}
+
+pub spec fn Shard.is_renumbered(self, before: Shard, numbers: [u32], fields: [Texts]) -> Bool {
+  @field_count() == before.field_count() == fields.size
+    and (every row: u32 { @holders_at(row) == before.holders_at(row) })
+    and every row: u32 {
+      every field in 0..fields.size {
+        @list_at(row, field).is_renumbered(before.list_at(row, field), numbers, fields[field])
+      }
+    }
+}
+
+// The state of `renumber_records`, just before one field of one row.
+spec fn is_renumbering_lists(
+  before: Shard,
+  lists: [PostingList],
+  numbers: [u32],
+  fields: [Texts],
+  next_row: Int,
+  next_field: Int,
+) -> Bool {
+  every row: u32 {
+    every field in 0..fields.size {
+      list = list_in(lists, cell(before.rows, before.row_size, row, first_list_column + field))
+      if row < next_row or (row == next_row and field < next_field) {
+        list.is_renumbered(before.list_at(row, field), numbers, fields[field])
+      } else {
+        identical(list, before.list_at(row, field))
+      }
+    }
+  }
+}
+
+pub spec fn Shard.has_other_rows_of(self, before: Shard, changed: Int) -> Bool {
+  @field_count() == before.field_count()
+    and (every row: u32 { row == changed or @holders_at(row) == before.holders_at(row) })
+    and every row: u32 {
+      every field in 0..@field_count() {
+        row == changed or identical(@list_at(row, field), before.list_at(row, field))
+      }
+    }
+}
+
+pub spec fn is_moved(was: PostingList, now: PostingList) -> Bool {
+  identical(now, if was.size == 0 { PostingList.new() } else { was })
+}
+
+// The state of `move_in`, whose new row has these list numbers so far.
+spec fn is_moving(
+  before: Shard,
+  numbers: [u32],
+  lists: [PostingList],
+  other: Shard,
+  source: Int,
+) -> Bool {
+  before.lists.size <= lists.size
+    and identical(lists[..before.lists.size], before.lists)
+    and every field, number in numbers {
+      is_moved(other.list_at(source, field), list_in(lists, number))
+        and (number == 0
+          or (before.lists.size < number <= lists.size
+            and every earlier in 0..field { numbers[earlier] < number }))
+    }
+}
+
+proof fn row_added(before: [u32], after: [u32], row_size: Int, row: Int) {
+  require row >= 0,
+    row_size >= 1,
+    before.size == row * row_size,
+    after.size == before.size + row_size
+  require after[..before.size] == before
+  claim after.size / row_size == row + 1
+  claim every column in 0..row_size {
+    cell(before, row_size, row, column) == 0
+      and cell(after, row_size, row, column) == after[before.size + column]
+  }
+
+  claim every other: u32 {
+    every column in 0..row_size {
+      other == row or cell(after, row_size, other, column) == cell(before, row_size, other, column)
+    }
+  } by {
+    unfold cell(after, row_size, other, column)
+    unfold cell(before, row_size, other, column)
+    prove other * row_size + row_size <= before.size or other * row_size >= after.size
+  }
+}
+
+proof fn list_renumbered(
+  shard: Shard,
+  before: [PostingList],
+  after: [PostingList],
+  numbers: [u32],
+  fields: [Texts],
+  row: Int,
+  field: Int,
+) {
+  require 0 <= row, 0 <= field < fields.size == shard.field_count(), numbers.size <= no_record
+  require is_renumbering_lists(shard, before, numbers, fields, row, field),
+    after.size == before.size
+
+  spec number = cell(shard.rows, shard.row_size, row, first_list_column + field)
+
+  require number <= after.size,
+    every at, list in after { at == number - 1 or identical(list, before[at]) }
+  require number == 0 or after[number - 1].is_renumbered(before[number - 1], numbers, fields[field])
+  require row <= u32.max_value()
+
+  claim is_renumbering_lists(shard, after, numbers, fields, row, field + 1)
+
+  postings.empty_is_renumbered(numbers, fields[field])
+  prove every other: u32 {
+    every each in 0..fields.size {
+      (other == row and each == field)
+        or identical(
+          list_in(after, cell(shard.rows, shard.row_size, other, first_list_column + each)),
+          list_in(before, cell(shard.rows, shard.row_size, other, first_list_column + each)),
+        )
+    }
+  }
+
+  prove identical(list_in(before, number), shard.list_at(row, field))
 }

@@ -202,3 +202,56 @@ proof fn none_passes(text: [u32], from: Int, to: Int, test: fn(u8) -> Bool) {
 
   if from < to { none_passes(text, from, to - 1, test) }
 }
+
+proof fn renamed_counts(before: [u32], after: [u32], new_terms: [u32?], term: Int, new: u32) {
+  require is_renamed(before, after, new_terms), is_renumbering(new_terms)
+  require 0 <= term < new_terms.size, new_terms[term] == new
+  decreases before.size
+  claim count_term(after, new) == count_term(before, term)
+
+  numbering.numbers_rise(new_terms)
+  if before.size > 0 {
+    renamed_counts(before[..before.size - 1], after[..after.size - 1], new_terms, term, new)
+  }
+}
+
+// A term that's kept occurs as often as it did, in each record that's kept.
+pub proof fn frequencies_stay(
+  before: Texts,
+  after: Texts,
+  new_records: [u32?],
+  new_terms: [u32?],
+  term: Int,
+  new: u32,
+) {
+  require after.is_renumbered(before, new_records, new_terms), is_renumbering(new_terms)
+  require 0 <= term < new_terms.size, new_terms[term] == new
+  claim every record, number in new_records {
+    if number is some(kept) { after.frequency(kept, new) == before.frequency(record, term) }
+  } by {
+    if number is some(each) {
+      renamed_counts(before.text(record), after.text(each), new_terms, term, new)
+    }
+  }
+}
+
+pub proof fn no_other_terms(
+  before: Texts,
+  after: Texts,
+  new_records: [u32?],
+  new_terms: [u32?],
+  term: Int,
+) {
+  require after.is_renumbered(before, new_records, new_terms),
+    is_renumbering(new_records),
+    is_renumbering(new_terms)
+  require term >= kept_before(new_terms, new_terms.size)
+  claim every record in 0..after.record_count() { after.frequency(record, term) == 0 } by {
+    numbering.numbers_rise(new_terms)
+    prove is_renamed(
+      before.text(source_of(new_records, record, new_records.size)),
+      after.text(record),
+      new_terms,
+    )
+  }
+}

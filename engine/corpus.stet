@@ -7,10 +7,12 @@
 // Removing a record corrects the statistics at once, but leaves its postings in place until
 // the next compaction.
 
-import ./numbering { renumbering }
-import ./postings { PostingList }
-import ./shard { Shard, shard_count, shard_of }
-import ./texts { Texts }
+part proofs/corpus
+
+import ./numbering { is_renumbering, kept_before, renumbering }
+import ./postings { PostingList, no_record }
+import ./shard { Shard, count_holders, is_held, shard_count, shard_of }
+import ./texts { Texts, count_term }
 import ./vocabulary { Lookup, Vocabulary }
 
 // The most that the records' sizes may add up to. As much again may be awaiting compaction, and
@@ -34,18 +36,59 @@ pub type Corpus {
   pub readonly record_count: u32 = 0,
   vocabulary: Vocabulary = Vocabulary.new(),
   shards: List<Shard>,
-  is_present: List<Bool> = [],          // By record.
-  pub readonly posted_count: Size = 0,  // The records from this one on are recent.
+  pub readonly is_present: List<Bool> = [],  // By record.
+  pub readonly posted_count: Size = 0,       // The records from this one on are recent.
   recent_size: Int = 0,
-  live_size: Int = 0,
-  removed_size: Int = 0,  // The size of the records that were removed since the last compaction.
+  pub readonly live_size: Int = 0,
+  // The size of the records that were removed since the last compaction.
+  pub readonly removed_size: Int = 0,
 
   // `add` works in these, since memory that was just used is quicker than any that's new.
   lookups: List<Lookup> = [],
   terms: List<u32> = [],
 }
+  // Every field has every record, and no recent record has been removed.
+  claim @is_present.size <= no_record and every texts in @fields { texts.agrees_with(@is_present) }
+  claim @posted_count <= @is_present.size <= @posted_count + @recent_size
+  claim every record in @posted_count..@is_present.size { @is_present[record] }
+
+  // The statistics are those of the records that are present, and of no others.
+  claim @record_count == @is_present.count(is_there => is_there)
+  claim @field_totals.size == @fields.size
+    and every field, total in @field_totals { total == @fields[field].total() }
+  claim @live_size == @record_count + @fields.sum(texts => texts.total())
+
+  // All that's stored is counted, as live or as removed.
+  claim @live_size + @removed_size == @stored_size()
+
+  // Each list has just the postings that the texts call for, and its peaks cover them. Each term's
+  // count of records is right too.
+  claim @shards.size == shard_count
+    and every number, each in @shards { each.is_right(number, @fields, @posted_count) }
+
+// How many records and tokens are stored, including those that await compaction.
+pub spec fn Corpus.stored_size(self) -> Int {
+  @is_present.size + @fields.sum(texts => texts.term_count())
+}
+
+// A record's size is its tokens plus one, so that an empty record counts too.
+pub spec fn Corpus.record_size(self, record: Int) -> Int {
+  1 + @fields.sum(texts => Int(texts.live_length(record)))
+}
+
+// Whether the records that `before` has still have their texts.
+pub spec fn Corpus.has_texts_of(self, before: Corpus) -> Bool {
+  @fields.size == before.fields.size
+    and every field, texts in @fields { texts.has_kept(before.fields[field]) }
+}
 
 pub fn Corpus.new(field_count: Size) -> Corpus {
+  claim result.fields.size == field_count
+    and result.is_present.is_empty()
+    and result.removed_size == 0
+    and result.live_size == 0
+
+  proof new_shard_is_right(List.filled(field_count, Texts.new()))
   Corpus {
     fields: List.filled(field_count, Texts.new()),
     field_totals: List.filled(field_count, u32(0)),
@@ -59,14 +102,25 @@ pub fn Corpus.recent_count(self) -> Size { @is_present.size - @posted_count }
 pub fn Corpus.term(self, token: Str) -> u32? { @vocabulary.find(token) }
 
 // This and `list` leave out the recent records.
-pub fn Corpus.records_with(self, term: u32) -> u32 { @shards[shard_of(term)].records_with(term) }
+pub fn Corpus.records_with(self, term: u32) -> u32 {
+  claim result == count_holders(@fields, term, 0, @posted_count)
+
+  @shards[shard_of(term)].records_with(term)
+}
 
 pub fn Corpus.list(self, term: u32, field: Int) -> read PostingList? {
+  claim if 0 <= field < @fields.size {
+    (result else PostingList.new()).is_list_for(@fields[field], term, @posted_count)
+  }
+
   @shards[shard_of(term)].list(term, field)
 }
 
-// A record's size is its tokens plus one, so that an empty record counts too.
-fn Corpus.size_of(self, record: u32) -> Int { 1 + @fields.sum(texts => Int(texts.length(record))) }
+fn Corpus.size_of(self, record: u32) -> Int {
+  claim result == @record_size(record)
+
+  1 + @fields.sum(texts => Int(texts.length(record)))
+}
 
 // Whether a record with these tokens would fit, once the one that it replaces has been removed.
 pub fn Corpus.has_room(self, fields: [List<Text>], replaced: u32?, limit: Int) -> Bool {
@@ -78,17 +132,34 @@ pub fn Corpus.has_room(self, fields: [List<Text>], replaced: u32?, limit: Int) -
 // Adds a record, given each field's tokens, and returns its number.
 pub fn Corpus.add(edit self, fields: [List<Text>]) -> u32 {
   require fields.size == @fields.size
+  claim result == old @is_present.size and @is_present == old @is_present + [true]
+  claim @has_texts_of(old self) and @removed_size == old @removed_size
+  claim @live_size == old @live_size + 1 + fields.sum(tokens => Int(tokens.size))
 
+  record = u32(@is_present.size)
   @vocabulary.add(fields, edit @lookups, edit @terms)
   var start = 0
   for at, tokens in fields {
+    invariant start == fields[..at].sum(each => Int(each.size)) >= 0
+    invariant @fields.size == fields.size == @field_totals.size
+    invariant @fields.sum(texts => texts.total())
+      == (old @fields).sum(texts => texts.total()) + start
+    invariant @fields.sum(texts => texts.term_count())
+      == (old @fields).sum(texts => texts.term_count()) + start
+    invariant every field, total in @field_totals { total == @fields[field].total() }
+    invariant every field in at..fields.size { identical(@fields[field], (old @fields)[field]) }
+    invariant every field in 0..at {
+      @fields[field].has_kept((old @fields)[field])
+        and @fields[field].agrees_with(@is_present + [true])
+    }
+
     @fields[at].push(@terms[start..start + tokens.size])
     @field_totals[at] += u32(tokens.size)
     start += tokens.size
   }
 
+  proof shards_stay_right(@shards, old @fields, @fields, @posted_count)
   if start > most_scratch { (@lookups, @terms) = ([], []) }
-  record = u32(@is_present.size)
   @is_present.push(true)
   @record_count += 1
   @live_size += 1 + start
@@ -99,6 +170,13 @@ pub fn Corpus.add(edit self, fields: [List<Text>]) -> u32 {
 
 // Gives the recent records their postings.
 pub fn Corpus.post_recent(edit self) {
+  claim identical(self, Corpus {
+    ..old self,
+    shards: @shards,
+    posted_count: @is_present.size,
+    recent_size: 0,
+  })
+
   if @recent_size == 0 { return }
   (first, end, term_count, fields) =
     (@posted_count, @is_present.size, @vocabulary.size, @fields[..])
@@ -119,19 +197,44 @@ inline fn each_on_cores<T>(edit items: [T], work: Int, job: pure fn(Int, edit T)
 }
 
 pub fn Corpus.remove(edit self, record: u32) {
+  claim record < @is_present.size and @is_present == (old @is_present).with_item_at(record, false)
+  claim @has_texts_of(old self) and @stored_size() == (old self).stored_size()
+  claim @live_size == old @live_size - (old self).record_size(record)
+
   for texts in @fields { texts.prefetch_start(record) }
   for texts in @fields { texts.prefetch_whole(record) }
-  if not replace(edit @is_present[record], false) { panic("a record is removed only once") }
   @post_recent()
-
   size = @size_of(record)
+  spec before = self
+
+  if not replace(edit @is_present[record], false) { panic("a record is removed only once") }
   @terms.clear()
-  for at, edit texts in @fields {
-    @field_totals[at] -= texts.length(record)
-    texts.remove(record, edit @terms)
+  for at in 0..@fields.size {
+    invariant @fields.size == before.fields.size == @field_totals.size
+    invariant @fields.sum(texts => texts.total())
+      == before.fields.sum(texts => texts.total())
+        - before.fields[..at].sum(texts => Int(texts.live_length(record)))
+    invariant @fields.sum(texts => texts.term_count())
+      == before.fields.sum(texts => texts.term_count())
+    invariant every field, total in @field_totals { total == @fields[field].total() }
+    invariant every field in at..@fields.size { identical(@fields[field], before.fields[field]) }
+    invariant every field in 0..at {
+      @fields[field].has_kept(before.fields[field]) and @fields[field].agrees_with(@is_present)
+    }
+
+    invariant every term: Int {
+      (count_term(@terms, term) > 0)
+        == any field in 0..at { before.fields[field].frequency(record, term) > 0 }
+    }
+
+    @field_totals[at] -= @fields[at].length(record)
+    spec terms = @terms
+    @fields[at].remove(record, edit @terms)
+    proof counts_join(terms, before.fields[at].text(record))
   }
 
   shard.uncount(edit @shards, @terms)
+  proof removal_is_right(before, @shards, @fields, @terms, record)
   if size > most_scratch { @terms = [] }
   @record_count -= 1
   @live_size -= size
@@ -143,23 +246,50 @@ pub fn Corpus.is_mostly_removed(self) -> Bool { @removed_size > @live_size }
 
 // Drops what removed records left behind. The others keep their order, and are numbered from 0.
 pub fn Corpus.compact(edit self) {
+  claim @is_present.size == old @record_count and every is_there in @is_present { is_there }
+  claim @stored_size() == @live_size == old @live_size and @fields.size == old @fields.size
+
   @post_recent()
+  spec before = self
   new_records = renumbering(@is_present)
   new_terms = renumbering(List.filled_by(@vocabulary.size, term => @records_with(u32(term)) > 0))
   work = @live_size + @removed_size
   @vocabulary.renumber(new_terms)
   each_on_cores(edit @fields, work, (_, edit texts) => texts.renumber(new_records, new_terms))
-  (fields, numbers) = (@fields[..], new_records.map(number => number else postings.dropped))
-  each_on_cores(edit @shards, work, (_, edit each) => each.renumber_records(numbers, fields))
+  prove is_compacted(before, @fields, new_records, new_terms)
+  proof texts_are_compact(before, @fields, new_records, new_terms)
 
-  var before = replace(edit @shards, List.filled(shard_count, Shard.new(@fields.size)))
-  for term, number in new_terms {
-    if number is some(new) {
-      @shards[shard_of(new)].move_in(edit before[shard_of(u32(term))], u32(term))
-    }
-  }
+  (fields, numbers) = (@fields[..], new_records.map(number => number else postings.dropped))
+  proof numbering.numbers_rise(new_records)
+  prove postings.keeps_order(numbers, @record_count)
+  each_on_cores(edit @shards, work, (_, edit each) => each.renumber_records(numbers, fields))
+  prove every number, each in @shards { each.is_renumbered(before.shards[number], numbers, fields) }
+  spec renumbered = @shards
+  @shards = regrouped(@shards.take(), new_terms, @fields.size)
+  proof compaction_is_right(before, renumbered, @shards, @fields, new_records, numbers, new_terms)
 
   @is_present = List.filled(@record_count, true)
   (@posted_count, @removed_size) = (@record_count, 0)
   (@lookups, @terms) = ([], [])
+}
+
+// Moves each term that's kept to the shard and the row that its new number calls for.
+fn regrouped(take shards: List<Shard>, new_terms: [u32?], field_count: Size) -> List<Shard> {
+  proved require shards.size == shard_count
+    and every each in shards { each.field_count() == field_count }
+  proved require is_renumbering(new_terms)
+  claim is_regrouped(shards, result, new_terms, new_terms.size, field_count)
+
+  var before = shards, after = List.filled(shard_count, Shard.new(field_count))
+  for term, number in new_terms {
+    invariant is_regrouped(old shards, after, new_terms, term, field_count)
+    invariant has_rows_from(old shards, before, term, field_count)
+
+    new = number else continue
+    spec (earlier, source) = (after, before)
+    after[shard_of(new)].move_in(edit before[shard_of(u32(term))], u32(term))
+    proof term_moved(old shards, source, before, earlier, after, new_terms, term, field_count)
+  }
+
+  after
 }

@@ -65,3 +65,12 @@ pub spec fn source_of(numbers: [u32?], new: Int, end: Int) -> Int {
 
   if new < kept_before(numbers, end - 1) { source_of(numbers, new, end - 1) } else { end - 1 }
 }
+
+pub proof fn counts_the_kept(kept: [Bool], numbers: [u32?], end: Int) {
+  require 0 <= end <= numbers.size == kept.size,
+    every at, number in numbers { (number is not none) == kept[at] }
+  decreases end
+  claim kept_before(numbers, end) == kept[..end].count(is_kept => is_kept)
+
+  if end > 0 { counts_the_kept(kept, numbers, end - 1) }
+}

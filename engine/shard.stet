@@ -47,6 +47,13 @@ pub spec fn Shard.has_lists_for(self, number: Int, fields: [Texts], end: Int) ->
   }
 }
 
+// Whether its counts of records are right as well.
+pub spec fn Shard.is_right(self, number: Int, fields: [Texts], end: Int) -> Bool {
+  @has_lists_for(number, fields, end) and every row: u32 {
+    @holders_at(row) == count_holders(fields, shard_count * row + number, 0, end)
+  }
+}
+
 // How many of a range of records have a term in any field.
 pub spec fn count_holders(fields: [Texts], term: Int, from: Int, to: Int) -> Int {
   decreases to - from
@@ -137,18 +144,19 @@ pub simd fn Shard.add(
   term_count: Size,
 ) {
   proved require 0 <= number < shard_count and 0 <= first <= end <= no_record
-  proved require @has_lists_for(number, fields, first) and are_present(fields, first, end)
-  claim @has_lists_for(number, fields, end)
-  claim every row: u32 {
-    @holders_at(row)
-      == (old self).holders_at(row) + count_holders(fields, shard_count * row + number, first, end)
-  }
+  proved require @is_right(number, fields, first) and are_present(fields, first, end)
+  claim @is_right(number, fields, end)
 
   @rows.grow_to(term_count.ceil_div(shard_count) * @row_size, 0)
   proof rows_grown(old @rows, @rows, @row_size, term_count.ceil_div(shard_count))
   (terms, ends) = gather(number, fields, first, end)
   entries = @tally(terms, ends, first, end, number, fields)
   @post(entries, fields, number, first, end)
+  prove every row: u32 {
+    @holders_at(row) == count_holders(fields, shard_count * row + number, 0, end)
+  } by {
+    holders_join(fields, shard_count * row + number, first, end)
+  }
 }
 
 // Whether the fields have a range of records, none of which has been removed.

@@ -65,6 +65,16 @@ pub spec fn Texts.live_length(self, record: Int) -> u32 {
   u32(@starts[record + 1] - @starts[record])
 }
 
+// How many tokens the records before `end` have, leaving out those that were removed.
+pub spec fn Texts.total_before(self, end: Int) -> Int {
+  decreases end
+  claim result >= 0
+
+  if end <= 0 { 0 } else { @total_before(end - 1) + @live_length(end - 1) }
+}
+
+pub spec fn Texts.total(self) -> Int { @total_before(@record_count()) }
+
 // How often a record's text has a term.
 pub spec fn Texts.frequency(self, record: Int, term: Int) -> Int {
   if 0 <= record < @record_count() { count_term(@text(record), term) } else { 0 }
@@ -102,6 +112,7 @@ pub simd fn Texts.push(edit self, terms: [u32]) {
   claim @text(added) == terms and @live_length(added) == terms.size
   claim every record in 0..added { @text(record) == (old self).text(record) }
   claim every record in 0..added { @live_length(record) == (old self).live_length(record) }
+  claim @total() == (old self).total() + terms.size
 
   (start, end) = (@middle.size, @middle.size + terms.size)
   @low.grow_by(terms.size, 0)
@@ -145,6 +156,7 @@ pub simd fn Texts.push(edit self, terms: [u32]) {
   @lengths[@starts.size - 1] = u16.of(terms.size) else long_length
   @lengths.push(0)
   @starts.push(u32(end))
+  proof total_changes(old self, self, added, added)
 }
 
 inline fn joined(low: u8, middle: u16, high: u8) -> u32 {
@@ -232,6 +244,8 @@ pub simd fn Texts.remove(edit self, record: u32, edit terms: List<u32>) {
     @live_length(each) == if each == record { 0 } else { (old self).live_length(each) }
   }
 
+  claim @total() == (old self).total() - (old self).live_length(record)
+
   (start, end) = (Int(@starts[record]), Int(@starts[Int(record) + 1]))
   if start < @high.size {
     for at in start..end {
@@ -249,6 +263,7 @@ pub simd fn Texts.remove(edit self, record: u32, edit terms: List<u32>) {
   }
 
   @lengths[record] = 0
+  proof total_changes(old self, self, record, @record_count())
 }
 
 pub inline fn Texts.prefetch_start(self, record: u32) { @starts.prefetch(record) }

@@ -255,3 +255,75 @@ pub proof fn no_other_terms(
     )
   }
 }
+
+proof fn total_changes(before: Texts, after: Texts, record: Int, end: Int) {
+  require every other in 0..end {
+    other == record or after.live_length(other) == before.live_length(other)
+  }
+
+  decreases end
+  claim after.total_before(end)
+    == before.total_before(end)
+      + if 0 <= record < end { after.live_length(record) - before.live_length(record) } else { 0 }
+
+  if end > 0 { total_changes(before, after, record, end - 1) }
+}
+
+// Whether just the records that aren't present have lost their lengths.
+pub spec fn Texts.agrees_with(self, is_present: [Bool]) -> Bool {
+  @record_count() == is_present.size and every record, is_there in is_present {
+    @live_length(record) == if is_there { @text(record).size } else { 0 }
+  }
+}
+
+// Once the removed records have been dropped, nothing is stored but the others' tokens.
+pub proof fn nothing_is_left_behind(
+  before: Texts,
+  after: Texts,
+  is_present: [Bool],
+  new_records: [u32?],
+  new_terms: [u32?],
+) {
+  require before.agrees_with(is_present),
+    after.is_renumbered(before, new_records, new_terms),
+    is_renumbering(new_records)
+  require every record, number in new_records { (number is not none) == is_present[record] }
+  claim after.term_count() == after.total() == before.total()
+  claim every record in 0..after.record_count() {
+    after.live_length(record) == after.text(record).size
+  } by {
+    prove is_renamed(
+      before.text(source_of(new_records, record, new_records.size)),
+      after.text(record),
+      new_terms,
+    )
+  }
+
+  totals_stay(before, after, is_present, new_records, new_terms, new_records.size)
+}
+
+proof fn totals_stay(
+  before: Texts,
+  after: Texts,
+  is_present: [Bool],
+  new_records: [u32?],
+  new_terms: [u32?],
+  end: Int,
+) {
+  require before.agrees_with(is_present),
+    after.is_renumbered(before, new_records, new_terms),
+    is_renumbering(new_records)
+  require every record, number in new_records { (number is not none) == is_present[record] }
+  require 0 <= end <= new_records.size
+
+  spec kept = kept_before(new_records, end)
+
+  decreases end
+
+  claim kept <= after.record_count()
+    and after.starts[kept] == after.total_before(kept) == before.total_before(end)
+
+  if end > 0 {
+    totals_stay(before, after, is_present, new_records, new_terms, end - 1)
+  }
+}

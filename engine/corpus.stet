@@ -52,6 +52,9 @@ pub type Corpus {
   claim @posted_count <= @is_present.size <= @posted_count + @recent_size
   claim every record in @posted_count..@is_present.size { @is_present[record] }
 
+  // No two tokens have the same term.
+  claim @vocabulary.is_valid()
+
   // The statistics are those of the records that are present, and of no others.
   claim @record_count == @is_present.count(is_there => is_there)
   claim @field_totals.size == @fields.size

@@ -1,5 +1,9 @@
 // Gives each different token a number, its term, counting from 0.
 
+part proofs/vocabulary
+
+import ./numbering { is_renumbering, kept_before }
+
 // A short token is spelled out in its slot, so finding it takes one read from memory.
 const longest_short = 11
 
@@ -20,6 +24,8 @@ const zeros: List<u8> = [0, 0, 0, 0]
 // Two short tokens have the same key only if they're equal. It's made of the size, three single
 // bytes and two runs of four, which overlap as needed. That takes no branch on the size.
 inline fn key_of(token: [u8]) -> Key {
+  claim result.ends != 0
+
   size = token.size
   if size == 0 or size > longest_short { return no_key }
 
@@ -41,13 +47,54 @@ pub type Vocabulary {
   long: Map<Text, u32> = Map(),
   crowded: Map<Key, u32> = Map(),
 }
+  // Each key is where a lookup will find it.
+  claim every at, slot in @slots {
+    slot.ends == 0 or (slot.key() != no_key and is_reached(@slots, slot.key(), at))
+  }
+  claim every key, _ in @crowded {
+    key != no_key and key.ends != 0 and is_crowded_out(@slots, key)
+  }
 
-pub fn Vocabulary.new() -> Vocabulary { Vocabulary {} }
+pub spec fn Vocabulary.term_of(self, token: Str) -> u32? {
+  key = key_of(token.bytes)
+  if key == no_key { @long.get(token) } else { @term_for(key) }
+}
+
+// Whether these terms are those of these tokens.
+pub spec fn Vocabulary.spells(self, terms: [u32], tokens: [Text]) -> Bool {
+  terms.size == tokens.size and every at, token in tokens { @term_of(token) == terms[at] }
+}
+
+// Whether every token that has a term in `before` still has that one.
+pub spec fn Vocabulary.extends(self, before: Vocabulary) -> Bool {
+  every token: Text {
+    before.term_of(token) is none or @term_of(token) == before.term_of(token)
+  }
+}
+
+pub proof fn no_term_is_shared(vocabulary: Vocabulary, a: Text, b: Text) {
+  require vocabulary.is_valid(), vocabulary.term_of(a) is not none
+  claim (vocabulary.term_of(a) == vocabulary.term_of(b)) == (a == b)
+
+  keys_differ(a.bytes, b.bytes)
+}
+
+pub fn Vocabulary.new() -> Vocabulary {
+  claim result.is_valid()
+
+  Vocabulary {}
+}
 
 inline fn home(key: Key, slot_count: Size) -> Int { Int(key.hash().mul_high(u64(slot_count))) }
 
 // Returns the slot that has this key, or else the empty one that it would go in.
 inline fn find_slot(slots: [Slot], key: Key) -> Int? {
+  claim if result is some(at) {
+    is_reached(slots, key, at) and (slots[at].key() == key or slots[at].ends == 0)
+  } else {
+    is_crowded_out(slots, key)
+  }
+
   first = home(key, slots.size)
   for at in first..min(first + most_probes, slots.size) {
     if slots[at].key() == key or slots[at].ends == 0 { return at }
@@ -57,6 +104,8 @@ inline fn find_slot(slots: [Slot], key: Key) -> Int? {
 }
 
 pub fn Vocabulary.find(self, token: Str) -> u32? {
+  claim result == @term_of(token)
+
   key = key_of(token.bytes)
   if key == no_key { return @long.get(token) }
   at = find_slot(@slots, key) else return @crowded.get(key)
@@ -74,6 +123,9 @@ pub fn Vocabulary.add(
   edit lookups: List<Lookup>,
   edit terms: List<u32>,
 ) {
+  proved require @is_valid()
+  claim @is_valid() and @extends(old self) and @spells_fields(terms, fields, fields.size)
+
   size = fields.sum(tokens => Int(tokens.size))
   lookups.grow_to(size, Lookup {})
   terms.grow_to(size, 0)
@@ -81,41 +133,80 @@ pub fn Vocabulary.add(
 
   // Asking for all of the slots first lets the reads from memory overlap.
   var start = 0
-  for tokens in fields {
+  for field, tokens in fields {
+    invariant start == start_of(fields, field) and are_prepared(lookups, fields, field)
+
     prepare(@slots, tokens, edit lookups[start..start + tokens.size])
     start += tokens.size
   }
 
   start = 0
-  for tokens in fields {
-    edit found = terms[start..start + tokens.size]
-    for at, lookup in lookups[start..start + tokens.size] {
-      // If the table has just grown, this is the wrong slot, which only costs time.
-      slot = @slots[lookup.home]
-      is_found = (slot.middle ^ lookup.middle) | u64(slot.ends ^ lookup.ends) == 0
-      key = Key { middle: lookup.middle, ends: lookup.ends }
-      found[at] = if is_found { slot.term } else { @add_one(key, tokens[at]) }
-    }
+  for field, tokens in fields {
+    invariant start == start_of(fields, field) and @is_valid() and @extends(old self)
+    invariant @spells_fields(terms, fields, field)
 
+    @add_tokens(tokens, lookups[start..start + tokens.size], edit terms[start..start + tokens.size])
     start += tokens.size
+  }
+}
+
+// Where a field's terms start, when all of a record's are in one list.
+pub spec fn start_of(fields: [List<Text>], field: Int) -> Int {
+  require 0 <= field <= fields.size
+  claim result >= 0
+
+  if field == 0 { 0 } else { start_of(fields, field - 1) + fields[field - 1].size }
+}
+
+// Whether the list starts with the terms of the first few fields.
+pub spec fn Vocabulary.spells_fields(self, terms: [u32], fields: [List<Text>], count: Int) -> Bool {
+  require 0 <= count <= fields.size
+
+  every field in 0..count {
+    start = start_of(fields, field)
+    start + fields[field].size <= min(terms.size, start_of(fields, count))
+      and @spells(terms[start..start + fields[field].size], fields[field])
   }
 }
 
 fn prepare(slots: [Slot], tokens: [Text], edit lookups: [Lookup]) {
   require lookups.size == tokens.size
+  claim have_keys(lookups, tokens)
 
   for at, token in tokens {
+    invariant have_keys(lookups[..at], tokens[..at])
+
     key = key_of(token.bytes)
     lookups[at] = Lookup { middle: key.middle, ends: key.ends, home: home(key, slots.size) }
     slots.prefetch(lookups[at].home)
   }
 }
 
+inline fn Vocabulary.add_tokens(edit self, tokens: [Text], lookups: [Lookup], edit terms: [u32]) {
+  proved require @is_valid() and have_keys(lookups, tokens) and terms.size == tokens.size
+  claim @is_valid() and @extends(old self) and @spells(terms, tokens)
+
+  for at, lookup in lookups {
+    invariant @is_valid() and @extends(old self) and @spells(terms[..at], tokens[..at])
+
+    // If the table has just grown, this is the wrong slot, which only costs time.
+    slot = @slots[lookup.home]
+    is_found = (slot.middle ^ lookup.middle) | u64(slot.ends ^ lookup.ends) == 0
+    key = Key { middle: lookup.middle, ends: lookup.ends }
+    prove if is_found { slot.key() == key and @term_of(tokens[at]) == slot.term }
+    terms[at] = if is_found { slot.term } else { @add_one(key, tokens[at]) }
+  }
+}
+
 fn Vocabulary.add_one(edit self, key: Key, token: Str) -> u32 {
+  proved require @is_valid() and key == key_of(token.bytes)
+  claim @is_valid() and @extends(old self) and @term_of(token) == result
+
   new = u32(@size)
   term = if key == no_key { @long.get_or_insert(token, new) } else { @get_or_insert(key, new) }
   if term == new {
     @size += 1
+    prove @is_valid() and @extends(old self) and @term_of(token) == term
     if @size - @long.size > @slots.size / 8 * 5 { @rebuild(2 * @slots.size, kept => kept) }
   }
 
@@ -123,6 +214,14 @@ fn Vocabulary.add_one(edit self, key: Key, token: Str) -> u32 {
 }
 
 inline fn Vocabulary.get_or_insert(edit self, key: Key, term: u32) -> u32 {
+  proved require key != no_key and key.ends != 0
+  claim result == ((old self).term_for(key) else term)
+    and @size == old @size
+    and identical(@long, old @long)
+  claim every other: Key {
+    @term_for(other) == if other == key { some(result) } else { (old self).term_for(other) }
+  }
+
   at = find_slot(@slots, key) else return @crowded.get_or_insert(key, term)
   if @slots[at].ends == 0 {
     @slots[at] = Slot { middle: key.middle, ends: key.ends, term }
@@ -133,31 +232,99 @@ inline fn Vocabulary.get_or_insert(edit self, key: Key, term: u32) -> u32 {
 
 // Inserts the oldest terms first. They tend to be the commonest, and so get their first choice.
 fn Vocabulary.rebuild(edit self, slot_count: Size, new_term: fn(u32) -> u32?) {
-  var keys = List.filled(@size, no_key)
-  for slot in @slots.take() {
-    if slot.ends != 0 { keys[slot.term] = slot.key() }
+  proved require @has_valid_keys()
+  claim @size == old @size and identical(@long, old @long)
+  claim every key: Key {
+    @term_for(key) == if (old self).term_for(key) is some(term) { new_term(term) } else { none }
   }
 
-  for key, term in replace(edit @crowded, Map()) { keys[term] = key }
+  keys = @keys_by_term()
+  (@slots, @crowded) = ([], Map())  // The old table is freed before the new one is made.
   @slots = List.filled(slot_count, Slot {})
   for term, key in keys {
+    invariant @size == old @size and identical(@long, old @long)
+    invariant every each: Key {
+      @term_for(each)
+        == if (old self).term_for(each) is some(was) and was < term { new_term(was) } else { none }
+    }
+
     @slots.prefetch(home(keys.get(term + 16) else no_key, slot_count))
     if key != no_key and new_term(u32(term)) is some(new) { _ = @get_or_insert(key, new) }
   }
 }
 
-// Keeps the terms that have a new number. Those have to count up from 0.
+// A long token's term gets no_key.
+fn Vocabulary.keys_by_term(self) -> List<Key> {
+  proved require @has_valid_keys()
+  claim result.size == @size and @are_keys(result)
+  claim every key: Key {
+    if @term_for(key) is some(term) { key != no_key and key.ends != 0 and result[term] == key }
+  }
+
+  var keys = List.filled(@size, no_key)
+  for at, slot in @slots {
+    invariant keys.size == @size and @are_keys(keys)
+    invariant every each in @slots[..at] { each.ends == 0 or keys.get(each.term) == each.key() }
+
+    prove slot.ends == 0 or @term_for(slot.key()) == slot.term
+    if slot.ends != 0 { keys[slot.term] = slot.key() }
+  }
+
+  for key, term in @crowded {
+    invariant keys.size == @size and @are_keys(keys)
+    invariant every each in @slots { each.ends == 0 or keys.get(each.term) == each.key() }
+    invariant every each, number in @crowded { _rest.has(each) or keys.get(number) == each }
+
+    prove @term_for(key) == term
+    keys[term] = key
+  }
+
+  keys
+}
+
+// Keeps the terms that have a new number.
 pub fn Vocabulary.renumber(edit self, numbers: [u32?]) {
   require numbers.size == @size
+  proved require @is_valid() and is_renumbering(numbers)
+  claim @is_valid() and @is_renumbered(old self, numbers)
 
   @long.retain((_, term) => numbers[term] is not none)
   @long.shrink_to_fit()
+  spec kept = @long
   for at in 0..@long.size {
+    invariant @long.size == kept.size
+    invariant every i, entry in @long.entry_list() {
+      was = kept.entry_list()[i]
+      entry.key == was.key
+        and if i < at {
+          numbers.get(was.value) == some(some(entry.value))
+        } else {
+          entry.value == was.value
+        }
+    }
+
     edit term = @long.value_at(at)
     term = numbers[term] else panic("the others were just dropped")
+  }
+
+  prove every token: Text {
+    @long.get(token) == if (old @long).get(token) is some(term) { numbers[term] } else { none }
   }
 
   size = numbers.count(number => number is not none)
   @rebuild(16 + (size - @long.size) * 7 / 4, term => numbers[term])
   @size = size
+  proof numbering.numbers_rise(numbers)
+  prove size == kept_before(numbers, numbers.size)
+}
+
+// Whether each token has its term's new number, or none if that was dropped.
+pub spec fn Vocabulary.is_renumbered(self, before: Vocabulary, numbers: [u32?]) -> Bool {
+  every token: Text {
+    if before.term_of(token) is some(term) {
+      term < numbers.size and @term_of(token) == numbers[term]
+    } else {
+      @term_of(token) is none
+    }
+  }
 }

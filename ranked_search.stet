@@ -46,10 +46,85 @@ pub type Index<Id: Key + Copy + Owned> {
   numbers: Map<Id, u32>,
   ids: List<Id?>,
 }
+  claim @weights.size == @corpus.fields.size
+  claim every weight in @weights { weight.is_finite() and weight >= 0.0 }
+  claim are_linked(@corpus, @numbers, @ids)
+
+  // What deleted and replaced records leave behind is never more than what's there now.
+  claim @corpus.stored_size() <= 2 * @corpus.live_size and @corpus.live_size <= corpus.max_size
+
+// Whether the records that are present, and no others, each have an id of their own.
+spec fn are_linked<Id: Key + Copy + Owned>(
+  records: Corpus,
+  numbers: Map<Id, u32>,
+  ids: [Id?],
+) -> Bool {
+  ids.size == records.is_present.size
+    and numbers.size == records.record_count
+    and (every record, slot in ids { (slot is not none) == records.is_present[record] })
+    and (every record, slot in ids {
+      if slot is some(id) { numbers.get(id) is some(number) and number == record }
+    })
+    and every id, record in numbers { record < ids.size and ids[record] == id }
+}
+
+// Whether the record with this id has just these tokens in its fields.
+pub spec fn Index.holds(self, id: Id, content: [List<Text>]) -> Bool {
+  @numbers.get(id) is some(record) and @corpus.holds(record, content)
+}
+
+// Whether both records are there, and the first was put earlier, so that it wins a tie.
+pub spec fn Index.is_earlier(self, first: Id, second: Id) -> Bool {
+  @numbers.get(first) is some(a) and @numbers.get(second) is some(b) and a < b
+}
+
+// Whether the index has the same weights as `before`, and apart from one id, the same records with
+// the same tokens in the same order.
+pub spec fn Index.has_records_of(self, before: Index<Id>, except: Id?) -> Bool {
+  identical(@weights, before.weights) and every id: Id {
+    if id != except {
+      @has(id) == before.has(id)
+        and (every content: List<List<Text>> {
+          if before.holds(id, content) { @holds(id, content) }
+        })
+        and every later: Id {
+          if later != except and before.is_earlier(id, later) { @is_earlier(id, later) }
+        }
+    }
+  }
+}
+
+pub spec fn Index.field_count(self) -> Int { @weights.size }
+
+// How many tokens the records have, with each record counting as one more.
+pub spec fn Index.size(self) -> Int { @corpus.live_size }
+
+// The same for one record, or 0 if it isn't there.
+pub spec fn Index.size_of(self, id: Id) -> Int {
+  if @numbers.get(id) is some(record) { @corpus.record_size(record) } else { 0 }
+}
+
+// The size that a put would leave the index with.
+pub spec fn Index.size_with(self, id: Id, content: [List<Text>]) -> Int {
+  @size() - @size_of(id) + 1 + content.sum(tokens => Int(tokens.size))
+}
+
+// Whether `before` has become this index by being given one record, which is now the latest.
+pub spec fn Index.has_taken(self, before: Index<Id>, id: Id, content: [List<Text>]) -> Bool {
+  @holds(id, content)
+    and @has_records_of(before, id)
+    and @size() == before.size_with(id, content)
+    and every other: Id { other == id or not @has(other) or @is_earlier(other, id) }
+}
 
 // Makes an empty index whose records have one field for each weight. A field's scores are
 // multiplied by its weight.
 pub fn Index.new(weights: [F64]) -> Index<Id> fails BadWeight {
+  claim succeeds == every weight in weights { weight.is_finite() and weight >= 0.0 }
+  claim if succeeds {
+    result.field_count() == weights.size and result.count() == 0 and result.size() == 0
+  }
+
   if weights.find_where(weight => not (weight.is_finite() and weight >= 0.0)) is some(field) {
     fail BadWeight { field }
   }
@@ -69,7 +144,20 @@ pub fn Index.put<Id: Key + Copy + Owned, E>(
   fields: [Str],
   tokenize: fn(Str) -> List<Text> fails E,
 ) fails E | WrongFieldCount | Full {
-  claim if fails { identical(self, old self) } else { @has(id) }
+  claim if fails { identical(self, old self) } else { @has(id) and @has_records_of(old self, id) }
+  claim if fields.size != (old self).field_count() { fails WrongFieldCount }
+
+  // Any other record is accepted, so long as it can be tokenised and there's room.
+  claim every content: List<List<Text>> {
+    if content.size == fields.size == (old self).field_count()
+        and every at, text in fields { tokenize(text) returns tokens and tokens == content[at] } {
+      if (old self).size_with(id, content) <= corpus.max_size {
+        succeeds and @has_taken(old self, id, content)
+      } else {
+        fails Full
+      }
+    }
+  }
 
   if fields.size != @weights.size {
     fail WrongFieldCount { expected: @weights.size, given: fields.size }
@@ -80,6 +168,10 @@ pub fn Index.put<Id: Key + Copy + Owned, E>(
 
 // The limit is a parameter so that a test can reach it.
 fn Index.put_tokens(edit self, id: Id, fields: [List<Text>], limit: Int) {
+  proved require fields.size == @field_count() and limit <= corpus.max_size
+  claim fails == ((old self).size_with(id, fields) > limit)
+  claim if fails { identical(self, old self) } else { @has_taken(old self, id, fields) }
+
   if not @corpus.has_room(fields, @numbers.get(id), limit) { fail Full {} }
   @remove(id)
   @numbers[id] = @corpus.add(fields)
@@ -88,10 +180,14 @@ fn Index.put_tokens(edit self, id: Id, fields: [List<Text>], limit: Int) {
 
 // Deletes a record, and returns whether it was there.
 pub fn Index.remove(edit self, id: Id) -> ignorable Bool {
+  claim result == (old self).has(id) and not @has(id) and @has_records_of(old self, id)
+  claim @size() == (old self).size() - (old self).size_of(id)
+  claim result or identical(self, old self)
+
   record = @numbers.swap_remove(id) else return false
   @corpus.remove(record)
   @ids[record] = none
-  if @corpus.is_mostly_removed() { @compact() }
+  if @corpus.is_mostly_removed() { compact_all(edit @corpus, edit @numbers, edit @ids) }
   true
 }
 
@@ -99,14 +195,81 @@ pub fn Index.remove(edit self, id: Id) -> ignorable Bool {
 // It changes no search's answer. `put` and `remove` call it once more than half of the index is
 // waste, so you only need it to choose when that pause comes.
 pub fn Index.compact(edit self) {
-  @corpus.compact()
-  @ids.retain(id => id is not none)
-  @ids.shrink_to_fit()
-  @numbers.shrink_to_fit()
-  for record, slot in @ids {
-    id = slot else panic("the removed ids were just dropped")
-    @numbers[id] = u32(record)
+  claim @has_records_of(old self, none) and @size() == (old self).size()
+  claim @corpus.stored_size() == @size()
+
+  compact_all(edit @corpus, edit @numbers, edit @ids)
+}
+
+// This can't be a method, since `remove` calls it just when an Index's claim doesn't hold.
+fn compact_all<Id: Key + Copy + Owned>(
+  edit records: Corpus,
+  edit numbers: Map<Id, u32>,
+  edit ids: List<Id?>,
+) {
+  proved require are_linked(records, numbers, ids)
+  claim are_linked(records, numbers, ids) and records.is_compaction_of(old records)
+  claim every id: Id {
+    if (old numbers).get(id) is some(record) {
+      numbers.get(id) is some(new) and new == (old records).rank_of(record)
+    } else {
+      not numbers.has(id)
+    }
   }
+
+  proof ranks_of_ids(records, ids, ids.size)
+  records.compact()
+  ids.retain(id => id is not none)
+  ids.shrink_to_fit()
+  numbers.shrink_to_fit()
+  prove every at, slot in ids {
+    slot is some(id) and (old numbers).get(id) is some(was) and (old records).rank_of(was) == at
+  }
+
+  for record, slot in ids {
+    invariant numbers.size == old numbers.size
+      and every id: Id { numbers.has(id) == (old numbers).has(id) }
+    invariant every at in 0..record {
+      if ids[at] is some(id) { numbers.get(id) is some(new) and new == at }
+    }
+
+    id = slot else panic("the removed ids were just dropped")
+    numbers[id] = u32(record)
+  }
+
+  prove every id: Id {
+    if (old numbers).get(id) is some(was) {
+      new = (old records).rank_of(was)
+      new < ids.size and ids[new] == id and numbers.get(id) is some(number) and number == new
+    }
+  }
+
+  prove every id, record in numbers { record < ids.size and ids[record] == id } by {
+    prove (old numbers).has(id) and numbers.get(id) == record
+  }
+}
+
+// Dropping the removed ids moves each of the others to its record's new number.
+proof fn ranks_of_ids<Id: Key + Copy + Owned>(records: Corpus, ids: [Id?], end: Int) {
+  require 0 <= end <= ids.size == records.is_present.size
+  require every record, slot in ids { (slot is not none) == records.is_present[record] }
+
+  spec kept = ids[..end].filter(id => id is not none)
+
+  decreases end
+
+  claim kept.size == records.rank_of(end)
+  claim every record in 0..end {
+    ids[record] is none
+      or (records.rank_of(record) < kept.size
+        and identical(kept[records.rank_of(record)], ids[record]))
+  }
+
+  claim every at in 0..kept.size {
+    any record in 0..end { ids[record] is not none and records.rank_of(record) == at }
+  }
+
+  if end > 0 { ranks_of_ids(records, ids, end - 1) }
 }
 
 // Returns the `limit` best records that match, best first. Among equal scores, the record that was

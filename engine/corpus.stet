@@ -13,7 +13,7 @@ import ./numbering { is_renumbering, kept_before, renumbering }
 import ./postings { PostingList, no_record }
 import ./shard { Shard, count_holders, is_held, shard_count, shard_of }
 import ./texts { Texts, count_term }
-import ./vocabulary { Lookup, Vocabulary }
+import ./vocabulary { Lookup, Vocabulary, start_of }
 
 // The most that the records' sizes may add up to. As much again may be awaiting compaction, and
 // every number, count and position still fits in 32 bits.
@@ -62,7 +62,7 @@ pub type Corpus {
   claim @live_size == @record_count + @fields.sum(texts => texts.total())
 
   // All that's stored is counted, as live or as removed.
-  claim @live_size + @removed_size == @stored_size()
+  claim @removed_size >= 0 and @live_size + @removed_size == @stored_size()
 
   // Each list has just the postings that the texts call for, and its peaks cover them. Each term's
   // count of records is right too.
@@ -79,10 +79,33 @@ pub spec fn Corpus.record_size(self, record: Int) -> Int {
   1 + @fields.sum(texts => Int(texts.live_length(record)))
 }
 
-// Whether the records that `before` has still have their texts.
-pub spec fn Corpus.has_texts_of(self, before: Corpus) -> Bool {
-  @fields.size == before.fields.size
-    and every field, texts in @fields { texts.has_kept(before.fields[field]) }
+// Whether a record is present, with just these tokens in its fields.
+pub spec fn Corpus.holds(self, record: Int, content: [List<Text>]) -> Bool {
+  0 <= record < @is_present.size
+    and @is_present[record]
+    and content.size == @fields.size
+    and every field, tokens in content { @vocabulary.spells(@fields[field].text(record), tokens) }
+}
+
+// The number that compaction would give a record.
+pub spec fn Corpus.rank_of(self, record: Int) -> Int {
+  @is_present[..record.clamp(0, @is_present.size)].count(is_there => is_there)
+}
+
+// So `holds` says all that there is to say about a record's text.
+pub proof fn holds_one_content(corpus: Corpus, record: Int, a: [List<Text>], b: [List<Text>]) {
+  require corpus.holds(record, a), corpus.holds(record, b)
+  claim a == b and corpus.record_size(record) == 1 + a.sum(tokens => Int(tokens.size))
+
+  prove every field in 0..a.size {
+    every at in 0..a[field].size { a[field][at] == b[field][at] }
+  } by {
+    vocabulary.no_term_is_shared(corpus.vocabulary, a[field][at], b[field][at])
+  }
+
+  prove every field in 0..a.size { a[field] == b[field] }
+
+  sizes_add_up(corpus.fields, record, a)
 }
 
 pub fn Corpus.new(field_count: Size) -> Corpus {
@@ -127,6 +150,9 @@ fn Corpus.size_of(self, record: u32) -> Int {
 
 // Whether a record with these tokens would fit, once the one that it replaces has been removed.
 pub fn Corpus.has_room(self, fields: [List<Text>], replaced: u32?, limit: Int) -> Bool {
+  spec freed = if replaced is some(record) { @record_size(record) } else { 0 }
+  claim result == (@live_size - freed + 1 + fields.sum(tokens => Int(tokens.size)) <= limit)
+
   var size = @live_size + 1 + fields.sum(tokens => Int(tokens.size))
   if size > limit and replaced is some(record) { size -= @size_of(record) }
   size <= limit
@@ -136,14 +162,25 @@ pub fn Corpus.has_room(self, fields: [List<Text>], replaced: u32?, limit: Int) -
 pub fn Corpus.add(edit self, fields: [List<Text>]) -> u32 {
   require fields.size == @fields.size
   claim result == old @is_present.size and @is_present == old @is_present + [true]
-  claim @has_texts_of(old self) and @removed_size == old @removed_size
+  claim @fields.size == old @fields.size and @removed_size == old @removed_size
   claim @live_size == old @live_size + 1 + fields.sum(tokens => Int(tokens.size))
+  claim @holds(result, fields)
+  claim every record: u32 {
+    every content: List<List<Text>> {
+      if (old self).holds(record, content) { @holds(record, content) }
+    }
+  }
 
   record = u32(@is_present.size)
   @vocabulary.add(fields, edit @lookups, edit @terms)
   var start = 0
   for at, tokens in fields {
-    invariant start == fields[..at].sum(each => Int(each.size)) >= 0
+    invariant start == fields[..at].sum(each => Int(each.size)) and start == start_of(fields, at)
+    invariant every field in 0..at {
+      record < @fields[field].record_count()
+        and @vocabulary.spells(@fields[field].text(record), fields[field])
+    }
+
     invariant @fields.size == fields.size == @field_totals.size
     invariant @fields.sum(texts => texts.total())
       == (old @fields).sum(texts => texts.total()) + start
@@ -201,8 +238,13 @@ inline fn each_on_cores<T>(edit items: [T], work: Int, job: pure fn(Int, edit T)
 
 pub fn Corpus.remove(edit self, record: u32) {
   claim record < @is_present.size and @is_present == (old @is_present).with_item_at(record, false)
-  claim @has_texts_of(old self) and @stored_size() == (old self).stored_size()
+  claim @fields.size == old @fields.size and @stored_size() == (old self).stored_size()
   claim @live_size == old @live_size - (old self).record_size(record)
+  claim every other: u32 {
+    every content: List<List<Text>> {
+      if other != record and (old self).holds(other, content) { @holds(other, content) }
+    }
+  }
 
   for texts in @fields { texts.prefetch_start(record) }
   for texts in @fields { texts.prefetch_whole(record) }
@@ -247,10 +289,27 @@ pub fn Corpus.remove(edit self, record: u32) {
 // Compacting only then keeps its cost in proportion to what was removed.
 pub fn Corpus.is_mostly_removed(self) -> Bool { @removed_size > @live_size }
 
+// Whether this has the records that are present in `before`, in order, and stores nothing else.
+pub spec fn Corpus.is_compaction_of(self, before: Corpus) -> Bool {
+  @is_present.size == before.record_count
+    and (every is_there in @is_present { is_there })
+    and @stored_size() == @live_size == before.live_size
+    and @fields.size == before.fields.size
+    and (every j in 0..before.is_present.size {
+      every i in 0..j {
+        not before.is_present[i] or before.rank_of(i) < before.rank_of(j)
+      }
+    })
+    and every record: u32 {
+      every content: List<List<Text>> {
+        if before.holds(record, content) { @holds(before.rank_of(record), content) }
+      }
+    }
+}
+
 // Drops what removed records left behind. The others keep their order, and are numbered from 0.
 pub fn Corpus.compact(edit self) {
-  claim @is_present.size == old @record_count and every is_there in @is_present { is_there }
-  claim @stored_size() == @live_size == old @live_size and @fields.size == old @fields.size
+  claim @is_compaction_of(old self)
 
   @post_recent()
   spec before = self
@@ -274,6 +333,7 @@ pub fn Corpus.compact(edit self) {
   @is_present = List.filled(@record_count, true)
   (@posted_count, @removed_size) = (@record_count, 0)
   (@lookups, @terms) = ([], [])
+  proof contents_stay(before, self, new_records, new_terms)
 }
 
 // Moves each term that's kept to the shard and the row that its new number calls for.

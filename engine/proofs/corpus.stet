@@ -455,3 +455,34 @@ proof fn compaction_is_right(
     }
   }
 }
+
+proof fn sizes_add_up(fields: [Texts], record: Int, content: [List<Text>]) {
+  require content.size == fields.size,
+    every field, texts in fields { texts.live_length(record) == content[field].size }
+  decreases fields.size
+  claim fields.sum(texts => Int(texts.live_length(record)))
+    == content.sum(tokens => Int(tokens.size))
+
+  if fields.size > 0 {
+    sizes_add_up(fields[..fields.size - 1], record, content[..fields.size - 1])
+  }
+}
+
+proof fn contents_stay(before: Corpus, after: Corpus, new_records: [u32?], new_terms: [u32?]) {
+  require is_compacted(before, after.fields, new_records, new_terms)
+  require after.vocabulary.is_renumbered(before.vocabulary, new_terms)
+  require after.is_present.size == kept_before(new_records, new_records.size),
+    every is_there in after.is_present { is_there }
+  claim every record: u32 {
+    every content: List<List<Text>> {
+      if before.holds(record, content) { after.holds(before.rank_of(record), content) }
+    }
+  } by {
+    numbering.counts_the_kept(before.is_present, new_records, record)
+    numbering.numbers_rise(new_records)
+    new = before.rank_of(record)
+    prove every field in 0..content.size {
+      texts.is_renamed(before.fields[field].text(record), after.fields[field].text(new), new_terms)
+    }
+  }
+}

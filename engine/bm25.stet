@@ -15,11 +15,15 @@ pub fn rarity(matching: Int, total: Int) -> F64 {
 
 // Holds what depends on the collection as a whole. Each search makes its own, so none is stale.
 pub type Scorer { pub readonly scale: F64, pub readonly cost_per_token: F64 }
-  where scale >= 0.0 and 0.0 <= cost_per_token <= 1e10
+  where scale >= 0.0 and 1e-10 <= cost_per_token <= 1e10
+
+// This holds for any length that's part of the field's total.
+pub spec fn Scorer.suits(self, length: u32) -> Bool { @cost_per_token * F64(length) <= 1e10 }
 
 // `tokens` is the total length of the field over all of the `records`.
 pub fn Scorer.new(weight: F64, rarity_sum: F64, tokens: u32, records: u32) -> Scorer {
   require tokens >= 1, records >= 1
+  claim every length: u32 { length > tokens or result.suits(length) }
 
   average_length = F64(tokens) / F64(records)
   Scorer { scale: weight * rarity_sum * (k1 + 1.0), cost_per_token: k1 * b / average_length }
@@ -32,7 +36,7 @@ pub fn Scorer.new(weight: F64, rarity_sum: F64, tokens: u32, records: u32) -> Sc
 // field never score less.
 pub fn Scorer.score(self, count: u32, length: u32) -> F64 {
   require count >= 1
-  claim result >= 0.0
+  claim 0.0 <= result <= @scale
 
   @scale / (1.0 + @damping(length) / F64(count))
 }

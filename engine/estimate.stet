@@ -1,6 +1,8 @@
 // Scores in 32-bit floats, which a search uses to decide what it can drop. They take one division,
 // and can be added up in any order, since each decision leaves a margin for their rounding.
 
+part proofs/estimate
+
 import ./bm25 { Scorer }
 
 pub data Candidate { record: u32, estimate: F32 }
@@ -10,15 +12,32 @@ const least_scale = 1e-20
 
 // Converts between one search's scores and its estimates.
 //
-// The factor brings the highest scale to 1. If that's so large or small that true scores may
-// overflow or lose digits, the factor is 0. Estimates then rule nothing out, and true scores
-// decide.
+// The factor brings the highest scale to 1. If that's very large or small, or a score has very many
+// addends, the factor is 0. Estimates then rule nothing out, and true scores decide.
 pub type Units { factor: F64, addends: F64 }
+  claim @factor == 0.0 or (1e-31 <= @factor <= 1e31 and 0.0 <= @addends <= F64(most_addends))
+
+// The margins are proved within these limits.
+const widest_scale = 1e30
+const most_addends = 1 << 20
 
 // `addends` is the most numbers that a score is the sum of.
 pub fn Units.new(highest_scale: F64, addends: Size) -> Units {
-  factor = if 1e-280 < highest_scale < 1e280 { 1.0 / highest_scale } else { 0.0 }
-  Units { factor, addends: F64(addends) }
+  claim result.is_for(addends)
+  claim every scale: F64 {
+    if 0.0 <= scale <= highest_scale { result.can_scale(scale) }
+  }
+
+  is_usual = 1.0 / widest_scale < highest_scale < widest_scale and addends <= most_addends
+  Units { factor: if is_usual { 1.0 / highest_scale } else { 0.0 }, addends: F64(addends) }
+}
+
+pub spec fn Units.is_for(self, addends: Int) -> Bool {
+  @factor == 0.0 or (0 <= addends <= most_addends and @addends == F64(addends))
+}
+
+pub spec fn Units.can_scale(self, score: F64) -> Bool {
+  score >= 0.0 and (@factor == 0.0 or (score <= widest_scale and score * @factor <= 1.001))
 }
 
 // Each addition is off by at most half an epsilon, and each addend by a few. This allows for twice
@@ -61,9 +80,12 @@ pub inline fn Estimator.estimate(self, count: F32, length: F32) -> F32 {
 // pass one that falls just short, but never fails one that doesn't.
 pub type Cutoff { length_per_count: F32, allowance: F32 }
 
+// Dividing by less than this could overflow.
+const least_need: F32 = 1e-25
+
 // Solves the formula for the length, with a margin that's far wider than any rounding.
 pub fn Estimator.cutoff(self, need: F32) -> Cutoff {
-  if need <= 0.0 {
+  if need < least_need {
     return Cutoff { length_per_count: F32.infinity(), allowance: 0.0 }
   }
 
@@ -77,6 +99,46 @@ pub fn Estimator.cutoff(self, need: F32) -> Cutoff {
 pub inline fn Cutoff.passes(self, count: F32, length: F32) -> Bool {
   (length + @allowance < count * @length_per_count) & (length > 0.0)
 }
+
+// Rounding can give more occurrences a slightly lower estimate, so this adds a margin. The result
+// is at least the estimate for any count up to this one.
+pub inline fn Estimator.at_most(self, count: F32, length: F32) -> F32 {
+  @estimate(count, length) * 1.00001
+}
+
+// What the rest of a search relies on, for one posting. A length of `shorter` is one that's been
+// cut to fit, or a peak's.
+pub proof fn posting_is_safe(
+  units: Units,
+  scorer: Scorer,
+  count: u32,
+  length: u32,
+  more: u32,
+  shorter: u32,
+  need: F32,
+) {
+  require units.can_scale(scorer.scale),
+    scorer.suits(length),
+    1 <= count <= more,
+    1 <= shorter <= length
+
+  spec estimator = units.estimator(scorer)
+  spec estimate = estimator.estimate(F32(count), F32(length))
+  claim estimate >= least_estimate and units.is_estimate(estimate, scorer.score(count, length))
+  claim estimate <= estimator.at_most(F32(more), F32(length))
+  claim if estimate >= need { estimator.cutoff(need).passes(F32(more), F32(shorter)) }
+
+  estimator_is_close(units, scorer, count, length)
+  counts_convert(count, more)
+  counts_convert(shorter, length)
+  more_is_no_less(estimator.scale, estimator.cost_per_token, F32(count), F32(length), F32(more))
+  if estimate >= need {
+    cutoff_passes(estimator, F32(count), F32(length), F32(more), F32(shorter), need)
+  }
+}
+
+// No match has a lower estimate.
+pub const least_estimate: F32 = 1e-35
 
 pub inline fn drop_below(edit candidates: List<Candidate>, need: F32) {
   var size = 0

@@ -114,7 +114,12 @@ pub fn Matcher.add_estimates(
     @lead.add_dense(edit candidates, @estimator, @texts)
   } else {
     @lead.look_up(candidates, edit hits)
-    @confirm(edit hits, hit => candidates[hit.slot].estimate + @estimate(hit) >= need)
+    @confirm(
+      edit hits,
+      hit => candidates[hit.slot].estimate
+          + @estimator.at_most(F32(hit.count), F32(@texts.length(hit.record)))
+        >= need,
+    )
     for hit in hits { candidates[hit.slot].estimate += @estimate(hit) }
   }
 

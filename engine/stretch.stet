@@ -73,7 +73,7 @@ pub simd fn Work.lead_together(
   @candidates.clear()
   @sums.grow_to(table_size, 0.0)
   edit sums = @sums[..table_size]
-  least = max(need, 1e-35)  // A record that no leader has is left at 0.
+  least = max(need, estimate.least_estimate)  // A record that no leader has is left at 0.
   var carried = 0
   for at in leaders { matchers[at].seek(start) }
   for first in start / 64 * 64..end by table_size {

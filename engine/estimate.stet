@@ -1,7 +1,7 @@
 // Scores in 32-bit floats, which a search uses to decide what it can drop. They take one division,
 // and can be added up in any order, since each decision leaves a margin for their rounding.
 
-part proofs/estimate
+part proofs/estimate, proofs/margins
 
 import ./bm25 { Scorer }
 
@@ -33,7 +33,7 @@ pub fn Units.new(highest_scale: F64, addends: Size) -> Units {
 }
 
 pub spec fn Units.is_for(self, addends: Int) -> Bool {
-  @factor == 0.0 or (0 <= addends <= most_addends and @addends == F64(addends))
+  @factor == 0.0 or (0 <= addends <= most_addends and identical(@addends, F64(addends)))
 }
 
 pub spec fn Units.can_scale(self, score: F64) -> Bool {

@@ -140,6 +140,12 @@ pub proof fn posting_is_safe(
 // No match has a lower estimate.
 pub const least_estimate: F32 = 1e-35
 
+pub spec fn are_in_order(candidates: [Candidate]) -> Bool {
+  every j in 0..candidates.size {
+    every i in 0..j { candidates[i].record < candidates[j].record }
+  }
+}
+
 pub inline fn drop_below(edit candidates: List<Candidate>, need: F32) {
   var size = 0
   for at in 0..candidates.size {

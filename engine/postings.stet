@@ -1,6 +1,6 @@
 // Which records have one term in one field, and how often.
 
-part reading, proofs/postings
+part reading, proofs/postings, proofs/reading
 
 import masks
 import ./bm25 { Scorer }
@@ -129,6 +129,11 @@ pub spec fn PostingList.count_of(self, record: Int) -> u32 {
   if @place_size == 1 { return @count_at(record) }
   place = range_list(0, @places()).find_where(at => @record_of(at) == record) else return 0
   @count_at(place)
+}
+
+// The record that a place is for, or no_record past the last place.
+pub spec fn PostingList.next_record(self, place: Int) -> Int {
+  if place < @places() { @record_of(place) } else { no_record }
 }
 
 // Whether everything that the list knows of is for records before this one.
@@ -558,7 +563,7 @@ simd fn PostingList.unpack(self, edit all: List<Posting>) {
 
 // The record that a place is for, or no_record past the last place.
 pub inline fn PostingList.record_at(self, place: Size) -> Int {
-  claim result == if place < @places() { @record_of(place) } else { no_record }
+  claim result == @next_record(place)
 
   if place >= @place_count() { return no_record }
   if @is_dense() { place } else { @word_at(place) >> @count_bits }
@@ -571,6 +576,10 @@ pub fn PostingList.find(self, start: Size, record: Int) -> Size {
   claim start <= result <= @places()
   claim result == @places() or (@count_at(result) > 0 and @record_of(result) >= record)
   claim every place in start..result { @count_at(place) == 0 or @record_of(place) < record }
+  claim every each: u32 {
+    @count_of(each) == 0
+      or (each >= @next_record(result)) == (each >= max(@next_record(start), record))
+  }
 
   end = @place_count()
   if @is_dense() {

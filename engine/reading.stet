@@ -9,6 +9,36 @@ pub data Hit { record: u32, count: u32, slot: u32 }
 // What a dense list holds for a count that doesn't fit.
 const large_mark = 255
 
+pub spec fn are_rising(hits: [Hit]) -> Bool {
+  every j in 0..hits.size {
+    hits[j].count >= 1 and every i in 0..j { hits[i].record < hits[j].record }
+  }
+}
+
+// The hits with their new counts, and without those whose new count is 0.
+pub spec fn recounted(hits: [Hit], count_for: fn(Hit) -> u32) -> [Hit] {
+  hit = hits.last() else return []
+  earlier = recounted(hits[..hits.size - 1], count_for)
+  if count_for(hit) == 0 { earlier } else { earlier + [Hit { ..hit, count: count_for(hit) }] }
+}
+
+pub spec fn PostingList.narrowed(self, hits: [Hit]) -> [Hit] {
+  recounted(hits, hit => min(hit.count, @count_of(hit.record)))
+}
+
+// Whether there's a hit, with its slot, for just the candidates whose count isn't 0.
+pub spec fn are_hits_among(hits: [Hit], candidates: [Candidate], count_of: fn(u32) -> u32) -> Bool {
+  are_rising(hits)
+    and (every hit in hits {
+      hit.slot < candidates.size
+        and candidates[hit.slot].record == hit.record
+        and hit.count == count_of(hit.record)
+    })
+    and every slot, each in candidates {
+      count_of(each.record) == 0 or any hit in hits { hit.slot == slot }
+    }
+}
+
 const no_hit = Hit { record: 0, count: 0, slot: 0 }
 
 // Pushes the postings in a range of places that pass the cutoff, and perhaps a few with large
@@ -171,13 +201,31 @@ pub fn PostingList.add_dense(
   }
 }
 
-// Sets `hits` to the postings of these candidates, which have to be in order.
+// Sets `hits` to the postings of these candidates.
 pub fn PostingList.look_up(self, candidates: [Candidate], edit hits: List<Hit>) {
+  proved require estimate.are_in_order(candidates)
+  claim are_hits_among(hits, candidates, record => @count_of(record))
+
   // With far fewer postings than candidates, it's quicker to look for those among these.
   if candidates.size > 16 * Int(@size) and not @is_dense() {
     hits.clear()
     var slot: Size = 0
     for place in 0..Int(@size) {
+      invariant slot <= candidates.size and are_rising(hits)
+      invariant every at in 0..slot { candidates[at].record < @next_record(place) }
+      invariant every hit in hits {
+        hit.slot < candidates.size
+          and candidates[hit.slot].record == hit.record
+          and hit.count == @count_of(hit.record)
+          and hit.record < @next_record(place)
+      }
+
+      invariant every at, each in candidates {
+        @count_of(each.record) == 0
+          or each.record >= @next_record(place)
+          or any hit in hits { hit.slot == at }
+      }
+
       posting = @sparse_at(place)
       slot = rising.gallop(candidates, slot, posting.record, each => each.record)
       if candidates.get(slot)?.record != posting.record { continue }
@@ -190,15 +238,26 @@ pub fn PostingList.look_up(self, candidates: [Candidate], edit hits: List<Hit>) 
   hits.truncate(candidates.size)
   hits.grow_to(candidates.size, no_hit)
   for slot, each in candidates {
+    invariant hits.size == candidates.size
+    invariant every at in 0..slot {
+      hits[at].record == candidates[at].record
+        and hits[at].count == u32.max_value()
+        and hits[at].slot == at
+    }
+
     hits[slot] = Hit { record: each.record, count: u32.max_value(), slot: u32(slot) }
   }
 
+  spec all = hits
   @narrow(edit hits)
+  proof narrowed_has(self, all)
 }
 
-// Keeps the hits whose records are in this list too, and lowers each count to this list's. The hits
-// have to be in order.
+// Keeps the hits whose records are in this list too, and lowers each count to this list's.
 pub simd fn PostingList.narrow(self, edit hits: List<Hit>) {
+  proved require are_rising(hits)
+  claim hits == @narrowed(old hits)
+
   if @is_dense() { return @narrow_dense(edit hits) }
   if hits.size <= lanes { return @narrow_by_search(0, @size, edit hits) }
 
@@ -211,20 +270,44 @@ pub simd fn PostingList.narrow(self, edit hits: List<Hit>) {
   }
 }
 
-// Writes a hit at `size` with its count lowered to a posting's, and keeps it if that's its
+// Moves a hit down to `size` with its count lowered to a posting's, and keeps it if that's its
 // record's.
-inline fn keep_if_same(edit hits: [Hit], edit size: Int, hit: Hit, posting: Posting) {
+inline fn PostingList.keep_if_same(
+  self,
+  edit hits: [Hit],
+  edit size: Int,
+  at: Int,
+  posting: Posting,
+  _all: ProofOnly<List<Hit>>,
+) {
+  proved require at < _all.size and @is_narrowing(_all, hits, at, size) and are_rising(_all)
+  proved require @count_of(_all[at].record)
+    == if posting.record == _all[at].record { posting.count } else { 0 }
+  claim @is_narrowing(_all, hits, at + 1, size)
+
+  hit = hits[at]
   hits[size] = Hit { ..hit, count: min(hit.count, posting.count) }
   size += Int((posting.record == hit.record) & (posting.count > 0))
 }
 
 inline fn PostingList.narrow_dense(self, edit hits: List<Hit>) {
+  proved require @is_dense() and are_rising(hits)
+  claim hits == @narrowed(old hits)
+
   for hit in hits { @bytes.prefetch(hit.record) }
   var size = 0
   for at in 0..hits.size {
+    invariant @is_narrowing(old hits, hits, at, size)
+
     hit = hits[at]
     count = @full_count(hit.record, @bytes.get(hit.record) else 0)
-    keep_if_same(edit hits, edit size, hit, Posting { record: hit.record, count })
+    @keep_if_same(
+      edit hits,
+      edit size,
+      at,
+      Posting { record: hit.record, count },
+      proof_only(old hits),
+    )
   }
 
   hits.truncate(size)
@@ -235,40 +318,87 @@ const lanes = 16
 
 // Only the places from `start` to just before `end` may have the hits' records.
 inline fn PostingList.narrow_by_search(self, start: Size, end: Size, edit hits: List<Hit>) {
-  (bytes, step, place_mask, bits) = (@bytes[..], Int(@place_size), @place_mask(), @count_bits)
-  var from = start, size = 0
-  for base in 0..hits.size by lanes {
+  proved require not @is_dense() and are_rising(hits) and @is_range_for(start, end, hits)
+  claim hits == @narrowed(old hits)
+
+  var from = start, size = 0, base = 0
+  while base < hits.size {
+    invariant @is_narrowing(old hits, hits, base, size)
+    invariant base == hits.size or @is_range_for(from, end, (old hits)[base..])
+
     group = min(lanes, hits.size - base)
-    wanted = hits[base..base + group]
     to = if base + group == hits.size {
       end
     } else {
-      @find(from, Int(wanted[group - 1].record) + 1)
+      @find(from, Int(hits[base + group - 1].record) + 1)
     }
 
-    if from == to { continue }
-
-    // Each lane ends at the last place whose record isn't after its own, or else at `from`.
-    var offsets = [step * from; lanes], width = to - from
-    while width > 1 {
-      stride = step * (width / 2)
+    spec wanted = (old hits)[base..base + group]
+    prove hits[base..base + group] == wanted and @is_range_for(from, to, wanted)
+    if from == to {
+      proof none_is_kept(self, old hits, base, base + group)
+    } else {
+      offsets = @search_lanes(from, to, hits[base..base + group])
       for k in 0..group {
-        record = (bytes.load_le32(offsets[k] + stride) & place_mask) >> bits
-        offsets[k] += stride * Int(record <= wanted[k].record)
+        invariant @is_narrowing(old hits, hits, base + k, size)
+
+        posting = @posting_in(@word_from(offsets[k]))
+        prove wanted[k].record == (old hits)[base + k].record
+        @keep_if_same(edit hits, edit size, base + k, posting, proof_only(old hits))
       }
-
-      width -= width / 2
     }
 
-    for k in 0..group {
-      hit = hits[base + k]
-      keep_if_same(edit hits, edit size, hit, @posting_in(bytes.load_le32(offsets[k]) & place_mask))
-    }
-
-    from = to
+    (from, base) = (to, base + group)
   }
 
   hits.truncate(size)
+}
+
+// Each lane ends at the offset of the last place whose record isn't after its own, or else of
+// `from`.
+inline fn PostingList.search_lanes(self, from: Size, to: Size, wanted: [Hit]) -> [Int; lanes] {
+  proved require not @is_dense() and from < to <= @size and wanted.size <= lanes
+  claim every k in 0..wanted.size { @is_lane(result[k], 1, from, to, wanted[k].record) }
+
+  step = Int(@place_size)
+  var offsets = [step * from; lanes], width = to - from
+  while width > 1 {
+    invariant width >= 1
+      and every k in 0..wanted.size { @is_lane(offsets[k], width, from, to, wanted[k].record) }
+
+    stride = step * (width / 2)
+    for k in 0..wanted.size {
+      invariant every i in 0..wanted.size {
+        @is_lane(
+          offsets[i],
+          if i < k { width - width / 2 } else { width },
+          from,
+          to,
+          wanted[i].record,
+        )
+      }
+
+      record = @word_from(offsets[k] + stride) >> @count_bits
+      prove @is_offset(offsets[k] + stride)
+        and @place_at(offsets[k] + stride) == @place_at(offsets[k]) + width / 2
+      prove record == @record_of(@place_at(offsets[k]) + width / 2)
+      offsets[k] += stride * Int(record <= wanted[k].record)
+    }
+
+    width -= width / 2
+  }
+
+  offsets
+}
+
+// The word of the sparse place that starts at this byte.
+inline fn PostingList.word_from(self, offset: Int) -> u32 {
+  proved require not @is_dense() and @is_offset(offset)
+  claim result == word_in(@bytes, @place_size, @place_at(offset))
+
+  word = @bytes.load_le32(offset) & @place_mask()
+  proof word_is_loaded(@bytes, @place_size, @place_at(offset))
+  word
 }
 
 // A search takes about as long as copying this many postings to a table.
@@ -279,21 +409,41 @@ const table_size = 4096
 // Copies the postings of a window of records to a table, and looks up that window's hits. What
 // earlier windows left there does no harm, since it has other records.
 inline fn PostingList.narrow_by_table(self, start: Size, end: Size, edit hits: List<Hit>) {
-  (bytes, step, place_mask, bits) = (@bytes[..], Int(@place_size), @place_mask(), @count_bits)
+  proved require not @is_dense() and are_rising(hits) and @is_range_for(start, end, hits)
+  claim hits == @narrowed(old hits)
+
+  (step, bits) = (Int(@place_size), @count_bits)
   var words = [u32(0); table_size], offset = step * start, at = 0, size = 0
   words[0] = 1 << bits  // A 0 there would look like record 0.
+  proof blanks_are_harmless(bits)
   while at < hits.size {
+    invariant @is_narrowing(old hits, hits, at, size)
+      and @is_offset(offset)
+      and start <= @place_at(offset) <= end
+    invariant at == hits.size or @is_window(words, start, @place_at(offset), hits[at].record)
+
+    spec first = Int(hits[at].record)
     window_end = Int(hits[at].record) + table_size
     while offset < step * end {
-      word = bytes.load_le32(offset) & place_mask
+      invariant @is_offset(offset) and start <= @place_at(offset) <= end
+      invariant @is_window(words, start, @place_at(offset), first)
+
+      word = @word_from(offset)
+      prove word >> bits == @record_of(@place_at(offset))
       if word >> bits >= window_end { break }
+      spec before = words
       words[(word >> bits) % table_size] = word
+      proof window_fills(self, before, words, start, @place_at(offset), first)
       offset += step
     }
 
     while at < hits.size and hits[at].record < window_end {
-      hit = hits[at]
-      keep_if_same(edit hits, edit size, hit, @posting_in(words[hit.record % table_size]))
+      invariant @is_narrowing(old hits, hits, at, size)
+        and (at == hits.size or hits[at].record >= first)
+
+      posting = @posting_in(words[hits[at].record % table_size])
+      proof window_answers(self, words, start, @place_at(offset), first, hits[at].record)
+      @keep_if_same(edit hits, edit size, at, posting, proof_only(old hits))
       at += 1
     }
   }

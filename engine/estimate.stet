@@ -106,6 +106,24 @@ pub inline fn Estimator.at_most(self, count: F32, length: F32) -> F32 {
   @estimate(count, length) * 1.00001
 }
 
+pub spec fn Estimator.is_usable(self) -> Bool {
+  0.0 <= @scale <= 2.0 and 0.0 <= @cost_per_token <= 2e10
+}
+
+pub proof fn no_count_is_nothing(estimator: Estimator, length: u32) {
+  require estimator.is_usable()
+  claim estimator.estimate(0.0, F32(length)) == 0.0
+}
+
+// Whether a posting passes, and so does any that outdoes it.
+pub spec fn Cutoff.admits(self, count: u32, length: u32) -> Bool {
+  every more: u32 {
+    every shorter: u32 {
+      if more >= count and 1 <= shorter <= length { @passes(F32(more), F32(shorter)) }
+    }
+  }
+}
+
 // What the rest of a search relies on, for one posting. A length of `shorter` is one that's been
 // cut to fit, or a peak's.
 pub proof fn posting_is_safe(

@@ -79,7 +79,7 @@ pub fn Matcher.collect(edit self, start: Int, end: Int, need: F32, edit hits: Li
   (from, cutoff) = (@place, @estimator.cutoff(need))
   @seek(end)
   stop = if @lead.is_dense() { min(@place, end) } else { @place }
-  visited = @lead.collect(from, stop, cutoff, @texts.lengths, edit hits)
+  visited = @lead.collect(from, stop, cutoff, @texts.lengths, edit hits, proof_only(@texts))
   @confirm(edit hits, hit => cutoff.passes(F32(hit.count), F32(@texts.lengths[hit.record])))
   visited
 }

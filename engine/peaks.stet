@@ -7,7 +7,7 @@
 import masks
 import ./bm25 { Scorer }
 
-pub data Peak { count: u32, length: u32 } where count >= 1
+pub data Peak { count: u32, length: u32 } where count >= 1 and length >= 1
 
 fn Peak.covers(self, other: Peak) -> Bool { @count >= other.count and @length <= other.length }
 

@@ -135,7 +135,7 @@ test "collecting gives every posting in a range that passes" (
   list = pushed(postings)
   var hits = List<Hit>()
   stop = if list.is_dense() { min(end, list.place_count()) } else { list.find(0, end) }
-  _ = list.collect(list.find(0, start), stop, cutoff, lengths, edit hits)
+  _ = list.collect(list.find(0, start), stop, cutoff, lengths, edit hits, proof_only(Texts.new()))
 
   // A dense list may also give a posting whose count is too large to test.
   found = hits.map(hit => Posting { record: hit.record, count: hit.count })
@@ -184,7 +184,14 @@ test "each way of reading gives large counts and lengths their true estimates" {
   _ = list.add_to_table(0, 0, 320, estimator, texts, edit sums)
   expect sums == expected
 
-  _ = list.collect(0, postings.size, estimator.cutoff(expected[80]), texts.lengths, edit hits)
+  _ = list.collect(
+    0,
+    postings.size,
+    estimator.cutoff(expected[80]),
+    texts.lengths,
+    edit hits,
+    proof_only(texts),
+  )
   expect hits == [Hit { record: 80, count: 1000, slot: 0 }]
 }
 

@@ -51,27 +51,57 @@ pub simd fn PostingList.collect(
   cutoff: Cutoff,
   lengths: [u16],
   edit hits: List<Hit>,
+  _texts: ProofOnly<Texts>,
 ) -> Int {
+  proved require start <= stop <= @place_count() and hits.is_empty() and lengths == _texts.lengths
+  proved require @is_summarized(record => _texts.live_length(record))
+  claim are_rising(hits)
+  claim every hit in hits {
+    @next_record(start) <= hit.record < @next_record(stop)
+      and hit.count == @count_of(hit.record)
+      and _texts.live_length(hit.record) > 0
+  }
+
+  claim every record: u32 {
+    if @next_record(start) <= record < @next_record(stop) and @is_admitted(record, cutoff, _texts) {
+      any hit in hits { hit.record == record }
+    }
+  }
+
   block_count = @blocks().size
   var from = start, block = start / @block_size(), visited = 0
   while from < stop {
+    invariant start <= from <= stop and @is_collected(hits, start, from, cutoff, _texts)
+    invariant from == stop or (block >= 0 and @block_start(block) <= from < @block_start(block + 1))
+
     to = min((block + 1) * @block_size(), stop)
     if block >= block_count
         or @peaks_of(block, block + 1)
           .any(peak => cutoff.passes(F32(peak.count), F32(peak.length))) {
       if @is_dense() {
-        @collect_dense(from, to, cutoff, lengths, edit hits)
+        @collect_dense(from, to, cutoff, lengths, edit hits, proof_only(start), proof_only(_texts))
       } else {
-        @collect_sparse(from, to, cutoff, lengths, edit hits)
+        @collect_sparse(from, to, cutoff, lengths, edit hits, proof_only(start), proof_only(_texts))
       }
 
       visited += to - from
+    } else {
+      proof block_has_none(self, block, cutoff, _texts)
     }
 
     (from, block) = (to, block + 1)
   }
 
   visited
+}
+
+// Whether a record that hasn't been removed has a posting that the cutoff admits.
+pub spec fn PostingList.is_admitted(self, record: Int, cutoff: Cutoff, texts: Texts) -> Bool {
+  opaque
+
+  @count_of(record) > 0
+    and texts.live_length(record) > 0
+    and cutoff.admits(@count_of(record), texts.live_length(record))
 }
 
 inline fn PostingList.collect_sparse(
@@ -81,13 +111,25 @@ inline fn PostingList.collect_sparse(
   cutoff: Cutoff,
   lengths: [u16],
   edit hits: List<Hit>,
+  _start: ProofOnly<Size>,
+  _texts: ProofOnly<Texts>,
 ) {
+  proved require not @is_dense() and _start <= from <= to <= @places() and lengths == _texts.lengths
+  proved require @is_collected(hits, _start, from, cutoff, _texts)
+  claim @is_collected(hits, _start, to, cutoff, _texts)
+
   var size = hits.size
   hits.grow_by(to - from, no_hit)
   for place in from..to {
+    invariant 0 <= size <= hits.size and @is_collected(hits[..size], _start, place, cutoff, _texts)
+
     posting = @sparse_at(place)
+    spec before = hits[..size]
     hits[size] = Hit { record: posting.record, count: posting.count, slot: 0 }
-    size += Int(cutoff.passes(F32(posting.count), F32(lengths[posting.record])))
+    passes = cutoff.passes(F32(posting.count), F32(lengths[posting.record]))
+    proof test_is_safe(self, posting.record, cutoff, _texts)
+    size += Int(passes)
+    prove hits[..size] == if passes { before + [hits[before.size]] } else { before }
   }
 
   hits.truncate(size)
@@ -100,19 +142,91 @@ inline fn PostingList.collect_dense(
   cutoff: Cutoff,
   lengths: [u16],
   edit hits: List<Hit>,
+  _start: ProofOnly<Size>,
+  _texts: ProofOnly<Texts>,
 ) {
+  proved require @is_dense() and _start <= from < to <= @places() and lengths == _texts.lengths
+  proved require @is_collected(hits, _start, from, cutoff, _texts)
+  claim @is_collected(hits, _start, to, cutoff, _texts)
+
   for base in from / 64 * 64..to by 64 {
+    invariant base + 64 > from and @is_collected(hits, _start, max(from, base), cutoff, _texts)
+
     counts = @bytes[base..base + 64]
     sizes = lengths[base..base + 64]
-    var chosen = masks.bitmask_x64(k => cutoff.passes(F32(counts[k]), F32(sizes[k])))
+    var chosen =
+      masks.bitmask_x64(k => cutoff.passes(F32(counts[k]), F32(sizes[k])) & (counts[k] != 0))
     chosen |= masks.bitmask_x64(k => (counts[k] == large_mark) & (sizes[k] != 0))
-    chosen &= (u64.max_value() <<% max(from - base, 0))
-      & (u64.max_value() >> max(base + 64 - to, 0))
+    prove every k in 0..64 {
+      if has_bit(chosen, k) {
+        counts[k] != 0 and _texts.live_length(base + k) > 0
+      } else {
+        not @is_admitted(base + k, cutoff, _texts)
+      }
+    } by {
+      test_is_safe(self, base + k, cutoff, _texts)
+    }
+
+    spec passing = chosen
+    chosen &= bits_between(from - base, to - base)
+    spec var done = max(from, base)
     while chosen != 0 {
+      invariant max(from, base) <= done <= min(base + 64, to)
+        and @is_collected(hits, _start, done, cutoff, _texts)
+      invariant every k in 0..64 {
+        has_bit(chosen, k) == (done <= base + k < to and has_bit(passing, k))
+      }
+
       k = masks.first_set_bit(chosen)
+      prove every place in done..base + k {
+        not has_bit(chosen, place - base) and not @is_admitted(place, cutoff, _texts)
+      }
+
       record = u32(base + k)
       hits.push(Hit { record, count: @full_count(record, counts[k]), slot: 0 })
+      spec done = base + k + 1
       chosen = masks.clear_first_set_bit(chosen)
+    }
+
+    prove every place in done..min(base + 64, to) {
+      not has_bit(chosen, place - base) and not @is_admitted(place, cutoff, _texts)
+    }
+
+    prove @is_collected(hits, _start, min(base + 64, to), cutoff, _texts)
+  }
+}
+
+inline fn bits_between(from: Int, to: Int) -> u64 {
+  require from < 64, to > 0
+  claim every k in 0..64 { has_bit(result, k) == (from <= k < to) }
+
+  (u64.max_value() <<% max(from, 0)) & (u64.max_value() >> max(64 - to, 0))
+}
+
+// What a record adds to a sum of estimates, which is 0 if it has no posting or has been removed.
+pub spec fn PostingList.estimate_of(self, record: Int, estimator: Estimator, texts: Texts) -> F32 {
+  opaque
+
+  (count, length) = (@count_of(record), texts.live_length(record))
+  if count == 0 or length == 0 { 0.0 } else { estimator.estimate(F32(count), F32(length)) }
+}
+
+// Whether the estimates of the records in `from..to` have been added to a table.
+pub spec fn PostingList.has_added(
+  self,
+  before: [F32],
+  sums: [F32],
+  first: Int,
+  from: Int,
+  to: Int,
+  estimator: Estimator,
+  texts: Texts,
+) -> Bool {
+  sums.size == before.size and every at in 0..sums.size {
+    if from <= first + at < to and @count_of(first + at) > 0 {
+      sums[at] == before[at] + @estimate_of(first + at, estimator, texts)
+    } else {
+      sums[at] == before[at]
     }
   }
 }
@@ -128,6 +242,13 @@ pub inline fn PostingList.add_to_table(
   texts: Texts,
   edit sums: [F32],
 ) -> Size {
+  proved require @can_add(start, first, end, estimator, texts, sums)
+  claim start <= result <= @place_count()
+    and @has_added(old sums, sums, first, @next_record(start), end, estimator, texts)
+  claim every record: u32 {
+    @count_of(record) == 0 or (record >= @next_record(result)) == (record >= end)
+  }
+
   if @is_dense() {
     return @add_dense_to_table(start, first, end, estimator, texts, edit sums)
   }
@@ -137,8 +258,25 @@ pub inline fn PostingList.add_to_table(
   var at = step * start
   stop = step * Int(@size)
   while at < stop {
+    spec place = @place_at(at)
+
+    invariant @is_offset(at)
+      and start <= place <= @places()
+      and (place == start or @record_of(place - 1) < end)
+    invariant @has_added(
+      old sums,
+      sums,
+      first,
+      @next_record(start),
+      @next_record(place),
+      estimator,
+      texts,
+    )
+
     word = bytes.load_le32(at) & place_mask
+    proof word_is_loaded(@bytes, @place_size, place)
     record = word >> bits
+    prove record == @record_of(place) and word & mask == @stored_at(place)
     if record >= end { break }
     bytes.prefetch(at + 256)
     var count = word & mask, length = u32(lengths[record])
@@ -146,7 +284,12 @@ pub inline fn PostingList.add_to_table(
       (count, length) = (@full_count(record, count), texts.length(record))
     }
 
-    sums[record - first] += estimator.estimate(F32(count * u32(length != 0)), F32(length))
+    prove count == @count_of(record) and length == texts.live_length(record)
+    added = estimator.estimate(F32(count * u32(length != 0)), F32(length))
+    spec before = sums
+    sums[record - first] += added
+    proof estimate_is_added(self, record, estimator, texts, before[record - first], added)
+    proof place_is_added(self, old sums, before, sums, first, start, place, estimator, texts)
     at += step
   }
 
@@ -162,29 +305,99 @@ inline fn PostingList.add_dense_to_table(
   texts: Texts,
   edit sums: [F32],
 ) -> Size {
+  proved require @is_dense() and @can_add(start, first, end, estimator, texts, sums)
+  claim result == min(end, @places())
+    and @has_added(old sums, sums, first, start, end, estimator, texts)
+
   stop = min(end, @place_count())
   for base in start / 64 * 64..stop by 64 {
-    (counts, lengths) = (@bytes[base..base + 64], texts.lengths[base..base + 64])
+    invariant base + 64 > start and @has_added(old sums, sums, first, start, base, estimator, texts)
+
+    spec before = sums
     edit row = sums[base - first..base - first + 64]
-    if base >= start
-        and base + 64 <= stop
-        and masks.bitmask_x64(k => (counts[k] == large_mark) | (lengths[k] == long_length)) == 0 {
-      for k in 0..64 {
-        count = if lengths[k] == 0 { 0 } else { counts[k] }
-        row[k] += estimator.estimate(F32(count), F32(lengths[k]))
-      }
-
-      continue
+    if base >= start and base + 64 <= stop and @is_plain(base, texts) {
+      @add_plain_row(base, estimator, texts, edit row)
+    } else {
+      @add_row(base, max(base, start), min(base + 64, stop), estimator, texts, edit row)
     }
 
-    for record in u32(max(base, start))..u32(min(base + 64, stop)) {
-      if lengths[record - base] == 0 { continue }
-      count = @full_count(record, counts[record - base])
-      row[record - base] += estimator.estimate(F32(count), F32(texts.length(record)))
-    }
+    prove @has_added(
+      before[base - first..base - first + 64],
+      sums[base - first..base - first + 64],
+      base,
+      max(base, start),
+      min(base + 64, stop),
+      estimator,
+      texts,
+    )
+    proof row_is_added(self, old sums, before, sums, first, start, base, stop, estimator, texts)
   }
 
   stop
+}
+
+// Whether 64 records' counts and lengths all fit where they're usually kept.
+inline fn PostingList.is_plain(self, base: Int, texts: Texts) -> Bool {
+  proved require @is_dense()
+  claim if result { @are_plain(base, texts) }
+
+  (counts, lengths) = (@bytes[base..base + 64], texts.lengths[base..base + 64])
+  large = masks.bitmask_x64(k => (counts[k] == large_mark) | (lengths[k] == long_length))
+  prove every k in 0..64 {
+    has_bit(large, k)
+      or (counts[k] == @count_of(base + k) and lengths[k] == texts.live_length(base + k))
+  }
+
+  large == 0
+}
+
+inline fn PostingList.add_plain_row(
+  self,
+  base: Int,
+  estimator: Estimator,
+  texts: Texts,
+  edit row: [F32],
+) {
+  proved require @are_plain(base, texts)
+    and row.size == 64
+    and are_sums(row)
+    and @has_estimates(estimator, texts)
+  claim @has_added(old row, row, base, base, base + 64, estimator, texts)
+
+  (counts, lengths) = (@bytes[base..base + 64], texts.lengths[base..base + 64])
+  for k in 0..64 {
+    invariant @has_added(old row, row, base, base, base + k, estimator, texts)
+
+    count = if lengths[k] == 0 { 0 } else { counts[k] }
+    added = estimator.estimate(F32(count), F32(lengths[k]))
+    proof estimate_is_added(self, base + k, estimator, texts, row[k], added)
+    row[k] += added
+  }
+}
+
+inline fn PostingList.add_row(
+  self,
+  base: Int,
+  from: Int,
+  to: Int,
+  estimator: Estimator,
+  texts: Texts,
+  edit row: [F32],
+) {
+  proved require @is_dense()
+    and 0 <= base <= from <= to <= base + row.size
+    and are_sums(row)
+    and @has_estimates(estimator, texts)
+  claim @has_added(old row, row, base, from, to, estimator, texts)
+
+  for record in from..to {
+    invariant @has_added(old row, row, base, from, record, estimator, texts)
+
+    (count, length) = (@full_count(u32(record), @bytes[record]), texts.length(u32(record)))
+    added = estimator.estimate(F32(count * u32(length != 0)), F32(length))
+    proof estimate_is_added(self, record, estimator, texts, row[record - base], added)
+    row[record - base] += added
+  }
 }
 
 // Adds a dense list's estimate to each candidate.
@@ -194,8 +407,19 @@ pub fn PostingList.add_dense(
   estimator: Estimator,
   texts: Texts,
 ) {
+  proved require @is_dense()
+  claim every at, each in candidates { @is_raised((old candidates)[at], each, estimator, texts) }
+
   for each in candidates { @bytes.prefetch(each.record) }
-  for edit each in candidates {
+  for at, edit each in candidates {
+    invariant every i, other in candidates {
+      if i < at {
+        @is_raised((old candidates)[i], other, estimator, texts)
+      } else {
+        identical(other, (old candidates)[i])
+      }
+    }
+
     count = @full_count(each.record, @bytes.get(each.record) else 0)
     each.estimate += estimator.estimate(F32(count), F32(texts.length(each.record)))
   }

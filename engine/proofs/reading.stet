@@ -167,3 +167,199 @@ proof fn window_answers(
       0
     }
 }
+
+// Whether these are postings of the places in `start..done`, with all that the cutoff admits.
+spec fn PostingList.is_collected(
+  self,
+  hits: [Hit],
+  start: Int,
+  done: Int,
+  cutoff: Cutoff,
+  texts: Texts,
+) -> Bool {
+  are_rising(hits)
+    and (every hit in hits {
+      @next_record(start) <= hit.record < @next_record(done)
+        and hit.count == @count_of(hit.record)
+        and texts.live_length(hit.record) > 0
+    })
+    and every place in start..done {
+      not @is_admitted(@record_of(place), cutoff, texts)
+        or any hit in hits { hit.record == @record_of(place) }
+    }
+}
+
+// A length that's been cut to 16 bits is safe to test.
+proof fn test_is_safe(list: PostingList, record: Int, cutoff: Cutoff, texts: Texts) {
+  require 0 <= record < texts.lengths.size
+
+  spec length = texts.lengths[record]
+  claim (length > 0) == (texts.live_length(record) > 0) and (F32(length) > 0.0) == (length > 0)
+  claim if list.is_admitted(record, cutoff, texts) {
+    length > 0
+      and list.count_of(record) > 0
+      and cutoff.passes(F32(list.count_of(record)), F32(length))
+  }
+
+  unfold list.is_admitted(record, cutoff, texts)
+  prove identical(F32(length), F32(u32(length)))
+}
+
+proof fn block_has_none(list: PostingList, block: Int, cutoff: Cutoff, texts: Texts) {
+  require 0 <= block < list.block_count(), list.is_summarized(record => texts.live_length(record))
+  require every peak in list.peaks_between(block, block + 1) {
+    not cutoff.passes(F32(peak.count), F32(peak.length))
+  }
+
+  claim every place in list.block_start(block)..list.block_start(block + 1) {
+    not list.is_admitted(list.record_of(place), cutoff, texts)
+  } by {
+    record = list.record_of(place)
+    unfold list.is_admitted(record, cutoff, texts)
+    prove list.first_record(block) <= record < list.first_record(block + 1)
+    prove is_covered(
+      list.peaks_between(block, block + 1),
+      list.count_of(u32(record)),
+      texts.live_length(u32(record)),
+    )
+  }
+}
+
+pub spec fn are_sums(sums: [F32]) -> Bool {
+  every sum in sums { sum >= 0.0 }
+}
+
+// Whether the table has room for the postings from `start` on that are before `end`.
+pub spec fn PostingList.can_add(
+  self,
+  start: Int,
+  first: Int,
+  end: Int,
+  estimator: Estimator,
+  texts: Texts,
+  sums: [F32],
+) -> Bool {
+  0 <= start <= @places()
+    and 0 <= first <= @next_record(start) < end <= no_record
+    and are_sums(sums)
+    and @has_estimates(estimator, texts)
+}
+
+pub spec fn PostingList.has_estimates(self, estimator: Estimator, texts: Texts) -> Bool {
+  estimator.is_usable() and every record: Int { @estimate_of(record, estimator, texts) >= 0.0 }
+}
+
+proof fn estimate_is_added(
+  list: PostingList,
+  record: Int,
+  estimator: Estimator,
+  texts: Texts,
+  sum: F32,
+  added: F32,
+) {
+  spec length = texts.live_length(record)
+
+  require list.has_estimates(estimator, texts), sum >= 0.0, 0 <= record <= 1 << 56
+  require identical(
+    added,
+    estimator.estimate(F32(if length == 0 { 0 } else { list.count_of(record) }), F32(length)),
+  )
+
+  claim list.count_of(record) > 0 or sum + added == sum
+  claim sum + added == sum + list.estimate_of(record, estimator, texts)
+
+  unfold list.estimate_of(record, estimator, texts)
+  estimate.no_count_is_nothing(estimator, length)
+}
+
+proof fn place_is_added(
+  list: PostingList,
+  blank: [F32],
+  before: [F32],
+  after: [F32],
+  first: Int,
+  start: Int,
+  place: Int,
+  estimator: Estimator,
+  texts: Texts,
+) {
+  spec record = list.record_of(place)
+  spec at = record - first
+
+  require list.place_size != 1,
+    0 <= start <= place < list.places(),
+    are_sums(blank),
+    list.has_estimates(estimator, texts)
+  require list.has_added(blank, before, first, list.next_record(start), record, estimator, texts)
+  require 0 <= at < before.size == after.size,
+    after[at] == before[at] + list.estimate_of(record, estimator, texts)
+  require every i in 0..after.size { i == at or identical(after[i], before[i]) }
+
+  claim list.has_added(
+    blank,
+    after,
+    first,
+    list.next_record(start),
+    list.next_record(place + 1),
+    estimator,
+    texts,
+  )
+
+  prove list.next_record(start) <= record < list.next_record(place + 1)
+    and list.count_of(record) > 0
+  prove every other in record + 1..list.next_record(place + 1) { list.count_of(other) == 0 }
+  prove before[at] == blank[at] >= 0.0
+  prove after[at] == blank[at] + list.estimate_of(record, estimator, texts)
+}
+
+spec fn PostingList.are_plain(self, base: Int, texts: Texts) -> Bool {
+  0 <= base <= min(@bytes.size, texts.lengths.size) - 64 and every at in base..base + 64 {
+    @bytes[at] == @count_of(at) and texts.lengths[at] == texts.live_length(at)
+  }
+}
+
+proof fn row_is_added(
+  list: PostingList,
+  blank: [F32],
+  before: [F32],
+  after: [F32],
+  first: Int,
+  start: Int,
+  base: Int,
+  stop: Int,
+  estimator: Estimator,
+  texts: Texts,
+) {
+  spec at = base - first
+
+  require 0 <= at <= before.size - 64, after.size == before.size, base < stop, are_sums(blank)
+  require list.has_added(blank, before, first, start, base, estimator, texts)
+  require list.has_added(
+    before[at..at + 64],
+    after[at..at + 64],
+    base,
+    max(base, start),
+    min(base + 64, stop),
+    estimator,
+    texts,
+  )
+  require every i in 0..after.size { at <= i < at + 64 or identical(after[i], before[i]) }
+
+  claim list.has_added(blank, after, first, start, min(base + 64, stop), estimator, texts)
+
+  prove every i in at..at + 64 {
+    identical(after[i], after[at..at + 64][i - at])
+      and identical(before[i], before[at..at + 64][i - at])
+  }
+}
+
+pub spec fn PostingList.is_raised(
+  self,
+  before: Candidate,
+  after: Candidate,
+  estimator: Estimator,
+  texts: Texts,
+) -> Bool {
+  added = estimator.estimate(F32(@count_of(before.record)), F32(texts.live_length(before.record)))
+  after.record == before.record and identical(after.estimate, before.estimate + added)
+}

@@ -68,6 +68,8 @@ const base_cost = F32(bm25.base_cost)
 pub fn Estimator.unset() -> Estimator { Estimator { scale: 0.0, cost_per_token: 1.0 } }
 
 pub fn Units.estimator(self, scorer: Scorer) -> Estimator {
+  claim if @can_scale(scorer.scale) { result.is_usable() }
+
   Estimator { scale: @estimate(scorer.scale), cost_per_token: F32(scorer.cost_per_token) }
 }
 
@@ -165,8 +167,19 @@ pub spec fn are_in_order(candidates: [Candidate]) -> Bool {
 }
 
 pub inline fn drop_below(edit candidates: List<Candidate>, need: F32) {
+  claim identical(candidates, (old candidates).filter(each => each.estimate >= need))
+  claim if are_in_order(old candidates) { are_in_order(candidates) }
+
   var size = 0
   for at in 0..candidates.size {
+    invariant 0 <= size <= at
+      and candidates.size == old candidates.size
+      and identical(candidates[at..], (old candidates)[at..])
+    invariant identical(
+      candidates[..size],
+      (old candidates)[..at].filter(each => each.estimate >= need),
+    )
+
     each = candidates[at]
     candidates[size] = each
     size += Int(each.estimate >= need)

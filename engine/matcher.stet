@@ -1,8 +1,11 @@
 // Finds and scores one phrase in one field. A single word is a phrase of one token.
 
+part proofs/matcher
+
 import ./bm25 { Scorer }
+import ./column { Column, are_candidates, estimate_in, has_followed, is_there }
 import ./estimate { Candidate, Estimator, Units }
-import ./postings { Hit, PostingList }
+import ./postings { Hit, PostingList, are_hits_among, are_rising, no_record, recounted }
 import ./texts { Texts, occurrences_in }
 
 // The phrase's rarest token is its lead, and the others follow, from rare to common. A phrase
@@ -22,10 +25,68 @@ pub type Matcher {
   place: Size = 0,
   block: Size = 0,
   pub readonly record: Int = 0,
+
+  pub readonly column: ProofOnly<Column>,
+  units: ProofOnly<Units> = proof_only(Units.new(0.0, 0)),
+}
+  claim @column.is_sound()
+    and identical(@column.texts, @texts)
+    and identical(@column.scorer, @scorer)
+  claim is_lead(@lead, @column) and every follower in @followers { has_room_for(follower, @column) }
+  claim if @phrase.is_empty() { is_whole(@lead, @column) } else { @phrase == @column.terms }
+  claim @place <= @lead.place_count() and @record <= @lead.next_record(@place)
+
+// Whether it's been prepared for these units, and stands for this column.
+pub spec fn Matcher.is_for(self, column: Column, units: Units) -> Bool {
+  identical(@column, column) and identical(@units, units) and @is_prepared()
 }
 
-pub fn Matcher.of_word(list: read PostingList, texts: read Texts, scorer: Scorer) -> Matcher {
-  Matcher { lead: list, followers: [], phrase: [], texts, scorer }
+pub spec fn Matcher.is_prepared(self) -> Bool {
+  @column.fits(@units)
+    and identical(@estimator, @units.estimator(@scorer))
+    and is_ceiling(@ceiling, @column)
+}
+
+pub spec fn is_ceiling(ceiling: F64, column: Column) -> Bool {
+  ceiling >= 0.0 and every record: u32 { column.score(record) <= ceiling }
+}
+
+// Whether it has passed over no record from this one on.
+pub spec fn Matcher.is_before(self, start: Int) -> Bool {
+  @block <= @lead.block_count() and @lead.first_record(@block) <= start and every record: u32 {
+    record < start or @lead.count_of(record) == 0 or record >= @lead.next_record(@place)
+  }
+}
+
+// Whether it has passed over all of the earlier ones too.
+pub spec fn Matcher.is_at(self, start: Int) -> Bool {
+  @is_before(start) and @record == @lead.next_record(@place) and @record >= min(start, no_record)
+}
+
+// Whether only its position and its bound have changed.
+pub spec fn Matcher.is_moved(self, before: Matcher) -> Bool {
+  identical(@column, before.column)
+    and identical(@units, before.units)
+    and identical(@estimator, before.estimator)
+    and identical(@ceiling, before.ceiling)
+    and @phrase == before.phrase
+}
+
+pub fn Matcher.of_word(
+  list: read PostingList,
+  texts: read Texts,
+  scorer: Scorer,
+  column: ProofOnly<Column>,
+) -> Matcher {
+  proved require column.is_sound()
+    and identical(column.texts, texts)
+    and identical(column.scorer, scorer)
+  proved require column.terms.size == 1
+    and list.is_list_for(texts, column.terms[0], column.is_present.size)
+  claim identical(result.column, column) and result.is_before(0)
+
+  proof list_leads(list, column, 0)
+  Matcher { lead: list, followers: [], phrase: [], texts, scorer, column }
 }
 
 // Takes the list and the term of each of the phrase's tokens.
@@ -34,11 +95,24 @@ pub fn Matcher.of_phrase(
   phrase: [u32],
   texts: read Texts,
   scorer: Scorer,
+  column: ProofOnly<Column>,
 ) -> Matcher {
+  proved require column.is_sound()
+    and identical(column.texts, texts)
+    and identical(column.scorer, scorer)
+  proved require column.terms == phrase and lists.size == phrase.size
+  proved require every at, list in lists {
+    list.is_list_for(texts, phrase[at], column.is_present.size)
+  }
+
+  claim identical(result.column, column) and result.is_before(0)
+
+  prove every at, list in lists { is_lead(list, column) } by { list_leads(list, column, at) }
   var followers = lists
   followers.sort_with((a, b) => a.size < b.size)
+  prove every list in followers { is_lead(list, column) }
   lead = followers.remove(0)
-  Matcher { lead, followers, phrase, texts, scorer }
+  Matcher { lead, followers, phrase, texts, scorer, column }
 }
 
 // How many postings there are to read.
@@ -52,53 +126,144 @@ pub fn Matcher.prefetch(self) { @lead.prefetch_tail() }
 
 // A matcher that's scored needs this first.
 pub fn Matcher.prepare(edit self, units: Units) {
-  @estimator = units.estimator(@scorer)
-  @ceiling = @lead.ceiling(@scorer, record => @texts.length(record))
+  proved require units.can_scale(@scorer.scale) and @is_before(0)
+  claim @is_for(old @column, units) and @is_before(0)
+
+  ceiling = @lead.ceiling(@scorer, record => @texts.length(record))
+  proof postings.lengths_agree(@lead, @texts)
+  prove every record: u32 { @column.score(record) <= ceiling } by {
+    scores_no_more(@lead, @column, record)
+    prove @lead.score_of(record, @scorer, each => @texts.length(each)) <= ceiling
+  }
+
+  (@estimator, @ceiling, @units) = (units.estimator(@scorer), ceiling, proof_only(units))
 }
 
 // Moves to the lead's first posting for this record or a later one.
 pub fn Matcher.seek(edit self, record: Int) {
-  if @lead.record_at(@place) < record or @lead.is_dense() { @place = @lead.find(@place, record) }
-  @record = @lead.record_at(@place)
+  claim identical(self, Matcher { ..old self, place: @place, record: @record })
+  claim @record == @lead.next_record(@place) >= min(record, no_record) and @place >= old @place
+  claim every start: Int {
+    if (old self).is_before(start) { @is_before(max(start, record)) }
+  }
+
+  place = if @lead.record_at(@place) < record or @lead.is_dense() {
+    @lead.find(@place, record)
+  } else {
+    @place
+  }
+
+  (@place, @record) = (place, @lead.record_at(place))
 }
 
-pub fn Matcher.rewind(edit self) { (@place, @record) = (0, 0) }
+pub fn Matcher.rewind(edit self) {
+  claim @is_moved(old self) and @is_before(0)
+
+  (@place, @block, @record) = (0, 0, 0)
+}
 
 // Sets `bound`. Each stretch has to come after the last.
 pub fn Matcher.bound_stretch(edit self, start: Int, end: Int) {
+  proved require @is_prepared() and @is_before(start) and start >= 0
+  claim @is_moved(old self) and @is_before(start) and @record == old @record
+  claim @bound >= 0.0 and every record: u32 {
+    if start <= record < end { @column.score(record) <= @bound }
+  }
+
   @block = @lead.find_block(@block, start)
-  @bound = if @record >= end { 0.0 } else { @lead.bound(@block, end, @scorer) else @ceiling }
+  if @record >= end {
+    @bound = 0.0
+  } else if @lead.bound(@block, end, @scorer) is some(bound) {
+    proof postings.bound_is_safe(@lead, @block, end, @scorer, record => @texts.live_length(record))
+    prove every record: u32 {
+      if start <= record < end { @column.score(record) <= bound }
+    } by {
+      scores_no_more(@lead, @column, record)
+    }
+
+    @bound = bound
+  } else {
+    @bound = @ceiling
+  }
 }
 
 // Sets `hits` to the records in a stretch that have the phrase, and moves past them. It may leave
 // out any whose estimate is less than `need`. Returns how many places it read.
 pub fn Matcher.collect(edit self, start: Int, end: Int, need: F32, edit hits: List<Hit>) -> Int {
+  proved require @is_prepared() and @is_before(start) and 0 <= start <= end <= no_record
+  claim @is_moved(old self) and @is_before(end) and are_rising(hits)
+  claim every hit in hits {
+    start <= hit.record < end and hit.count == @column.count(hit.record)
+  }
+
+  claim every record: u32 {
+    if start <= record < end and @column.count(record) > 0 and @estimate_of(record) >= need {
+      any hit in hits { hit.record == record }
+    }
+  }
+
   hits.clear()
   @seek(start)
   if @record >= end { return 0 }
   (from, cutoff) = (@place, @estimator.cutoff(need))
   @seek(end)
   stop = if @lead.is_dense() { min(@place, end) } else { @place }
+  prove every record: u32 {
+    @lead.count_of(record) == 0
+      or (@lead.next_record(from) <= record < @lead.next_record(stop)) == (start <= record < end)
+  }
+
   visited = @lead.collect(from, stop, cutoff, @texts.lengths, edit hits, proof_only(@texts))
+  prove every record: u32 {
+    if @column.count(record) > 0 and @estimate_of(record) >= need {
+      @lead.is_admitted(record, cutoff, @texts) and @is_let_through(cutoff, record)
+    }
+  } by {
+    cutoff_admits(self, need, record)
+  }
+
   @confirm(edit hits, hit => cutoff.passes(F32(hit.count), F32(@texts.lengths[hit.record])))
   visited
 }
 
+pub spec fn Matcher.estimate_of(self, record: Int) -> F32 { @column.estimate(@units, record) }
+
 // Adds a word's estimates to a table that starts at the record `first`, and moves on to `end`.
 // Returns how many places it read.
-pub inline fn Matcher.add_to_table(edit self, first: Int, end: Int, edit sums: [F32]) -> Int {
+pub inline fn Matcher.add_to_table(
+  edit self,
+  first: Int,
+  end: Int,
+  edit sums: [F32],
+  _start: ProofOnly<Int>,
+) -> Int {
+  proved require @is_prepared() and @is_at(_start) and not @is_phrase() and postings.are_sums(sums)
+  proved require 0 <= first <= _start <= end <= no_record
+  claim @is_moved(old self) and @is_at(end) and not @is_phrase()
+  claim every at, sum in sums {
+    sum == (old sums)[at] + if _start <= first + at < end { @estimate_of(first + at) } else { 0.0 }
+  }
+
+  proof word_estimates(self)
   if @record >= end { return 0 }
   from = @place
-  @place = @lead.add_to_table(from, first, end, @estimator, @texts, edit sums)
-  @record = @lead.record_at(@place)
-  @place - from
+  place = @lead.add_to_table(from, first, end, @estimator, @texts, edit sums)
+  (@place, @record) = (place, @lead.record_at(place))
+  place - from
 }
 
 pub inline fn Matcher.score(self, hit: Hit) -> F64 {
+  claim hit.count != @column.count(hit.record) or identical(result, @column.score(hit.record))
+
   @scorer.score(hit.count, @texts.length(hit.record))
 }
 
 pub inline fn Matcher.estimate(self, hit: Hit) -> F32 {
+  claim if @is_prepared() and 1 <= hit.count == @column.count(hit.record) {
+    identical(result, @estimate_of(hit.record))
+  }
+
+  proof unfold @column.estimate(@units, hit.record)
   @estimator.estimate(F32(hit.count), F32(@texts.length(hit.record)))
 }
 
@@ -110,24 +275,84 @@ pub fn Matcher.add_estimates(
   need: F32,
   edit hits: List<Hit>,
 ) {
+  proved require @is_prepared() and are_candidates(candidates, @column.is_present)
+  claim has_followed(old candidates, candidates, @column, @units, need, 0, 0)
+
+  proof column.estimates_are_safe(@column, @units)
   if @lead.is_dense() and not @is_phrase() {
     @lead.add_dense(edit candidates, @estimator, @texts)
+    prove every at, each in candidates { @has_raised((old candidates)[at], each, need) } by {
+      dense_is_raised(self, (old candidates)[at], each, need)
+    }
   } else {
     @lead.look_up(candidates, edit hits)
+    prove every each in candidates { @is_worth_reading(each, need) } by {
+      most_is_enough(self, each, need)
+    }
+
     @confirm(
       edit hits,
       hit => candidates[hit.slot].estimate
           + @estimator.at_most(F32(hit.count), F32(@texts.length(hit.record)))
         >= need,
     )
-    for hit in hits { candidates[hit.slot].estimate += @estimate(hit) }
+    prove every slot, each in candidates {
+      @column.count(each.record) == 0
+        or not (each.estimate + @estimate_of(each.record) >= need)
+        or any hit in hits { hit.slot == slot }
+    }
+
+    @raise(edit candidates, hits, proof_only(need))
   }
 
+  spec raised = candidates
   if need > 0.0 { estimate.drop_below(edit candidates, need) }
+  proof raising_follows(self, old candidates, raised, candidates, need)
+}
+
+inline fn Matcher.raise(self, edit candidates: [Candidate], hits: [Hit], _need: ProofOnly<F32>) {
+  proved require @is_prepared()
+    and are_candidates(candidates, @column.is_present)
+    and are_rising(hits)
+  proved require every hit in hits {
+    hit.slot < candidates.size
+      and candidates[hit.slot].record == hit.record
+      and hit.count == @column.count(hit.record)
+  }
+
+  proved require every slot, each in candidates {
+    @column.count(each.record) == 0
+      or not (each.estimate + @estimate_of(each.record) >= _need)
+      or any hit in hits { hit.slot == slot }
+  }
+
+  claim every at, each in candidates { @has_raised((old candidates)[at], each, _need) }
+
+  proof column.estimates_are_safe(@column, @units)
+  for done, hit in hits {
+    invariant every at, each in candidates {
+      was = (old candidates)[at]
+      each.record == was.record
+        and identical(
+          each.estimate,
+          if any i in 0..done { hits[i].slot == at } {
+            was.estimate + @estimate_of(was.record)
+          } else {
+            was.estimate
+          },
+        )
+    }
+
+    candidates[hit.slot].estimate += @estimate(hit)
+  }
 }
 
 // Sets `hits` to the candidates that have the phrase.
 pub fn Matcher.find_among(self, candidates: [Candidate], edit hits: List<Hit>) {
+  proved require estimate.are_in_order(candidates)
+    and every each in candidates { is_there(@column.is_present, each.record) }
+  claim are_hits_among(hits, candidates, record => @column.count(record))
+
   @lead.look_up(candidates, edit hits)
   @confirm(edit hits, _ => true)
 }
@@ -135,38 +360,78 @@ pub fn Matcher.find_among(self, candidates: [Candidate], edit hits: List<Hit>) {
 // Turns the lead's hits into the phrase's. Reading a record's text costs most, so that's done last,
 // and only if `is_wanted` accepts the most occurrences that the tokens' counts allow.
 inline fn Matcher.confirm(self, edit hits: List<Hit>, is_wanted: fn(Hit) -> Bool) {
-  if @phrase.is_empty() { return }
-  for follower in @followers { follower.narrow(edit hits) }
+  proved require are_rising(hits)
+  proved require every hit in hits {
+    is_there(@column.is_present, hit.record) and hit.count == @lead.count_of(hit.record)
+  }
 
+  claim are_among(hits, old hits) and every hit in hits { hit.count == @column.count(hit.record) }
+  claim every hit in old hits {
+    count = @column.count(hit.record)
+    if count > 0 and every more: u32 { more < count or is_wanted(Hit { ..hit, count: more }) } {
+      has_hit(hits, hit)
+    }
+  }
+
+  if @phrase.is_empty() { return }
+  for follower in @followers {
+    invariant are_among(hits, old hits)
+      and every hit in hits { hit.count >= @column.count(hit.record) }
+    invariant every hit in old hits { @column.count(hit.record) == 0 or has_hit(hits, hit) }
+
+    proof postings.narrowed_has(follower, hits)
+    follower.narrow(edit hits)
+  }
+
+  spec narrowed = hits
   var size = 0
   for at in 0..hits.size {
+    invariant 0 <= size <= at and hits.size == narrowed.size and hits[at..] == narrowed[at..]
+    invariant hits[..size] == narrowed[..at].filter(each => is_wanted(each))
+
     hit = hits[at]
     hits[size] = hit
     size += Int(is_wanted(hit))
   }
 
   hits.truncate(size)
+  prove are_among(hits, old hits)
+    and every hit in narrowed { not is_wanted(hit) or has_hit(hits, hit) }
+  prove every hit in old hits {
+    count = @column.count(hit.record)
+    if count > 0 and every more: u32 { more < count or is_wanted(Hit { ..hit, count: more }) } {
+      has_hit(hits, hit)
+    }
+  } by {
+    if narrowed.first_where(each => each.record == hit.record and each.slot == hit.slot)
+        is some(own) {
+      prove own == Hit { ..hit, count: own.count } and is_wanted(Hit { ..hit, count: own.count })
+    }
+  }
+
+  prove every hit in hits { count_in(@texts, @phrase, hit) == @column.count(hit.record) }
+  proof postings.recounted_has(hits, each => count_in(@texts, @phrase, each))
   count_phrase(@texts, @phrase, edit hits)
 }
 
-// The hits whose records have the phrase, each with the number of times that it does.
-spec fn phrase_hits(texts: Texts, phrase: [u32], hits: [Hit]) -> [Hit] {
-  hit = hits.last() else return []
-  earlier = phrase_hits(texts, phrase, hits[..hits.size - 1])
-  if hit.record >= texts.record_count() { return earlier }
-  count = occurrences_in(texts.text(hit.record), phrase)
-  if count == 0 { earlier } else { earlier + [Hit { ..hit, count: u32(count) }] }
+// How many times a hit's record has the phrase.
+spec fn count_in(texts: Texts, phrase: [u32], hit: Hit) -> u32 {
+  if hit.record < texts.record_count() {
+    u32(occurrences_in(texts.text(hit.record), phrase))
+  } else {
+    0
+  }
 }
 
 simd fn count_phrase(texts: Texts, phrase: [u32], edit hits: List<Hit>) {
-  claim hits == phrase_hits(texts, phrase, old hits)
+  claim hits == recounted(old hits, each => count_in(texts, phrase, each))
 
   for hit in hits { texts.prefetch_start(hit.record) }
   for hit in hits.first_items(8) { texts.prefetch_text(hit.record) }
   var size = 0
   for at in 0..hits.size {
     invariant 0 <= size <= at and hits.size == old hits.size and hits[at..] == (old hits)[at..]
-    invariant hits[..size] == phrase_hits(texts, phrase, (old hits)[..at])
+    invariant hits[..size] == recounted((old hits)[..at], each => count_in(texts, phrase, each))
 
     if at + 8 < hits.size { texts.prefetch_text(hits[at + 8].record) }
     hit = Hit { ..hits[at], count: texts.occurrences(hits[at].record, phrase) }

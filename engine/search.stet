@@ -1,6 +1,7 @@
 // Turns a query's clauses into matchers, with the collection's statistics as they are now.
 
 import ./bm25 { Scorer }
+import ./column { Column }
 import ./corpus { Corpus }
 import ./filter { Filter, Required }
 import ./matcher { Matcher }
@@ -63,15 +64,18 @@ fn Phrase.add_matchers(self, corpus: read Corpus, weights: [F64], edit matchers:
     // A field with no tokens left can still have the postings of removed records.
     if corpus.field_totals[field] == 0 { continue }
     scorer = @scorer(corpus, weights, field)
+    column: ProofOnly<Column> = proof_only(
+      Column { texts, is_present: corpus.is_present[..corpus.posted_count], terms: @terms, scorer }
+    )
     if @terms is [term] {
-      matchers.push(Matcher.of_word(corpus.list(term, field) else continue, texts, scorer))
+      matchers.push(Matcher.of_word(corpus.list(term, field) else continue, texts, scorer, column))
       continue
     }
 
     var lists = List<read PostingList>()
     for term in @terms { lists.push(corpus.list(term, field) else break) }
     if lists.size == @terms.size {
-      matchers.push(Matcher.of_phrase(lists, @terms, texts, scorer))
+      matchers.push(Matcher.of_phrase(lists, @terms, texts, scorer, column))
     }
   }
 }

@@ -84,7 +84,7 @@ pub simd fn Work.lead_together(
     }
 
     for at in leaders {
-      @visited += matchers[at].add_to_table(first, stop, edit sums)
+      @visited += matchers[at].add_to_table(first, stop, edit sums, proof_only(first))
     }
 
     for base in 0..stop - first by 64 {

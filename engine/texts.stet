@@ -287,7 +287,11 @@ pub spec fn occurrences_in(text: [u32], phrase: [u32]) -> Int {
 
   claim 0 <= result <= text.size
 
-  range_list(0, text.size).count(at => text[at..].starts_with(phrase))
+  range_list(0, text.size).count(at => is_phrase_at(text, at, phrase))
+}
+
+spec fn is_phrase_at(text: [u32], at: Int, phrase: [u32]) -> Bool {
+  0 <= at <= text.size - phrase.size and text[at..at + phrase.size] == phrase
 }
 
 pub inline fn Texts.occurrences(self, record: u32, phrase: [u32]) -> u32 {

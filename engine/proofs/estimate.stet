@@ -157,3 +157,11 @@ proof fn cutoff_passes(
     prove count * cutoff.length_per_count <= more * cutoff.length_per_count
   }
 }
+
+pub proof fn sums_rise(low: F32, high: F32, less: F32, more: F32) {
+  require 0.0 <= low <= high, 0.0 <= less <= more
+  claim low <= low + less <= high + more and less <= low + less
+
+  prove low + less <= high + less
+  prove high + less <= high + more
+}

@@ -469,3 +469,20 @@ pub proof fn renumbered_is_right(
     prove numbers[source_of(new_records, record, new_records.size)] == record
   }
 }
+
+pub proof fn list_is_for(list: PostingList, texts: Texts, term: Int, end: Int) {
+  require list.is_list_for(texts, term, end)
+  claim list.is_summarized(record => texts.live_length(record))
+  claim every record: Int {
+    list.count_of(record) == if 0 <= record < end { texts.frequency(record, term) } else { 0 }
+  }
+
+  unfold list.is_list_for(texts, term, end)
+}
+
+pub proof fn lengths_agree(list: PostingList, texts: Texts) {
+  require list.is_summarized(record => texts.live_length(record))
+  claim list.is_summarized(record => texts.length(record))
+
+  cover_stays(list, list, each => texts.live_length(each), each => texts.length(each))
+}

@@ -42,7 +42,7 @@ proof fn same_place(texts: Texts, record: Int, phrase: [u32], at: Int) {
   require 0 <= record < texts.record_count(), 0 <= at < texts.text(record).size
 
   spec place = texts.starts[record] + at
-  claim texts.text(record)[at..].starts_with(phrase)
+  claim is_phrase_at(texts.text(record), at, phrase)
     == (place + phrase.size <= texts.starts[record + 1] and texts.is_at(place, phrase))
 
   text = texts.text(record)
@@ -62,7 +62,7 @@ proof fn counts_agree_before(texts: Texts, record: Int, phrase: [u32], end: Int)
   decreases end
 
   claim texts.count_between(start, start + end, texts.starts[record + 1], phrase)
-    == range_list(0, end).count(at => text[at..].starts_with(phrase))
+    == range_list(0, end).count(at => is_phrase_at(text, at, phrase))
 
   if end > 0 {
     counts_agree_before(texts, record, phrase, end - 1)
@@ -325,5 +325,33 @@ proof fn totals_stay(
 
   if end > 0 {
     totals_stay(before, after, is_present, new_records, new_terms, end - 1)
+  }
+}
+
+// A phrase occurs no more often than any of its terms, and one of a single term as often as that.
+pub proof fn occurs_with_term(text: [u32], phrase: [u32], offset: Int) {
+  require 0 <= offset < phrase.size
+  claim occurrences_in(text, phrase) <= count_term(text, phrase[offset])
+  claim phrase.size > 1 or occurrences_in(text, phrase) == count_term(text, phrase[0])
+
+  unfold occurrences_in(text, phrase)
+  occurs_before(text, phrase, offset, text.size)
+}
+
+proof fn occurs_before(text: [u32], phrase: [u32], offset: Int, end: Int) {
+  require 0 <= offset < phrase.size, 0 <= end <= text.size
+
+  spec found = range_list(0, end).count(at => is_phrase_at(text, at, phrase))
+
+  decreases end
+
+  claim found <= count_term(text[..min(end + offset, text.size)], phrase[offset])
+  claim phrase.size > 1 or found == count_term(text[..end], phrase[0])
+
+  if end > 0 {
+    occurs_before(text, phrase, offset, end - 1)
+    prove if is_phrase_at(text, end - 1, phrase) {
+      end + offset <= text.size and text[end - 1 + offset] == phrase[offset]
+    }
   }
 }

@@ -108,21 +108,82 @@ pub spec fn is_stepped(after: F32, sum: F32, need: F32, is_wanted: Bool) -> Bool
   0.0 <= after <= sum and (not is_wanted or not (sum >= need) or after == sum)
 }
 
-// Whether a column's estimates have been added to the candidates. Records in `start..end` may have
-// joined them.
+// Whether a column's estimates have been added to the candidates. A leader's step is for the
+// records of a stretch, which may join them, and a follower's is for those that are candidates
+// already.
 pub spec fn has_followed(
   before: [Candidate],
   after: [Candidate],
   column: Column,
   units: Units,
   need: F32,
-  start: Int,
-  end: Int,
+  stretch: (Int, Int)?,
 ) -> Bool {
   are_candidates(after, column.is_present) and every record: u32 {
     was = estimate_in(before, record)
-    is_wanted = was > 0.0 or start <= record < end
+    is_wanted = if stretch is some((start, end)) { start <= record < end } else { was > 0.0 }
     is_stepped(estimate_in(after, record), was + column.estimate(units, record), need, is_wanted)
-      and (is_wanted or estimate_in(after, record) == 0.0)
+      and (was > 0.0 or is_wanted or estimate_in(after, record) == 0.0)
+  }
+}
+
+// Whether a record has the phrase of one of these columns.
+pub spec fn is_found(columns: [Column], record: Int) -> Bool {
+  any column in columns { column.count(record) > 0 }
+}
+
+// A record's true score.
+pub spec fn total_score(columns: [Column], record: Int) -> F64 {
+  estimate.total(columns.map(column => column.score(record)))
+}
+
+// The columns that one search adds up.
+pub spec data Task { columns: List<Column>, is_present: List<Bool>, units: Units }
+
+pub spec fn Task.is_sound(self) -> Bool {
+  @units.is_for(@columns.size)
+    and @is_present.size <= 1 << 32
+    and every column in @columns { column.fits(@units) and column.is_present == @is_present }
+}
+
+// Adds some columns' estimates for a record to a sum, in this order.
+pub spec fn Task.add(self, sum: F32, order: [Size], record: Int) -> F32 {
+  last = order.last() else return sum
+  @add(sum, order[..order.size - 1], record)
+    + if last < @columns.size { @columns[last].estimate(@units, record) } else { 0.0 }
+}
+
+pub proof fn adding_rises(task: Task, low: F32, high: F32, order: [Size], record: Int) {
+  require task.is_sound(), 0.0 <= low <= high
+
+  spec sum = task.add(low, order, record)
+
+  decreases order.size
+
+  claim low <= sum <= task.add(high, order, record)
+  claim if any at in order {
+    at < task.columns.size and task.columns[at].count(record) > 0
+  } {
+    sum >= estimate.least_estimate and is_there(task.is_present, record)
+  } else {
+    sum == low
+  }
+
+  if order.last() is some(last) {
+    earlier = order[..order.size - 1]
+    adding_rises(task, low, high, earlier, record)
+    if last < task.columns.size { estimates_are_safe(task.columns[last], task.units) }
+    added = if last < task.columns.size {
+      task.columns[last].estimate(task.units, record)
+    } else {
+      0.0
+    }
+
+    estimate.sums_rise(
+      task.add(low, earlier, record),
+      task.add(high, earlier, record),
+      added,
+      added,
+    )
   }
 }

@@ -3,7 +3,7 @@
 part proofs/matcher
 
 import ./bm25 { Scorer }
-import ./column { Column, are_candidates, estimate_in, has_followed, is_there }
+import ./column { Column, Task, are_candidates, estimate_in, has_followed, is_there }
 import ./estimate { Candidate, Estimator, Units }
 import ./postings { Hit, PostingList, are_hits_among, are_rising, no_record, recounted }
 import ./texts { Texts, occurrences_in }
@@ -27,7 +27,7 @@ pub type Matcher {
   pub readonly record: Int = 0,
 
   pub readonly column: ProofOnly<Column>,
-  units: ProofOnly<Units> = proof_only(Units.new(0.0, 0)),
+  pub readonly units: ProofOnly<Units> = proof_only(Units.new(0.0, 0)),
 }
   claim @column.is_sound()
     and identical(@column.texts, @texts)
@@ -39,6 +39,12 @@ pub type Matcher {
 // Whether it's been prepared for these units, and stands for this column.
 pub spec fn Matcher.is_for(self, column: Column, units: Units) -> Bool {
   identical(@column, column) and identical(@units, units) and @is_prepared()
+}
+
+pub spec fn are_for(matchers: [Matcher], task: Task) -> Bool {
+  task.is_sound()
+    and matchers.size == task.columns.size
+    and every at, each in matchers { each.is_for(task.columns[at], task.units) }
 }
 
 pub spec fn Matcher.is_prepared(self) -> Bool {
@@ -276,7 +282,7 @@ pub fn Matcher.add_estimates(
   edit hits: List<Hit>,
 ) {
   proved require @is_prepared() and are_candidates(candidates, @column.is_present)
-  claim has_followed(old candidates, candidates, @column, @units, need, 0, 0)
+  claim has_followed(old candidates, candidates, @column, @units, need, none)
 
   proof column.estimates_are_safe(@column, @units)
   if @lead.is_dense() and not @is_phrase() {

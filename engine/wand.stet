@@ -4,6 +4,7 @@
 
 import parallel
 import ./best { Best, Scored }
+import ./column
 import ./estimate { Candidate, Units }
 import ./filter { Filter }
 import ./matcher { Matcher }
@@ -250,6 +251,7 @@ fn Search.score_stretch(edit self, start: Int, end: Int, bar: F32) {
       start,
       end,
       bar - @steps[table_end - 1].rest,
+      proof_only(column.Task { columns: [], is_present: [], units: @units }),
     )
   }
 

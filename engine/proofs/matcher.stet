@@ -183,7 +183,7 @@ proof fn raising_follows(
     raised.size == before.size
   require every at, each in raised { matcher.has_raised(before[at], each, need) }
   require identical(after, raised) or identical(after, raised.filter(each => each.estimate >= need))
-  claim has_followed(before, after, matcher.column, matcher.units, need, 0, 0)
+  claim has_followed(before, after, matcher.column, matcher.units, need, none)
 
   column.estimates_are_safe(matcher.column, matcher.units)
   prove are_candidates(raised, matcher.column.is_present)

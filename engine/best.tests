@@ -1,5 +1,9 @@
 type Few = u8 where it <= 5
 
+fn best_of(limit: Size, addends: Size) -> Best {
+  Best.new(limit, Units.new(1.0, addends), proof_only([]))
+}
+
 // Each estimate is the true score, or the float on either side of it. Scores that differ by less
 // than that have estimates in any order.
 test "it keeps what a stable sort of the true scores would put first" (
@@ -7,7 +11,7 @@ test "it keeps what a stable sort of the true scores would put first" (
   limit: Few,
 ) {
   step = each(1.0, 1e-12)
-  var best = Best.new(limit, Units.new(1.0, 3)), all = List<Scored>()
+  var best = best_of(limit, 3), all = List<Scored>()
   for batch in batches {
     var candidates = List<Candidate>()
     for (points, error) in batch {
@@ -19,19 +23,24 @@ test "it keeps what a stable sort of the true scores would put first" (
       }
     }
 
-    best.offer(candidates, kept => kept.map(each => all[each.record].score))
+    if best.offer(candidates) {
+      best.break_ties(best.kept.map(each => all[each.record].score))
+    }
   }
 
-  found = best.in_order(kept => kept.map(each => all[each.record].score))
+  best.finish()
+  found = best.in_order(best.kept.map(each => all[each.record].score))
   expect found == all.sorted_by(each => -each.score).first_items(limit)
 }
 
 fn Best.offer_exactly(edit self, record: u32, score: F32) {
-  @offer([Candidate { record, estimate: score }], kept => kept.map(each => F64(each.estimate)))
+  if @offer([Candidate { record, estimate: score }]) {
+    @break_ties(@kept.map(each => F64(each.estimate)))
+  }
 }
 
 test "any score gets in until it's full" {
-  var best = Best.new(2, Units.new(1.0, 1))
+  var best = best_of(2, 1)
   best.offer_exactly(0, 5.0)
   expect best.threshold() < 0.0 and best.bar() <= 0.0
   best.offer_exactly(1, 3.0)
@@ -39,7 +48,7 @@ test "any score gets in until it's full" {
   best.offer_exactly(2, 3.0)
   best.offer_exactly(3, 3.0)
   expect best.threshold() == 3.0
-  expect Best.new(0, Units.new(1.0, 1)).threshold() == F64.infinity()
+  expect best_of(0, 1).threshold() == F64.infinity()
 }
 
 test "the nth highest number is the one that a sort puts there" (numbers: List<u8>, n: u8) {

@@ -65,7 +65,8 @@ pub fn rank(
   record_count: Int,
   limit: Size,
 ) -> Ranking {
-  var search = Search.new(matchers, filter, record_count), best = Best.new(limit, search.units)
+  var search = Search.new(matchers, filter, record_count)
+  var best = Best.new(limit, search.units, proof_only([]))
   postings = search.order.sum(step => step.size)
   if limit < record_count and postings > 2 * sample_per_result * limit {
     search.sample(sample_per_result * limit)
@@ -84,7 +85,8 @@ pub fn rank(
     start = search.advance(start, record_count, edit best)
   }
 
-  found = best.in_order(kept => true_scores(search.matchers, kept, edit search.work.hits))
+  best.finish()
+  found = best.in_order(true_scores(search.matchers, best.kept, edit search.work.hits))
   Ranking { best: found, visited: search.work.visited }
 }
 
@@ -116,7 +118,9 @@ fn Search.advance(edit self, from: Int, stop: Int, edit best: Best) -> Int {
   end = if stop - start < span + span / 2 { stop } else { start + max(1, span) }
   if @bound(start, end) > threshold {
     @score_stretch(start, end, best.bar())
-    best.offer(@work.candidates, kept => true_scores(@matchers, kept, edit @work.hits))
+    if best.offer(@work.candidates) {
+      best.break_ties(true_scores(@matchers, best.kept, edit @work.hits))
+    }
   }
 
   @budget = min(growth * @budget, most_postings)
@@ -143,7 +147,10 @@ fn Search.finish_in_parts(edit self, start: Int, edit best: Best) {
 
   @work = work
   for (candidates, visited) in parts {
-    best.offer(candidates, kept => true_scores(@matchers, kept, edit @work.hits))
+    if best.offer(candidates) {
+      best.break_ties(true_scores(@matchers, best.kept, edit @work.hits))
+    }
+
     @work.visited += visited
   }
 }

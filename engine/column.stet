@@ -132,9 +132,13 @@ pub spec fn is_found(columns: [Column], record: Int) -> Bool {
   any column in columns { column.count(record) > 0 }
 }
 
-// A record's true score.
+// A record's true score, which adds up its columns in order.
 pub spec fn total_score(columns: [Column], record: Int) -> F64 {
-  estimate.total(columns.map(column => column.score(record)))
+  claim result >= 0.0
+
+  last = columns.last() else return 0.0
+  earlier = total_score(columns[..columns.size - 1], record)
+  if last.count(record) == 0 { earlier } else { earlier + last.score(record) }
 }
 
 // The columns that one search adds up.

@@ -1,7 +1,8 @@
 // Decides which records a search may return.
 
+import ./column { Column, Task, are_candidates, estimate_in }
 import ./estimate { Candidate }
-import ./matcher { Matcher }
+import ./matcher { Matcher, are_for }
 import ./postings { Hit, no_record }
 
 // A required phrase has a matcher for each field that it may be in. Those are among the search's
@@ -10,15 +11,52 @@ pub data Required { from: Size, to: Size }
 
 pub data Filter { required: List<Required>, excluded: List<Matcher> }
 
+pub spec fn Required.is_met(self, columns: [Column], record: Int) -> Bool {
+  any at in @from..min(@to, columns.size) { columns[at].count(record) > 0 }
+}
+
+pub spec fn has_any(matchers: [Matcher], record: Int) -> Bool {
+  any each in matchers { each.column.count(record) > 0 }
+}
+
+pub spec fn Filter.allows(self, columns: [Column], record: Int) -> Bool {
+  not has_any(@excluded, record) and every range in @required { range.is_met(columns, record) }
+}
+
+pub spec fn are_over(matchers: [Matcher], is_present: [Bool]) -> Bool {
+  every each in matchers { each.column.is_present == is_present }
+}
+
+pub spec fn are_before(matchers: [Matcher], start: Int) -> Bool {
+  every each in matchers { each.is_before(start) }
+}
+
 // Passes over records that lack a required phrase's lead. The one that it stops at may still not
 // be allowed.
-pub fn Filter.skip(self, edit matchers: [Matcher], start: Int) -> Int {
+pub fn Filter.skip(self, edit matchers: [Matcher], start: Int, _task: ProofOnly<Task>) -> Int {
+  proved require are_for(matchers, _task) and are_before(matchers, start) and start <= no_record
+  claim are_for(matchers, _task) and are_before(matchers, result) and start <= result <= no_record
+  claim every passed in start..result { not @allows(_task.columns, passed) }
+
   var record = start
   for range in @required {
+    invariant are_for(matchers, _task)
+      and are_before(matchers, record)
+      and start <= record <= no_record
+    invariant every passed in start..record { not @allows(_task.columns, passed) }
+
     var nearest = no_record
-    for edit field in matchers[range.from..range.to] {
-      field.seek(record)
-      nearest = min(nearest, field.record)
+    for at in range.from..range.to {
+      invariant are_for(matchers, _task)
+        and are_before(matchers, record)
+        and record <= nearest <= no_record
+      invariant every field in range.from..min(at, matchers.size) {
+        every passed in record..nearest { _task.columns[field].count(passed) == 0 }
+      }
+
+      matchers[at].seek(record)
+      proof matcher.has_none_before(matchers[at], record)
+      nearest = min(nearest, matchers[at].record)
     }
 
     record = nearest
@@ -33,11 +71,49 @@ pub fn Filter.apply(
   matchers: [Matcher],
   edit candidates: List<Candidate>,
   edit hits: List<Hit>,
+  task: ProofOnly<Task>,
 ) {
-  if not @excluded.is_empty() { keep(edit candidates, @excluded, false, edit hits) }
-  for range in @required {
-    keep(edit candidates, matchers[range.from..range.to], true, edit hits)
+  proved require are_for(matchers, task)
+    and are_over(@excluded, task.is_present)
+    and are_candidates(candidates, task.is_present)
+  claim are_candidates(candidates, task.is_present)
+  claim every record: u32 {
+    is_kept_if(old candidates, candidates, record, @allows(task.columns, record))
   }
+
+  if not @excluded.is_empty() { keep(edit candidates, @excluded, false, edit hits, task) }
+  for done, range in @required {
+    invariant are_candidates(candidates, task.is_present)
+    invariant every record: u32 {
+      is_kept_if(
+        old candidates,
+        candidates,
+        record,
+        not has_any(@excluded, record)
+          and every at in 0..done { @required[at].is_met(task.columns, record) },
+      )
+    }
+
+    fields = matchers[range.from..range.to]
+    prove every at in range.from..range.to {
+      identical(fields[at - range.from].column, task.columns[at])
+    }
+
+    prove every record: u32 {
+      has_any(fields, record) == range.is_met(task.columns, record)
+    }
+
+    keep(edit candidates, fields, true, edit hits, task)
+  }
+}
+
+pub spec fn is_kept_if(
+  before: [Candidate],
+  after: [Candidate],
+  record: Int,
+  is_kept: Bool,
+) -> Bool {
+  identical(estimate_in(after, record), if is_kept { estimate_in(before, record) } else { 0.0 })
 }
 
 // Keeps the candidates that one of the matchers finds, or else those that none does.
@@ -46,18 +122,57 @@ fn keep(
   matchers: [Matcher],
   if_found: Bool,
   edit hits: List<Hit>,
+  _task: ProofOnly<Task>,
 ) {
-  if candidates.is_empty() { return }
-  var is_found = List.filled(candidates.size, false), size = 0
-  for each in matchers {
-    each.find_among(candidates, edit hits)
-    for hit in hits { is_found[hit.slot] = true }
+  proved require are_over(matchers, _task.is_present)
+    and are_candidates(candidates, _task.is_present)
+  claim are_candidates(candidates, _task.is_present)
+  claim every record: u32 {
+    is_kept_if(old candidates, candidates, record, has_any(matchers, record) == if_found)
   }
 
+  if candidates.is_empty() { return }
+  var is_found = List.filled(candidates.size, false), size = 0
+  for done, each in matchers {
+    invariant is_found.size == candidates.size
+    invariant every slot, flag in is_found {
+      flag == has_any(matchers[..done], candidates[slot].record)
+    }
+
+    each.find_among(candidates, edit hits)
+    spec before = is_found
+    for at, hit in hits {
+      invariant is_found.size == before.size
+      invariant every slot, flag in is_found {
+        flag == (before[slot] or any i in 0..at { hits[i].slot == slot })
+      }
+
+      is_found[hit.slot] = true
+    }
+
+    prove every slot, flag in is_found {
+      flag == (before[slot] or each.column.count(candidates[slot].record) > 0)
+    }
+  }
+
+  prove identical(matchers[..matchers.size], matchers)
   for at in 0..candidates.size {
+    invariant 0 <= size <= at
+      and candidates.size == is_found.size
+      and identical(candidates[at..], (old candidates)[at..])
+    invariant identical(
+      candidates[..size],
+      (old candidates)[..at].filter(each => has_any(matchers, each.record) == if_found),
+    )
+
     candidates[size] = candidates[at]
     size += Int(is_found[at] == if_found)
   }
 
   candidates.truncate(size)
+  prove identical(
+    candidates,
+    (old candidates).filter(each => has_any(matchers, each.record) == if_found),
+  )
+  prove are_candidates(candidates, _task.is_present)
 }

@@ -28,7 +28,13 @@ pub fn rank(corpus: Corpus, weights: [F64], clauses: Clauses, limit: Size) -> Ra
     tally.exclude(phrase.recent)
   }
 
-  var ranking = wand.rank(scored, filter, corpus.posted_count, limit)
+  var ranking = wand.rank(
+    scored,
+    filter,
+    corpus.posted_count,
+    limit,
+    proof_only(wand.Goal { columns: [], is_present: [], truth: [] }),
+  )
   tally.merge_into(edit ranking.best, limit)
   ranking
 }

@@ -165,3 +165,8 @@ pub proof fn sums_rise(low: F32, high: F32, less: F32, more: F32) {
   prove low + less <= high + less
   prove high + less <= high + more
 }
+
+pub proof fn estimates_rise(units: Units, low: F64, high: F64) {
+  require 0.0 <= low <= high
+  claim units.estimate(low) <= units.estimate(high)
+}

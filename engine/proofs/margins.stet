@@ -103,7 +103,7 @@ pub proof fn sum_is_enough(
   lower: F64,
 ) {
   require units.are_estimates(estimates, scores), is_order(order, scores.size), order.size >= 1
-  require every at, score in scores { score == 0.0 or order.has(at) }
+  require every at, score in scores { score == 0.0 or order.any(each => each == at) }
   require 0 <= done <= order.size, bounds.size == order.size - done, 0.0 <= lower <= total(scores)
   require every at, bound in bounds { bound >= units.estimate(scores[order[done + at]]) }
 

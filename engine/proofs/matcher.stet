@@ -210,3 +210,8 @@ spec fn has_hit(hits: [Hit], hit: Hit) -> Bool {
 spec fn are_among(hits: [Hit], all: [Hit]) -> Bool {
   are_rising(hits) and every hit in hits { has_hit(all, hit) }
 }
+
+pub proof fn has_none_before(matcher: Matcher, start: Int) {
+  require matcher.is_before(start)
+  claim every record in start..matcher.record { matcher.column.count(record) == 0 }
+}

@@ -24,9 +24,24 @@ pub spec fn Scorer.suits(self, length: u32) -> Bool { @cost_per_token * F64(leng
 pub fn Scorer.new(weight: F64, rarity_sum: F64, tokens: u32, records: u32) -> Scorer {
   require tokens >= 1, records >= 1
   claim every length: u32 { length > tokens or result.suits(length) }
+  claim identical(result, Scorer.of(weight, rarity_sum, tokens, records))
 
+  proof unfold Scorer.of(weight, rarity_sum, tokens, records)
   average_length = F64(tokens) / F64(records)
   Scorer { scale: weight * rarity_sum * (k1 + 1.0), cost_per_token: k1 * b / average_length }
+}
+
+// The same for proofs, which need an answer even where `new` would panic.
+pub spec fn Scorer.of(weight: F64, rarity_sum: F64, tokens: Int, records: Int) -> Scorer {
+  opaque
+
+  scale = weight * rarity_sum * (k1 + 1.0)
+  cost_per_token = k1 * b / (F64(tokens) / F64(records))
+  if scale >= 0.0 and 1e-10 <= cost_per_token <= 1e10 {
+    Scorer { scale, cost_per_token }
+  } else {
+    Scorer { scale: 0.0, cost_per_token: 1.0 }
+  }
 }
 
 // Scores `count` occurrences in a field of `length` tokens.

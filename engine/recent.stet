@@ -1,10 +1,14 @@
 // Searches the recent records, which have no postings yet, by reading their texts. There are few of
 // them, so every match is scored.
 
-import ./best { Scored }
-import ./bm25 { Scorer }
+part proofs/recent
+
+import ./best { Scored, has_all, sort_by_score }
 import ./corpus { Corpus }
-import ./texts { occurrences_in }
+import ./phrase { Phrase, Sought, has_each, has_one }
+import ./ranks { are_best, are_ranked, are_scores, beats, score_in }
+import ./shard { count_holders, is_held }
+import ./texts { Texts, occurrences_in }
 
 // A phrase occurs `count` times in this field of this record.
 pub data Match { record: u32, field: Size, count: u32 }
@@ -42,9 +46,22 @@ spec fn are_in_order(matches: [Match]) -> Bool {
   }
 }
 
+pub spec fn are_matches(matches: [Match], corpus: Corpus, phrase: [u32]) -> Bool {
+  are_right(matches, corpus, phrase, corpus.fields.size)
+    and are_all(matches, corpus, phrase, corpus.fields.size)
+    and are_in_order(matches)
+}
+
+pub spec fn are_for(matches: [Match], corpus: Corpus, phrase: Phrase) -> Bool {
+  if phrase.terms.is_empty() {
+    matches.is_empty()
+  } else {
+    are_matches(matches, corpus, phrase.terms)
+  }
+}
+
 pub fn matches_of(corpus: Corpus, phrase: [u32]) -> List<Match> {
-  claim are_right(result, corpus, phrase, corpus.fields.size) and are_in_order(result)
-  claim if corpus.recent_count() > 0 { are_all(result, corpus, phrase, corpus.fields.size) }
+  claim are_matches(result, corpus, phrase)
 
   var matches = List<Match>()
   if corpus.recent_count() == 0 { return matches }
@@ -69,51 +86,176 @@ pub fn matches_of(corpus: Corpus, phrase: [u32]) -> List<Match> {
   matches
 }
 
-// How many different records the matches are in.
-pub fn count_records(corpus: Corpus, matches: [Match]) -> Int {
+// How many different records a term's matches are in.
+pub fn count_records(corpus: Corpus, matches: [Match], _term: u32) -> Int {
+  proved require are_matches(matches, corpus, [_term])
+  claim result == count_holders(corpus.fields, _term, corpus.posted_count, corpus.is_present.size)
+
+  proof holders_match(corpus, matches, _term)
   if matches.is_empty() or matches[0].field == matches[matches.size - 1].field {
+    prove every each in matches { each.field == matches[0].field }
+    proof each_is_counted(
+      corpus.fields, _term, matches, corpus.posted_count, corpus.is_present.size, matches.size,
+    )
     return matches.size
   }
 
-  var is_counted = List.filled(corpus.recent_count(), false)
-  matches.count(each => not replace(edit is_counted[each.record - corpus.posted_count], true))
+  var is_found = List.filled(corpus.recent_count(), false)
+  for done, each in matches {
+    invariant is_found.size == corpus.recent_count()
+    invariant every at, flag in is_found {
+      flag == has_match(matches, done, corpus.posted_count + at)
+    }
+
+    is_found[each.record - corpus.posted_count] = true
+  }
+
+  proof flags_are_counted(corpus.fields, _term, corpus.posted_count, is_found)
+  is_found.count(flag => flag)
 }
 
 // `required` is how many of the query's required phrases the record has, counting from the first.
-type Row { score: F64 = 0.0, required: Size = 0, is_found: Bool = false }
+data Row { score: F64 = 0.0, required: Size = 0, is_found: Bool = false }
 
 // Adds up the recent records' scores. It has to be given the required phrases, then the optional
 // ones and then the excluded ones.
 pub type Tally { first: Size, rows: List<Row>, required: Size = 0 }
 
+// Whether it has been given this many of the scored phrases, and this many of the excluded ones.
+pub spec fn Tally.is_at(
+  self,
+  corpus: Corpus,
+  weights: [F64],
+  sought: Sought,
+  scored: Int,
+  excluded: Int,
+) -> Bool {
+  @first == corpus.posted_count
+    and @rows.size == corpus.recent_count()
+    and @required == min(scored, sought.required_count)
+    and every at, row in @rows {
+      identical(row.score, sought.total(corpus, weights, @first + at, scored))
+        and row.required <= @required
+        and (row.required == @required) == has_each(sought.scored, @required, corpus, @first + at)
+        and row.is_found
+          == (has_one(sought.scored, scored, corpus, @first + at)
+            and not has_one(sought.excluded, excluded, corpus, @first + at))
+    }
+}
+
+pub spec fn Tally.is_new(self, corpus: Corpus) -> Bool {
+  @first == corpus.posted_count
+    and @rows.size == corpus.recent_count()
+    and @required == 0
+    and every row in @rows { identical(row, Row {}) }
+}
+
 pub fn Tally.new(corpus: Corpus) -> Tally {
+  claim result.is_new(corpus)
+
   Tally { first: corpus.posted_count, rows: List.filled(corpus.recent_count(), Row {}) }
 }
 
 pub fn Tally.add(
   edit self,
   corpus: Corpus,
+  weights: [F64],
+  phrase: Phrase,
   matches: [Match],
   is_required: Bool,
-  scorer_for: fn(Size) -> Scorer,
+  _sought: ProofOnly<Sought>,
+  _done: Int,
 ) {
-  for each in matches {
+  proved require 0 <= _done < _sought.scored.size
+    and identical(phrase, _sought.scored[_done])
+    and are_for(matches, corpus, phrase)
+  proved require @is_at(corpus, weights, _sought, _done, 0)
+    and is_required == (_done < _sought.required_count)
+  claim @is_at(corpus, weights, _sought, _done + 1, 0)
+
+  for done, each in matches {
+    invariant @rows.size == old @rows.size
+    invariant every at, row in @rows {
+      (was, has) = ((old @rows)[at], has_match(matches, done, @first + at))
+      identical(
+        row.score,
+        add_matches(matches, phrase, corpus, weights, @first + at, was.score, done),
+      )
+        and row.is_found == (was.is_found or has)
+        and row.required == was.required + Int(is_required and has and was.required == @required)
+    }
+
     edit row = @rows[each.record - @first]
-    row.score += scorer_for(each.field)
+    row.score += phrase.scorer(corpus, weights, each.field)
       .score(each.count, corpus.fields[each.field].length(each.record))
     row.is_found = true
     if is_required and row.required == @required { row.required += 1 }
   }
 
+  proof matches_are_counts(matches, corpus, phrase)
+  prove every at, row in @rows {
+    identical(row.score, _sought.total(corpus, weights, @first + at, _done + 1))
+  } by {
+    matches_add_up(
+      matches,
+      phrase,
+      corpus,
+      weights,
+      @first + at,
+      (old @rows)[at].score,
+      matches.size,
+      corpus.fields.size,
+    )
+  }
+
   if is_required { @required += 1 }
 }
 
-pub fn Tally.exclude(edit self, matches: [Match]) {
-  for each in matches { @rows[each.record - @first].is_found = false }
+pub fn Tally.exclude(
+  edit self,
+  matches: [Match],
+  _corpus: Corpus,
+  _weights: [F64],
+  _sought: ProofOnly<Sought>,
+  _done: Int,
+) {
+  proved require 0 <= _done < _sought.excluded.size
+    and are_for(matches, _corpus, _sought.excluded[_done])
+  proved require @is_at(_corpus, _weights, _sought, _sought.scored.size, _done)
+  claim @is_at(_corpus, _weights, _sought, _sought.scored.size, _done + 1)
+
+  for done, each in matches {
+    invariant @rows.size == old @rows.size
+    invariant every at, row in @rows {
+      identical(row, Row {
+        ..(old @rows)[at],
+        is_found: (old @rows)[at].is_found and not has_match(matches, done, @first + at),
+      })
+    }
+
+    @rows[each.record - @first].is_found = false
+  }
+
+  proof matches_are_counts(matches, _corpus, _sought.excluded[_done])
 }
 
+// Whether it has each recent record's true score.
+pub spec fn Tally.is_done(self, truth: [F64?]) -> Bool {
+  truth.size == @first + @rows.size and every at, row in @rows {
+    identical(
+      truth[@first + at],
+      if row.is_found and row.required == @required { some(row.score) } else { none },
+    )
+  }
+}
+
+pub spec fn Tally.earlier(self, truth: [F64?]) -> [F64?] { truth[..min(@first, truth.size)] }
+
 // Merges the records that were found into the best of the earlier ones.
-pub fn Tally.merge_into(self, edit best: List<Scored>, limit: Size) {
+pub fn Tally.merge_into(self, edit best: List<Scored>, limit: Size, truth: ProofOnly<List<F64?>>) {
+  proved require @is_done(truth) and are_scores(truth) and are_best(best, @earlier(truth), limit)
+  claim are_best(best, truth, limit)
+
   earlier = best.size
   threshold = if best.size < limit {
     -F64.infinity()
@@ -121,12 +263,32 @@ pub fn Tally.merge_into(self, edit best: List<Scored>, limit: Size) {
     best.last()?.score else F64.infinity()
   }
 
+  prove are_ranked(best, truth) and every each in best { each.record < @first }
   for at, row in @rows {
+    invariant best.size >= earlier and identical(best[..earlier], old best)
+    invariant every j, later in best {
+      later.record < @first + at
+        and score_in(truth, later.record) == later.score
+        and every i in 0..j {
+          if j < earlier {
+            beats(best[i].score, best[i].record, later.score, later.record)
+          } else {
+            best[i].record < later.record
+          }
+        }
+    }
+
+    invariant every record in 0..@first + at {
+      if truth[record] is some(score) { is_covered(best, old best, limit, score, record) }
+    }
+
     if row.score > threshold and row.is_found and row.required == @required {
       best.push(Scored { record: u32(@first + at), score: row.score })
     }
   }
 
-  if best.size > earlier { best.sort_with((a, b) => a.score > b.score) }
+  prove has_all(best, old best)
+  if best.size > earlier { sort_by_score(edit best) }
+  proof merged_are_best(old best, best, truth, limit)
   best.truncate(limit)
 }

@@ -1,87 +1,159 @@
 // Turns a query's clauses into matchers, with the collection's statistics as they are now.
 
-import ./bm25 { Scorer }
-import ./column { Column }
+part proofs/search
+
+import ./bm25
+import ./column { Column, is_found, total_score }
 import ./corpus { Corpus }
-import ./filter { Filter, Required }
+import ./filter { Filter, Required, are_before, are_over, has_any }
 import ./matcher { Matcher }
+import ./phrase as phrases { Phrase, Sought, has_one, phrase_before, phrase_of }
 import ./postings { PostingList }
 import ./query { Clauses }
+import ./ranks { are_best }
 import ./recent { Match, Tally }
-import ./wand { Ranking }
+import ./shard
+import ./texts { Texts }
+import ./wand { Goal, Ranking }
+
+pub spec fn sought_by(clauses: Clauses, corpus: Corpus) -> Sought {
+  Sought {
+    scored: clauses.scored.map(tokens => phrase_of(corpus, tokens)),
+    required_count: clauses.required_count,
+    excluded: clauses.excluded.map(tokens => phrase_of(corpus, tokens)),
+  }
+}
 
 pub fn rank(corpus: Corpus, weights: [F64], clauses: Clauses, limit: Size) -> Ranking {
+  claim are_best(result.best, sought_by(clauses, corpus).truth(corpus, weights), limit)
+
+  sought: ProofOnly<Sought> = proof_only(sought_by(clauses, corpus))
   var scored = List<Matcher>(), filter = Filter { required: [], excluded: [] }
   scored.reserve(min(clauses.scored.size * weights.size, 64))
   var tally = Tally.new(corpus)
   for at, tokens in clauses.scored {
+    invariant are_scored(scored, filter.required, corpus, weights, sought, at)
+      and filter.excluded.is_empty()
+    invariant tally.is_at(corpus, weights, sought, at, 0)
+
     (from, is_required) = (scored.size, at < clauses.required_count)
-    phrase = Phrase.of(corpus, tokens)
-    phrase.add_matchers(corpus, weights, edit scored)
-    tally.add(corpus, phrase.recent, is_required, field => phrase.scorer(corpus, weights, field))
+    (phrase, matches) = look_up(corpus, tokens)
+    spec (before, ranges) = (scored, filter.required)
+    add_matchers(phrase, corpus, weights, edit scored)
+    tally.add(corpus, weights, phrase, matches, is_required, sought, at)
     if is_required { filter.required.push(Required { from, to: scored.size }) }
+    proof phrase_is_scored(before, scored, ranges, filter.required, corpus, weights, sought, at)
   }
 
-  for tokens in clauses.excluded {
-    phrase = Phrase.of(corpus, tokens)
-    phrase.add_matchers(corpus, weights, edit filter.excluded)
-    tally.exclude(phrase.recent)
+  for at, tokens in clauses.excluded {
+    invariant are_scored(scored, filter.required, corpus, weights, sought, sought.scored.size)
+    invariant are_found_by(filter.excluded, corpus, sought.excluded, at)
+    invariant tally.is_at(corpus, weights, sought, sought.scored.size, at)
+
+    (phrase, matches) = look_up(corpus, tokens)
+    spec before = filter.excluded
+    add_matchers(phrase, corpus, weights, edit filter.excluded)
+    tally.exclude(matches, corpus, weights, sought, at)
+    proof phrase_is_found(before, filter.excluded, corpus, weights, sought.excluded, at)
   }
 
-  var ranking = wand.rank(
-    scored,
-    filter,
-    corpus.posted_count,
-    limit,
-    proof_only(wand.Goal { columns: [], is_present: [], truth: [] }),
-  )
-  tally.merge_into(edit ranking.best, limit)
+  truth: ProofOnly<List<F64?>> = proof_only(sought.truth(corpus, weights))
+  goal: ProofOnly<Goal> = proof_only(goal_of(scored, corpus, truth))
+  proof goal_is_met(scored, filter, corpus, weights, sought)
+  var ranking = wand.rank(scored, filter, corpus.posted_count, limit, goal)
+  tally.merge_into(edit ranking.best, limit, truth)
   ranking
 }
 
-// A phrase has no terms if one of its tokens is in no record.
-type Phrase { terms: List<u32> = [], rarity: F64 = 0.0, recent: List<Match> = [] }
+// Returns a phrase, and its matches in the recent records.
+fn look_up(corpus: Corpus, tokens: List<Text>) -> (Phrase, List<Match>) {
+  claim identical(result.0, phrase_of(corpus, tokens))
+    and recent.are_for(result.1, corpus, result.0)
 
-fn Phrase.of(corpus: Corpus, tokens: [Text]) -> Phrase {
-  var phrase = Phrase {}
-  for token in tokens {
-    term = corpus.term(token) else return Phrase {}
-    phrase.recent = recent.matches_of(corpus, [term])
-    matching = corpus.records_with(term) + recent.count_records(corpus, phrase.recent)
-    if matching == 0 { return Phrase {} }
+  var phrase = Phrase {}, matches = List<Match>()
+  for at, token in tokens {
+    invariant identical(phrase_before(corpus, tokens, at), some(phrase)) and phrase.terms.size == at
+    invariant at > 1 or recent.are_for(matches, corpus, phrase)
+
+    term = corpus.term(token) else {
+      proof phrases.no_phrase_follows(corpus, tokens, at + 1)
+      return (Phrase {}, [])
+    }
+
+    matches = recent.matches_of(corpus, [term])
+    matching = corpus.records_with(term) + recent.count_records(corpus, matches, term)
+    proof shard.holders_join(corpus.fields, term, corpus.posted_count, corpus.is_present.size)
+    if matching == 0 {
+      proof phrases.no_phrase_follows(corpus, tokens, at + 1)
+      return (Phrase {}, [])
+    }
+
     phrase.rarity += bm25.rarity(matching, corpus.record_count)
     phrase.terms.push(term)
   }
 
-  if tokens.size > 1 { phrase.recent = recent.matches_of(corpus, phrase.terms) }
-  phrase
-}
-
-fn Phrase.scorer(self, corpus: Corpus, weights: [F64], field: Size) -> Scorer {
-  Scorer.new(weights[field], @rarity, corpus.field_totals[field], corpus.record_count)
+  if tokens.size > 1 { matches = recent.matches_of(corpus, phrase.terms) }
+  (phrase, matches)
 }
 
 // Adds a matcher for each field that has all of the phrase's terms.
-fn Phrase.add_matchers(self, corpus: read Corpus, weights: [F64], edit matchers: List<Matcher>) {
+fn add_matchers(phrase: Phrase, corpus: read Corpus, weights: [F64], edit matchers: List<Matcher>) {
   from corpus
+  claim has_added(old matchers, matchers, phrase, corpus, weights, corpus.fields.size)
 
-  if @terms.is_empty() { return }
-  for field, texts in corpus.fields {
-    // A field with no tokens left can still have the postings of removed records.
-    if corpus.field_totals[field] == 0 { continue }
-    scorer = @scorer(corpus, weights, field)
-    column: ProofOnly<Column> = proof_only(
-      Column { texts, is_present: corpus.is_present[..corpus.posted_count], terms: @terms, scorer }
-    )
-    if @terms is [term] {
-      matchers.push(Matcher.of_word(corpus.list(term, field) else continue, texts, scorer, column))
-      continue
-    }
+  for field in 0..corpus.fields.size {
+    invariant has_added(old matchers, matchers, phrase, corpus, weights, field)
 
-    var lists = List<read PostingList>()
-    for term in @terms { lists.push(corpus.list(term, field) else break) }
-    if lists.size == @terms.size {
-      matchers.push(Matcher.of_phrase(lists, @terms, texts, scorer, column))
-    }
+    spec before = matchers
+    if matcher_for(phrase, corpus, weights, field) is some(each) { matchers.push(each) }
+    proof field_is_added(old matchers, before, matchers, phrase, corpus, weights, field)
   }
+}
+
+inline fn matcher_for(
+  phrase: Phrase,
+  corpus: read Corpus,
+  weights: [F64],
+  field: Size,
+) -> Matcher? {
+  from corpus
+  require field < corpus.fields.size
+  claim if result is some(each) {
+    is_for(each, phrase, corpus, weights, field)
+  } else {
+    is_missing(phrase, corpus, field)
+  }
+
+  // A field with no tokens left can still have the postings of removed records.
+  texts = corpus.fields[field]
+  proof lengths_are_counted(texts, texts.record_count())
+  if phrase.terms.is_empty() or corpus.field_totals[field] == 0 { return none }
+  scorer = phrase.scorer(corpus, weights, field)
+  column: ProofOnly<Column> = proof_only(column_of(phrase, corpus, weights, field))
+  prove column.is_sound()
+  if phrase.terms is [term] {
+    list = corpus.list(term, field) else {
+      proof term_is_missing(phrase, corpus, field, 0)
+      return none
+    }
+
+    return Matcher.of_word(list, texts, scorer, column)
+  }
+
+  var lists = List<read PostingList>()
+  for at, term in phrase.terms {
+    invariant lists.size == at
+    invariant every i, list in lists {
+      list.is_list_for(texts, phrase.terms[i], corpus.posted_count)
+    }
+
+    list = corpus.list(term, field) else {
+      proof term_is_missing(phrase, corpus, field, at)
+      return none
+    }
+
+    lists.push(list)
+  }
+
+  Matcher.of_phrase(lists, phrase.terms, texts, scorer, column)
 }

@@ -685,7 +685,7 @@ proof fn list_renumbered(
   prove identical(list_in(before, number), shard.list_at(row, field))
 }
 
-proof fn holders_join(fields: [Texts], term: Int, middle: Int, end: Int) {
+pub proof fn holders_join(fields: [Texts], term: Int, middle: Int, end: Int) {
   require 0 <= middle <= end
   decreases end
   claim count_holders(fields, term, 0, end)

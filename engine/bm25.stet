@@ -32,7 +32,7 @@ pub fn Scorer.new(weight: F64, rarity_sum: F64, tokens: u32, records: u32) -> Sc
 }
 
 // The same for proofs, which need an answer even where `new` would panic.
-pub spec fn Scorer.of(weight: F64, rarity_sum: F64, tokens: Int, records: Int) -> Scorer {
+pub spec fn Scorer.of(weight: F64, rarity_sum: F64, tokens: u32, records: u32) -> Scorer {
   opaque
 
   scale = weight * rarity_sum * (k1 + 1.0)

@@ -108,6 +108,13 @@ pub proof fn holds_one_content(corpus: Corpus, record: Int, a: [List<Text>], b: 
   sizes_add_up(corpus.fields, record, a)
 }
 
+pub proof fn terms_differ(corpus: Corpus, a: Text, b: Text) {
+  require corpus.term(a) is not none
+  claim (corpus.term(a) == corpus.term(b)) == (a == b)
+
+  vocabulary.no_term_is_shared(corpus.vocabulary, a, b)
+}
+
 pub fn Corpus.new(field_count: Size) -> Corpus {
   claim result.fields.size == field_count
     and result.is_present.is_empty()

@@ -290,7 +290,7 @@ pub spec fn occurrences_in(text: [u32], phrase: [u32]) -> Int {
   range_list(0, text.size).count(at => is_phrase_at(text, at, phrase))
 }
 
-spec fn is_phrase_at(text: [u32], at: Int, phrase: [u32]) -> Bool {
+pub spec fn is_phrase_at(text: [u32], at: Int, phrase: [u32]) -> Bool {
   0 <= at <= text.size - phrase.size and text[at..at + phrase.size] == phrase
 }
 

@@ -1,0 +1,290 @@
+// Why the scores that are worked out from a corpus are those of the records that it holds, whatever
+// has been added, removed or renumbered on the way. Only proofs use this.
+
+import ./corpus { Corpus, terms_differ }
+import ./meaning { Collection, has_phrase, has_token, is_match, length_of, occurrences, occurs_at }
+import ./phrase as phrases { Phrase, holders_of, phrase_before, phrase_of }
+import ./query { Clauses }
+import ./search { sought_by }
+import ./shard { count_holders, is_held }
+import ./texts { is_phrase_at, occurrences_in }
+
+// Whether these are the records that are present, in order.
+pub spec fn is_listed(corpus: Corpus, all: Collection) -> Bool {
+  all.records.size == corpus.record_count and every record, is_there in corpus.is_present {
+    not is_there
+      or (corpus.rank_of(record) < all.records.size
+        and corpus.holds(record, all.records[corpus.rank_of(record)]))
+  }
+}
+
+pub proof fn rank_steps(corpus: Corpus, record: Int) {
+  require 0 <= record < corpus.is_present.size
+  claim corpus.rank_of(record + 1) == corpus.rank_of(record) + Int(corpus.is_present[record])
+}
+
+spec fn is_spelled(corpus: Corpus, terms: [u32], tokens: [Text]) -> Bool {
+  terms.size == tokens.size and every at, token in tokens { corpus.term(token) == terms[at] }
+}
+
+proof fn fields_are_spelled(corpus: Corpus, record: Int, content: [List<Text>]) {
+  require corpus.holds(record, content)
+  claim every field, text in content {
+    is_spelled(corpus, corpus.fields[field].text(record), text)
+      and corpus.fields[field].live_length(record) == text.size
+  }
+}
+
+proof fn token_is_held(corpus: Corpus, record: Int, content: [List<Text>], token: Text) {
+  require corpus.holds(record, content)
+  claim has_token(content, token)
+    == (corpus.term(token) is some(term) and is_held(corpus.fields, record, term))
+
+  fields_are_spelled(corpus, record, content)
+  prove every field, text in content {
+    every at, each in text {
+      (each == token) == (corpus.term(token) == corpus.fields[field].text(record)[at])
+    }
+  } by {
+    terms_differ(corpus, each, token)
+  }
+
+  prove every field, text in content {
+    (any each in text { each == token })
+      == (corpus.term(token) is some(term) and corpus.fields[field].frequency(record, term) > 0)
+  }
+}
+
+proof fn holders_agree(corpus: Corpus, all: Collection, token: Text, end: Int) {
+  require is_listed(corpus, all), 0 <= end <= corpus.is_present.size
+  decreases end
+  claim corpus.rank_of(end) <= all.records.size
+  claim all.records[..corpus.rank_of(end)].count(record => has_token(record, token))
+    == if corpus.term(token) is some(term) { count_holders(corpus.fields, term, 0, end) } else { 0 }
+
+  if end > 0 {
+    holders_agree(corpus, all, token, end - 1)
+    rank_steps(corpus, end - 1)
+    if corpus.is_present[end - 1] {
+      token_is_held(corpus, end - 1, all.records[corpus.rank_of(end - 1)], token)
+    }
+  }
+}
+
+proof fn totals_agree(corpus: Corpus, all: Collection, field: Int, end: Int) {
+  require is_listed(corpus, all),
+    0 <= end <= corpus.is_present.size,
+    0 <= field < corpus.fields.size
+  decreases end
+  claim corpus.rank_of(end) <= all.records.size
+  claim all.records[..corpus.rank_of(end)].sum(record => length_of(record, field))
+    == corpus.fields[field].total_before(end)
+
+  if end > 0 {
+    totals_agree(corpus, all, field, end - 1)
+    rank_steps(corpus, end - 1)
+    if corpus.is_present[end - 1] {
+      fields_are_spelled(corpus, end - 1, all.records[corpus.rank_of(end - 1)])
+    }
+  }
+}
+
+proof fn phrases_agree(corpus: Corpus, all: Collection, tokens: List<Text>, end: Int) {
+  require is_listed(corpus, all), 0 <= end <= tokens.size <= Size.max_items()
+  decreases end
+  claim if phrase_before(corpus, tokens, end) is some(phrase) {
+    identical(phrase.rarity, all.rarity(tokens, end))
+      and every at in 0..end { corpus.term(tokens[at]) == phrase.terms[at] }
+  } else {
+    any at in 0..end {
+      every record in all.records { not has_token(record, tokens[at]) }
+    }
+  }
+
+  if end > 0 {
+    phrases_agree(corpus, all, tokens, end - 1)
+    holders_agree(corpus, all, tokens[end - 1], corpus.is_present.size)
+    prove corpus.rank_of(corpus.is_present.size) == all.records.size
+      and all.records[..all.records.size] == all.records
+  }
+}
+
+proof fn occurrences_agree(
+  corpus: Corpus,
+  terms: [u32],
+  text: [Text],
+  phrase: [u32],
+  tokens: [Text],
+  end: Int,
+) {
+  require is_spelled(corpus, terms, text),
+    is_spelled(corpus, phrase, tokens),
+    tokens.size >= 1,
+    end >= 0
+  decreases end
+  claim range_list(0, end).count(at => is_phrase_at(terms, at, phrase))
+    == occurrences(text, tokens, end)
+
+  if end > 0 {
+    occurrences_agree(corpus, terms, text, phrase, tokens, end - 1)
+    start = end - 1
+    if start + tokens.size <= text.size {
+      prove every i, token in tokens {
+        (text[start + i] == token) == (terms[start + i] == phrase[i])
+      } by {
+        terms_differ(corpus, token, text[start + i])
+      }
+
+      prove every i in 0..phrase.size { terms[start..start + phrase.size][i] == terms[start + i] }
+    }
+
+    prove is_phrase_at(terms, start, phrase) == occurs_at(text, start, tokens)
+  }
+}
+
+spec fn is_record(corpus: Corpus, all: Collection, record: Int, content: [List<Text>]) -> Bool {
+  is_listed(corpus, all)
+    and corpus.holds(record, content)
+    and any each in all.records { each == content }
+}
+
+proof fn counts_agree(
+  corpus: Corpus,
+  all: Collection,
+  record: Int,
+  content: [List<Text>],
+  tokens: List<Text>,
+  field: Int,
+) {
+  require is_record(corpus, all, record, content),
+    0 <= field < content.size,
+    tokens.size <= Size.max_items()
+
+  spec phrase = phrase_of(corpus, tokens)
+  spec count = occurrences(content[field], tokens, content[field].size)
+  claim phrase.count(corpus, field, record) == count
+  claim count == 0
+    or identical(phrase.scorer_in(corpus, all.weights, field), all.scorer(tokens, field))
+
+  phrases_agree(corpus, all, tokens, tokens.size)
+  fields_are_spelled(corpus, record, content)
+  totals_agree(corpus, all, field, corpus.is_present.size)
+  prove corpus.rank_of(corpus.is_present.size) == all.records.size
+    and all.records[..all.records.size] == all.records
+  if phrase.terms.size >= 1 {
+    terms = corpus.fields[field].text(record)
+    occurrences_agree(corpus, terms, content[field], phrase.terms, tokens, terms.size)
+    unfold occurrences_in(terms, phrase.terms)
+  } else {
+    prove every at in 0..content[field].size { not occurs_at(content[field], at, tokens) }
+  }
+}
+
+proof fn fields_agree(
+  corpus: Corpus,
+  all: Collection,
+  record: Int,
+  content: [List<Text>],
+  tokens: List<Text>,
+  sum: F64,
+  end: Int,
+) {
+  require is_record(corpus, all, record, content),
+    0 <= end <= content.size,
+    tokens.size <= Size.max_items()
+  decreases end
+  claim identical(
+    phrase_of(corpus, tokens).add(corpus, all.weights, record, sum, end),
+    all.add(content, tokens, sum, end),
+  )
+
+  if end > 0 {
+    fields_agree(corpus, all, record, content, tokens, sum, end - 1)
+    counts_agree(corpus, all, record, content, tokens, end - 1)
+    fields_are_spelled(corpus, record, content)
+  }
+}
+
+proof fn phrase_is_had(
+  corpus: Corpus,
+  all: Collection,
+  record: Int,
+  content: [List<Text>],
+  tokens: List<Text>,
+) {
+  require is_record(corpus, all, record, content), tokens.size <= Size.max_items()
+  claim phrase_of(corpus, tokens).is_in(corpus, record) == has_phrase(content, tokens)
+
+  prove every field, text in content {
+    phrase_of(corpus, tokens).count(corpus, field, record) == occurrences(text, tokens, text.size)
+  } by {
+    counts_agree(corpus, all, record, content, tokens, field)
+  }
+}
+
+proof fn sums_agree(
+  corpus: Corpus,
+  all: Collection,
+  record: Int,
+  content: [List<Text>],
+  clauses: Clauses,
+  end: Int,
+) {
+  require is_record(corpus, all, record, content), 0 <= end <= clauses.scored.size
+  decreases end
+  claim identical(
+    sought_by(clauses, corpus).total(corpus, all.weights, record, end),
+    all.total(content, clauses.scored, end),
+  )
+
+  if end > 0 {
+    sums_agree(corpus, all, record, content, clauses, end - 1)
+    fields_agree(
+      corpus,
+      all,
+      record,
+      content,
+      clauses.scored[end - 1],
+      all.total(content, clauses.scored, end - 1),
+      content.size,
+    )
+  }
+}
+
+proof fn score_is_faithful(corpus: Corpus, all: Collection, clauses: Clauses, record: Int) {
+  require is_listed(corpus, all), 0 <= record < corpus.is_present.size, corpus.is_present[record]
+  claim identical(
+    sought_by(clauses, corpus).score(corpus, all.weights, record),
+    all.scores(clauses)[corpus.rank_of(record)],
+  )
+
+  (sought, content) = (sought_by(clauses, corpus), all.records[corpus.rank_of(record)])
+  prove is_record(corpus, all, record, content)
+  sums_agree(corpus, all, record, content, clauses, clauses.scored.size)
+  prove every at, tokens in clauses.scored {
+    sought.scored[at].is_in(corpus, record) == has_phrase(content, tokens)
+  } by {
+    phrase_is_had(corpus, all, record, content, tokens)
+  }
+
+  prove every at, tokens in clauses.excluded {
+    sought.excluded[at].is_in(corpus, record) == has_phrase(content, tokens)
+  } by {
+    phrase_is_had(corpus, all, record, content, tokens)
+  }
+
+  prove sought.matches(corpus, record) == is_match(content, clauses)
+}
+
+// A record that was removed has no score, and each of the others has the one that it's meant to.
+pub proof fn scores_are_faithful(corpus: Corpus, all: Collection, clauses: Clauses) {
+  require is_listed(corpus, all)
+  claim every record, entry in sought_by(clauses, corpus).truth(corpus, all.weights) {
+    identical(
+      entry,
+      if corpus.is_present[record] { all.scores(clauses)[corpus.rank_of(record)] } else { none },
+    )
+  } by {
+    if corpus.is_present[record] { score_is_faithful(corpus, all, clauses, record) }
+  }
+}

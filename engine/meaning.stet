@@ -1,0 +1,99 @@
+// What a search means: each record's score, given only the weights and the records' tokens. Nothing
+// here knows of terms, postings or anything that was removed. Only proofs use this.
+
+import ./bm25 { Scorer }
+import ./query { Clauses }
+
+// No index is big enough to reach this.
+const most = (1 << 32) - 1
+
+// Each record is its fields' tokens.
+pub data Collection { weights: List<F64>, records: List<List<List<Text>>> }
+
+pub spec fn occurs_at(text: [Text], at: Int, phrase: [Text]) -> Bool {
+  phrase.size >= 1
+    and 0 <= at <= text.size - phrase.size
+    and every i, token in phrase { text[at + i] == token }
+}
+
+// How often a phrase starts before `end`. Occurrences may overlap.
+pub spec fn occurrences(text: [Text], phrase: [Text], end: Int) -> Int {
+  decreases end
+  claim 0 <= result <= max(end, 0)
+  claim (result > 0) == any at in 0..end { occurs_at(text, at, phrase) }
+
+  if end <= 0 {
+    0
+  } else {
+    occurrences(text, phrase, end - 1) + Int(occurs_at(text, end - 1, phrase))
+  }
+}
+
+pub spec fn has_phrase(record: [List<Text>], phrase: [Text]) -> Bool {
+  any text in record { occurrences(text, phrase, text.size) > 0 }
+}
+
+pub spec fn has_token(record: [List<Text>], token: Text) -> Bool {
+  any text in record {
+    any each in text { each == token }
+  }
+}
+
+pub spec fn is_match(record: [List<Text>], clauses: Clauses) -> Bool {
+  (any phrase in clauses.scored { has_phrase(record, phrase) })
+    and (every at, phrase in clauses.scored {
+      at >= clauses.required_count or has_phrase(record, phrase)
+    })
+    and not any phrase in clauses.excluded { has_phrase(record, phrase) }
+}
+
+// The sum of the rarities of a phrase's first few tokens.
+pub spec fn Collection.rarity(self, phrase: [Text], end: Int) -> F64 {
+  decreases end
+
+  if not (1 <= end <= phrase.size) { return 0.0 }
+  @rarity(phrase, end - 1)
+    + bm25.rarity(@records.count(record => has_token(record, phrase[end - 1])), @records.size)
+}
+
+pub spec fn length_of(record: [List<Text>], field: Int) -> Int {
+  if 0 <= field < record.size { record[field].size } else { 0 }
+}
+
+pub spec fn Collection.scorer(self, phrase: [Text], field: Int) -> Scorer {
+  (tokens, records) = (@records.sum(record => length_of(record, field)), @records.size)
+  Scorer.of(
+    @weights.get(field) else 0.0,
+    @rarity(phrase, phrase.size),
+    u32(tokens.clamp(0, most)),
+    u32(min(records, most)),
+  )
+}
+
+// Adds a phrase's score in each of a record's first few fields to a sum.
+pub spec fn Collection.add(self, record: [List<Text>], phrase: [Text], sum: F64, end: Int) -> F64 {
+  decreases end
+
+  if not (1 <= end <= record.size) { return sum }
+  (earlier, text) = (@add(record, phrase, sum, end - 1), record[end - 1])
+  count = occurrences(text, phrase, text.size)
+  if count == 0 or text.size > most { return earlier }
+  earlier + @scorer(phrase, end - 1).score(u32(count), u32(text.size))
+}
+
+// A record's score for the first few phrases.
+pub spec fn Collection.total(self, record: [List<Text>], phrases: [List<Text>], end: Int) -> F64 {
+  decreases end
+
+  if not (1 <= end <= phrases.size) { return 0.0 }
+  @add(record, phrases[end - 1], @total(record, phrases, end - 1), record.size)
+}
+
+// Each record's score, or none if it doesn't match.
+pub spec fn Collection.scores(self, clauses: Clauses) -> List<F64?> {
+  @records.map(record => if is_match(record, clauses) {
+    some(@total(record, clauses.scored, clauses.scored.size))
+  } else {
+    none
+  })
+}

@@ -1,16 +1,146 @@
-// A generic function is proved only for the types and closures that it's given. This gives `put` a
-// tokeniser that can fail, which the demo's doesn't. The package's users can't import it.
+// What follows from the library's claims, as its users see them. They can't import this.
 
-import ./ranked_search { Index, simple_tokens }
+import ./engine/meaning { Collection }
+import ./engine/query { Clauses }
+import ./engine/ranks
+import ./ranked_search { Hit, Index, Query, placed, simple_tokens }
 
 pub data NotAscii {}
+
+// A generic function is proved only for the types and closures that it's given. This tokeniser can
+// fail, which the demo's can't.
+fn ascii_tokens(text: Str) -> List<Text> fails NotAscii {
+  if text.is_ascii() { simple_tokens(text) } else { fail NotAscii {} }
+}
 
 pub fn put_ascii(edit index: Index<Int>, id: Int, fields: [Str]) {
   claim if fails { identical(index, old index) }
 
-  index.put(id, fields, text => if text.is_ascii() {
-    simple_tokens(text)
-  } else {
-    fail NotAscii {}
-  })
+  index.put(id, fields, ascii_tokens)
+}
+
+pub fn search_ascii(index: Index<Int>, query: Query, limit: Size) -> List<Hit<Int>> {
+  claim if succeeds {
+    every hit in result { index.has(hit.id) }
+  }
+
+  index.search(query, limit, ascii_tokens)
+}
+
+// A search's claim is about any list of the index's records. These show that there's always one.
+
+pub fn new_index(weights: List<F64>) -> Index<Int> {
+  claim if succeeds { result.lists([], Collection { weights, records: [] }) }
+
+  Index.new(weights)
+}
+
+pub proof fn a_put_comes_last(
+  before: Index<Int>,
+  after: Index<Int>,
+  ids: [Int],
+  all: Collection,
+  id: Int,
+  content: List<List<Text>>,
+  now: Collection,
+) {
+  require before.lists(ids, all), after.has_taken(before, id, content)
+
+  spec at = ids.find_where(each => each == id) else ids.size
+
+  require identical(now.weights, all.weights), now.records == without(all.records, at) + [content]
+
+  claim after.lists(without(ids, at) + [id], now)
+
+  others_stay(before, after, ids, all, id, at)
+}
+
+pub proof fn a_removal_leaves_the_rest(
+  before: Index<Int>,
+  after: Index<Int>,
+  ids: [Int],
+  all: Collection,
+  id: Int,
+  now: Collection,
+) {
+  require before.lists(ids, all), after.has_records_of(before, id), not after.has(id)
+
+  spec at = ids.find_where(each => each == id) else ids.size
+
+  require identical(now.weights, all.weights), now.records == without(all.records, at)
+
+  claim after.lists(without(ids, at), now)
+
+  others_stay(before, after, ids, all, id, at)
+}
+
+pub proof fn compaction_leaves_them_all(
+  before: Index<Int>,
+  after: Index<Int>,
+  ids: [Int],
+  all: Collection,
+) {
+  require before.lists(ids, all), after.has_records_of(before, none)
+  claim after.lists(ids, all)
+}
+
+pub spec fn without<T: Copy>(items: [T], at: Int) -> [T] {
+  if 0 <= at < items.size { items[..at] + items[at + 1..] } else { items }
+}
+
+proof fn others_stay(
+  before: Index<Int>,
+  after: Index<Int>,
+  ids: [Int],
+  all: Collection,
+  id: Int,
+  at: Int,
+) {
+  require before.lists(ids, all),
+    after.has_records_of(before, id),
+    at == (ids.find_where(each => each == id) else ids.size)
+
+  spec (kept, records) = (without(ids, at), without(all.records, at))
+  claim every j, each in kept {
+    each != id
+      and after.holds(each, records[j])
+      and every i in 0..j { after.is_earlier(kept[i], each) }
+  }
+
+  claim every other: Int {
+    other == id or not after.has(other) or any each in kept { each == other }
+  }
+
+  prove every j, each in kept {
+    each == ids[j + Int(j >= at)] and records[j] == all.records[j + Int(j >= at)]
+  }
+
+  prove every j, each in ids { j == at or each == kept[j - Int(j > at)] }
+}
+
+// Two indexes that have the same records in the same order give the same answers, whatever else
+// either has been through.
+pub proof fn history_leaves_no_trace(
+  a: Index<Int>,
+  b: Index<Int>,
+  ids: List<Int>,
+  all: Collection,
+  clauses: Clauses,
+  limit: Size,
+  a_hits: [Hit<Int>],
+  b_hits: [Hit<Int>],
+) {
+  require a.lists(ids, all), a.answers(clauses, limit, a_hits)
+  require b.lists(ids, all), b.answers(clauses, limit, b_hits)
+  claim a_hits.size == b_hits.size
+    and every at, hit in a_hits { hit.id == b_hits[at].id and hit.score == b_hits[at].score }
+
+  ranks.best_are_the_same(placed(a_hits, ids), placed(b_hits, ids), all.scores(clauses), limit)
+  prove every at, each in placed(a_hits, ids) { ids[each.record] == a_hits[at].id } by {
+    prove a.has(a_hits[at].id)
+  }
+
+  prove every at, each in placed(b_hits, ids) { ids[each.record] == b_hits[at].id } by {
+    prove b.has(b_hits[at].id)
+  }
 }

@@ -5,7 +5,13 @@
 
 pub module
 
+part engine/proofs/index
+
+import ./engine/best { Scored }
 import ./engine/corpus { Corpus }
+import ./engine/faithful
+import ./engine/meaning { Collection }
+import ./engine/ranks { are_best }
 import ./engine/query as queries
 import ./engine/search
 import ./engine/tokens
@@ -115,6 +121,18 @@ pub spec fn Index.has_taken(self, before: Index<Id>, id: Id, content: [List<Text
     and @has_records_of(before, id)
     and @size() == before.size_with(id, content)
     and every other: Id { other == id or not @has(other) or @is_earlier(other, id) }
+}
+
+// Whether the index has just these records, under these ids, and they were put in this order.
+internal spec fn Index.lists(self, ids: [Id], all: Collection) -> Bool {
+  identical(all.weights, @weights)
+    and ids.size == all.records.size
+    and (every j, id in ids {
+      @holds(id, all.records[j]) and every i in 0..j { @is_earlier(ids[i], id) }
+    })
+    and every id: Id {
+      not @has(id) or any each in ids { each == id }
+    }
 }
 
 // Makes an empty index whose records have one field for each weight. A field's scores are
@@ -249,29 +267,6 @@ fn compact_all<Id: Key + Copy + Owned>(
   }
 }
 
-// Dropping the removed ids moves each of the others to its record's new number.
-proof fn ranks_of_ids<Id: Key + Copy + Owned>(records: Corpus, ids: [Id?], end: Int) {
-  require 0 <= end <= ids.size == records.is_present.size
-  require every record, slot in ids { (slot is not none) == records.is_present[record] }
-
-  spec kept = ids[..end].filter(id => id is not none)
-
-  decreases end
-
-  claim kept.size == records.rank_of(end)
-  claim every record in 0..end {
-    ids[record] is none
-      or (records.rank_of(record) < kept.size
-        and identical(kept[records.rank_of(record)], ids[record]))
-  }
-
-  claim every at in 0..kept.size {
-    any record in 0..end { ids[record] is not none and records.rank_of(record) == at }
-  }
-
-  if end > 0 { ranks_of_ids(records, ids, end - 1) }
-}
-
 // Returns the `limit` best records that match, best first. Among equal scores, the record that was
 // put earlier comes first.
 pub fn Index.search<Id: Key + Copy + Owned, E>(
@@ -280,11 +275,63 @@ pub fn Index.search<Id: Key + Copy + Owned, E>(
   limit: Size,
   tokenize: fn(Str) -> List<Text> fails E,
 ) -> List<Hit<Id>> fails E {
-  clauses = queries.clauses_of(query, tokenize)
-  search.rank(@corpus, @weights, clauses, limit).best.map(scored => Hit {
+  claim if queries.clauses_of(query, tokenize) returns clauses {
+    succeeds and @answers(clauses, limit, result)
+  } else {
+    fails
+  }
+
+  @search_clauses(queries.clauses_of(query, tokenize), limit)
+}
+
+// Whether these hits are what scoring every record gives.
+internal spec fn Index.answers(
+  self,
+  clauses: queries.Clauses,
+  limit: Size,
+  hits: [Hit<Id>],
+) -> Bool {
+  (every hit in hits { @has(hit.id) }) and every ids: List<Id> {
+    every all: Collection {
+      if @lists(ids, all) {
+        ids.size == @count() and are_best(placed(hits, ids), all.scores(clauses), limit)
+      }
+    }
+  }
+}
+
+// Gives each hit its id's place in a list.
+internal spec fn placed<Id: Key + Copy + Owned>(hits: [Hit<Id>], ids: [Id]) -> [Scored] {
+  hits.map(hit => Scored {
+    record: u32(min(ids.find_where(id => id == hit.id) else ids.size, corpus.max_size)),
+    score: hit.score,
+  })
+}
+
+fn Index.search_clauses(self, clauses: queries.Clauses, limit: Size) -> List<Hit<Id>> {
+  claim @answers(clauses, limit, result)
+
+  best = search.rank(@corpus, @weights, clauses, limit).best
+  hits = best.map(scored => Hit {
     id: @ids[scored.record] else panic("a search finds only records that are in the index"),
     score: scored.score,
   })
+
+  prove every at, hit in hits {
+    @numbers.get(hit.id) == best[at].record and identical(hit.score, best[at].score)
+  }
+
+  prove every ids: List<Id> {
+    every all: Collection {
+      if @lists(ids, all) {
+        ids.size == @count() and are_best(placed(hits, ids), all.scores(clauses), limit)
+      }
+    }
+  } by {
+    hits_are_best(self, clauses, limit, best, hits, ids, all)
+  }
+
+  hits
 }
 
 // A simple tokeniser. A token is a run of letters and digits in any script, with its case folded.

@@ -18,7 +18,7 @@ pub spec fn is_listed(corpus: Corpus, all: Collection) -> Bool {
   }
 }
 
-pub proof fn rank_steps(corpus: Corpus, record: Int) {
+proof fn rank_steps(corpus: Corpus, record: Int) {
   require 0 <= record < corpus.is_present.size
   claim corpus.rank_of(record + 1) == corpus.rank_of(record) + Int(corpus.is_present[record])
 }
@@ -286,5 +286,44 @@ pub proof fn scores_are_faithful(corpus: Corpus, all: Collection, clauses: Claus
     )
   } by {
     if corpus.is_present[record] { score_is_faithful(corpus, all, clauses, record) }
+  }
+}
+
+// Whether these are the numbers of the records that are present, in order.
+pub spec fn are_numbers(corpus: Corpus, numbers: [u32]) -> Bool {
+  (every j, later in numbers {
+    later < corpus.is_present.size
+      and corpus.is_present[later]
+      and every i in 0..j { numbers[i] < later }
+  })
+    and every record, is_there in corpus.is_present {
+      not is_there or any each in numbers { each == record }
+    }
+}
+
+proof fn rank_is_size(corpus: Corpus, numbers: [u32], end: Int, size: Int) {
+  require are_numbers(corpus, numbers),
+    0 <= end <= corpus.is_present.size,
+    0 <= size <= numbers.size
+  require every at, each in numbers { (at < size) == (each < end) }
+  decreases end
+  claim corpus.rank_of(end) == size
+
+  if end > 0 {
+    rank_steps(corpus, end - 1)
+    prove corpus.is_present[end - 1] == (size > 0 and numbers[size - 1] == end - 1)
+    rank_is_size(corpus, numbers, end - 1, size - Int(corpus.is_present[end - 1]))
+  }
+}
+
+pub proof fn ranks_are_places(corpus: Corpus, numbers: [u32]) {
+  require are_numbers(corpus, numbers)
+  claim numbers.size == corpus.record_count
+    and every at, each in numbers { corpus.rank_of(each) == at }
+
+  rank_is_size(corpus, numbers, corpus.is_present.size, numbers.size)
+  prove corpus.is_present[..corpus.is_present.size] == corpus.is_present
+  prove every at, each in numbers { corpus.rank_of(each) == at } by {
+    rank_is_size(corpus, numbers, each, at)
   }
 }

@@ -244,3 +244,76 @@ proof fn left_out_is_beaten(all: [Scored], truth: [F64?], limit: Int, score: F64
     }
   }
 }
+
+// Numbering the records afresh changes nothing, so long as they keep their order.
+pub proof fn best_are_renumbered(
+  before: [Scored],
+  truth: [F64?],
+  after: [Scored],
+  scores: [F64?],
+  numbers: [u32],
+  limit: Int,
+) {
+  require are_best(before, truth, limit), numbers.size == scores.size, after.size == before.size
+  require every j, later in numbers {
+    later < truth.size
+      and identical(scores[j], truth[later])
+      and every i in 0..j { numbers[i] < later }
+  }
+
+  require every at, each in after {
+    each.record < numbers.size
+      and numbers[each.record] == before[at].record
+      and identical(each.score, before[at].score)
+  }
+
+  claim are_best(after, scores, limit)
+
+  prove are_ranked(after, scores)
+  prove every at, each in before { each.record == numbers[after[at].record] }
+  prove every record, entry in scores {
+    if entry is some(score) and not after.any(each => each.record == record) {
+      after.size == limit and every each in after { beats(each.score, each.record, score, record) }
+    }
+  } by {
+    if entry is some(own) {
+      prove not before.any(each => each.record == numbers[record])
+      prove before.size == limit
+        and every each in before { beats(each.score, each.record, own, numbers[record]) }
+    }
+  }
+}
+
+// There's only one way to be the best.
+pub proof fn best_are_the_same(a: [Scored], b: [Scored], truth: [F64?], limit: Int) {
+  require are_best(a, truth, limit), are_best(b, truth, limit)
+  claim a.size == b.size
+    and every at, each in a { each.record == b[at].record and each.score == b[at].score }
+
+  first_are_the_same(a, b, truth, limit, min(a.size, b.size))
+  if a.size < b.size { next_is_no_worse(a, b, truth, limit, a.size) }
+  if b.size < a.size { next_is_no_worse(b, a, truth, limit, b.size) }
+}
+
+proof fn first_are_the_same(a: [Scored], b: [Scored], truth: [F64?], limit: Int, end: Int) {
+  require are_best(a, truth, limit), are_best(b, truth, limit), 0 <= end <= min(a.size, b.size)
+  decreases end
+  claim every at in 0..end { a[at].record == b[at].record }
+
+  if end > 0 {
+    first_are_the_same(a, b, truth, limit, end - 1)
+    next_is_no_worse(a, b, truth, limit, end - 1)
+    next_is_no_worse(b, a, truth, limit, end - 1)
+  }
+}
+
+proof fn next_is_no_worse(a: [Scored], b: [Scored], truth: [F64?], limit: Int, at: Int) {
+  require are_best(a, truth, limit), are_best(b, truth, limit), 0 <= at <= a.size, at < b.size
+  require every i in 0..at { a[i].record == b[i].record }
+  claim at < a.size
+    and (a[at].record == b[at].record
+      or beats(a[at].score, a[at].record, b[at].score, b[at].record))
+
+  prove truth[b[at].record] == b[at].score
+  prove every i in 0..at { a[i].record != b[at].record }
+}

@@ -2,7 +2,9 @@ import random
 
 type Positive = u32 where it >= 1
 
-const weights: List<F64> = [0.0, 5e-324, 1e-300, 1e-279, 1e-25, 0.1, 1.0, 3.0, 1e279, 1.7e308]
+const weights: List<F64> = [
+  0.0, 5e-324, 1e-300, 1e-279, 1e-31, 1e-25, 0.1, 1.0, 3.0, 1e29, 1e279, 1.7e308,
+]
 
 test "a sum of estimates, in any order, keeps within the margin of the true score" (seed: u32) {
   var rng = random.new(seed)

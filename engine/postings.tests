@@ -24,6 +24,8 @@ fn random_postings(seed: u32) -> List<Posting> {
 }
 
 fn pushed(postings: [Posting]) -> PostingList {
+  require every at in 1..postings.size { postings[at - 1].record < postings[at].record }
+
   var list = PostingList.new()
   for posting in postings { list.push(posting.record, posting.count, length_of) }
   list
@@ -95,6 +97,7 @@ test "each bound is the best score in its stretch" (seed: u32, average_length: u
 }
 
 test "narrowing keeps the hits that the list has" (seed: u32, share: u8) {
+  set_time_limit(120s)
   postings = random_postings(seed)
   var rng = random.new(seed), hits = List<Hit>(), expected = List<Hit>()
   for at, posting in postings {
@@ -115,7 +118,7 @@ test "narrowing keeps the hits that the list has" (seed: u32, share: u8) {
   }
 
   if postings.last()?.record != u32.max_value() {
-    hits.push(Hit { ..no_hit, record: u32.max_value() })
+    hits.push(Hit { ..no_hit, record: u32.max_value(), count: 4 })
   }
 
   pushed(postings).narrow(edit hits)

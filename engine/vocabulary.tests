@@ -1,4 +1,6 @@
 fn Vocabulary.terms_of(edit self, tokens: [Text]) -> List<u32> {
+  proved require @is_valid()
+
   var lookups = List<Lookup>(), terms = List<u32>()
   half = tokens.size / 2
   @add([tokens[..half].list(), tokens[half..].list()], edit lookups, edit terms)

@@ -36,6 +36,8 @@ type Step = put(Id, List<Word>, List<Word>) | remove(Id) | compact | search(Want
 table Weight | value: F64 {
   zero       | 0.0
   tiny       | 5e-324
+  faint      | 1e-30  // Estimates stop pruning at about these two.
+  strong     | 1e30
   tenth      | 0.1
   one        | 1.0
   three      | 3.0
@@ -181,6 +183,21 @@ test "thousands of records like mail give the model's answers" {
       optional: mail_parts(edit rng, [1, 2, 3, 6, 15][rng.below(5)]),
       excluded: mail_parts(edit rng, Int(rng.chance(0.2))),
     })
+  }
+}
+
+// There are enough postings for the rest of a search to be split among cores, and many records tie
+// across the parts.
+test "a search that's split into parts gives the model's answers" {
+  set_time_limit(120s)
+  var rng = random.new(3), pair = Pair.new([2.0, 1.0])
+  for id in 0..9000 {
+    pair.put(id, [random_text(edit rng, 2, 3), random_text(edit rng, rng.between(3, 6), 3)])
+  }
+
+  for _ in 0..500 { pair.remove(rng.below(9000)) }
+  for typed in [`"w0 w1" w2`, `+"w0 w0" w1 -"w2 w2"`, `"w0 w1" "w1 w0" "w0 w2"`] {
+    pair.compare(Query.parse(typed))
   }
 }
 

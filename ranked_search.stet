@@ -317,10 +317,6 @@ fn Index.search_clauses(self, clauses: queries.Clauses, limit: Size) -> List<Hit
     score: scored.score,
   })
 
-  prove every at, hit in hits {
-    @numbers.get(hit.id) == best[at].record and identical(hit.score, best[at].score)
-  }
-
   prove every ids: List<Id> {
     every all: Collection {
       if @lists(ids, all) {

@@ -81,7 +81,6 @@ pub fn Best.new(limit: Size, units: Units, truth: ProofOnly<List<F64?>>) -> Best
     and identical(result.truth, truth)
     and result.next == 0
 
-  proof unfold is_beaten(truth, limit, F64.infinity(), 0)
   Best { limit, units, tie: if limit == 0 { F64.infinity() } else { -F64.infinity() }, truth }
 }
 
@@ -92,7 +91,6 @@ pub fn Best.threshold(self) -> F64 {
     if is_top(@truth, @limit, record) and @truth[record] is some(score) { score > result }
   }
 
-  proof top_is_high(self)
   if @floor > 0.0 { max(@tie, @floor.nextafter(0.0)) } else { @tie }
 }
 
@@ -100,7 +98,6 @@ pub fn Best.threshold(self) -> F64 {
 pub fn Best.bar(self) -> F32 {
   claim identical(result, @units.bar(@level())) and is_level(@level(), @truth, @limit)
 
-  proof top_is_high(self)
   @units.bar(max(@tie, @floor))
 }
 
@@ -144,11 +141,7 @@ pub fn Best.offer(edit self, candidates: [Candidate]) -> Bool {
 
   @kept.extend(candidates)
   @next = proof_only(if candidates.last() is some(last) { last.record + 1 } else { @next })
-  proof if @tie >= 0.0 {
-    ranks.worse_is_beaten(@truth, @limit, @tie, old @next, @tie, @next)
-  }
 
-  prove @has_top_of(old self, old @kept) and @has_top_of(old self, candidates)
   if @kept.size < @limit or @kept.size <= @trimmed_size + @limit / 4 { return false }
 
   @trim()
@@ -160,11 +153,6 @@ fn Best.trim(edit self) {
 
   @floor = @floor_given(@kept)
   bar = @bar()
-  prove every each in @kept {
-    not is_top(@truth, @limit, each.record) or each.estimate >= bar
-  } by {
-    if score_in(@truth, each.record) is some(score) { unfold @units.is_full(each.estimate, score) }
-  }
 
   estimate.drop_below(edit @kept, bar)
   @trimmed_size = @kept.size
@@ -192,18 +180,12 @@ pub fn Best.break_ties(edit self, scores: [F64]) {
       0,
       if at < scores.size { Int((old @kept)[at].record) } else { @next },
     )
-    invariant every i in 0..at {
-      not is_top(@truth, @limit, (old @kept)[i].record)
-        or has_record(@kept[..size], (old @kept)[i].record)
-    }
 
     proof loser_is_beaten(old self, scores, tie, at)
-    spec before = @kept[..size]
     if score == tie { room -= 1 }
     @kept[size] = @kept[at]
     is_kept = score > tie or (score == tie and room >= 0)
     size += Int(is_kept)
-    prove identical(@kept[..size], if is_kept { before + [(old @kept)[at]] } else { before })
   }
 
   @kept.truncate(size)
@@ -228,7 +210,6 @@ pub fn Best.in_order(self, scores: [F64]) -> List<Scored> {
 
   var all =
     List.filled_by(scores.size, at => Scored { record: @kept[at].record, score: scores[at] })
-  prove every at, each in @kept { all[at].record == each.record and all[at].score >= 0.0 }
   sort_by_score(edit all)
   proof ranks.first_are_best(all, @truth, @limit)
   all.truncate(@limit)
@@ -268,18 +249,11 @@ fn nth_highest<T: Ordered + Plain>(take numbers: List<T>, n: Int) -> T {
 
   var scores = numbers, lower = copy scores, wanted = n
   for _ in 0..64 {
-    invariant 1 <= wanted <= scores.size and is_narrowed(old numbers, n, scores, wanted)
-
     (first, middle, last) = (scores[0], scores[scores.size / 2], scores[scores.size - 1])
     pivot = max(min(first, last), min(max(first, last), middle))
-    prove first <= pivot or last <= pivot
     spec all = scores
     var above = 0, below = 0
     for at in 0..scores.size {
-      invariant 0 <= above <= at
-        and 0 <= below <= min(at, lower.size)
-        and scores.size == all.size
-        and identical(scores[at..], all[at..])
       invariant identical(scores[..above], all[..at].filter(each => each > pivot))
       invariant identical(lower[..below], all[..at].filter(each => each < pivot))
 
@@ -289,7 +263,6 @@ fn nth_highest<T: Ordered + Plain>(take numbers: List<T>, n: Int) -> T {
       below += Int(score < pivot)
     }
 
-    prove identical(all[..all.size], all)
     proof pivot_splits(old numbers, n, all, wanted, pivot)
     if wanted <= above {
       scores.truncate(above)
@@ -302,10 +275,8 @@ fn nth_highest<T: Ordered + Plain>(take numbers: List<T>, n: Int) -> T {
     }
   }
 
-  spec unsorted = scores
   scores.sort()  // The pivots have been bad.
   nth = scores[scores.size - wanted]
   proof last_are_counted(scores, scores.size - wanted, nth)
-  prove unsorted.count(each => each >= nth) >= wanted
   nth
 }

@@ -26,7 +26,6 @@ pub fn Scorer.new(weight: F64, rarity_sum: F64, tokens: u32, records: u32) -> Sc
   claim every length: u32 { length > tokens or result.suits(length) }
   claim identical(result, Scorer.of(weight, rarity_sum, tokens, records))
 
-  proof unfold Scorer.of(weight, rarity_sum, tokens, records)
   average_length = F64(tokens) / F64(records)
   Scorer { scale: weight * rarity_sum * (k1 + 1.0), cost_per_token: k1 * b / average_length }
 }

@@ -72,11 +72,8 @@ pub proof fn estimates_are_safe(column: Column, units: Units) {
         value >= estimate.least_estimate
       }
   } by {
-    unfold column.estimate(units, record)
     (count, length) = (column.count(record), column.texts.live_length(record))
-    if count == 0 {
-      estimate.nothing_is_estimated(units, column.scorer.scale)
-    } else {
+    if count > 0 {
       estimate.posting_is_safe(units, column.scorer, count, length, count, length, 0.0)
     }
   }

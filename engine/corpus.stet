@@ -102,10 +102,6 @@ pub proof fn holds_one_content(corpus: Corpus, record: Int, a: [List<Text>], b: 
   } by {
     vocabulary.no_term_is_shared(corpus.vocabulary, a[field][at], b[field][at])
   }
-
-  prove every field in 0..a.size { a[field] == b[field] }
-
-  sizes_add_up(corpus.fields, record, a)
 }
 
 pub proof fn terms_differ(corpus: Corpus, a: Text, b: Text) {
@@ -325,14 +321,12 @@ pub fn Corpus.compact(edit self) {
   work = @live_size + @removed_size
   @vocabulary.renumber(new_terms)
   each_on_cores(edit @fields, work, (_, edit texts) => texts.renumber(new_records, new_terms))
-  prove is_compacted(before, @fields, new_records, new_terms)
   proof texts_are_compact(before, @fields, new_records, new_terms)
 
   (fields, numbers) = (@fields[..], new_records.map(number => number else postings.dropped))
   proof numbering.numbers_rise(new_records)
   prove postings.keeps_order(numbers, @record_count)
   each_on_cores(edit @shards, work, (_, edit each) => each.renumber_records(numbers, fields))
-  prove every number, each in @shards { each.is_renumbered(before.shards[number], numbers, fields) }
   spec renumbered = @shards
   @shards = regrouped(@shards.take(), new_terms, @fields.size)
   proof compaction_is_right(before, renumbered, @shards, @fields, new_records, numbers, new_terms)

@@ -149,7 +149,6 @@ pub proof fn posting_is_safe(
   claim if estimate >= need { estimator.cutoff(need).passes(F32(more), F32(shorter)) }
 
   estimator_is_close(units, scorer, count, length)
-  counts_convert(count, more)
   counts_convert(shorter, length)
   more_is_no_less(estimator.scale, estimator.cost_per_token, F32(count), F32(length), F32(more))
   if estimate >= need {

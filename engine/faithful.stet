@@ -48,11 +48,6 @@ proof fn token_is_held(corpus: Corpus, record: Int, content: [List<Text>], token
   } by {
     terms_differ(corpus, each, token)
   }
-
-  prove every field, text in content {
-    (any each in text { each == token })
-      == (corpus.term(token) is some(term) and corpus.fields[field].frequency(record, term) > 0)
-  }
 }
 
 proof fn holders_agree(corpus: Corpus, all: Collection, token: Text, end: Int) {
@@ -80,13 +75,7 @@ proof fn totals_agree(corpus: Corpus, all: Collection, field: Int, end: Int) {
   claim all.records[..corpus.rank_of(end)].sum(record => length_of(record, field))
     == corpus.fields[field].total_before(end)
 
-  if end > 0 {
-    totals_agree(corpus, all, field, end - 1)
-    rank_steps(corpus, end - 1)
-    if corpus.is_present[end - 1] {
-      fields_are_spelled(corpus, end - 1, all.records[corpus.rank_of(end - 1)])
-    }
-  }
+  if end > 0 { totals_agree(corpus, all, field, end - 1) }
 }
 
 proof fn phrases_agree(corpus: Corpus, all: Collection, tokens: List<Text>, end: Int) {
@@ -104,8 +93,6 @@ proof fn phrases_agree(corpus: Corpus, all: Collection, tokens: List<Text>, end:
   if end > 0 {
     phrases_agree(corpus, all, tokens, end - 1)
     holders_agree(corpus, all, tokens[end - 1], corpus.is_present.size)
-    prove corpus.rank_of(corpus.is_present.size) == all.records.size
-      and all.records[..all.records.size] == all.records
   }
 }
 
@@ -134,11 +121,7 @@ proof fn occurrences_agree(
       } by {
         terms_differ(corpus, token, text[start + i])
       }
-
-      prove every i in 0..phrase.size { terms[start..start + phrase.size][i] == terms[start + i] }
     }
-
-    prove is_phrase_at(terms, start, phrase) == occurs_at(text, start, tokens)
   }
 }
 
@@ -167,14 +150,10 @@ proof fn counts_agree(
     or identical(phrase.scorer_in(corpus, all.weights, field), all.scorer(tokens, field))
 
   phrases_agree(corpus, all, tokens, tokens.size)
-  fields_are_spelled(corpus, record, content)
   totals_agree(corpus, all, field, corpus.is_present.size)
-  prove corpus.rank_of(corpus.is_present.size) == all.records.size
-    and all.records[..all.records.size] == all.records
   if phrase.terms.size >= 1 {
     terms = corpus.fields[field].text(record)
     occurrences_agree(corpus, terms, content[field], phrase.terms, tokens, terms.size)
-    unfold occurrences_in(terms, phrase.terms)
   } else {
     prove every at in 0..content[field].size { not occurs_at(content[field], at, tokens) }
   }
@@ -201,7 +180,6 @@ proof fn fields_agree(
   if end > 0 {
     fields_agree(corpus, all, record, content, tokens, sum, end - 1)
     counts_agree(corpus, all, record, content, tokens, end - 1)
-    fields_are_spelled(corpus, record, content)
   }
 }
 
@@ -259,7 +237,6 @@ proof fn score_is_faithful(corpus: Corpus, all: Collection, clauses: Clauses, re
   )
 
   (sought, content) = (sought_by(clauses, corpus), all.records[corpus.rank_of(record)])
-  prove is_record(corpus, all, record, content)
   sums_agree(corpus, all, record, content, clauses, clauses.scored.size)
   prove every at, tokens in clauses.scored {
     sought.scored[at].is_in(corpus, record) == has_phrase(content, tokens)
@@ -269,8 +246,6 @@ proof fn score_is_faithful(corpus: Corpus, all: Collection, clauses: Clauses, re
 
   prove every at, tokens in clauses.excluded {
     sought.excluded[at].is_in(corpus, record) == has_phrase(content, tokens)
-  } by {
-    phrase_is_had(corpus, all, record, content, tokens)
   }
 
   prove sought.matches(corpus, record) == is_match(content, clauses)
@@ -310,8 +285,6 @@ proof fn rank_is_size(corpus: Corpus, numbers: [u32], end: Int, size: Int) {
   claim corpus.rank_of(end) == size
 
   if end > 0 {
-    rank_steps(corpus, end - 1)
-    prove corpus.is_present[end - 1] == (size > 0 and numbers[size - 1] == end - 1)
     rank_is_size(corpus, numbers, end - 1, size - Int(corpus.is_present[end - 1]))
   }
 }
@@ -321,8 +294,6 @@ pub proof fn ranks_are_places(corpus: Corpus, numbers: [u32]) {
   claim numbers.size == corpus.record_count
     and every at, each in numbers { corpus.rank_of(each) == at }
 
-  rank_is_size(corpus, numbers, corpus.is_present.size, numbers.size)
-  prove corpus.is_present[..corpus.is_present.size] == corpus.is_present
   prove every at, each in numbers { corpus.rank_of(each) == at } by {
     rank_is_size(corpus, numbers, each, at)
   }

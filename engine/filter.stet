@@ -43,7 +43,6 @@ pub fn Filter.skip(self, edit matchers: [Matcher], start: Int, _task: ProofOnly<
     invariant are_for(matchers, _task)
       and are_before(matchers, record)
       and start <= record <= no_record
-    invariant every passed in start..record { not @allows(_task.columns, passed) }
 
     var nearest = no_record
     for at in range.from..range.to {
@@ -83,7 +82,6 @@ pub fn Filter.apply(
 
   if not @excluded.is_empty() { keep(edit candidates, @excluded, false, edit hits, task) }
   for done, range in @required {
-    invariant are_candidates(candidates, task.is_present)
     invariant every record: u32 {
       is_kept_if(
         old candidates,
@@ -95,13 +93,6 @@ pub fn Filter.apply(
     }
 
     fields = matchers[range.from..range.to]
-    prove every at in range.from..range.to {
-      identical(fields[at - range.from].column, task.columns[at])
-    }
-
-    prove every record: u32 {
-      has_any(fields, record) == range.is_met(task.columns, record)
-    }
 
     keep(edit candidates, fields, true, edit hits, task)
   }
@@ -134,7 +125,6 @@ fn keep(
   if candidates.is_empty() { return }
   var is_found = List.filled(candidates.size, false), size = 0
   for done, each in matchers {
-    invariant is_found.size == candidates.size
     invariant every slot, flag in is_found {
       flag == has_any(matchers[..done], candidates[slot].record)
     }
@@ -142,29 +132,15 @@ fn keep(
     each.find_among(candidates, edit hits)
     spec before = is_found
     for at, hit in hits {
-      invariant is_found.size == before.size
       invariant every slot, flag in is_found {
         flag == (before[slot] or any i in 0..at { hits[i].slot == slot })
       }
 
       is_found[hit.slot] = true
     }
-
-    prove every slot, flag in is_found {
-      flag == (before[slot] or each.column.count(candidates[slot].record) > 0)
-    }
   }
 
-  prove identical(matchers[..matchers.size], matchers)
   for at in 0..candidates.size {
-    invariant 0 <= size <= at
-      and candidates.size == is_found.size
-      and identical(candidates[at..], (old candidates)[at..])
-    invariant identical(
-      candidates[..size],
-      (old candidates)[..at].filter(each => has_any(matchers, each.record) == if_found),
-    )
-
     candidates[size] = candidates[at]
     size += Int(is_found[at] == if_found)
   }
@@ -174,5 +150,4 @@ fn keep(
     candidates,
     (old candidates).filter(each => has_any(matchers, each.record) == if_found),
   )
-  prove are_candidates(candidates, _task.is_present)
 }

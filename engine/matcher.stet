@@ -116,7 +116,6 @@ pub fn Matcher.of_phrase(
   prove every at, list in lists { is_lead(list, column) } by { list_leads(list, column, at) }
   var followers = lists
   followers.sort_with((a, b) => a.size < b.size)
-  prove every list in followers { is_lead(list, column) }
   lead = followers.remove(0)
   Matcher { lead, followers, phrase, texts, scorer, column }
 }
@@ -136,10 +135,8 @@ pub fn Matcher.prepare(edit self, units: Units) {
   claim @is_for(old @column, units) and @is_before(0)
 
   ceiling = @lead.ceiling(@scorer, record => @texts.length(record))
-  proof postings.lengths_agree(@lead, @texts)
   prove every record: u32 { @column.score(record) <= ceiling } by {
     scores_no_more(@lead, @column, record)
-    prove @lead.score_of(record, @scorer, each => @texts.length(each)) <= ceiling
   }
 
   (@estimator, @ceiling, @units) = (units.estimator(@scorer), ceiling, proof_only(units))

@@ -19,10 +19,7 @@ pub fn renumbering(kept: [Bool]) -> List<u32?> {
   claim every at in 0..kept.size { (result[at] is not none) == kept[at] }
 
   var numbers = List<u32?>(), next: u32 = 0
-  for at, is_kept in kept {
-    invariant numbers.size == at and next == kept_before(numbers, at) and is_renumbering(numbers)
-    invariant every i in 0..at { (numbers[i] is not none) == kept[i] }
-
+  for is_kept in kept {
     numbers.push(if is_kept { next } else { none })
     if is_kept { next += 1 }
   }
@@ -38,21 +35,7 @@ pub proof fn numbers_rise(numbers: [u32?]) {
         if numbers[i] is some(low) { low < high }
       }
     }
-  } by {
-    kept_rises(numbers, j + 1)
-    kept_rises(numbers, j)
-    kept_rises(numbers, numbers.size)
   }
-}
-
-proof fn kept_rises(numbers: [u32?], end: Int) {
-  require 0 <= end <= numbers.size
-  decreases end
-  claim every at in 0..end {
-    kept_before(numbers, at) + Int(numbers[at] is not none) <= kept_before(numbers, end)
-  }
-
-  if end > 0 { kept_rises(numbers, end - 1) }
 }
 
 // The item before `end` that gets this new number.

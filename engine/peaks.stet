@@ -133,8 +133,7 @@ pub inline fn Shortest.push_peaks(self, edit peaks: List<Peak>) {
   }
 
   var shortest = u32.max_value()
-  for at, peak in @larger {
-    invariant peaks == old peaks + @larger[..at]
+  for peak in @larger {
     invariant shortest == u32.max_value() or is_covered(@larger, tabled_counts, shortest + 1)
 
     peaks.push(peak)
@@ -144,8 +143,6 @@ pub inline fn Shortest.push_peaks(self, edit peaks: List<Peak>) {
   var used = u64(masks.bitmask_x32(count => @by_count[count] < shortest))
   spec var above = Int(tabled_counts)
   while used != 0 {
-    invariant peaks.size >= first + @larger.size
-      and peaks[..first + @larger.size] == old peaks + @larger
     invariant 0 <= above <= tabled_counts and every count in above..64 { not has_bit(used, count) }
     invariant shortest == u32.max_value() or is_covered(peaks[first..], u32(above), shortest + 1)
     invariant every count in 0..tabled_counts {

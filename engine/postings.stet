@@ -172,7 +172,6 @@ inline fn PostingList.word_at(self, place: Int) -> u32 {
   claim if not @is_dense() { result == word_in(@bytes, @place_size, place) }
 
   word = @bytes.load_le32(place * @place_size) & @place_mask()
-  proof if not @is_dense() { word_is_loaded(@bytes, @place_size, place) }
   word
 }
 
@@ -232,7 +231,6 @@ pub inline fn PostingList.push(edit self, record: u32, count: u32, length_of: fn
     proof stored_next(old @bytes, @bytes, @place_size, at, u32(word))
     prove is_written(old self, self, record, count)
     proof written_is_pushed(old self, self, record, count)
-    proof cover_stays(old self, self, length_of, length_of)
   } else {
     @make_room_and_push(Posting { record, count }, length_of)
   }
@@ -249,11 +247,7 @@ pub inline fn PostingList.post(
   proved require @is_list_for(texts, _term, record) and count == texts.frequency(record, _term)
   claim @is_list_for(texts, _term, record + 1)
 
-  proof unfold @is_list_for(texts, _term, record)
-  proof cover_stays(self, self, each => texts.live_length(each), each => texts.length(each))
   @push(record, count, each => texts.length(each))
-  proof cover_stays(self, self, each => texts.length(each), each => texts.live_length(each))
-  proof unfold @is_list_for(texts, _term, record + 1)
 }
 
 fn PostingList.make_room_and_push(edit self, posting: Posting, length_of: fn(u32) -> u32) {
@@ -266,11 +260,6 @@ fn PostingList.make_room_and_push(edit self, posting: Posting, length_of: fn(u32
     spec earlier = postings
     proof listed_counts(self, earlier)
     postings.push(posting)
-    prove is_in_order(postings)
-    prove every record in 0..no_record {
-      count_in(postings, record)
-        == if record == posting.record { posting.count } else { count_in(earlier, record) }
-    }
 
     self = PostingList.of(postings, length_of)
     return
@@ -378,7 +367,6 @@ pub fn PostingList.of(postings: [Posting], length_of: fn(u32) -> u32) -> Posting
   )
   spec empty = list
   for at, posting in postings {
-    invariant list.place_size == empty.place_size and list.count_bits == empty.count_bits
     invariant list.bytes.size == empty.bytes.size and list.size == at
     invariant list.ends_before(end_of(postings[..at])) and list.summary_or_empty().blocks.is_empty()
     invariant every record in 0..no_record {
@@ -403,9 +391,6 @@ simd fn PostingList.summarize(edit self, count: Int, length_of: fn(u32) -> u32) 
   claim if (old self).is_covered(length_of) { @is_covered(length_of) }
 
   for block in @blocks().size..count {
-    invariant if (old self).is_covered(length_of) { @is_covered(length_of) }
-    invariant identical(self, PostingList { ..old self, summary: @summary })
-      and @large() == (old self).large()
     invariant @blocks().size == block
 
     spec before = self
@@ -416,8 +401,6 @@ simd fn PostingList.summarize(edit self, count: Int, length_of: fn(u32) -> u32) 
     proof same_places(before, self)
     proof if before.is_covered(length_of) { block_is_covered(before, self, shortest, length_of) }
   }
-
-  proof same_places(old self, self)
 }
 
 inline fn Summary.add_block(edit self, shortest: Shortest, last_record: u32) {
@@ -485,8 +468,6 @@ inline fn PostingList.shortest_in(self, from: Int, to: Int, length_of: fn(u32) -
   var shortest = Shortest.new()
   if not @is_dense() {
     for place in from..to {
-      invariant @is_under(shortest, from, place, length_of)
-
       posting = @sparse_at(place)
       shortest.add(posting.count, length_of(posting.record))
     }
@@ -538,13 +519,10 @@ simd fn PostingList.unpack(self, edit all: List<Posting>) {
       posting = @sparse_at(place)
     }
 
-    prove every place in 0..@places() { all[place].record == @record_of(place) }
     return
   }
 
   for base in 0..@place_count() by 64 {
-    invariant base % 64 == 0 and @is_listed(all, base)
-
     counts = @bytes[base..base + 64]
     var present = masks.bitmask_x64(k => counts[k] != 0)
     spec var done = 0
@@ -592,8 +570,6 @@ pub fn PostingList.find(self, start: Size, record: Int) -> Size {
   stop = if block < @blocks().size { (block + 1) * sparse_block } else { end }
   var low = max(start, block * sparse_block), size = stop - low
   while size > 0 {
-    invariant start <= low and 0 <= size and low + size <= end
-    invariant every place in start..low { @record_of(place) < record }
     invariant every place in low + size..end { @record_of(place) >= record }
 
     half = size / 2
@@ -753,7 +729,6 @@ pub fn PostingList.renumber(edit self, numbers: [u32], texts: Texts, edit scratc
   var kept = 0
   for at in 0..scratch.size {
     invariant 0 <= kept <= at and scratch.size == all.size and scratch[at..] == all[at..]
-    invariant is_in_order(scratch[..kept])
     invariant every i in 0..kept {
       any j in 0..at {
         all[j].record < numbers.size
@@ -775,12 +750,5 @@ pub fn PostingList.renumber(edit self, numbers: [u32], texts: Texts, edit scratc
     kept += Int(number != dropped)
   }
 
-  proof listed_counts(self, all)
-  prove every record, number in numbers {
-    number == dropped or count_in(scratch[..kept], number) == count_in(all, record)
-  }
-
   self = PostingList.of(scratch[..kept], record => texts.length(record))
-  proof cover_stays(self, self, each => texts.length(each), each => texts.live_length(each))
-  proof unfold @is_renumbered(old self, numbers, texts)
 }

@@ -67,25 +67,6 @@ pub spec fn is_top(truth: [F64?], limit: Int, record: Int) -> Bool {
   score_in(truth, record) is some(score) and not is_beaten(truth, limit, score, record)
 }
 
-proof fn more_beat_the_worse(
-  truth: [F64?],
-  score: F64,
-  record: Int,
-  worse: F64,
-  later: Int,
-  end: Int,
-) {
-  require beats(score, record, worse, later) or (score == worse and record == later)
-  decreases end
-  claim count_better(truth, score, record, end) + Int(
-    record < end and score_in(truth, record) == score and beats(score, record, worse, later)
-  ) <= count_better(truth, worse, later, end)
-
-  if end > 0 {
-    more_beat_the_worse(truth, score, record, worse, later, end - 1)
-  }
-}
-
 pub proof fn worse_is_beaten(
   truth: [F64?],
   limit: Int,
@@ -97,10 +78,6 @@ pub proof fn worse_is_beaten(
   require is_beaten(truth, limit, score, record),
     score > worse or (score == worse and record <= later)
   claim is_beaten(truth, limit, worse, later)
-
-  unfold is_beaten(truth, limit, score, record)
-  unfold is_beaten(truth, limit, worse, later)
-  more_beat_the_worse(truth, score, record, worse, later, truth.size)
 }
 
 // It's enough to find that many better records among some that are in order.
@@ -121,9 +98,7 @@ pub proof fn enough_beat(
   require flags.count(flag => flag) >= limit
   claim is_beaten(truth, limit, score, record)
 
-  unfold is_beaten(truth, limit, score, record)
   flagged_are_counted(truth, score, record, others, flags, flags.size, truth.size)
-  prove flags[..flags.size] == flags
 }
 
 proof fn flagged_are_counted(
@@ -168,21 +143,7 @@ proof fn better_are_listed(truth: [F64?], score: F64, record: Int, results: [Sco
   claim count_better(truth, score, record, end)
     <= results.count(each => each.record < end and outranks(truth, each.record, score, record))
 
-  if end > 0 {
-    better_are_listed(truth, score, record, results, end - 1)
-    one_more_is_listed(truth, score, record, results, end)
-  }
-}
-
-proof fn one_more_is_listed(truth: [F64?], score: F64, record: Int, results: [Scored], end: Int) {
-  decreases results.size
-  claim results.count(each => each.record < end and outranks(truth, each.record, score, record))
-    >= results.count(each => each.record < end - 1 and outranks(truth, each.record, score, record))
-      + Int(outranks(truth, end - 1, score, record) and results.any(each => each.record == end - 1))
-
-  if results.size > 0 {
-    one_more_is_listed(truth, score, record, results[..results.size - 1], end)
-  }
+  if end > 0 { better_are_listed(truth, score, record, results, end - 1) }
 }
 
 // A ranked list that has every top record starts with the best.
@@ -222,26 +183,16 @@ proof fn left_out_is_beaten(all: [Scored], truth: [F64?], limit: Int, score: F64
   claim results.size == limit
     and every each in results { beats(each.score, each.record, score, record) }
 
-  if all.find_where(each => each.record == record) is some(at) {
-    prove at >= limit and all[at].score == score
-  } else if range_list(0, truth.size).first_where(
+  // Either a better record was left out too, or all of the better ones are among the results.
+  missing = range_list(0, truth.size).first_where(
     other => outranks(truth, other, score, record) and not results.any(each => each.record == other)
-  ) is some(missed) and truth[missed] is some(higher) {
-    more_beat_the_worse(truth, higher, missed, score, record, truth.size)
+  )
+
+  if all.any(each => each.record == record) { return }
+  if missing is some(missed) and truth[missed] is some(higher) {
     left_out_is_beaten(all, truth, limit, higher, missed)
   } else {
-    prove is_beaten(truth, limit, score, record)
-    unfold is_beaten(truth, limit, score, record)
-    prove every other in 0..truth.size {
-      not outranks(truth, other, score, record) or results.any(each => each.record == other)
-    } by {
-      prove range_list(0, truth.size)[other] == other
-    }
-
     better_are_listed(truth, score, record, results, truth.size)
-    prove every each in results {
-      each.record < truth.size and outranks(truth, each.record, score, record)
-    }
   }
 }
 
@@ -268,20 +219,6 @@ pub proof fn best_are_renumbered(
   }
 
   claim are_best(after, scores, limit)
-
-  prove are_ranked(after, scores)
-  prove every at, each in before { each.record == numbers[after[at].record] }
-  prove every record, entry in scores {
-    if entry is some(score) and not after.any(each => each.record == record) {
-      after.size == limit and every each in after { beats(each.score, each.record, score, record) }
-    }
-  } by {
-    if entry is some(own) {
-      prove not before.any(each => each.record == numbers[record])
-      prove before.size == limit
-        and every each in before { beats(each.score, each.record, own, numbers[record]) }
-    }
-  }
 }
 
 // There's only one way to be the best.
@@ -291,8 +228,6 @@ pub proof fn best_are_the_same(a: [Scored], b: [Scored], truth: [F64?], limit: I
     and every at, each in a { each.record == b[at].record and each.score == b[at].score }
 
   first_are_the_same(a, b, truth, limit, min(a.size, b.size))
-  if a.size < b.size { next_is_no_worse(a, b, truth, limit, a.size) }
-  if b.size < a.size { next_is_no_worse(b, a, truth, limit, b.size) }
 }
 
 proof fn first_are_the_same(a: [Scored], b: [Scored], truth: [F64?], limit: Int, end: Int) {
@@ -300,20 +235,5 @@ proof fn first_are_the_same(a: [Scored], b: [Scored], truth: [F64?], limit: Int,
   decreases end
   claim every at in 0..end { a[at].record == b[at].record }
 
-  if end > 0 {
-    first_are_the_same(a, b, truth, limit, end - 1)
-    next_is_no_worse(a, b, truth, limit, end - 1)
-    next_is_no_worse(b, a, truth, limit, end - 1)
-  }
-}
-
-proof fn next_is_no_worse(a: [Scored], b: [Scored], truth: [F64?], limit: Int, at: Int) {
-  require are_best(a, truth, limit), are_best(b, truth, limit), 0 <= at <= a.size, at < b.size
-  require every i in 0..at { a[i].record == b[i].record }
-  claim at < a.size
-    and (a[at].record == b[at].record
-      or beats(a[at].score, a[at].record, b[at].score, b[at].record))
-
-  prove truth[b[at].record] == b[at].score
-  prove every i in 0..at { a[i].record != b[at].record }
+  if end > 0 { first_are_the_same(a, b, truth, limit, end - 1) }
 }

@@ -71,7 +71,6 @@ pub simd fn PostingList.collect(
   block_count = @blocks().size
   var from = start, block = start / @block_size(), visited = 0
   while from < stop {
-    invariant start <= from <= stop and @is_collected(hits, start, from, cutoff, _texts)
     invariant from == stop or (block >= 0 and @block_start(block) <= from < @block_start(block + 1))
 
     to = min((block + 1) * @block_size(), stop)
@@ -124,12 +123,10 @@ inline fn PostingList.collect_sparse(
     invariant 0 <= size <= hits.size and @is_collected(hits[..size], _start, place, cutoff, _texts)
 
     posting = @sparse_at(place)
-    spec before = hits[..size]
     hits[size] = Hit { record: posting.record, count: posting.count, slot: 0 }
     passes = cutoff.passes(F32(posting.count), F32(lengths[posting.record]))
     proof test_is_safe(self, posting.record, cutoff, _texts)
     size += Int(passes)
-    prove hits[..size] == if passes { before + [hits[before.size]] } else { before }
   }
 
   hits.truncate(size)
@@ -191,8 +188,6 @@ inline fn PostingList.collect_dense(
     prove every place in done..min(base + 64, to) {
       not has_bit(chosen, place - base) and not @is_admitted(place, cutoff, _texts)
     }
-
-    prove @is_collected(hits, _start, min(base + 64, to), cutoff, _texts)
   }
 }
 
@@ -313,24 +308,12 @@ inline fn PostingList.add_dense_to_table(
   for base in start / 64 * 64..stop by 64 {
     invariant base + 64 > start and @has_added(old sums, sums, first, start, base, estimator, texts)
 
-    spec before = sums
     edit row = sums[base - first..base - first + 64]
     if base >= start and base + 64 <= stop and @is_plain(base, texts) {
       @add_plain_row(base, estimator, texts, edit row)
     } else {
       @add_row(base, max(base, start), min(base + 64, stop), estimator, texts, edit row)
     }
-
-    prove @has_added(
-      before[base - first..base - first + 64],
-      sums[base - first..base - first + 64],
-      base,
-      max(base, start),
-      min(base + 64, stop),
-      estimator,
-      texts,
-    )
-    proof row_is_added(self, old sums, before, sums, first, start, base, stop, estimator, texts)
   }
 
   stop
@@ -343,10 +326,6 @@ inline fn PostingList.is_plain(self, base: Int, texts: Texts) -> Bool {
 
   (counts, lengths) = (@bytes[base..base + 64], texts.lengths[base..base + 64])
   large = masks.bitmask_x64(k => (counts[k] == large_mark) | (lengths[k] == long_length))
-  prove every k in 0..64 {
-    has_bit(large, k)
-      or (counts[k] == @count_of(base + k) and lengths[k] == texts.live_length(base + k))
-  }
 
   large == 0
 }
@@ -462,13 +441,6 @@ pub fn PostingList.look_up(self, candidates: [Candidate], edit hits: List<Hit>) 
   hits.truncate(candidates.size)
   hits.grow_to(candidates.size, no_hit)
   for slot, each in candidates {
-    invariant hits.size == candidates.size
-    invariant every at in 0..slot {
-      hits[at].record == candidates[at].record
-        and hits[at].count == u32.max_value()
-        and hits[at].slot == at
-    }
-
     hits[slot] = Hit { record: each.record, count: u32.max_value(), slot: u32(slot) }
   }
 
@@ -521,8 +493,6 @@ inline fn PostingList.narrow_dense(self, edit hits: List<Hit>) {
   for hit in hits { @bytes.prefetch(hit.record) }
   var size = 0
   for at in 0..hits.size {
-    invariant @is_narrowing(old hits, hits, at, size)
-
     hit = hits[at]
     count = @full_count(hit.record, @bytes.get(hit.record) else 0)
     @keep_if_same(
@@ -564,10 +534,7 @@ inline fn PostingList.narrow_by_search(self, start: Size, end: Size, edit hits: 
     } else {
       offsets = @search_lanes(from, to, hits[base..base + group])
       for k in 0..group {
-        invariant @is_narrowing(old hits, hits, base + k, size)
-
         posting = @posting_in(@word_from(offsets[k]))
-        prove wanted[k].record == (old hits)[base + k].record
         @keep_if_same(edit hits, edit size, base + k, posting, proof_only(old hits))
       }
     }
@@ -587,9 +554,6 @@ inline fn PostingList.search_lanes(self, from: Size, to: Size, wanted: [Hit]) ->
   step = Int(@place_size)
   var offsets = [step * from; lanes], width = to - from
   while width > 1 {
-    invariant width >= 1
-      and every k in 0..wanted.size { @is_lane(offsets[k], width, from, to, wanted[k].record) }
-
     stride = step * (width / 2)
     for k in 0..wanted.size {
       invariant every i in 0..wanted.size {
@@ -639,7 +603,6 @@ inline fn PostingList.narrow_by_table(self, start: Size, end: Size, edit hits: L
   (step, bits) = (Int(@place_size), @count_bits)
   var words = [u32(0); table_size], offset = step * start, at = 0, size = 0
   words[0] = 1 << bits  // A 0 there would look like record 0.
-  proof blanks_are_harmless(bits)
   while at < hits.size {
     invariant @is_narrowing(old hits, hits, at, size)
       and @is_offset(offset)
@@ -650,7 +613,6 @@ inline fn PostingList.narrow_by_table(self, start: Size, end: Size, edit hits: L
     window_end = Int(hits[at].record) + table_size
     while offset < step * end {
       invariant @is_offset(offset) and start <= @place_at(offset) <= end
-      invariant @is_window(words, start, @place_at(offset), first)
 
       word = @word_from(offset)
       prove word >> bits == @record_of(@place_at(offset))

@@ -67,7 +67,7 @@ pub fn matches_of(corpus: Corpus, phrase: [u32]) -> List<Match> {
   if corpus.recent_count() == 0 { return matches }
   for field, texts in corpus.fields {
     invariant are_right(matches, corpus, phrase, field) and are_in_order(matches)
-    invariant are_all(matches, corpus, phrase, field)
+    invariant are_all(matches, corpus, phrase, field)  // None is missed, as well as none wrong.
 
     spec before = matches
     all = texts.count_from(u32(corpus.posted_count), phrase)
@@ -93,7 +93,6 @@ pub fn count_records(corpus: Corpus, matches: [Match], _term: u32) -> Int {
 
   proof holders_match(corpus, matches, _term)
   if matches.is_empty() or matches[0].field == matches[matches.size - 1].field {
-    prove every each in matches { each.field == matches[0].field }
     proof each_is_counted(
       corpus.fields, _term, matches, corpus.posted_count, corpus.is_present.size, matches.size,
     )
@@ -102,7 +101,6 @@ pub fn count_records(corpus: Corpus, matches: [Match], _term: u32) -> Int {
 
   var is_found = List.filled(corpus.recent_count(), false)
   for done, each in matches {
-    invariant is_found.size == corpus.recent_count()
     invariant every at, flag in is_found {
       flag == has_match(matches, done, corpus.posted_count + at)
     }
@@ -110,7 +108,6 @@ pub fn count_records(corpus: Corpus, matches: [Match], _term: u32) -> Int {
     is_found[each.record - corpus.posted_count] = true
   }
 
-  proof flags_are_counted(corpus.fields, _term, corpus.posted_count, is_found)
   is_found.count(flag => flag)
 }
 
@@ -174,7 +171,6 @@ pub fn Tally.add(
   claim @is_at(corpus, weights, _sought, _done + 1, 0)
 
   for done, each in matches {
-    invariant @rows.size == old @rows.size
     invariant every at, row in @rows {
       (was, has) = ((old @rows)[at], has_match(matches, done, @first + at))
       identical(
@@ -225,7 +221,6 @@ pub fn Tally.exclude(
   claim @is_at(_corpus, _weights, _sought, _sought.scored.size, _done + 1)
 
   for done, each in matches {
-    invariant @rows.size == old @rows.size
     invariant every at, row in @rows {
       identical(row, Row {
         ..(old @rows)[at],
@@ -263,9 +258,7 @@ pub fn Tally.merge_into(self, edit best: List<Scored>, limit: Size, truth: Proof
     best.last()?.score else F64.infinity()
   }
 
-  prove are_ranked(best, truth) and every each in best { each.record < @first }
   for at, row in @rows {
-    invariant best.size >= earlier and identical(best[..earlier], old best)
     invariant every j, later in best {
       later.record < @first + at
         and score_in(truth, later.record) == later.score
@@ -287,7 +280,6 @@ pub fn Tally.merge_into(self, edit best: List<Scored>, limit: Size, truth: Proof
     }
   }
 
-  prove has_all(best, old best)
   if best.size > earlier { sort_by_score(edit best) }
   proof merged_are_best(old best, best, truth, limit)
   best.truncate(limit)

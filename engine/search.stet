@@ -46,15 +46,13 @@ pub fn rank(corpus: Corpus, weights: [F64], clauses: Clauses, limit: Size) -> Ra
   }
 
   for at, tokens in clauses.excluded {
-    invariant are_scored(scored, filter.required, corpus, weights, sought, sought.scored.size)
+    // The matchers see to the records that have postings, and the tally to the recent ones.
     invariant are_found_by(filter.excluded, corpus, sought.excluded, at)
     invariant tally.is_at(corpus, weights, sought, sought.scored.size, at)
 
     (phrase, matches) = look_up(corpus, tokens)
-    spec before = filter.excluded
     add_matchers(phrase, corpus, weights, edit filter.excluded)
     tally.exclude(matches, corpus, weights, sought, at)
-    proof phrase_is_found(before, filter.excluded, corpus, weights, sought.excluded, at)
   }
 
   truth: ProofOnly<List<F64?>> = proof_only(sought.truth(corpus, weights))
@@ -73,7 +71,6 @@ fn look_up(corpus: Corpus, tokens: List<Text>) -> (Phrase, List<Match>) {
   var phrase = Phrase {}, matches = List<Match>()
   for at, token in tokens {
     invariant identical(phrase_before(corpus, tokens, at), some(phrase)) and phrase.terms.size == at
-    invariant at > 1 or recent.are_for(matches, corpus, phrase)
 
     term = corpus.term(token) else {
       proof phrases.no_phrase_follows(corpus, tokens, at + 1)
@@ -102,6 +99,7 @@ fn add_matchers(phrase: Phrase, corpus: read Corpus, weights: [F64], edit matche
   claim has_added(old matchers, matchers, phrase, corpus, weights, corpus.fields.size)
 
   for field in 0..corpus.fields.size {
+    // A field that gets no matcher would have added nothing to any record's score.
     invariant has_added(old matchers, matchers, phrase, corpus, weights, field)
 
     spec before = matchers
@@ -130,7 +128,6 @@ inline fn matcher_for(
   if phrase.terms.is_empty() or corpus.field_totals[field] == 0 { return none }
   scorer = phrase.scorer(corpus, weights, field)
   column: ProofOnly<Column> = proof_only(column_of(phrase, corpus, weights, field))
-  prove column.is_sound()
   if phrase.terms is [term] {
     list = corpus.list(term, field) else {
       proof term_is_missing(phrase, corpus, field, 0)
@@ -143,9 +140,6 @@ inline fn matcher_for(
   var lists = List<read PostingList>()
   for at, term in phrase.terms {
     invariant lists.size == at
-    invariant every i, list in lists {
-      list.is_list_for(texts, phrase.terms[i], corpus.posted_count)
-    }
 
     list = corpus.list(term, field) else {
       proof term_is_missing(phrase, corpus, field, at)

@@ -107,7 +107,6 @@ fn Shard.make_time(edit self, ticks: Size) {
 
   if @clock + ticks <= u32.max_value() { return }
   for row in 0..@rows.size / @row_size {
-    invariant @rows.size == old @rows.size
     invariant every each: u32 {
       every column in 0..@row_size {
         cell(@rows, @row_size, each, column)
@@ -124,7 +123,6 @@ fn Shard.make_time(edit self, ticks: Size) {
     proof row_edited(before, @rows, @row_size, row)
   }
 
-  proof past_the_end(@rows, @row_size, @rows.size / @row_size)
   @clock = 0
 }
 
@@ -152,11 +150,6 @@ pub simd fn Shard.add(
   (terms, ends) = gather(number, fields, first, end)
   entries = @tally(terms, ends, first, end, number, fields)
   @post(entries, fields, number, first, end)
-  prove every row: u32 {
-    @holders_at(row) == count_holders(fields, shard_count * row + number, 0, end)
-  } by {
-    holders_join(fields, shard_count * row + number, first, end)
-  }
 }
 
 // Whether the fields have a range of records, none of which has been removed.
@@ -359,9 +352,6 @@ inline fn Run.tally(
 
   before_field = clock
   for at in @start..@stop {
-    invariant is_tallying(rows, @row_size, lists, entries, @first_tick, clock)
-    invariant @has_tallied(terms[@start..at], before, Tallied { rows, lists, entries, clock })
-
     if at + lead < terms.size { rows.prefetch((terms[at + lead] >> shard_bits) * @row_size) }
     spec last = Tallied { rows, lists, entries, clock }
     @tally_term(
@@ -418,7 +408,6 @@ inline fn Run.tally_term(
   edit entry = entries[tick - @first_tick]
   entry = Entry { list, field: u32(@field), record: @record, count: entry.count + 1 }
   if tick - @first_tick < 2 * lead { lists.prefetch(list) }
-  proof row_edited(old rows, rows, @row_size, row_number)
 }
 
 // Pushes each entry onto its list.
@@ -441,7 +430,6 @@ inline fn Shard.post(
   spec var ends = List.filled(lists.size, _first)
   for entry in entries.first_items(lead) { lists[entry.list].prefetch_for(entry.record) }
   for at, entry in entries {
-    invariant lists.size == old @lists.size
     invariant is_posting(old self, lists, ends, entries, at, _number, fields, _first, _end)
 
     if at + 2 * lead < entries.size { lists.prefetch(entries[at + 2 * lead].list) }
@@ -496,10 +484,6 @@ pub fn uncount(edit shards: [Shard], terms: [u32]) {
       shards[number].is_uncounting((old shards)[number], number, terms[..at])
     }
 
-    prove every each: Int {
-      count_term(terms[..at + 1], each) == count_term(terms[..at], each) + Int(each == term)
-    }
-
     shards[shard_of(term)].uncount(term)
   }
 }
@@ -542,24 +526,15 @@ pub fn Shard.renumber_records(edit self, numbers: [u32], fields: [Texts]) {
       invariant @lists.size == old @lists.size
         and is_renumbering_lists(old self, @lists, numbers, fields, row, field)
 
-      prove number == cell(@rows, @row_size, row, first_list_column + field)
-      spec before = @lists
       if number != 0 {
         @lists.prefetch(Int(number) + 16)
         if @lists.get(Int(number) + 4) is some(later) { later.prefetch_start() }
         @lists[number - 1].renumber(numbers, fields[field], edit scratch)
       }
-
-      proof list_renumbered(old self, before, @lists, numbers, fields, row, field)
     }
   }
 
   proof past_the_end(@rows, @row_size, @rows.size / @row_size)
-  prove every texts in fields {
-    PostingList.new().is_renumbered(PostingList.new(), numbers, texts)
-  } by {
-    postings.empty_is_renumbered(numbers, texts)
-  }
 }
 
 // Gives this shard its next term, which was `term` in the other shard. Empty lists are left behind.
@@ -590,7 +565,6 @@ pub fn Shard.move_in(edit self, edit other: Shard, term: u32) {
       old other,
       source,
     )
-    invariant other.lists.size == old other.lists.size
     invariant every each: u32 {
       every column in first_list_column..@row_size {
         (each == source and column < first_list_column + field)

@@ -63,14 +63,10 @@ inline fn merge(
       and is_merging(room[..size], at, done, earlier, hits, leader, need)
 
     while at < earlier.size and earlier[at].record < hit.record {
-      invariant 0 <= size <= room.size
-        and is_merging(room[..size], at, done, earlier, hits, leader, need)
-
       spec before = room[..size]
       room[size] = earlier[at]
       proof earlier_is_kept(before, at, done, earlier, hits, leader, need)
       (at, size) = (at + 1, size + 1)
-      prove identical(room[..size], before + [earlier[at - 1]])
     }
 
     spec before = room[..size]
@@ -83,10 +79,6 @@ inline fn merge(
 
     room[size] = Candidate { record: hit.record, estimate: sum }
     size += Int(sum >= need)
-    prove identical(
-      room[..size],
-      if sum >= need { before + [Candidate { record: hit.record, estimate: sum }] } else { before },
-    )
     proof hit_is_merged(before, from, at, done, sum, earlier, hits, leader, need)
   }
 
@@ -231,16 +223,6 @@ inline fn carry(
   }
 
   while carried < candidates.size and candidates[carried].record < stop {
-    invariant old carried <= carried <= candidates.size
-      and every i in 0..carried { candidates[i].record < stop }
-    invariant every at, sum in sums {
-      if any i in old carried..carried { candidates[i].record == first + at } {
-        identical(sum, estimate_in(candidates, first + at))
-      } else {
-        sum == 0.0
-      }
-    }
-
     sums[candidates[carried].record - first] = candidates[carried].estimate
     carried += 1
   }
@@ -267,7 +249,6 @@ inline fn add_leaders(
   var visited = 0
   for done, at in leaders {
     invariant are_led(old matchers, matchers, leaders[..done], stop) and postings.are_sums(sums)
-    invariant is_added(old sums, sums, _task, leaders[..done], first, _from, stop)
 
     spec before = sums
     prove identical(matchers[at], (old matchers)[at])
@@ -293,8 +274,6 @@ inline fn pick(
 
   var base = 0
   while base < stop - first {
-    invariant 0 <= base <= sums.size
-      and is_picked(old candidates, candidates, old sums, first, base, least)
     invariant every at, sum in sums {
       if at < base { sum == 0.0 } else { identical(sum, (old sums)[at]) }
     }
@@ -310,17 +289,10 @@ inline fn pick(
       }
 
       k = masks.first_set_bit(chosen)
-      prove every at in done..base + k {
-        not has_bit(chosen, at - base) and not ((old sums)[at] >= least)
-      }
 
       candidates.push(Candidate { record: u32(first + base + k), estimate: row[k] })
       spec done = base + k + 1
       chosen = masks.clear_first_set_bit(chosen)
-    }
-
-    prove every at in done..base + 64 {
-      not has_bit(chosen, at - base) and not ((old sums)[at] >= least)
     }
 
     row.fill(0.0)

@@ -121,10 +121,6 @@ pub simd fn Texts.push(edit self, terms: [u32]) {
   edit middle = @middle[start..end]
   var all: u32 = 0
   for at, term in terms {
-    invariant every i in 0..at {
-      low[i] == u8.wrap(terms[i]) and middle[i] == u16.wrap(terms[i] >> 8)
-    }
-
     invariant if all >> 24 == 0 {
       every i in 0..at { terms[i] >> 24 == 0 }
     }
@@ -145,18 +141,9 @@ pub simd fn Texts.push(edit self, terms: [u32]) {
     }
   }
 
-  prove every at in 0..start {
-    term_in(@low, @middle, @high, at) == term_in(old @low, old @middle, old @high, at)
-  }
-
-  prove every at in 0..terms.size { term_in(@low, @middle, @high, start + at) == terms[at] } by {
-    parts_join_up(terms[at])
-  }
-
   @lengths[@starts.size - 1] = u16.of(terms.size) else long_length
   @lengths.push(0)
   @starts.push(u32(end))
-  proof total_changes(old self, self, added, added)
 }
 
 inline fn joined(low: u8, middle: u16, high: u8) -> u32 {
@@ -263,7 +250,6 @@ pub simd fn Texts.remove(edit self, record: u32, edit terms: List<u32>) {
   }
 
   @lengths[record] = 0
-  proof total_changes(old self, self, record, @record_count())
 }
 
 pub inline fn Texts.prefetch_start(self, record: u32) { @starts.prefetch(record) }
@@ -349,14 +335,11 @@ pub simd fn Texts.count_from(self, first: u32, phrase: [u32]) -> List<Found> {
 
   var found = List<Found>(), record = Int(first), count: u32 = 0, base = Int(@starts[first])
   while base + phrase.size <= @middle.size {
-    invariant @is_scanned(first, record, base, phrase, found, count)
-
     var places = @likely_places(base, phrase)
     spec likely = places
     spec var scanned = base
     while places != 0 {
       invariant base <= scanned <= base + block_size
-      invariant @is_scanned(first, record, scanned, phrase, found, count)
       invariant every k in 0..64 {
         has_bit(places, k) == (base + k >= scanned and has_bit(likely, k))
       }
@@ -365,8 +348,6 @@ pub simd fn Texts.count_from(self, first: u32, phrase: [u32]) -> List<Found> {
       proof scan_passes(self, first, record, scanned, at, phrase, found, count)
       if @has_at(at, @middle.size, phrase) {
         while @starts[record + 1] <= at {
-          invariant @is_scanned(first, record, at, phrase, found, count)
-
           proof scan_leaves(self, first, record, at, phrase, found, count)
           if count > 0 {
             found.push(Found { record: u32(record), count: replace(edit count, 0) })
@@ -405,15 +386,6 @@ inline fn Texts.likely_places(self, base: Int, phrase: [u32]) -> u64 {
   span = @low[base..base + last + block_size]
   (head, next, tail) =
     (span[..block_size], span[second..second + block_size], span[last..last + block_size])
-  prove every k in 0..64 {
-    if @is_at(base + k, phrase) {
-      head[k] == lows[0] and next[k] == lows[1] and tail[k] == lows[2]
-    }
-  } by {
-    low_part(self, base + k, phrase, 0)
-    low_part(self, base + k, phrase, second)
-    low_part(self, base + k, phrase, last)
-  }
 
   masks.bitmask_x64(k => (head[k] == lows[0]) & (next[k] == lows[1]) & (tail[k] == lows[2]))
 }
@@ -566,12 +538,8 @@ inline fn move_terms(
     to = first + (at - start)
     term = new_terms[joined(low[at], middle[at], high.get(at) else 0)]
       else panic("a record keeps its terms")
-    prove term <= term_in(low, middle, high, at)
-    prove to < high.size or term >> 24 == 0
-    proof parts_join_up(term)
     (low[to], middle[to]) = (u8.wrap(term), u16.wrap(term >> 8))
     if to < high.size { high[to] = u8(term >> 24) }
-    prove term_in(low, middle, high, to) == term
   }
 }
 

@@ -174,8 +174,6 @@ fn prepare(slots: [Slot], tokens: [Text], edit lookups: [Lookup]) {
   claim have_keys(lookups, tokens)
 
   for at, token in tokens {
-    invariant have_keys(lookups[..at], tokens[..at])
-
     key = key_of(token.bytes)
     lookups[at] = Lookup { middle: key.middle, ends: key.ends, home: home(key, slots.size) }
     slots.prefetch(lookups[at].home)
@@ -187,8 +185,6 @@ inline fn Vocabulary.add_tokens(edit self, tokens: [Text], lookups: [Lookup], ed
   claim @is_valid() and @extends(old self) and @spells(terms, tokens)
 
   for at, lookup in lookups {
-    invariant @is_valid() and @extends(old self) and @spells(terms[..at], tokens[..at])
-
     // If the table has just grown, this is the wrong slot, which only costs time.
     slot = @slots[lookup.home]
     is_found = (slot.middle ^ lookup.middle) | u64(slot.ends ^ lookup.ends) == 0
@@ -242,7 +238,6 @@ fn Vocabulary.rebuild(edit self, slot_count: Size, new_term: fn(u32) -> u32?) {
   (@slots, @crowded) = ([], Map())  // The old table is freed before the new one is made.
   @slots = List.filled(slot_count, Slot {})
   for term, key in keys {
-    invariant @size == old @size and identical(@long, old @long)
     invariant every each: Key {
       @term_for(each)
         == if (old self).term_for(each) is some(was) and was < term { new_term(was) } else { none }
@@ -292,7 +287,6 @@ pub fn Vocabulary.renumber(edit self, numbers: [u32?]) {
   @long.shrink_to_fit()
   spec kept = @long
   for at in 0..@long.size {
-    invariant @long.size == kept.size
     invariant every i, entry in @long.entry_list() {
       was = kept.entry_list()[i]
       entry.key == was.key

@@ -173,7 +173,6 @@ fn Search.new(
     order.push(Step { matcher: at, size: each.size(), bound: units.estimate(each.ceiling) })
   }
 
-  prove every at in 0..matchers.size { order[at].matcher == at }
   prove are_all_steps(order, matchers.size)
   order.sort_with((a, b) => a.bound * F32(b.size) > b.bound * F32(a.size))
   task: ProofOnly<Task> =
@@ -228,13 +227,9 @@ fn Search.finish_in_parts(edit self, start: Int, edit best: Best) {
   work = replace(edit @work, Work {})
   size = (@record_count - start).ceil_div(part_count)
   parts = parallel.filled_by(part_count, number => @search_part(start + number * size, size, best))
-  prove every number, part in parts {
-    is_part(part.0, best, start + number * size, start + number * size + size)
-  }
 
   @work = work
   for number, (candidates, visited) in parts {
-    invariant @is_like(old self) and best.has_top_of(old best, old best.kept)
     invariant best.next <= start + number * size and has_top(best, start, start + number * size)
 
     prove is_part(candidates, best, start + number * size, start + number * size + size)
@@ -313,6 +308,7 @@ fn Search.pivot(edit self, start: Int, threshold: F64) -> Int {
   if guess <= start { return start }
   var sum = 0.0, is_any = false
   for at, each in @matchers {
+    // The sum bounds what the matchers so far add to any record that would be passed over.
     invariant sum >= 0.0
       and every record in start..guess { total_score(@task.columns[..at], record) <= sum }
     invariant is_any or every i in 0..at {
@@ -378,7 +374,6 @@ fn count_leaders(steps: [Step], bar: F32) -> Size {
     invariant count <= steps.size and identical(rest, estimate.rest_of(bounds_of(steps[count..])))
     invariant count == steps.size or rest < bar
 
-    proof rest_grows(steps, count - 1)
     rest += steps[count - 1].bound
     count -= 1
   }
@@ -396,9 +391,6 @@ fn Search.bound(edit self, start: Int, end: Int) -> F64 {
 
   var sum = 0.0
   for at in 0..@matchers.size {
-    invariant are_for(@matchers, @task)
-      and are_before(@matchers, start)
-      and every i in 0..at { is_bounded(@matchers[i], start, end) }
     invariant sum >= 0.0
       and every record in start..end { total_score(@task.columns[..at], record) <= sum }
 
@@ -407,7 +399,6 @@ fn Search.bound(edit self, start: Int, end: Int) -> F64 {
     sum += @matchers[at].bound
   }
 
-  prove identical(@task.columns[..@matchers.size], @task.columns)
   sum
 }
 
@@ -419,7 +410,6 @@ fn Search.score_stretch(edit self, start: Int, end: Int, bar: F32, stretch: Proo
 
   (table_start, table_end, leaders) = @make_steps(end, bar, stretch)
   @work.candidates.clear()
-  proof nothing_is_scored(stretch, @work.candidates)
   @lead_in_turn(0, table_start, start, end, bar, stretch)
   if table_start < table_end {
     @lead_by_table(table_start, table_end, start, end, bar, stretch)
@@ -436,7 +426,6 @@ fn Search.score_stretch(edit self, start: Int, end: Int, bar: F32, stretch: Proo
   }
 
   spec all = @work.candidates
-  prove identical(@steps[..@steps.size], @steps)
   @filter.apply(@matchers, edit @work.candidates, edit @work.hits, @task)
   proof steps_are_an_order(@steps, @matchers.size)
   proof allowed_are_fair(self, all, matchers_of(@steps))
@@ -466,7 +455,6 @@ inline fn Search.make_steps(
     invariant every i in 0..done { stretch.is_covered(@steps, @order[i].matcher) }
 
     each = @matchers[step.matcher]
-    proof matcher.has_none_before(each, stretch.start)
     proof step_is_bounded(stretch, step.matcher, each.bound)
     if each.record < end {
       @steps.push(Step { ..step, bound: @units.estimate(each.bound) })
@@ -476,14 +464,8 @@ inline fn Search.make_steps(
   plan = @plan(bar, stretch)
   spec planned = @steps
   @steps[plan.2..].sort_with((a, b) => a.bound > b.bound)
-  prove is_permutation(@steps, planned) by {
-    prove identical(@steps, @steps[..plan.2] + @steps[plan.2..])
-      and identical(planned, @steps[..plan.2] + planned[plan.2..])
-  }
 
   proof steps_are_shuffled(stretch, planned, @steps)
-  prove every at in 0..plan.2 { identical(@steps[at], planned[at]) }
-  prove @is_plan(stretch, plan)
 
   spec sorted = @steps
   add_up_rests(edit @steps)
@@ -497,11 +479,7 @@ inline fn add_up_rests(edit steps: [Step]) {
   var rest: F32 = 0.0
   for at in reverse 0..steps.size {
     invariant identical(rest, estimate.rest_of(bounds_of((old steps)[at..])))
-    invariant every i, step in steps {
-      if i < at { identical(step, (old steps)[i]) } else { has_rest(old steps, i, step) }
-    }
 
-    proof rest_grows(old steps, at)
     steps[at].rest = rest
     rest += steps[at].bound
   }
@@ -561,7 +539,6 @@ inline fn Search.lead_by_table(
     @table_leaders.push(@steps[at].matcher)
   }
 
-  prove every at in from..to { @table_leaders[at - from] == @steps[at].matcher }
   prove every at, leader in @table_leaders { leader == @steps[from + at].matcher }
   proof steps_are_an_order(@steps[from..to], @matchers.size)
   prove every each in @work.candidates {
@@ -573,7 +550,6 @@ inline fn Search.lead_by_table(
     identical(@matchers[@steps[at].matcher], (old @matchers)[@steps[at].matcher])
   }
 
-  prove are_before(@matchers, end)
   proof table_is_scored(_stretch, old @work.candidates, @work.candidates, @steps, from, to, bar)
 }
 
@@ -679,7 +655,6 @@ fn Search.true_scores(edit self, best: Best) -> List<F64> {
 
   var scores = List.filled(best.kept.size, 0.0)
   for done, each in @matchers {
-    invariant scores.size == best.kept.size
     invariant every slot, score in scores {
       identical(score, total_score(@task.columns[..done], best.kept[slot].record))
     }
@@ -687,7 +662,6 @@ fn Search.true_scores(edit self, best: Best) -> List<F64> {
     each.find_among(best.kept, edit @work.hits)
     spec before = scores
     for at, hit in @work.hits {
-      invariant scores.size == before.size
       invariant every slot, score in scores {
         is_done = any i in 0..at { @work.hits[i].slot == slot }
         identical(
@@ -702,11 +676,8 @@ fn Search.true_scores(edit self, best: Best) -> List<F64> {
 
       scores[hit.slot] += each.score(hit)
     }
-
-    prove identical(@task.columns[..done + 1][..done], @task.columns[..done])
   }
 
-  prove identical(@task.columns[..@matchers.size], @task.columns)
   scores
 }
 

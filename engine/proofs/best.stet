@@ -2,37 +2,12 @@
 
 part of best
 
-proof fn top_is_high(best: Best) {
-  claim every record, entry in best.truth {
-    if is_top(best.truth, best.limit, record) and entry is some(score) {
-      score >= best.floor and score >= best.tie and (score > best.tie or record < best.next)
-    }
-  } by {
-    if entry is some(own) {
-      if own < best.floor {
-        ranks.worse_is_beaten(best.truth, best.limit, best.floor, best.truth.size, own, record)
-      }
-
-      if own < best.tie or (own == best.tie and record >= best.next) {
-        ranks.worse_is_beaten(best.truth, best.limit, best.tie, best.next, own, record)
-      }
-    }
-  }
-}
-
 proof fn floor_is_reached(samples: [Candidate], truth: [F64?], limit: Int, units: Units, nth: F32) {
   require are_in_order(samples), every each in samples { is_fair(each, truth, units) }
   require nth >= 0.0, samples.map(each => each.estimate).count(each => each >= nth) >= limit
   claim is_beaten(truth, limit, units.least_score(nth), truth.size)
 
   flags = samples.map(each => each.estimate >= nth)
-  prove every at, flag in flags {
-    not flag or ranks.outranks(truth, samples[at].record, units.least_score(nth), truth.size)
-  } by {
-    if score_in(truth, samples[at].record) is some(score) {
-      unfold units.is_fair(samples[at].estimate, score)
-    }
-  }
 
   ranks.enough_beat(
     truth,
@@ -71,13 +46,10 @@ proof fn loser_is_beaten(best: Best, scores: [F64], tie: F64, at: Int) {
     not is_top(best.truth, best.limit, record)
   }
 
-  if scores[at] < tie {
-    ranks.worse_is_beaten(best.truth, best.limit, tie, best.next, scores[at], record)
-  } else if scores[at] == tie and ahead >= best.limit {
+  if scores[at] == tie and ahead >= best.limit {
     flags = range_list(0, scores.size)
       .map(i => (scores.get(i) else 0.0) > tie or (i < at and scores.get(i) == tie))
     ahead_are_flagged(scores, tie, at, flags, scores.size)
-    prove identical(scores[..scores.size], scores) and flags[..scores.size] == flags
     ranks.enough_beat(
       best.truth,
       best.limit,

@@ -5,16 +5,6 @@ part of corpus
 proof fn new_shard_is_right(fields: [Texts]) {
   require fields.size <= 1 << 48
   claim every number in 0..shard_count { Shard.new(fields.size).is_right(number, fields, 0) }
-
-  prove every number in 0..shard_count {
-    every row: u32 {
-      every texts in fields {
-        PostingList.new().is_list_for(texts, shard_count * row + number, 0)
-      }
-    }
-  } by {
-    postings.empty_is_right(texts, shard_count * row + number, 0)
-  }
 }
 
 proof fn counts_join(first: [u32], second: [u32]) {
@@ -24,10 +14,7 @@ proof fn counts_join(first: [u32], second: [u32]) {
 
   decreases second.size
 
-  if second.size > 0 {
-    counts_join(first, second[..second.size - 1])
-    prove (first + second)[..first.size + second.size - 1] == first + second[..second.size - 1]
-  }
+  if second.size > 0 { counts_join(first, second[..second.size - 1]) }
 }
 
 spec fn have_kept(before: [Texts], after: [Texts]) -> Bool {
@@ -168,20 +155,6 @@ spec fn is_compacted(
     }
 }
 
-proof fn same_sums(before: [Texts], after: [Texts]) {
-  require before.size == after.size
-  require every field, texts in after {
-    texts.term_count() == texts.total() == before[field].total()
-  }
-
-  decreases after.size
-  claim after.sum(texts => texts.term_count())
-    == after.sum(texts => texts.total())
-    == before.sum(texts => texts.total())
-
-  if after.size > 0 { same_sums(before[..after.size - 1], after[..after.size - 1]) }
-}
-
 proof fn texts_are_compact(
   before: Corpus,
   fields: [Texts],
@@ -199,7 +172,6 @@ proof fn texts_are_compact(
     == fields.sum(texts => texts.total())
     == before.fields.sum(texts => texts.total())
 
-  numbering.counts_the_kept(before.is_present, new_records, new_records.size)
   prove every field, each in fields {
     each.term_count() == each.total() == before.fields[field].total()
       and every record in 0..each.record_count() {
@@ -214,8 +186,6 @@ proof fn texts_are_compact(
       new_terms,
     )
   }
-
-  same_sums(before.fields, fields)
 }
 
 // Whether a row of `after` is what a term had in `before`.
@@ -369,8 +339,6 @@ proof fn holders_stay(
       }
 
       prove is_held(fields, record, new) == is_held(before.fields, end - 1, term)
-    } else {
-      prove not is_held(before.fields, end - 1, term)
     }
   }
 }
@@ -448,23 +416,10 @@ proof fn compaction_is_right(
           and every record in 0..end { fields[at].frequency(record, new) == 0 }
       } by {
         texts.no_other_terms(before.fields[at], fields[at], new_records, new_terms, new)
-        postings.empty_is_right(fields[at], new, end)
       }
 
       no_holders(fields, new, end)
     }
-  }
-}
-
-proof fn sizes_add_up(fields: [Texts], record: Int, content: [List<Text>]) {
-  require content.size == fields.size,
-    every field, texts in fields { texts.live_length(record) == content[field].size }
-  decreases fields.size
-  claim fields.sum(texts => Int(texts.live_length(record)))
-    == content.sum(tokens => Int(tokens.size))
-
-  if fields.size > 0 {
-    sizes_add_up(fields[..fields.size - 1], record, content[..fields.size - 1])
   }
 }
 

@@ -117,10 +117,8 @@ proof fn more_is_no_less(scale: F32, cost: F32, count: F32, length: F32, more: F
   claim few <= many * 1.00001
 
   damping = F64(base_cost) + F64(cost * length)
-  prove 0.25 <= damping <= 2.1e10
   low = F64(count) / (F64(count) + damping)
   high = F64(more) / (F64(more) + damping)
-  prove 1e-11 <= low <= 1.001 and 1e-11 <= high <= 1.001
   prove low <= high * (1.0 + 1e-12)
   share_is_close(scale, count, cost * length)
   share_is_close(scale, more, cost * length)
@@ -163,7 +161,6 @@ pub proof fn sums_rise(low: F32, high: F32, less: F32, more: F32) {
   claim low <= low + less <= high + more and less <= low + less
 
   prove low + less <= high + less
-  prove high + less <= high + more
 }
 
 pub proof fn estimates_rise(units: Units, low: F64, high: F64) {

@@ -52,12 +52,9 @@ proof fn hits_are_best<Id: Key + Copy + Owned>(
   }
 
   faithful.ranks_are_places(index.corpus, numbers)
-  prove faithful.is_listed(index.corpus, all)
   faithful.scores_are_faithful(index.corpus, all, clauses)
   prove every at, each in placed(hits, ids) {
     each.record < ids.size and ids[each.record] == hits[at].id
-  } by {
-    prove index.has(hits[at].id)
   }
 
   ranks.best_are_renumbered(best, truth, placed(hits, ids), all.scores(clauses), numbers, limit)

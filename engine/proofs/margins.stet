@@ -54,8 +54,6 @@ pub spec fn Units.is_full(self, estimate: F32, score: F64) -> Bool {
 pub proof fn nothing_is_estimated(units: Units, scale: F64) {
   require units.can_scale(scale)
   claim units.is_estimate(0.0, 0.0)
-
-  unfold units.is_estimate(0.0, 0.0)
 }
 
 // No sum of a record's estimates raises the floor above its score.
@@ -65,16 +63,12 @@ pub proof fn sum_is_fair(units: Units, estimates: [F32], scores: [F64], order: [
   claim units.is_fair(sum, total(scores))
 
   are_not_negative(units, estimates, scores)
-  unfold units.is_fair(sum, total(scores))
   if units.factor != 0.0 {
     scaled = scaled_by(units, estimates, scores)
     size = scores.size
     sum_is_close(estimates, scaled, order)
     part_is_no_more(scaled, order, size)
     total_is_close(scores, scaled, units.factor, size)
-    prove 1.0 <= F64(order.size) <= units.addends
-    prove identical(scores[..size], scores) and identical(scaled[..size], scaled)
-    prove is_scaled_total(total(scores), total(scaled), units.factor, units.addends)
     prove every lower: F32 {
       if 0.0 <= lower <= sum { units.least_score(lower) <= total(scores) }
     } by {
@@ -158,15 +152,9 @@ proof fn need_falls(bar: F32, rest: F32, more: F32) {
 
 proof fn are_not_negative(units: Units, estimates: [F32], scores: [F64]) {
   require units.are_estimates(estimates, scores)
-  claim every at in 0..scores.size { estimates[at] >= 0.0 and units.can_scale(scores[at]) } by {
-    unfold units.is_estimate(estimates[at], scores[at])
-  }
+  claim every at in 0..scores.size { estimates[at] >= 0.0 and units.can_scale(scores[at]) }
 
   claim total(scores) >= 0.0
-
-  prove every at in 0..scores.size { scores[at] >= 0.0 } by {
-    unfold units.is_estimate(estimates[at], scores[at])
-  }
 
   total_is_not_negative(scores)
 }
@@ -287,8 +275,6 @@ proof fn order_splits(order: [Size], at: Int) {
     }
 
   claim is_split(order, order[..at], order[at..])
-
-  prove order == order[..at] + order[at..]
 }
 
 proof fn sum_splits(scaled: [F64], all: [Size], first: [Size], second: [Size], end: Int) {
@@ -343,8 +329,6 @@ proof fn closeness_grows(
   claim is_close_sum(sum + estimate, next, count + 1.0)
 
   prove (exact + score) * (1.0 - 2.5e-9) - 2e-24 <= next <= (exact + score) * (1.0 + 2.5e-9) + 2e-24
-  prove next * (1.0 - 1e-6 - (count + 1.0) * 7e-8) - (count + 1.0) * 2e-22 <= F64(sum + estimate)
-  prove F64(sum + estimate) <= next * (1.0 + 1e-6 + (count + 1.0) * 7e-8) + (count + 1.0) * 1.3e-20
 }
 
 proof fn sum_is_close(estimates: [F32], scaled: [F64], order: [Size]) {
@@ -358,14 +342,11 @@ proof fn sum_is_close(estimates: [F32], scaled: [F64], order: [Size]) {
   )
 
   (size, at) = (scaled.size, order.size - 1)
-  if order.size == 0 {
-    sum_of_few(scaled, order, size)
-  } else {
+  if order.size > 0 {
     sum_is_close(estimates, scaled, order[..at])
     order_splits(order, at)
     sum_splits(scaled, order, order[..at], order[at..], size)
     sum_of_few(scaled, order[at..], size)
-    prove F64(order.size) == F64(at) + 1.0
     closeness_grows(
       sum_in_order(estimates, order[..at]),
       sum_over(scaled, order[..at], size),
@@ -458,7 +439,6 @@ proof fn total_is_close(scores: [F64], scaled: [F64], factor: F64, end: Int) {
 
   if end > 0 {
     total_is_close(scores, scaled, factor, end - 1)
-    prove F64(end) == F64(end - 1) + 1.0
     scaling_grows(
       total(scores[..end - 1]),
       total(scaled[..end - 1]),

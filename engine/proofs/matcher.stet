@@ -31,8 +31,6 @@ proof fn list_leads(list: PostingList, column: Column, offset: Int) {
   require list.is_list_for(column.texts, column.terms[offset], column.is_present.size)
   claim is_lead(list, column) and (column.terms.size > 1 or is_whole(list, column))
 
-  postings.list_is_for(list, column.texts, column.terms[offset], column.is_present.size)
-  unfold is_summed_up(list, column.texts)
   prove every record in 0..column.is_present.size {
     if column.is_present[record] {
       column.count(record) <= list.count_of(record)
@@ -107,9 +105,6 @@ proof fn word_estimates(matcher: Matcher) {
       matcher.lead.estimate_of(record, matcher.estimator, matcher.texts),
       matcher.estimate_of(record),
     )
-  } by {
-    unfold matcher.lead.estimate_of(record, matcher.estimator, matcher.texts)
-    unfold matcher.column.estimate(matcher.units, record)
   }
 }
 
@@ -133,11 +128,8 @@ proof fn dense_is_raised(matcher: Matcher, before: Candidate, after: Candidate, 
   unfold matcher.column.estimate(matcher.units, before.record)
   estimate.no_count_is_nothing(matcher.estimator, matcher.texts.live_length(before.record))
   (count, length) = (matcher.lead.count_of(before.record), matcher.texts.live_length(before.record))
-  prove count == matcher.column.count(before.record)
   added = matcher.estimator.estimate(F32(count), F32(length))
-  prove added == matcher.estimate_of(before.record) >= 0.0
   estimate.sums_rise(before.estimate, before.estimate, added, matcher.estimate_of(before.record))
-  estimate.sums_rise(before.estimate, before.estimate, matcher.estimate_of(before.record), added)
 }
 
 // Whether a candidate that will have what's needed passes the early test, with any higher count.
@@ -154,7 +146,6 @@ proof fn most_is_enough(matcher: Matcher, each: Candidate, need: F32) {
   claim matcher.is_worth_reading(each, need)
 
   (count, length) = (matcher.column.count(each.record), matcher.texts.live_length(each.record))
-  unfold matcher.column.estimate(matcher.units, each.record)
   prove every more: u32 {
     if more >= count > 0 {
       each.estimate + matcher.estimate_of(each.record)

@@ -104,9 +104,6 @@ proof fn word_is_loaded(bytes: [u8], place_size: PlaceSize, place: Int) {
   require place_size >= 3, 0 <= place, place * place_size + 4 <= bytes.size
   claim bytes.load_le32(place * place_size) & (u32.max_value() >> (32 - 8 * Int(place_size)))
     == word_in(bytes, place_size, place)
-
-  unfold word_in(bytes, place_size, place)
-  cases place_size == 3
 }
 
 proof fn word_unpacks(record: u32, count: u32, bits: CountBits) {
@@ -114,10 +111,6 @@ proof fn word_unpacks(record: u32, count: u32, bits: CountBits) {
 
   spec word = (record <<% bits) | count
   claim record_in(word, bits) == record and stored_in(word, bits) == count
-
-  unfold all_ones(bits)
-  unfold record_in(word, bits)
-  unfold stored_in(word, bits)
 }
 
 proof fn wide_word_unpacks(record: u32, count: u32, bits: CountBits) {
@@ -128,11 +121,7 @@ proof fn wide_word_unpacks(record: u32, count: u32, bits: CountBits) {
     record_in(u32(word), bits) == record and stored_in(u32(word), bits) == count
   }
 
-  if word <= u32.max_value() {
-    unfold all_ones(bits)
-    prove record <= u32.max_value() >> bits and word == (record <<% bits) | count by bits
-    word_unpacks(record, count, bits)
-  }
+  if word <= u32.max_value() { unfold all_ones(bits) }
 }
 
 // The words of the first few places depend only on those places' bytes.
@@ -144,9 +133,6 @@ proof fn words_stay(before: [u8], after: [u8], place_size: Int, places: Int) {
 
   claim every place in 0..places {
     word_in(after, place_size, place) == word_in(before, place_size, place)
-  } by {
-    unfold word_in(after, place_size, place)
-    unfold word_in(before, place_size, place)
   }
 }
 
@@ -166,9 +152,6 @@ proof fn stored_next(before: [u8], after: [u8], place_size: Int, at: Int, word: 
   claim if word < 256 {
     after[at] == word and after[at + 1] == 0 and after[at + 2] == 0 and after[at + 3] == 0
   }
-
-  words_stay(before, after, place_size, next)
-  unfold word_in(after, place_size, next)
 }
 
 // Whether one place has been given this posting, and the others are as they were.
@@ -330,13 +313,6 @@ proof fn block_is_covered(
   }
 
   prove every earlier in 0..=block { after.first_record(earlier) == before.first_record(earlier) }
-  prove every record: u32 {
-    if after.first_record(block) <= record < after.first_record(block + 1)
-        and after.count_of(record) > 0
-        and length_of(record) > 0 {
-      shortest.covers(after.count_of(record), length_of(record))
-    }
-  }
 }
 
 proof fn has_block(list: PostingList, from: Int, to: Int, record: Int) {
@@ -378,20 +354,7 @@ proof fn blocks_are_bounded(list: PostingList, from: Int, to: Int, scorer: Score
       }
     }
   } by {
-    prove list.peaks_between(block, block + 1)
-      == all[
-        list.peaks_start(block) - list.peaks_start(from)
-          ..list.peaks_start(block + 1) - list.peaks_start(from)
-      ]
     peaks.ceiling_is_safe(all, scorer, count, length)
-  }
-
-  prove every record in list.first_record(from)..list.first_record(to) {
-    any block in from..to {
-      list.first_record(block) <= record < list.first_record(block + 1)
-    }
-  } by {
-    has_block(list, from, to, record)
   }
 }
 
@@ -400,42 +363,28 @@ pub proof fn list_extends(list: PostingList, texts: Texts, term: Int, from: Int,
   require list.is_list_for(texts, term, from), from <= to <= min(texts.record_count(), no_record)
   require every record in from..to { texts.frequency(record, term) == 0 }
   claim list.is_list_for(texts, term, to)
-
-  unfold list.is_list_for(texts, term, from)
-  unfold list.is_list_for(texts, term, to)
 }
 
 pub proof fn empty_is_right(texts: Texts, term: Int, end: Int) {
   require 0 <= end <= min(texts.record_count(), no_record)
   require every record in 0..end { texts.frequency(record, term) == 0 }
   claim PostingList.new().is_list_for(texts, term, end)
-
-  unfold PostingList.new().is_list_for(texts, term, end)
 }
 
 pub proof fn empty_is_renumbered(numbers: [u32], texts: Texts) {
   require numbers.size <= no_record
   claim PostingList.new().is_renumbered(PostingList.new(), numbers, texts)
-
-  unfold PostingList.new().is_renumbered(PostingList.new(), numbers, texts)
 }
 
 pub proof fn emptied_is_right(list: PostingList, texts: Texts, term: Int, end: Int) {
   require list.size == 0, list.is_list_for(texts, term, end)
   claim PostingList.new().is_list_for(texts, term, end)
-
-  unfold list.is_list_for(texts, term, end)
-  empty_is_right(texts, term, end)
 }
 
 // A list stays right when records are added to the texts, or removed.
 pub proof fn list_stays_right(list: PostingList, before: Texts, after: Texts, term: Int, end: Int) {
   require list.is_list_for(before, term, end), after.has_kept(before)
   claim list.is_list_for(after, term, end)
-
-  unfold list.is_list_for(before, term, end)
-  unfold list.is_list_for(after, term, end)
-  cover_stays(list, list, each => before.live_length(each), each => after.live_length(each))
 }
 
 pub proof fn renumbered_is_right(
@@ -459,9 +408,6 @@ pub proof fn renumbered_is_right(
     every at, number in numbers { number == (new_records[at] else dropped) }
   claim list.is_list_for(after, new, after.record_count())
 
-  unfold was.is_list_for(before, term, before.record_count())
-  unfold list.is_renumbered(was, numbers, after)
-  unfold list.is_list_for(after, new, after.record_count())
   texts.frequencies_stay(before, after, new_records, new_terms, term, new)
   prove every record in 0..after.record_count() {
     list.count_of(record) == after.frequency(record, new)
@@ -476,13 +422,9 @@ pub proof fn list_is_for(list: PostingList, texts: Texts, term: Int, end: Int) {
   claim every record: Int {
     list.count_of(record) == if 0 <= record < end { texts.frequency(record, term) } else { 0 }
   }
-
-  unfold list.is_list_for(texts, term, end)
 }
 
 pub proof fn lengths_agree(list: PostingList, texts: Texts) {
   require list.is_summarized(record => texts.live_length(record))
   claim list.is_summarized(record => texts.length(record))
-
-  cover_stays(list, list, each => texts.live_length(each), each => texts.length(each))
 }

@@ -45,8 +45,6 @@ pub proof fn narrowed_has(list: PostingList, hits: [Hit]) {
         and min(hit.count, list.count_of(hit.record)) == each.count
     }
   }
-
-  recounted_has(hits, hit => min(hit.count, list.count_of(hit.record)))
 }
 
 // The state of a narrowing in place, once `done` of the hits have become `size`.
@@ -97,13 +95,6 @@ spec fn PostingList.is_lane(
     and (place + width == to or @record_of(place + width) > record)
 }
 
-proof fn blanks_are_harmless(bits: CountBits) {
-  claim record_in(0, bits) == 0 and record_in(u32(1) << bits, bits) == 1
-
-  unfold record_in(0, bits)
-  unfold record_in(u32(1) << bits, bits)
-}
-
 // Whether the table has the words of the places in `start..done` that are in the window of records
 // from `first`, and nothing that could be taken for another record's.
 spec fn PostingList.is_window(self, words: [u32], start: Int, done: Int, first: Int) -> Bool {
@@ -136,11 +127,6 @@ proof fn window_fills(
     word_in(list.bytes, list.place_size, done),
   )
   claim list.is_window(after, start, done + 1, first)
-
-  prove every place in start..done {
-    list.record_of(place) < first
-      or list.record_of(place) % table_size != list.record_of(done) % table_size
-  }
 }
 
 proof fn window_answers(
@@ -200,9 +186,6 @@ proof fn test_is_safe(list: PostingList, record: Int, cutoff: Cutoff, texts: Tex
       and list.count_of(record) > 0
       and cutoff.passes(F32(list.count_of(record)), F32(length))
   }
-
-  unfold list.is_admitted(record, cutoff, texts)
-  prove identical(F32(length), F32(u32(length)))
 }
 
 proof fn block_has_none(list: PostingList, block: Int, cutoff: Cutoff, texts: Texts) {
@@ -215,8 +198,6 @@ proof fn block_has_none(list: PostingList, block: Int, cutoff: Cutoff, texts: Te
     not list.is_admitted(list.record_of(place), cutoff, texts)
   } by {
     record = list.record_of(place)
-    unfold list.is_admitted(record, cutoff, texts)
-    prove list.first_record(block) <= record < list.first_record(block + 1)
     prove is_covered(
       list.peaks_between(block, block + 1),
       list.count_of(u32(record)),
@@ -268,7 +249,6 @@ proof fn estimate_is_added(
   claim list.count_of(record) > 0 or sum + added == sum
   claim sum + added == sum + list.estimate_of(record, estimator, texts)
 
-  unfold list.estimate_of(record, estimator, texts)
   estimate.no_count_is_nothing(estimator, length)
 }
 
@@ -305,9 +285,6 @@ proof fn place_is_added(
     texts,
   )
 
-  prove list.next_record(start) <= record < list.next_record(place + 1)
-    and list.count_of(record) > 0
-  prove every other in record + 1..list.next_record(place + 1) { list.count_of(other) == 0 }
   prove before[at] == blank[at] >= 0.0
   prove after[at] == blank[at] + list.estimate_of(record, estimator, texts)
 }
@@ -315,41 +292,6 @@ proof fn place_is_added(
 spec fn PostingList.are_plain(self, base: Int, texts: Texts) -> Bool {
   0 <= base <= min(@bytes.size, texts.lengths.size) - 64 and every at in base..base + 64 {
     @bytes[at] == @count_of(at) and texts.lengths[at] == texts.live_length(at)
-  }
-}
-
-proof fn row_is_added(
-  list: PostingList,
-  blank: [F32],
-  before: [F32],
-  after: [F32],
-  first: Int,
-  start: Int,
-  base: Int,
-  stop: Int,
-  estimator: Estimator,
-  texts: Texts,
-) {
-  spec at = base - first
-
-  require 0 <= at <= before.size - 64, after.size == before.size, base < stop, are_sums(blank)
-  require list.has_added(blank, before, first, start, base, estimator, texts)
-  require list.has_added(
-    before[at..at + 64],
-    after[at..at + 64],
-    base,
-    max(base, start),
-    min(base + 64, stop),
-    estimator,
-    texts,
-  )
-  require every i in 0..after.size { at <= i < at + 64 or identical(after[i], before[i]) }
-
-  claim list.has_added(blank, after, first, start, min(base + 64, stop), estimator, texts)
-
-  prove every i in at..at + 64 {
-    identical(after[i], after[at..at + 64][i - at])
-      and identical(before[i], before[at..at + 64][i - at])
   }
 }
 

@@ -48,16 +48,6 @@ proof fn each_is_counted(
   }
 }
 
-proof fn flags_are_counted(fields: [Texts], term: u32, first: Int, flags: [Bool]) {
-  require every at, flag in flags { flag == is_held(fields, first + at, term) }
-  decreases flags.size
-  claim count_holders(fields, term, first, first + flags.size) == flags.count(flag => flag)
-
-  if flags.size > 0 {
-    flags_are_counted(fields, term, first, flags[..flags.size - 1])
-  }
-}
-
 spec fn has_match(matches: [Match], end: Int, record: Int) -> Bool {
   any at in 0..min(end, matches.size) { matches[at].record == record }
 }
@@ -83,8 +73,6 @@ proof fn matches_are_counts(matches: [Match], corpus: Corpus, phrase: Phrase) {
   claim every record in corpus.posted_count..corpus.is_present.size {
     has_match(matches, matches.size, record) == phrase.is_in(corpus, record)
   }
-
-  prove are_counts(matches, corpus, phrase)
 }
 
 // Adds the scores of those of the first few matches that are a record's to a sum.
@@ -132,10 +120,7 @@ proof fn matches_add_up(
   } else if fields > 0 and phrase.count(corpus, fields - 1, record) == 0 {
     matches_add_up(matches, phrase, corpus, weights, record, sum, end, fields - 1)
   } else if end > 0 {
-    prove matches[end - 1].field == fields - 1
     matches_add_up(matches, phrase, corpus, weights, record, sum, end - 1, fields - 1)
-  } else {
-    prove fields == 0
   }
 }
 
@@ -167,12 +152,4 @@ proof fn merged_are_best(before: [Scored], all: [Scored], truth: [F64?], limit: 
   claim are_best(results, truth, limit)
 
   if before.size == limit > 0 { none_moves_up(before, all, truth, limit - 1) }
-  prove every record, entry in truth {
-    if entry is some(score) and not results.any(each => each.record == record) {
-      results.size == limit
-        and every each in results { beats(each.score, each.record, score, record) }
-    }
-  } by {
-    if all.find_where(each => each.record == record) is some(at) { prove at >= limit }
-  }
 }

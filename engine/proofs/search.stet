@@ -39,14 +39,7 @@ proof fn term_is_missing(phrase: Phrase, corpus: Corpus, field: Int, at: Int) {
   require PostingList.new().is_list_for(corpus.fields[field], phrase.terms[at], corpus.posted_count)
   claim is_missing(phrase, corpus, field)
 
-  postings.list_is_for(
-    PostingList.new(),
-    corpus.fields[field],
-    phrase.terms[at],
-    corpus.posted_count,
-  )
   prove every record in 0..corpus.posted_count { phrase.count(corpus, field, record) == 0 } by {
-    prove PostingList.new().count_of(record) == 0
     texts.occurs_with_term(corpus.fields[field].text(record), phrase.terms, at)
   }
 }
@@ -104,19 +97,7 @@ proof fn field_is_added(
   claim has_added(first, after, phrase, corpus, weights, field + 1)
 
   if after.size > before.size {
-    added = after[before.size].column
-    prove every at, each in before { identical(after[at], each) }
     prove identical(columns_of(after)[..before.size], columns_of(before))
-    prove every record in 0..corpus.posted_count {
-      added.count(record) == phrase.count(corpus, field, record)
-    }
-
-    prove every record in 0..corpus.posted_count {
-      identical(
-        total_score(columns_of(after), record),
-        phrase.add(corpus, weights, record, total_score(columns_of(first), record), field + 1),
-      )
-    }
   }
 }
 
@@ -138,11 +119,6 @@ proof fn phrase_is_found(
   require 0 <= at < phrases.size, are_found_by(before, corpus, phrases, at)
   require has_added(before, after, phrases[at], corpus, weights, corpus.fields.size)
   claim are_found_by(after, corpus, phrases, at + 1)
-
-  prove every i, each in before { identical(after[i], each) }
-  prove every record in 0..corpus.posted_count {
-    has_any(after, record) == (has_any(before, record) or phrases[at].is_in(corpus, record))
-  }
 }
 
 spec fn is_range_for(range: Required, matchers: [Matcher], phrase: Phrase, corpus: Corpus) -> Bool {
@@ -194,8 +170,6 @@ proof fn phrase_is_scored(
   claim are_scored(after, required, corpus, weights, sought, at + 1)
 
   phrase_is_found(before, after, corpus, weights, sought.scored, at)
-  prove every i, each in before { identical(after[i], each) }
-  prove every i, range in ranges { is_range_for(range, after, sought.scored[i], corpus) }
 }
 
 spec fn goal_of(matchers: [Matcher], corpus: Corpus, truth: [F64?]) -> Goal {

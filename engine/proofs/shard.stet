@@ -61,10 +61,6 @@ proof fn row_edited(before: [u32], after: [u32], row_size: Int, row: Int) {
     every column in 0..row_size {
       other == row or cell(after, row_size, other, column) == cell(before, row_size, other, column)
     }
-  } by {
-    unfold cell(after, row_size, other, column)
-    unfold cell(before, row_size, other, column)
-    prove other * row_size + row_size <= start or other * row_size >= start + row_size
   }
 }
 
@@ -183,11 +179,6 @@ proof fn run_added(
         }
       }
     }
-  } by {
-    unfold is_run(terms, ends, index, number, fields[each], other)
-    unfold is_run(more_terms, more_ends, index, number, fields[each], other)
-    prove more_terms[run_start(ends, index)..ends[index]]
-      == terms[run_start(ends, index)..ends[index]]
   }
 }
 
@@ -211,8 +202,6 @@ proof fn run_is_found(
     count_row(terms[run_start(ends, index)..ends[index]], row)
       == fields[field].frequency(record, shard_count * row + number)
   }
-
-  unfold is_run(terms, ends, index, number, fields[field], record)
 }
 
 // What a tally changes.
@@ -348,10 +337,6 @@ proof fn step_tallies(run: Run, terms: [u32], first: Tallied, before: Tallied, a
     run.is_step(row, first.clock, before, after)
 
   claim run.has_tallied(terms, first, after)
-
-  prove every each: u32 {
-    count_row(terms, each) == count_row(terms[..terms.size - 1], each) + Int(each == row)
-  }
 }
 
 // The row whose list an entry is for.
@@ -642,47 +627,7 @@ proof fn row_added(before: [u32], after: [u32], row_size: Int, row: Int) {
     every column in 0..row_size {
       other == row or cell(after, row_size, other, column) == cell(before, row_size, other, column)
     }
-  } by {
-    unfold cell(after, row_size, other, column)
-    unfold cell(before, row_size, other, column)
-    prove other * row_size + row_size <= before.size or other * row_size >= after.size
   }
-}
-
-proof fn list_renumbered(
-  shard: Shard,
-  before: [PostingList],
-  after: [PostingList],
-  numbers: [u32],
-  fields: [Texts],
-  row: Int,
-  field: Int,
-) {
-  require 0 <= row, 0 <= field < fields.size == shard.field_count(), numbers.size <= no_record
-  require is_renumbering_lists(shard, before, numbers, fields, row, field),
-    after.size == before.size
-
-  spec number = cell(shard.rows, shard.row_size, row, first_list_column + field)
-
-  require number <= after.size,
-    every at, list in after { at == number - 1 or identical(list, before[at]) }
-  require number == 0 or after[number - 1].is_renumbered(before[number - 1], numbers, fields[field])
-  require row <= u32.max_value()
-
-  claim is_renumbering_lists(shard, after, numbers, fields, row, field + 1)
-
-  postings.empty_is_renumbered(numbers, fields[field])
-  prove every other: u32 {
-    every each in 0..fields.size {
-      (other == row and each == field)
-        or identical(
-          list_in(after, cell(shard.rows, shard.row_size, other, first_list_column + each)),
-          list_in(before, cell(shard.rows, shard.row_size, other, first_list_column + each)),
-        )
-    }
-  }
-
-  prove identical(list_in(before, number), shard.list_at(row, field))
 }
 
 pub proof fn holders_join(fields: [Texts], term: Int, middle: Int, end: Int) {

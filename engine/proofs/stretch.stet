@@ -85,16 +85,6 @@ proof fn earlier_is_kept(
   require 0 <= at < earlier.size,
     done == hits.size or (0 <= done < hits.size and earlier[at].record < hits[done].record)
   claim is_merging(merged + [earlier[at]], at + 1, done, earlier, hits, leader, need)
-
-  unfold is_merging(merged, at, done, earlier, hits, leader, need)
-  unfold is_merging(merged + [earlier[at]], at + 1, done, earlier, hits, leader, need)
-  prove identical(
-    merged_estimate(earlier[at].record, earlier, hits, leader, need),
-    earlier[at].estimate,
-  )
-  prove every record in earlier[at].record + 1..next_record(at + 1, done, earlier, hits) {
-    merged_estimate(record, earlier, hits, leader, need) == 0.0
-  }
 }
 
 proof fn hit_is_merged(
@@ -129,21 +119,9 @@ proof fn hit_is_merged(
   spec after = if sum >= need { merged + [Candidate { record, estimate: sum }] } else { merged }
   claim is_merging(after, at, done + 1, earlier, hits, leader, need)
 
-  unfold is_merging(merged, from, done, earlier, hits, leader, need)
-  unfold is_merging(after, at, done + 1, earlier, hits, leader, need)
   column.estimates_are_safe(leader.column, leader.units)
-  prove own >= estimate.least_estimate by { prove leader.column.count(record) > 0 }
   if from < earlier.size {
     estimate.sums_rise(earlier[from].estimate, earlier[from].estimate, own, own)
-  }
-
-  prove sum >= estimate.least_estimate and column.is_there(leader.column.is_present, record)
-  prove identical(
-    merged_estimate(record, earlier, hits, leader, need),
-    if sum >= need { sum } else { 0.0 },
-  )
-  prove every later in record + 1..next_record(at, done + 1, earlier, hits) {
-    merged_estimate(later, earlier, hits, leader, need) == 0.0
   }
 }
 
@@ -161,13 +139,8 @@ proof fn rest_is_kept(
   claim 0 <= at <= earlier.size
     and is_merged(merged + earlier[at..], no_record, earlier, hits, leader, need)
 
-  unfold is_merging(merged, at, hits.size, earlier, hits, leader, need)
   if at < earlier.size {
-    earlier_is_kept(merged, at, hits.size, earlier, hits, leader, need)
     rest_is_kept(merged + [earlier[at]], at + 1, earlier, hits, leader, need)
-    prove identical(merged + [earlier[at]] + earlier[at + 1..], merged + earlier[at..])
-  } else {
-    prove identical(merged + earlier[at..], merged)
   }
 }
 
@@ -206,9 +179,6 @@ proof fn leading_follows(
   claim has_followed(before, after, leader.column, leader.units, need, (start, end))
 
   column.estimates_are_safe(leader.column, leader.units)
-  prove every record: u32 {
-    estimate_in(after, record) == merged_estimate(record, followed, hits, leader, need)
-  }
 
   prove every record: u32 {
     was = estimate_in(before, record)
@@ -221,7 +191,6 @@ proof fn leading_follows(
   } by {
     (earlier, own) = (estimate_in(before, record), leader.estimate_of(record))
     estimate.sums_rise(earlier, earlier, own, own)
-    cases need <= 0.0, earlier == 0.0, hits.any(hit => hit.record == record)
   }
 }
 
@@ -288,7 +257,6 @@ proof fn leader_is_added(
 
   claim is_added(blank, after, task, leaders, first, from, stop) and postings.are_sums(after)
 
-  column.estimates_are_safe(own, task.units)
   prove every at, sum in after {
     sum >= 0.0
       and sum
@@ -304,7 +272,6 @@ proof fn leader_is_added(
         own.estimate(task.units, first + at),
       )
       estimate.sums_rise(earlier, before[at], added, added)
-      estimate.sums_rise(before[at], earlier, added, added)
     }
   }
 }
@@ -384,10 +351,5 @@ proof fn table_is_led(
   prove are_candidates(after, task.is_present)
   prove every record: u32 {
     from <= record < stop or identical(estimate_in(after, record), estimate_in(before, record))
-  }
-
-  prove every record in from..stop {
-    estimate_in(after, record)
-      == if sums[record - first] >= least { sums[record - first] } else { 0.0 }
   }
 }

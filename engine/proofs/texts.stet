@@ -2,20 +2,11 @@
 
 part of texts
 
-proof fn parts_join_up(term: u32) {
-  claim joined(u8.wrap(term), u16.wrap(term >> 8), u8(term >> 24)) == term
-}
-
 // Whether the stored terms have the phrase at this place, whichever records they belong to.
 spec fn Texts.is_at(self, at: Int, phrase: [u32]) -> Bool {
   0 <= at <= @middle.size - phrase.size and every offset in 0..phrase.size {
     term_in(@low, @middle, @high, at + offset) == phrase[offset]
   }
-}
-
-proof fn low_part(texts: Texts, at: Int, phrase: [u32], offset: Int) {
-  require texts.is_at(at, phrase), 0 <= offset < phrase.size
-  claim texts.low[at + offset] == u8.wrap(phrase[offset])
 }
 
 // How many occurrences start in `from..to`, and end by `stop`.
@@ -44,13 +35,6 @@ proof fn same_place(texts: Texts, record: Int, phrase: [u32], at: Int) {
   spec place = texts.starts[record] + at
   claim is_phrase_at(texts.text(record), at, phrase)
     == (place + phrase.size <= texts.starts[record + 1] and texts.is_at(place, phrase))
-
-  text = texts.text(record)
-  if at + phrase.size <= text.size {
-    prove every i in 0..phrase.size {
-      text[at..][i] == term_in(texts.low, texts.middle, texts.high, place + i)
-    }
-  }
 }
 
 proof fn counts_agree_before(texts: Texts, record: Int, phrase: [u32], end: Int) {
@@ -83,7 +67,6 @@ proof fn count_is_whole(texts: Texts, record: Int, phrase: [u32], to: Int) {
 
   counts_agree_before(texts, record, phrase, stop - start)
   none_between(texts, start, min(to, stop), max(to, stop), stop, phrase)
-  unfold occurrences_in(texts.text(record), phrase)
 }
 
 // `found` has just the records in `first..end` that have the phrase, in order.
@@ -136,10 +119,6 @@ proof fn scan_passes(
   require texts.is_scanned(first, record, from, phrase, found, count), from <= to
   require every at in from..to { not texts.is_at(at, phrase) }
   claim texts.is_scanned(first, record, to, phrase, found, count)
-
-  if record < texts.record_count() {
-    none_between(texts, texts.starts[record], from, to, texts.starts[record + 1], phrase)
-  }
 }
 
 proof fn scan_leaves(
@@ -159,10 +138,6 @@ proof fn scan_leaves(
   }
 
   count_is_whole(texts, record, phrase, place)
-  if record + 1 < texts.record_count() {
-    next = texts.starts[record + 1]
-    none_between(texts, next, next, place, texts.starts[record + 2], phrase)
-  }
 }
 
 proof fn scan_ends(
@@ -209,7 +184,6 @@ proof fn renamed_counts(before: [u32], after: [u32], new_terms: [u32?], term: In
   decreases before.size
   claim count_term(after, new) == count_term(before, term)
 
-  numbering.numbers_rise(new_terms)
   if before.size > 0 {
     renamed_counts(before[..before.size - 1], after[..after.size - 1], new_terms, term, new)
   }
@@ -254,19 +228,6 @@ pub proof fn no_other_terms(
       new_terms,
     )
   }
-}
-
-proof fn total_changes(before: Texts, after: Texts, record: Int, end: Int) {
-  require every other in 0..end {
-    other == record or after.live_length(other) == before.live_length(other)
-  }
-
-  decreases end
-  claim after.total_before(end)
-    == before.total_before(end)
-      + if 0 <= record < end { after.live_length(record) - before.live_length(record) } else { 0 }
-
-  if end > 0 { total_changes(before, after, record, end - 1) }
 }
 
 // Whether just the records that aren't present have lost their lengths.
@@ -334,7 +295,6 @@ pub proof fn occurs_with_term(text: [u32], phrase: [u32], offset: Int) {
   claim occurrences_in(text, phrase) <= count_term(text, phrase[offset])
   claim phrase.size > 1 or occurrences_in(text, phrase) == count_term(text, phrase[0])
 
-  unfold occurrences_in(text, phrase)
   occurs_before(text, phrase, offset, text.size)
 }
 
@@ -348,10 +308,5 @@ proof fn occurs_before(text: [u32], phrase: [u32], offset: Int, end: Int) {
   claim found <= count_term(text[..min(end + offset, text.size)], phrase[offset])
   claim phrase.size > 1 or found == count_term(text[..end], phrase[0])
 
-  if end > 0 {
-    occurs_before(text, phrase, offset, end - 1)
-    prove if is_phrase_at(text, end - 1, phrase) {
-      end + offset <= text.size and text[end - 1 + offset] == phrase[offset]
-    }
-  }
+  if end > 0 { occurs_before(text, phrase, offset, end - 1) }
 }

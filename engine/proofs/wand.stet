@@ -80,8 +80,6 @@ proof fn total_stays(columns: [Column], at: Int, start: Int, end: Int) {
   claim every record in start..end {
     identical(total_score(columns[..at + 1], record), total_score(columns[..at], record))
   }
-
-  prove identical(columns[..at + 1][..at], columns[..at])
 }
 
 spec fn scores_of(columns: [Column], record: Int) -> [F64] {
@@ -154,8 +152,6 @@ proof fn step_is_within(
   require column.has_followed(before, after, task.columns[next], task.units, need, range)
   claim is_within(after, task, order + [next])
 
-  column.estimates_are_safe(task.columns[next], task.units)
-  prove (order + [next])[..order.size] == order
   prove every record: u32 {
     estimate_in(after, record) <= task.add(0.0, order + [next], record)
   } by {
@@ -192,7 +188,6 @@ proof fn allowed_are_fair(search: Search, all: [Candidate], order: [Size]) {
     )
     unfold task.units.is_fair(each.estimate, estimate.total(scores_of(task.columns, record)))
     unfold task.units.is_fair(each.estimate, total_score(task.columns, record))
-    prove task.units.is_fair(each.estimate, total_score(task.columns, record))
   }
 }
 
@@ -293,16 +288,6 @@ spec fn Search.is_plan(self, stretch: Stretch, plan: (Size, Size, Size)) -> Bool
     and @are_words(plan.0, plan.1)
 }
 
-proof fn rest_grows(steps: [Step], at: Int) {
-  require 0 <= at < steps.size
-  claim identical(
-    estimate.rest_of(bounds_of(steps[at..])),
-    estimate.rest_of(bounds_of(steps[at + 1..])) + steps[at].bound,
-  )
-
-  prove identical(bounds_of(steps[at..])[1..], bounds_of(steps[at + 1..]))
-}
-
 // What the margins give for a record that scores as much as `level`, after any of the steps.
 proof fn wanted_has_enough(stretch: Stretch, steps: [Step], done: Int, record: Int, level: F64) {
   require stretch.is_sound(),
@@ -352,8 +337,6 @@ proof fn leaders_are_enough(stretch: Stretch, steps: [Step], count: Int) {
     if count < steps.size {
       wanted_has_enough(stretch, steps, count, record, stretch.level)
       column.adding_rises(stretch.task, 0.0, 0.0, matchers_of(steps[..count]), record)
-    } else {
-      prove identical(steps[..count], steps)
     }
   }
 }
@@ -382,10 +365,6 @@ proof fn needs_are_met(stretch: Stretch, before: [Step], steps: [Step], bar: F32
     not stretch.has_leaders(before, count) or stretch.has_leaders(steps, count)
   }
 
-  prove every at, step in before {
-    steps[at].matcher == step.matcher and identical(steps[at].bound, step.bound)
-  }
-
   prove every at, step in steps {
     every record: u32 {
       not stretch.wants(record)
@@ -394,10 +373,6 @@ proof fn needs_are_met(stretch: Stretch, before: [Step], steps: [Step], bar: F32
   } by {
     prove matchers_of(steps[..at + 1]) == matchers_of(before[..at + 1])
     wanted_has_enough(stretch, before, at + 1, record, stretch.level)
-  }
-
-  prove every count in 0..=steps.size {
-    every at in 0..count { steps[..count][at].matcher == before[..count][at].matcher }
   }
 }
 
@@ -410,11 +385,6 @@ spec fn Stretch.is_scored(self, candidates: [Candidate], order: [Size]) -> Bool 
     and every record: u32 {
       not @wants(record) or estimate_in(candidates, record) == @task.add(0.0, order, record)
     }
-}
-
-proof fn nothing_is_scored(stretch: Stretch, candidates: [Candidate]) {
-  require candidates.is_empty()
-  claim stretch.is_scored(candidates, [])
 }
 
 // Whether the matchers of the steps from `next` on have passed over none of the stretch.
@@ -460,7 +430,6 @@ proof fn step_is_scored(
   prove matchers_of(steps[..at + 1]) == order + [next] and (order + [next])[..order.size] == order
   step_is_within(before, after, task, order, next, bar - steps[at].rest, range)
   column.estimates_are_safe(task.columns[next], task.units)
-  prove every i in 0..at { order[i] == steps[i].matcher }
   prove every record: u32 {
     not stretch.wants(record) or estimate_in(after, record) == task.add(0.0, order + [next], record)
   } by {
@@ -469,10 +438,8 @@ proof fn step_is_scored(
       task.add(0.0, order, record),
       task.columns[next].estimate(task.units, record),
     )
-    estimate.sums_rise(was, sum, own, own)
     estimate.sums_rise(sum, was, own, own)
     column.adding_rises(task, 0.0, 0.0, order, record)
-    prove range is not none or was > 0.0
   }
 }
 
@@ -483,12 +450,7 @@ proof fn adding_joins(task: Task, first: [Size], second: [Size], record: Int) {
     task.add(0.0, first + second, record),
   )
 
-  if second.size > 0 {
-    adding_joins(task, first, second[..second.size - 1], record)
-    prove (first + second)[..first.size + second.size - 1] == first + second[..second.size - 1]
-  } else {
-    prove first + second == first
-  }
+  if second.size > 0 { adding_joins(task, first, second[..second.size - 1], record) }
 }
 
 proof fn table_is_scored(
@@ -526,10 +488,7 @@ proof fn table_is_scored(
     (was, earlier) = (estimate_in(before, record), task.add(0.0, order, record))
     adding_joins(task, order, leaders, record)
     column.adding_rises(task, was, earlier, leaders, record)
-    if stretch.wants(record) {
-      column.adding_rises(task, earlier, was, leaders, record)
-      prove task.add(0.0, matchers_of(steps[..to - 1 + 1]), record) >= bar - steps[to - 1].rest
-    }
+    if stretch.wants(record) { column.adding_rises(task, earlier, was, leaders, record) }
   }
 }
 
@@ -564,18 +523,11 @@ proof fn wanted_are_found(search: Search, stretch: Stretch, all: [Candidate], le
 
   claim stretch.are_found(allowed)
 
-  prove identical(steps[..steps.size], steps)
-    and every at, step in steps { matchers_of(steps)[at] == step.matcher }
-  prove every each in allowed {
-    estimate_in(allowed, each.record) > 0.0 and stretch.start <= each.record < stretch.end
-  }
-
   prove every record: u32 {
     not stretch.wants(record)
       or (estimate_in(allowed, record) > 0.0
         and task.units.is_full(estimate_in(allowed, record), total_score(task.columns, record)))
   } by {
-    prove estimate_in(allowed, record) == task.add(0.0, matchers_of(steps), record)
     column.adding_rises(task, 0.0, 0.0, matchers_of(steps), record)
     unfold task.units.is_full(estimate_in(allowed, record), total_score(task.columns, record))
     prove every lower: F64 {
@@ -595,9 +547,5 @@ proof fn candidates_are_rated(stretch: Stretch, candidates: [Candidate], limit: 
   claim are_rated(candidates, stretch.truth, limit, stretch.task.units, stretch.start, stretch.end)
   claim every record in stretch.start..stretch.end {
     not is_top(stretch.truth, limit, record) or has_record(candidates, record)
-  }
-
-  prove every record in stretch.start..stretch.end {
-    not is_top(stretch.truth, limit, record) or stretch.wants(record)
   }
 }

@@ -87,6 +87,8 @@ took about 7 s to build, with the making of its text, and 0.5 s to compact.
   text, which is at most 65,536 tokens. To spare them that after a bulk load, call `compact()`.
 - A phrase is matched in the text of each record that has all of its words, so it's slower in records
   as long as books.
+- A search skips far less if its largest weight × idf is outside about 1e-30 to 1e30, or if its words
+  and phrases times the fields come to over a million.
 - Each different token takes 4 bytes for every field, which adds up if there are hundreds of fields.
 
 bench/odd.stet times other shapes of collection. Build either benchmark as you would the demo.
@@ -98,26 +100,54 @@ A stretch that could is scored together, a list at a time and not a record at a 
 dropped once its bounds fall short. That uses 32-bit estimates with a margin for their rounding. Only
 the records that remain get true scores.
 
+Claims are beside the code that they're about, and the longer arguments are in engine/proofs/.
+
 ## What's proved
-- A block's bound is worked out from its peaks, which are pairs of a count and a length. No posting
-  that some peak covers, with at least its count and at most its length, scores more than that bound.
-  That holds whatever the weights and the collection's statistics are at the time, and for the rounded
-  floats of a true score. That the peaks do cover a block's postings is only tested.
-- A `put` that fails leaves the index as it was. That's checked for Int and Text ids, with
-  `simple_tokens`, and for Int ids with a tokeniser that fails.
+**A search returns what scoring every record would.** Given the query's tokens, its hits are the
+`limit` best matches, or all of them if there are fewer, with the same scores and the earlier record
+first among ties. engine/meaning.stet says what those scores are, from nothing but the weights and
+the tokens of the records that are in the index now. The proof is about the code that runs, with its
+rounded floats, so it includes these:
+- A list gives back the postings that were packed into it, and seeking stops at the right one.
+- No posting scores more than its block's bound or its list's ceiling, whatever the weights and the
+  collection's statistics have become since it was added.
+- The 32-bit estimates, with their margins and cutoffs, never drop a record that belongs in the top.
+- A phrase matches just where its tokens are consecutive within one field, both in records that have
+  their postings and in those that are waiting for them.
+
+**What was deleted or replaced leaves no trace.** Two indexes with the same weights and the same
+records in the same order give the same answers, whatever else either has been through. So compaction
+changes no answer. proved.stet draws that conclusion.
+
+**Each change does just what it says.**
+- `new` accepts just the weights that are finite and not negative.
+- `put` accepts any record that has the right number of fields, can be tokenised and fits. The index
+  then has those tokens under that id, as its latest record. A `put` that fails changes nothing.
+- `remove` deletes its record, and says whether it was there.
+- `put`, `remove` and `compact` keep every other record, with its tokens and its place in the order.
+
+**An index doesn't keep growing.** The texts that it stores never have more than twice the tokens of
+its present records, with each record counting as one more. After `compact` they have no others.
+
+### Where the proofs stop
+- They're about calls that return. That no call panics or runs forever is only tested. List accesses
+  and arithmetic that aren't proved safe are checked at run time, and so is a scorer's range.
+- They start from tokens. Parsing a query, and turning its parts into a list of phrases without
+  repeats, are only tested, and so is `simple_tokens`.
+- engine/meaning.stet takes the formula for one word in one field from engine/bm25.stet, as the search
+  does. Which counts, lengths and statistics go into it is proved. That it's the formula above is only
+  tested.
+- The bound on growth counts tokens, and not bytes. That compaction also frees the postings and the
+  dictionary entries of removed records is only tested.
+- They're checked for Int and Text ids with `simple_tokens`, and for Int ids with a tokeniser that can
+  fail. `compact`'s claims and proved.stet's conclusions are checked for Int ids only.
+- They assume the standard library's claims, and that work which is shared among cores has the result
+  that a plain loop would.
 
 ## What's only tested
-- That a search returns the same records, scores and order as scoring everything. It's compared to
-  the last bit with a plain model (tests/model.tests), through ties, phrases, shifting statistics and
-  records whose postings are waiting.
-- That each block's bound and each list's ceiling is the best score among its postings, and that
-  the margin around an estimate covers its rounding.
-- That a list gives back the postings that were packed into it, and that seeking in one stops at the
-  right posting.
-- That a deleted or replaced record leaves no trace in any answer, and that compaction changes no
-  answer and keeps the index from growing.
-- That scores follow the formula above, and that a phrase matches only consecutive tokens within one
-  field.
-- The query parser, and `simple_tokens`, which is compared with a plain version.
-
-List accesses and arithmetic that aren't proved safe are checked at run time.
+Besides what's named just above:
+- That a search does skip records, that bounds are tight, and that it's fast. A search that skipped
+  nothing would meet every claim.
+- The whole library at once, from a query's text to its hits. It's compared to the last bit with a
+  plain model (tests/model.tests), through ties, phrases, extreme weights, shifting statistics, records
+  whose postings are waiting and searches that are split among cores.

@@ -93,6 +93,11 @@ test "an excluded word or phrase rules a record out, and finds nothing by itself
   expect found(index, Query { excluded: [:words("brass")] }) == []
 }
 
+test "a hyphen after a closing quote rules nothing out" {
+  title = `A "Star Wars"-themed party`
+  expect found(index_of([1.0, 1.0], [(title, "")]), Query.parse(title)) == [0]
+}
+
 test "empty indexes, records, queries and limits find nothing" {
   expect found(index_of([1.0, 1.0], []), Query.words("a")) == []
   index = index_of([1.0, 1.0], [("", ""), ("a", "")])

@@ -37,3 +37,20 @@ test "no letter is lost or repeated" (keys: List<Key>) {
 
   expect letters == text.count("é")
 }
+
+// A stray sign would hide records from someone who never asked for that.
+test "only a sign that starts the text or follows a space requires or excludes" (keys: List<Key>) {
+  query = Query.parse(keys.map(key => "{key.text}").join(""))
+  var leading = List<Key>()
+  for at, key in keys {
+    if at == 0 or keys[at - 1] is :space | :wide_space { leading.push(key) }
+  }
+
+  (pluses, minuses) = (leading.count(key => key is :plus), leading.count(key => key is :minus))
+  expect query.required.size <= pluses and query.excluded.size <= minuses
+
+  // Those count unless they're inside a phrase.
+  if not keys.has(:quote) {
+    expect query.required.size == pluses and query.excluded.size == minuses
+  }
+}

@@ -24,8 +24,9 @@
 - Each token of an excluded `:words` part rules a record out by itself.
 - A phrase's occurrences may overlap, so "no no" occurs twice in "no no no".
 - Positions count the tokens that the tokeniser returns, so a phrase can span a stop word that it drops.
-- `Query.parse` splits unquoted text at spaces before the tokeniser sees it. A quote or a sign counts
-  only at the start of a word, and a quote that isn't closed runs to the end. A signed word with
-  several tokens, such as `-e-mail`, is a phrase.
+- `Query.parse` splits unquoted text at spaces before the tokeniser sees it. A sign counts only at the
+  start of the text or after a space, so `"Star Wars"-themed` excludes nothing. A quote opens a phrase
+  only at the start of a word, and one that isn't closed runs to the end. A signed word with several
+  tokens, such as `-e-mail`, is a phrase.
 - A field of weight 0 still counts toward a word's idf, and can meet a required or excluded part.
 - Weights near the largest float can make scores infinite, and those tie.

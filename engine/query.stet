@@ -21,18 +21,20 @@ pub fn Query.phrase(text: Str) -> Query { Query { optional: [:phrase(text)] } }
 // Quotes make a phrase, and one that isn't closed runs to the end. A leading + requires a word or
 // a phrase, and a leading - excludes it. Any text is accepted.
 pub fn Query.parse(text: Str) -> Query {
-  var query = Query {}, rest = unicode.trim(text)
+  var query = Query {}, rest = unicode.trim(text), starts_word = true
   while not rest.is_empty() {
+    // Straight after a closing quote, as in "Star Wars"-themed, a sign is just text.
     sign = rest[0]
-    is_signed = sign is '+' | '-'
+    is_signed = starts_word and sign is '+' | '-'
     (part, after) = read_part(if is_signed { rest[1..] } else { rest }, is_signed)
     match sign {
-      '+' => query.required.push(part)
-      '-' => query.excluded.push(part)
+      '+' if is_signed => query.required.push(part)
+      '-' if is_signed => query.excluded.push(part)
       else => query.optional.push(part)
     }
 
     rest = unicode.trim(after)
+    starts_word = rest.size < after.size
   }
 
   query

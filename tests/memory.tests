@@ -33,3 +33,51 @@ test "replacing a short record that has many fields doesn't grow the index" {
   for draft in 0..600 { put(edit index, 100, 0, "draft{draft}") }
   expect bytes_in(index) <= 3 * before
 }
+
+// Each of these takes its memory in a different part of the index.
+type Content = nothing | same_words | new_words | long_words | huge_word | same_huge_word
+type Id = u8 where it < 3
+type Step = put(Id, Content) | remove(Id)
+
+fn Content.text(self, serial: Int) -> Text {
+  match self {
+    :nothing => ""
+    :same_words => "some words ".repeat(20)
+    :new_words => List.filled_by(20, at => "{serial}.{at}").join(" ")
+    :long_words => List.filled_by(5, at => "{serial}.{at}.".repeat(40)).join(" ")
+    :huge_word => "{serial}.".repeat(2000)
+    :same_huge_word => "c0ffee".repeat(2000)
+  }
+}
+
+// One large record stays throughout, so that counting tokens would seldom call for compaction.
+test "an index never takes much more memory than a new one with the same records" (
+  is_wide: Bool,
+  steps: List<Step>,
+) {
+  set_time_limit(120s)
+  if steps.is_empty() { return }
+  field_count: Size = if is_wide { 60 } else { 1 }
+  var index = Index<Int>.new(List.filled(field_count, 1.0))
+  put(edit index, field_count, -1, "some words ".repeat(2000))
+  index.compact()  // This frees the scratch space for that record, which would hide some waste.
+  start = index
+  var texts = Map<Int, Text>()
+  for serial in 0..300 {
+    match steps[serial % steps.size] {
+      :put(id, content) => {
+        texts[id] = content.text(serial)
+        put(edit index, field_count, id, texts[id])
+      }
+      :remove(id) => {
+        _ = texts.swap_remove(id)
+        index.remove(id)
+      }
+    }
+
+    if serial % 50 != 49 { continue }
+    var new = copy start
+    for id, text in texts { put(edit new, field_count, id, text) }
+    expect bytes_in(index) <= 3 * bytes_in(new)
+  }
+}

@@ -15,7 +15,7 @@
 3. Once I've deleted or replaced a record, searches answer as though it had never been added.
 4. A phrase matches only consecutive tokens within one field.
 5. A call that's refused leaves my index as it was.
-6. An index whose records keep changing doesn't keep growing.
+6. An index whose records keep changing doesn't keep growing, however long their words are.
 
 ## Other rules
 - A word or phrase that a query has twice counts once, even if it's both required and optional.

@@ -30,7 +30,7 @@ demo/main.stet is a parts catalogue to start from. Build it with `stet build dem
 | `remove(id)` | Deletes a record, and returns whether it was there. |
 | `search(query, limit, tokenize)` | Returns up to `limit` of `Hit { id, score }`, best first. Among ties, the record that was put earlier comes first. |
 | `has(id)`, `count()` | Say what's in the index. |
-| `compact()` | Frees what deleted and replaced records left behind. `put` and `remove` do this themselves once over half of the index is waste, so call it only to choose when that pause comes. It also adds any postings that are waiting (see Speed). |
+| `compact()` | Frees what deleted and replaced records left behind. `put` and `remove` do this themselves once over half of the index is waste, going by its tokens or by an estimate of its bytes, so call it only to choose when that pause comes. It also adds any postings that are waiting (see Speed). |
 
 ## Queries
 | Query | Finds records with |
@@ -137,8 +137,8 @@ its present records, with each record counting as one more. After `compact` they
 - engine/meaning.stet takes the formula for one word in one field from engine/bm25.stet, as the search
   does. Which counts, lengths and statistics go into it is proved. That it's the formula above is only
   tested.
-- The bound on growth counts tokens, and not bytes. That compaction also frees the postings and the
-  dictionary entries of removed records is only tested.
+- The bound on growth counts tokens, and not bytes. That the memory stays in proportion too, with
+  very long tokens or many fields, is only tested (tests/memory.tests).
 - They're checked for Int and Text ids with `simple_tokens`, and for Int ids with a tokeniser that can
   fail. `compact`'s claims and proved.stet's conclusions are checked for Int ids only.
 - They assume the standard library's claims, and that work which is shared among cores has the result

@@ -30,6 +30,14 @@ const least_for_cores = 4096
 // Scratch space for more tokens than this isn't kept.
 const most_scratch = 1 << 16
 
+// Counts the things that take memory. A record takes some in every field, and so does a term.
+data Stock { records: Int, tokens: Int, terms: Int, long_bytes: Int }
+
+// This is rough, since it only decides when to compact.
+fn Stock.bytes(self, field_count: Size) -> Int {
+  @records * (32 + 6 * field_count) + @tokens * 6 + @terms * (100 + 4 * field_count) + @long_bytes
+}
+
 pub type Corpus {
   pub readonly fields: List<Texts>,
   pub readonly field_totals: List<u32>,  // How many tokens each field has, over all records.
@@ -42,6 +50,7 @@ pub type Corpus {
   pub readonly live_size: Int = 0,
   // The size of the records that were removed since the last compaction.
   pub readonly removed_size: Int = 0,
+  removed_bytes: Int = 0,  // About how much memory those left unused.
 
   // `add` works in these, since memory that was just used is quicker than any that's new.
   lookups: List<Lookup> = [],
@@ -283,14 +292,35 @@ pub fn Corpus.remove(edit self, record: u32) {
 
   shard.uncount(edit @shards, @terms)
   proof removal_is_right(before, @shards, @fields, @terms, record)
+  @removed_bytes += left_behind(@terms, @shards, @vocabulary).bytes(@fields.size)
   if size > most_scratch { @terms = [] }
   @record_count -= 1
   @live_size -= size
   @removed_size += size
 }
 
-// Compacting only then keeps its cost in proportion to what was removed.
-pub fn Corpus.is_mostly_removed(self) -> Bool { @removed_size > @live_size }
+// What compaction would free of a record that had these terms, and has just been removed. A term
+// that a later record takes up again stays counted, which only brings compaction forward.
+fn left_behind(terms: [u32], shards: [Shard], vocabulary: Vocabulary) -> Stock {
+  var unused = terms.filter(term => shards[shard_of(term)].records_with(term) == 0)
+  unused.sort()
+  unused.dedup()
+  long_bytes = unused.sum(term => Int(vocabulary.long_bytes_of(term)))
+  Stock { records: 1, tokens: terms.size, terms: unused.size, long_bytes }
+}
+
+// Compacting only then keeps its cost in proportion to what was removed. Counting tokens keeps the
+// numbers within 32 bits, but a few tokens can take any amount of memory, so bytes count too.
+pub fn Corpus.is_mostly_removed(self) -> Bool {
+  stored = Stock {
+    records: @is_present.size,
+    tokens: @live_size + @removed_size - @is_present.size,
+    terms: @vocabulary.size,
+    long_bytes: @vocabulary.long_bytes,
+  }
+
+  @removed_size > @live_size or 2 * @removed_bytes > stored.bytes(@fields.size)
+}
 
 // Whether this has the records that are present in `before`, in order, and stores nothing else.
 pub spec fn Corpus.is_compaction_of(self, before: Corpus) -> Bool {
@@ -332,7 +362,7 @@ pub fn Corpus.compact(edit self) {
   proof compaction_is_right(before, renumbered, @shards, @fields, new_records, numbers, new_terms)
 
   @is_present = List.filled(@record_count, true)
-  (@posted_count, @removed_size) = (@record_count, 0)
+  (@posted_count, @removed_size, @removed_bytes) = (@record_count, 0, 0)
   (@lookups, @terms) = ([], [])
   proof contents_stay(before, self, new_records, new_terms)
 }

@@ -54,6 +54,19 @@ test "compaction drops a removed record's postings and terms, and renumbers the 
   expect corpus.holders("a") == 0 and corpus.holders("c") == 0
 }
 
+test "compaction waits until about half of the long tokens' bytes are unused" {
+  var corpus = Corpus.new(1)
+  long = "c0ffee".repeat(1000)
+  _ = corpus.add([List.filled(100, "{long}")])
+  for n in 1..=20 { _ = corpus.add([[long, "{long}{n}", "{long}{n}"]]) }
+  for record in u32(1)..=12 {
+    expect not corpus.is_mostly_removed() or record > 10
+    corpus.remove(record)
+  }
+
+  expect corpus.is_mostly_removed()
+}
+
 test "only a small share of the records is ever recent, and none is after a removal" {
   var corpus = Corpus.new(1), most = 0
   for _ in 0..1000 {

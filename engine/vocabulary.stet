@@ -44,7 +44,8 @@ inline fn Slot.key(self) -> Key { Key { middle: @middle, ends: @ends } }
 pub type Vocabulary {
   pub readonly size: Size = 0,
   slots: List<Slot> = List.filled(16, Slot {}),
-  long: Map<Text, u32> = Map(),
+  long: Map<Text, u32> = Map(),      // In order of term.
+  pub readonly long_bytes: Int = 0,  // The sizes of those tokens, added up.
   crowded: Map<Key, u32> = Map(),
 }
   // Each key is where a lookup will find it.
@@ -110,6 +111,18 @@ pub fn Vocabulary.find(self, token: Str) -> u32? {
   if key == no_key { return @long.get(token) }
   at = find_slot(@slots, key) else return @crowded.get(key)
   if @slots[at].ends == 0 { none } else { @slots[at].term }
+}
+
+// What a term adds to `long_bytes`, which is 0 if its token is short.
+pub fn Vocabulary.long_bytes_of(self, term: u32) -> Size {
+  var low = 0, high = @long.size
+  while low < high {
+    middle = low + (high - low) / 2
+    if @long.value_at(middle) == term { return @long.key_at(middle).size }
+    if @long.value_at(middle) < term { low = middle + 1 } else { high = middle }
+  }
+
+  0
 }
 
 // A token's key, and its first slot.
@@ -202,6 +215,7 @@ fn Vocabulary.add_one(edit self, key: Key, token: Str) -> u32 {
   term = if key == no_key { @long.get_or_insert(token, new) } else { @get_or_insert(key, new) }
   if term == new {
     @size += 1
+    if key == no_key { @long_bytes += token.size }
     prove @is_valid() and @extends(old self) and @term_of(token) == term
     if @size - @long.size > @slots.size / 8 * 5 { @rebuild(2 * @slots.size, kept => kept) }
   }
@@ -285,6 +299,7 @@ pub fn Vocabulary.renumber(edit self, numbers: [u32?]) {
 
   @long.retain((_, term) => numbers[term] is not none)
   @long.shrink_to_fit()
+  @long_bytes = 0
   spec kept = @long
   for at in 0..@long.size {
     invariant every i, entry in @long.entry_list() {
@@ -297,6 +312,7 @@ pub fn Vocabulary.renumber(edit self, numbers: [u32?]) {
         }
     }
 
+    @long_bytes += @long.key_at(at).size
     edit term = @long.value_at(at)
     term = numbers[term] else panic("the others were just dropped")
   }

@@ -13,6 +13,10 @@ fn compare(vocabulary: Vocabulary, plain: Map<Text, Bool>, tokens: [Text]) {
   for token in tokens {
     expect vocabulary.find(token) == plain.position(token).map(at => u32(at))
   }
+
+  sizes = plain.keys().map(token => if token.size > longest_short { Int(token.size) } else { 0 })
+  expect vocabulary.long_bytes == sizes.sum()
+  for term, size in sizes { expect vocabulary.long_bytes_of(u32(term)) == size }
 }
 
 fn add_and_drop(tokens: [Text], is_kept: fn(Int) -> Bool) {

@@ -27,7 +27,37 @@ fn check_phrase(what: Str, records: [Text], phrase: Str) {
   check_time(what, index, Query.phrase(phrase), (Clock.monotonic() - start) * 5)
 }
 
+// About `size` tokens, which go round this many different words.
+fn cycle(period: Int, size: Int) -> Text {
+  List.filled_by(period, n => "w{n} ").join("").repeat(size / period)
+}
+
+// Text that repeats lets a phrase nearly match in many places.
+fn check_phrases_that_repeat(period: Int) {
+  half = cycle(period, 15_000)
+  phrases = [
+    ("a whole phrase", half + half),
+    ("a phrase with an odd start", "odd {half}{half}"),
+    ("a phrase with an odd middle", "{half}odd {half}"),
+    ("a phrase with an odd end", "{half}{half}odd"),
+  ]
+
+  collections: List<(Text, List<Text>)> = [
+    ("one long record", ["odd " + cycle(period, 400_000)]),
+    ("records a little too short", List.filled(20, "odd " + cycle(period, 29_000))),
+    ("many short records", List.filled(20_000, "odd " + cycle(period, max(period, 10)))),
+    ("a record that's waiting", ["x ".repeat(4_000_000), "odd " + cycle(period, 60_000)]),
+  ]
+
+  for (kind, phrase) in phrases {
+    for (place, records) in collections {
+      check_phrase("{kind} of period {period}, in {place}", records, phrase)
+    }
+  }
+}
+
 fn main() {
   check_phrase("zeros in a table of zeros", ["0,".repeat(200_000)], "0,".repeat(5000))
   check_phrase("one word in many records", List.filled(50_000, "the end"), "the ".repeat(10_000))
+  for period in [1, 2, 30] { check_phrases_that_repeat(period) }
 }

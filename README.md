@@ -86,7 +86,7 @@ took about 7 s to build, with the making of its text, and 0.5 s to compact.
 - A run of puts adds its postings in batches. Searches find the waiting records by reading their
   text, which is at most 65,536 tokens. To spare them that after a bulk load, call `compact()`.
 - A phrase is matched in the text of each record that has all of its words, so it's slower in records
-  as long as books.
+  as long as books. However long the phrase is, that text is read only a few times.
 - A search skips far less if its largest weight × idf is outside about 1e-30 to 1e30, or if its words
   and phrases times the fields come to over a million.
 - Each different token takes 4 bytes for every field, which adds up if there are hundreds of fields.

@@ -8,8 +8,8 @@ import ./estimate { Candidate, Estimator, Units }
 import ./postings { Hit, PostingList, are_hits_among, are_rising, no_record, recounted }
 import ./texts { Texts, occurrences_in }
 
-// The phrase's rarest token is its lead, and the others follow, from rare to common. A phrase
-// occurs no more often than its lead, so the lead's bounds hold for the phrase.
+// The phrase's rarest token is its lead, and the others follow once each, from rare to common. A
+// phrase occurs no more often than its lead, so the lead's bounds hold for the phrase.
 pub type Matcher {
   lead: read PostingList,
   followers: List<read PostingList>,
@@ -114,7 +114,13 @@ pub fn Matcher.of_phrase(
   claim identical(result.column, column) and result.is_before(0)
 
   prove every at, list in lists { is_lead(list, column) } by { list_leads(list, column, at) }
-  var followers = lists
+  var followers = List<read PostingList>(), seen = Set<u32>()
+  for at, list in lists {
+    invariant every follower in followers { is_lead(follower, column) }
+
+    if seen.add(phrase[at]) { followers.push(list) }
+  }
+
   followers.sort_with((a, b) => a.size < b.size)
   lead = followers.remove(0)
   Matcher { lead, followers, phrase, texts, scorer, column }

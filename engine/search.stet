@@ -69,7 +69,11 @@ fn look_up(corpus: Corpus, tokens: List<Text>) -> (Phrase, List<Match>) {
     and recent.are_for(result.1, corpus, result.0)
 
   var phrase = Phrase {}, matches = List<Match>()
+  var holders = Map<u32, Int>()  // So a term that's repeated doesn't read the recent records again.
   for at, token in tokens {
+    invariant every term, count in holders { count == phrases.holders_of(corpus, term) }
+    invariant (at == 0) == holders.is_empty()
+    invariant at != 1 or recent.are_matches(matches, corpus, phrase.terms)
     invariant identical(phrase_before(corpus, tokens, at), some(phrase)) and phrase.terms.size == at
 
     term = corpus.term(token) else {
@@ -77,9 +81,13 @@ fn look_up(corpus: Corpus, tokens: List<Text>) -> (Phrase, List<Match>) {
       return (Phrase {}, [])
     }
 
-    matches = recent.matches_of(corpus, [term])
-    matching = corpus.records_with(term) + recent.count_records(corpus, matches, term)
-    proof shard.holders_join(corpus.fields, term, corpus.posted_count, corpus.is_present.size)
+    if not holders.has(term) {
+      matches = recent.matches_of(corpus, [term])
+      holders[term] = corpus.records_with(term) + recent.count_records(corpus, matches, term)
+      proof shard.holders_join(corpus.fields, term, corpus.posted_count, corpus.is_present.size)
+    }
+
+    matching = holders[term]
     if matching == 0 {
       proof phrases.no_phrase_follows(corpus, tokens, at + 1)
       return (Phrase {}, [])

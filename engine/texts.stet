@@ -6,6 +6,7 @@ part proofs/texts
 
 import masks
 import ./numbering { is_renumbering, kept_before, source_of }
+import ./repeats
 
 // A length of this or more is looked up in `starts`.
 pub const long_length: u16 = 0xffff
@@ -285,6 +286,10 @@ pub inline fn Texts.occurrences(self, record: u32, phrase: [u32]) -> u32 {
   claim record < @record_count() and result == occurrences_in(@text(record), phrase)
 
   (start, stop) = (Int(@starts[record]), Int(@starts[Int(record) + 1]))
+  if phrase.size <= stop - start and repeats.is_repetitive(phrase) {
+    return @count_repetitive(record, phrase)
+  }
+
   var count: u32 = 0, base = start
   while base + phrase.size <= stop {
     invariant start <= base and count == @count_between(start, base, stop, phrase)
@@ -312,6 +317,16 @@ pub inline fn Texts.occurrences(self, record: u32, phrase: [u32]) -> u32 {
   count
 }
 
+fn Texts.count_repetitive(self, record: u32, phrase: [u32]) -> u32 {
+  require phrase.size >= 1
+  claim record < @record_count() and result == occurrences_in(@text(record), phrase)
+
+  (start, stop) = (Int(@starts[record]), Int(@starts[Int(record) + 1]))
+  text = List.filled_by(stop - start, at => @term(start + at))
+  prove text == @text(record)
+  u32(repeats.count(text, phrase))
+}
+
 // A phrase occurs `count` times in this record.
 pub data Found { record: u32, count: u32 }
 
@@ -333,6 +348,7 @@ pub simd fn Texts.count_from(self, first: u32, phrase: [u32]) -> List<Found> {
     every i in 0..j { result[i].record < result[j].record }
   }
 
+  if repeats.is_repetitive(phrase) { return @count_in_each(first, phrase) }
   var found = List<Found>(), record = Int(first), count: u32 = 0, base = Int(@starts[first])
   while base + phrase.size <= @middle.size {
     var places = @likely_places(base, phrase)
@@ -370,6 +386,22 @@ pub simd fn Texts.count_from(self, first: u32, phrase: [u32]) -> List<Found> {
 
   proof scan_ends(self, first, record, base, phrase, found, count)
   if count > 0 { found.push(Found { record: u32(record), count }) }
+  found
+}
+
+// Does what `count_from` does, a record at a time.
+fn Texts.count_in_each(self, first: u32, phrase: [u32]) -> List<Found> {
+  require phrase.size >= 1, first < @starts.size
+  claim @is_found(first, @record_count(), phrase, result)
+
+  var found = List<Found>()
+  for record in Int(first)..@starts.size - 1 {
+    invariant @is_found(first, record, phrase, found)
+
+    count = @occurrences(u32(record), phrase)
+    if count > 0 { found.push(Found { record: u32(record), count }) }
+  }
+
   found
 }
 

@@ -26,6 +26,31 @@ test "a phrase is counted as a scan counts it" (choices: List<List<u8>>, wanted:
   }
 }
 
+// Both are made of the same few pieces, so the phrase often matches, or nearly does.
+test "a phrase that repeats itself is counted as a scan counts it" (
+  piece: List<Bool>,
+  wanted: List<Bool>,
+  choices: List<List<Bool>>,
+) {
+  pieces = [[u32(0)] + piece.first_items(3).map(bit => u32(bit)), [0]]
+  phrase = pieces[0].repeat(9) + wanted.first_items(3).flat_map(bit => pieces[Int(bit)])
+  records =
+    choices.map(bits => bits.flat_map(bit => if bit { pieces[1] } else { pieces[0].repeat(5) }))
+  expect repeats.is_repetitive(phrase)
+
+  texts = texts_of(records)
+  var expected = List<Found>()
+  for record, terms in records {
+    count = plain_occurrences(terms, phrase)
+    expect texts.occurrences(u32(record), phrase) == count
+    if count > 0 {
+      expected.push(Found { record: u32(record), count: u32(count) })
+    }
+  }
+
+  expect texts.count_from(0, phrase) == expected
+}
+
 test "a phrase is found anywhere in a block, and never runs into the next record" {
   before = List.filled(each(0..=130), u32(7))
   texts = texts_of([before + [1, 2, 3], before + [1, 2], [3]])

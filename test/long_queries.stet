@@ -1,17 +1,22 @@
-// Checks that a long query doesn't take time in proportion to its size times the text's. Each
-// search is timed against other work on the same machine, with a wide margin.
+// Checks that a long query doesn't take time in proportion to the square of its size, or to its
+// size times the text's. Each search is timed against other work on the same machine, with a wide
+// margin.
 
-import ranked_search { Index, Query, simple_tokens }
+import ranked_search { Index, Part, Query, simple_tokens }
 
 data TooSlow { what: Text, took: Duration, allowed: Duration }
+
+fn time_of(index: Index<Int>, query: Query) -> Duration {
+  start = Clock.monotonic()
+  _ = index.search(query, 10, simple_tokens)
+  Clock.monotonic() - start
+}
 
 // It has three tries, in case the machine is busy.
 fn check_time(what: Str, index: Index<Int>, query: Query, allowed: Duration) {
   var took = 0s
   for _ in 0..3 {
-    start = Clock.monotonic()
-    _ = index.search(query, 10, simple_tokens)
-    took = Clock.monotonic() - start
+    took = time_of(index, query)
     if took <= allowed { return }
   }
 
@@ -56,7 +61,27 @@ fn check_phrases_that_repeat(period: Int) {
   }
 }
 
+// Record n has words of its own, and phrases that it shares with three others.
+fn numbered_records() -> Index<Int> {
+  var index = Index<Int>.new([1.0])
+  for n in 0..6000 {
+    text = List.filled_by(10, k => "u{n}x{k} v{n}x{k} a{n / 4}x{k} b{n / 4}x{k}").join(" ")
+    index.put(n, [text], simple_tokens)
+  }
+
+  index
+}
+
+fn check_words_with_phrases() {
+  index = numbered_records()
+  words = List.filled_by(60_000, n => Part.words("u{n / 10}x{n % 10}"))
+  phrases = List.filled_by(15_000, n => Part.phrase("a{n / 10}x{n % 10} b{n / 10}x{n % 10}"))
+  apart = time_of(index, Query { optional: words }) + time_of(index, Query { optional: phrases })
+  check_time("words with phrases", index, Query { optional: words + phrases }, apart * 5)
+}
+
 fn main() {
+  check_words_with_phrases()
   check_phrase("zeros in a table of zeros", ["0,".repeat(200_000)], "0,".repeat(5000))
   check_phrase("one word in many records", List.filled(50_000, "the end"), "the ".repeat(10_000))
   for period in [1, 2, 30] { check_phrases_that_repeat(period) }

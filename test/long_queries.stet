@@ -72,16 +72,41 @@ fn numbered_records() -> Index<Int> {
   index
 }
 
-fn check_words_with_phrases() {
+table Kind       | records: Int | letters: Str {
+  rare_words     | 6000         | "u"
+  rare_phrases   | 6000         | "u v"
+  shared_words   | 1500         | "a"
+  shared_phrases | 1500         | "a b"
+}
+
+fn Kind.parts(self) -> List<Part> {
+  List.filled_by(
+    10 * @records,
+    n => Part.phrase(@letters.words().map(letter => "{letter}{n / 10}x{n % 10}").join(" ")),
+  )
+}
+
+// Asking for two lists of parts at once takes about as long as asking for each by itself.
+fn check_mixtures() {
   index = numbered_records()
-  words = List.filled_by(60_000, n => Part.words("u{n / 10}x{n % 10}"))
-  phrases = List.filled_by(15_000, n => Part.phrase("a{n / 10}x{n % 10} b{n / 10}x{n % 10}"))
-  apart = time_of(index, Query { optional: words }) + time_of(index, Query { optional: phrases })
-  check_time("words with phrases", index, Query { optional: words + phrases }, apart * 5)
+  times = Kind.all.map(kind => time_of(index, Query { optional: kind.parts() }))
+  for first in Kind.all {
+    for second in Kind.all {
+      (some_parts, others) = (first.parts(), second.parts())
+      allowed = (times[Int(first)] + times[Int(second)]) * 5
+      for (role, query) in [
+        ("optional", Query { optional: some_parts + others }),
+        ("required", Query { optional: some_parts, required: others }),
+        ("excluded", Query { optional: some_parts, excluded: others }),
+      ] {
+        check_time("{first.name} with {role} {second.name}", index, query, allowed)
+      }
+    }
+  }
 }
 
 fn main() {
-  check_words_with_phrases()
+  check_mixtures()
   check_phrase("zeros in a table of zeros", ["0,".repeat(200_000)], "0,".repeat(5000))
   check_phrase("one word in many records", List.filled(50_000, "the end"), "the ".repeat(10_000))
   for period in [1, 2, 30] { check_phrases_that_repeat(period) }

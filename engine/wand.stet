@@ -623,28 +623,12 @@ fn move_first(edit steps: [Step], end: Size, is_chosen: fn(Step) -> Bool) -> Siz
     and is_permutation(steps[..end], (old steps)[..end])
   claim every at in result..end { not is_chosen(steps[at]) }
 
-  var count = 0
-  for at in 0..end {
-    invariant 0 <= count <= at
-      and is_permutation(steps[..end], (old steps)[..end])
-      and identical(steps[end..], (old steps)[end..])
-    invariant every i in count..at { not is_chosen(steps[i]) }
-
-    if not is_chosen(steps[at]) { continue }
-    for i in reverse count..at {
-      invariant is_permutation(steps[..end], (old steps)[..end])
-        and identical(steps[end..], (old steps)[end..])
-      invariant every other in count..at + 1 { other == i or not is_chosen(steps[other]) }
-
-      steps.swap(i, i + 1)
-    }
-
-    count += 1
-  }
-
+  (chosen, others) =
+    (steps[..end].filter(step => is_chosen(step)), steps[..end].filter(step => not is_chosen(step)))
+  steps[..end].copy_from(chosen + others)
   prove identical(steps, steps[..end] + steps[end..])
     and identical(old steps, (old steps)[..end] + steps[end..])
-  count
+  chosen.size
 }
 
 // Scores the records that are being kept.

@@ -121,8 +121,8 @@ changes no answer. proved.stet draws that conclusion.
 
 **Each change does just what it says.**
 - `new` accepts just the weights that are finite and not negative.
-- `put` accepts any record that has the right number of fields, can be tokenised and fits. The index
-  then has those tokens under that id, as its latest record. A `put` that fails changes nothing.
+- `put` accepts just the records that have the right number of fields, can be tokenised and fit. The
+  index then has those tokens under that id, as its latest record. A `put` that fails changes nothing.
 - `remove` deletes its record, and says whether it was there.
 - `put`, `remove` and `compact` keep every other record, with its tokens and its place in the order.
 

@@ -164,6 +164,9 @@ pub fn Index.put<Id: Key + Copy + Owned, E>(
 ) fails E | WrongFieldCount | Full {
   claim if fails { identical(self, old self) } else { @has(id) and @has_records_of(old self, id) }
   claim if fields.size != (old self).field_count() { fails WrongFieldCount }
+  claim if succeeds {
+    every text in fields { tokenize(text) returns _ }
+  }
 
   // Any other record is accepted, so long as it can be tokenised and there's room.
   claim every content: List<List<Text>> {

@@ -7,6 +7,10 @@
   found with a score of 0.
 - **How do weights enter BM25?** Each field is scored by itself, and the weighted scores are added.
   The other common choice, BM25F, would weigh the counts before they saturate.
+- **Should curly quotes make a phrase?** Only `"` does, so `“hex bolt”`, as a phone may type it, looks
+  for either word.
+- **Should an invisible character split a word?** In `simple_tokens` a soft hyphen or a zero-width
+  joiner or non-joiner does, as any other character that isn't a letter, a digit or a mark does.
 
 ## Rules that must always hold
 1. A search gives me the same top results as scoring every record would, with the same scores and

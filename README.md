@@ -87,6 +87,8 @@ took about 7 s to build, with the making of its text, and 0.5 s to compact.
   text, which is at most 65,536 tokens. To spare them that after a bulk load, call `compact()`.
 - A phrase is matched in the text of each record that has all of its words, so it's slower in records
   as long as books. However long the phrase is, that text is read only a few times.
+- Each word and phrase of a query is a search of its own, so a thousand phrases can read a record a
+  thousand times. If strangers type the queries, limit their size.
 - A search skips far less if its largest weight × idf is outside about 1e-30 to 1e30, or if its words
   and phrases times the fields come to over a million.
 - Each different token takes 4 bytes for every field, which adds up if there are hundreds of fields.
@@ -147,7 +149,7 @@ its present records, with each record counting as one more. After `compact` they
 ## What's only tested
 Besides what's named just above:
 - That a search does skip records, that bounds are tight, and that it's fast. A search that skipped
-  nothing would meet every claim.
+  nothing would meet every claim. test/long_queries.stet times long phrases, and queries of many parts.
 - The whole library at once, from a query's text to its hits. It's compared to the last bit with a
   plain model (tests/model.tests), through ties, phrases, extreme weights, shifting statistics, records
   whose postings are waiting and searches that are split among cores.

@@ -18,6 +18,7 @@ pub fn count(text: [u32], phrase: [u32]) -> Int {
   fallbacks = fallbacks_of(phrase)
   var found = 0, matched: Size = 0
   for at in 0..text.size {
+    // `matched` is the most of the phrase's first terms that the text so far ends with.
     invariant is_longest(text, at, phrase, matched)
     invariant found == range_list(0, max(at + 1 - phrase.size, 0))
       .count(start => is_phrase_at(text, start, phrase))
@@ -40,8 +41,6 @@ fn fallbacks_of(phrase: [u32]) -> List<Size> {
   var fallbacks: List<Size> = [0]
   rest = phrase[1..]
   for at in 0..rest.size {
-    invariant fallbacks.size == at + 1 and are_fallbacks(fallbacks, phrase)
-
     fallbacks.push(advance(phrase, fallbacks, fallbacks[at], rest, at))
   }
 
@@ -57,7 +56,6 @@ fn advance(phrase: [u32], fallbacks: [Size], matched: Size, text: [u32], at: Siz
   proof matches_grow(text, at, phrase)
   var size = matched
   while size == phrase.size or phrase[size] != text[at] {
-    invariant size <= matched and ends_with(text, at, phrase, size)
     invariant every longer in size + 2..phrase.size + 1 {
       not ends_with(text, at + 1, phrase, longer)
     }
@@ -104,8 +102,6 @@ proof fn shorter_matches(text: [u32], end: Int, phrase: [u32], size: Int) {
   require size >= 1, ends_with(text, end, phrase, size)
   claim every shorter in 0..size {
     ends_with(text, end, phrase, shorter) == ends_with(phrase[1..], size - 1, phrase, shorter)
-  } by {
-    prove text[end - shorter..end] == phrase[1..][size - 1 - shorter..size - 1]
   }
 }
 

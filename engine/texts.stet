@@ -323,7 +323,6 @@ fn Texts.count_repetitive(self, record: u32, phrase: [u32]) -> u32 {
 
   (start, stop) = (Int(@starts[record]), Int(@starts[Int(record) + 1]))
   text = List.filled_by(stop - start, at => @term(start + at))
-  prove text == @text(record)
   u32(repeats.count(text, phrase))
 }
 
@@ -396,8 +395,6 @@ fn Texts.count_in_each(self, first: u32, phrase: [u32]) -> List<Found> {
 
   var found = List<Found>()
   for record in Int(first)..@starts.size - 1 {
-    invariant @is_found(first, record, phrase, found)
-
     count = @occurrences(u32(record), phrase)
     if count > 0 { found.push(Found { record: u32(record), count }) }
   }

@@ -51,12 +51,7 @@ fn Content.text(self, serial: Int) -> Text {
 }
 
 // One large record stays throughout, so that counting tokens would seldom call for compaction.
-test "an index never takes much more memory than a new one with the same records" (
-  is_wide: Bool,
-  steps: List<Step>,
-) {
-  set_time_limit(120s)
-  if steps.is_empty() { return }
+fn compare_with_new_index(is_wide: Bool, steps: [Step]) {
   field_count: Size = if is_wide { 60 } else { 1 }
   var index = Index<Int>.new(List.filled(field_count, 1.0))
   put(edit index, field_count, -1, "some words ".repeat(2000))
@@ -80,4 +75,20 @@ test "an index never takes much more memory than a new one with the same records
     for id, text in texts { put(edit new, field_count, id, text) }
     expect bytes_in(index) <= 3 * bytes_in(new)
   }
+}
+
+test "an index never takes much more memory than a new one with the same records" (
+  is_wide: Bool,
+  steps: List<Step>,
+) {
+  set_time_limit(120s)
+  if not steps.is_empty() { compare_with_new_index(is_wide, steps) }
+}
+
+// The large record repeats two words, so its tokens take the least memory that any can.
+test "a record of repeated words doesn't excuse more waste than its memory does" {
+  steps = [Step.put(0, :new_words), Step.put(0, :same_words)]
+    + List.filled(23, Step.put(0, :nothing))
+    + [Step.put(1, :new_words)]
+  compare_with_new_index(false, steps)
 }

@@ -33,9 +33,10 @@ const most_scratch = 1 << 16
 // Counts the things that take memory. A record takes some in every field, and so does a term.
 data Stock { records: Int, tokens: Int, terms: Int, long_bytes: Int }
 
-// This is rough, since it only decides when to compact.
+// This is rough, since it only decides when to compact. A token counts for its text and not for a
+// posting, or a record of repeated words would seem larger than it is, and excuse more waste.
 fn Stock.bytes(self, field_count: Size) -> Int {
-  @records * (32 + 6 * field_count) + @tokens * 6 + @terms * (100 + 4 * field_count) + @long_bytes
+  @records * (32 + 6 * field_count) + @tokens * 3 + @terms * (100 + 4 * field_count) + @long_bytes
 }
 
 pub type Corpus {

@@ -24,12 +24,20 @@ table Key    | text: Str {
   space      | " "
   wide_space | "\u{3000}"
   quote      | "\""
+  curly      | "”"
+  guillemet  | "«"
   plus       | "+"
   minus      | "-"
 }
 
+fn text_of(keys: [Key]) -> Text { keys.map(key => "{key.text}").join("") }
+
+fn Key.is_quote(self) -> Bool { self is :quote | :curly | :guillemet }
+
+fn text_without_quotes(keys: [Key]) -> Text { text_of(keys.filter(key => not key.is_quote())) }
+
 test "no letter is lost or repeated" (keys: List<Key>) {
-  text = keys.map(key => "{key.text}").join("")
+  text = text_of(keys)
   query = Query.parse(text)
   letters = (query.required + query.optional + query.excluded).sum(part => match part {
     :words(inside) | :phrase(inside) => inside.count("é")
@@ -40,7 +48,7 @@ test "no letter is lost or repeated" (keys: List<Key>) {
 
 // A stray sign would hide records from someone who never asked for that.
 test "only a sign that starts the text or follows a space requires or excludes" (keys: List<Key>) {
-  query = Query.parse(keys.map(key => "{key.text}").join(""))
+  query = Query.parse(text_of(keys))
   var leading = List<Key>()
   for at, key in keys {
     if at == 0 or keys[at - 1] is :space | :wide_space { leading.push(key) }
@@ -50,7 +58,49 @@ test "only a sign that starts the text or follows a space requires or excludes" 
   expect query.required.size <= pluses and query.excluded.size <= minuses
 
   // Those count unless they're inside a phrase.
-  if not keys.has(:quote) {
+  if not keys.any(key => key.is_quote()) {
     expect query.required.size == pluses and query.excluded.size == minuses
+  }
+}
+
+const quotes: List<Text> = ["\"", "“", "”", "„", "«", "»"]
+
+test "a phrase in any quotes means what it does in straight ones" (
+  before: List<Key>,
+  inside: List<Key>,
+  after: List<Key>,
+) {
+  (start, phrase, end) = (text_without_quotes(before), text_without_quotes(inside), text_of(after))
+  for lead in ["", "-", "{start} ", "{start} +", "{start} -", "{start} \"a\"", "{start} “a”"] {
+    closed = Query.parse("{lead}\"{phrase}\"{end}")
+    for opening in quotes[1..] {
+      expect Query.parse("{lead}{opening}{phrase}") == Query.parse("{lead}\"{phrase}")
+      for closing in quotes {
+        expect Query.parse("{lead}{opening}{phrase}{closing}{end}") == closed
+      }
+    }
+  }
+}
+
+test "only a straight quote ends a phrase that a straight one opened" (keys: List<Key>) {
+  phrase = text_of(keys.filter(key => key is not :quote))
+  for inner in quotes[1..] {
+    expect Query.parse("\"{phrase}{inner}{phrase}\"") == Query.phrase("{phrase}{inner}{phrase}")
+  }
+}
+
+test "no quote opens a phrase inside a word" {
+  word = "a{each(quotes)}b"
+  expect Query.parse("{word} -{word} c")
+    == Query { optional: [:words(word), :words("c")], excluded: [:phrase(word)] }
+}
+
+// These include single quotes, primes, and the quotes of Chinese and Japanese.
+test "no other character opens or ends a phrase" {
+  for code in 0..0x10000 {
+    c = Char.of(u32(code)) else continue
+    if quotes.has("{c}") { continue }
+    expect Query.parse("“a{c}b”") == Query.phrase("a{c}b")
+    expect Query.parse("{c}a b").optional.last() == Part.words("b")
   }
 }

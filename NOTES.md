@@ -7,8 +7,6 @@
   found with a score of 0.
 - **How do weights enter BM25?** Each field is scored by itself, and the weighted scores are added.
   The other common choice, BM25F, would weigh the counts before they saturate.
-- **Should curly quotes make a phrase?** Only `"` does, so `“hex bolt”`, as a phone may type it, looks
-  for either word.
 - **Should an invisible character split a word?** In `simple_tokens` a soft hyphen or a zero-width
   joiner or non-joiner does, as any other character that isn't a letter, a digit or a mark does.
 
@@ -20,6 +18,8 @@
 4. A phrase matches only consecutive tokens within one field.
 5. A call that's refused leaves my index as it was.
 6. An index whose records keep changing doesn't keep growing, however long their words are.
+7. A phrase typed in any of `“ ” „ « »`, with no other quote inside it, means just what it does in
+   straight quotes.
 
 ## Other rules
 - A word or phrase that a query has twice counts once, even if it's both required and optional.

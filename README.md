@@ -40,6 +40,10 @@ demo/main.stet is a parts catalogue to start from. Build it with `stet build dem
 | `Query { required: [:words("hex bolt")], optional: [:phrase("zinc plated")], excluded: [:words("brass")] }` | Both "hex" and "bolt", and no "brass". The phrase adds to the score |
 | ``Query.parse(`+hex +bolt "zinc plated" -brass`)`` | The same, from a search box. Any text is accepted |
 
+In a search box, `“`, `”`, `„`, `«` and `»` are quotes too. A phrase that one of them opens ends at the
+next of any of them, or at `"`. One that `"` opens ends only at `"`, so it can have the others inside
+it. Single quotes and apostrophes are text.
+
 ## Tokenisers
 A tokeniser is any function or closure from a `Str` to a `List<Text>`. Give one index the same one on
 every call. If it fails, its failure passes through. `simple_tokens` takes runs of letters and

@@ -18,8 +18,8 @@ pub fn Query.phrase(text: Str) -> Query { Query { optional: [:phrase(text)] } }
 
 // Reads what a person types into a search box, such as `budget +"annual report" -draft`.
 //
-// Quotes make a phrase, and one that isn't closed runs to the end. A leading + requires a word or
-// a phrase, and a leading - excludes it. Any text is accepted.
+// The quotes " “ ” „ « and » make a phrase, and one that isn't closed runs to the end. A leading +
+// requires a word or a phrase, and a leading - excludes it. Any text is accepted.
 pub fn Query.parse(text: Str) -> Query {
   var query = Query {}, rest = unicode.trim(text), starts_word = true
   while not rest.is_empty() {
@@ -42,15 +42,25 @@ pub fn Query.parse(text: Str) -> Query {
 
 // Returns the part that the text begins with, and what follows it.
 fn read_part(text: Str, is_signed: Bool) -> (Part, Str) {
+  // Only a straight quote closes a straight one, so a pasted sentence can have others inside it.
   if text.strip_prefix("\"") is some(quoted) {
     (phrase, after) = quoted.cut('"')
     return (:phrase(phrase), after else "")
+  }
+
+  // Languages pair the other quotes differently, so any quote closes one.
+  var rest = text
+  if rest.next_char() is some(opening) and is_quote(opening) {
+    (phrase, closing) = unicode.split_prefix_where(rest, c => not is_quote(c))
+    return (:phrase(phrase), closing[closing.first_chars(1).size..])
   }
 
   // A signed word's tokens stay together, or -e-mail would exclude every record that says "mail".
   (word, after) = unicode.split_prefix_where(text, c => not c.is_space())
   (if is_signed { :phrase(word) } else { :words(word) }, after)
 }
+
+fn is_quote(c: Char) -> Bool { c is '"' | '“' | '”' | '„' | '«' | '»' }
 
 // A query as phrases of one or more tokens, with no repeats. `scored` has the required ones and
 // then the optional ones, which is the order that their scores are added in.

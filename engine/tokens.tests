@@ -16,6 +16,16 @@ test "an accent gives the same token however it was typed" {
   expect split("cafe") != split("café")
 }
 
+test "a word stays whole across a soft hyphen, a joiner or U+FEFF" {
+  expect split("\u{feff}A\u{200d}b\u{ad}\u{ad}c\u{2060} d") == ["abc", "d"]
+  expect split("cafe\u{ad}\u{301}") == ["café"] and split("café") == ["café"]
+  expect split("\u{ad} \u{200d}\u{301}") == []
+}
+
+test "a zero-width space or non-joiner splits a word" {
+  expect split("a\u{200b}b\u{200c}c") == ["a", "b", "c"]
+}
+
 test "texts that are joined by a space keep their tokens" (left: Text, right: Text) {
   expect split("{left} {right}") == split(left) + split(right)
   expect split(left).all(token => not token.is_empty())

@@ -1,6 +1,7 @@
 // Text as people type it and paste it, from the search box to the scores.
 
-import ranked_search { Index, Query, simple_tokens }
+import ranked_search { Hit, Index, Query, simple_tokens }
+import ./model { split_at_spaces }
 
 fn mailbox() -> Index<Int> {
   var index = Index<Int>.new([3.0, 1.0])
@@ -10,9 +11,10 @@ fn mailbox() -> Index<Int> {
   index
 }
 
-// Each hit's id and score.
+fn shown(hits: [Hit<Int>]) -> List<Text> { hits.map(hit => "{hit.id} {hit.score.to_fixed(4)}") }
+
 fn found(index: Index<Int>, typed: Str) -> List<Text> {
-  index.search(Query.parse(typed), 10, simple_tokens).map(hit => "{hit.id} {hit.score.to_fixed(4)}")
+  shown(index.search(Query.parse(typed), 10, simple_tokens))
 }
 
 test "curly quotes and guillemets make a phrase, however they're paired" {
@@ -45,4 +47,26 @@ test "curly quotes inside straight ones don't end the phrase" {
 test "a quote inside a word opens no phrase, and nor does a single quote" {
   typed = each("annual” report", "‘annual report’", "'annual report'")
   expect found(mailbox(), typed) == ["1 1.8106", "2 0.7908", "3 0.4006"]
+}
+
+test "a word is found whether or not it has soft hyphens" {
+  var index = Index<Int>.new([1.0])
+  index.put(1, ["Ver\u{ad}siche\u{ad}rung heute"], simple_tokens)
+  index.put(2, ["Versicherung heute"], simple_tokens)
+  index.put(3, ["rung"], simple_tokens)
+
+  word = each("Versicherung", "Versi\u{2060}cherung")
+  expect found(index, word) == ["1 0.4345", "2 0.4345"]
+  hits = index.search(Query.parse(word), 10, simple_tokens)
+  expect hits[0].score == hits[1].score
+  expect found(index, "“versicherung heute”") == ["1 0.8689", "2 0.8689"]
+  expect found(index, "rung") == ["3 1.1727"]
+}
+
+test "a caller's own tokeniser gets the invisible characters" {
+  word = "co{each("\u{ad}", "\u{200d}", "\u{2060}", "\u{feff}")}op"
+  var index = Index<Int>.new([1.0])
+  index.put(1, [word], split_at_spaces)
+  expect index.search(Query.parse("coop"), 10, split_at_spaces).is_empty()
+  expect shown(index.search(Query.parse(word), 10, split_at_spaces)) == ["1 0.2877"]
 }

@@ -31,10 +31,13 @@ test "texts that are joined by a space keep their tokens" (left: Text, right: Te
   expect split(left).all(token => not token.is_empty())
 }
 
+const invisible: List<Char> = ['\u{ad}', '\u{200d}', '\u{2060}', '\u{feff}']
+
 // Reads a character at a time, and folds every word in the same way.
 fn plain_split(text: Str) -> List<Text> {
   var tokens = List<Text>(), word = ""
   for c in "{text} ".chars {
+    if invisible.has(c) { continue }
     is_accent = unicode.category(c) is :nonspacing_mark | :spacing_mark | :enclosing_mark
     if unicode.is_letter(c) or unicode.is_digit(c) or (is_accent and not word.is_empty()) {
       word.push_char(c)
@@ -65,6 +68,12 @@ const pieces: List<Text> = [
   "語",
   "😀",
   "\u{a0}",
+  "\u{ad}",
+  "\u{200b}",
+  "\u{200c}",
+  "\u{200d}",
+  "\u{2060}",
+  "\u{feff}",
 ]
 
 test "tokens of any size can be anywhere in a block" (runs: List<(u8, u8)>) {
@@ -82,5 +91,28 @@ test "each character of one or two bytes is folded as the plain version folds it
     c = Char.of(u32(code)) else panic("the surrogates come later")
     text = "{c} A{c} {c}{c}e é{c} σ{c}"
     expect split(text) == plain_split(text)
+  }
+}
+
+test "each format character splits a word unless it's one of the four invisible ones" {
+  for code in 0..0x110000 {
+    c = Char.of(u32(code)) else continue
+    if unicode.category(c) is not :format { continue }
+    expect split("a{c}b").join(" ") == if invisible.has(c) { "ab" } else { "a b" }
+  }
+}
+
+// This doesn't use the plain version, so it holds even if that shares a mistake with `split`.
+test "adding invisible characters anywhere changes no token" (
+  drawn: Text,
+  chosen: List<u8>,
+  additions: List<(u16, u8)>,
+) {
+  for text in [drawn, chosen.map(piece => pieces[piece % pieces.size]).join("")] {
+    var chars = text.char_list()
+    for (at, which) in additions {
+      chars.insert(at % (chars.size + 1), invisible[which % invisible.size])
+      expect split(chars.map(c => "{c}").join("")) == split(text)
+    }
   }
 }

@@ -7,8 +7,6 @@
   found with a score of 0.
 - **How do weights enter BM25?** Each field is scored by itself, and the weighted scores are added.
   The other common choice, BM25F, would weigh the counts before they saturate.
-- **Should an invisible character split a word?** In `simple_tokens` a soft hyphen or a zero-width
-  joiner or non-joiner does, as any other character that isn't a letter, a digit or a mark does.
 
 ## Rules that must always hold
 1. A search gives me the same top results as scoring every record would, with the same scores and
@@ -20,6 +18,8 @@
 6. An index whose records keep changing doesn't keep growing, however long their words are.
 7. A phrase typed in any of `“ ” „ « »`, with no other quote inside it, means just what it does in
    straight quotes.
+8. With `simple_tokens`, adding a soft hyphen, a zero-width joiner, a word joiner or U+FEFF anywhere in
+   my records changes no result and no score.
 
 ## Other rules
 - A word or phrase that a query has twice counts once, even if it's both required and optional.
@@ -32,5 +32,7 @@
   start of the text or after a space, so `"Star Wars"-themed` excludes nothing. A quote opens a phrase
   only at the start of a word, and one that isn't closed runs to the end. A signed word with several
   tokens, such as `-e-mail`, is a phrase.
+- To `Query.parse` an invisible character is text, which it passes to the tokeniser. So a sign or an
+  opening quote straight after one is inside a word, and is text too.
 - A field of weight 0 still counts toward a word's idf, and can meet a required or excluded part.
 - Weights near the largest float can make scores infinite, and those tie.

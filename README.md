@@ -50,6 +50,10 @@ every call. If it fails, its failure passes through. `simple_tokens` takes runs 
 digits in any script, and folds their case. It doesn't stem, drop accents, or split languages that
 are written without spaces.
 
+`simple_tokens` reads a text as though it had no soft hyphens (U+00AD), zero-width joiners (U+200D),
+word joiners (U+2060) or U+FEFF. A zero-width space (U+200B) or non-joiner (U+200C) splits a word. A
+tokeniser of your own gets the text with all of these in it.
+
 ## Scores
 Each required or optional word or phrase adds this for each field that has it, with k1 = 1.2 and
 b = 0.75:

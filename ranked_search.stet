@@ -334,5 +334,6 @@ fn Index.search_clauses(self, clauses: queries.Clauses, limit: Size) -> List<Hit
 }
 
 // A simple tokeniser. A token is a run of letters and digits in any script, with its case folded.
-// Accents count, but not whether they were typed as one character or two.
+// Accents count, but not whether they were typed as one character or two. It reads the text as
+// though it had no soft hyphens, zero-width joiners, word joiners or U+FEFF.
 pub fn simple_tokens(text: Str) -> List<Text> { tokens.split(text) }

@@ -77,15 +77,26 @@ fn split_run(run: Str, edit tokens: List<Text>) {
     return
   }
 
-  var start = 0
+  var start = 0, saw_invisible = false
   for (at, c) in unicode.char_indices(run) {
     // A mark, such as an accent or a vowel sign, continues a word but doesn't begin one.
     if is_letter_or_digit(c) or (start < at and is_mark(c)) { continue }
-    if start < at { tokens.push(folded(run[start..at])) }
+
+    // So does an invisible character, which is then left out of the token.
+    if start < at and is_invisible(c) {
+      saw_invisible = true
+      continue
+    }
+
+    if start < at { tokens.push(token_of(run[start..at], saw_invisible)) }
     start = at + c.utf8_size()
   }
 
-  if start < run.size { tokens.push(folded(run[start..])) }
+  if start < run.size { tokens.push(token_of(run[start..], saw_invisible)) }
+}
+
+inline fn token_of(word: Str, may_have_invisible: Bool) -> Text {
+  if may_have_invisible { folded(without_invisible(word)) } else { folded(word) }
 }
 
 // Says which characters of two bytes are letters that folding leaves alone. None of those combines
@@ -116,6 +127,19 @@ fn is_letter_or_digit(c: Char) -> Bool {
 
 fn is_mark(c: Char) -> Bool {
   Int(c) >= 128 and unicode.category(c) is :nonspacing_mark | :spacing_mark | :enclosing_mark
+}
+
+// The soft hyphen, the zero-width joiner, the word joiner and the byte order mark. The zero-width
+// space and non-joiner do split a word, since people often type a space in their place.
+fn is_invisible(c: Char) -> Bool { c is '\u{ad}' | '\u{200d}' | '\u{2060}' | '\u{feff}' }
+
+fn without_invisible(text: Str) -> Text {
+  var visible = ""
+  for c in text.chars {
+    if not is_invisible(c) { visible.push_char(c) }
+  }
+
+  visible
 }
 
 fn folded(word: Str) -> Text {

@@ -1,12 +1,7 @@
 # Notes
 
 ## Open questions about the spec
-- **Which tie comes first?** SPEC.md only asks for the same order as scoring everything. The record
-  that was put earlier wins, and a replaced record counts as put when it was replaced.
-- **Does a field of weight 0 match?** It does, and adds nothing to the score. So a record can be
-  found with a score of 0.
-- **How do weights enter BM25?** Each field is scored by itself, and the weighted scores are added.
-  The other common choice, BM25F, would weigh the counts before they saturate.
+None.
 
 ## Rules that must always hold
 1. A search gives me the same top results as scoring every record would, with the same scores and
@@ -22,6 +17,11 @@
    my records changes no result and no score.
 
 ## Other rules
+- Among ties the record that was put earlier comes first, and a replaced record counts as put when it
+  was replaced.
+- Fields are scored apart, and their weighted scores are added.
+- Queries have no size limit.
+- The estimate that decides on compaction may be rough. README.md gives its limit.
 - A word or phrase that a query has twice counts once, even if it's both required and optional.
 - A query part with no tokens is ignored, even a required one. A query with nothing required or
   optional finds nothing.
@@ -34,5 +34,6 @@
   tokens, such as `-e-mail`, is a phrase.
 - To `Query.parse` an invisible character is text, which it passes to the tokeniser. So a sign or an
   opening quote straight after one is inside a word, and is text too.
-- A field of weight 0 still counts toward a word's idf, and can meet a required or excluded part.
+- A field of weight 0 matches, and adds nothing, so a record can be found with a score of 0. The field
+  still counts toward a word's idf, and can meet a required or excluded part.
 - Weights near the largest float can make scores infinite, and those tie.

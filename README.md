@@ -30,7 +30,7 @@ demo/main.stet is a parts catalogue to start from. Build it with `stet build dem
 | `remove(id)` | Deletes a record, and returns whether it was there. |
 | `search(query, limit, tokenize)` | Returns up to `limit` of `Hit { id, score }`, best first. Among ties, the record that was put earlier comes first. |
 | `has(id)`, `count()` | Say what's in the index. |
-| `compact()` | Frees what deleted and replaced records left behind. `put` and `remove` do this themselves once over half of the index is waste, going by its tokens or by an estimate of its bytes, so call it only to choose when that pause comes. It also adds any postings that are waiting (see Speed). |
+| `compact()` | Frees what deleted and replaced records left behind. `put` and `remove` do this themselves once over half of the index is waste, going by its tokens or by an estimate of its bytes, so call it only to choose when that pause comes, or to free what the estimate misses. It also adds any postings that are waiting (see Speed for both). |
 
 ## Queries
 | Query | Finds records with |
@@ -100,6 +100,9 @@ took about 7 s to build, with the making of its text, and 0.5 s to compact.
 - A search skips far less if its largest weight × idf is outside about 1e-30 to 1e30, or if its words
   and phrases times the fields come to over a million.
 - Each different token takes 4 bytes for every field, which adds up if there are hundreds of fields.
+- The estimate that decides on compaction is rough. When the same words keep moving between many
+  fields, an index can reach several times the memory that it needs before it compacts. With 500 words
+  that moved through 200 fields, it reached 10 times. Calling `compact()` frees that.
 
 bench/odd.stet times other shapes of collection. Build either benchmark as you would the demo.
 
@@ -148,7 +151,8 @@ its present records, with each record counting as one more. After `compact` they
   does. Which counts, lengths and statistics go into it is proved. That it's the formula above is only
   tested.
 - The bound on growth counts tokens, and not bytes. That the memory stays in proportion too, with
-  very long tokens or many fields, is only tested (tests/memory.tests).
+  very long tokens or many fields, is only tested (tests/memory.tests). Words that keep moving between
+  many fields are an exception (see Speed).
 - They're checked for Int and Text ids with `simple_tokens`, and for Int ids with a tokeniser that can
   fail. `compact`'s claims and proved.stet's conclusions are checked for Int ids only.
 - They assume the standard library's claims, and that work which is shared among cores has the result

@@ -213,8 +213,9 @@ pub fn Index.remove(edit self, id: Id) -> ignorable Bool {
 }
 
 // Frees what deleted and replaced records left behind, in time proportional to the index's size.
-// It changes no search's answer. `put` and `remove` call it once more than half of the index is
-// waste, so you only need it to choose when that pause comes.
+// It changes no search's answer. `put` and `remove` call it once they estimate that more than half
+// of the index is waste. So you only need it to choose when that pause comes, or if the same words
+// keep moving between many fields, which leaves waste that the estimate misses.
 pub fn Index.compact(edit self) {
   claim @has_records_of(old self, none) and @size() == (old self).size()
   claim @corpus.stored_size() == @size()

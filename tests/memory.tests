@@ -92,3 +92,21 @@ test "a record of repeated words doesn't excuse more waste than its memory does"
     + [Step.put(1, :new_words)]
   compare_with_new_index(false, steps)
 }
+
+// The estimate of waste misses the lists that a live word leaves behind in other fields.
+test "compact frees what words leave behind as they move between many fields" {
+  set_time_limit(120s)
+  words = List.filled_by(500, at => "w{at} ").join("")
+  var index = Index<Int>.new(List.filled(200, 1.0))
+  put(edit index, 200, 1, words.repeat(200))
+  var new = copy index
+  for field in 0..200 {
+    fields = List.filled_by(200, at => if at == field { words[..] } else { "" })
+    index.put(2, fields, split_at_spaces)
+    if field == 199 { new.put(2, fields, split_at_spaces) }
+  }
+
+  index.compact()
+  new.compact()  // This adds the postings that its last record was waiting for.
+  expect bytes_in(index) <= bytes_in(new)
+}

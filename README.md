@@ -162,6 +162,8 @@ its present records, with each record counting as one more. After `compact` they
 Besides what's named just above:
 - That a search does skip records, that bounds are tight, and that it's fast. A search that skipped
   nothing would meet every claim. test/long_queries.stet times long phrases, and queries of many parts.
+- That a phrase means the same in any quotes, and that the four invisible characters change no token.
+  Both are tried on drawn texts, and on very long ones in test/long_texts.stet.
 - The whole library at once, from a query's text to its hits. It's compared to the last bit with a
   plain model (tests/model.tests), through ties, phrases, extreme weights, shifting statistics, records
   whose postings are waiting and searches that are split among cores.

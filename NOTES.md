@@ -1,13 +1,16 @@
 # Notes
 
 ## Open questions about the spec
-None.
+- Is it all right that a program which has its own `match` on a `Part`, with no `else`, needs an arm
+  for `:prefix` before it builds again? The ticket makes a prefix a third kind of part, and also says
+  that today's programs work as before. Those that only build, parse and run queries do.
 
 ## Rules that must always hold
 1. A search gives me the same top results as scoring every record would, with the same scores and
-   the same order among ties.
+   the same order among ties. That holds with prefixes anywhere in my query.
 2. A good record is never skipped, however much the collection has changed since I added it.
-3. Once I've deleted or replaced a record, searches answer as though it had never been added.
+3. Once I've deleted or replaced a record, searches answer as though it had never been added. Words
+   that only such records had change nothing in a prefix's answer.
 4. A phrase matches only consecutive tokens within one field.
 5. A call that's refused leaves my index as it was.
 6. An index whose records keep changing doesn't keep growing, however long their words are.
@@ -15,6 +18,8 @@ None.
    straight quotes.
 8. With `simple_tokens`, adding a soft hyphen, a zero-width joiner, a word joiner or U+FEFF anywhere in
    my records changes no result and no score.
+9. A search for a prefix of one token gives exactly the results and scores that a word would, if every
+   token in my records that begins with it were that word. None of those tokens is left out.
 
 ## Other rules
 - Among ties the record that was put earlier comes first, and a replaced record counts as put when it
@@ -22,7 +27,8 @@ None.
 - Fields are scored apart, and their weighted scores are added.
 - Queries have no size limit.
 - The estimate that decides on compaction may be rough. README.md gives its limit.
-- A word or phrase that a query has twice counts once, even if it's both required and optional.
+- A word, phrase or prefix that a query has twice counts once, even if it's both required and optional.
+  A prefix and a word or phrase with the same tokens are different, and both score.
 - A query part with no tokens is ignored, even a required one. A query with nothing required or
   optional finds nothing.
 - Each token of an excluded `:words` part rules a record out by itself.
@@ -33,7 +39,13 @@ None.
   only at the start of a word, and one that isn't closed runs to the end. A signed word with several
   tokens, such as `-e-mail`, is a phrase.
 - To `Query.parse` an invisible character is text, which it passes to the tokeniser. So a sign or an
-  opening quote straight after one is inside a word, and is text too.
+  opening quote straight after one is inside a word, and is text too. So is a star straight before one.
+- Only the last star of `hex**` makes the prefix, and the tokeniser gets the other. It gets no spaces
+  that follow a phrase's star. A star after a closing quote is a word of its own.
+- A prefix's last token is the last that the tokeniser returns, so with `simple_tokens` `hex-*` and
+  `"hex *"` mean `hex*`. If a tokeniser returns an empty last token, every token begins with that.
+- In text that's still being typed, a word that follows a closing quote with no space between is the
+  last word. An unclosed phrase that ends in a space is read in the ordinary way.
 - A field of weight 0 matches, and adds nothing, so a record can be found with a score of 0. The field
   still counts toward a word's idf, and can meet a required or excluded part.
 - Weights near the largest float can make scores infinite, and those tie.

@@ -35,6 +35,33 @@ inline fn key_of(token: [u8]) -> Key {
   Key { middle: u64(first) << 32 | u64(second), ends }
 }
 
+inline fn Key.size(self) -> Int { @ends >> 24 }
+
+// Reads a byte of a short token back from its key.
+inline fn Key.byte(self, at: Size) -> u8 {
+  require at < @size() <= longest_short
+
+  if at == 0 { return u8.wrap(@ends >> 16) }
+  if at == @size() - 1 { return u8.wrap(@ends) }
+  if at == @size() / 2 { return u8.wrap(@ends >> 8) }
+  second = max(@size() - 5, 0)
+  place = if at >= second { at - second } else { at + 3 }
+  u8.wrap(@middle >> (8 * place))
+}
+
+inline fn Key.starts_with(self, prefix: [u8]) -> Bool {
+  claim result == is_key_under(self, prefix)
+
+  // The first byte rules out most keys, by a branch that's easier to predict than the size's.
+  if prefix.size > 0 and u8.wrap(@ends >> 16) != prefix[0] { return false }
+  if not (max(prefix.size, 1) <= @size() <= longest_short) { return false }
+  for at, byte in prefix {
+    if @byte(at) != byte { return false }
+  }
+
+  true
+}
+
 inline fn Key.hash(self) -> u64 {
   (@middle ^ (u64(@ends) *% 0xff51_afd7_ed55_8ccd)) *% 0x9e37_79b9_7f4a_7c15
 }
@@ -111,6 +138,38 @@ pub fn Vocabulary.find(self, token: Str) -> u32? {
   if key == no_key { return @long.get(token) }
   at = find_slot(@slots, key) else return @crowded.get(key)
   if @slots[at].ends == 0 { none } else { @slots[at].term }
+}
+
+// The terms of the tokens that start with a prefix, in order.
+pub spec fn Vocabulary.terms_under(self, prefix: Str) -> [u32] {
+  range_list(0, min(@size, 1 << 32)).map(term => u32(term)).filter(term => @is_under(term, prefix))
+}
+
+// This reads the whole table. That takes about a millisecond for 300,000 tokens, where keeping them
+// in order would cost every put some time and every token some memory.
+pub fn Vocabulary.find_under(self, prefix: Str) -> List<u32> {
+  proved require @is_valid()
+  claim result == @terms_under(prefix)
+
+  var is_found = List.filled(@size, false)
+  for slot in @slots {
+    if slot.key().starts_with(prefix.bytes) { is_found[slot.term] = true }
+  }
+
+  for key, term in @crowded {
+    if key.starts_with(prefix.bytes) { is_found[term] = true }
+  }
+
+  for token, term in @long {
+    if token.starts_with(prefix) { is_found[term] = true }
+  }
+
+  var terms = List<u32>()
+  for term, flag in is_found {
+    if flag { terms.push(u32(term)) }
+  }
+
+  terms
 }
 
 // What a term adds to `long_bytes`, which is 0 if its token is short.

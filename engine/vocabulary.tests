@@ -17,6 +17,24 @@ fn compare(vocabulary: Vocabulary, plain: Map<Text, Bool>, tokens: [Text]) {
   sizes = plain.keys().map(token => if token.size > longest_short { Int(token.size) } else { 0 })
   expect vocabulary.long_bytes == sizes.sum()
   for term, size in sizes { expect vocabulary.long_bytes_of(u32(term)) == size }
+  compare_prefixes(vocabulary, plain.keys(), tokens)
+}
+
+// Tries each beginning of each token, from none of it to all of it.
+fn compare_prefixes(vocabulary: Vocabulary, by_term: [Text], tokens: [Text]) {
+  var prefixes = Set<Text>()
+  for token in tokens {
+    for size in 0..=min(token.size, longest_short + 3) { prefixes.add(token.first_bytes(size)) }
+  }
+
+  for prefix in prefixes {
+    var expected = List<u32>()
+    for term, token in by_term {
+      if token.starts_with(prefix) { expected.push(u32(term)) }
+    }
+
+    expect vocabulary.find_under(prefix) == expected
+  }
 }
 
 fn add_and_drop(tokens: [Text], is_kept: fn(Int) -> Bool) {

@@ -20,6 +20,16 @@ proof fn keys_differ(a: [u8], b: [u8]) {
   }
 }
 
+spec fn is_key_under(key: Key, prefix: [u8]) -> Bool {
+  max(prefix.size, 1) <= key.size() <= longest_short
+    and every at, byte in prefix { key.byte(at) == byte }
+}
+
+spec fn Vocabulary.is_under(self, term: u32, prefix: Str) -> Bool {
+  (any key: Key { @term_for(key) == term and is_key_under(key, prefix.bytes) })
+    or any token: Text { @long.get(token) == term and token.starts_with(prefix) }
+}
+
 // Whether a lookup would pass over the slots from the key's first to just before `end`.
 spec fn are_taken(slots: [Slot], key: Key, end: Int) -> Bool {
   every at in max(home(key, slots.size), 0)..min(end, slots.size) {

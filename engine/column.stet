@@ -26,11 +26,11 @@ pub spec fn Column.count(self, record: Int) -> u32 {
 
   claim result == 0 or (is_there(@is_present, record) and @texts.live_length(record) > 0)
   claim if @is_sound() and is_there(@is_present, record) {
-    result == occurrences_in(@texts.text(record), @terms)
+    result == occurrences_in(@texts.text(record), @terms, [])
   }
 
   if not is_there(@is_present, record) or @texts.live_length(record) == 0 { return 0 }
-  u32(occurrences_in(@texts.text(record), @terms))
+  u32(occurrences_in(@texts.text(record), @terms, []))
 }
 
 pub spec fn Column.score(self, record: Int) -> F64 {

@@ -426,7 +426,7 @@ inline fn Matcher.confirm(self, edit hits: List<Hit>, is_wanted: fn(Hit) -> Bool
 // How many times a hit's record has the phrase.
 spec fn count_in(texts: Texts, phrase: [u32], hit: Hit) -> u32 {
   if hit.record < texts.record_count() {
-    u32(occurrences_in(texts.text(hit.record), phrase))
+    u32(occurrences_in(texts.text(hit.record), phrase, []))
   } else {
     0
   }

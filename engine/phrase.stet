@@ -64,7 +64,11 @@ pub proof fn no_phrase_follows(corpus: Corpus, tokens: List<Text>, end: Int) {
 pub spec fn Phrase.count(self, corpus: Corpus, field: Int, record: Int) -> u32 {
   if @terms.is_empty() or not (0 <= field < corpus.fields.size) { return 0 }
   texts = corpus.fields[field]
-  if texts.live_length(record) == 0 { 0 } else { u32(occurrences_in(texts.text(record), @terms)) }
+  if texts.live_length(record) == 0 {
+    0
+  } else {
+    u32(occurrences_in(texts.text(record), @terms, []))
+  }
 }
 
 pub spec fn Phrase.is_in(self, corpus: Corpus, record: Int) -> Bool {

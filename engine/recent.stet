@@ -20,7 +20,7 @@ spec fn are_right(matches: [Match], corpus: Corpus, phrase: [u32], field_count: 
   every each in matches {
     each.field < field_count
       and corpus.posted_count <= each.record < corpus.fields[each.field].record_count()
-      and 1 <= each.count == occurrences_in(corpus.fields[each.field].text(each.record), phrase)
+      and 1 <= each.count == occurrences_in(corpus.fields[each.field].text(each.record), phrase, [])
   }
 }
 
@@ -30,7 +30,7 @@ spec fn are_all(matches: [Match], corpus: Corpus, phrase: [u32], field_count: In
 
   every field in 0..field_count {
     every record in corpus.posted_count..corpus.fields[field].record_count() {
-      if occurrences_in(corpus.fields[field].text(record), phrase) > 0 {
+      if occurrences_in(corpus.fields[field].text(record), phrase, []) > 0 {
         any each in matches { each.field == field and each.record == record }
       }
     }

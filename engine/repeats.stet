@@ -1,7 +1,8 @@
 // Counts a phrase that repeats itself, by the method of Knuth, Morris and Pratt, which reads the
 // text once. Comparing such a phrase afresh at each place could take its size times the text's.
 
-import ./texts { is_phrase_at, occurrences_in }
+import ./rising { is_rising }
+import ./texts { is_match_at, is_phrase_at, occurrences_in }
 
 const most_overlaps = 8
 
@@ -11,9 +12,10 @@ pub inline fn is_repetitive(phrase: [u32]) -> Bool {
   phrase.size > most_overlaps and phrase.count(term => term == phrase[0]) > most_overlaps
 }
 
-pub fn count(text: [u32], phrase: [u32]) -> Int {
+pub fn count(text: [u32], phrase: [u32], endings: [u32]) -> Int {
   require phrase.size >= 1
-  claim result == occurrences_in(text, phrase)
+  proved require is_rising(endings)
+  claim result == occurrences_in(text, phrase, endings)
 
   fallbacks = fallbacks_of(phrase)
   var found = 0, matched: Size = 0
@@ -21,14 +23,16 @@ pub fn count(text: [u32], phrase: [u32]) -> Int {
     // `matched` is the most of the phrase's first terms that the text so far ends with.
     invariant is_longest(text, at, phrase, matched)
     invariant found == range_list(0, max(at + 1 - phrase.size, 0))
-      .count(start => is_phrase_at(text, start, phrase))
+      .count(start => is_match_at(text, start, phrase, endings))
 
     matched = advance(phrase, fallbacks, matched, text, at)
     proof whole_match(text, at + 1, phrase)
-    found += Int(matched == phrase.size)
+    if matched == phrase.size {
+      found += Int(endings.is_empty() or (at + 1 < text.size and rising.has(endings, text[at + 1])))
+    }
   }
 
-  proof none_starts_late(text, phrase, text.size)
+  proof none_starts_late(text, phrase, endings, text.size)
   found
 }
 
@@ -109,12 +113,12 @@ proof fn whole_match(text: [u32], end: Int, phrase: [u32]) {
   claim ends_with(text, end, phrase, phrase.size) == is_phrase_at(text, end - phrase.size, phrase)
 }
 
-proof fn none_starts_late(text: [u32], phrase: [u32], end: Int) {
+proof fn none_starts_late(text: [u32], phrase: [u32], endings: [u32], end: Int) {
   require phrase.size >= 1, max(text.size + 1 - phrase.size, 0) <= end
   decreases end
-  claim range_list(0, end).count(start => is_phrase_at(text, start, phrase))
+  claim range_list(0, end).count(start => is_match_at(text, start, phrase, endings))
     == range_list(0, max(text.size + 1 - phrase.size, 0))
-      .count(start => is_phrase_at(text, start, phrase))
+      .count(start => is_match_at(text, start, phrase, endings))
 
-  if end > max(text.size + 1 - phrase.size, 0) { none_starts_late(text, phrase, end - 1) }
+  if end > max(text.size + 1 - phrase.size, 0) { none_starts_late(text, phrase, endings, end - 1) }
 }

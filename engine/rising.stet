@@ -21,3 +21,16 @@ pub fn gallop<T: Any>(items: [T], start: Size, target: Int, key: fn(T) -> u32) -
 
   low
 }
+
+pub spec fn is_rising(numbers: [u32]) -> Bool {
+  every j in 0..numbers.size {
+    every i in 0..j { numbers[i] < numbers[j] }
+  }
+}
+
+pub inline fn has(numbers: [u32], target: u32) -> Bool {
+  proved require is_rising(numbers)
+  claim result == numbers.has(target)
+
+  numbers.get(numbers.partition_point(number => number < target)) == target
+}

@@ -7,6 +7,7 @@ part proofs/texts
 import masks
 import ./numbering { is_renumbering, kept_before, source_of }
 import ./repeats
+import ./rising { is_rising }
 
 // A length of this or more is looked up in `starts`.
 pub const long_length: u16 = 0xffff
@@ -268,77 +269,107 @@ pub inline fn Texts.prefetch_text(self, record: u32) {
   for line in 0..6 { @low.prefetch(min(start + 64 * line, end)) }
 }
 
-// How often a text has these terms in a row. The occurrences may overlap.
-pub spec fn occurrences_in(text: [u32], phrase: [u32]) -> Int {
+// How often a text has these terms in a row, and then one of the endings if there are any. Those
+// are the terms that a prefix's last token stands for. The occurrences may overlap.
+pub spec fn occurrences_in(text: [u32], phrase: [u32], endings: [u32]) -> Int {
   opaque
 
   claim 0 <= result <= text.size
 
-  range_list(0, text.size).count(at => is_phrase_at(text, at, phrase))
+  range_list(0, text.size).count(at => is_match_at(text, at, phrase, endings))
+}
+
+pub spec fn is_match_at(text: [u32], at: Int, phrase: [u32], endings: [u32]) -> Bool {
+  is_phrase_at(text, at, phrase) and is_ending_at(text, at + phrase.size, endings)
+}
+
+pub spec fn is_ending_at(text: [u32], at: Int, endings: [u32]) -> Bool {
+  endings.is_empty() or (0 <= at < text.size and endings.has(text[at]))
 }
 
 pub spec fn is_phrase_at(text: [u32], at: Int, phrase: [u32]) -> Bool {
   0 <= at <= text.size - phrase.size and text[at..at + phrase.size] == phrase
 }
 
-pub inline fn Texts.occurrences(self, record: u32, phrase: [u32]) -> u32 {
-  require phrase.size >= 1
-  claim record < @record_count() and result == occurrences_in(@text(record), phrase)
+pub inline fn Texts.occurrences(self, record: u32, phrase: [u32], endings: [u32] = []) -> u32 {
+  require phrase.size + endings.size >= 1
+  proved require is_rising(endings)
+  claim record < @record_count() and result == occurrences_in(@text(record), phrase, endings)
 
+  if phrase.is_empty() { return @count_endings(record, endings) }
   (start, stop) = (Int(@starts[record]), Int(@starts[Int(record) + 1]))
   if phrase.size <= stop - start and repeats.is_repetitive(phrase) {
-    return @count_repetitive(record, phrase)
+    return @count_repetitive(record, phrase, endings)
   }
 
   var count: u32 = 0, base = start
   while base + phrase.size <= stop {
-    invariant start <= base and count == @count_between(start, base, stop, phrase)
+    invariant start <= base and count == @count_between(start, base, stop, phrase, endings)
 
     var places = @likely_places(base, phrase)
     spec likely = places
     spec var from = 0
     while places != 0 {
       invariant 0 <= from <= block_size
-        and count == @count_between(start, base + from, stop, phrase)
+        and count == @count_between(start, base + from, stop, phrase, endings)
       invariant every k in 0..64 { has_bit(places, k) == (k >= from and has_bit(likely, k)) }
 
       at = base + masks.first_set_bit(places)
-      proof none_between(self, start, base + from, at, stop, phrase)
-      if @has_at(at, stop, phrase) { count += 1 }
+      proof none_between(self, start, base + from, at, stop, phrase, endings)
+      if @has_at(at, stop, phrase) and @has_ending(at + phrase.size, stop, endings) { count += 1 }
       spec from = at + 1 - base
       places = masks.clear_first_set_bit(places)
     }
 
-    proof none_between(self, start, base + from, base + block_size, stop, phrase)
+    proof none_between(self, start, base + from, base + block_size, stop, phrase, endings)
     base += block_size
   }
 
-  proof count_is_whole(self, record, phrase, base)
+  proof count_is_whole(self, record, phrase, base, endings)
   count
 }
 
-fn Texts.count_repetitive(self, record: u32, phrase: [u32]) -> u32 {
+fn Texts.count_endings(self, record: u32, endings: [u32]) -> u32 {
+  require endings.size >= 1
+  proved require is_rising(endings)
+  claim record < @record_count() and result == occurrences_in(@text(record), [], endings)
+
+  (start, stop) = (Int(@starts[record]), Int(@starts[Int(record) + 1]))
+  var count: u32 = 0
+  for at in start..stop {
+    invariant count == @count_between(start, at, stop, [], endings)
+
+    count += u32(@has_ending(at, stop, endings))
+  }
+
+  proof counts_agree_before(self, record, [], stop - start, endings)
+  count
+}
+
+fn Texts.count_repetitive(self, record: u32, phrase: [u32], endings: [u32]) -> u32 {
   require phrase.size >= 1
-  claim record < @record_count() and result == occurrences_in(@text(record), phrase)
+  proved require is_rising(endings)
+  claim record < @record_count() and result == occurrences_in(@text(record), phrase, endings)
 
   (start, stop) = (Int(@starts[record]), Int(@starts[Int(record) + 1]))
   text = List.filled_by(stop - start, at => @term(start + at))
-  u32(repeats.count(text, phrase))
+  u32(repeats.count(text, phrase, endings))
 }
 
 // A phrase occurs `count` times in this record.
 pub data Found { record: u32, count: u32 }
 
 // Returns the records from `first` on that have these terms in a row. It reads their texts as one.
-pub simd fn Texts.count_from(self, first: u32, phrase: [u32]) -> List<Found> {
-  require phrase.size >= 1
+pub simd fn Texts.count_from(self, first: u32, phrase: [u32], endings: [u32] = []) -> List<Found> {
+  require phrase.size + endings.size >= 1
+  proved require is_rising(endings)
   claim every each in result {
     first <= each.record < @record_count()
-      and 1 <= each.count == occurrences_in(@text(each.record), phrase)
+      and 1 <= each.count == occurrences_in(@text(each.record), phrase, endings)
   }
 
   claim every record in Int(first)..@record_count() {
-    if occurrences_in(@text(record), phrase) > 0 {
+    if occurrences_in(@text(record), phrase, endings) > 0 {
       any each in result { each.record == record }
     }
   }
@@ -347,7 +378,10 @@ pub simd fn Texts.count_from(self, first: u32, phrase: [u32]) -> List<Found> {
     every i in 0..j { result[i].record < result[j].record }
   }
 
-  if repeats.is_repetitive(phrase) { return @count_in_each(first, phrase) }
+  if not endings.is_empty() or repeats.is_repetitive(phrase) {
+    return @count_in_each(first, phrase, endings)
+  }
+
   var found = List<Found>(), record = Int(first), count: u32 = 0, base = Int(@starts[first])
   while base + phrase.size <= @middle.size {
     var places = @likely_places(base, phrase)
@@ -389,13 +423,14 @@ pub simd fn Texts.count_from(self, first: u32, phrase: [u32]) -> List<Found> {
 }
 
 // Does what `count_from` does, a record at a time.
-fn Texts.count_in_each(self, first: u32, phrase: [u32]) -> List<Found> {
-  require phrase.size >= 1, first < @starts.size
-  claim @is_found(first, @record_count(), phrase, result)
+fn Texts.count_in_each(self, first: u32, phrase: [u32], endings: [u32]) -> List<Found> {
+  require phrase.size + endings.size >= 1, first < @starts.size
+  proved require is_rising(endings)
+  claim @is_found(first, @record_count(), phrase, result, endings)
 
   var found = List<Found>()
   for record in Int(first)..@starts.size - 1 {
-    count = @occurrences(u32(record), phrase)
+    count = @occurrences(u32(record), phrase, endings)
     if count > 0 { found.push(Found { record: u32(record), count }) }
   }
 
@@ -430,6 +465,14 @@ inline fn Texts.has_at(self, at: Int, stop: Int, phrase: [u32]) -> Bool {
   }
 
   true
+}
+
+// Whether a phrase that stops just before this place has the ending that it needs, before `stop`.
+inline fn Texts.has_ending(self, at: Int, stop: Int, endings: [u32]) -> Bool {
+  proved require at >= 0 and stop <= @middle.size and is_rising(endings)
+  claim result == @is_ending(at, stop, endings)
+
+  endings.is_empty() or (at < stop and rising.has(endings, @term(at)))
 }
 
 // Whether the second text is the first, with each term under its new number.

@@ -58,6 +58,41 @@ test "a phrase is found anywhere in a block, and never runs into the next record
   expect texts.occurrences(0, before + [1, 2]) == 1
 }
 
+// A phrase with endings is one of several plain phrases, which can't match in the same place.
+test "a phrase's endings are counted as if each were a phrase of its own" (
+  choices: List<List<u8>>,
+  wanted: List<u8>,
+  last: u8,
+  others: List<u8>,
+) {
+  endings = Set.of(terms_of([last] + others.first_items(2))).keys().sorted()
+  records = choices.map(each => List.filled(10, u32(0)) + terms_of(each).repeat(5))
+  texts = texts_of(records)
+  for phrase in [
+    [],
+    terms_of(wanted.first_items(1)),
+    terms_of(wanted.first_items(2)),
+    List.filled(9, u32(0)),
+  ] {
+    var expected = List<Found>()
+    for record, terms in records {
+      count = endings.sum(ending => plain_occurrences(terms, phrase + [ending]))
+      expect texts.occurrences(u32(record), phrase, endings) == count
+      if count > 0 {
+        expected.push(Found { record: u32(record), count: u32(count) })
+      }
+    }
+
+    expect texts.count_from(0, phrase, endings) == expected
+  }
+}
+
+test "a phrase's ending is never in the next record" {
+  phrase = List.filled(each(1, 2, 9, 64), u32(7))
+  texts = texts_of([phrase, [3], phrase + [3]])
+  expect texts.count_from(0, phrase, [3, 4]) == [Found { record: 2, count: 1 }]
+}
+
 test "a length is exact however long it is, until its record is removed" {
   length = each(0, 1, 65_534, 65_535, 65_536)
   var texts = texts_of([[1], List.filled(length, u32(0))]), terms = List<u32>()

@@ -37,7 +37,7 @@ proof fn list_leads(list: PostingList, column: Column, offset: Int) {
         and (column.terms.size > 1 or column.count(record) == list.count_of(record))
     }
   } by {
-    texts.occurs_with_term(column.texts.text(record), column.terms, offset)
+    texts.occurs_with_term(column.texts.text(record), column.terms, offset, [])
   }
 }
 

@@ -8,9 +8,9 @@ proof fn holders_match(corpus: Corpus, matches: [Match], term: u32) {
     is_held(corpus.fields, record, term) == has_match(matches, matches.size, record)
   } by {
     prove every each in corpus.fields {
-      occurrences_in(each.text(record), [term]) == each.frequency(record, term)
+      occurrences_in(each.text(record), [term], []) == each.frequency(record, term)
     } by {
-      texts.occurs_with_term(each.text(record), [term], 0)
+      texts.occurs_with_term(each.text(record), [term], 0, [])
     }
   }
 }

@@ -40,7 +40,7 @@ proof fn term_is_missing(phrase: Phrase, corpus: Corpus, field: Int, at: Int) {
   claim is_missing(phrase, corpus, field)
 
   prove every record in 0..corpus.posted_count { phrase.count(corpus, field, record) == 0 } by {
-    texts.occurs_with_term(corpus.fields[field].text(record), phrase.terms, at)
+    texts.occurs_with_term(corpus.fields[field].text(record), phrase.terms, at, [])
   }
 }
 

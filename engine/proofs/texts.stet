@@ -9,35 +9,61 @@ spec fn Texts.is_at(self, at: Int, phrase: [u32]) -> Bool {
   }
 }
 
+spec fn Texts.is_ending(self, at: Int, stop: Int, endings: [u32]) -> Bool {
+  endings.is_empty() or (at < stop and endings.has(term_in(@low, @middle, @high, at)))
+}
+
 // How many occurrences start in `from..to`, and end by `stop`.
-spec fn Texts.count_between(self, from: Int, to: Int, stop: Int, phrase: [u32]) -> Int {
+spec fn Texts.count_between(
+  self,
+  from: Int,
+  to: Int,
+  stop: Int,
+  phrase: [u32],
+  endings: [u32],
+) -> Int {
   decreases to - from
   claim result >= 0
 
   if to <= from { return 0 }
-  @count_between(from, to - 1, stop, phrase)
-    + Int(to - 1 + phrase.size <= stop and @is_at(to - 1, phrase))
+  @count_between(from, to - 1, stop, phrase, endings) + Int(
+    to - 1 + phrase.size <= stop
+      and @is_at(to - 1, phrase)
+      and @is_ending(to - 1 + phrase.size, stop, endings)
+  )
 }
 
-proof fn none_between(texts: Texts, start: Int, from: Int, to: Int, stop: Int, phrase: [u32]) {
+proof fn none_between(
+  texts: Texts,
+  start: Int,
+  from: Int,
+  to: Int,
+  stop: Int,
+  phrase: [u32],
+  endings: [u32],
+) {
   require from <= to
   require every at in from..to { at + phrase.size > stop or not texts.is_at(at, phrase) }
   decreases to - from
-  claim texts.count_between(start, to, stop, phrase)
-    == texts.count_between(start, from, stop, phrase)
+  claim texts.count_between(start, to, stop, phrase, endings)
+    == texts.count_between(start, from, stop, phrase, endings)
 
-  if from < to { none_between(texts, start, from, to - 1, stop, phrase) }
+  if from < to {
+    none_between(texts, start, from, to - 1, stop, phrase, endings)
+  }
 }
 
-proof fn same_place(texts: Texts, record: Int, phrase: [u32], at: Int) {
+proof fn same_place(texts: Texts, record: Int, phrase: [u32], at: Int, endings: [u32]) {
   require 0 <= record < texts.record_count(), 0 <= at < texts.text(record).size
 
   spec place = texts.starts[record] + at
   claim is_phrase_at(texts.text(record), at, phrase)
     == (place + phrase.size <= texts.starts[record + 1] and texts.is_at(place, phrase))
+  claim is_ending_at(texts.text(record), at + phrase.size, endings)
+    == texts.is_ending(place + phrase.size, texts.starts[record + 1], endings)
 }
 
-proof fn counts_agree_before(texts: Texts, record: Int, phrase: [u32], end: Int) {
+proof fn counts_agree_before(texts: Texts, record: Int, phrase: [u32], end: Int, endings: [u32]) {
   require 0 <= record < texts.record_count(), 0 <= end <= texts.text(record).size
 
   spec start = Int(texts.starts[record])
@@ -45,17 +71,17 @@ proof fn counts_agree_before(texts: Texts, record: Int, phrase: [u32], end: Int)
 
   decreases end
 
-  claim texts.count_between(start, start + end, texts.starts[record + 1], phrase)
-    == range_list(0, end).count(at => is_phrase_at(text, at, phrase))
+  claim texts.count_between(start, start + end, texts.starts[record + 1], phrase, endings)
+    == range_list(0, end).count(at => is_match_at(text, at, phrase, endings))
 
   if end > 0 {
-    counts_agree_before(texts, record, phrase, end - 1)
-    same_place(texts, record, phrase, end - 1)
+    counts_agree_before(texts, record, phrase, end - 1, endings)
+    same_place(texts, record, phrase, end - 1, endings)
   }
 }
 
 // A scan may stop anywhere after the last place that leaves room for the phrase.
-proof fn count_is_whole(texts: Texts, record: Int, phrase: [u32], to: Int) {
+proof fn count_is_whole(texts: Texts, record: Int, phrase: [u32], to: Int, endings: [u32]) {
   require 0 <= record < texts.record_count(), phrase.size >= 1
 
   spec start = Int(texts.starts[record])
@@ -63,20 +89,29 @@ proof fn count_is_whole(texts: Texts, record: Int, phrase: [u32], to: Int) {
 
   require to + phrase.size > stop
 
-  claim texts.count_between(start, to, stop, phrase) == occurrences_in(texts.text(record), phrase)
+  claim texts.count_between(start, to, stop, phrase, endings)
+    == occurrences_in(texts.text(record), phrase, endings)
 
-  counts_agree_before(texts, record, phrase, stop - start)
-  none_between(texts, start, min(to, stop), max(to, stop), stop, phrase)
+  counts_agree_before(texts, record, phrase, stop - start, endings)
+  none_between(texts, start, min(to, stop), max(to, stop), stop, phrase, endings)
 }
 
 // `found` has just the records in `first..end` that have the phrase, in order.
-spec fn Texts.is_found(self, first: Int, end: Int, phrase: [u32], found: [Found]) -> Bool {
+spec fn Texts.is_found(
+  self,
+  first: Int,
+  end: Int,
+  phrase: [u32],
+  found: [Found],
+  endings: [u32],
+) -> Bool {
   0 <= first <= end <= @record_count()
     and (every each in found {
-      first <= each.record < end and 1 <= each.count == occurrences_in(@text(each.record), phrase)
+      first <= each.record < end
+        and 1 <= each.count == occurrences_in(@text(each.record), phrase, endings)
     })
     and (every record in first..end {
-      if occurrences_in(@text(record), phrase) > 0 {
+      if occurrences_in(@text(record), phrase, endings) > 0 {
         any each in found { each.record == record }
       }
     })
@@ -96,12 +131,12 @@ spec fn Texts.is_scanned(
   found: [Found],
   count: Int,
 ) -> Bool {
-  @is_found(first, record, phrase, found)
+  @is_found(first, record, phrase, found, [])
     and @starts[record] <= place
     and if record == @record_count() {
       count == 0
     } else {
-      count == @count_between(@starts[record], place, @starts[record + 1], phrase)
+      count == @count_between(@starts[record], place, @starts[record + 1], phrase, [])
         and every at in Int(@starts[record + 1])..place { not @is_at(at, phrase) }
     }
 }
@@ -132,12 +167,12 @@ proof fn scan_leaves(
 ) {
   require texts.is_scanned(first, record, place, phrase, found, count), phrase.size >= 1
   require record < texts.record_count(), texts.starts[record + 1] <= place
-  claim count == occurrences_in(texts.text(record), phrase)
+  claim count == occurrences_in(texts.text(record), phrase, [])
   claim if record + 1 < texts.record_count() {
-    texts.count_between(texts.starts[record + 1], place, texts.starts[record + 2], phrase) == 0
+    texts.count_between(texts.starts[record + 1], place, texts.starts[record + 2], phrase, []) == 0
   }
 
-  count_is_whole(texts, record, phrase, place)
+  count_is_whole(texts, record, phrase, place, [])
 }
 
 proof fn scan_ends(
@@ -151,16 +186,16 @@ proof fn scan_ends(
 ) {
   require texts.is_scanned(first, record, place, phrase, found, count), phrase.size >= 1
   require place + phrase.size > texts.middle.size
-  claim if record < texts.record_count() { count == occurrences_in(texts.text(record), phrase) }
+  claim if record < texts.record_count() { count == occurrences_in(texts.text(record), phrase, []) }
   claim every later in record + 1..texts.record_count() {
-    occurrences_in(texts.text(later), phrase) == 0
+    occurrences_in(texts.text(later), phrase, []) == 0
   } by {
     start = texts.starts[later]
-    count_is_whole(texts, later, phrase, max(place, start))
-    none_between(texts, start, start, max(place, start), texts.starts[later + 1], phrase)
+    count_is_whole(texts, later, phrase, max(place, start), [])
+    none_between(texts, start, start, max(place, start), texts.starts[later + 1], phrase, [])
   }
 
-  if record < texts.record_count() { count_is_whole(texts, record, phrase, place) }
+  if record < texts.record_count() { count_is_whole(texts, record, phrase, place, []) }
 }
 
 proof fn low_parts(texts: Texts, record: Int) {
@@ -290,23 +325,24 @@ proof fn totals_stay(
 }
 
 // A phrase occurs no more often than any of its terms, and one of a single term as often as that.
-pub proof fn occurs_with_term(text: [u32], phrase: [u32], offset: Int) {
+pub proof fn occurs_with_term(text: [u32], phrase: [u32], offset: Int, endings: [u32]) {
   require 0 <= offset < phrase.size
-  claim occurrences_in(text, phrase) <= count_term(text, phrase[offset])
-  claim phrase.size > 1 or occurrences_in(text, phrase) == count_term(text, phrase[0])
+  claim occurrences_in(text, phrase, endings) <= count_term(text, phrase[offset])
+  claim phrase.size + endings.size > 1
+    or occurrences_in(text, phrase, endings) == count_term(text, phrase[0])
 
-  occurs_before(text, phrase, offset, text.size)
+  occurs_before(text, phrase, offset, text.size, endings)
 }
 
-proof fn occurs_before(text: [u32], phrase: [u32], offset: Int, end: Int) {
+proof fn occurs_before(text: [u32], phrase: [u32], offset: Int, end: Int, endings: [u32]) {
   require 0 <= offset < phrase.size, 0 <= end <= text.size
 
-  spec found = range_list(0, end).count(at => is_phrase_at(text, at, phrase))
+  spec found = range_list(0, end).count(at => is_match_at(text, at, phrase, endings))
 
   decreases end
 
   claim found <= count_term(text[..min(end + offset, text.size)], phrase[offset])
-  claim phrase.size > 1 or found == count_term(text[..end], phrase[0])
+  claim phrase.size + endings.size > 1 or found == count_term(text[..end], phrase[0])
 
-  if end > 0 { occurs_before(text, phrase, offset, end - 1) }
+  if end > 0 { occurs_before(text, phrase, offset, end - 1, endings) }
 }

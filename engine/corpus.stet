@@ -140,6 +140,15 @@ pub fn Corpus.recent_count(self) -> Size { @is_present.size - @posted_count }
 // A token may have a term though no record has it now.
 pub fn Corpus.term(self, token: Str) -> u32? { @vocabulary.find(token) }
 
+// The terms of the tokens that start with a prefix, in order. They too may be in no record now.
+pub spec fn Corpus.terms_under(self, prefix: Str) -> [u32] { @vocabulary.terms_under(prefix) }
+
+pub fn Corpus.find_under(self, prefix: Str) -> List<u32> {
+  claim result == @terms_under(prefix)
+
+  @vocabulary.find_under(prefix)
+}
+
 // This and `list` leave out the recent records.
 pub fn Corpus.records_with(self, term: u32) -> u32 {
   claim result == count_holders(@fields, term, 0, @posted_count)

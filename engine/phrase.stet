@@ -3,7 +3,7 @@
 
 import ./bm25 { Scorer }
 import ./corpus { Corpus }
-import ./shard { count_holders }
+import ./shard { count_holders, is_held }
 import ./texts { occurrences_in }
 
 // A phrase has no terms if one of its tokens is in no record.
@@ -29,6 +29,14 @@ pub spec fn Phrase.scorer_in(self, corpus: Corpus, weights: [F64], field: Int) -
 
 pub spec fn holders_of(corpus: Corpus, term: u32) -> Int {
   count_holders(corpus.fields, term, 0, corpus.is_present.size)
+}
+
+pub spec fn holds_any(corpus: Corpus, record: Int, terms: [u32]) -> Bool {
+  any term in terms { is_held(corpus.fields, record, term) }
+}
+
+pub spec fn holders_of_any(corpus: Corpus, terms: [u32]) -> Int {
+  range_list(0, corpus.is_present.size).count(record => holds_any(corpus, record, terms))
 }
 
 // The phrase of the first few tokens, unless one of those is in no record.

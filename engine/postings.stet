@@ -8,7 +8,7 @@ import ./estimate { Candidate, Cutoff, Estimator }
 import ./numbering { is_renumbering, source_of }
 import ./peaks { Peak, Shortest, is_covered }
 import ./rising
-import ./texts { Texts, long_length }
+import ./texts { Texts, long_length, occurrences_in }
 
 // Comes after every record's number.
 pub const no_record = 1 << 32
@@ -116,6 +116,18 @@ pub spec fn PostingList.is_list_for(self, texts: Texts, term: Int, end: Int) -> 
     and @ends_before(end)
     and @is_summarized(record => texts.live_length(record))
     and every record in 0..end { @count_of(record) == texts.frequency(record, term) }
+}
+
+// The same for several terms that are taken as one.
+pub spec fn PostingList.is_list_for_any(self, texts: Texts, terms: [u32], end: Int) -> Bool {
+  opaque
+
+  0 <= end <= min(texts.record_count(), no_record)
+    and @ends_before(end)
+    and @is_summarized(record => texts.live_length(record))
+    and every record in 0..end {
+      @count_of(record) == occurrences_in(texts.text(record), [], terms)
+    }
 }
 
 // How often the list says that a record has the term.
@@ -379,6 +391,36 @@ pub fn PostingList.of(postings: [Posting], length_of: fn(u32) -> u32) -> Posting
 
   list.summarize((list.place_count() - 1) / list.block_size(), length_of)
   list
+}
+
+// Makes a list from each record's count.
+pub fn PostingList.of_counts(counts: [u32], texts: Texts) -> PostingList {
+  proved require counts.size <= no_record
+  claim every record in 0..no_record { result.count_of(record) == (counts.get(record) else 0) }
+  claim result.ends_before(counts.size)
+    and result.is_summarized(record => texts.live_length(record))
+
+  var postings = List<Posting>()
+  for record, count in counts {
+    if count > 0 { postings.push(Posting { record: u32(record), count }) }
+  }
+
+  PostingList.of(postings, record => texts.length(record))
+}
+
+// Adds each posting's count to its record's, and makes room for those. `scratch` is only there to
+// be reused.
+pub fn PostingList.add_counts(self, edit counts: List<u32>, edit scratch: List<Posting>) {
+  claim every record in 0..no_record {
+    (counts.get(record) else 0) == ((old counts).get(record) else 0) + @count_of(record)
+  }
+
+  claim every end in old counts.size..=no_record { not @ends_before(end) or counts.size <= end }
+
+  @unpack(edit scratch)
+  last = scratch.last() else return
+  counts.grow_to(Int(last.record) + 1, 0)
+  for posting in scratch { counts[posting.record] += posting.count }
 }
 
 // Summarizes blocks until this many have been.

@@ -7,6 +7,7 @@ import ./best { Scored, has_all, sort_by_score }
 import ./corpus { Corpus }
 import ./phrase { Phrase, Sought, has_each, has_one }
 import ./ranks { are_best, are_ranked, are_scores, beats, score_in }
+import ./rising { is_rising }
 import ./shard { count_holders, is_held }
 import ./texts { Texts, occurrences_in }
 
@@ -14,23 +15,37 @@ import ./texts { Texts, occurrences_in }
 pub data Match { record: u32, field: Size, count: u32 }
 
 // Whether each match is a recent record's true count, in one of the first few fields.
-spec fn are_right(matches: [Match], corpus: Corpus, phrase: [u32], field_count: Int) -> Bool {
+spec fn are_right(
+  matches: [Match],
+  corpus: Corpus,
+  phrase: [u32],
+  endings: [u32],
+  field_count: Int,
+) -> Bool {
   require field_count <= corpus.fields.size
 
   every each in matches {
     each.field < field_count
       and corpus.posted_count <= each.record < corpus.fields[each.field].record_count()
-      and 1 <= each.count == occurrences_in(corpus.fields[each.field].text(each.record), phrase, [])
+      and 1
+        <= each.count
+        == occurrences_in(corpus.fields[each.field].text(each.record), phrase, endings)
   }
 }
 
 // Whether every recent record that has the phrase in one of the first few fields has a match there.
-spec fn are_all(matches: [Match], corpus: Corpus, phrase: [u32], field_count: Int) -> Bool {
+spec fn are_all(
+  matches: [Match],
+  corpus: Corpus,
+  phrase: [u32],
+  endings: [u32],
+  field_count: Int,
+) -> Bool {
   require field_count <= corpus.fields.size
 
   every field in 0..field_count {
     every record in corpus.posted_count..corpus.fields[field].record_count() {
-      if occurrences_in(corpus.fields[field].text(record), phrase, []) > 0 {
+      if occurrences_in(corpus.fields[field].text(record), phrase, endings) > 0 {
         any each in matches { each.field == field and each.record == record }
       }
     }
@@ -46,9 +61,9 @@ spec fn are_in_order(matches: [Match]) -> Bool {
   }
 }
 
-pub spec fn are_matches(matches: [Match], corpus: Corpus, phrase: [u32]) -> Bool {
-  are_right(matches, corpus, phrase, corpus.fields.size)
-    and are_all(matches, corpus, phrase, corpus.fields.size)
+pub spec fn are_matches(matches: [Match], corpus: Corpus, phrase: [u32], endings: [u32]) -> Bool {
+  are_right(matches, corpus, phrase, endings, corpus.fields.size)
+    and are_all(matches, corpus, phrase, endings, corpus.fields.size)
     and are_in_order(matches)
 }
 
@@ -56,21 +71,24 @@ pub spec fn are_for(matches: [Match], corpus: Corpus, phrase: Phrase) -> Bool {
   if phrase.terms.is_empty() {
     matches.is_empty()
   } else {
-    are_matches(matches, corpus, phrase.terms)
+    are_matches(matches, corpus, phrase.terms, [])
   }
 }
 
-pub fn matches_of(corpus: Corpus, phrase: [u32]) -> List<Match> {
-  claim are_matches(result, corpus, phrase)
+pub fn matches_of(corpus: Corpus, phrase: [u32], endings: [u32] = []) -> List<Match> {
+  proved require is_rising(endings)
+  claim are_matches(result, corpus, phrase, endings)
 
   var matches = List<Match>()
   if corpus.recent_count() == 0 { return matches }
   for field, texts in corpus.fields {
-    invariant are_right(matches, corpus, phrase, field) and are_in_order(matches)
-    invariant are_all(matches, corpus, phrase, field)  // None is missed, as well as none wrong.
+    invariant are_right(matches, corpus, phrase, endings, field) and are_in_order(matches)
+
+    // None is missed, as well as none wrong.
+    invariant are_all(matches, corpus, phrase, endings, field)
 
     spec before = matches
-    all = texts.count_from(u32(corpus.posted_count), phrase)
+    all = texts.count_from(u32(corpus.posted_count), phrase, endings)
     for at, found in all {
       invariant matches.size == before.size + at and matches[..before.size] == before
       invariant every i in 0..at {
@@ -88,7 +106,7 @@ pub fn matches_of(corpus: Corpus, phrase: [u32]) -> List<Match> {
 
 // How many different records a term's matches are in.
 pub fn count_records(corpus: Corpus, matches: [Match], _term: u32) -> Int {
-  proved require are_matches(matches, corpus, [_term])
+  proved require are_matches(matches, corpus, [_term], [])
   claim result == count_holders(corpus.fields, _term, corpus.posted_count, corpus.is_present.size)
 
   proof holders_match(corpus, matches, _term)

@@ -73,7 +73,7 @@ fn look_up(corpus: Corpus, tokens: List<Text>) -> (Phrase, List<Match>) {
   for at, token in tokens {
     invariant every term, count in holders { count == phrases.holders_of(corpus, term) }
     invariant (at == 0) == holders.is_empty()
-    invariant at != 1 or recent.are_matches(matches, corpus, phrase.terms)
+    invariant at != 1 or recent.are_matches(matches, corpus, phrase.terms, [])
     invariant identical(phrase_before(corpus, tokens, at), some(phrase)) and phrase.terms.size == at
 
     term = corpus.term(token) else {

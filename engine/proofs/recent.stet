@@ -3,7 +3,7 @@
 part of recent
 
 proof fn holders_match(corpus: Corpus, matches: [Match], term: u32) {
-  require are_matches(matches, corpus, [term])
+  require are_matches(matches, corpus, [term], [])
   claim every record in corpus.posted_count..corpus.is_present.size {
     is_held(corpus.fields, record, term) == has_match(matches, matches.size, record)
   } by {

@@ -4,6 +4,7 @@
 import ./corpus { Corpus }
 import ./phrase { holders_of_any }
 import ./postings { Posting, PostingList }
+import ./query { Clause, Clauses }
 import ./recent { Match }
 import ./rising { is_rising }
 import ./texts { Texts, occurrences_in }
@@ -47,6 +48,46 @@ pub fn Completions.of(corpus: Corpus, prefix: Str) -> Completions {
   matches = recent.matches_of(corpus, [], terms)
   for each in matches { is_holder[each.record] = true }
   Completions { terms, lists, matches, holders: is_holder.count(flag => flag) }
+}
+
+// The completions of each different prefix that a query has.
+pub type Prefixes { by_prefix: Map<Text, Completions> }
+
+const no_completions = Completions {}
+
+pub spec fn Prefixes.are_for(self, corpus: Corpus) -> Bool {
+  every prefix, each in @by_prefix { each.is_for(corpus, prefix) }
+}
+
+pub spec fn Completions.suits(self, corpus: Corpus, clause: Clause) -> Bool {
+  if clause.prefix is some(prefix) { @is_for(corpus, prefix) } else { @terms.is_empty() }
+}
+
+pub fn Prefixes.of(corpus: Corpus, clauses: Clauses) -> Prefixes {
+  claim result.are_for(corpus)
+
+  var prefixes = Prefixes { by_prefix: Map() }
+  for clause in clauses.scored { prefixes.add(corpus, clause) }
+  for clause in clauses.excluded { prefixes.add(corpus, clause) }
+  prefixes
+}
+
+inline fn Prefixes.add(edit self, corpus: Corpus, clause: Clause) {
+  proved require @are_for(corpus)
+  claim @are_for(corpus)
+
+  if clause.prefix is some(prefix) and not @by_prefix.has(prefix) {
+    @by_prefix[prefix] = Completions.of(corpus, prefix)
+  }
+}
+
+pub inline fn Prefixes.get(self, clause: Clause, _corpus: Corpus) -> read Completions {
+  from self
+  proved require @are_for(_corpus)
+  claim result.suits(_corpus, clause)
+
+  prefix = clause.prefix else return no_completions
+  @by_prefix.get(prefix) else panic("each of the query's prefixes was added")
 }
 
 // How many of a field's tokens are one of these terms, in each record as far as the last that has

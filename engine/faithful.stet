@@ -3,11 +3,11 @@
 
 import ./corpus { Corpus, terms_differ }
 import ./meaning { Collection, has_phrase, has_token, is_match, length_of, occurrences, occurs_at }
-import ./phrase as phrases { Phrase, holders_of, phrase_before, phrase_of }
-import ./query { Clauses }
+import ./phrase as phrases { Phrase, holders_of, phrase_before, phrase_for }
+import ./query { Clause, Clauses }
 import ./search { sought_by }
 import ./shard { count_holders, is_held }
-import ./texts { is_phrase_at, occurrences_in }
+import ./texts { is_match_at, is_phrase_at, occurrences_in }
 
 // Whether these are the records that are present, in order.
 pub spec fn is_listed(corpus: Corpus, all: Collection) -> Bool {
@@ -96,28 +96,36 @@ proof fn phrases_agree(corpus: Corpus, all: Collection, tokens: List<Text>, end:
   }
 }
 
+// Whether the phrase has the terms of the clause's tokens, and those of its prefix as endings.
+spec fn stands_for(phrase: Phrase, clause: Clause, corpus: Corpus) -> Bool {
+  not phrase.is_empty()
+    and is_spelled(corpus, phrase.terms, clause.tokens)
+    and if clause.prefix is some(prefix) {
+      not phrase.endings.is_empty() and phrase.endings == corpus.terms_under(prefix)
+    } else {
+      phrase.endings.is_empty()
+    }
+}
+
 proof fn occurrences_agree(
   corpus: Corpus,
   terms: [u32],
   text: [Text],
-  phrase: [u32],
-  tokens: [Text],
+  phrase: Phrase,
+  clause: Clause,
   end: Int,
 ) {
-  require is_spelled(corpus, terms, text),
-    is_spelled(corpus, phrase, tokens),
-    tokens.size >= 1,
-    end >= 0
+  require is_spelled(corpus, terms, text), stands_for(phrase, clause, corpus), 0 <= end <= text.size
   decreases end
-  claim range_list(0, end).count(at => is_phrase_at(terms, at, phrase))
-    == occurrences(text, tokens, end)
+  claim range_list(0, end).count(at => is_match_at(terms, at, phrase.terms, phrase.endings))
+    == occurrences(text, clause, end)
 
   if end > 0 {
-    occurrences_agree(corpus, terms, text, phrase, tokens, end - 1)
-    start = end - 1
+    occurrences_agree(corpus, terms, text, phrase, clause, end - 1)
+    (start, tokens) = (end - 1, clause.tokens)
     if start + tokens.size <= text.size {
       prove every i, token in tokens {
-        (text[start + i] == token) == (terms[start + i] == phrase[i])
+        (text[start + i] == token) == (terms[start + i] == phrase.terms[i])
       } by {
         terms_differ(corpus, token, text[start + i])
       }
@@ -136,26 +144,24 @@ proof fn counts_agree(
   all: Collection,
   record: Int,
   content: [List<Text>],
-  tokens: List<Text>,
+  clause: Clause,
   field: Int,
 ) {
-  require is_record(corpus, all, record, content),
-    0 <= field < content.size,
-    tokens.size <= Size.max_items()
+  require is_record(corpus, all, record, content), 0 <= field < content.size
 
-  spec phrase = phrase_of(corpus, tokens)
-  spec count = occurrences(content[field], tokens, content[field].size)
+  spec phrase = phrase_for(corpus, clause)
+  spec count = occurrences(content[field], clause, content[field].size)
   claim phrase.count(corpus, field, record) == count
   claim count == 0
-    or identical(phrase.scorer_in(corpus, all.weights, field), all.scorer(tokens, field))
+    or identical(phrase.scorer_in(corpus, all.weights, field), all.scorer(clause, field))
 
-  phrases_agree(corpus, all, tokens, tokens.size)
+  phrases_agree(corpus, all, clause.tokens, clause.tokens.size)
   totals_agree(corpus, all, field, corpus.is_present.size)
-  if phrase.terms.size >= 1 {
+  if not phrase.is_empty() {
     terms = corpus.fields[field].text(record)
-    occurrences_agree(corpus, terms, content[field], phrase.terms, tokens, terms.size)
+    occurrences_agree(corpus, terms, content[field], phrase, clause, terms.size)
   } else {
-    prove every at in 0..content[field].size { not occurs_at(content[field], at, tokens) }
+    prove every at in 0..content[field].size { not occurs_at(content[field], at, clause) }
   }
 }
 
@@ -164,22 +170,20 @@ proof fn fields_agree(
   all: Collection,
   record: Int,
   content: [List<Text>],
-  tokens: List<Text>,
+  clause: Clause,
   sum: F64,
   end: Int,
 ) {
-  require is_record(corpus, all, record, content),
-    0 <= end <= content.size,
-    tokens.size <= Size.max_items()
+  require is_record(corpus, all, record, content), 0 <= end <= content.size
   decreases end
   claim identical(
-    phrase_of(corpus, tokens).add(corpus, all.weights, record, sum, end),
-    all.add(content, tokens, sum, end),
+    phrase_for(corpus, clause).add(corpus, all.weights, record, sum, end),
+    all.add(content, clause, sum, end),
   )
 
   if end > 0 {
-    fields_agree(corpus, all, record, content, tokens, sum, end - 1)
-    counts_agree(corpus, all, record, content, tokens, end - 1)
+    fields_agree(corpus, all, record, content, clause, sum, end - 1)
+    counts_agree(corpus, all, record, content, clause, end - 1)
   }
 }
 
@@ -188,15 +192,15 @@ proof fn phrase_is_had(
   all: Collection,
   record: Int,
   content: [List<Text>],
-  tokens: List<Text>,
+  clause: Clause,
 ) {
-  require is_record(corpus, all, record, content), tokens.size <= Size.max_items()
-  claim phrase_of(corpus, tokens).is_in(corpus, record) == has_phrase(content, tokens)
+  require is_record(corpus, all, record, content)
+  claim phrase_for(corpus, clause).is_in(corpus, record) == has_phrase(content, clause)
 
   prove every field, text in content {
-    phrase_of(corpus, tokens).count(corpus, field, record) == occurrences(text, tokens, text.size)
+    phrase_for(corpus, clause).count(corpus, field, record) == occurrences(text, clause, text.size)
   } by {
-    counts_agree(corpus, all, record, content, tokens, field)
+    counts_agree(corpus, all, record, content, clause, field)
   }
 }
 
@@ -238,14 +242,14 @@ proof fn score_is_faithful(corpus: Corpus, all: Collection, clauses: Clauses, re
 
   (sought, content) = (sought_by(clauses, corpus), all.records[corpus.rank_of(record)])
   sums_agree(corpus, all, record, content, clauses, clauses.scored.size)
-  prove every at, tokens in clauses.scored {
-    sought.scored[at].is_in(corpus, record) == has_phrase(content, tokens)
+  prove every at, clause in clauses.scored {
+    sought.scored[at].is_in(corpus, record) == has_phrase(content, clause)
   } by {
-    phrase_is_had(corpus, all, record, content, tokens)
+    phrase_is_had(corpus, all, record, content, clause)
   }
 
-  prove every at, tokens in clauses.excluded {
-    sought.excluded[at].is_in(corpus, record) == has_phrase(content, tokens)
+  prove every at, clause in clauses.excluded {
+    sought.excluded[at].is_in(corpus, record) == has_phrase(content, clause)
   }
 
   prove sought.matches(corpus, record) == is_match(content, clauses)

@@ -1,4 +1,5 @@
-// Finds and scores one phrase in one field. A single word is a phrase of one token.
+// Finds and scores one phrase in one field. A single word is a phrase of one token, and so is a
+// prefix of one token, whose list is those of its endings merged.
 
 part proofs/matcher
 
@@ -6,6 +7,7 @@ import ./bm25 { Scorer }
 import ./column { Column, Task, are_candidates, estimate_in, has_followed, is_there }
 import ./estimate { Candidate, Estimator, Units }
 import ./postings { Hit, PostingList, are_hits_among, are_rising, no_record, recounted }
+import ./rising { is_rising }
 import ./texts { Texts, occurrences_in }
 
 // The phrase's rarest token is its lead, and the others follow once each, from rare to common. A
@@ -14,6 +16,7 @@ pub type Matcher {
   lead: read PostingList,
   followers: List<read PostingList>,
   phrase: List<u32>,  // This is empty for a single word.
+  endings: [u32],
   texts: read Texts,
   pub readonly scorer: Scorer,
   estimator: Estimator = Estimator.unset(),
@@ -33,7 +36,11 @@ pub type Matcher {
     and identical(@column.texts, @texts)
     and identical(@column.scorer, @scorer)
   claim is_lead(@lead, @column) and every follower in @followers { has_room_for(follower, @column) }
-  claim if @phrase.is_empty() { is_whole(@lead, @column) } else { @phrase == @column.terms }
+  claim if @phrase.is_empty() {
+    is_whole(@lead, @column)
+  } else {
+    @phrase == @column.terms and @endings == @column.endings and is_rising(@endings)
+  }
   claim @place <= @lead.place_count() and @record <= @lead.next_record(@place)
 
 // Whether it's been prepared for these units, and stands for this column.
@@ -88,42 +95,55 @@ pub fn Matcher.of_word(
     and identical(column.texts, texts)
     and identical(column.scorer, scorer)
   proved require column.terms.size == 1
+    and column.endings.is_empty()
     and list.is_list_for(texts, column.terms[0], column.is_present.size)
   claim identical(result.column, column) and result.is_before(0)
 
   proof list_leads(list, column, 0)
-  Matcher { lead: list, followers: [], phrase: [], texts, scorer, column }
+  Matcher { lead: list, followers: [], phrase: [], endings: [], texts, scorer, column }
 }
 
-// Takes the list and the term of each of the phrase's tokens.
+// Takes the list and the term of each of the phrase's tokens. If it has endings, their list is
+// last.
 pub fn Matcher.of_phrase(
   take lists: List<read PostingList>,
   phrase: [u32],
+  endings: [u32],
   texts: read Texts,
   scorer: Scorer,
   column: ProofOnly<Column>,
 ) -> Matcher {
+  from lists, endings, texts
   proved require column.is_sound()
     and identical(column.texts, texts)
     and identical(column.scorer, scorer)
-  proved require column.terms == phrase and lists.size == phrase.size
+  proved require column.terms == phrase and column.endings == endings and is_rising(endings)
+  proved require lists.size == phrase.size + Int(not endings.is_empty())
   proved require every at, list in lists {
-    list.is_list_for(texts, phrase[at], column.is_present.size)
+    if at < phrase.size {
+      list.is_list_for(texts, phrase[at], column.is_present.size)
+    } else {
+      list.is_list_for_any(texts, endings, column.is_present.size)
+    }
   }
 
   claim identical(result.column, column) and result.is_before(0)
 
-  prove every at, list in lists { is_lead(list, column) } by { list_leads(list, column, at) }
+  prove every at, list in lists { is_lead(list, column) } by {
+    if at < phrase.size { list_leads(list, column, at) } else { merged_list_leads(list, column) }
+  }
+
+  proof if phrase.is_empty() { merged_list_leads(lists[0], column) }
   var followers = List<read PostingList>(), seen = Set<u32>()
   for at, list in lists {
     invariant every follower in followers { is_lead(follower, column) }
 
-    if seen.add(phrase[at]) { followers.push(list) }
+    if at == phrase.size or seen.add(phrase[at]) { followers.push(list) }
   }
 
   followers.sort_with((a, b) => a.size < b.size)
   lead = followers.remove(0)
-  Matcher { lead, followers, phrase, texts, scorer, column }
+  Matcher { lead, followers, phrase, endings, texts, scorer, column }
 }
 
 // How many postings there are to read.
@@ -418,32 +438,37 @@ inline fn Matcher.confirm(self, edit hits: List<Hit>, is_wanted: fn(Hit) -> Bool
     }
   }
 
-  prove every hit in hits { count_in(@texts, @phrase, hit) == @column.count(hit.record) }
-  proof postings.recounted_has(hits, each => count_in(@texts, @phrase, each))
-  count_phrase(@texts, @phrase, edit hits)
+  prove every hit in hits {
+    count_in(@texts, @phrase, @endings, hit) == @column.count(hit.record)
+  }
+
+  proof postings.recounted_has(hits, each => count_in(@texts, @phrase, @endings, each))
+  count_phrase(@texts, @phrase, @endings, edit hits)
 }
 
 // How many times a hit's record has the phrase.
-spec fn count_in(texts: Texts, phrase: [u32], hit: Hit) -> u32 {
+spec fn count_in(texts: Texts, phrase: [u32], endings: [u32], hit: Hit) -> u32 {
   if hit.record < texts.record_count() {
-    u32(occurrences_in(texts.text(hit.record), phrase, []))
+    u32(occurrences_in(texts.text(hit.record), phrase, endings))
   } else {
     0
   }
 }
 
-simd fn count_phrase(texts: Texts, phrase: [u32], edit hits: List<Hit>) {
-  claim hits == recounted(old hits, each => count_in(texts, phrase, each))
+simd fn count_phrase(texts: Texts, phrase: [u32], endings: [u32], edit hits: List<Hit>) {
+  proved require is_rising(endings)
+  claim hits == recounted(old hits, each => count_in(texts, phrase, endings, each))
 
   for hit in hits { texts.prefetch_start(hit.record) }
   for hit in hits.first_items(8) { texts.prefetch_text(hit.record) }
   var size = 0
   for at in 0..hits.size {
     invariant 0 <= size <= at and hits.size == old hits.size and hits[at..] == (old hits)[at..]
-    invariant hits[..size] == recounted((old hits)[..at], each => count_in(texts, phrase, each))
+    invariant hits[..size]
+      == recounted((old hits)[..at], each => count_in(texts, phrase, endings, each))
 
     if at + 8 < hits.size { texts.prefetch_text(hits[at + 8].record) }
-    hit = Hit { ..hits[at], count: texts.occurrences(hits[at].record, phrase) }
+    hit = Hit { ..hits[at], count: texts.occurrences(hits[at].record, phrase, endings) }
     hits[size] = hit
     size += Int(hit.count > 0)
   }

@@ -2,7 +2,7 @@
 // here knows of terms, postings or anything that was removed. Only proofs use this.
 
 import ./bm25 { Scorer }
-import ./query { Clauses }
+import ./query { Clause, Clauses }
 
 // No index is big enough to reach this.
 const most = (1 << 32) - 1
@@ -10,14 +10,16 @@ const most = (1 << 32) - 1
 // Each record is its fields' tokens.
 pub data Collection { weights: List<F64>, records: List<List<List<Text>>> }
 
-pub spec fn occurs_at(text: [Text], at: Int, phrase: [Text]) -> Bool {
-  phrase.size >= 1
-    and 0 <= at <= text.size - phrase.size
-    and every i, token in phrase { text[at + i] == token }
+pub spec fn occurs_at(text: [Text], at: Int, phrase: Clause) -> Bool {
+  size = phrase.tokens.size + Int(phrase.prefix is not none)
+  size >= 1
+    and 0 <= at <= text.size - size
+    and (every i, token in phrase.tokens { text[at + i] == token })
+    and if phrase.prefix is some(prefix) { text[at + size - 1].starts_with(prefix) }
 }
 
 // How often a phrase starts before `end`. Occurrences may overlap.
-pub spec fn occurrences(text: [Text], phrase: [Text], end: Int) -> Int {
+pub spec fn occurrences(text: [Text], phrase: Clause, end: Int) -> Int {
   decreases end
   claim 0 <= result <= max(end, 0)
   claim (result > 0) == any at in 0..end { occurs_at(text, at, phrase) }
@@ -29,13 +31,19 @@ pub spec fn occurrences(text: [Text], phrase: [Text], end: Int) -> Int {
   }
 }
 
-pub spec fn has_phrase(record: [List<Text>], phrase: [Text]) -> Bool {
+pub spec fn has_phrase(record: [List<Text>], phrase: Clause) -> Bool {
   any text in record { occurrences(text, phrase, text.size) > 0 }
 }
 
 pub spec fn has_token(record: [List<Text>], token: Text) -> Bool {
   any text in record {
     any each in text { each == token }
+  }
+}
+
+pub spec fn has_prefix(record: [List<Text>], prefix: Text) -> Bool {
+  any text in record {
+    any each in text { each.starts_with(prefix) }
   }
 }
 
@@ -48,30 +56,37 @@ pub spec fn is_match(record: [List<Text>], clauses: Clauses) -> Bool {
 }
 
 // The sum of the rarities of a phrase's first few tokens.
-pub spec fn Collection.rarity(self, phrase: [Text], end: Int) -> F64 {
+pub spec fn Collection.rarity(self, tokens: [Text], end: Int) -> F64 {
   decreases end
 
-  if not (1 <= end <= phrase.size) { return 0.0 }
-  @rarity(phrase, end - 1)
-    + bm25.rarity(@records.count(record => has_token(record, phrase[end - 1])), @records.size)
+  if not (1 <= end <= tokens.size) { return 0.0 }
+  @rarity(tokens, end - 1)
+    + bm25.rarity(@records.count(record => has_token(record, tokens[end - 1])), @records.size)
+}
+
+// All of the tokens that start with its prefix count as one word.
+pub spec fn Collection.rarity_of(self, phrase: Clause) -> F64 {
+  earlier = @rarity(phrase.tokens, phrase.tokens.size)
+  prefix = phrase.prefix else return earlier
+  earlier + bm25.rarity(@records.count(record => has_prefix(record, prefix)), @records.size)
 }
 
 pub spec fn length_of(record: [List<Text>], field: Int) -> Int {
   if 0 <= field < record.size { record[field].size } else { 0 }
 }
 
-pub spec fn Collection.scorer(self, phrase: [Text], field: Int) -> Scorer {
+pub spec fn Collection.scorer(self, phrase: Clause, field: Int) -> Scorer {
   (tokens, records) = (@records.sum(record => length_of(record, field)), @records.size)
   Scorer.of(
     @weights.get(field) else 0.0,
-    @rarity(phrase, phrase.size),
+    @rarity_of(phrase),
     u32(tokens.clamp(0, most)),
     u32(min(records, most)),
   )
 }
 
 // Adds a phrase's score in each of a record's first few fields to a sum.
-pub spec fn Collection.add(self, record: [List<Text>], phrase: [Text], sum: F64, end: Int) -> F64 {
+pub spec fn Collection.add(self, record: [List<Text>], phrase: Clause, sum: F64, end: Int) -> F64 {
   decreases end
 
   if not (1 <= end <= record.size) { return sum }
@@ -82,7 +97,7 @@ pub spec fn Collection.add(self, record: [List<Text>], phrase: [Text], sum: F64,
 }
 
 // A record's score for the first few phrases.
-pub spec fn Collection.total(self, record: [List<Text>], phrases: [List<Text>], end: Int) -> F64 {
+pub spec fn Collection.total(self, record: [List<Text>], phrases: [Clause], end: Int) -> F64 {
   decreases end
 
   if not (1 <= end <= phrases.size) { return 0.0 }

@@ -3,11 +3,16 @@
 
 import ./bm25 { Scorer }
 import ./corpus { Corpus }
+import ./query { Clause }
+import ./rising { is_rising }
 import ./shard { count_holders, is_held }
 import ./texts { occurrences_in }
 
-// A phrase has no terms if one of its tokens is in no record.
-pub data Phrase { terms: List<u32> = [], rarity: F64 = 0.0 }
+// A prefix's last token isn't among its terms, and is any one of its endings.
+pub data Phrase { terms: List<u32> = [], endings: List<u32> = [], rarity: F64 = 0.0 }
+
+// A phrase is empty if one of its tokens is in no record.
+pub inline fn Phrase.is_empty(self) -> Bool { @terms.is_empty() and @endings.is_empty() }
 
 pub fn Phrase.scorer(self, corpus: Corpus, weights: [F64], field: Size) -> Scorer {
   claim identical(result, @scorer_in(corpus, weights, field))
@@ -44,6 +49,7 @@ pub spec fn phrase_before(corpus: Corpus, tokens: List<Text>, end: Int) -> Phras
   decreases end
   claim if result is some(phrase) {
     phrase.terms.size == if 1 <= end <= min(tokens.size, Size.max_items()) { end } else { 0 }
+      and phrase.endings.is_empty()
   }
 
   if not (1 <= end <= min(tokens.size, Size.max_items())) { return Phrase {} }
@@ -61,6 +67,21 @@ pub spec fn phrase_of(corpus: Corpus, tokens: List<Text>) -> Phrase {
   phrase_before(corpus, tokens, tokens.size) else Phrase {}
 }
 
+pub spec fn phrase_for(corpus: Corpus, clause: Clause) -> Phrase {
+  claim is_rising(result.endings)
+
+  prefix = clause.prefix else return phrase_of(corpus, clause.tokens)
+  earlier = phrase_before(corpus, clause.tokens, clause.tokens.size) else return Phrase {}
+  endings = corpus.terms_under(prefix)
+  holders = holders_of_any(corpus, endings)
+  if not (1 <= holders <= corpus.record_count) { return Phrase {} }
+  Phrase {
+    terms: earlier.terms,
+    endings,
+    rarity: earlier.rarity + bm25.rarity(holders, corpus.record_count),
+  }
+}
+
 pub proof fn no_phrase_follows(corpus: Corpus, tokens: List<Text>, end: Int) {
   require 1 <= end <= tokens.size <= Size.max_items(), phrase_before(corpus, tokens, end) is none
   decreases tokens.size - end
@@ -70,12 +91,12 @@ pub proof fn no_phrase_follows(corpus: Corpus, tokens: List<Text>, end: Int) {
 }
 
 pub spec fn Phrase.count(self, corpus: Corpus, field: Int, record: Int) -> u32 {
-  if @terms.is_empty() or not (0 <= field < corpus.fields.size) { return 0 }
+  if @is_empty() or not (0 <= field < corpus.fields.size) { return 0 }
   texts = corpus.fields[field]
   if texts.live_length(record) == 0 {
     0
   } else {
-    u32(occurrences_in(texts.text(record), @terms, []))
+    u32(occurrences_in(texts.text(record), @terms, @endings))
   }
 }
 

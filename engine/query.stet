@@ -3,11 +3,12 @@
 import unicode
 
 // Each token of `words` is looked for by itself. Those of a `phrase` have to be consecutive, and in
-// one field. A part that has no tokens is ignored.
-pub type Part = words(Text) | phrase(Text)
+// one field. A `prefix` is a phrase whose last token matches any token that begins with it. A part
+// that has no tokens is ignored.
+pub type Part = words(Text) | phrase(Text) | prefix(Text)
 
-// A record is found if it has all that's required, nothing that's excluded, and at least one word
-// or phrase that's required or optional. Each of those that it has adds to its score, once.
+// A record is found if it has all that's required, nothing that's excluded, and at least one word,
+// phrase or prefix that's required or optional. Each of those that it has adds to its score, once.
 pub data Query { required: List<Part> = [], optional: List<Part> = [], excluded: List<Part> = [] }
 
 // Finds records that have any of these words.
@@ -15,6 +16,9 @@ pub fn Query.words(text: Str) -> Query { Query { optional: [:words(text)] } }
 
 // Finds records that have this phrase.
 pub fn Query.phrase(text: Str) -> Query { Query { optional: [:phrase(text)] } }
+
+// Finds records that have this phrase, or one whose last word only begins as this one's does.
+pub fn Query.prefix(text: Str) -> Query { Query { optional: [:prefix(text)] } }
 
 // Reads what a person types into a search box, such as `budget +"annual report" -draft`.
 //
@@ -62,33 +66,41 @@ fn read_part(text: Str, is_signed: Bool) -> (Part, Str) {
 
 fn is_quote(c: Char) -> Bool { c is '"' | '“' | '”' | '„' | '«' | '»' }
 
-// A query as phrases of one or more tokens, with no repeats. `scored` has the required ones and
+// These tokens in a row, and then any token that starts with the prefix, if there is one.
+pub data Clause { tokens: List<Text>, prefix: Text? = none }
+
+// A query as clauses of one or more tokens, with no repeats. `scored` has the required ones and
 // then the optional ones, which is the order that their scores are added in.
-pub data Clauses { scored: List<List<Text>>, required_count: Size, excluded: List<List<Text>> }
+pub data Clauses { scored: List<Clause>, required_count: Size, excluded: List<Clause> }
 
 pub fn clauses_of<E>(query: Query, tokenize: fn(Str) -> List<Text> fails E) -> Clauses fails E {
-  var scored = Set<List<Text>>(), excluded = Set<List<Text>>()
-  add_phrases(query.required, tokenize, edit scored)
+  var scored = Set<Clause>(), excluded = Set<Clause>()
+  add_clauses(query.required, tokenize, edit scored)
   required_count = scored.size
-  add_phrases(query.optional, tokenize, edit scored)
-  add_phrases(query.excluded, tokenize, edit excluded)
+  add_clauses(query.optional, tokenize, edit scored)
+  add_clauses(query.excluded, tokenize, edit excluded)
   Clauses { scored: scored.into_list(), required_count, excluded: excluded.into_list() }
 }
 
-fn add_phrases<E>(
+fn add_clauses<E>(
   parts: [Part],
   tokenize: fn(Str) -> List<Text> fails E,
-  edit phrases: Set<List<Text>>,
+  edit clauses: Set<Clause>,
 ) {
   for part in parts {
     match part {
       :words(text) => {
         tokens = tokenize(text)
-        for token in take tokens { phrases.put([token]) }
+        for token in take tokens { clauses.put(Clause { tokens: [token] }) }
       }
       :phrase(text) => {
         tokens = tokenize(text)
-        if not tokens.is_empty() { phrases.put(tokens) }
+        if not tokens.is_empty() { clauses.put(Clause { tokens }) }
+      }
+      :prefix(text) => {
+        var tokens = tokenize(text)
+        prefix = tokens.pop()
+        if prefix is not none { clauses.put(Clause { tokens, prefix }) }
       }
     }
   }

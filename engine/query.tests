@@ -40,7 +40,7 @@ test "no letter is lost or repeated" (keys: List<Key>) {
   text = text_of(keys)
   query = Query.parse(text)
   letters = (query.required + query.optional + query.excluded).sum(part => match part {
-    :words(inside) | :phrase(inside) => inside.count("é")
+    :words(inside) | :phrase(inside) | :prefix(inside) => inside.count("é")
   })
 
   expect letters == text.count("é")

@@ -68,10 +68,10 @@ pub spec fn are_matches(matches: [Match], corpus: Corpus, phrase: [u32], endings
 }
 
 pub spec fn are_for(matches: [Match], corpus: Corpus, phrase: Phrase) -> Bool {
-  if phrase.terms.is_empty() {
+  if phrase.is_empty() {
     matches.is_empty()
   } else {
-    are_matches(matches, corpus, phrase.terms, [])
+    are_matches(matches, corpus, phrase.terms, phrase.endings)
   }
 }
 

@@ -4,23 +4,25 @@ part proofs/search
 
 import ./bm25
 import ./column { Column, is_found, total_score }
+import ./completions { Completions, Prefixes }
 import ./corpus { Corpus }
 import ./filter { Filter, Required, are_before, are_over, has_any }
 import ./matcher { Matcher }
-import ./phrase as phrases { Phrase, Sought, has_one, phrase_before, phrase_of }
+import ./phrase as phrases { Phrase, Sought, has_one, phrase_before, phrase_for, phrase_of }
 import ./postings { PostingList }
-import ./query { Clauses }
+import ./query { Clause, Clauses }
 import ./ranks { are_best }
 import ./recent { Match, Tally }
+import ./rising
 import ./shard
 import ./texts { Texts }
 import ./wand { Goal, Ranking }
 
 pub spec fn sought_by(clauses: Clauses, corpus: Corpus) -> Sought {
   Sought {
-    scored: clauses.scored.map(tokens => phrase_of(corpus, tokens)),
+    scored: clauses.scored.map(clause => phrase_for(corpus, clause)),
     required_count: clauses.required_count,
-    excluded: clauses.excluded.map(tokens => phrase_of(corpus, tokens)),
+    excluded: clauses.excluded.map(clause => phrase_for(corpus, clause)),
   }
 }
 
@@ -28,30 +30,33 @@ pub fn rank(corpus: Corpus, weights: [F64], clauses: Clauses, limit: Size) -> Ra
   claim are_best(result.best, sought_by(clauses, corpus).truth(corpus, weights), limit)
 
   sought: ProofOnly<Sought> = proof_only(sought_by(clauses, corpus))
+  prefixes = Prefixes.of(corpus, clauses)
   var scored = List<Matcher>(), filter = Filter { required: [], excluded: [] }
   scored.reserve(min(clauses.scored.size * weights.size, 64))
   var tally = Tally.new(corpus)
-  for at, tokens in clauses.scored {
+  for at, clause in clauses.scored {
     invariant are_scored(scored, filter.required, corpus, weights, sought, at)
       and filter.excluded.is_empty()
     invariant tally.is_at(corpus, weights, sought, at, 0)
 
     (from, is_required) = (scored.size, at < clauses.required_count)
-    (phrase, matches) = look_up(corpus, tokens)
+    completions = prefixes.get(clause, corpus)
+    (phrase, matches) = look_up(corpus, clause, completions)
     spec (before, ranges) = (scored, filter.required)
-    add_matchers(phrase, corpus, weights, edit scored)
+    add_matchers(phrase, completions, corpus, weights, edit scored)
     tally.add(corpus, weights, phrase, matches, is_required, sought, at)
     if is_required { filter.required.push(Required { from, to: scored.size }) }
     proof phrase_is_scored(before, scored, ranges, filter.required, corpus, weights, sought, at)
   }
 
-  for at, tokens in clauses.excluded {
+  for at, clause in clauses.excluded {
     // The matchers see to the records that have postings, and the tally to the recent ones.
     invariant are_found_by(filter.excluded, corpus, sought.excluded, at)
     invariant tally.is_at(corpus, weights, sought, sought.scored.size, at)
 
-    (phrase, matches) = look_up(corpus, tokens)
-    add_matchers(phrase, corpus, weights, edit filter.excluded)
+    completions = prefixes.get(clause, corpus)
+    (phrase, matches) = look_up(corpus, clause, completions)
+    add_matchers(phrase, completions, corpus, weights, edit filter.excluded)
     tally.exclude(matches, corpus, weights, sought, at)
   }
 
@@ -64,7 +69,31 @@ pub fn rank(corpus: Corpus, weights: [F64], clauses: Clauses, limit: Size) -> Ra
 }
 
 // Returns a phrase, and its matches in the recent records.
-fn look_up(corpus: Corpus, tokens: List<Text>) -> (Phrase, List<Match>) {
+inline fn look_up(
+  corpus: Corpus,
+  clause: Clause,
+  completions: Completions,
+) -> (Phrase, List<Match>) {
+  proved require completions.suits(corpus, clause)
+  claim identical(result.0, phrase_for(corpus, clause))
+    and recent.are_for(result.1, corpus, result.0)
+    and are_endings_of(result.0, completions, corpus)
+
+  if clause.prefix is none { return look_up_tokens(corpus, clause.tokens) }
+  (earlier, _) = look_up_tokens(corpus, clause.tokens)
+  if earlier.terms.size < clause.tokens.size or completions.holders == 0 { return (Phrase {}, []) }
+  phrase = Phrase {
+    terms: earlier.terms,
+    endings: completions.terms,
+    rarity: earlier.rarity + bm25.rarity(completions.holders, corpus.record_count),
+  }
+
+  if phrase.terms.is_empty() { return (phrase, completions.matches) }
+  matches = recent.matches_of(corpus, phrase.terms, phrase.endings)
+  (phrase, matches)
+}
+
+fn look_up_tokens(corpus: Corpus, tokens: List<Text>) -> (Phrase, List<Match>) {
   claim identical(result.0, phrase_of(corpus, tokens))
     and recent.are_for(result.1, corpus, result.0)
 
@@ -102,8 +131,15 @@ fn look_up(corpus: Corpus, tokens: List<Text>) -> (Phrase, List<Match>) {
 }
 
 // Adds a matcher for each field that has all of the phrase's terms.
-fn add_matchers(phrase: Phrase, corpus: read Corpus, weights: [F64], edit matchers: List<Matcher>) {
-  from corpus
+fn add_matchers(
+  phrase: Phrase,
+  completions: read Completions,
+  corpus: read Corpus,
+  weights: [F64],
+  edit matchers: List<Matcher>,
+) {
+  from completions, corpus
+  proved require are_endings_of(phrase, completions, corpus)
   claim has_added(old matchers, matchers, phrase, corpus, weights, corpus.fields.size)
 
   for field in 0..corpus.fields.size {
@@ -111,19 +147,24 @@ fn add_matchers(phrase: Phrase, corpus: read Corpus, weights: [F64], edit matche
     invariant has_added(old matchers, matchers, phrase, corpus, weights, field)
 
     spec before = matchers
-    if matcher_for(phrase, corpus, weights, field) is some(each) { matchers.push(each) }
+    if matcher_for(phrase, completions, corpus, weights, field) is some(each) {
+      matchers.push(each)
+    }
+
     proof field_is_added(old matchers, before, matchers, phrase, corpus, weights, field)
   }
 }
 
 inline fn matcher_for(
   phrase: Phrase,
+  completions: read Completions,
   corpus: read Corpus,
   weights: [F64],
   field: Size,
 ) -> Matcher? {
-  from corpus
+  from completions, corpus
   require field < corpus.fields.size
+  proved require are_endings_of(phrase, completions, corpus)
   claim if result is some(each) {
     is_for(each, phrase, corpus, weights, field)
   } else {
@@ -133,10 +174,10 @@ inline fn matcher_for(
   // A field with no tokens left can still have the postings of removed records.
   texts = corpus.fields[field]
   proof lengths_are_counted(texts, texts.record_count())
-  if phrase.terms.is_empty() or corpus.field_totals[field] == 0 { return none }
+  if phrase.is_empty() or corpus.field_totals[field] == 0 { return none }
   scorer = phrase.scorer(corpus, weights, field)
   column: ProofOnly<Column> = proof_only(column_of(phrase, corpus, weights, field))
-  if phrase.terms is [term] {
+  if phrase.terms is [term] and phrase.endings.is_empty() {
     list = corpus.list(term, field) else {
       proof term_is_missing(phrase, corpus, field, 0)
       return none
@@ -157,5 +198,15 @@ inline fn matcher_for(
     lists.push(list)
   }
 
-  Matcher.of_phrase(lists, phrase.terms, texts, scorer, column)
+  if not phrase.endings.is_empty() {
+    merged = completions.lists[field]
+    if merged.size == 0 {
+      proof endings_are_missing(phrase, merged, corpus, field)
+      return none
+    }
+
+    lists.push(merged)
+  }
+
+  Matcher.of_phrase(lists, phrase.terms, completions.terms, texts, scorer, column)
 }

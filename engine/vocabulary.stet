@@ -3,6 +3,7 @@
 part proofs/vocabulary
 
 import ./numbering { is_renumbering, kept_before }
+import ./rising { is_rising }
 
 // A short token is spelled out in its slot, so finding it takes one read from memory.
 const longest_short = 11
@@ -142,6 +143,13 @@ pub fn Vocabulary.find(self, token: Str) -> u32? {
 
 // The terms of the tokens that start with a prefix, in order.
 pub spec fn Vocabulary.terms_under(self, prefix: Str) -> [u32] {
+  opaque
+
+  claim is_rising(result) and result.size <= 1 << 32
+  claim every term: u32 {
+    result.has(term) == (term < @size and @is_under(term, prefix))
+  }
+
   range_list(0, min(@size, 1 << 32)).map(term => u32(term)).filter(term => @is_under(term, prefix))
 }
 

@@ -26,11 +26,32 @@ fn Pair.compare(self, query: Query) {
   }
 }
 
-// With so few words and ids, records often tie and steps often name the same record.
-type Word = a | b | c
+// Compares the query, and then one in which about half of its parts have become prefixes.
+fn Pair.compare_with_prefixes(self, query: Query, seed: Int) {
+  @compare(query)
+  var rng = random.new(seed)
+  @compare(Query {
+    required: some_as_prefixes(edit rng, query.required),
+    optional: some_as_prefixes(edit rng, query.optional),
+    excluded: some_as_prefixes(edit rng, query.excluded),
+  })
+}
+
+// A prefix may lose its last character, and so be no more than the "w" that all words start with.
+fn some_as_prefixes(edit rng: Rng, parts: [Part]) -> List<Part> {
+  parts.map(part => match part {
+    :words(text) | :phrase(text) if rng.chance(0.5) => Part.prefix(text[..text.size - rng.below(2)])
+    else => part
+  })
+}
+
+// With so few words and ids, records often tie and steps often name the same record. One word
+// begins with another, for prefixes.
+type Word = a | b | ab
 type Id = u8 where it < 6
 type Wanted { required: Piece?, optional: List<Piece>, excluded: Piece? }
-type Piece { words: List<Word>, is_phrase: Bool }
+type Piece { words: List<Word>, kind: Kind }
+type Kind = words | phrase | prefix
 type Step = put(Id, List<Word>, List<Word>) | remove(Id) | compact | search(Wanted)
 
 table Weight | value: F64 {
@@ -47,7 +68,11 @@ table Weight | value: F64 {
 fn text_of(words: [Word]) -> Text { words.map(word => "{word.name}").join(" ") }
 
 fn Piece.part(self) -> Part {
-  if @is_phrase { :phrase(text_of(@words)) } else { :words(text_of(@words)) }
+  match @kind {
+    :words => :words(text_of(@words))
+    :phrase => :phrase(text_of(@words))
+    :prefix => :prefix(text_of(@words))
+  }
 }
 
 fn Wanted.query(self) -> Query {
@@ -68,8 +93,9 @@ test "any few steps give the model's answers" (first: Weight, second: Weight, st
       :search(wanted) => pair.compare(wanted.query())
     }
 
-    pair.compare(Query.words("a b c"))
+    pair.compare(Query.words("a b ab"))
     pair.compare(Query { optional: [:phrase("a b"), :phrase("a a")] })
+    pair.compare(Query { optional: [:prefix("a"), :prefix("a a")] })
   }
 }
 
@@ -125,7 +151,9 @@ test "a collection whose statistics keep shifting gives the model's answers" (se
       }
     }
 
-    for _ in 0..10 { pair.compare(random_query(edit rng, vocabulary)) }
+    for round in 0..10 {
+      pair.compare_with_prefixes(random_query(edit rng, vocabulary), seed + 10 * era + round)
+    }
   }
 }
 
@@ -150,6 +178,24 @@ test "a removed record leaves no trace in any answer" (
   expect with_all.search(query, 3, split_at_spaces) == never_added.search(query, 3, split_at_spaces)
 }
 
+// Nor does this. The words "a" and "ab" are the two that begin with "a".
+test "a prefix gives what a word would, if all of its words were that one" (
+  records: List<(Id, List<Word>, List<Word>)>,
+  weight: Weight,
+) {
+  var index = Index<Int>.new([weight.value, 1.0]), as_one = Index<Int>.new([weight.value, 1.0])
+  for (id, title, body) in records {
+    fields = [text_of(title), text_of(body)]
+    index.put(id, [fields[0], fields[1]], split_at_spaces)
+    as_one.put(id, [fields[0].replace("ab", "a"), fields[1].replace("ab", "a")], split_at_spaces)
+  }
+
+  for limit in [1, 3, 10] {
+    expect index.search(Query.prefix("a"), limit, split_at_spaces)
+      == as_one.search(Query.words("a"), limit, split_at_spaces)
+  }
+}
+
 // Most words are rare, as in real text, and a few records are long enough for a count or a length
 // not to fit where it's usually kept.
 fn mail_text(edit rng: Rng, length: Int) -> Text {
@@ -172,17 +218,19 @@ test "thousands of records like mail give the model's answers" {
     pair.put(id, [mail_text(edit rng, rng.between(0, 4)), mail_text(edit rng, length)])
   }
 
-  for _ in 0..40 {
+  for round in 0..40 {
     for _ in 0..130 { pair.remove(rng.below(5000)) }
     for _ in 0..rng.below(12) {  // These are searched before they have postings.
       pair.put(5000 + rng.below(1000), [mail_text(edit rng, 3), mail_text(edit rng, 30)])
     }
 
-    pair.compare(Query {
+    query = Query {
       required: mail_parts(edit rng, Int(rng.chance(0.2))),
       optional: mail_parts(edit rng, [1, 2, 3, 6, 15][rng.below(5)]),
       excluded: mail_parts(edit rng, Int(rng.chance(0.2))),
-    })
+    }
+
+    pair.compare_with_prefixes(query, round)
   }
 }
 
@@ -199,6 +247,8 @@ test "a search that's split into parts gives the model's answers" {
   for typed in [`"w0 w1" w2`, `+"w0 w0" w1 -"w2 w2"`, `"w0 w1" "w1 w0" "w0 w2"`] {
     pair.compare(Query.parse(typed))
   }
+
+  pair.compare(Query { optional: [:prefix("w0 w"), :words("w2")], excluded: [:prefix("w2 w2 w")] })
 }
 
 // A large record comes first, so that the others wait for their postings.
@@ -211,5 +261,6 @@ test "records that were just put give the model's answers" (
   pair.put(99, ["a", "b " + "x ".repeat(2000)])
   for (id, title, body) in records.first_items(8) { pair.put(id, [text_of(title), text_of(body)]) }
   pair.compare(wanted.query())
-  pair.compare(Query.words("a b c"))
+  pair.compare(Query.words("a b ab"))
+  pair.compare(Query { optional: [:prefix("a"), :prefix("b a")] })
 }

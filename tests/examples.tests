@@ -93,6 +93,26 @@ test "an excluded word or phrase rules a record out, and finds nothing by itself
   expect found(index, Query { excluded: [:words("brass")] }) == []
 }
 
+test "only a prefix's last token may be the start of a word" {
+  index = index_of(
+    [1.0, 1.0],
+    [("hex bolts", ""), ("hexagon bolt", ""), ("hex", "bolt"), ("hex bolt", "")],
+  )
+  expect found(index, Query.prefix("hex bolt")) == [0, 3]
+  expect found(index, Query.prefix("hexa")) == [1] and found(index, Query.prefix("exa")) == []
+  expect found(index, Query { required: [:prefix("?")], optional: [:words("bolts")] }) == [0]
+  expect found(index, Query { required: [:prefix("nu")], optional: [:words("bolts")] }) == []
+}
+
+test "a prefix that's asked for twice counts once, and apart from its word" {
+  index = index_of([1.0, 1.0], [("a", ""), ("b", "")])
+  score = index.search(Query.words("a"), 1, simple_tokens)[0].score
+  twice = Query { required: [:prefix("a")], optional: [:prefix("A")] }
+  expect index.search(twice, 1, simple_tokens)[0].score == score
+  both = Query { optional: [:prefix("a"), :words("a")] }
+  expect index.search(both, 1, simple_tokens)[0].score == 2.0 * score
+}
+
 test "a hyphen after a closing quote rules nothing out" {
   title = `A "Star Wars"-themed party`
   expect found(index_of([1.0, 1.0], [(title, "")]), Query.parse(title)) == [0]
@@ -132,4 +152,13 @@ test "the caller brings its own id type and tokeniser" {
   index.put(id, ["Hex Bolt, M8"], comma_separated)
   expect index.search(Query.words("Hex Bolt"), 1, comma_separated).map(hit => hit.id) == [id]
   expect index.search(Query.words("Hex"), 1, comma_separated).is_empty()
+}
+
+test "every token begins with an empty one" {
+  var index = Index<Int>.new([1.0])
+  for id, tags in ["a,b", "a", "a,", "b,a", "a,a very long tag"] {
+    index.put(id, [tags], comma_separated)
+  }
+
+  expect index.search(Query.prefix("a,"), 10, comma_separated).map(hit => hit.id) == [0, 2, 4]
 }

@@ -5,6 +5,9 @@ import ranked_search { Part, Query }
 
 data Row { id: Int, fields: List<List<Text>> }
 
+// If it's a prefix, its last word only has to begin the word in that place.
+data Phrase { words: List<Text>, is_prefix: Bool = false }
+
 // The rows are in the order that they were put.
 pub type Model { weights: List<F64>, rows: List<Row> = [] }
 
@@ -31,7 +34,8 @@ pub fn Model.search(self, query: Query) -> List<(Int, F64)> {
   required = phrases_of(query.required)
   excluded = phrases_of(query.excluded)
   scored = phrases_of(query.required + query.optional)
-  rarities = scored.map(phrase => phrase.sum(token => @rarity(token)))
+  rarities =
+    scored.map(phrase => List.filled_by(phrase.words.size, at => @rarity(phrase, at)).sum())
   averages = List.filled_by(@weights.size, field => @average_length(field))
   var hits = List<(Int, F64)>()
   for row in @rows {
@@ -58,25 +62,46 @@ fn Model.average_length(self, field: Int) -> F64 {
   F64(@rows.sum(row => Int(row.fields[field].size))) / F64(@rows.size)
 }
 
-fn Model.rarity(self, token: Text) -> F64 {
-  matching = @rows.count(row => row.fields.any(words => words.has(token)))
+fn Model.rarity(self, phrase: Phrase, at: Int) -> F64 {
+  matching =
+    @rows.count(row => row.fields.any(words => words.any(word => phrase.accepts(at, word))))
   (1.0 + (F64(@rows.size - matching) + 0.5) / (F64(matching) + 0.5)).ln()
 }
 
-fn Row.has(self, phrase: [Text]) -> Bool { @fields.any(words => occurrences(phrase, words) > 0) }
+fn Row.has(self, phrase: Phrase) -> Bool { @fields.any(words => occurrences(phrase, words) > 0) }
 
-fn occurrences(phrase: [Text], words: [Text]) -> Int {
+fn Phrase.accepts(self, at: Int, word: Text) -> Bool {
+  if @is_prefix and at == @words.size - 1 {
+    word.starts_with(@words[at])
+  } else {
+    word == @words[at]
+  }
+}
+
+fn occurrences(phrase: Phrase, words: [Text]) -> Int {
   var count = 0
-  for start in 0..words.size { count += Int(words[start..].starts_with(phrase)) }
+  for start in 0..words.size - phrase.words.size + 1 {
+    var matched = 0
+    while matched < phrase.words.size and phrase.accepts(matched, words[start + matched]) {
+      matched += 1
+    }
+
+    count += Int(matched == phrase.words.size)
+  }
+
   count
 }
 
-fn phrases_of(parts: [Part]) -> List<List<Text>> {
-  var phrases = List<List<Text>>()
+fn phrases_of(parts: [Part]) -> List<Phrase> {
+  var phrases = List<Phrase>()
   for part in parts {
     match part {
-      :words(text) => for word in split_at_spaces(text) { phrases.push_unique([word]) }
-      :phrase(text) => if not text.is_blank() { phrases.push_unique(split_at_spaces(text)) }
+      :words(text) => for word in split_at_spaces(text) {
+        phrases.push_unique(Phrase { words: [word] })
+      }
+      :phrase(text) | :prefix(text) => if not text.is_blank() {
+        phrases.push_unique(Phrase { words: split_at_spaces(text), is_prefix: part is :prefix(_) })
+      }
     }
   }
 

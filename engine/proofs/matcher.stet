@@ -29,16 +29,24 @@ spec fn is_whole(list: PostingList, column: Column) -> Bool {
 proof fn list_leads(list: PostingList, column: Column, offset: Int) {
   require column.is_sound(), 0 <= offset < column.terms.size
   require list.is_list_for(column.texts, column.terms[offset], column.is_present.size)
-  claim is_lead(list, column) and (column.terms.size > 1 or is_whole(list, column))
+  claim is_lead(list, column)
+    and (column.terms.size + column.endings.size > 1 or is_whole(list, column))
 
   prove every record in 0..column.is_present.size {
     if column.is_present[record] {
       column.count(record) <= list.count_of(record)
-        and (column.terms.size > 1 or column.count(record) == list.count_of(record))
+        and (column.terms.size + column.endings.size > 1
+          or column.count(record) == list.count_of(record))
     }
   } by {
-    texts.occurs_with_term(column.texts.text(record), column.terms, offset, [])
+    texts.occurs_with_term(column.texts.text(record), column.terms, offset, column.endings)
   }
+}
+
+proof fn merged_list_leads(list: PostingList, column: Column) {
+  require column.is_sound(), not column.endings.is_empty()
+  require list.is_list_for_any(column.texts, column.endings, column.is_present.size)
+  claim is_lead(list, column) and (column.terms.size > 0 or is_whole(list, column))
 }
 
 proof fn scores_no_more(list: PostingList, column: Column, record: u32) {

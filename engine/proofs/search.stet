@@ -11,6 +11,7 @@ spec fn column_of(phrase: Phrase, corpus: Corpus, weights: [F64], field: Size) -
     texts: corpus.fields[field],
     is_present: posted_of(corpus),
     terms: phrase.terms,
+    endings: phrase.endings,
     scorer: phrase.scorer_in(corpus, weights, field),
   }
 }
@@ -40,8 +41,21 @@ proof fn term_is_missing(phrase: Phrase, corpus: Corpus, field: Int, at: Int) {
   claim is_missing(phrase, corpus, field)
 
   prove every record in 0..corpus.posted_count { phrase.count(corpus, field, record) == 0 } by {
-    texts.occurs_with_term(corpus.fields[field].text(record), phrase.terms, at, [])
+    texts.occurs_with_term(corpus.fields[field].text(record), phrase.terms, at, phrase.endings)
   }
+}
+
+spec fn are_endings_of(phrase: Phrase, completions: Completions, corpus: Corpus) -> Bool {
+  phrase.is_empty()
+    or (phrase.endings == completions.terms
+      and rising.is_rising(phrase.endings)
+      and (phrase.endings.is_empty() or completions.has_lists(corpus)))
+}
+
+proof fn endings_are_missing(phrase: Phrase, merged: PostingList, corpus: Corpus, field: Int) {
+  require 0 <= field < corpus.fields.size, not phrase.endings.is_empty(), merged.size == 0
+  require merged.is_list_for_any(corpus.fields[field], phrase.endings, corpus.posted_count)
+  claim is_missing(phrase, corpus, field)
 }
 
 spec fn are_fresh(matchers: [Matcher], corpus: Corpus) -> Bool {

@@ -23,7 +23,8 @@ pub fn Query.prefix(text: Str) -> Query { Query { optional: [:prefix(text)] } }
 // Reads what a person types into a search box, such as `budget +"annual report" -draft`.
 //
 // The quotes " “ ” „ « and » make a phrase, and one that isn't closed runs to the end. A leading +
-// requires a word or a phrase, and a leading - excludes it. Any text is accepted.
+// requires a word or a phrase, and a leading - excludes it. A * at the end of either makes it a
+// prefix. Any text is accepted.
 pub fn Query.parse(text: Str) -> Query {
   var query = Query {}, rest = unicode.trim(text), starts_word = true
   while not rest.is_empty() {
@@ -49,19 +50,25 @@ fn read_part(text: Str, is_signed: Bool) -> (Part, Str) {
   // Only a straight quote closes a straight one, so a pasted sentence can have others inside it.
   if text.strip_prefix("\"") is some(quoted) {
     (phrase, after) = quoted.cut('"')
-    return (:phrase(phrase), after else "")
+    return (phrase_or_prefix(phrase), after else "")
   }
 
   // Languages pair the other quotes differently, so any quote closes one.
   var rest = text
   if rest.next_char() is some(opening) and is_quote(opening) {
     (phrase, closing) = unicode.split_prefix_where(rest, c => not is_quote(c))
-    return (:phrase(phrase), closing[closing.first_chars(1).size..])
+    return (phrase_or_prefix(phrase), closing[closing.first_chars(1).size..])
   }
 
   // A signed word's tokens stay together, or -e-mail would exclude every record that says "mail".
   (word, after) = unicode.split_prefix_where(text, c => not c.is_space())
+  if word.strip_suffix("*") is some(start) { return (:prefix(start), after) }
   (if is_signed { :phrase(word) } else { :words(word) }, after)
+}
+
+fn phrase_or_prefix(quoted: Str) -> Part {
+  (text, _) = unicode.split_suffix_where(quoted, c => c.is_space())
+  if text.strip_suffix("*") is some(start) { :prefix(start) } else { :phrase(quoted) }
 }
 
 fn is_quote(c: Char) -> Bool { c is '"' | '“' | '”' | '„' | '«' | '»' }

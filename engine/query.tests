@@ -1,3 +1,5 @@
+import unicode
+
 test "signs and quotes sort a search box's text into parts" {
   expect Query.parse(` budget +"annual report" -draft "next year" +2027`) == Query {
     required: [:phrase("annual report"), :phrase("2027")],
@@ -19,6 +21,18 @@ test "a query that's half typed still means something" {
   expect Query.parse(" \u{3000}") == Query {}
 }
 
+test "only the star that ends a word or a phrase makes a prefix, and it's left out" {
+  expect Query.parse(`a* +b.c* -d** e*f *g`) == Query {
+    required: [:prefix("b.c")],
+    optional: [:prefix("a"), :words("e*f"), :words("*g")],
+    excluded: [:prefix("d*")],
+  }
+
+  expect Query.parse(`"a* b" "a b"*`).optional == [:phrase("a* b"), :phrase("a b"), :prefix("")]
+  expect Query.parse("« a b*\u{a0} »") == Query.prefix(" a b")
+  expect Query.parse("a*\u{2060}") == Query.words("a*\u{2060}")
+}
+
 table Key    | text: Str {
   letter     | "é"
   space      | " "
@@ -28,6 +42,7 @@ table Key    | text: Str {
   guillemet  | "«"
   plus       | "+"
   minus      | "-"
+  star       | "*"
 }
 
 fn text_of(keys: [Key]) -> Text { keys.map(key => "{key.text}").join("") }
@@ -85,7 +100,10 @@ test "a phrase in any quotes means what it does in straight ones" (
 test "only a straight quote ends a phrase that a straight one opened" (keys: List<Key>) {
   phrase = text_of(keys.filter(key => key is not :quote))
   for inner in quotes[1..] {
-    expect Query.parse("\"{phrase}{inner}{phrase}\"") == Query.phrase("{phrase}{inner}{phrase}")
+    whole = "{phrase}{inner}{phrase}"
+    start = unicode.trim("x{whole}")[1..].strip_suffix("*")
+    expected = if start is some(text) { Query.prefix(text) } else { Query.phrase(whole) }
+    expect Query.parse("\"{whole}\"") == expected
   }
 }
 

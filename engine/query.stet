@@ -25,43 +25,66 @@ pub fn Query.prefix(text: Str) -> Query { Query { optional: [:prefix(text)] } }
 // The quotes " “ ” „ « and » make a phrase, and one that isn't closed runs to the end. A leading +
 // requires a word or a phrase, and a leading - excludes it. A * at the end of either makes it a
 // prefix. Any text is accepted.
-pub fn Query.parse(text: Str) -> Query {
+pub fn Query.parse(text: Str) -> Query { read_query(text, false) }
+
+// Reads text that's still being typed. A last word or unclosed phrase with no space after it is a
+// prefix, and an optional phrase too, so that a record with the whole word scores more. If it's
+// excluded or ends in a *, it's read as `parse` would read it.
+pub fn Query.parse_unfinished(text: Str) -> Query {
+  (_, spaces) = unicode.split_suffix_where(text, c => c.is_space())
+  read_query(text, spaces.is_empty())
+}
+
+fn read_query(text: Str, may_go_on: Bool) -> Query {
   var query = Query {}, rest = unicode.trim(text), starts_word = true
   while not rest.is_empty() {
     // Straight after a closing quote, as in "Star Wars"-themed, a sign is just text.
     sign = rest[0]
     is_signed = starts_word and sign is '+' | '-'
     (part, after) = read_part(if is_signed { rest[1..] } else { rest }, is_signed)
-    match sign {
-      '+' if is_signed => query.required.push(part)
-      '-' if is_signed => query.excluded.push(part)
-      else => query.optional.push(part)
+    is_unfinished = may_go_on and after is none
+    match part {
+      // As a prefix, -draft would first hide every record that has a word in "d".
+      _ if is_signed and sign == '-' => query.excluded.push(part)
+      :words(start) | :phrase(start) if is_unfinished => {
+        query.add(:prefix(start), is_signed)
+        query.add(:phrase(start), false)
+      }
+      else => query.add(part, is_signed)
     }
 
-    rest = unicode.trim(after)
-    starts_word = rest.size < after.size
+    following = after else break
+    rest = unicode.trim(following)
+    starts_word = rest.size < following.size
   }
 
   query
 }
 
-// Returns the part that the text begins with, and what follows it.
-fn read_part(text: Str, is_signed: Bool) -> (Part, Str) {
+fn Query.add(edit self, take part: Part, is_required: Bool) {
+  if is_required { @required.push(part) } else { @optional.push(part) }
+}
+
+// Returns the part that the text begins with, and what follows it, which is none if no space or
+// quote ends the part.
+fn read_part(text: Str, is_signed: Bool) -> (Part, Str?) {
   // Only a straight quote closes a straight one, so a pasted sentence can have others inside it.
   if text.strip_prefix("\"") is some(quoted) {
     (phrase, after) = quoted.cut('"')
-    return (phrase_or_prefix(phrase), after else "")
+    return (phrase_or_prefix(phrase), after)
   }
 
   // Languages pair the other quotes differently, so any quote closes one.
   var rest = text
   if rest.next_char() is some(opening) and is_quote(opening) {
     (phrase, closing) = unicode.split_prefix_where(rest, c => not is_quote(c))
+    if closing.is_empty() { return (phrase_or_prefix(phrase), none) }
     return (phrase_or_prefix(phrase), closing[closing.first_chars(1).size..])
   }
 
   // A signed word's tokens stay together, or -e-mail would exclude every record that says "mail".
-  (word, after) = unicode.split_prefix_where(text, c => not c.is_space())
+  (word, following) = unicode.split_prefix_where(text, c => not c.is_space())
+  after: Str? = if following.is_empty() { none } else { following }
   if word.strip_suffix("*") is some(start) { return (:prefix(start), after) }
   (if is_signed { :phrase(word) } else { :words(word) }, after)
 }

@@ -122,3 +122,44 @@ test "no other character opens or ends a phrase" {
     expect Query.parse("{c}a b").optional.last() == Part.words("b")
   }
 }
+
+test "an unfinished word or phrase is a prefix with its sign, and an optional phrase" (
+  before: List<Key>,
+  inside: List<Key>,
+) {
+  start = "{text_without_quotes(before)} "
+  earlier = Query.parse(start)
+  word = "é{text_of(inside.filter(key => key is not :space | :wide_space))}é"
+  phrase = "{text_without_quotes(inside)}é"
+  for (opening, last) in [("", word), ("\"", phrase), ("«", phrase)] {
+    expect Query.parse_unfinished("{start}{opening}{last}")
+      == Query { ..earlier, optional: earlier.optional + [:prefix(last), :phrase(last)] }
+    expect Query.parse_unfinished("{start}+{opening}{last}") == Query {
+      ..earlier,
+      required: earlier.required + [:prefix(last)],
+      optional: earlier.optional + [:phrase(last)],
+    }
+  }
+}
+
+test "text that ends in a space, a star or a closed phrase is read in the ordinary way" (
+  keys: List<Key>,
+) {
+  (text, plain) = (text_of(keys), text_without_quotes(keys))
+  for whole in ["{text} ", "{text}\u{3000}", "{text}*", "{plain} \"a\"", "{plain} +„a b“"] {
+    expect Query.parse_unfinished(whole) == Query.parse(whole)
+  }
+}
+
+// Each key would otherwise hide records that the finished query finds.
+test "unfinished text excludes just what it would if it were finished" (keys: List<Key>) {
+  text = text_of(keys)
+  expect Query.parse_unfinished(text).excluded == Query.parse(text).excluded
+  excluding = "{text_without_quotes(keys)} -{each("", "\"", "«")}dr"
+  expect Query.parse_unfinished(excluding) == Query.parse(excluding)
+}
+
+test "a word straight after a closing quote is unfinished, and has no sign" {
+  expect Query.parse_unfinished(`"a"-b`).optional == [:phrase("a"), :prefix("-b"), :phrase("-b")]
+  expect Query.parse_unfinished("") == Query {}
+}

@@ -52,6 +52,27 @@ test "a phrase that ends in a star is a prefix" {
   for text in [`"m80 zin*"`, `"zin* plated"`, `"zinc pla"*`] { expect found(index, text) == [] }
 }
 
+fn found_so_far(index: Index<Int>, text: Str) -> List<Text> {
+  shown(index.search(Query.parse_unfinished(text), 10, simple_tokens))
+}
+
+test "a word that's still being typed is a prefix, and the whole word scores more" {
+  index = catalogue()
+  expect found_so_far(index, "m8") == ["2 4.6819", "3 1.0700", "1 0.9416"]
+  expect found_so_far(index, "m8 ") == ["2 3.6119"]
+  expect found_so_far(index, "m8*") == ["2 1.0700", "3 1.0700", "1 0.9416"]
+  expect found_so_far(index, "+zinc carr") == ["3 4.3222", "1 0.7880"]
+  expect found_so_far(index, "zinc +carr") == ["3 4.3222"]
+}
+
+test "an unclosed phrase is still being typed, but a closed or excluded part isn't" {
+  index = catalogue()
+  expect found_so_far(index, `"zinc pla`) == ["1 1.5759", "3 1.4205"]
+  expect found_so_far(index, `"zinc pla"`) == []
+  expect found_so_far(index, "bolt -he") == ["3 1.0700", "1 0.9416", "4 0.3655"]
+  expect found_so_far(index, "bolt -hex") == ["3 1.0700", "4 0.3655"]
+}
+
 test "the words of deleted and replaced records change nothing in a prefix's answer" {
   should_compact = each(false, true)
   var index = catalogue()

@@ -94,7 +94,8 @@ pub inline fn Prefixes.get(self, clause: Clause, _corpus: Corpus) -> read Comple
 // a posting for any.
 fn counts_in(corpus: Corpus, terms: [u32], field: Size) -> List<u32> {
   var counts = List<u32>(), scratch = List<Posting>()
-  for term in terms {
+  for at, term in terms {
+    corpus.prefetch_lists(terms[at..], field)
     if corpus.list(term, field) is some(list) { list.add_counts(edit counts, edit scratch) }
   }
 

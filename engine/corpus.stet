@@ -164,6 +164,14 @@ pub fn Corpus.list(self, term: u32, field: Int) -> read PostingList? {
   @shards[shard_of(term)].list(term, field)
 }
 
+// For a loop that has these terms' lists still to read. Each takes three reads from memory to
+// reach, which for a short list is most of the time.
+pub inline fn Corpus.prefetch_lists(self, terms: [u32], field: Int) {
+  if terms.get(24) is some(term) { @shards[shard_of(term)].prefetch(term) }
+  if terms.get(16) is some(term) { @shards[shard_of(term)].prefetch_list(term, field) }
+  if terms.get(8) is some(term) and @list(term, field) is some(list) { list.prefetch_start() }
+}
+
 fn Corpus.size_of(self, record: u32) -> Int {
   claim result == @record_size(record)
 

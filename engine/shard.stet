@@ -101,6 +101,10 @@ pub fn Shard.list(self, term: u32, field: Int) -> read PostingList? {
   @lists.get(Int(try @rows.get(@row_start(term) + first_list_column + field)) - 1)
 }
 
+pub inline fn Shard.prefetch_list(self, term: u32, field: Int) {
+  @lists.prefetch(Int(@rows.get(@row_start(term) + first_list_column + field) else 0) - 1)
+}
+
 // Winds the clock and the marks back to 0 if the clock hasn't this many ticks left.
 fn Shard.make_time(edit self, ticks: Size) {
   claim @is_like(old self) and every row: u32 { @holders_at(row) == (old self).holders_at(row) }
@@ -451,7 +455,7 @@ inline fn Shard.post(
   proof lists_are_done(old self, lists, ends, entries, _number, fields, _first, _end)
 }
 
-inline fn Shard.prefetch(self, term: u32) { @rows.prefetch(@row_start(term)) }
+pub inline fn Shard.prefetch(self, term: u32) { @rows.prefetch(@row_start(term)) }
 
 // Takes a record that has these terms out of their counts. A term may be given more than once.
 pub fn uncount(edit shards: [Shard], terms: [u32]) {

@@ -29,7 +29,9 @@ fn check_phrase(what: Str, records: [Text], phrase: Str) {
   var index = Index<Int>.new([1.0])
   for id, text in records { index.put(id, [text], simple_tokens) }
   _ = simple_tokens(phrase)
-  check_time(what, index, Query.phrase(phrase), (Clock.monotonic() - start) * 5)
+  allowed = (Clock.monotonic() - start) * 5
+  check_time(what, index, Query.phrase(phrase), allowed)
+  check_time("{what}, as a prefix", index, Query.prefix(phrase), allowed)
 }
 
 // About `size` tokens, which go round this many different words.

@@ -1,5 +1,5 @@
-// Reads texts that have millions of quotes or invisible characters. If each of those meant another
-// pass over the text, this would take hours.
+// Reads texts that have millions of quotes, stars or invisible characters. If each of those meant
+// another pass over the text, this would take hours.
 
 import ranked_search { Index, Query, simple_tokens }
 
@@ -18,6 +18,17 @@ fn check_quotes() {
   check("a phrase that isn't closed", Query.parse("“{words}") == Query.phrase(words))
 }
 
+fn check_stars() {
+  check("many prefixes", Query.parse(`a* "b c* " `.repeat(count)).optional.size == 2 * count)
+  check("nothing but stars", Query.parse("*".repeat(count)) == Query.prefix("*".repeat(count - 1)))
+
+  // A prefix that a query repeats is looked for once.
+  var index = Index<Int>.new([1.0])
+  index.put(1, [List.filled_by(100_000, n => "a{n}").join(" ")], simple_tokens)
+  hits = index.search(Query.parse_unfinished("a* ".repeat(count) + "a"), 10, simple_tokens)
+  check("one prefix many times", hits == index.search(Query.prefix("a"), 10, simple_tokens))
+}
+
 // The two records have to tie.
 fn check_invisible(what: Str, piece: Str, visible: Str) {
   var index = Index<Int>.new([1.0])
@@ -29,6 +40,7 @@ fn check_invisible(what: Str, piece: Str, visible: Str) {
 
 fn main() {
   check_quotes()
+  check_stars()
   check_invisible("many words", "Ver\u{ad}siche\u{ad}rung ", "Versicherung ")
   check_invisible("many words with no spaces", "é\u{2060}té—", "été—")
   check_invisible("one long word", "É\u{200d}", "É")

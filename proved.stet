@@ -1,7 +1,7 @@
 // What follows from the library's claims, as its users see them. They can't import this.
 
-import ./engine/meaning { Collection }
-import ./engine/query { Clauses }
+import ./engine/meaning { Collection, has_prefix, has_token, occurrences }
+import ./engine/query { Clause, Clauses }
 import ./engine/ranks
 import ./ranked_search { Hit, Index, Query, placed, simple_tokens }
 
@@ -142,5 +142,106 @@ pub proof fn history_leaves_no_trace(
 
   prove every at, each in placed(b_hits, ids) { ids[each.record] == b_hits[at].id } by {
     prove b.has(b_hits[at].id)
+  }
+}
+
+// Whether `as_word` has the same weights and records as `all`, except that each token that starts
+// with the prefix is just the prefix.
+pub spec fn is_folded(all: Collection, as_word: Collection, prefix: Text) -> Bool {
+  identical(all.weights, as_word.weights)
+    and all.records.size == as_word.records.size
+    and every at, record in all.records { is_record_folded(record, as_word.records[at], prefix) }
+}
+
+pub spec fn is_record_folded(record: [List<Text>], folded: [List<Text>], prefix: Text) -> Bool {
+  record.size == folded.size
+    and every field, text in record { is_text_folded(text, folded[field], prefix) }
+}
+
+pub spec fn is_text_folded(text: [Text], folded: [Text], prefix: Text) -> Bool {
+  text.size == folded.size and every at, token in text {
+    folded[at] == if token.starts_with(prefix) { prefix } else { token }
+  }
+}
+
+// A prefix of one token gives each record the score that a word would, if every token that starts
+// with it were that word. It finds the same records, too.
+pub proof fn a_prefix_is_one_word(
+  all: Collection,
+  as_word: Collection,
+  prefix: Text,
+  by_prefix: Clauses,
+  by_word: Clauses,
+) {
+  require is_folded(all, as_word, prefix)
+  require by_prefix.scored == [Clause { tokens: [], prefix }], by_prefix.excluded.is_empty()
+  require by_word.scored == [Clause { tokens: [prefix] }], by_word.excluded.is_empty()
+  claim identical(all.scores(by_prefix), as_word.scores(by_word))
+
+  (start, word) = (by_prefix.scored[0], by_word.scored[0])
+  prove every at, record in all.records {
+    identical(all.scores(by_prefix)[at], as_word.scores(by_word)[at])
+  } by {
+    folded = as_word.records[at]
+    folding_keeps_scores(all, as_word, prefix, record, folded, record.size)
+    prove every field, text in record {
+      occurrences(text, start, text.size) == occurrences(folded[field], word, text.size)
+    } by {
+      folding_keeps_counts(text, folded[field], prefix, text.size)
+    }
+  }
+}
+
+proof fn folding_keeps_counts(text: [Text], folded: [Text], prefix: Text, end: Int) {
+  require is_text_folded(text, folded, prefix)
+  decreases end
+  claim occurrences(text, Clause { tokens: [], prefix }, end)
+    == occurrences(folded, Clause { tokens: [prefix] }, end)
+
+  if end > 0 { folding_keeps_counts(text, folded, prefix, end - 1) }
+}
+
+proof fn folding_keeps_scorers(all: Collection, as_word: Collection, prefix: Text, field: Int) {
+  require is_folded(all, as_word, prefix)
+  claim identical(
+    all.scorer(Clause { tokens: [], prefix }, field),
+    as_word.scorer(Clause { tokens: [prefix] }, field),
+  )
+
+  prove every at, record in all.records {
+    has_prefix(record, prefix) == has_token(as_word.records[at], prefix)
+  }
+
+  prove all.records.count(record => has_prefix(record, prefix))
+    == as_word.records.count(record => has_token(record, prefix))
+  prove identical(
+    all.rarity_of(Clause { tokens: [], prefix }),
+    as_word.rarity_of(Clause { tokens: [prefix] }),
+  )
+  prove all.records.sum(record => meaning.length_of(record, field))
+    == as_word.records.sum(record => meaning.length_of(record, field))
+}
+
+proof fn folding_keeps_scores(
+  all: Collection,
+  as_word: Collection,
+  prefix: Text,
+  record: [List<Text>],
+  folded: [List<Text>],
+  end: Int,
+) {
+  require is_folded(all, as_word, prefix),
+    is_record_folded(record, folded, prefix),
+    0 <= end <= record.size
+  decreases end
+  claim identical(
+    all.add(record, Clause { tokens: [], prefix }, 0.0, end),
+    as_word.add(folded, Clause { tokens: [prefix] }, 0.0, end),
+  )
+
+  if end > 0 {
+    folding_keeps_scores(all, as_word, prefix, record, folded, end - 1)
+    folding_keeps_scorers(all, as_word, prefix, end - 1)
+    folding_keeps_counts(record[end - 1], folded[end - 1], prefix, record[end - 1].size)
   }
 }

@@ -1,13 +1,15 @@
 // All of the tokens that start with a prefix, taken as one word. Each search merges their postings
 // afresh, so nothing is kept that a put or a removal would have to bring up to date.
 
+part proofs/completions
+
 import ./corpus { Corpus }
-import ./phrase { holders_of_any }
+import ./phrase { holders_of_any, holds_any }
 import ./postings { Posting, PostingList }
 import ./query { Clause, Clauses }
 import ./recent { Match }
 import ./rising { is_rising }
-import ./texts { Texts, occurrences_in }
+import ./texts { Texts, count_any, occurrences_in, occurs_with_ending, one_more_is_counted }
 
 pub data Completions {
   terms: List<u32> = [],          // In order. Some may be in no record now.
@@ -37,17 +39,50 @@ pub fn Completions.of(corpus: Corpus, prefix: Str) -> Completions {
   if terms.is_empty() { return Completions {} }
   var lists = List<PostingList>(), is_holder = List.filled(corpus.is_present.size, false)
   for field, texts in corpus.fields {
-    counts = counts_in(corpus, terms, field)
-    for record, count in counts {
-      is_holder[record] |= (count > 0) & (texts.lengths[record] > 0)
+    invariant lists.size == field and every at, list in lists {
+      list.is_list_for_any(corpus.fields[at], terms, corpus.posted_count)
     }
 
-    lists.push(PostingList.of_counts(counts, texts))
+    invariant is_holder.size == corpus.is_present.size and every record, flag in is_holder {
+      flag == (record < corpus.posted_count and has_any_before(corpus, record, terms, field))
+    }
+
+    counts = counts_in(corpus, terms, field)
+    mark_holders(counts, texts, edit is_holder)
+    merged = PostingList.of_counts(counts, texts)
+    prove merged.is_list_for_any(texts, terms, corpus.posted_count)
+    lists.push(merged)
   }
 
   matches = recent.matches_of(corpus, [], terms)
-  for each in matches { is_holder[each.record] = true }
+  spec posted = is_holder
+  for done, each in matches {
+    invariant is_holder.size == posted.size and every record, flag in is_holder {
+      flag == (posted[record] or any at in 0..done { matches[at].record == record })
+    }
+
+    is_holder[each.record] = true
+  }
+
+  prove every record, flag in is_holder { flag == holds_any(corpus, record, terms) } by {
+    holders_have_any(corpus, record, terms)
+    if record >= corpus.posted_count { matches_have_any(corpus, matches, record, terms) }
+  }
+
   Completions { terms, lists, matches, holders: is_holder.count(flag => flag) }
+}
+
+inline fn mark_holders(counts: [u32], texts: Texts, edit is_holder: [Bool]) {
+  proved require counts.size <= is_holder.size == texts.record_count()
+  claim every record, flag in is_holder {
+    flag
+      == ((old is_holder)[record]
+        or ((counts.get(record) else 0) > 0 and texts.live_length(record) > 0))
+  }
+
+  for record, count in counts {
+    is_holder[record] |= (count > 0) & (texts.length(u32(record)) > 0)
+  }
 }
 
 // The completions of each different prefix that a query has.
@@ -93,10 +128,25 @@ pub inline fn Prefixes.get(self, clause: Clause, _corpus: Corpus) -> read Comple
 // How many of a field's tokens are one of these terms, in each record as far as the last that has
 // a posting for any.
 fn counts_in(corpus: Corpus, terms: [u32], field: Size) -> List<u32> {
+  proved require field < corpus.fields.size and is_rising(terms)
+  claim are_counts(result, corpus.fields[field], terms, corpus.posted_count)
+
   var counts = List<u32>(), scratch = List<Posting>()
   for at, term in terms {
+    invariant are_counts(counts, corpus.fields[field], terms[..at], corpus.posted_count)
+
     corpus.prefetch_lists(terms[at..], field)
+    spec before = counts
     if corpus.list(term, field) is some(list) { list.add_counts(edit counts, edit scratch) }
+    proof term_is_added(
+      before,
+      counts,
+      corpus.list(term, field) else PostingList.new(),
+      corpus.fields[field],
+      terms,
+      at,
+      corpus.posted_count,
+    )
   }
 
   counts

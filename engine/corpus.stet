@@ -121,6 +121,13 @@ pub proof fn terms_differ(corpus: Corpus, a: Text, b: Text) {
   vocabulary.no_term_is_shared(corpus.vocabulary, a, b)
 }
 
+pub proof fn term_is_under(corpus: Corpus, token: Text, term: u32, prefix: Text) {
+  require corpus.term(token) == term
+  claim corpus.terms_under(prefix).has(term) == token.starts_with(prefix)
+
+  vocabulary.is_under_its_starts(corpus.vocabulary, token, term, prefix)
+}
+
 pub fn Corpus.new(field_count: Size) -> Corpus {
   claim result.fields.size == field_count
     and result.is_present.is_empty()

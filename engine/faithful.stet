@@ -1,9 +1,13 @@
 // Why the scores that are worked out from a corpus are those of the records that it holds, whatever
 // has been added, removed or renumbered on the way. Only proofs use this.
 
-import ./corpus { Corpus, terms_differ }
-import ./meaning { Collection, has_phrase, has_token, is_match, length_of, occurrences, occurs_at }
-import ./phrase as phrases { Phrase, holders_of, phrase_before, phrase_for }
+import ./corpus { Corpus, term_is_under, terms_differ }
+import ./meaning {
+  Collection, has_phrase, has_prefix, has_token, is_match, length_of, occurrences, occurs_at,
+}
+import ./phrase as phrases {
+  Phrase, holders_of, holders_of_any, holds_any, phrase_before, phrase_for,
+}
 import ./query { Clause, Clauses }
 import ./search { sought_by }
 import ./shard { count_holders, is_held }
@@ -66,6 +70,38 @@ proof fn holders_agree(corpus: Corpus, all: Collection, token: Text, end: Int) {
   }
 }
 
+proof fn prefix_is_held(corpus: Corpus, record: Int, content: [List<Text>], prefix: Text) {
+  require corpus.holds(record, content)
+
+  spec endings = corpus.terms_under(prefix)
+  claim has_prefix(content, prefix) == holds_any(corpus, record, endings)
+
+  fields_are_spelled(corpus, record, content)
+  prove every field, text in content {
+    every at, each in text {
+      each.starts_with(prefix) == endings.has(corpus.fields[field].text(record)[at])
+    }
+  } by {
+    term_is_under(corpus, each, corpus.fields[field].text(record)[at], prefix)
+  }
+}
+
+proof fn prefix_holders_agree(corpus: Corpus, all: Collection, prefix: Text, end: Int) {
+  require is_listed(corpus, all), 0 <= end <= corpus.is_present.size
+  decreases end
+  claim corpus.rank_of(end) <= all.records.size
+  claim all.records[..corpus.rank_of(end)].count(record => has_prefix(record, prefix))
+    == range_list(0, end).count(record => holds_any(corpus, record, corpus.terms_under(prefix)))
+
+  if end > 0 {
+    prefix_holders_agree(corpus, all, prefix, end - 1)
+    rank_steps(corpus, end - 1)
+    if corpus.is_present[end - 1] {
+      prefix_is_held(corpus, end - 1, all.records[corpus.rank_of(end - 1)], prefix)
+    }
+  }
+}
+
 proof fn totals_agree(corpus: Corpus, all: Collection, field: Int, end: Int) {
   require is_listed(corpus, all),
     0 <= end <= corpus.is_present.size,
@@ -107,6 +143,31 @@ spec fn stands_for(phrase: Phrase, clause: Clause, corpus: Corpus) -> Bool {
     }
 }
 
+proof fn clauses_agree(corpus: Corpus, all: Collection, clause: Clause) {
+  require is_listed(corpus, all)
+
+  spec phrase = phrase_for(corpus, clause)
+  claim if phrase.is_empty() {
+    every record in all.records { not has_phrase(record, clause) }
+  } else {
+    stands_for(phrase, clause, corpus) and identical(phrase.rarity, all.rarity_of(clause))
+  }
+
+  phrases_agree(corpus, all, clause.tokens, clause.tokens.size)
+  if clause.prefix is some(prefix) {
+    prefix_holders_agree(corpus, all, prefix, corpus.is_present.size)
+    prove holders_of_any(corpus, corpus.terms_under(prefix))
+      == all.records.count(record => has_prefix(record, prefix))
+  }
+
+  prove every record in all.records {
+    if has_phrase(record, clause) {
+      (every token in clause.tokens { has_token(record, token) })
+        and if clause.prefix is some(prefix) { has_prefix(record, prefix) }
+    }
+  }
+}
+
 proof fn occurrences_agree(
   corpus: Corpus,
   terms: [u32],
@@ -130,6 +191,12 @@ proof fn occurrences_agree(
         terms_differ(corpus, token, text[start + i])
       }
     }
+
+    if clause.prefix is some(prefix) and start + tokens.size < text.size {
+      term_is_under(corpus, text[start + tokens.size], terms[start + tokens.size], prefix)
+    }
+
+    prove is_match_at(terms, start, phrase.terms, phrase.endings) == occurs_at(text, start, clause)
   }
 }
 
@@ -155,13 +222,13 @@ proof fn counts_agree(
   claim count == 0
     or identical(phrase.scorer_in(corpus, all.weights, field), all.scorer(clause, field))
 
-  phrases_agree(corpus, all, clause.tokens, clause.tokens.size)
+  clauses_agree(corpus, all, clause)
   totals_agree(corpus, all, field, corpus.is_present.size)
   if not phrase.is_empty() {
     terms = corpus.fields[field].text(record)
     occurrences_agree(corpus, terms, content[field], phrase, clause, terms.size)
   } else {
-    prove every at in 0..content[field].size { not occurs_at(content[field], at, clause) }
+    prove not has_phrase(content, clause)
   }
 }
 

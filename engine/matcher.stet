@@ -136,7 +136,9 @@ pub fn Matcher.of_phrase(
   proof if phrase.is_empty() { merged_list_leads(lists[0], column) }
   var followers = List<read PostingList>(), seen = Set<u32>()
   for at, list in lists {
-    invariant every follower in followers { is_lead(follower, column) }
+    invariant every follower in followers {
+      is_lead(follower, column) and (not phrase.is_empty() or is_whole(follower, column))
+    }
 
     if at == phrase.size or seen.add(phrase[at]) { followers.push(list) }
   }

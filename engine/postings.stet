@@ -8,7 +8,7 @@ import ./estimate { Candidate, Cutoff, Estimator }
 import ./numbering { is_renumbering, source_of }
 import ./peaks { Peak, Shortest, is_covered }
 import ./rising
-import ./texts { Texts, long_length, occurrences_in }
+import ./texts { Texts, count_any, long_length }
 
 // Comes after every record's number.
 pub const no_record = 1 << 32
@@ -125,9 +125,7 @@ pub spec fn PostingList.is_list_for_any(self, texts: Texts, terms: [u32], end: I
   0 <= end <= min(texts.record_count(), no_record)
     and @ends_before(end)
     and @is_summarized(record => texts.live_length(record))
-    and every record in 0..end {
-      @count_of(record) == occurrences_in(texts.text(record), [], terms)
-    }
+    and every record in 0..end { @count_of(record) == count_any(texts.text(record), terms) }
 }
 
 // How often the list says that a record has the term.
@@ -402,9 +400,18 @@ pub fn PostingList.of_counts(counts: [u32], texts: Texts) -> PostingList {
 
   var postings = List<Posting>()
   for record, count in counts {
+    invariant is_in_order(postings) and every each in postings {
+      each.record < record and 1 <= each.count == counts[each.record]
+    }
+
+    invariant every earlier in 0..record {
+      counts[earlier] == 0 or any each in postings { each.record == earlier }
+    }
+
     if count > 0 { postings.push(Posting { record: u32(record), count }) }
   }
 
+  prove every record in 0..no_record { count_in(postings, record) == (counts.get(record) else 0) }
   PostingList.of(postings, record => texts.length(record))
 }
 
@@ -418,9 +425,19 @@ pub fn PostingList.add_counts(self, edit counts: List<u32>, edit scratch: List<P
   claim every end in old counts.size..=no_record { not @ends_before(end) or counts.size <= end }
 
   @unpack(edit scratch)
+  proof listed_counts(self, scratch)
   last = scratch.last() else return
   counts.grow_to(Int(last.record) + 1, 0)
-  for posting in scratch { counts[posting.record] += posting.count }
+  spec before = counts
+  for at, posting in scratch {
+    invariant counts.size == before.size and every record, count in counts {
+      count
+        == before[record]
+          + if record < end_of(scratch[..at]) { count_in(scratch, record) } else { 0 }
+    }
+
+    counts[posting.record] += posting.count
+  }
 }
 
 // Summarizes blocks until this many have been.

@@ -93,6 +93,18 @@ pub spec fn count_term(text: [u32], term: Int) -> Int {
   }
 }
 
+// How many of a text's terms are among these.
+pub spec fn count_any(text: [u32], terms: [u32]) -> Int {
+  claim 0 <= result <= text.size
+  claim (result > 0) == any each in text { terms.has(each) }
+
+  if text.last() is some(last) {
+    count_any(text[..text.size - 1], terms) + Int(terms.has(last))
+  } else {
+    0
+  }
+}
+
 // Whether each of the records that `before` has is still here, or has been removed.
 pub spec fn Texts.has_kept(self, before: Texts) -> Bool {
   before.record_count() <= @record_count() and every record in 0..before.record_count() {

@@ -153,6 +153,19 @@ pub spec fn Vocabulary.terms_under(self, prefix: Str) -> [u32] {
   range_list(0, min(@size, 1 << 32)).map(term => u32(term)).filter(term => @is_under(term, prefix))
 }
 
+pub proof fn is_under_its_starts(vocabulary: Vocabulary, token: Text, term: u32, prefix: Text) {
+  require vocabulary.is_valid(), vocabulary.term_of(token) == term
+  claim vocabulary.terms_under(prefix).has(term) == token.starts_with(prefix)
+
+  key = key_of(token.bytes)
+  if key != no_key {
+    key_spells(token.bytes)
+    prove is_key_under(key, prefix.bytes) == token.starts_with(prefix)
+  }
+
+  prove vocabulary.is_under(term, prefix) == token.starts_with(prefix)
+}
+
 // This reads the whole table. That takes about a millisecond for 300,000 tokens, where keeping them
 // in order would cost every put some time and every token some memory.
 pub fn Vocabulary.find_under(self, prefix: Str) -> List<u32> {
@@ -160,23 +173,50 @@ pub fn Vocabulary.find_under(self, prefix: Str) -> List<u32> {
   claim result == @terms_under(prefix)
 
   var is_found = List.filled(@size, false)
-  for slot in @slots {
+  for at, slot in @slots {
+    invariant @are_under(is_found, prefix)
+    invariant every each in @slots[..at] { is_noted(is_found, each.key(), each.term, prefix) }
+
+    prove slot.ends == 0 or @term_for(slot.key()) == slot.term
     if slot.key().starts_with(prefix.bytes) { is_found[slot.term] = true }
   }
 
   for key, term in @crowded {
+    invariant @are_under(is_found, prefix)
+    invariant every each in @slots { is_noted(is_found, each.key(), each.term, prefix) }
+    invariant every each, number in @crowded {
+      _rest.has(each) or is_noted(is_found, each, number, prefix)
+    }
+
+    prove @term_for(key) == term
     if key.starts_with(prefix.bytes) { is_found[term] = true }
   }
 
+  prove @has_noted_keys(is_found, prefix)
   for token, term in @long {
+    invariant @are_under(is_found, prefix) and @has_noted_keys(is_found, prefix)
+    invariant every each, number in @long {
+      _rest.has(each) or not each.starts_with(prefix) or is_found.get(number) == true
+    }
+
     if token.starts_with(prefix) { is_found[term] = true }
+  }
+
+  prove every term: u32 {
+    (is_found.get(term) == true) == (term < @size and @is_under(term, prefix))
   }
 
   var terms = List<u32>()
   for term, flag in is_found {
+    invariant is_rising(terms)
+    invariant every each: u32 {
+      terms.has(each) == (each < term and is_found.get(each) == true)
+    }
+
     if flag { terms.push(u32(term)) }
   }
 
+  proof rising.same_members(terms, @terms_under(prefix))
   terms
 }
 

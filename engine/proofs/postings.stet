@@ -424,6 +424,17 @@ pub proof fn list_is_for(list: PostingList, texts: Texts, term: Int, end: Int) {
   }
 }
 
+pub proof fn list_is_for_any(list: PostingList, texts: Texts, terms: [u32], end: Int) {
+  require list.is_list_for_any(texts, terms, end)
+  claim list.is_summarized(record => texts.live_length(record)) and end <= texts.record_count()
+  claim every record: Int {
+    list.count_of(record)
+      == if 0 <= record < end { count_any(texts.text(record), terms) } else { 0 }
+  }
+
+  claim list.size > 0 or every record: Int { list.count_of(record) == 0 }
+}
+
 pub proof fn lengths_agree(list: PostingList, texts: Texts) {
   require list.is_summarized(record => texts.live_length(record))
   claim list.is_summarized(record => texts.length(record))

@@ -56,6 +56,12 @@ proof fn endings_are_missing(phrase: Phrase, merged: PostingList, corpus: Corpus
   require 0 <= field < corpus.fields.size, not phrase.endings.is_empty(), merged.size == 0
   require merged.is_list_for_any(corpus.fields[field], phrase.endings, corpus.posted_count)
   claim is_missing(phrase, corpus, field)
+
+  postings.list_is_for_any(merged, corpus.fields[field], phrase.endings, corpus.posted_count)
+  prove every record in 0..corpus.posted_count { phrase.count(corpus, field, record) == 0 } by {
+    prove merged.count_of(record) == 0
+    texts.occurs_with_ending(corpus.fields[field].text(record), phrase.terms, phrase.endings)
+  }
 }
 
 spec fn are_fresh(matchers: [Matcher], corpus: Corpus) -> Bool {

@@ -346,3 +346,34 @@ proof fn occurs_before(text: [u32], phrase: [u32], offset: Int, end: Int, ending
 
   if end > 0 { occurs_before(text, phrase, offset, end - 1, endings) }
 }
+
+// Nor does it occur more often than its endings, and with no other terms it occurs as often.
+pub proof fn occurs_with_ending(text: [u32], phrase: [u32], endings: [u32]) {
+  require not endings.is_empty()
+  claim occurrences_in(text, phrase, endings) <= count_any(text, endings)
+  claim phrase.size > 0 or occurrences_in(text, phrase, endings) == count_any(text, endings)
+
+  ends_before(text, phrase, endings, text.size)
+}
+
+proof fn ends_before(text: [u32], phrase: [u32], endings: [u32], end: Int) {
+  require not endings.is_empty(), 0 <= end <= text.size
+
+  spec found = range_list(0, end).count(at => is_match_at(text, at, phrase, endings))
+
+  decreases end
+
+  claim found <= count_any(text[..min(end + phrase.size, text.size)], endings)
+  claim phrase.size > 0 or found == count_any(text[..end], endings)
+
+  if end > 0 { ends_before(text, phrase, endings, end - 1) }
+}
+
+pub proof fn one_more_is_counted(text: [u32], terms: [u32], at: Int) {
+  require is_rising(terms), 0 <= at < terms.size
+  decreases text.size
+  claim count_any(text, terms[..at + 1])
+    == count_any(text, terms[..at]) + count_term(text, terms[at])
+
+  if text.size > 0 { one_more_is_counted(text[..text.size - 1], terms, at) }
+}

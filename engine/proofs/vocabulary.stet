@@ -20,6 +20,18 @@ proof fn keys_differ(a: [u8], b: [u8]) {
   }
 }
 
+proof fn key_spells(token: [u8]) {
+  require 1 <= token.size <= longest_short
+
+  spec key = key_of(token)
+  claim key.size() == token.size and every at, byte in token { key.byte(at) == byte }
+
+  prove key.size() == token.size
+  prove every at in 0..longest_short { at >= token.size or key.byte(at) == token[at] } by {
+    cases token.size
+  }
+}
+
 spec fn is_key_under(key: Key, prefix: [u8]) -> Bool {
   max(prefix.size, 1) <= key.size() <= longest_short
     and every at, byte in prefix { key.byte(at) == byte }
@@ -28,6 +40,21 @@ spec fn is_key_under(key: Key, prefix: [u8]) -> Bool {
 spec fn Vocabulary.is_under(self, term: u32, prefix: Str) -> Bool {
   (any key: Key { @term_for(key) == term and is_key_under(key, prefix.bytes) })
     or any token: Text { @long.get(token) == term and token.starts_with(prefix) }
+}
+
+// Whether there's a flag for each term, which is set only if its token starts with the prefix.
+spec fn Vocabulary.are_under(self, flags: [Bool], prefix: Str) -> Bool {
+  flags.size == @size and every term: u32 { flags.get(term) != true or @is_under(term, prefix) }
+}
+
+spec fn is_noted(flags: [Bool], key: Key, term: u32, prefix: Str) -> Bool {
+  not is_key_under(key, prefix.bytes) or flags.get(term) == true
+}
+
+spec fn Vocabulary.has_noted_keys(self, flags: [Bool], prefix: Str) -> Bool {
+  every key: Key {
+    if @term_for(key) is some(term) { is_noted(flags, key, term, prefix) }
+  }
 }
 
 // Whether a lookup would pass over the slots from the key's first to just before `end`.

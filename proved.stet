@@ -186,8 +186,6 @@ pub proof fn a_prefix_is_one_word(
     folding_keeps_scores(all, as_word, prefix, record, folded, record.size)
     prove every field, text in record {
       occurrences(text, start, text.size) == occurrences(folded[field], word, text.size)
-    } by {
-      folding_keeps_counts(text, folded[field], prefix, text.size)
     }
   }
 }
@@ -212,12 +210,6 @@ proof fn folding_keeps_scorers(all: Collection, as_word: Collection, prefix: Tex
     has_prefix(record, prefix) == has_token(as_word.records[at], prefix)
   }
 
-  prove all.records.count(record => has_prefix(record, prefix))
-    == as_word.records.count(record => has_token(record, prefix))
-  prove identical(
-    all.rarity_of(Clause { tokens: [], prefix }),
-    as_word.rarity_of(Clause { tokens: [prefix] }),
-  )
   prove all.records.sum(record => meaning.length_of(record, field))
     == as_word.records.sum(record => meaning.length_of(record, field))
 }

@@ -49,9 +49,7 @@ pub fn Completions.of(corpus: Corpus, prefix: Str) -> Completions {
 
     counts = counts_in(corpus, terms, field)
     mark_holders(counts, texts, edit is_holder)
-    merged = PostingList.of_counts(counts, texts)
-    prove merged.is_list_for_any(texts, terms, corpus.posted_count)
-    lists.push(merged)
+    lists.push(PostingList.of_counts(counts, texts))
   }
 
   matches = recent.matches_of(corpus, [], terms)
@@ -133,6 +131,7 @@ fn counts_in(corpus: Corpus, terms: [u32], field: Size) -> List<u32> {
 
   var counts = List<u32>(), scratch = List<Posting>()
   for at, term in terms {
+    // The terms so far have been counted as the texts have them, in removed records too.
     invariant are_counts(counts, corpus.fields[field], terms[..at], corpus.posted_count)
 
     corpus.prefetch_lists(terms[at..], field)

@@ -125,7 +125,7 @@ pub proof fn term_is_under(corpus: Corpus, token: Text, term: u32, prefix: Text)
   require corpus.term(token) == term
   claim corpus.terms_under(prefix).has(term) == token.starts_with(prefix)
 
-  vocabulary.is_under_its_starts(corpus.vocabulary, token, term, prefix)
+  vocabulary.term_is_under(corpus.vocabulary, token, term, prefix)
 }
 
 pub fn Corpus.new(field_count: Size) -> Corpus {

@@ -76,7 +76,6 @@ proof fn prefix_is_held(corpus: Corpus, record: Int, content: [List<Text>], pref
   spec endings = corpus.terms_under(prefix)
   claim has_prefix(content, prefix) == holds_any(corpus, record, endings)
 
-  fields_are_spelled(corpus, record, content)
   prove every field, text in content {
     every at, each in text {
       each.starts_with(prefix) == endings.has(corpus.fields[field].text(record)[at])
@@ -95,7 +94,6 @@ proof fn prefix_holders_agree(corpus: Corpus, all: Collection, prefix: Text, end
 
   if end > 0 {
     prefix_holders_agree(corpus, all, prefix, end - 1)
-    rank_steps(corpus, end - 1)
     if corpus.is_present[end - 1] {
       prefix_is_held(corpus, end - 1, all.records[corpus.rank_of(end - 1)], prefix)
     }
@@ -195,8 +193,6 @@ proof fn occurrences_agree(
     if clause.prefix is some(prefix) and start + tokens.size < text.size {
       term_is_under(corpus, text[start + tokens.size], terms[start + tokens.size], prefix)
     }
-
-    prove is_match_at(terms, start, phrase.terms, phrase.endings) == occurs_at(text, start, clause)
   }
 }
 
@@ -227,8 +223,6 @@ proof fn counts_agree(
   if not phrase.is_empty() {
     terms = corpus.fields[field].text(record)
     occurrences_agree(corpus, terms, content[field], phrase, clause, terms.size)
-  } else {
-    prove not has_phrase(content, clause)
   }
 }
 

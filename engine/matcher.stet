@@ -133,7 +133,6 @@ pub fn Matcher.of_phrase(
     if at < phrase.size { list_leads(list, column, at) } else { merged_list_leads(list, column) }
   }
 
-  proof if phrase.is_empty() { merged_list_leads(lists[0], column) }
   var followers = List<read PostingList>(), seen = Set<u32>()
   for at, list in lists {
     invariant every follower in followers {

@@ -404,14 +404,9 @@ pub fn PostingList.of_counts(counts: [u32], texts: Texts) -> PostingList {
       each.record < record and 1 <= each.count == counts[each.record]
     }
 
-    invariant every earlier in 0..record {
-      counts[earlier] == 0 or any each in postings { each.record == earlier }
-    }
-
     if count > 0 { postings.push(Posting { record: u32(record), count }) }
   }
 
-  prove every record in 0..no_record { count_in(postings, record) == (counts.get(record) else 0) }
   PostingList.of(postings, record => texts.length(record))
 }
 
@@ -425,7 +420,6 @@ pub fn PostingList.add_counts(self, edit counts: List<u32>, edit scratch: List<P
   claim every end in old counts.size..=no_record { not @ends_before(end) or counts.size <= end }
 
   @unpack(edit scratch)
-  proof listed_counts(self, scratch)
   last = scratch.last() else return
   counts.grow_to(Int(last.record) + 1, 0)
   spec before = counts

@@ -38,6 +38,4 @@ pub inline fn has(numbers: [u32], target: u32) -> Bool {
 pub proof fn same_members(a: [u32], b: [u32]) {
   require is_rising(a), is_rising(b), every each: u32 { a.has(each) == b.has(each) }
   claim a == b
-
-  same_members_sorted(a, b, (x, y) => x < y)
 }

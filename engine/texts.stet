@@ -348,11 +348,7 @@ fn Texts.count_endings(self, record: u32, endings: [u32]) -> u32 {
 
   (start, stop) = (Int(@starts[record]), Int(@starts[Int(record) + 1]))
   var count: u32 = 0
-  for at in start..stop {
-    invariant count == @count_between(start, at, stop, [], endings)
-
-    count += u32(@has_ending(at, stop, endings))
-  }
+  for at in start..stop { count += u32(@has_ending(at, stop, endings)) }
 
   proof counts_agree_before(self, record, [], stop - start, endings)
   count

@@ -153,17 +153,12 @@ pub spec fn Vocabulary.terms_under(self, prefix: Str) -> [u32] {
   range_list(0, min(@size, 1 << 32)).map(term => u32(term)).filter(term => @is_under(term, prefix))
 }
 
-pub proof fn is_under_its_starts(vocabulary: Vocabulary, token: Text, term: u32, prefix: Text) {
+pub proof fn term_is_under(vocabulary: Vocabulary, token: Text, term: u32, prefix: Text) {
   require vocabulary.is_valid(), vocabulary.term_of(token) == term
   claim vocabulary.terms_under(prefix).has(term) == token.starts_with(prefix)
 
   key = key_of(token.bytes)
-  if key != no_key {
-    key_spells(token.bytes)
-    prove is_key_under(key, prefix.bytes) == token.starts_with(prefix)
-  }
-
-  prove vocabulary.is_under(term, prefix) == token.starts_with(prefix)
+  if key != no_key { key_spells(token.bytes) }
 }
 
 // This reads the whole table. That takes about a millisecond for 300,000 tokens, where keeping them

@@ -26,7 +26,6 @@ proof fn term_is_added(
 
   claim are_counts(after, texts, terms[..at + 1], end)
 
-  postings.list_is_for(list, texts, terms[at], end)
   prove every record in 0..end {
     (after.get(record) else 0) == count_any(texts.text(record), terms[..at + 1])
   } by {

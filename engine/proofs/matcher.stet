@@ -48,7 +48,6 @@ proof fn merged_list_leads(list: PostingList, column: Column) {
   require list.is_list_for_any(column.texts, column.endings, column.is_present.size)
   claim is_lead(list, column) and (column.terms.size > 0 or is_whole(list, column))
 
-  postings.list_is_for_any(list, column.texts, column.endings, column.is_present.size)
   prove every record in 0..column.is_present.size {
     if column.is_present[record] {
       column.count(record) <= list.count_of(record)

@@ -59,7 +59,6 @@ proof fn endings_are_missing(phrase: Phrase, merged: PostingList, corpus: Corpus
 
   postings.list_is_for_any(merged, corpus.fields[field], phrase.endings, corpus.posted_count)
   prove every record in 0..corpus.posted_count { phrase.count(corpus, field, record) == 0 } by {
-    prove merged.count_of(record) == 0
     texts.occurs_with_ending(corpus.fields[field].text(record), phrase.terms, phrase.endings)
   }
 }

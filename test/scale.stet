@@ -37,6 +37,10 @@ fn queries() -> List<(Text, Query)> {
     `"w1 w2"`,
     `"w20 w1 w3"`,
     "+w900 +w2 w7 -w30",
+    "w*",
+    "w12345*",
+    `"w1 w2*"`,
+    "+w90* w7 -w30*",
   ]
 
   named = typed.map(text => ("{text}", Query.parse(text)))

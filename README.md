@@ -1,7 +1,7 @@
 # ranked_search
 An in-memory full-text index over your program's own records, with weighted fields, phrases,
-deletion and BM25 ranking. Searches use block-max WAND to skip what can't reach the top, and return
-exactly what scoring every record would.
+prefixes, deletion and BM25 ranking. Searches use block-max WAND to skip what can't reach the top, and
+return exactly what scoring every record would.
 
 Add it to a project with `stet add DIR local/ranked_search`, where DIR is this folder.
 
@@ -37,12 +37,34 @@ demo/main.stet is a parts catalogue to start from. Build it with `stet build dem
 |-|-|
 | `Query.words("hex bolt")` | Either word, in any field |
 | `Query.phrase("hex bolt")` | Those tokens in a row, within one field |
+| `Query.prefix("hex bol")`, or the part `:prefix("hex bol")` | The same, except that the last token matches any token that begins with it, such as "bol" or "bolts" |
 | `Query { required: [:words("hex bolt")], optional: [:phrase("zinc plated")], excluded: [:words("brass")] }` | Both "hex" and "bolt", and no "brass". The phrase adds to the score |
 | ``Query.parse(`+hex +bolt "zinc plated" -brass`)`` | The same, from a search box. Any text is accepted |
+| ``Query.parse(`hex* -"zinc pla*"`)`` | A word that begins with "hex", and no "zinc" that's followed by one in "pla" |
 
 In a search box, `“`, `”`, `„`, `«` and `»` are quotes too. A phrase that one of them opens ends at the
 next of any of them, or at `"`. One that `"` opens ends only at `"`, so it can have the others inside
 it. Single quotes and apostrophes are text.
+
+A word that ends in `*` is a prefix, and its tokens stay together, as in `M8x1.2*`. So is a phrase
+whose last character other than spaces is `*`. The tokeniser doesn't get that star, and any other star
+is text. A prefix may be as short as one character, and none of the tokens that it matches is left
+out. Tokens are compared just as the tokeniser gave them, so with one that stems, a half-typed word
+may be longer than the stem that it's meant to find.
+
+## Search as you type
+Call `Query.parse_unfinished` at each key. With the mail above:
+
+```stet
+for typed in ["a", "at", "att"] {
+  hits = mail.search(Query.parse_unfinished(typed), 10, simple_tokens)
+  Console.print("{hits.map(hit => hit.id)}")  // Prints [3, 1, 2], and then [1] twice.
+}
+```
+It differs from `Query.parse` only in a last word or unclosed phrase that has no space after it. That
+part is a prefix, and keeps its sign. It's also an optional phrase, so `m8` puts M8 above M80. If it's
+excluded or ends in a star, it's read in the ordinary way, so typing `-draft` doesn't first hide every
+record with a word in "d".
 
 ## Tokenisers
 A tokeniser is any function or closure from a `Str` to a `List<Text>`. Give one index the same one on
@@ -55,13 +77,16 @@ word joiners (U+2060) or U+FEFF. A zero-width space (U+200B) or non-joiner (U+20
 tokeniser of your own gets the text with all of these in it.
 
 ## Scores
-Each required or optional word or phrase adds this for each field that has it, with k1 = 1.2 and
-b = 0.75:
+Each required or optional word, phrase or prefix adds this for each field that has it, with k1 = 1.2
+and b = 0.75:
 
     weight × idf × count × (k1 + 1) / (count + k1 × (1 - b + b × length / average length))
 
 A word's idf is ln(1 + (N - n + 0.5) / (n + 0.5)), where n of the N records have it in any field. A
 phrase's is the sum of its words'. A field's average length is over all N records.
+
+For a prefix, all the tokens that begin with its last one are one word, so n counts the records that
+have any of them. Its count is the number of places where it matches.
 
 ## Speed
 bench/mail.stet puts 200,000 messages of about 135 words, and then runs 20,000 searches while it
@@ -106,12 +131,40 @@ took about 7 s to build, with the making of its text, and 0.5 s to compact.
 
 bench/odd.stet times other shapes of collection. Build either benchmark as you would the demo.
 
+### What prefixes cost
+Puts and the index's memory cost nothing more, since nothing is stored for prefixes. The search does
+the work, and it's the same straight after a put or a deletion. test/typing.stet times the top 10 on
+the mailbox above, which has 300,000 different words. These are from a machine on which bench/mail.stet
+took 6 s, and where a search now and then took twice as long as the slowest here.
+
+| Text that's being typed | Usually | Slowest of 50 |
+|-|-:|-:|
+| One letter | 18 ms | 32 ms |
+| Two or three letters | 4 ms | 30 ms |
+| The start of a rare word | 2.5 ms | 4 ms |
+| One letter after other words, or in a phrase | 20 ms | 45 ms |
+
+- Each different prefix reads all of the index's different tokens, which takes 1 to 2 ms for 300,000,
+  and makes a pass over the records for each field that has one of its words. A rare prefix took 15 ms
+  with a million records, or with two million long tokens.
+- It then reads every posting of the tokens that it matches, at about 8 ns each, however few results
+  are wanted. One that matched every token of test/scale.stet's million records took 0.8 s.
+- Until it returns, a search holds up to about 4 bytes for each record that has each prefix in each
+  field, and 12 for every record while it merges one.
+- So a query of 1,000 different prefixes takes 2.5 s on the mailbox. If strangers type the queries,
+  limit their size.
+- A phrase that has its first word more than eight times is slower to match, prefix or not. Ten of the
+  mailbox's commonest word and then one letter took up to 150 ms.
+
 ## How a search works
 It goes through the records in order, in engine/wand.stet. The lists' ceilings give WAND's pivot, and
 the blocks' bounds say whether the stretch of records from there could beat the worst result so far.
 A stretch that could is scored together, a list at a time and not a record at a time, and a record is
 dropped once its bounds fall short. That uses 32-bit estimates with a margin for their rounding. Only
 the records that remain get true scores.
+
+A prefix's tokens first have their lists merged into one for each field, in engine/completions.stet,
+and the search then treats that as a word's.
 
 Claims are beside the code that they're about, and the longer arguments are in engine/proofs/.
 
@@ -127,10 +180,17 @@ rounded floats, so it includes these:
 - The 32-bit estimates, with their margins and cutoffs, never drop a record that belongs in the top.
 - A phrase matches just where its tokens are consecutive within one field, both in records that have
   their postings and in those that are waiting for them.
+- A prefix matches every token that begins with its last one, and no other, whether it's required,
+  optional or excluded.
+
+**A prefix of one token is one word.** Searched for by itself, it finds the same records with the same
+scores as a word would, if every token that begins with it were that word. proved.stet draws that
+conclusion.
 
 **What was deleted or replaced leaves no trace.** Two indexes with the same weights and the same
 records in the same order give the same answers, whatever else either has been through. So compaction
-changes no answer. proved.stet draws that conclusion.
+changes no answer, and words that only deleted or replaced records had change nothing for a prefix.
+proved.stet draws that conclusion too.
 
 **Each change does just what it says.**
 - `new` accepts just the weights that are finite and not negative.
@@ -145,8 +205,8 @@ its present records, with each record counting as one more. After `compact` they
 ### Where the proofs stop
 - They're about calls that return. That no call panics or runs forever is only tested. List accesses
   and arithmetic that aren't proved safe are checked at run time, and so is a scorer's range.
-- They start from tokens. Parsing a query, and turning its parts into a list of phrases without
-  repeats, are only tested, and so is `simple_tokens`.
+- They start from tokens. Parsing a query, finished or not, and turning its parts into a list of
+  phrases and prefixes without repeats, are only tested, and so is `simple_tokens`.
 - engine/meaning.stet takes the formula for one word in one field from engine/bm25.stet, as the search
   does. Which counts, lengths and statistics go into it is proved. That it's the formula above is only
   tested.
@@ -161,9 +221,10 @@ its present records, with each record counting as one more. After `compact` they
 ## What's only tested
 Besides what's named just above:
 - That a search does skip records, that bounds are tight, and that it's fast. A search that skipped
-  nothing would meet every claim. test/long_queries.stet times long phrases, and queries of many parts.
+  nothing would meet every claim. test/long_queries.stet times long phrases, and queries of many parts,
+  and test/typing.stet times prefixes.
 - That a phrase means the same in any quotes, and that the four invisible characters change no token.
   Both are tried on drawn texts, and on very long ones in test/long_texts.stet.
 - The whole library at once, from a query's text to its hits. It's compared to the last bit with a
-  plain model (tests/model.tests), through ties, phrases, extreme weights, shifting statistics, records
-  whose postings are waiting and searches that are split among cores.
+  plain model (tests/model.tests), through ties, phrases, prefixes, extreme weights, shifting
+  statistics, records whose postings are waiting and searches that are split among cores.

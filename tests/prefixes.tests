@@ -108,3 +108,14 @@ test "tokens are compared just as the tokeniser gave them" {
   expect shown(index.search(Query.parse("C+*"), 10, split_at_spaces)) == ["1 0.6931"]
   expect shown(index.search(Query.parse("c*"), 10, split_at_spaces)) == ["2 0.6931"]
 }
+
+test "the README's search narrows as it's typed" {
+  var mail = Index<Int>.new([3.0, 1.0])
+  mail.put(1, ["Annual report", "The budget is attached."], simple_tokens)
+  mail.put(2, ["Lunch?", "After the annual report is out."], simple_tokens)
+  mail.put(3, ["Annual report", "A draft, so far."], simple_tokens)
+  for (typed, ids) in [("a", "[3, 1, 2]"), ("at", "[1]"), ("att", "[1]")] {
+    hits = mail.search(Query.parse_unfinished(typed), 10, simple_tokens)
+    expect "{hits.map(hit => hit.id)}" == ids
+  }
+}

@@ -1,16 +1,17 @@
 # Notes
 
 ## Open questions about the spec
-- Is it all right that a program which has its own `match` on a `Part`, with no `else`, needs an arm
-  for `:prefix` before it builds again? The ticket makes a prefix a third kind of part, and also says
-  that today's programs work as before. Those that only build, parse and run queries do.
+- Among suggestions that tie, should a word keep the place that a deleted or replaced record gave it?
+  The ticket puts first "the word that came into the index first", but by rule 3 such a record counts
+  as never added. Rule 3 is kept, so if M8's first record is replaced, M8 may move after M10 and M12.
 
 ## Rules that must always hold
 1. A search gives me the same top results as scoring every record would, with the same scores and
    the same order among ties. That holds with prefixes anywhere in my query.
 2. A good record is never skipped, however much the collection has changed since I added it.
 3. Once I've deleted or replaced a record, searches answer as though it had never been added. Words
-   that only such records had change nothing in a prefix's answer.
+   that only such records had change nothing in a prefix's answer. Suggestions answer that way too,
+   in their words, their numbers and their order.
 4. A phrase matches only consecutive tokens within one field.
 5. A call that's refused leaves my index as it was.
 6. An index whose records keep changing doesn't keep growing, however long their words are.
@@ -20,10 +21,16 @@
    my records changes no result and no score.
 9. A search for a prefix of one token gives exactly the results and scores that a word would, if every
    token in my records that begins with it were that word. None of those tokens is left out.
+10. The number beside a suggestion is exactly how many of my records have that word.
+11. A shorter list of suggestions is always the start of a longer one.
 
 ## Other rules
 - Among ties the record that was put earlier comes first, and a replaced record counts as put when it
   was replaced.
+- Among suggestions that tie, the first is the one that's met first when the present records are read
+  in that order, with each one's fields in order and each field from start to end.
+- Asking for suggestions calls the tokeniser even with a limit of 0 or no records, so its failure
+  passes through then too.
 - Fields are scored apart, and their weighted scores are added.
 - Queries have no size limit.
 - The estimate that decides on compaction may be rough. README.md gives its limit.
@@ -43,7 +50,8 @@
 - Only the last star of `hex**` makes the prefix, and the tokeniser gets the other. It gets no spaces
   that follow a phrase's star. A star after a closing quote is a word of its own.
 - A prefix's last token is the last that the tokeniser returns, so with `simple_tokens` `hex-*` and
-  `"hex *"` mean `hex*`. If a tokeniser returns an empty last token, every token begins with that.
+  `"hex *"` mean `hex*`. If a tokeniser returns an empty last token, every token begins with that, for
+  suggestions too.
 - In text that's still being typed, a word that follows a closing quote with no space between is the
   last word. An unclosed phrase that ends in a space is read in the ordinary way.
 - A field of weight 0 matches, and adds nothing, so a record can be found with a score of 0. The field

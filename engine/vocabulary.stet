@@ -50,6 +50,10 @@ inline fn Key.byte(self, at: Size) -> u8 {
   u8.wrap(@middle >> (8 * place))
 }
 
+fn Key.token(self) -> Text {
+  List.filled_by(@size(), at => @byte(at)).into_text() else panic("a key is made from a token")
+}
+
 inline fn Key.starts_with(self, prefix: [u8]) -> Bool {
   claim result == is_key_under(self, prefix)
 
@@ -213,6 +217,27 @@ pub fn Vocabulary.find_under(self, prefix: Str) -> List<u32> {
 
   proof rising.same_members(terms, @terms_under(prefix))
   terms
+}
+
+// Returns each term's token. Nothing leads from a term to its slot, so this reads the whole table.
+pub fn Vocabulary.tokens_of(self, terms: [u32]) -> List<Text> {
+  if terms.is_empty() { return [] }
+  var is_wanted = List.filled(@size, false), tokens = Map<u32, Text>()
+  for term in terms { is_wanted[term] = true }
+  for slot in @slots {
+    // Whether a slot is empty can't be predicted, so it has no branch of its own.
+    if is_wanted[slot.term] & (slot.ends != 0) { tokens[slot.term] = slot.key().token() }
+  }
+
+  for key, term in @crowded {
+    if is_wanted[term] { tokens[term] = key.token() }
+  }
+
+  for token, term in @long {
+    if is_wanted[term] { tokens[term] = token }
+  }
+
+  terms.map(term => tokens.get(term) else panic("every term has a token"))
 }
 
 // What a term adds to `long_bytes`, which is 0 if its token is short.

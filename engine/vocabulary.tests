@@ -18,6 +18,11 @@ fn compare(vocabulary: Vocabulary, plain: Map<Text, Bool>, tokens: [Text]) {
   expect vocabulary.long_bytes == sizes.sum()
   for term, size in sizes { expect vocabulary.long_bytes_of(u32(term)) == size }
   compare_prefixes(vocabulary, plain.keys(), tokens)
+
+  terms = List.filled_by(plain.size, term => u32(term))
+  for some_terms in [terms, terms.reversed().filter(term => term % 3 == 1), []] {
+    expect vocabulary.tokens_of(some_terms) == some_terms.map(term => "{plain.key_at(term)}")
+  }
 }
 
 // Tries each beginning of each token, from none of it to all of it.

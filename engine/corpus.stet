@@ -156,6 +156,15 @@ pub fn Corpus.find_under(self, prefix: Str) -> List<u32> {
   @vocabulary.find_under(prefix)
 }
 
+pub fn Corpus.tokens_of(self, terms: [u32]) -> List<Text> { @vocabulary.tokens_of(terms) }
+
+// A record's terms, one field after another.
+pub fn Corpus.terms_of(self, record: u32) -> List<u32> {
+  var terms = List<u32>()
+  for texts in @fields { texts.push_terms_where(record, _ => true, edit terms) }
+  terms
+}
+
 // This and `list` leave out the recent records.
 pub fn Corpus.records_with(self, term: u32) -> u32 {
   claim result == count_holders(@fields, term, 0, @posted_count)

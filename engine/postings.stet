@@ -633,6 +633,16 @@ pub fn PostingList.find(self, start: Size, record: Int) -> Size {
   low
 }
 
+// Returns the first record that has a posting and is present, or else no_record.
+pub fn PostingList.first_present(self, is_present: [Bool]) -> Int {
+  for place in 0..@place_count() {
+    record = @record_at(place)
+    if is_present.get(record) == true and (not @is_dense() or @bytes[place] != 0) { return record }
+  }
+
+  no_record
+}
+
 // Returns the number of blocks if the record would be in the tail.
 pub fn PostingList.find_block(self, first: Size, record: Int) -> Size {
   claim result <= @block_count()

@@ -72,6 +72,16 @@ test "find gives the first posting at or after a record" {
   }
 }
 
+test "first_present passes over removed records and empty places" {
+  (size, gap) = (each(0, 1, 200, 700), each(3, 17))
+  list = pushed(spaced(size, gap))
+  for removed in 0..=gap * size by 7 {
+    is_present = List.filled_by(gap * size, record => record >= removed)
+    first = removed.round_up(gap)
+    expect list.first_present(is_present) == if first < gap * size { first } else { no_record }
+  }
+}
+
 fn best_score(postings: [Posting], scorer: Scorer) -> F64 {
   present = postings.filter(posting => length_of(posting.record) > 0)
   present.map(posting => scorer.score(posting.count, length_of(posting.record))).max() else 0.0

@@ -14,10 +14,12 @@ import ./engine/meaning { Collection }
 import ./engine/ranks { are_best }
 import ./engine/query as queries
 import ./engine/search
+import ./engine/suggestions
 import ./engine/tokens
 
 pub type Query = queries.Query
 pub type Part = queries.Part
+pub type Suggestion = suggestions.Suggestion
 
 pub data Hit<Id> { id: Id, score: F64 }
 
@@ -332,6 +334,19 @@ fn Index.search_clauses(self, clauses: queries.Clauses, limit: Size) -> List<Hit
   }
 
   hits
+}
+
+// Returns up to `limit` of the words that begin with the text's last token. The word that the most
+// records have comes first, and among equals, the one that's met first when the records are read in
+// the order that they were put. Signs, quotes and stars are left to the tokeniser.
+pub fn Index.suggest<Id: Key + Copy + Owned, E>(
+  self,
+  text: Str,
+  limit: Size,
+  tokenize: fn(Str) -> List<Text> fails E,
+) -> List<Suggestion> fails E {
+  prefix = tokenize(text).last() else return []
+  suggestions.suggest(@corpus, prefix, limit)
 }
 
 // A simple tokeniser. A token is a run of letters and digits in any script, with its case folded.

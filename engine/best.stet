@@ -241,7 +241,7 @@ pub spec fn has_all(list: [Scored], others: [Scored]) -> Bool {
 }
 
 // This is quickselect, with no branch on a comparison. The highest is number 1.
-fn nth_highest<T: Ordered + Plain>(take numbers: List<T>, n: Int) -> T {
+pub fn nth_highest<T: Ordered + Plain>(take numbers: List<T>, n: Int) -> T {
   require 1 <= n <= numbers.size
   proved require every number in numbers { number <= number }  // None is NaN.
   claim numbers.count(number => number >= result) >= n

@@ -26,6 +26,14 @@ fn Pair.compare(self, query: Query) {
   }
 }
 
+fn Pair.compare_suggestions(self, text: Str) {
+  all = @model.suggest(text)
+  for limit in [0, 1, 2, 5, 20, all.size / 2, all.size + 1] {
+    suggestions = @index.suggest(text, limit, split_at_spaces)
+    expect suggestions.map(each => (each.word, Int(each.count))) == all.first_items(limit)
+  }
+}
+
 // Compares the query, and then one in which about half of its parts have become prefixes.
 fn Pair.compare_with_prefixes(self, query: Query, seed: Int) {
   @compare(query)
@@ -96,6 +104,7 @@ test "any few steps give the model's answers" (first: Weight, second: Weight, st
     pair.compare(Query.words("a b ab"))
     pair.compare(Query { optional: [:phrase("a b"), :phrase("a a")] })
     pair.compare(Query { optional: [:prefix("a"), :prefix("a a")] })
+    pair.compare_suggestions("a")
   }
 }
 
@@ -154,6 +163,8 @@ test "a collection whose statistics keep shifting gives the model's answers" (se
     for round in 0..10 {
       pair.compare_with_prefixes(random_query(edit rng, vocabulary), seed + 10 * era + round)
     }
+
+    pair.compare_suggestions("w")
   }
 }
 
@@ -176,6 +187,7 @@ test "a removed record leaves no trace in any answer" (
 
   query = wanted.query()
   expect with_all.search(query, 3, split_at_spaces) == never_added.search(query, 3, split_at_spaces)
+  expect with_all.suggest("a", 3, split_at_spaces) == never_added.suggest("a", 3, split_at_spaces)
 }
 
 // Nor does this. The words "a" and "ab" are the two that begin with "a".
@@ -231,6 +243,7 @@ test "thousands of records like mail give the model's answers" {
     }
 
     pair.compare_with_prefixes(query, round)
+    pair.compare_suggestions("w{1 + round}")
   }
 }
 
@@ -263,4 +276,41 @@ test "records that were just put give the model's answers" (
   pair.compare(wanted.query())
   pair.compare(Query.words("a b ab"))
   pair.compare(Query { optional: [:prefix("a"), :prefix("b a")] })
+  pair.compare_suggestions("b a")
+}
+
+// Most of the words are in few records, so they tie, and their first records keep being removed.
+test "suggestions that tie stay in the model's order through any changes" (seed: u32) {
+  set_time_limit(120s)
+  var rng = random.new(seed), pair = Pair.new([1.0, 0.0, 1.0])
+  pair.put(-1, ["x ".repeat(rng.below(2000)), "", ""])  // A long one keeps others waiting.
+  for _ in 0..60 {
+    id = rng.below(12)
+    match rng.below(10) {
+      0 => pair.index.compact()
+      1 | 2 => pair.remove(id)
+      else => pair.put(id, List.filled_by(3, _ => random_text(edit rng, rng.below(4), 40)))
+    }
+
+    pair.compare_suggestions("w")
+  }
+}
+
+// This uses no model. A search for the word says how many records have it.
+test "a suggestion's number is how many records it finds, whatever the limit" (
+  records: List<(Id, List<Word>, List<Word>)>,
+) {
+  var index = Index<Int>.new([1.0, 0.0])
+  for (id, title, body) in records {
+    index.put(id, [text_of(title), text_of(body)], split_at_spaces)
+  }
+
+  all = index.suggest("a", 10, split_at_spaces)
+  for limit in 0..3 {
+    expect index.suggest("a", limit, split_at_spaces) == all.first_items(limit)
+  }
+
+  for each in all {
+    expect index.search(Query.words(each.word), 10, split_at_spaces).size == each.count
+  }
 }

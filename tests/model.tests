@@ -58,6 +58,21 @@ pub fn Model.search(self, query: Query) -> List<(Int, F64)> {
   hits.sorted_by(((_, score)) => -score)
 }
 
+// Returns every word that begins with the text's last, with its number of records, best first.
+pub fn Model.suggest(self, text: Str) -> List<(Text, Int)> {
+  start = split_at_spaces(text).last() else return []
+  var counts = Map<Text, Int>()  // In the order that the words are met.
+  for row in @rows {
+    for word in Set.of(
+      row.fields.flat_map(words => words.filter(each => each.starts_with(start)))
+    ) {
+      counts.increment(word)
+    }
+  }
+
+  counts.map((word, count) => (word, count)).sorted_by(((_, count)) => -count)
+}
+
 fn Model.average_length(self, field: Int) -> F64 {
   F64(@rows.sum(row => Int(row.fields[field].size))) / F64(@rows.size)
 }

@@ -156,13 +156,42 @@ pub fn Corpus.find_under(self, prefix: Str) -> List<u32> {
   @vocabulary.find_under(prefix)
 }
 
-pub fn Corpus.tokens_of(self, terms: [u32]) -> List<Text> { @vocabulary.tokens_of(terms) }
+pub fn Corpus.tokens_of(self, terms: [u32]) -> List<Text> {
+  claim result.size == terms.size and every at, term in terms {
+    every token: Text { @term(token) != term or token == result[at] }
+  }
+
+  @vocabulary.tokens_of(terms)
+}
 
 // A record's terms, one field after another.
 pub fn Corpus.terms_of(self, record: u32) -> List<u32> {
+  proved require record < @is_present.size
+  claim result == @terms_before(record, @fields.size)
+
   var terms = List<u32>()
-  for texts in @fields { texts.push_terms_where(record, _ => true, edit terms) }
+  for field, texts in @fields {
+    invariant terms == @terms_before(record, field)
+
+    texts.push_terms_where(record, _ => true, edit terms)
+  }
+
   terms
+}
+
+// The same for its first few fields.
+pub spec fn Corpus.terms_before(self, record: Int, end: Int) -> [u32] {
+  require 0 <= record < @is_present.size, 0 <= end <= @fields.size
+  decreases end
+  claim every term: u32 {
+    result.has(term) == any field in 0..end { @fields[field].frequency(record, term) > 0 }
+  }
+
+  if end == 0 {
+    []
+  } else {
+    @terms_before(record, end - 1) + @fields[end - 1].text(record)
+  }
 }
 
 // This and `list` leave out the recent records.

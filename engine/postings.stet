@@ -635,7 +635,15 @@ pub fn PostingList.find(self, start: Size, record: Int) -> Size {
 
 // Returns the first record that has a posting and is present, or else no_record.
 pub fn PostingList.first_present(self, is_present: [Bool]) -> Int {
+  claim result == no_record or (is_present.get(result) == true and @count_of(result) > 0)
+  claim 0 <= result <= no_record
+    and every record in 0..result { is_present.get(record) != true or @count_of(record) == 0 }
+
   for place in 0..@place_count() {
+    invariant every earlier in 0..place {
+      @count_at(earlier) == 0 or is_present.get(@record_of(earlier)) != true
+    }
+
     record = @record_at(place)
     if is_present.get(record) == true and (not @is_dense() or @bytes[place] != 0) { return record }
   }

@@ -51,6 +51,12 @@ inline fn Key.byte(self, at: Size) -> u8 {
 }
 
 fn Key.token(self) -> Text {
+  claim every token: Text {
+    if self != no_key and key_of(token.bytes) == self { result == token }
+  } by {
+    if self != no_key and key_of(token.bytes) == self { key_spells(token.bytes) }
+  }
+
   List.filled_by(@size(), at => @byte(at)).into_text() else panic("a key is made from a token")
 }
 
@@ -219,21 +225,38 @@ pub fn Vocabulary.find_under(self, prefix: Str) -> List<u32> {
   terms
 }
 
+// Whether no token but this one has the term.
+pub spec fn Vocabulary.is_token_of(self, token: Text, term: u32) -> Bool {
+  every other: Text { @term_of(other) != term or other == token }
+}
+
 // Returns each term's token. Nothing leads from a term to its slot, so this reads the whole table.
 pub fn Vocabulary.tokens_of(self, terms: [u32]) -> List<Text> {
+  proved require @is_valid()
+  claim result.size == terms.size and every at, term in terms { @is_token_of(result[at], term) }
+
   if terms.is_empty() { return [] }
   var is_wanted = List.filled(@size, false), tokens = Map<u32, Text>()
   for term in terms { is_wanted[term] = true }
   for slot in @slots {
+    invariant @are_tokens(tokens)
+
+    prove slot.ends == 0 or @term_for(slot.key()) == slot.term
+
     // Whether a slot is empty can't be predicted, so it has no branch of its own.
     if is_wanted[slot.term] & (slot.ends != 0) { tokens[slot.term] = slot.key().token() }
   }
 
   for key, term in @crowded {
+    invariant @are_tokens(tokens)
+
+    prove @term_for(key) == term
     if is_wanted[term] { tokens[term] = key.token() }
   }
 
   for token, term in @long {
+    invariant @are_tokens(tokens)
+
     if is_wanted[term] { tokens[term] = token }
   }
 

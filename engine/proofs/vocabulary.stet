@@ -114,6 +114,10 @@ spec fn Vocabulary.are_keys(self, keys: [Key]) -> Bool {
   }
 }
 
+spec fn Vocabulary.are_tokens(self, tokens: Map<u32, Text>) -> Bool {
+  every term, token in tokens { @is_token_of(token, term) }
+}
+
 spec fn have_keys(lookups: [Lookup], tokens: [Text]) -> Bool {
   lookups.size == tokens.size and every at, lookup in lookups {
     key_of(tokens[at].bytes) == Key { middle: lookup.middle, ends: lookup.ends }

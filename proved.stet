@@ -3,7 +3,7 @@
 import ./engine/meaning { Collection, has_prefix, has_token, occurrences }
 import ./engine/query { Clause, Clauses }
 import ./engine/ranks
-import ./ranked_search { Hit, Index, Query, placed, simple_tokens }
+import ./ranked_search { Hit, Index, Query, Suggestion, placed, simple_tokens }
 
 pub data NotAscii {}
 
@@ -25,6 +25,12 @@ pub fn search_ascii(index: Index<Int>, query: Query, limit: Size) -> List<Hit<In
   }
 
   index.search(query, limit, ascii_tokens)
+}
+
+pub fn suggest_ascii(index: Index<Int>, text: Str, limit: Size) -> List<Suggestion> {
+  claim if not text.is_ascii() { fails }
+
+  index.suggest(text, limit, ascii_tokens)
 }
 
 // A search's claim is about any list of the index's records. These show that there's always one.

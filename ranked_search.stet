@@ -345,8 +345,37 @@ pub fn Index.suggest<Id: Key + Copy + Owned, E>(
   limit: Size,
   tokenize: fn(Str) -> List<Text> fails E,
 ) -> List<Suggestion> fails E {
+  claim if tokenize(text) returns words {
+    succeeds
+      and if words.last() is some(last) {
+        @suggests(last, limit, result)
+      } else {
+        result.is_empty()
+      }
+  } else {
+    fails
+  }
+
   prefix = tokenize(text).last() else return []
-  suggestions.suggest(@corpus, prefix, limit)
+  list = suggestions.suggest(@corpus, prefix, limit)
+  prove every ids: List<Id> {
+    every all: Collection {
+      if @lists(ids, all) { all.suggests(prefix, limit, list) }
+    }
+  } by {
+    records_are_listed(self, ids, all)
+  }
+
+  list
+}
+
+// Whether these suggestions are what reading every record gives.
+internal spec fn Index.suggests(self, prefix: Text, limit: Size, list: [Suggestion]) -> Bool {
+  every ids: List<Id> {
+    every all: Collection {
+      if @lists(ids, all) { all.suggests(prefix, limit, list) }
+    }
+  }
 }
 
 // A simple tokeniser. A token is a run of letters and digits in any script, with its case folded.

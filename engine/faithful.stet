@@ -27,11 +27,11 @@ proof fn rank_steps(corpus: Corpus, record: Int) {
   claim corpus.rank_of(record + 1) == corpus.rank_of(record) + Int(corpus.is_present[record])
 }
 
-spec fn is_spelled(corpus: Corpus, terms: [u32], tokens: [Text]) -> Bool {
+pub spec fn is_spelled(corpus: Corpus, terms: [u32], tokens: [Text]) -> Bool {
   terms.size == tokens.size and every at, token in tokens { corpus.term(token) == terms[at] }
 }
 
-proof fn fields_are_spelled(corpus: Corpus, record: Int, content: [List<Text>]) {
+pub proof fn fields_are_spelled(corpus: Corpus, record: Int, content: [List<Text>]) {
   require corpus.holds(record, content)
   claim every field, text in content {
     is_spelled(corpus, corpus.fields[field].text(record), text)
@@ -39,7 +39,7 @@ proof fn fields_are_spelled(corpus: Corpus, record: Int, content: [List<Text>]) 
   }
 }
 
-proof fn token_is_held(corpus: Corpus, record: Int, content: [List<Text>], token: Text) {
+pub proof fn token_is_held(corpus: Corpus, record: Int, content: [List<Text>], token: Text) {
   require corpus.holds(record, content)
   claim has_token(content, token)
     == (corpus.term(token) is some(term) and is_held(corpus.fields, record, term))
@@ -54,7 +54,7 @@ proof fn token_is_held(corpus: Corpus, record: Int, content: [List<Text>], token
   }
 }
 
-proof fn holders_agree(corpus: Corpus, all: Collection, token: Text, end: Int) {
+pub proof fn holders_agree(corpus: Corpus, all: Collection, token: Text, end: Int) {
   require is_listed(corpus, all), 0 <= end <= corpus.is_present.size
   decreases end
   claim corpus.rank_of(end) <= all.records.size

@@ -1,8 +1,10 @@
-// What a search means: each record's score, given only the weights and the records' tokens. Nothing
-// here knows of terms, postings or anything that was removed. Only proofs use this.
+// What a search means: each record's score, and the words to suggest, given only the weights and
+// the records' tokens. Nothing here knows of terms, postings or anything that was removed. Only
+// proofs use this.
 
 import ./bm25 { Scorer }
 import ./query { Clause, Clauses }
+import ./suggestions { Suggestion }
 
 // No index is big enough to reach this.
 const most = (1 << 32) - 1
@@ -111,4 +113,38 @@ pub spec fn Collection.scores(self, clauses: Clauses) -> List<F64?> {
   } else {
     none
   })
+}
+
+// How many records have a token, in any field.
+pub spec fn Collection.count_with(self, token: Text) -> Int {
+  @records.count(record => has_token(record, token))
+}
+
+// The first record that has a token, and how many of its tokens come before that one.
+pub spec fn Collection.first_sight(self, token: Text) -> (Int, Int) {
+  at = @records.find_where(record => has_token(record, token)) else return (0, 0)
+  (at, @records[at].flat_map(text => text).find(token) else 0)
+}
+
+pub spec fn Collection.is_suggested_before(self, a: Text, b: Text) -> Bool {
+  @count_with(a) > @count_with(b)
+    or (@count_with(a) == @count_with(b) and @first_sight(a) < @first_sight(b))
+}
+
+// Whether these are the first few words that start with the prefix, with their true counts. A word
+// is left out only if there's no room for it, and all of these come before it.
+pub spec fn Collection.suggests(self, prefix: Text, limit: Int, list: [Suggestion]) -> Bool {
+  list.size <= limit
+    and (every j, later in list {
+      later.word.starts_with(prefix)
+        and 1 <= later.count == @count_with(later.word)
+        and every i in 0..j { @is_suggested_before(list[i].word, later.word) }
+    })
+    and every word: Text {
+      if word.starts_with(prefix)
+          and @count_with(word) >= 1
+          and not list.any(each => each.word == word) {
+        list.size == limit and every each in list { @is_suggested_before(each.word, word) }
+      }
+    }
 }

@@ -6,8 +6,10 @@
 part proofs/suggestions
 
 import ./best { nth_highest }
-import ./corpus { Corpus }
+import ./corpus { Corpus, term_is_under, terms_differ }
+import ./faithful { is_listed, is_spelled }
 import ./holders { Holders, first_holder }
+import ./meaning { Collection, has_token }
 import ./phrase { holders_of }
 import ./shard
 
@@ -24,19 +26,27 @@ inline fn Word.is_before(self, other: Word) -> Bool {
   @merit() > other.merit() or (@merit() == other.merit() and @place < other.place)
 }
 
-pub fn suggest(corpus: Corpus, prefix: Str, limit: Size) -> List<Suggestion> {
+pub fn suggest(corpus: Corpus, prefix: Text, limit: Size) -> List<Suggestion> {
+  claim every all: Collection {
+    if is_listed(corpus, all) { all.suggests(prefix, limit, result) }
+  }
+
   words = best_words(corpus, prefix, limit)
   tokens = corpus.tokens_of(words.map(word => word.term))
-  List.filled_by(words.size, at => Suggestion { word: tokens[at], count: words[at].count })
+  list = List.filled_by(words.size, at => Suggestion { word: tokens[at], count: words[at].count })
+  prove every all: Collection {
+    if is_listed(corpus, all) { all.suggests(prefix, limit, list) }
+  } by {
+    best_are_suggested(corpus, all, prefix, limit, words, list)
+  }
+
+  list
 }
 
 // A word's record costs more to find than its count, and its place more again. So each is found
 // only for the words that still have a chance.
 fn best_words(corpus: Corpus, prefix: Str, limit: Size) -> List<Word> {
-  claim result.size <= limit and has_best(result, corpus, prefix, limit)
-  claim every j, later in result {
-    every i in 0..j { beats(corpus, result[i].term, later.term) }
-  }
+  claim are_best(result, corpus, prefix, limit)
 
   if limit == 0 { return [] }
   holders = Holders.of(corpus)

@@ -59,3 +59,18 @@ proof fn hits_are_best<Id: Key + Copy + Owned>(
 
   ranks.best_are_renumbered(best, truth, placed(hits, ids), all.scores(clauses), numbers, limit)
 }
+
+proof fn records_are_listed<Id: Key + Copy + Owned>(index: Index<Id>, ids: [Id], all: Collection) {
+  require index.lists(ids, all)
+  claim faithful.is_listed(index.corpus, all)
+
+  numbers = ids.map(id => index.numbers.get(id) else 0)
+  prove every at, id in ids { index.numbers.get(id) == numbers[at] }
+  prove every record, slot in index.ids {
+    slot is none or any each in numbers { each == record }
+  } by {
+    if slot is some(id) { prove index.has(id) }
+  }
+
+  faithful.ranks_are_places(index.corpus, numbers)
+}

@@ -243,3 +243,76 @@ proof fn folding_keeps_scores(
     folding_keeps_counts(record[end - 1], folded[end - 1], prefix, record[end - 1].size)
   }
 }
+
+// A shorter list of suggestions is the start of a longer one. That holds across two indexes that
+// have the same records in the same order, whatever else either has been through.
+pub fn suggest_twice(
+  a: Index<Int>,
+  b: Index<Int>,
+  text: Str,
+  few: Size,
+  many: Size,
+) -> (List<Suggestion>, List<Suggestion>) {
+  claim every ids: List<Int> {
+    every all: Collection {
+      if few <= many and a.lists(ids, all) and b.lists(ids, all) {
+        result.0 == result.1.first_items(few)
+      }
+    }
+  }
+
+  (short, long) = (a.suggest(text, few, simple_tokens), b.suggest(text, many, simple_tokens))
+  prove every ids: List<Int> {
+    every all: Collection {
+      if few <= many and a.lists(ids, all) and b.lists(ids, all) { short == long.first_items(few) }
+    }
+  } by {
+    if simple_tokens(text).last() is some(prefix) {
+      short_starts_long(all, prefix, few, many, short, long)
+    }
+  }
+
+  (short, long)
+}
+
+proof fn short_starts_long(
+  all: Collection,
+  prefix: Text,
+  few: Int,
+  many: Int,
+  short: [Suggestion],
+  long: [Suggestion],
+) {
+  require all.suggests(prefix, few, short), all.suggests(prefix, many, long), few <= many
+  claim short.size == min(few, long.size) and short == long[..short.size]
+
+  suggestions_agree(all, prefix, few, many, short, long, min(short.size, long.size))
+  if short.size < long.size {
+    prove not short.any(each => each.word == long[short.size].word)
+  }
+
+  if long.size < short.size {
+    prove not long.any(each => each.word == short[long.size].word)
+  }
+}
+
+proof fn suggestions_agree(
+  all: Collection,
+  prefix: Text,
+  few: Int,
+  many: Int,
+  short: [Suggestion],
+  long: [Suggestion],
+  end: Int,
+) {
+  require all.suggests(prefix, few, short), all.suggests(prefix, many, long)
+  require 0 <= end <= min(short.size, long.size)
+  decreases end
+  claim every at in 0..end { short[at] == long[at] }
+
+  if end > 0 {
+    suggestions_agree(all, prefix, few, many, short, long, end - 1)
+    prove not all.is_suggested_before(short[end - 1].word, long[end - 1].word)
+    prove short[end - 1].word == long[end - 1].word
+  }
+}

@@ -287,13 +287,6 @@ proof fn short_starts_long(
   claim short.size == min(few, long.size) and short == long[..short.size]
 
   suggestions_agree(all, prefix, few, many, short, long, min(short.size, long.size))
-  if short.size < long.size {
-    prove not short.any(each => each.word == long[short.size].word)
-  }
-
-  if long.size < short.size {
-    prove not long.any(each => each.word == short[long.size].word)
-  }
 }
 
 proof fn suggestions_agree(
@@ -313,6 +306,5 @@ proof fn suggestions_agree(
   if end > 0 {
     suggestions_agree(all, prefix, few, many, short, long, end - 1)
     prove not all.is_suggested_before(short[end - 1].word, long[end - 1].word)
-    prove short[end - 1].word == long[end - 1].word
   }
 }

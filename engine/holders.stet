@@ -79,6 +79,7 @@ pub fn Holders.count(self, corpus: Corpus, term: u32) -> Int {
   proved require @is_for(corpus)
   claim result == holders_of(corpus, term)
 
+  // The records that have postings and the recent ones are counted apart.
   proof holders_join(corpus.fields, term, corpus.posted_count, corpus.is_present.size)
   corpus.records_with(term) + (@recent.get(term)?.count else 0)
 }

@@ -640,10 +640,6 @@ pub fn PostingList.first_present(self, is_present: [Bool]) -> Int {
     and every record in 0..result { is_present.get(record) != true or @count_of(record) == 0 }
 
   for place in 0..@place_count() {
-    invariant every earlier in 0..place {
-      @count_at(earlier) == 0 or is_present.get(@record_of(earlier)) != true
-    }
-
     record = @record_at(place)
     if is_present.get(record) == true and (not @is_dense() or @bytes[place] != 0) { return record }
   }

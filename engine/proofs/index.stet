@@ -65,7 +65,6 @@ proof fn records_are_listed<Id: Key + Copy + Owned>(index: Index<Id>, ids: [Id],
   claim faithful.is_listed(index.corpus, all)
 
   numbers = ids.map(id => index.numbers.get(id) else 0)
-  prove every at, id in ids { index.numbers.get(id) == numbers[at] }
   prove every record, slot in index.ids {
     slot is none or any each in numbers { each == record }
   } by {

@@ -89,7 +89,6 @@ proof fn fields_are_joined(corpus: Corpus, record: Int, content: [List<Text>], e
   decreases end
   claim is_spelled(corpus, corpus.terms_before(record, end), content[..end].flat_map(text => text))
 
-  faithful.fields_are_spelled(corpus, record, content)
   if end > 0 { fields_are_joined(corpus, record, content, end - 1) }
 }
 
@@ -138,8 +137,6 @@ proof fn orders_agree(corpus: Corpus, all: Collection, a: Text, b: Text, a_term:
 
   word_agrees(corpus, all, a, a_term)
   word_agrees(corpus, all, b, b_term)
-  (first, second) = (first_holder(corpus, a_term), first_holder(corpus, b_term))
-  prove first >= second or corpus.rank_of(first) < corpus.rank_of(second)
 }
 
 // Whether no token but this one has the term.
@@ -197,7 +194,6 @@ proof fn best_are_suggested(
     faithful.holders_agree(corpus, all, word, corpus.is_present.size)
     if corpus.term(word) is some(term) {
       term_is_under(corpus, word, term, prefix)
-      prove not has_term(words, term)
       prove every at, each in list { all.is_suggested_before(each.word, word) } by {
         orders_agree(corpus, all, each.word, word, words[at].term, term)
       }

@@ -66,6 +66,16 @@ fn compare_answers(index: Index<Int>, expected: Index<Int>) {
       fail Disagreement { what: "{name}, after removals" }
     }
   }
+
+  // Most of the words are rare, and tie.
+  for limit in [10, 1 << 40] {
+    start = Clock.monotonic()
+    words = index.suggest("w", limit, simple_tokens)
+    Console.print("  suggested {words.size} words in {Clock.monotonic() - start}")
+    if words != expected.suggest("w", limit, simple_tokens) {
+      fail Disagreement { what: "{words.size} suggestions, after removals" }
+    }
+  }
 }
 
 fn timed<E>(label: Str, work: fn() fails E) fails E {

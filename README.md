@@ -1,7 +1,7 @@
 # ranked_search
 An in-memory full-text index over your program's own records, with weighted fields, phrases,
-prefixes, deletion and BM25 ranking. Searches use block-max WAND to skip what can't reach the top, and
-return exactly what scoring every record would.
+prefixes, word suggestions, deletion and BM25 ranking. Searches use block-max WAND to skip what can't
+reach the top, and return exactly what scoring every record would.
 
 Add it to a project with `stet add DIR local/ranked_search`, where DIR is this folder.
 
@@ -29,6 +29,7 @@ demo/main.stet is a parts catalogue to start from. Build it with `stet build dem
 | `put(id, fields, tokenize)` | Adds or replaces a record. It fails with `WrongFieldCount`, or with `Full` past 2^31 - 1 tokens, where each record counts as one more. |
 | `remove(id)` | Deletes a record, and returns whether it was there. |
 | `search(query, limit, tokenize)` | Returns up to `limit` of `Hit { id, score }`, best first. Among ties, the record that was put earlier comes first. |
+| `suggest(text, limit, tokenize)` | Returns up to `limit` of `Suggestion { word, count }`, the words that begin with the text's last token, commonest first. |
 | `has(id)`, `count()` | Say what's in the index. |
 | `compact()` | Frees what deleted and replaced records left behind. `put` and `remove` do this themselves once over half of the index is waste, going by its tokens or by an estimate of its bytes, so call it only to choose when that pause comes, or to free what the estimate misses. It also adds any postings that are waiting (see Speed for both). |
 
@@ -65,6 +66,24 @@ It differs from `Query.parse` only in a last word or unclosed phrase that has no
 part is a prefix, and keeps its sign. It's also an optional phrase, so `m8` puts M8 above M80. If it's
 excluded or ends in a star, it's read in the ordinary way, so typing `-draft` doesn't first hide every
 record with a word in "d".
+
+## Suggesting words
+`suggest` returns words in place of records, to show under the search box. With the mail above:
+
+```stet
+for each in mail.suggest("report a", 3, simple_tokens) {
+  Console.print("{each.word} ({each.count})")  // Prints "annual (3)", "attached (1)" and "after (1)".
+}
+```
+- The text goes to the tokeniser as it is, with no reading of signs, quotes or stars. Only its last
+  token is used, and if it has none, nothing is suggested.
+- The words are the tokens that begin with that one, itself included, just as the tokeniser gave them.
+  `count` is how many records have the word in any field, even one of weight 0.
+- The word in the most records comes first. Among equals, the one that came into the index first comes
+  first, with a record's fields read in order, each from start to end. So a catalogue's M8, M10 and M12
+  stay that way round.
+- A deleted record counts as never added, and a replaced one as put when it was replaced. So replacing
+  the first record that has M8 may move that word after the others.
 
 ## Tokenisers
 A tokeniser is any function or closure from a `Str` to a `List<Text>`. Give one index the same one on
@@ -156,6 +175,24 @@ took 6 s, and where a search now and then took twice as long as the slowest here
 - A phrase that has its first word more than eight times is slower to match, prefix or not. Ten of the
   mailbox's commonest word and then one letter took up to 150 ms.
 
+### What suggestions cost
+Nothing is stored for these either. test/suggesting.stet times the top 10 on the same mailbox, straight
+after a run of puts, on a machine on which bench/mail.stet took 5 s.
+
+| Text | Usually | Slowest of 50 |
+|-|-:|-:|
+| One letter | 4 ms | 5 to 15 ms |
+| Three letters | 2 ms | 4 ms |
+| One letter, once the oldest 45% of the messages are deleted | 4 ms | 6 ms |
+| The start of 200,000 numbers that all tie, one added to each message | 23 ms | 30 ms |
+
+- Each call reads all of the index's different tokens twice, and the text of the records that are
+  waiting for their postings.
+- Each word that's returned, or that's in as many records as the last of those, takes about 0.1 µs
+  more, and some more for each deleted record that had it and isn't yet compacted away.
+- The first record to have each word that's returned is read whole. The top 10 from one record of a
+  million different words took 75 ms, and all of them 0.3 s.
+
 ## How a search works
 It goes through the records in order, in engine/wand.stet. The lists' ceilings give WAND's pivot, and
 the blocks' bounds say whether the stretch of records from there could beat the worst result so far.
@@ -165,6 +202,9 @@ the records that remain get true scores.
 
 A prefix's tokens first have their lists merged into one for each field, in engine/completions.stet,
 and the search then treats that as a word's.
+
+Suggestions, in engine/suggestions.stet, start from each word's count of records, which BM25 keeps
+anyway. Postings and texts are read only to put the best few, and those that tie with them, in order.
 
 Claims are beside the code that they're about, and the longer arguments are in engine/proofs/.
 
@@ -187,10 +227,16 @@ rounded floats, so it includes these:
 scores as a word would, if every token that begins with it were that word. proved.stet draws that
 conclusion.
 
+**Suggestions are what reading every record would give.** Each begins with the text's last token and
+comes once, and its number is exactly how many of the present records have it. They're in the order
+given above, and a word is left out only if the list is full of words that come before it. A text with
+no tokens suggests nothing, and the call fails just when the tokeniser does. proved.stet concludes that
+a shorter list is always the start of a longer one.
+
 **What was deleted or replaced leaves no trace.** Two indexes with the same weights and the same
 records in the same order give the same answers, whatever else either has been through. So compaction
 changes no answer, and words that only deleted or replaced records had change nothing for a prefix.
-proved.stet draws that conclusion too.
+The same goes for suggestions and their order. proved.stet draws those conclusions too.
 
 **Each change does just what it says.**
 - `new` accepts just the weights that are finite and not negative.
@@ -214,7 +260,8 @@ its present records, with each record counting as one more. After `compact` they
   very long tokens or many fields, is only tested (tests/memory.tests). Words that keep moving between
   many fields are an exception (see Speed).
 - They're checked for Int and Text ids with `simple_tokens`, and for Int ids with a tokeniser that can
-  fail. `compact`'s claims and proved.stet's conclusions are checked for Int ids only.
+  fail. The claims of `compact` and `suggest`, and proved.stet's conclusions, are checked for Int ids
+  only.
 - They assume the standard library's claims, and that work which is shared among cores has the result
   that a plain loop would.
 
@@ -222,9 +269,9 @@ its present records, with each record counting as one more. After `compact` they
 Besides what's named just above:
 - That a search does skip records, that bounds are tight, and that it's fast. A search that skipped
   nothing would meet every claim. test/long_queries.stet times long phrases, and queries of many parts,
-  and test/typing.stet times prefixes.
+  test/typing.stet times prefixes, and test/suggesting.stet times suggestions.
 - That a phrase means the same in any quotes, and that the four invisible characters change no token.
   Both are tried on drawn texts, and on very long ones in test/long_texts.stet.
-- The whole library at once, from a query's text to its hits. It's compared to the last bit with a
-  plain model (tests/model.tests), through ties, phrases, prefixes, extreme weights, shifting
+- The whole library at once, from a text to its hits or suggestions. It's compared to the last bit with
+  a plain model (tests/model.tests), through ties, phrases, prefixes, extreme weights, shifting
   statistics, records whose postings are waiting and searches that are split among cores.

@@ -98,6 +98,16 @@ test "deleted and replaced records change no word, number or place" {
   expect suggested(index, "h") == "hook 1, hexagonal 1, hexagon 1"
 }
 
+test "the README's mail suggests three words" {
+  var mail = Index<Int>.new([3.0, 1.0])
+  mail.put(1, ["Annual report", "The budget is attached."], simple_tokens)
+  mail.put(2, ["Lunch?", "After the annual report is out."], simple_tokens)
+  mail.put(3, ["Annual report", "A draft, so far."], simple_tokens)
+  mail.put(4, ["Annual report", "Sent by mistake."], simple_tokens)
+  mail.remove(4)
+  expect suggested(mail, "report a", 3) == "annual 3, attached 1, after 1"
+}
+
 fn split_at_commas(text: Str) -> List<Text> { text.split(',').map(tag => "{tag}") }
 
 test "an empty last token suggests every word, however short or long" {

@@ -233,7 +233,7 @@ given above, and a word is left out only if the list is full of words that come 
 no tokens suggests nothing, and the call fails just when the tokeniser does. proved.stet concludes that
 a shorter list is always the start of a longer one.
 
-**What was deleted or replaced leaves no trace.** Two indexes with the same weights and the same
+**What was deleted or replaced affects no answer.** Two indexes with the same weights and the same
 records in the same order give the same answers, whatever else either has been through. So compaction
 changes no answer, and words that only deleted or replaced records had change nothing for a prefix.
 The same goes for suggestions and their order. proved.stet draws those conclusions too.
@@ -245,23 +245,24 @@ The same goes for suggestions and their order. proved.stet draws those conclusio
 - `remove` deletes its record, and says whether it was there.
 - `put`, `remove` and `compact` keep every other record, with its tokens and its place in the order.
 
-**An index doesn't keep growing.** The texts that it stores never have more than twice the tokens of
-its present records, with each record counting as one more. After `compact` they have no others.
+**Deleted and replaced text doesn't pile up.** An index never stores more than twice as many tokens as
+its present records have, with each record counting as one more. After `compact` it stores just theirs.
 
 ### Where the proofs stop
 - They're about calls that return. That no call panics or runs forever is only tested. List accesses
   and arithmetic that aren't proved safe are checked at run time, and so is a scorer's range.
 - They start from tokens. Parsing a query, finished or not, and turning its parts into a list of
   phrases and prefixes without repeats, are only tested, and so is `simple_tokens`.
-- engine/meaning.stet takes the formula for one word in one field from engine/bm25.stet, as the search
-  does. Which counts, lengths and statistics go into it is proved. That it's the formula above is only
-  tested.
-- The bound on growth counts tokens, and not bytes. That the memory stays in proportion too, with
-  very long tokens or many fields, is only tested (tests/memory.tests). Words that keep moving between
-  many fields are an exception (see Speed).
+- The proofs and the search share the code for BM25 and idf, in engine/bm25.stet. Which counts, lengths
+  and statistics go into it is proved. That it computes the formulas under Scores is only tested.
+- That an index's memory doesn't keep growing is only tested (tests/memory.tests). The proof counts the
+  tokens of stored records. It doesn't count bytes, or show that a word which no record has any more is
+  ever freed. Words that keep moving between many fields can waste more than usual (see Speed).
 - They're checked for Int and Text ids with `simple_tokens`, and for Int ids with a tokeniser that can
   fail. The claims of `compact` and `suggest`, and proved.stet's conclusions, are checked for Int ids
   only.
+- They pass in this project. A program that imports the library proves them again, and at present that
+  fails if it calls `search` or `suggest`, so `stet release` won't build it (see REVIEWS.md).
 - They assume the standard library's claims, and that work which is shared among cores has the result
   that a plain loop would.
 

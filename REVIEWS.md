@@ -48,3 +48,46 @@ All of it was from a separate project that imports the package.
 README.md said that "an index doesn't keep growing" is proved, but the claim counts only the stored
 texts. In a scratch copy whose compaction never freed a word, all 603 claims were still proved, and
 only tests failed. README.md now says which part is proved.
+
+## 2027-01-07, a second review, at df6eedc, with the same stet
+
+### No new bug, but the one above is still there
+**A program that imports the package and searches still can't be released,** on the same three claims.
+- It also fails when the package comes from `stet publish`. That command passes here, but warns that
+  importers "will have to prove the claims that they rely on", and gives 15 reasons, with their lines.
+  So the project can show that much by itself. `stet release` of the package passes with no such warning.
+- Importers that don't search or suggest were released. They put, removed and compacted with Text and
+  record ids, and put with tokenisers that drop stop words, count their calls or log.
+
+### For the owner to decide
+These are besides the five above. None breaks a written rule, but each could hurt a user.
+- **Search as you type can find nothing where the finished search finds records.** With "zinc bolt" and
+  "brass bolt", `Query.parse` finds both for `zinc,brass`, and `Query.parse_unfinished` finds neither,
+  since a last word's tokens become a phrase.
+- **`simple_tokens` confuses sizes.** With "Pipe 1/2 inch" and "Pipe 1.2 m", `+1/2` finds both, and
+  `pipe -1.2` hides both. `plate 1.5` gives "Plate 1.5 mm" and "Plate 5.1 mm" the same score. Likewise
+  `guide -C#` hides "C++ guide" too.
+- **A negative number is an exclusion.** `sensor -40` hides "Sensor -40 C", and finds "Sensor 20 C".
+- **Korean results and suggestions come and go as a word is typed.** A keyboard gives ㅎ, 하, 한, 한ㄱ, 한구
+  and 한국 in turn, and only 한 and 한국 find "한국 여행".
+- **Some other forms of letters and digits don't match the plain ones.** `m8` doesn't find the full-width
+  "Ｍ８", `ボルト` the half-width "ﾎﾞﾙﾄ", or `1` "1️⃣ Install". The numeral "Ⅳ" is no token at all, so
+  `henry -Ⅳ` still finds "Henry Ⅳ".
+
+### What was tried, with no wrong answer or panic
+- A model in Python, written from README.md and NOTES.md, that shares no code with the library. It has
+  its own tokeniser, query parser and BM25. It agreed, with scores to 1e-9, on 6,266 searches and
+  suggestions typed a key at a time, with signs, quotes, stars and odd spaces. The records were 12,000
+  and more paragraphs of real source code, with replacements and deletions between the queries.
+- The same calls through an importer that was built for JavaScript and for Wasm. Both gave the native
+  answers to the last bit.
+- `simple_tokens` on every assigned character of Unicode 14 outside private use, alone and inside a
+  word, against Python's tables, composed and decomposed. Every token reads back as itself, so a
+  suggestion can be searched for.
+- Four cores putting, removing and searching in one locked index, and a search that was stopped by a
+  CPU limit.
+- The process's real memory over 8 million puts and nearly as many deletions, with 50,000 messages
+  present. It stayed between 250 and 335 MB once full, while the words grew longer.
+- Times, with limits from 1 to 10 million, for 200,000 identical bodies, scores that rise with each
+  record, a list of 50,000 part numbers, and 300 mostly empty fields. The slowest search took 1.1 s.
+  Ids that are multiples of large powers of two, and one draft saved 200,000 times, were quick too.

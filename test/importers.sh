@@ -3,6 +3,12 @@
 set -eu
 . test/helpers/importer.sh
 
+# A program that can reach a `pub` function's `proved require` has to prove it, and so nearly all of
+# the package's claims, which takes minutes. Such a function has to be `internal`.
+awk '/^[a-z ]*fn / { name = FILENAME ": " $0; is_pub = $1 == "pub" }
+  is_pub && /^ *proved require/ { print "Importers would have to prove " name; is_pub = 0; found = 1 }
+  END { exit found }' ./*.stet engine/*.stet engine/proofs/*.stet
+
 awk '/^```stet/ { inside = 1; next } inside && /^```/ { exit } inside' README.md \
   | release readme "1 0.74" "2 0.24"
 
@@ -43,5 +49,43 @@ fn main() {
   for each in mail.suggest("C", 10, split_at_spaces) {
     Console.print("{each.word} ({each.count})")
   }
+}
+END
+
+release every_call "true 1" "a" "a" "a" "a" "a" "a" "bolt (1)" "true 0" "1" <<'END'
+import local/ranked_search { Index, Query, simple_tokens }
+
+// A tokeniser may do things that no claim can describe.
+fn logged_tokens(text: Str) -> List<Text> {
+  Log.line("reading {text.size} bytes")
+  simple_tokens(text)
+}
+
+fn main() {
+  var parts = Index<Text>.new([1.0]), calls = 0
+  parts.put("a", ["Hex bolt"], text => {
+    calls += 1
+    simple_tokens(text)
+  })
+
+  Console.print("{parts.has("a")} {parts.count()}")
+  queries = [
+    Query.words("bolt"),
+    Query.phrase("hex bolt"),
+    Query.prefix("hex b"),
+    Query.parse("+hex -nut"),
+    Query.parse_unfinished("he"),
+    Query { required: [:words("hex")] },
+  ]
+
+  for query in queries {
+    for hit in parts.search(query, 10, logged_tokens) { Console.print(hit.id) }
+  }
+
+  for each in parts.suggest("b", 10, logged_tokens) { Console.print("{each.word} ({each.count})") }
+  was_there = parts.remove("a")
+  parts.compact()
+  Console.print("{was_there} {parts.count()}")
+  Console.print("{calls}")
 }
 END

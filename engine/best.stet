@@ -74,7 +74,7 @@ pub spec fn Best.are_true(self, scores: [F64]) -> Bool {
     and every at, score in scores { identical(score_in(@truth, @kept[at].record), some(score)) }
 }
 
-pub fn Best.new(limit: Size, units: Units, truth: ProofOnly<List<F64?>>) -> Best {
+internal fn Best.new(limit: Size, units: Units, truth: ProofOnly<List<F64?>>) -> Best {
   proved require are_scores(truth)
   claim result.limit == limit
     and identical(result.units, units)
@@ -112,7 +112,7 @@ pub spec fn is_level(level: F64, truth: [F64?], limit: Int) -> Bool {
 
 // Learns how high the best scores will be from different records that match, without keeping them.
 // Each one's estimate may leave some of its matchers out.
-pub fn Best.expect_at_least(edit self, samples: [Candidate]) {
+internal fn Best.expect_at_least(edit self, samples: [Candidate]) {
   proved require are_in_order(samples) and every each in samples { is_fair(each, @truth, @units) }
   claim identical(self, Best { ..old self, floor: @floor })
 
@@ -132,7 +132,7 @@ fn Best.floor_given(self, samples: [Candidate]) -> F64 {
 
 // Takes records that come after all those so far. Returns true if it then has so many close ones
 // that it wants `break_ties` to be called.
-pub fn Best.offer(edit self, candidates: [Candidate]) -> Bool {
+internal fn Best.offer(edit self, candidates: [Candidate]) -> Bool {
   proved require are_rated(candidates, @truth, @limit, @units, @next, @truth.size)
   claim @has_top_of(old self, old @kept)
     and @has_top_of(old self, candidates)
@@ -159,7 +159,7 @@ fn Best.trim(edit self) {
 }
 
 // Keeps exactly `limit` records, given the true scores of those that are kept now.
-pub fn Best.break_ties(edit self, scores: [F64]) {
+internal fn Best.break_ties(edit self, scores: [F64]) {
   proved require @are_true(scores)
   claim @has_top_of(old self, old @kept) and @next == old @next
 
@@ -200,7 +200,7 @@ pub fn Best.finish(edit self) {
 }
 
 // Takes the true scores of the records that are kept.
-pub fn Best.in_order(self, scores: [F64]) -> List<Scored> {
+internal fn Best.in_order(self, scores: [F64]) -> List<Scored> {
   proved require @are_true(scores)
   proved require every record in 0..@truth.size {
     not is_top(@truth, @limit, record) or has_record(@kept, record)
@@ -217,7 +217,7 @@ pub fn Best.in_order(self, scores: [F64]) -> List<Scored> {
 }
 
 // The sort is stable, so of the records that tie, those that were first stay so.
-pub fn sort_by_score(edit all: List<Scored>) {
+internal fn sort_by_score(edit all: List<Scored>) {
   proved require every j, later in all {
     later.score >= 0.0
       and every i in 0..j { all[i].score != later.score or all[i].record < later.record }
@@ -241,7 +241,7 @@ pub spec fn has_all(list: [Scored], others: [Scored]) -> Bool {
 }
 
 // This is quickselect, with no branch on a comparison. The highest is number 1.
-pub fn nth_highest<T: Ordered + Plain>(take numbers: List<T>, n: Int) -> T {
+internal fn nth_highest<T: Ordered + Plain>(take numbers: List<T>, n: Int) -> T {
   require 1 <= n <= numbers.size
   proved require every number in numbers { number <= number }  // None is NaN.
   claim numbers.count(number => number >= result) >= n

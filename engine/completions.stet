@@ -114,7 +114,7 @@ inline fn Prefixes.add(edit self, corpus: Corpus, clause: Clause) {
   }
 }
 
-pub inline fn Prefixes.get(self, clause: Clause, _corpus: Corpus) -> read Completions {
+internal inline fn Prefixes.get(self, clause: Clause, _corpus: Corpus) -> read Completions {
   from self
   proved require @are_for(_corpus)
   claim result.suits(_corpus, clause)

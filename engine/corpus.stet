@@ -165,7 +165,7 @@ pub fn Corpus.tokens_of(self, terms: [u32]) -> List<Text> {
 }
 
 // A record's terms, one field after another.
-pub fn Corpus.terms_of(self, record: u32) -> List<u32> {
+internal fn Corpus.terms_of(self, record: u32) -> List<u32> {
   proved require record < @is_present.size
   claim result == @terms_before(record, @fields.size)
 

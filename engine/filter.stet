@@ -33,7 +33,7 @@ pub spec fn are_before(matchers: [Matcher], start: Int) -> Bool {
 
 // Passes over records that lack a required phrase's lead. The one that it stops at may still not
 // be allowed.
-pub fn Filter.skip(self, edit matchers: [Matcher], start: Int, _task: ProofOnly<Task>) -> Int {
+internal fn Filter.skip(self, edit matchers: [Matcher], start: Int, _task: ProofOnly<Task>) -> Int {
   proved require are_for(matchers, _task) and are_before(matchers, start) and start <= no_record
   claim are_for(matchers, _task) and are_before(matchers, result) and start <= result <= no_record
   claim every passed in start..result { not @allows(_task.columns, passed) }
@@ -65,7 +65,7 @@ pub fn Filter.skip(self, edit matchers: [Matcher], start: Int, _task: ProofOnly<
 }
 
 // Drops the candidates that aren't allowed. `hits` is only there to be reused.
-pub fn Filter.apply(
+internal fn Filter.apply(
   self,
   matchers: [Matcher],
   edit candidates: List<Candidate>,

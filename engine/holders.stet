@@ -75,7 +75,7 @@ pub fn Holders.of(corpus: Corpus) -> Holders {
   Holders { recent }
 }
 
-pub fn Holders.count(self, corpus: Corpus, term: u32) -> Int {
+internal fn Holders.count(self, corpus: Corpus, term: u32) -> Int {
   proved require @is_for(corpus)
   claim result == holders_of(corpus, term)
 
@@ -84,7 +84,7 @@ pub fn Holders.count(self, corpus: Corpus, term: u32) -> Int {
   corpus.records_with(term) + (@recent.get(term)?.count else 0)
 }
 
-pub fn Holders.first(self, corpus: Corpus, term: u32) -> Int {
+internal fn Holders.first(self, corpus: Corpus, term: u32) -> Int {
   proved require @is_for(corpus)
   claim result == first_holder(corpus, term)
 

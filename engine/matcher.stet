@@ -85,7 +85,7 @@ pub spec fn Matcher.is_moved(self, before: Matcher) -> Bool {
     and @phrase == before.phrase
 }
 
-pub fn Matcher.of_word(
+internal fn Matcher.of_word(
   list: read PostingList,
   texts: read Texts,
   scorer: Scorer,
@@ -105,7 +105,7 @@ pub fn Matcher.of_word(
 
 // Takes the list and the term of each of the phrase's tokens. If it has endings, their list is
 // last.
-pub fn Matcher.of_phrase(
+internal fn Matcher.of_phrase(
   take lists: List<read PostingList>,
   phrase: [u32],
   endings: [u32],
@@ -157,7 +157,7 @@ pub fn Matcher.is_dense(self) -> Bool { @lead.is_dense() }
 pub fn Matcher.prefetch(self) { @lead.prefetch_tail() }
 
 // A matcher that's scored needs this first.
-pub fn Matcher.prepare(edit self, units: Units) {
+internal fn Matcher.prepare(edit self, units: Units) {
   proved require units.can_scale(@scorer.scale) and @is_before(0)
   claim @is_for(old @column, units) and @is_before(0)
 
@@ -193,7 +193,7 @@ pub fn Matcher.rewind(edit self) {
 }
 
 // Sets `bound`. Each stretch has to come after the last.
-pub fn Matcher.bound_stretch(edit self, start: Int, end: Int) {
+internal fn Matcher.bound_stretch(edit self, start: Int, end: Int) {
   proved require @is_prepared() and @is_before(start) and start >= 0
   claim @is_moved(old self) and @is_before(start) and @record == old @record
   claim @bound >= 0.0 and every record: u32 {
@@ -219,7 +219,13 @@ pub fn Matcher.bound_stretch(edit self, start: Int, end: Int) {
 
 // Sets `hits` to the records in a stretch that have the phrase, and moves past them. It may leave
 // out any whose estimate is less than `need`. Returns how many places it read.
-pub fn Matcher.collect(edit self, start: Int, end: Int, need: F32, edit hits: List<Hit>) -> Int {
+internal fn Matcher.collect(
+  edit self,
+  start: Int,
+  end: Int,
+  need: F32,
+  edit hits: List<Hit>,
+) -> Int {
   proved require @is_prepared() and @is_before(start) and 0 <= start <= end <= no_record
   claim @is_moved(old self) and @is_before(end) and are_rising(hits)
   claim every hit in hits {
@@ -260,7 +266,7 @@ pub spec fn Matcher.estimate_of(self, record: Int) -> F32 { @column.estimate(@un
 
 // Adds a word's estimates to a table that starts at the record `first`, and moves on to `end`.
 // Returns how many places it read.
-pub inline fn Matcher.add_to_table(
+internal inline fn Matcher.add_to_table(
   edit self,
   first: Int,
   end: Int,
@@ -299,7 +305,7 @@ pub inline fn Matcher.estimate(self, hit: Hit) -> F32 {
 
 // Adds the phrase's estimate to each candidate that has it, and drops those that then have less
 // than `need`. `hits` is only there to be reused.
-pub fn Matcher.add_estimates(
+internal fn Matcher.add_estimates(
   self,
   edit candidates: List<Candidate>,
   need: F32,
@@ -378,7 +384,7 @@ inline fn Matcher.raise(self, edit candidates: [Candidate], hits: [Hit], _need: 
 }
 
 // Sets `hits` to the candidates that have the phrase.
-pub fn Matcher.find_among(self, candidates: [Candidate], edit hits: List<Hit>) {
+internal fn Matcher.find_among(self, candidates: [Candidate], edit hits: List<Hit>) {
   proved require estimate.are_in_order(candidates)
     and every each in candidates { is_there(@column.is_present, each.record) }
   claim are_hits_among(hits, candidates, record => @column.count(record))

@@ -226,7 +226,7 @@ pub spec fn is_pushed(before: PostingList, after: PostingList, record: u32, coun
 
 // Adds a record that comes after all of the list's. `length_of` gives the length of the field in an
 // earlier record, or 0 if that was removed.
-pub inline fn PostingList.push(edit self, record: u32, count: u32, length_of: fn(u32) -> u32) {
+internal inline fn PostingList.push(edit self, record: u32, count: u32, length_of: fn(u32) -> u32) {
   require count >= 1
   proved require @ends_before(record)
   claim is_pushed(old self, self, record, count)
@@ -247,7 +247,7 @@ pub inline fn PostingList.push(edit self, record: u32, count: u32, length_of: fn
 }
 
 // Does `push` for a field's record.
-pub inline fn PostingList.post(
+internal inline fn PostingList.post(
   edit self,
   texts: Texts,
   record: u32,
@@ -357,7 +357,7 @@ inline fn PostingList.write(edit self, posting: Posting) {
 }
 
 // Makes a list in the form that suits these postings.
-pub fn PostingList.of(postings: [Posting], length_of: fn(u32) -> u32) -> PostingList {
+internal fn PostingList.of(postings: [Posting], length_of: fn(u32) -> u32) -> PostingList {
   proved require is_in_order(postings) and every each in postings { each.count >= 1 }
   claim every record in 0..no_record { result.count_of(record) == count_in(postings, record) }
   claim result.ends_before(end_of(postings))
@@ -392,7 +392,7 @@ pub fn PostingList.of(postings: [Posting], length_of: fn(u32) -> u32) -> Posting
 }
 
 // Makes a list from each record's count.
-pub fn PostingList.of_counts(counts: [u32], texts: Texts) -> PostingList {
+internal fn PostingList.of_counts(counts: [u32], texts: Texts) -> PostingList {
   proved require counts.size <= no_record
   claim every record in 0..no_record { result.count_of(record) == (counts.get(record) else 0) }
   claim result.ends_before(counts.size)
@@ -786,7 +786,12 @@ pub spec fn PostingList.is_renumbered(
 
 // Keeps the postings of the records that have a new number, under that number. The texts already
 // have those numbers, and `scratch` is only there to be reused.
-pub fn PostingList.renumber(edit self, numbers: [u32], texts: Texts, edit scratch: List<Posting>) {
+internal fn PostingList.renumber(
+  edit self,
+  numbers: [u32],
+  texts: Texts,
+  edit scratch: List<Posting>,
+) {
   proved require keeps_order(numbers, texts.record_count())
     and max(numbers.size, texts.record_count()) <= no_record
   claim @is_renumbered(old self, numbers, texts)

@@ -44,7 +44,7 @@ const no_hit = Hit { record: 0, count: 0, slot: 0 }
 // Pushes the postings in a range of places that pass the cutoff, and perhaps a few with large
 // counts that don't. It skips each block whose peaks don't pass, and returns how many places it
 // read.
-pub simd fn PostingList.collect(
+internal simd fn PostingList.collect(
   self,
   start: Size,
   stop: Size,
@@ -228,7 +228,7 @@ pub spec fn PostingList.has_added(
 
 // Adds the estimates from the place `start` to just before the record `end` to a table, whose first
 // sum is for the record `first`, a multiple of 64. Returns the place that it stopped at.
-pub inline fn PostingList.add_to_table(
+internal inline fn PostingList.add_to_table(
   self,
   start: Size,
   first: Int,
@@ -380,7 +380,7 @@ inline fn PostingList.add_row(
 }
 
 // Adds a dense list's estimate to each candidate.
-pub fn PostingList.add_dense(
+internal fn PostingList.add_dense(
   self,
   edit candidates: [Candidate],
   estimator: Estimator,
@@ -405,7 +405,7 @@ pub fn PostingList.add_dense(
 }
 
 // Sets `hits` to the postings of these candidates.
-pub fn PostingList.look_up(self, candidates: [Candidate], edit hits: List<Hit>) {
+internal fn PostingList.look_up(self, candidates: [Candidate], edit hits: List<Hit>) {
   proved require estimate.are_in_order(candidates)
   claim are_hits_among(hits, candidates, record => @count_of(record))
 
@@ -450,7 +450,7 @@ pub fn PostingList.look_up(self, candidates: [Candidate], edit hits: List<Hit>) 
 }
 
 // Keeps the hits whose records are in this list too, and lowers each count to this list's.
-pub simd fn PostingList.narrow(self, edit hits: List<Hit>) {
+internal simd fn PostingList.narrow(self, edit hits: List<Hit>) {
   proved require are_rising(hits)
   claim hits == @narrowed(old hits)
 

@@ -75,7 +75,7 @@ pub spec fn are_for(matches: [Match], corpus: Corpus, phrase: Phrase) -> Bool {
   }
 }
 
-pub fn matches_of(corpus: Corpus, phrase: [u32], endings: [u32] = []) -> List<Match> {
+internal fn matches_of(corpus: Corpus, phrase: [u32], endings: [u32] = []) -> List<Match> {
   proved require is_rising(endings)
   claim are_matches(result, corpus, phrase, endings)
 
@@ -105,7 +105,7 @@ pub fn matches_of(corpus: Corpus, phrase: [u32], endings: [u32] = []) -> List<Ma
 }
 
 // How many different records a term's matches are in.
-pub fn count_records(corpus: Corpus, matches: [Match], _term: u32) -> Int {
+internal fn count_records(corpus: Corpus, matches: [Match], _term: u32) -> Int {
   proved require are_matches(matches, corpus, [_term], [])
   claim result == count_holders(corpus.fields, _term, corpus.posted_count, corpus.is_present.size)
 
@@ -171,7 +171,7 @@ pub fn Tally.new(corpus: Corpus) -> Tally {
   Tally { first: corpus.posted_count, rows: List.filled(corpus.recent_count(), Row {}) }
 }
 
-pub fn Tally.add(
+internal fn Tally.add(
   edit self,
   corpus: Corpus,
   weights: [F64],
@@ -225,7 +225,7 @@ pub fn Tally.add(
   if is_required { @required += 1 }
 }
 
-pub fn Tally.exclude(
+internal fn Tally.exclude(
   edit self,
   matches: [Match],
   _corpus: Corpus,
@@ -265,7 +265,12 @@ pub spec fn Tally.is_done(self, truth: [F64?]) -> Bool {
 pub spec fn Tally.earlier(self, truth: [F64?]) -> [F64?] { truth[..min(@first, truth.size)] }
 
 // Merges the records that were found into the best of the earlier ones.
-pub fn Tally.merge_into(self, edit best: List<Scored>, limit: Size, truth: ProofOnly<List<F64?>>) {
+internal fn Tally.merge_into(
+  self,
+  edit best: List<Scored>,
+  limit: Size,
+  truth: ProofOnly<List<F64?>>,
+) {
   proved require @is_done(truth) and are_scores(truth) and are_best(best, @earlier(truth), limit)
   claim are_best(best, truth, limit)
 

@@ -12,7 +12,7 @@ pub inline fn is_repetitive(phrase: [u32]) -> Bool {
   phrase.size > most_overlaps and phrase.count(term => term == phrase[0]) > most_overlaps
 }
 
-pub fn count(text: [u32], phrase: [u32], endings: [u32]) -> Int {
+internal fn count(text: [u32], phrase: [u32], endings: [u32]) -> Int {
   require phrase.size >= 1
   proved require is_rising(endings)
   claim result == occurrences_in(text, phrase, endings)

@@ -28,7 +28,7 @@ pub spec fn is_rising(numbers: [u32]) -> Bool {
   }
 }
 
-pub inline fn has(numbers: [u32], target: u32) -> Bool {
+internal inline fn has(numbers: [u32], target: u32) -> Bool {
   proved require is_rising(numbers)
   claim result == numbers.has(target)
 

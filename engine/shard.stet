@@ -137,7 +137,7 @@ type Entry { list: u32 = 0, field: u32 = 0, record: u32 = 0, count: u32 = 0 }
 const lead = 24
 
 // Adds the postings of the records from `first` to just before `end`, for this shard's terms.
-pub simd fn Shard.add(
+internal simd fn Shard.add(
   edit self,
   number: Int,
   fields: [Texts],
@@ -512,7 +512,7 @@ inline fn Shard.uncount(edit self, term: u32) {
 }
 
 // Keeps the postings of the records that have a new number. The texts already have those numbers.
-pub fn Shard.renumber_records(edit self, numbers: [u32], fields: [Texts]) {
+internal fn Shard.renumber_records(edit self, numbers: [u32], fields: [Texts]) {
   proved require fields.size == @field_count() and numbers.size <= no_record
   proved require every texts in fields {
     texts.record_count() <= no_record and keeps_order(numbers, texts.record_count())
@@ -542,7 +542,7 @@ pub fn Shard.renumber_records(edit self, numbers: [u32], fields: [Texts]) {
 }
 
 // Gives this shard its next term, which was `term` in the other shard. Empty lists are left behind.
-pub fn Shard.move_in(edit self, edit other: Shard, term: u32) {
+internal fn Shard.move_in(edit self, edit other: Shard, term: u32) {
   spec source = term / shard_count
   spec target = (old self).row_count()
   proved require @field_count() == other.field_count()

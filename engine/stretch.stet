@@ -25,7 +25,7 @@ pub data Work {
 }
 
 // Adds a leader's estimates to the candidates, and merges in its other records that have `need`.
-pub fn Work.lead(edit self, edit leader: Matcher, start: Int, end: Int, need: F32) {
+internal fn Work.lead(edit self, edit leader: Matcher, start: Int, end: Int, need: F32) {
   proved require leader.is_prepared() and leader.is_before(start) and 0 <= start <= end <= no_record
   proved require are_candidates(@candidates, leader.column.is_present)
   claim has_followed(old @candidates, @candidates, leader.column, leader.units, need, (start, end))
@@ -88,7 +88,7 @@ inline fn merge(
 }
 
 // Adds a matcher's estimates to the candidates, and drops those that then have less than `need`.
-pub fn Work.follow(edit self, follower: Matcher, need: F32) {
+internal fn Work.follow(edit self, follower: Matcher, need: F32) {
   proved require follower.is_prepared() and are_candidates(@candidates, follower.column.is_present)
   claim has_followed(old @candidates, @candidates, follower.column, follower.units, need, none)
   claim identical(@sums, old @sums)
@@ -127,7 +127,7 @@ pub spec fn has_led(
 
 // Does what `lead` does for several single words in turn, by adding them up in a table. That's
 // quicker than merging unless they're very rare.
-pub simd fn Work.lead_together(
+internal simd fn Work.lead_together(
   edit self,
   edit matchers: [Matcher],
   leaders: [Size],

@@ -303,7 +303,7 @@ pub spec fn is_phrase_at(text: [u32], at: Int, phrase: [u32]) -> Bool {
   0 <= at <= text.size - phrase.size and text[at..at + phrase.size] == phrase
 }
 
-pub inline fn Texts.occurrences(self, record: u32, phrase: [u32], endings: [u32] = []) -> u32 {
+internal inline fn Texts.occurrences(self, record: u32, phrase: [u32], endings: [u32] = []) -> u32 {
   require phrase.size + endings.size >= 1
   proved require is_rising(endings)
   claim record < @record_count() and result == occurrences_in(@text(record), phrase, endings)
@@ -368,7 +368,12 @@ fn Texts.count_repetitive(self, record: u32, phrase: [u32], endings: [u32]) -> u
 pub data Found { record: u32, count: u32 }
 
 // Returns the records from `first` on that have these terms in a row. It reads their texts as one.
-pub simd fn Texts.count_from(self, first: u32, phrase: [u32], endings: [u32] = []) -> List<Found> {
+internal simd fn Texts.count_from(
+  self,
+  first: u32,
+  phrase: [u32],
+  endings: [u32] = [],
+) -> List<Found> {
   require phrase.size + endings.size >= 1
   proved require is_rising(endings)
   claim every each in result {
@@ -509,7 +514,7 @@ pub spec fn Texts.is_renumbered(
 }
 
 // Keeps the records that have a new number, and gives their terms new numbers too.
-pub fn Texts.renumber(edit self, new_records: [u32?], new_terms: [u32?]) {
+internal fn Texts.renumber(edit self, new_records: [u32?], new_terms: [u32?]) {
   require new_records.size == @starts.size - 1
   proved require is_renumbering(new_records) and is_renumbering(new_terms)
   claim @is_renumbered(old self, new_records, new_terms)

@@ -173,7 +173,7 @@ pub proof fn term_is_under(vocabulary: Vocabulary, token: Text, term: u32, prefi
 
 // This reads the whole table. That takes about a millisecond for 300,000 tokens, where keeping them
 // in order would cost every put some time and every token some memory.
-pub fn Vocabulary.find_under(self, prefix: Str) -> List<u32> {
+internal fn Vocabulary.find_under(self, prefix: Str) -> List<u32> {
   proved require @is_valid()
   claim result == @terms_under(prefix)
 
@@ -231,7 +231,7 @@ pub spec fn Vocabulary.is_token_of(self, token: Text, term: u32) -> Bool {
 }
 
 // Returns each term's token. Nothing leads from a term to its slot, so this reads the whole table.
-pub fn Vocabulary.tokens_of(self, terms: [u32]) -> List<Text> {
+internal fn Vocabulary.tokens_of(self, terms: [u32]) -> List<Text> {
   proved require @is_valid()
   claim result.size == terms.size and every at, term in terms { @is_token_of(result[at], term) }
 
@@ -280,7 +280,7 @@ pub type Lookup { middle: u64 = 0, ends: u32 = 0, home: Size = 0 }
 
 // Sets `terms` to the term of each token of each field, and adds the tokens that are new. `lookups`
 // is only there to be reused.
-pub fn Vocabulary.add(
+internal fn Vocabulary.add(
   edit self,
   fields: [List<Text>],
   edit lookups: List<Lookup>,
@@ -442,7 +442,7 @@ fn Vocabulary.keys_by_term(self) -> List<Key> {
 }
 
 // Keeps the terms that have a new number.
-pub fn Vocabulary.renumber(edit self, numbers: [u32?]) {
+internal fn Vocabulary.renumber(edit self, numbers: [u32?]) {
   require numbers.size == @size
   proved require @is_valid() and is_renumbering(numbers)
   claim @is_valid() and @is_renumbered(old self, numbers)

@@ -100,7 +100,7 @@ pub spec fn Goal.is_for(self, matchers: [Matcher], filter: Filter, record_count:
 }
 
 // Ranks the records that the filter allows. Their scores are added in the order of the matchers.
-pub fn rank(
+internal fn rank(
   take matchers: List<Matcher>,
   take filter: Filter,
   record_count: Int,

@@ -191,7 +191,9 @@ proof fn occurrences_agree(
     }
 
     if clause.prefix is some(prefix) and start + tokens.size < text.size {
-      term_is_under(corpus, text[start + tokens.size], terms[start + tokens.size], prefix)
+      last = start + tokens.size
+      prove corpus.term(text[last]) == terms[last]
+      term_is_under(corpus, text[last], terms[last], prefix)
     }
   }
 }

@@ -54,6 +54,7 @@ pub spec fn phrase_before(corpus: Corpus, tokens: List<Text>, end: Int) -> Phras
 
   if not (1 <= end <= min(tokens.size, Size.max_items())) { return Phrase {} }
   earlier = phrase_before(corpus, tokens, end - 1) else return none
+  if tokens[end - 1].size > Size.max_items() { return none }  // No token is so long.
   term = corpus.term(tokens[end - 1]) else return none
   holders = holders_of(corpus, term)
   if not (1 <= holders <= corpus.record_count) { return none }

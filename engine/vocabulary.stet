@@ -95,7 +95,7 @@ pub type Vocabulary {
   }
 
 pub spec fn Vocabulary.term_of(self, token: Str) -> u32? {
-  key = key_of(token.bytes)
+  key = if token.size <= longest_short { key_of(token.bytes) } else { no_key }
   if key == no_key { @long.get(token) } else { @term_for(key) }
 }
 
@@ -160,6 +160,7 @@ pub spec fn Vocabulary.terms_under(self, prefix: Str) -> [u32] {
     result.has(term) == (term < @size and @is_under(term, prefix))
   }
 
+  if prefix.size > Size.max_items() { return [] }  // No token is so long.
   range_list(0, min(@size, 1 << 32)).map(term => u32(term)).filter(term => @is_under(term, prefix))
 }
 

@@ -70,3 +70,31 @@ test "a caller's own tokeniser gets the invisible characters" {
   expect index.search(Query.parse("coop"), 10, split_at_spaces).is_empty()
   expect shown(index.search(Query.parse(word), 10, split_at_spaces)) == ["1 0.2877"]
 }
+
+// The records are numbered from 1.
+fn index_of(records: [Str]) -> Index<Int> {
+  var index = Index<Int>.new([1.0])
+  for at, record in records { index.put(at + 1, [record], simple_tokens) }
+  index
+}
+
+fn ids_found(index: Index<Int>, typed: Str) -> List<Int> {
+  index.search(Query.parse(typed), 10, simple_tokens).map(hit => hit.id)
+}
+
+test "a fraction is a word of its own" {
+  index = index_of(["Pipe 1½ inch", "Pipe 1¼ inch", "Pipe ¾ inch", "Pipe 1 ½ inch"])
+  expect found(index, "+1½") == ["1 1.0220", "4 1.0220"]
+  expect ids_found(index, "pipe -1¼") == [3, 1, 4]
+  expect found(index, "¾") == ["3 1.3113"]
+  expect ids_found(index, "1¼") == [2, 1, 4]
+  expect ids_found(index, "+1") == [1, 2, 4]
+}
+
+test "so is a subscript, a superscript or a Roman numeral" {
+  index = index_of(["CO₂ sensor", "CO sensor", "Henry Ⅳ", "10²³ mm²x"])
+  expect simple_tokens("10²³ mm²x") == ["10", "²", "³", "mm", "²", "x"]
+  expect ids_found(index, "+CO₂") == [1]
+  expect ids_found(index, "co") == [2, 1]
+  expect ids_found(index, "ⅳ") == [3] and ids_found(index, "henry -Ⅳ") == []
+}

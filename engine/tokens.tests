@@ -41,10 +41,12 @@ fn plain_split(text: Str) -> List<Text> {
     is_accent = unicode.category(c) is :nonspacing_mark | :spacing_mark | :enclosing_mark
     if unicode.is_letter(c) or unicode.is_digit(c) or (is_accent and not word.is_empty()) {
       word.push_char(c)
-    } else if not word.is_empty() {
-      tokens.push(unicode.name_key(word))
-      word.clear()
+      continue
     }
+
+    if not word.is_empty() { tokens.push(unicode.name_key(word)) }
+    word.clear()
+    if unicode.category(c).label is "No" | "Nl" { tokens.push(unicode.name_key("{c}")) }
   }
 
   tokens
@@ -66,6 +68,8 @@ const pieces: List<Text> = [
   "\u{301}",
   "’",
   "語",
+  "½",
+  "Ⅳ",
   "😀",
   "\u{a0}",
   "\u{ad}",
@@ -102,7 +106,28 @@ test "each format character splits a word unless it's one of the four invisible 
   }
 }
 
-// This doesn't use the plain version, so it holds even if that shares a mistake with `split`.
+// The rest don't use the plain version, so they hold even if that shares a mistake with `split`.
+
+// Otherwise two sizes or names that differ only in that character would be taken for each other.
+test "no letter or number of any kind is lost" {
+  for code in 0..0x110000 {
+    c = Char.of(u32(code)) else continue
+    if unicode.category(c).label[0] is not 'L' | 'N' { continue }
+    expect split("{c}").size == 1 and split("1{c}") != split("1")
+  }
+}
+
+const numerals: List<Char> = List
+  .filled_by(0x20000, code => Char.of(u32(code)) else ' ')
+  .filter(c => unicode.category(c).label is "No" | "Nl")
+
+test "a number that isn't a decimal digit is a token by itself, whatever is beside it" {
+  (before, after) = (each(pieces), each("", "x", "7", "É", "\u{301}", "\u{ad}\u{301}é", "½"))
+  for c in numerals {
+    expect split("{before}{c}{after}") == split(before) + [unicode.fold_full("{c}")] + split(after)
+  }
+}
+
 test "adding invisible characters anywhere changes no token" (
   drawn: Text,
   chosen: List<u8>,

@@ -80,7 +80,8 @@ fn split_run(run: Str, edit tokens: List<Text>) {
   var start = 0, saw_invisible = false
   for (at, c) in unicode.char_indices(run) {
     // A mark, such as an accent or a vowel sign, continues a word but doesn't begin one.
-    if is_letter_or_digit(c) or (start < at and is_mark(c)) { continue }
+    kind = kind_of(c)
+    if kind is :letter_or_digit or (start < at and kind is :mark) { continue }
 
     // So does an invisible character, which is then left out of the token.
     if start < at and is_invisible(c) {
@@ -90,6 +91,7 @@ fn split_run(run: Str, edit tokens: List<Text>) {
 
     if start < at { tokens.push(token_of(run[start..at], saw_invisible)) }
     start = at + c.utf8_size()
+    if kind is :numeral { tokens.push(folded(run[at..start])) }
   }
 
   if start < run.size { tokens.push(token_of(run[start..], saw_invisible)) }
@@ -120,13 +122,17 @@ fn is_folded_word(run: [u8]) -> Bool {
   true
 }
 
-fn is_letter_or_digit(c: Char) -> Bool {
-  if Int(c) < 128 { return c is 'a'..='z' | '0'..='9' }
-  unicode.is_letter(c) or unicode.is_digit(c)
-}
+// A numeral is a number that isn't a decimal digit, such as ½, ² or Ⅳ. It's a token by itself.
+type Kind = letter_or_digit | mark | numeral | other
 
-fn is_mark(c: Char) -> Bool {
-  Int(c) >= 128 and unicode.category(c) is :nonspacing_mark | :spacing_mark | :enclosing_mark
+inline fn kind_of(c: Char) -> Kind {
+  if c is 'a'..='z' | '0'..='9' or unicode.is_letter(c) { return :letter_or_digit }
+  match unicode.category(c) {
+    :decimal_number => :letter_or_digit
+    :nonspacing_mark | :spacing_mark | :enclosing_mark => :mark
+    :letter_number | :other_number => :numeral
+    else => :other
+  }
 }
 
 // The soft hyphen, the zero-width joiner, the word joiner and the byte order mark. The zero-width

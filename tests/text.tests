@@ -98,3 +98,21 @@ test "so is a subscript, a superscript or a Roman numeral" {
   expect ids_found(index, "co") == [2, 1]
   expect ids_found(index, "ⅳ") == [3] and ids_found(index, "henry -Ⅳ") == []
 }
+
+fn found_so_far(index: Index<Int>, typed: Str) -> List<Text> {
+  shown(index.search(Query.parse_unfinished(typed), 10, simple_tokens))
+}
+
+test "each token of a word that's being typed finds records" {
+  index = index_of(["zinc bolt", "brass bolt", "zinc brass nut"])
+  expect found_so_far(index, "zinc,brass") == ["3 1.6833", "1 0.4992", "2 0.4992"]
+  expect found_so_far(index, "zinc,br") == ["3 1.2625", "1 0.4992"]
+  for typed in ["+zinc,br", `"zinc,br`, "zinc,br*"] {
+    expect found_so_far(index, typed) == ["3 0.8416"]
+  }
+}
+
+test "a size that's being typed puts the exact one first" {
+  index = index_of(["M8x1.25 bolt", "M8x1.2 bolt"])
+  expect found_so_far(index, "M8x1.2") == ["2 1.2401", "1 0.5470"]
+}

@@ -116,3 +116,41 @@ test "a size that's being typed puts the exact one first" {
   index = index_of(["M8x1.25 bolt", "M8x1.2 bolt"])
   expect found_so_far(index, "M8x1.2") == ["2 1.2401", "1 0.5470"]
 }
+
+// With so few keys, what's typed often has words of the records.
+table Key | text: Str {
+  a       | "a"
+  b       | "b"
+  half    | "½"
+  space   | " "
+  comma   | ","
+  bracket | "("
+  quote   | "\""
+  curly   | "”"
+  plus    | "+"
+  minus   | "-"
+  star    | "*"
+}
+
+fn text_of(keys: [Key]) -> Text { keys.map(key => "{key.text}").join("") }
+
+fn check_typing(records: [Text], keys: [Key], tokenize: fn(Str) -> List<Text>) {
+  var index = Index<Int>.new([1.0])
+  for id, record in records { index.put(id, [record], tokenize) }
+  for end in 0..=keys.size {
+    typed = text_of(keys[..end])
+    so_far = index.search(Query.parse_unfinished(typed), records.size, tokenize).map(hit => hit.id)
+    for hit in index.search(Query.parse(typed), records.size, tokenize) {
+      expect so_far.has(hit.id)
+    }
+  }
+}
+
+test "text that's being typed matches every record that it would if it were finished" (
+  drawn: List<List<Key>>,
+  keys: List<Key>,
+) {
+  records = drawn.map(record => text_of(record)) + ["a", "b", "a b", "ab ½", text_of(keys)]
+  check_typing(records, keys, simple_tokens)
+  check_typing(records, keys, split_at_spaces)
+}

@@ -23,6 +23,8 @@
    token in my records that begins with it were that word. None of those tokens is left out.
 10. The number beside a suggestion is exactly how many of my records have that word.
 11. A shorter list of suggestions is always the start of a longer one.
+12. A program that imports the package can be released, whichever calls it makes.
+13. Text that's still being typed matches every record that the same text matches when finished.
 
 ## Other rules
 - Among ties the record that was put earlier comes first, and a replaced record counts as put when it
@@ -53,7 +55,8 @@
   `"hex *"` mean `hex*`. If a tokeniser returns an empty last token, every token begins with that, for
   suggestions too.
 - In text that's still being typed, a word that follows a closing quote with no space between is the
-  last word. An unclosed phrase that ends in a space is read in the ordinary way.
+  last word. An unclosed phrase that ends in a space is read in the ordinary way. A quote that's
+  only text, as in `3/4"`, doesn't stop the last word's tokens from being optional words (rule 13).
 - A field of weight 0 matches, and adds nothing, so a record can be found with a score of 0. The field
   still counts toward a word's idf, and can meet a required or excluded part.
 - Weights near the largest float can make scores infinite, and those tie.

@@ -63,9 +63,11 @@ for typed in ["a", "at", "att"] {
 }
 ```
 It differs from `Query.parse` only in a last word or unclosed phrase that has no space after it. That
-part is a prefix, and keeps its sign. It's also an optional phrase, so `m8` puts M8 above M80. If it's
-excluded or ends in a star, it's read in the ordinary way, so typing `-draft` doesn't first hide every
-record with a word in "d".
+part is a prefix, and keeps its sign. Each token of an unsigned word is also an optional word, so
+`zinc,br` still finds "zinc bolt", and `m8` puts M8 above M80. A required word or a phrase is also an
+optional phrase. If the part is excluded or ends in a star, it's read in the ordinary way, so typing
+`-draft` doesn't first hide every record with a word in "d". Text that's being typed matches every
+record that it would if it were finished.
 
 ## Suggesting words
 `suggest` returns words in place of records, to show under the search box. With the mail above:

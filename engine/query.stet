@@ -28,8 +28,8 @@ pub fn Query.prefix(text: Str) -> Query { Query { optional: [:prefix(text)] } }
 pub fn Query.parse(text: Str) -> Query { read_query(text, false) }
 
 // Reads text that's still being typed. A last word or unclosed phrase with no space after it is a
-// prefix, and an optional phrase too, so that a record with the whole word scores more. If it's
-// excluded or ends in a *, it's read as `parse` would read it.
+// prefix. What `parse` would make of it is optional too, so nothing that `parse` finds is lost, and
+// a record with the whole word scores more. If it's excluded or ends in a *, it's no different.
 pub fn Query.parse_unfinished(text: Str) -> Query {
   (_, spaces) = unicode.split_suffix_where(text, c => c.is_space())
   read_query(text, spaces.is_empty())
@@ -48,7 +48,7 @@ fn read_query(text: Str, may_go_on: Bool) -> Query {
       _ if is_signed and sign == '-' => query.excluded.push(part)
       :words(start) | :phrase(start) if is_unfinished => {
         query.add(:prefix(start), is_signed)
-        query.add(:phrase(start), false)
+        query.add(part, false)
       }
       else => query.add(part, is_signed)
     }

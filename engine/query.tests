@@ -123,7 +123,7 @@ test "no other character opens or ends a phrase" {
   }
 }
 
-test "an unfinished word or phrase is a prefix with its sign, and an optional phrase" (
+test "an unfinished word or phrase is a prefix with its sign, and also optional as it is" (
   before: List<Key>,
   inside: List<Key>,
 ) {
@@ -132,8 +132,9 @@ test "an unfinished word or phrase is a prefix with its sign, and an optional ph
   word = "é{text_of(inside.filter(key => key is not :space | :wide_space))}é"
   phrase = "{text_without_quotes(inside)}é"
   for (opening, last) in [("", word), ("\"", phrase), ("«", phrase)] {
+    whole: Part = if opening.is_empty() { :words(last) } else { :phrase(last) }
     expect Query.parse_unfinished("{start}{opening}{last}")
-      == Query { ..earlier, optional: earlier.optional + [:prefix(last), :phrase(last)] }
+      == Query { ..earlier, optional: earlier.optional + [:prefix(last), whole] }
     expect Query.parse_unfinished("{start}+{opening}{last}") == Query {
       ..earlier,
       required: earlier.required + [:prefix(last)],
@@ -160,6 +161,6 @@ test "unfinished text excludes just what it would if it were finished" (keys: Li
 }
 
 test "a word straight after a closing quote is unfinished, and has no sign" {
-  expect Query.parse_unfinished(`"a"-b`).optional == [:phrase("a"), :prefix("-b"), :phrase("-b")]
+  expect Query.parse_unfinished(`"a"-b`).optional == [:phrase("a"), :prefix("-b"), :words("-b")]
   expect Query.parse_unfinished("") == Query {}
 }

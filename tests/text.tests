@@ -117,6 +117,17 @@ test "a size that's being typed puts the exact one first" {
   expect found_so_far(index, "M8x1.2") == ["2 1.2401", "1 0.5470"]
 }
 
+test "a phrase after a bracket or a comma stays together" {
+  index = index_of(["hex zinc bolt", "zinc hex bolt", "bolt hex"])
+  for typed in [`("hex zinc")`, "[«hex zinc»]"] { expect found(index, typed) == ["1 0.5742"] }
+  expect found_so_far(index, `("hex zi`) == ["1 0.5742"]
+  expect found(index, `"hex zinc","bolt hex"`) == ["1 0.5742", "3 0.2975"]
+  expect ids_found(index, `bolt -("hex zinc")`) == [3, 2]
+  for typed in [`(3/4") hex zinc`, `size:"hex zinc"`] {
+    expect ids_found(index, typed) == [1, 2, 3]
+  }
+}
+
 // With so few keys, what's typed often has words of the records.
 table Key | text: Str {
   a       | "a"

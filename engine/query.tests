@@ -43,6 +43,7 @@ table Key    | text: Str {
   plus       | "+"
   minus      | "-"
   star       | "*"
+  bracket    | "("
 }
 
 fn text_of(keys: [Key]) -> Text { keys.map(key => "{key.text}").join("") }
@@ -107,7 +108,39 @@ test "only a straight quote ends a phrase that a straight one opened" (keys: Lis
   }
 }
 
-test "no quote opens a phrase inside a word" {
+const punctuation: List<Text> = ["(", ")", "[", "]", ",", ";"]
+
+test "brackets, commas and semicolons before a phrase change nothing" (
+  before: List<Key>,
+  chosen: List<u8>,
+  after: List<Key>,
+) {
+  (start, end) = (text_without_quotes(before), text_of(after))
+  marks = chosen.map(at => punctuation[at % punctuation.size]).join("")
+  for lead in ["", "+", "-", "{start} ", "{start} +", "{start} -", "{start} \"a\"", "“a”"] {
+    for opening in quotes {
+      (marked, bare) = ("{lead}{marks}{opening}{end}", "{lead}{opening}{end}")
+      expect Query.parse(marked) == Query.parse(bare)
+      expect Query.parse_unfinished(marked) == Query.parse_unfinished(bare)
+    }
+  }
+}
+
+test "a quote is text if any other character comes before it in its word" {
+  for code in 0..0x10000 {
+    c = Char.of(u32(code)) else continue
+    if c.is_space() or quotes.has("{c}") or punctuation.has("{c}") { continue }
+    word = "({c},\"a"
+    expect Query.parse("{word} b").optional == [:words(word), :words("b")]
+  }
+}
+
+test "brackets group nothing, and stay in a word that opens no phrase" {
+  expect Query.parse(`-(a b) ("c");`)
+    == Query { optional: [:words("b)"), :phrase("c"), :words(");")], excluded: [:phrase("(a")] }
+}
+
+test "no quote opens a phrase after a letter" {
   word = "a{each(quotes)}b"
   expect Query.parse("{word} -{word} c")
     == Query { optional: [:words(word), :words("c")], excluded: [:phrase(word)] }

@@ -44,9 +44,11 @@
 - A phrase's occurrences may overlap, so "no no" occurs twice in "no no no".
 - Positions count the tokens that the tokeniser returns, so a phrase can span a stop word that it drops.
 - `Query.parse` splits unquoted text at spaces before the tokeniser sees it. A sign counts only at the
-  start of the text or after a space, so `"Star Wars"-themed` excludes nothing. A quote opens a phrase
-  only at the start of a word, and one that isn't closed runs to the end. A signed word with several
-  tokens, such as `-e-mail`, is a phrase.
+  start of the text or after a space, so `"Star Wars"-themed` excludes nothing, and the sign in
+  `(-"hex zinc")` is text, as its quotes then are. A phrase that isn't closed runs to the end. A signed
+  word with several tokens, such as `-e-mail`, is a phrase.
+- What follows a closing quote is a new word. So the tokeniser gets the `)` of `("hex zinc")`, which
+  `simple_tokens` drops.
 - To `Query.parse` an invisible character is text, which it passes to the tokeniser. So a sign or an
   opening quote straight after one is inside a word, and is text too. So is a star straight before one.
 - Only the last star of `hex**` makes the prefix, and the tokeniser gets the other. It gets no spaces

@@ -47,6 +47,10 @@ In a search box, `“`, `”`, `„`, `«` and `»` are quotes too. A phrase tha
 next of any of them, or at `"`. One that `"` opens ends only at `"`, so it can have the others inside
 it. Single quotes and apostrophes are text.
 
+A quote opens a phrase at the start of a word, or when nothing but `(`, `)`, `[`, `]`, `,` and `;` comes
+before it there, after any sign. Those characters are then dropped, so `-("hex zinc")` excludes the
+phrase. Brackets don't group anything. Any other quote inside a word is text, as in `3/4"`.
+
 A word that ends in `*` is a prefix, and its tokens stay together, as in `M8x1.2*`. So is a phrase
 whose last character other than spaces is `*`. The tokeniser doesn't get that star, and any other star
 is text. A prefix may be as short as one character, and none of the tokens that it matches is left

@@ -22,7 +22,8 @@ pub fn Query.prefix(text: Str) -> Query { Query { optional: [:prefix(text)] } }
 
 // Reads what a person types into a search box, such as `budget +"annual report" -draft`.
 //
-// The quotes " “ ” „ « and » make a phrase, and one that isn't closed runs to the end. A leading +
+// The quotes " “ ” „ « and » make a phrase, and one that isn't closed runs to the end. Only a sign,
+// and then any of ( ) [ ] , and ; may come before the opening quote in its word. A leading +
 // requires a word or a phrase, and a leading - excludes it. A * at the end of either makes it a
 // prefix. Any text is accepted.
 pub fn Query.parse(text: Str) -> Query { read_query(text, false) }
@@ -65,17 +66,21 @@ fn Query.add(edit self, take part: Part, is_required: Bool) {
   if is_required { @required.push(part) } else { @optional.push(part) }
 }
 
+// A quote still opens a phrase after these, as in ("hex zinc") or "hex","zinc".
+const before_phrase = ascii_set("()[],;")
+
 // Returns the part that the text begins with, and what follows it, which is none if no space or
 // quote ends the part.
 fn read_part(text: Str, is_signed: Bool) -> (Part, Str?) {
+  var rest = text[text.skip(0, before_phrase)..]
+
   // Only a straight quote closes a straight one, so a pasted sentence can have others inside it.
-  if text.strip_prefix("\"") is some(quoted) {
+  if rest.strip_prefix("\"") is some(quoted) {
     (phrase, after) = quoted.cut('"')
     return (phrase_or_prefix(phrase), after)
   }
 
   // Languages pair the other quotes differently, so any quote closes one.
-  var rest = text
   if rest.next_char() is some(opening) and is_quote(opening) {
     (phrase, closing) = unicode.split_prefix_where(rest, c => not is_quote(c))
     if closing.is_empty() { return (phrase_or_prefix(phrase), none) }

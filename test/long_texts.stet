@@ -14,6 +14,9 @@ fn check(what: Str, is_right: Bool) {
 fn check_quotes() {
   check("many phrases", Query.parse("-«a b» ".repeat(count)).excluded.size == count)
   check("nothing but quotes", Query.parse("“„".repeat(count)).optional.size == count)
+  check("phrases in brackets", Query.parse(`("a b"),`.repeat(count)).optional.size == count + 1)
+  brackets = "(".repeat(count)
+  check("nothing but brackets", Query.parse(brackets) == Query.words(brackets))
   words = "été ".repeat(count) + "fin"
   check("a phrase that isn't closed", Query.parse("“{words}") == Query.phrase(words))
 }

@@ -1,6 +1,6 @@
 // Text as people type it and paste it, from the search box to the scores.
 
-import ranked_search { Hit, Index, Query, simple_tokens }
+import ranked_search { Hit, Index, Query, Suggestion, simple_tokens }
 import ./model { split_at_spaces }
 
 fn mailbox() -> Index<Int> {
@@ -97,6 +97,14 @@ test "so is a subscript, a superscript or a Roman numeral" {
   expect ids_found(index, "+CO₂") == [1]
   expect ids_found(index, "co") == [2, 1]
   expect ids_found(index, "ⅳ") == [3] and ids_found(index, "henry -Ⅳ") == []
+}
+
+test "İ is read as i, but the dotless ı is a letter of its own" {
+  index = index_of(["İstanbul", "Istanbul", "I\u{307}zmir", "Işık"])
+  for typed in ["istanbul", "İSTANBUL"] { expect found(index, typed) == ["1 0.6931", "2 0.6931"] }
+  expect ids_found(index, "izmir") == [3]
+  expect index.suggest("is", 10, simple_tokens) == [Suggestion { word: "istanbul", count: 2 }]
+  expect ids_found(index, "Işık") == [4] and ids_found(index, "IŞIK") == []
 }
 
 fn found_so_far(index: Index<Int>, typed: Str) -> List<Text> {

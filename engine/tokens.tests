@@ -33,6 +33,19 @@ test "texts that are joined by a space keep their tokens" (left: Text, right: Te
 
 const invisible: List<Char> = ['\u{ad}', '\u{200d}', '\u{2060}', '\u{feff}']
 
+// An i has a dot above if the word is the same as one with the dot straight after that i.
+fn plain_token(word: Str) -> Text {
+  letters = unicode.nfd(unicode.name_key(word))
+  for (dot, c) in unicode.char_indices(letters) {
+    if c != '\u{307}' { continue }
+    i = letters[..dot].find_last('i') else continue
+    (start, end) = (letters[..=i], letters[i + 1..dot] + letters[dot + 2..])
+    if unicode.nfd("{start}{c}{end}") == letters { return plain_token(start + end) }
+  }
+
+  unicode.nfc(letters)
+}
+
 // Reads a character at a time, and folds every word in the same way.
 fn plain_split(text: Str) -> List<Text> {
   var tokens = List<Text>(), word = ""
@@ -44,7 +57,7 @@ fn plain_split(text: Str) -> List<Text> {
       continue
     }
 
-    if not word.is_empty() { tokens.push(unicode.name_key(word)) }
+    if not word.is_empty() { tokens.push(plain_token(word)) }
     word.clear()
     if unicode.category(c).label is "No" | "Nl" { tokens.push(unicode.name_key("{c}")) }
   }
@@ -70,6 +83,8 @@ const pieces: List<Text> = [
   "語",
   "½",
   "Ⅳ",
+  "İ",
+  "\u{307}",
   "😀",
   "\u{a0}",
   "\u{ad}",
@@ -140,4 +155,55 @@ test "adding invisible characters anywhere changes no token" (
       expect split(chars.map(c => "{c}").join("")) == split(text)
     }
   }
+}
+
+// Letters that are or end in a kind of i, and marks that go above, below and through them.
+const dotted_pieces: List<Text> = [
+  "i",
+  "I",
+  "İ",
+  "ı",
+  "í",
+  "ị",
+  "ﬁ",
+  "z",
+  "½",
+  " ",
+  "\u{ad}",
+  "\u{301}",
+  "\u{307}",
+  "\u{323}",
+  "\u{328}",
+  "\u{334}",
+  "\u{345}",
+  "\u{20dd}",
+]
+
+fn dotted_text(chosen: [u8]) -> Text {
+  chosen.map(piece => dotted_pieces[piece % dotted_pieces.size]).join("")
+}
+
+test "an i gives the same tokens however it and its dot are written" (
+  before: List<u8>,
+  after: List<u8>,
+) {
+  (start, end) = (dotted_text(before), dotted_text(after))
+  tokens = split("{start}i{end}")
+  for i in ["I", "İ", "i\u{307}", "I\u{307}", "I\u{ad}\u{307}"] {
+    text = "{start}{i}{end}"
+    expect split(text) == tokens and plain_split(text) == tokens
+    expect split(unicode.nfc(text)) == tokens and split(unicode.nfd(text)) == tokens
+  }
+
+  expect split("{start}ı{end}") != tokens
+}
+
+test "only a dot that's directly above an i is dropped" {
+  expect split("İ\u{301} Ị\u{307} İ\u{307} ﬁ\u{307}") == ["í", "ị", "i", "fi"]
+  for word in ["ż", "iż", "j\u{307}", "ı\u{307}", "í\u{307}"] { expect split(word) == [word] }
+}
+
+// Otherwise a search for a word that was suggested would look for some other word.
+test "each token reads back as itself" (drawn: Text, chosen: List<u8>) {
+  for token in split("{drawn} {dotted_text(chosen)}") { expect split(token) == [token] }
 }

@@ -173,3 +173,33 @@ test "text that's being typed matches every record that it would if it were fini
   check_typing(records, keys, simple_tokens)
   check_typing(records, keys, split_at_spaces)
 }
+
+const spellings: List<Text> = [
+  "i",
+  "I",
+  "İ",
+  "ı",
+  "ﬁ",
+  "ß",
+  "Σ",
+  "1",
+  "½",
+  "Ⅳ",
+  " ",
+  "-",
+  "\u{ad}",
+  "\u{307}",
+  "\u{323}",
+]
+
+test "a search for a suggested word matches as many records as the number beside it" (
+  drawn: List<List<u8>>,
+) {
+  records = drawn.map(record => record.map(at => spellings[at % spellings.size]).join(""))
+  index = index_of(records.map(record => record[..]))
+  for start in spellings {
+    for each in index.suggest(start, 1000, simple_tokens) {
+      expect index.search(Query.parse(each.word), records.size, simple_tokens).size == each.count
+    }
+  }
+}

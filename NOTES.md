@@ -25,6 +25,8 @@
 11. A shorter list of suggestions is always the start of a longer one.
 12. A program that imports the package can be released, whichever calls it makes.
 13. Text that's still being typed matches every record that the same text matches when finished.
+14. With `simple_tokens`, a search for a suggested word matches just as many records as the number
+    beside it.
 
 ## Other rules
 - Among ties the record that was put earlier comes first, and a replaced record counts as put when it
@@ -59,6 +61,8 @@
 - In text that's still being typed, a word that follows a closing quote with no space between is the
   last word. An unclosed phrase that ends in a space is read in the ordinary way. A quote that's
   only text, as in `3/4"`, doesn't stop the last word's tokens from being optional words (rule 13).
+- `simple_tokens` drops every dot that's directly above an i, even if the i also has a mark below it or
+  comes from the ligature ﬁ. A dot above another accent, or on another letter, stays.
 - A field of weight 0 matches, and adds nothing, so a record can be found with a score of 0. The field
   still counts toward a word's idf, and can meet a required or excluded part.
 - Weights near the largest float can make scores infinite, and those tie.

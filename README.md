@@ -99,7 +99,8 @@ are written without spaces.
 
 Each number that isn't a decimal digit, such as ½, ², ₂ or Ⅳ (Unicode's classes No and Nl), is a token
 by itself, with its case folded. So "1½" is "1" and then "½". It isn't turned into plain digits, and a
-mark after it is dropped, as after punctuation.
+mark after it is dropped, as after punctuation. İ is read as i, also where it's written as I or i with
+a combining dot above.
 
 `simple_tokens` reads a text as though it had no soft hyphens (U+00AD), zero-width joiners (U+200D),
 word joiners (U+2060) or U+FEFF. A zero-width space (U+200B) or non-joiner (U+200C) splits a word. A

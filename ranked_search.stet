@@ -380,6 +380,6 @@ internal spec fn Index.suggests(self, prefix: Text, limit: Size, list: [Suggesti
 
 // A simple tokeniser. A token is a run of letters and digits in any script, with its case folded.
 // Any other number, such as ½, ² or Ⅳ, is a token by itself. Accents count, but not whether they
-// were typed as one character or two. It reads the text as though it had no soft hyphens,
-// zero-width joiners, word joiners or U+FEFF.
+// were typed as one character or two. It reads İ as i, and reads the text as though it had no soft
+// hyphens, zero-width joiners, word joiners or U+FEFF.
 pub fn simple_tokens(text: Str) -> List<Text> { tokens.split(text) }

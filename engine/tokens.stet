@@ -10,6 +10,8 @@ const short_size = 16
 // Spaces that let a whole block, or a short token's copy, be read at the end of the text.
 const padding: Text = " ".repeat(64)
 
+const dot_above = '\u{307}'
+
 // No token crosses an ASCII separator, so each run between two of them is split by itself. A run
 // that's all ASCII is one token.
 pub simd fn split(text: Str) -> List<Text> {
@@ -77,28 +79,32 @@ fn split_run(run: Str, edit tokens: List<Text>) {
     return
   }
 
-  var start = 0, saw_invisible = false
+  var start = 0, saw_odd = false
   for (at, c) in unicode.char_indices(run) {
     // A mark, such as an accent or a vowel sign, continues a word but doesn't begin one.
     kind = kind_of(c)
-    if kind is :letter_or_digit or (start < at and kind is :mark) { continue }
-
-    // So does an invisible character, which is then left out of the token.
-    if start < at and is_invisible(c) {
-      saw_invisible = true
+    if kind is :letter_or_digit or (start < at and kind is :mark) {
+      if c == 'İ' or c == dot_above { saw_odd = true }
       continue
     }
 
-    if start < at { tokens.push(token_of(run[start..at], saw_invisible)) }
+    // So does an invisible character, which is then left out of the token.
+    if start < at and is_invisible(c) {
+      saw_odd = true
+      continue
+    }
+
+    if start < at { tokens.push(token_of(run[start..at], saw_odd)) }
     start = at + c.utf8_size()
     if kind is :numeral { tokens.push(folded(run[at..start])) }
   }
 
-  if start < run.size { tokens.push(token_of(run[start..], saw_invisible)) }
+  if start < run.size { tokens.push(token_of(run[start..], saw_odd)) }
 }
 
-inline fn token_of(word: Str, may_have_invisible: Bool) -> Text {
-  if may_have_invisible { folded(without_invisible(word)) } else { folded(word) }
+// Few words have an invisible character, an İ or a combining dot, so the rest skip those steps.
+inline fn token_of(word: Str, may_be_odd: Bool) -> Text {
+  if may_be_odd { without_dots_on_i(folded(respelled(word))) } else { folded(word) }
 }
 
 // Says which characters of two bytes are letters that folding leaves alone. None of those combines
@@ -139,15 +145,37 @@ inline fn kind_of(c: Char) -> Kind {
 // space and non-joiner do split a word, since people often type a space in their place.
 fn is_invisible(c: Char) -> Bool { c is '\u{ad}' | '\u{200d}' | '\u{2060}' | '\u{feff}' }
 
-fn without_invisible(text: Str) -> Text {
-  var visible = ""
-  for c in text.chars {
-    if not is_invisible(c) { visible.push_char(c) }
+fn respelled(word: Str) -> Text {
+  var plain = ""
+  plain.reserve(word.size)
+  for c in word.chars {
+    if not is_invisible(c) {
+      plain.push_char(if c == 'İ' { 'i' } else { c })
+    }
   }
 
-  visible
+  plain
 }
 
 fn folded(word: Str) -> Text {
   if word.is_ascii() { word } else { unicode.name_key(word) }
+}
+
+// This comes after folding, which can make an i, as from ﬁ. Other marks may then combine with it.
+fn without_dots_on_i(take key: Text) -> Text {
+  if key.is_ascii() or not key.chars.has(dot_above) { return key }
+
+  var plain = "", is_on_i = false
+  for c in unicode.nfd(key).chars {
+    if is_on_i and c == dot_above { continue }
+    is_on_i = c == 'i' or (is_on_i and is_sorted_before_dot(c))
+    plain.push_char(c)
+  }
+
+  unicode.nfc(plain)
+}
+
+// A normal form puts a mark that's below a letter, such as ị's, before one that's above it.
+fn is_sorted_before_dot(c: Char) -> Bool {
+  kind_of(c) is :mark and unicode.nfd("{dot_above}{c}") == "{c}{dot_above}"
 }

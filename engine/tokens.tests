@@ -183,10 +183,10 @@ fn dotted_text(chosen: [u8]) -> Text {
   chosen.map(piece => dotted_pieces[piece % dotted_pieces.size]).join("")
 }
 
-test "an i gives the same tokens however it and its dot are written" (
-  before: List<u8>,
-  after: List<u8>,
-) {
+// The plain version starts again for each dot that it drops.
+type Few = List<u8> where it.size <= 64
+
+test "an i gives the same tokens however it and its dot are written" (before: Few, after: Few) {
   (start, end) = (dotted_text(before), dotted_text(after))
   tokens = split("{start}i{end}")
   for i in ["I", "İ", "i\u{307}", "I\u{307}", "I\u{ad}\u{307}"] {

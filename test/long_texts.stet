@@ -1,5 +1,5 @@
-// Reads texts that have millions of quotes, stars or invisible characters. If each of those meant
-// another pass over the text, this would take hours.
+// Reads texts that have millions of quotes, brackets, stars, numerals, marks or invisible
+// characters. If each of those meant another pass over the text, this would take hours.
 
 import ranked_search { Index, Query, simple_tokens }
 
@@ -32,6 +32,16 @@ fn check_stars() {
   check("one prefix many times", hits == index.search(Query.prefix("a"), 10, simple_tokens))
 }
 
+fn check_tokens() {
+  check("many numerals", simple_tokens("1½".repeat(count)).size == 2 * count)
+  check(
+    "a word of dotted letters",
+    simple_tokens("İi\u{307}".repeat(count)) == ["ii".repeat(count)],
+  )
+  (below, dots) = ("\u{323}".repeat(count), "\u{307}".repeat(count))
+  check("many marks on an i", simple_tokens("İ{below}{dots}") == simple_tokens("i{below}"))
+}
+
 // The two records have to tie.
 fn check_invisible(what: Str, piece: Str, visible: Str) {
   var index = Index<Int>.new([1.0])
@@ -44,6 +54,7 @@ fn check_invisible(what: Str, piece: Str, visible: Str) {
 fn main() {
   check_quotes()
   check_stars()
+  check_tokens()
   check_invisible("many words", "Ver\u{ad}siche\u{ad}rung ", "Versicherung ")
   check_invisible("many words with no spaces", "é\u{2060}té—", "été—")
   check_invisible("one long word", "É\u{200d}", "É")

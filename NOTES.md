@@ -1,9 +1,7 @@
 # Notes
 
 ## Open questions about the spec
-- Among suggestions that tie, should a word keep the place that a deleted or replaced record gave it?
-  The ticket puts first "the word that came into the index first", but by rule 3 such a record counts
-  as never added. Rule 3 is kept, so if M8's first record is replaced, M8 may move after M10 and M12.
+None.
 
 ## Rules that must always hold
 1. A search gives me the same top results as scoring every record would, with the same scores and
@@ -32,7 +30,8 @@
 - Among ties the record that was put earlier comes first, and a replaced record counts as put when it
   was replaced.
 - Among suggestions that tie, the first is the one that's met first when the present records are read
-  in that order, with each one's fields in order and each field from start to end.
+  in that order, with each one's fields in order and each field from start to end. A word doesn't keep
+  a place that a deleted or replaced record gave it.
 - Asking for suggestions calls the tokeniser even with a limit of 0 or no records, so its failure
   passes through then too.
 - Fields are scored apart, and their weighted scores are added.

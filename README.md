@@ -3,7 +3,10 @@ An in-memory full-text index over your program's own records, with weighted fiel
 prefixes, word suggestions, deletion and BM25 ranking. Searches use block-max WAND to skip what can't
 reach the top, and return exactly what scoring every record would.
 
-Add it to a project with `stet add DIR local/ranked_search`, where DIR is this folder.
+Add it to a project with `stet add DIR local/ranked_search`, where DIR is this folder. On four
+cores, `stet release` then builds a program like this one in about 20 s, and in a few seconds after
+that. It doesn't prove the package's claims again unless your own claims rest on them, and then the
+first release takes about three minutes.
 
 ```stet
 import local/ranked_search { Index, Query, simple_tokens }
@@ -105,6 +108,16 @@ a combining dot above.
 `simple_tokens` reads a text as though it had no soft hyphens (U+00AD), zero-width joiners (U+200D),
 word joiners (U+2060) or U+FEFF. A zero-width space (U+200B) or non-joiner (U+200C) splits a word. A
 tokeniser of your own gets the text with all of these in it.
+
+## Limits
+| Limit | What you can do |
+|-|-|
+| `simple_tokens` drops punctuation within sizes and names, so "1/2" is the same as "1.2", and "C#" as "C++". | Pass a tokeniser of your own that keeps those characters. |
+| A leading minus on a number excludes it, so `sensor -40` hides "Sensor -40 C". | Type `sensor "-40"`, or use `Query.words`, which reads no signs. Telling -40 from 40 takes a tokeniser of your own. |
+| Suggestions are folded spellings, so "Straße" is suggested as "strasse". | Keep a Map from each token to a spelling that you want to show. |
+| The dotless ı is a letter of its own, since a text doesn't say which language it's in. So `IŞIK` doesn't find "Işık". | For Turkish, have your tokeniser replace each I with ı before it calls `simple_tokens`. |
+| Full-width and keycap forms don't match plain ones, so `m8` doesn't find "Ｍ８", nor `1` "1️⃣". Nor do half-width kana. | Have your tokeniser apply `unicode.nfkc` and remove U+FE0F and U+20E3 first. That also turns ½ and ² into plain digits. |
+| A half-typed Korean syllable isn't the start of the whole one, so 하 and 한구 don't find "한국". | Search and suggest only with the syllables that the keyboard has finished composing. |
 
 ## Scores
 Each required or optional word, phrase or prefix adds this for each field that has it, with k1 = 1.2
@@ -272,8 +285,9 @@ its present records have, with each record counting as one more. After `compact`
 - They're checked for Int and Text ids with `simple_tokens`, and for Int ids with a tokeniser that can
   fail. The claims of `compact` and `suggest`, and proved.stet's conclusions, are checked for Int ids
   only.
-- They pass in this project. A program that imports the library proves them again, and at present that
-  fails if it calls `search` or `suggest`, so `stet release` won't build it (see REVIEWS.md).
+- A program whose own claims rest on them proves them again, for its own ids and tokeniser. That proof
+  is stricter than this project's, so after changing a claim or a proof, run slow/relying_on_claims.sh,
+  which releases such a program.
 - They assume the standard library's claims, and that work which is shared among cores has the result
   that a plain loop would.
 
@@ -284,6 +298,11 @@ Besides what's named just above:
   test/typing.stet times prefixes, and test/suggesting.stet times suggestions.
 - That a phrase means the same in any quotes, and that the four invisible characters change no token.
   Both are tried on drawn texts, and on very long ones in test/long_texts.stet.
+- That text which is being typed matches all that it would if it were finished, and that with
+  `simple_tokens` a search for a suggested word matches as many records as its number says. Both are
+  tried on drawn texts.
+- That a program which imports the package can be released. test/importers.sh releases four, which
+  between them make every call.
 - The whole library at once, from a text to its hits or suggestions. It's compared to the last bit with
   a plain model (tests/model.tests), through ties, phrases, prefixes, extreme weights, shifting
   statistics, records whose postings are waiting and searches that are split among cores.

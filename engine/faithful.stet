@@ -192,7 +192,7 @@ proof fn occurrences_agree(
 
     if clause.prefix is some(prefix) and start + tokens.size < text.size {
       last = start + tokens.size
-      prove corpus.term(text[last]) == terms[last]
+      prove corpus.term(text[last]) == terms[last]  // An importer's proof needs this.
       term_is_under(corpus, text[last], terms[last], prefix)
     }
   }

@@ -5,38 +5,29 @@ None.
 
 ## Rules that must always hold
 1. A search gives me the same top results as scoring every record would, with the same scores and
-   the same order among ties. That holds with prefixes anywhere in my query.
-2. A good record is never skipped, however much the collection has changed since I added it.
-3. Once I've deleted or replaced a record, searches answer as though it had never been added. Words
-   that only such records had change nothing in a prefix's answer. Suggestions answer that way too,
-   in their words, their numbers and their order.
-4. A phrase matches only consecutive tokens within one field.
-5. A call that's refused leaves my index as it was.
-6. An index whose records keep changing doesn't keep growing, however long their words are.
-7. A phrase typed in any of `“ ” „ « »`, with no other quote inside it, means just what it does in
+   the same order among ties. That holds with prefixes anywhere in my query, and however much the
+   collection has changed since I added a record.
+2. Once I've deleted or replaced a record, searches and suggestions answer as though it had never been
+   added. So words that only such records had change nothing in a prefix's answer, and no suggestion
+   keeps a number or a place that such a record gave it.
+3. A phrase matches only consecutive tokens within one field.
+4. A call that's refused leaves my index as it was.
+5. An index whose records keep changing doesn't keep growing, however long their words are.
+6. A phrase typed in any of `“ ” „ « »`, with no other quote inside it, means just what it does in
    straight quotes.
-8. With `simple_tokens`, adding a soft hyphen, a zero-width joiner, a word joiner or U+FEFF anywhere in
+7. With `simple_tokens`, adding a soft hyphen, a zero-width joiner, a word joiner or U+FEFF anywhere in
    my records changes no result and no score.
-9. A search for a prefix of one token gives exactly the results and scores that a word would, if every
+8. A search for a prefix of one token gives exactly the results and scores that a word would, if every
    token in my records that begins with it were that word. None of those tokens is left out.
-10. The number beside a suggestion is exactly how many of my records have that word.
-11. A shorter list of suggestions is always the start of a longer one.
+9. The number beside a suggestion is exactly how many of my records have that word. With
+   `simple_tokens`, a search for the word matches just that many.
+10. A shorter list of suggestions is always the start of a longer one.
+11. Text that's still being typed matches every record that the same text matches when finished.
 12. A program that imports the package can be released, whichever calls it makes.
-13. Text that's still being typed matches every record that the same text matches when finished.
-14. With `simple_tokens`, a search for a suggested word matches just as many records as the number
-    beside it.
 
 ## Other rules
-- Among ties the record that was put earlier comes first, and a replaced record counts as put when it
-  was replaced.
-- Among suggestions that tie, the first is the one that's met first when the present records are read
-  in that order, with each one's fields in order and each field from start to end. A word doesn't keep
-  a place that a deleted or replaced record gave it.
-- Asking for suggestions calls the tokeniser even with a limit of 0 or no records, so its failure
+- Searching and suggesting call the tokeniser even with a limit of 0 or no records, so its failure
   passes through then too.
-- Fields are scored apart, and their weighted scores are added.
-- Queries have no size limit.
-- The estimate that decides on compaction may be rough. README.md gives its limit.
 - A word, phrase or prefix that a query has twice counts once, even if it's both required and optional.
   A prefix and a word or phrase with the same tokens are different, and both score.
 - A query part with no tokens is ignored, even a required one. A query with nothing required or
@@ -59,7 +50,7 @@ None.
   suggestions too.
 - In text that's still being typed, a word that follows a closing quote with no space between is the
   last word. An unclosed phrase that ends in a space is read in the ordinary way. A quote that's
-  only text, as in `3/4"`, doesn't stop the last word's tokens from being optional words (rule 13).
+  only text, as in `3/4"`, doesn't stop the last word's tokens from being optional words (rule 11).
 - `simple_tokens` drops every dot that's directly above an i, even if the i also has a mark below it or
   comes from the ligature ﬁ. A dot above another accent, or on another letter, stays.
 - A field of weight 0 matches, and adds nothing, so a record can be found with a score of 0. The field

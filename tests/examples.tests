@@ -1,55 +1,45 @@
 // Each rule of the package, on a few records that can be checked by hand.
 
 import ranked_search { BadWeight, Index, Query, WrongFieldCount, simple_tokens }
-
-// The ids count up from 0.
-fn index_of(weights: [F64], records: [(Str, Str)]) -> Index<Int> {
-  var index = Index<Int>.new(weights)
-  for id, (name, description) in records { index.put(id, [name, description], simple_tokens) }
-  index
-}
-
-fn found(index: Index<Int>, query: Query, limit: Size = 10) -> List<Int> {
-  index.search(query, limit, simple_tokens).map(hit => hit.id)
-}
+import ./helpers { Unreadable, ids_for, index_of_pairs, refuse_questions, split_at_commas }
 
 test "a score is the weighted sum of each field's BM25" {
-  index = index_of([3.0, 1.0], [("bolt", "bolt bolt steel"), ("wing nut set", "brass")])
+  index = index_of_pairs([3.0, 1.0], [("bolt", "bolt bolt steel"), ("wing nut set", "brass")])
   [hit] = index.search(Query.words("Bolt"), 10, simple_tokens) else panic("one record has it")
 
   // ln 2 × (3 × 2.2 / (1 + 1.2 × 0.625) + 2 × 2.2 / (2 + 1.2 × 1.375))
-  expect hit.id == 0 and hit.score.is_near(3.449729764, 1e-9)
+  expect hit.id == 1 and hit.score.is_near(3.449729764, 1e-9)
 }
 
 test "the weights decide which field counts for more" {
   records = [("nut", "bolt"), ("bolt", "nut")]
-  expect found(index_of([2.0, 1.0], records), Query.words("bolt")) == [1, 0]
-  expect found(index_of([1.0, 2.0], records), Query.words("bolt")) == [0, 1]
+  expect ids_for(index_of_pairs([2.0, 1.0], records), Query.words("bolt")) == [2, 1]
+  expect ids_for(index_of_pairs([1.0, 2.0], records), Query.words("bolt")) == [1, 2]
 }
 
 test "a field of weight 0 matches, and scores nothing" {
-  index = index_of([1.0, 0.0], [("nut", "bolt"), ("bolt", "nut")])
-  expect found(index, Query.words("bolt")) == [1, 0]
+  index = index_of_pairs([1.0, 0.0], [("nut", "bolt"), ("bolt", "nut")])
+  expect ids_for(index, Query.words("bolt")) == [2, 1]
   expect index.search(Query.words("bolt"), 2, simple_tokens)[1].score == 0.0
 }
 
 test "ties are in the order of putting, and a replaced record goes last" {
-  var index = index_of([1.0, 1.0], [("a", ""), ("a", ""), ("a", "")])
-  expect found(index, Query.words("a"), 2) == [0, 1]
-  index.put(0, ["a", ""], simple_tokens)
-  expect found(index, Query.words("a")) == [1, 2, 0] and index.count() == 3
+  var index = index_of_pairs([1.0, 1.0], [("a", ""), ("a", ""), ("a", "")])
+  expect ids_for(index, Query.words("a"), 2) == [1, 2]
+  index.put(1, ["a", ""], simple_tokens)
+  expect ids_for(index, Query.words("a")) == [2, 3, 1] and index.count() == 3
 }
 
 test "a replaced or removed record's old words find nothing" {
-  var index = index_of([1.0, 1.0], [("old", ""), ("gone", "")])
-  index.put(0, ["new", ""], simple_tokens)
-  expect index.remove(1)
-  expect not index.remove(1) and not index.has(1) and index.has(0)
-  expect found(index, Query.words("old gone")) == [] and found(index, Query.words("new")) == [0]
+  var index = index_of_pairs([1.0, 1.0], [("old", ""), ("gone", "")])
+  index.put(1, ["new", ""], simple_tokens)
+  expect index.remove(2)
+  expect not index.remove(2) and not index.has(2) and index.has(1)
+  expect ids_for(index, Query.words("old gone")) == [] and ids_for(index, Query.words("new")) == [1]
 }
 
 test "a phrase matches consecutive tokens, in order, within one field" {
-  index = index_of(
+  index = index_of_pairs(
     [1.0, 1.0],
     [
       ("steel hex bolt", ""),
@@ -61,51 +51,52 @@ test "a phrase matches consecutive tokens, in order, within one field" {
     ],
   )
 
-  expect found(index, Query.phrase("hex bolt")).sorted() == [0, 5]
-  expect found(index, Query.phrase("hex screw")) == []
+  expect ids_for(index, Query.phrase("hex bolt")).sorted() == [1, 6]
+  expect ids_for(index, Query.phrase("hex screw")) == []
 }
 
 test "a phrase can repeat a token, and its occurrences can overlap" {
-  index = index_of([1.0, 1.0], [("no yes no", ""), ("no no yes", ""), ("no no no", "")])
-  expect found(index, Query.phrase("no no")) == [2, 1]
-  expect found(index, Query.phrase("no no no no")) == []
+  index = index_of_pairs([1.0, 1.0], [("no yes no", ""), ("no no yes", ""), ("no no no", "")])
+  expect ids_for(index, Query.phrase("no no")) == [3, 2]
+  expect ids_for(index, Query.phrase("no no no no")) == []
 }
 
 test "a word that's asked for twice counts once" {
-  index = index_of([1.0, 1.0], [("a", ""), ("b", "")])
+  index = index_of_pairs([1.0, 1.0], [("a", ""), ("b", "")])
   twice = Query { optional: [:words("a a"), :phrase("a")] }
   expect index.search(twice, 1, simple_tokens) == index.search(Query.words("a"), 1, simple_tokens)
 }
 
 test "required words can be in different fields, and optional ones then only rank" {
-  index = index_of([1.0, 1.0], [("hex", "bolt"), ("hex bolt", "steel"), ("hex", "steel")])
-  expect found(index, Query { required: [:words("hex bolt")] }).sorted() == [0, 1]
-  expect found(index, Query { required: [:words("bolt")], optional: [:words("steel")] }) == [1, 0]
-  expect found(index, Query { required: [:words("hex unheard")] }) == []
-  expect found(index, Query { required: [:phrase("?")], optional: [:words("bolt")] }).size == 2
+  index = index_of_pairs([1.0, 1.0], [("hex", "bolt"), ("hex bolt", "steel"), ("hex", "steel")])
+  expect ids_for(index, Query { required: [:words("hex bolt")] }).sorted() == [1, 2]
+  expect ids_for(index, Query { required: [:words("bolt")], optional: [:words("steel")] }) == [2, 1]
+  expect ids_for(index, Query { required: [:words("hex unheard")] }) == []
+  expect ids_for(index, Query { required: [:phrase("?")], optional: [:words("bolt")] }).size == 2
 }
 
 test "an excluded word or phrase rules a record out, and finds nothing by itself" {
-  index = index_of([1.0, 1.0], [("nut", "brass plated"), ("nut", "plated brass"), ("nut", "")])
+  index =
+    index_of_pairs([1.0, 1.0], [("nut", "brass plated"), ("nut", "plated brass"), ("nut", "")])
   nuts = Query.words("nut")
-  expect found(index, Query { ..nuts, excluded: [:words("brass tin")] }) == [2]
-  expect found(index, Query { ..nuts, excluded: [:phrase("brass plated")] }) == [1, 2]
-  expect found(index, Query { excluded: [:words("brass")] }) == []
+  expect ids_for(index, Query { ..nuts, excluded: [:words("brass tin")] }) == [3]
+  expect ids_for(index, Query { ..nuts, excluded: [:phrase("brass plated")] }) == [2, 3]
+  expect ids_for(index, Query { excluded: [:words("brass")] }) == []
 }
 
 test "only a prefix's last token may be the start of a word" {
-  index = index_of(
+  index = index_of_pairs(
     [1.0, 1.0],
     [("hex bolts", ""), ("hexagon bolt", ""), ("hex", "bolt"), ("hex bolt", "")],
   )
-  expect found(index, Query.prefix("hex bolt")) == [0, 3]
-  expect found(index, Query.prefix("hexa")) == [1] and found(index, Query.prefix("exa")) == []
-  expect found(index, Query { required: [:prefix("?")], optional: [:words("bolts")] }) == [0]
-  expect found(index, Query { required: [:prefix("nu")], optional: [:words("bolts")] }) == []
+  expect ids_for(index, Query.prefix("hex bolt")) == [1, 4]
+  expect ids_for(index, Query.prefix("hexa")) == [2] and ids_for(index, Query.prefix("exa")) == []
+  expect ids_for(index, Query { required: [:prefix("?")], optional: [:words("bolts")] }) == [1]
+  expect ids_for(index, Query { required: [:prefix("nu")], optional: [:words("bolts")] }) == []
 }
 
 test "a prefix that's asked for twice counts once, and apart from its word" {
-  index = index_of([1.0, 1.0], [("a", ""), ("b", "")])
+  index = index_of_pairs([1.0, 1.0], [("a", ""), ("b", "")])
   score = index.search(Query.words("a"), 1, simple_tokens)[0].score
   twice = Query { required: [:prefix("a")], optional: [:prefix("A")] }
   expect index.search(twice, 1, simple_tokens)[0].score == score
@@ -115,50 +106,43 @@ test "a prefix that's asked for twice counts once, and apart from its word" {
 
 test "a hyphen after a closing quote rules nothing out" {
   title = `A "Star Wars"-themed party`
-  expect found(index_of([1.0, 1.0], [(title, "")]), Query.parse(title)) == [0]
+  expect ids_for(index_of_pairs([1.0, 1.0], [(title, "")]), Query.parse(title)) == [1]
 }
 
 test "empty indexes, records, queries and limits find nothing" {
-  expect found(index_of([1.0, 1.0], []), Query.words("a")) == []
-  index = index_of([1.0, 1.0], [("", ""), ("a", "")])
-  expect found(index, Query {}) == [] and found(index, Query.words("?!")) == []
-  expect found(index, Query.words("a"), 0) == [] and found(index, Query.words("a"), 1 << 56) == [1]
+  expect ids_for(index_of_pairs([1.0, 1.0], []), Query.words("a")) == []
+  index = index_of_pairs([1.0, 1.0], [("", ""), ("a", "")])
+  expect ids_for(index, Query {}) == [] and ids_for(index, Query.words("?!")) == []
+  expect ids_for(index, Query.words("a"), 0) == []
+    and ids_for(index, Query.words("a"), 1 << 56) == [2]
 }
 
 test "a bad weight is refused" {
   expect Index<Int>.new([1.0, each(-1.0, F64.nan(), F64.infinity())]) fails BadWeight { field: 1 }
 }
 
-data Unreadable {}
-
 test "a refused replacement keeps the old record" {
-  var index = index_of([1.0, 1.0], [("old", "")])
-  expect index.put(0, ["new"], simple_tokens) fails WrongFieldCount { expected: 2, given: 1 }
-  expect index.put(0, ["new", "?"], text => {
-    if text == "?" { fail Unreadable {} }
-    simple_tokens(text)
-  }) fails Unreadable {}
-
-  expect found(index, Query.words("old")) == [0] and found(index, Query.words("new")) == []
+  var index = index_of_pairs([1.0, 1.0], [("old", "")])
+  expect index.put(1, ["new"], simple_tokens) fails WrongFieldCount { expected: 2, given: 1 }
+  expect index.put(1, ["new", "?"], refuse_questions) fails Unreadable {}
+  expect ids_for(index, Query.words("old")) == [1] and ids_for(index, Query.words("new")) == []
 }
 
 data PartNumber { maker: Text, serial: Int }
 
-fn comma_separated(text: Str) -> List<Text> { text.split(',').map(tag => "{tag.trim()}") }
-
 test "the caller brings its own id type and tokeniser" {
   var index = Index<PartNumber>.new([1.0])
   id = PartNumber { maker: "Acme", serial: 7 }
-  index.put(id, ["Hex Bolt, M8"], comma_separated)
-  expect index.search(Query.words("Hex Bolt"), 1, comma_separated).map(hit => hit.id) == [id]
-  expect index.search(Query.words("Hex"), 1, comma_separated).is_empty()
+  index.put(id, ["Hex Bolt, M8"], split_at_commas)
+  expect index.search(Query.words("Hex Bolt"), 1, split_at_commas).map(hit => hit.id) == [id]
+  expect index.search(Query.words("Hex"), 1, split_at_commas).is_empty()
 }
 
 test "every token begins with an empty one" {
   var index = Index<Int>.new([1.0])
-  for id, tags in ["a,b", "a", "a,", "b,a", "a,a very long tag"] {
-    index.put(id, [tags], comma_separated)
+  for at, tags in ["a,b", "a", "a,", "b,a", "a,a very long tag"] {
+    index.put(at + 1, [tags], split_at_commas)
   }
 
-  expect index.search(Query.prefix("a,"), 10, comma_separated).map(hit => hit.id) == [0, 2, 4]
+  expect index.search(Query.prefix("a,"), 10, split_at_commas).map(hit => hit.id) == [1, 3, 5]
 }

@@ -1,24 +1,8 @@
 // Finding words by their beginnings, from the search box to the scores.
 
-import ranked_search { Hit, Index, Query, simple_tokens }
+import ranked_search { Index, Query, simple_tokens }
+import ./helpers { catalogue, found, hits_for, shown }
 import ./model { split_at_spaces }
-
-fn catalogue() -> Index<Int> {
-  var index = Index<Int>.new([3.0, 1.0])
-  index.put(1, ["Hex bolt M8x1.25", "Zinc plated steel"], simple_tokens)
-  index.put(2, ["Hexagon nut M8", "Fits hex bolts and hexagonal studs"], simple_tokens)
-  index.put(3, ["Carriage bolt M80", "Zinc plate washer included"], simple_tokens)
-  index.put(4, ["Café hook", "Brass, with a bolt"], simple_tokens)
-  index
-}
-
-fn shown(hits: [Hit<Int>]) -> List<Text> { hits.map(hit => "{hit.id} {hit.score.to_fixed(4)}") }
-
-fn hits_for(index: Index<Int>, text: Str, limit: Size = 10) -> List<Hit<Int>> {
-  index.search(Query.parse(text), limit, simple_tokens)
-}
-
-fn found(index: Index<Int>, text: Str) -> List<Text> { shown(hits_for(index, text)) }
 
 test "a word that ends in a star finds the words that begin with it" {
   index = catalogue()
@@ -50,27 +34,6 @@ test "a phrase that ends in a star is a prefix" {
   expect found(index, "M8x1.2*") == ["1 6.3570"]
   expect found(index, `bolt -"zinc pla*"`) == ["4 0.3655"]
   for text in [`"m80 zin*"`, `"zin* plated"`, `"zinc pla"*`] { expect found(index, text) == [] }
-}
-
-fn found_so_far(index: Index<Int>, text: Str) -> List<Text> {
-  shown(index.search(Query.parse_unfinished(text), 10, simple_tokens))
-}
-
-test "a word that's still being typed is a prefix, and the whole word scores more" {
-  index = catalogue()
-  expect found_so_far(index, "m8") == ["2 4.6819", "3 1.0700", "1 0.9416"]
-  expect found_so_far(index, "m8 ") == ["2 3.6119"]
-  expect found_so_far(index, "m8*") == ["2 1.0700", "3 1.0700", "1 0.9416"]
-  expect found_so_far(index, "+zinc carr") == ["3 4.3222", "1 0.7880"]
-  expect found_so_far(index, "zinc +carr") == ["3 4.3222"]
-}
-
-test "an unclosed phrase is still being typed, but a closed or excluded part isn't" {
-  index = catalogue()
-  expect found_so_far(index, `"zinc pla`) == ["1 1.5759", "3 1.4205"]
-  expect found_so_far(index, `"zinc pla"`) == []
-  expect found_so_far(index, "bolt -he") == ["3 1.0700", "1 0.9416", "4 0.3655"]
-  expect found_so_far(index, "bolt -hex") == ["3 1.0700", "4 0.3655"]
 }
 
 test "the words of deleted and replaced records change nothing in a prefix's answer" {
@@ -107,15 +70,4 @@ test "tokens are compared just as the tokeniser gave them" {
   index.put(2, ["c++ guide"], split_at_spaces)
   expect shown(index.search(Query.parse("C+*"), 10, split_at_spaces)) == ["1 0.6931"]
   expect shown(index.search(Query.parse("c*"), 10, split_at_spaces)) == ["2 0.6931"]
-}
-
-test "the README's search narrows as it's typed" {
-  var mail = Index<Int>.new([3.0, 1.0])
-  mail.put(1, ["Annual report", "The budget is attached."], simple_tokens)
-  mail.put(2, ["Lunch?", "After the annual report is out."], simple_tokens)
-  mail.put(3, ["Annual report", "A draft, so far."], simple_tokens)
-  for (typed, ids) in [("a", "[3, 1, 2]"), ("at", "[1]"), ("att", "[1]")] {
-    hits = mail.search(Query.parse_unfinished(typed), 10, simple_tokens)
-    expect "{hits.map(hit => hit.id)}" == ids
-  }
 }

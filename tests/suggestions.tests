@@ -1,27 +1,24 @@
 // Suggesting words for what's being typed.
 
 import ranked_search { Index, Suggestion, simple_tokens }
+import ./helpers { Unreadable, index_of_pairs, listed, readme_mail, split_at_commas, suggested }
 import ./model { split_at_spaces }
 
-fn catalogue() -> Index<Int> {
-  var index = Index<Int>.new([3.0, 1.0])
-  index.put(1, ["Hex bolt M8", "Zinc plated steel, hex head"], simple_tokens)
-  index.put(2, ["Hexagon nut M10", "Fits hex bolts and hexagonal studs"], simple_tokens)
-  index.put(3, ["Carriage bolt M12", "Zinc plate washer included"], simple_tokens)
-  index.put(4, ["Café hook", "Brass, with a bolt and a plate"], simple_tokens)
-  index
-}
-
-fn shown(suggestions: [Suggestion]) -> Text {
-  suggestions.map(each => "{each.word} {each.count}").join(", ")
-}
-
-fn suggested(index: Index<Int>, text: Str, limit: Size = 10) -> Text {
-  shown(index.suggest(text, limit, simple_tokens))
+// Several of their words tie, and the sizes aren't put in alphabetical order.
+fn fasteners() -> Index<Int> {
+  index_of_pairs(
+    [3.0, 1.0],
+    [
+      ("Hex bolt M8", "Zinc plated steel, hex head"),
+      ("Hexagon nut M10", "Fits hex bolts and hexagonal studs"),
+      ("Carriage bolt M12", "Zinc plate washer included"),
+      ("Café hook", "Brass, with a bolt and a plate"),
+    ],
+  )
 }
 
 test "the commonest word comes first, and then the one that came in first" {
-  index = catalogue()
+  index = fasteners()
   for text in ["hex", "HEX"] {
     expect suggested(index, text) == "hex 2, hexagon 1, hexagonal 1"
   }
@@ -32,14 +29,14 @@ test "the commonest word comes first, and then the one that came in first" {
 }
 
 test "the limit cuts the suggestions short" {
-  index = catalogue()
+  index = fasteners()
   expect suggested(index, "h") == "hex 2, head 1, hexagon 1, hexagonal 1, hook 1"
   expect suggested(index, "h", 2) == "hex 2, head 1" and suggested(index, "h", 0) == ""
   expect suggested(index, "h", 1 << 56) == suggested(index, "h")
 }
 
 test "only the text's last token is used" {
-  index = catalogue()
+  index = fasteners()
   for text in ["pla", "brass pla", "pla ", `-"pla*`] {
     expect suggested(index, text) == "plate 2, plated 1"
   }
@@ -49,7 +46,7 @@ test "only the text's last token is used" {
 }
 
 test "a record that was just put counts straight away" {
-  var index = catalogue()
+  var index = fasteners()
   index.put(5, ["Stud M12", "Hexagonal"], simple_tokens)
   expect suggested(index, "m") == "m12 2, m8 1, m10 1"
   expect suggested(index, "hex") == "hex 2, hexagonal 2, hexagon 1"
@@ -78,14 +75,14 @@ test "words are suggested just as the tokeniser gave them" {
   var index = Index<Int>.new([1.0])
   index.put(1, ["C++ manual"], split_at_spaces)
   index.put(2, ["c++ guide for C++ and C#"], split_at_spaces)
-  expect shown(index.suggest("C", 10, split_at_spaces)) == "C++ 2, C# 1"
-  expect shown(index.suggest("c+", 10, split_at_spaces)) == "c++ 1"
+  expect listed(index.suggest("C", 10, split_at_spaces)) == "C++ 2, C# 1"
+  expect listed(index.suggest("c+", 10, split_at_spaces)) == "c++ 1"
   for text in ["C*", "+C", `"C`] { expect index.suggest(text, 10, split_at_spaces).is_empty() }
 }
 
 test "deleted and replaced records change no word, number or place" {
   should_compact = each(false, true)
-  var index = catalogue()
+  var index = fasteners()
   index.put(5, ["Stud M8", "Hexagonal or hexagon"], simple_tokens)
   index.remove(1)
   if should_compact { index.compact() }
@@ -99,29 +96,19 @@ test "deleted and replaced records change no word, number or place" {
 }
 
 test "the README's mail suggests three words" {
-  var mail = Index<Int>.new([3.0, 1.0])
-  mail.put(1, ["Annual report", "The budget is attached."], simple_tokens)
-  mail.put(2, ["Lunch?", "After the annual report is out."], simple_tokens)
-  mail.put(3, ["Annual report", "A draft, so far."], simple_tokens)
-  mail.put(4, ["Annual report", "Sent by mistake."], simple_tokens)
-  mail.remove(4)
-  expect suggested(mail, "report a", 3) == "annual 3, attached 1, after 1"
+  expect suggested(readme_mail(), "report a", 3) == "annual 3, attached 1, after 1"
 }
-
-fn split_at_commas(text: Str) -> List<Text> { text.split(',').map(tag => "{tag}") }
 
 test "an empty last token suggests every word, however short or long" {
   var index = Index<Int>.new([1.0])
   index.put(1, ["a very long tag,,é"], split_at_commas)
   index.put(2, ["é"], split_at_commas)
-  expect shown(index.suggest("a,", 10, split_at_commas)) == "é 2, a very long tag 1,  1"
+  expect listed(index.suggest("a,", 10, split_at_commas)) == "é 2, a very long tag 1,  1"
 }
-
-data Unreadable {}
 
 fn unreadable(_text: Str) -> List<Text> fails Unreadable { fail Unreadable {} }
 
 test "a tokeniser's failure passes through" {
-  expect catalogue().suggest("hex", each(0, 10), unreadable) fails Unreadable {}
+  expect fasteners().suggest("hex", each(0, 10), unreadable) fails Unreadable {}
   expect Index<Int>.new([1.0]).suggest("", 10, unreadable) fails Unreadable {}
 }

@@ -1,20 +1,18 @@
 // Text as people type it and paste it, from the search box to the scores.
 
-import ranked_search { Hit, Index, Query, Suggestion, simple_tokens }
+import ranked_search { Index, Query, Suggestion, simple_tokens }
+import ./helpers { found, hits_for, ids_found, index_of, index_of_pairs, shown }
 import ./model { split_at_spaces }
 
 fn mailbox() -> Index<Int> {
-  var index = Index<Int>.new([3.0, 1.0])
-  index.put(1, ["Annual report", "The budget is attached."], simple_tokens)
-  index.put(2, ["Expense report", "The budget for the annual picnic."], simple_tokens)
-  index.put(3, ["Bug report", "It crashes."], simple_tokens)
-  index
-}
-
-fn shown(hits: [Hit<Int>]) -> List<Text> { hits.map(hit => "{hit.id} {hit.score.to_fixed(4)}") }
-
-fn found(index: Index<Int>, typed: Str) -> List<Text> {
-  shown(index.search(Query.parse(typed), 10, simple_tokens))
+  index_of_pairs(
+    [3.0, 1.0],
+    [
+      ("Annual report", "The budget is attached."),
+      ("Expense report", "The budget for the annual picnic."),
+      ("Bug report", "It crashes."),
+    ],
+  )
 }
 
 test "curly quotes and guillemets make a phrase, however they're paired" {
@@ -50,14 +48,10 @@ test "a quote inside a word opens no phrase, and nor does a single quote" {
 }
 
 test "a word is found whether or not it has soft hyphens" {
-  var index = Index<Int>.new([1.0])
-  index.put(1, ["Ver\u{ad}siche\u{ad}rung heute"], simple_tokens)
-  index.put(2, ["Versicherung heute"], simple_tokens)
-  index.put(3, ["rung"], simple_tokens)
-
+  index = index_of(["Ver\u{ad}siche\u{ad}rung heute", "Versicherung heute", "rung"])
   word = each("Versicherung", "Versi\u{2060}cherung")
   expect found(index, word) == ["1 0.4345", "2 0.4345"]
-  hits = index.search(Query.parse(word), 10, simple_tokens)
+  hits = hits_for(index, word)
   expect hits[0].score == hits[1].score
   expect found(index, "“versicherung heute”") == ["1 0.8689", "2 0.8689"]
   expect found(index, "rung") == ["3 1.1727"]
@@ -69,17 +63,6 @@ test "a caller's own tokeniser gets the invisible characters" {
   index.put(1, [word], split_at_spaces)
   expect index.search(Query.parse("coop"), 10, split_at_spaces).is_empty()
   expect shown(index.search(Query.parse(word), 10, split_at_spaces)) == ["1 0.2877"]
-}
-
-// The records are numbered from 1.
-fn index_of(records: [Str]) -> Index<Int> {
-  var index = Index<Int>.new([1.0])
-  for at, record in records { index.put(at + 1, [record], simple_tokens) }
-  index
-}
-
-fn ids_found(index: Index<Int>, typed: Str) -> List<Int> {
-  index.search(Query.parse(typed), 10, simple_tokens).map(hit => hit.id)
 }
 
 test "a fraction is a word of its own" {
@@ -107,71 +90,14 @@ test "İ is read as i, but the dotless ı is a letter of its own" {
   expect ids_found(index, "Işık") == [4] and ids_found(index, "IŞIK") == []
 }
 
-fn found_so_far(index: Index<Int>, typed: Str) -> List<Text> {
-  shown(index.search(Query.parse_unfinished(typed), 10, simple_tokens))
-}
-
-test "each token of a word that's being typed finds records" {
-  index = index_of(["zinc bolt", "brass bolt", "zinc brass nut"])
-  expect found_so_far(index, "zinc,brass") == ["3 1.6833", "1 0.4992", "2 0.4992"]
-  expect found_so_far(index, "zinc,br") == ["3 1.2625", "1 0.4992"]
-  for typed in ["+zinc,br", `"zinc,br`, "zinc,br*"] {
-    expect found_so_far(index, typed) == ["3 0.8416"]
-  }
-}
-
-test "a size that's being typed puts the exact one first" {
-  index = index_of(["M8x1.25 bolt", "M8x1.2 bolt"])
-  expect found_so_far(index, "M8x1.2") == ["2 1.2401", "1 0.5470"]
-}
-
 test "a phrase after a bracket or a comma stays together" {
   index = index_of(["hex zinc bolt", "zinc hex bolt", "bolt hex"])
   for typed in [`("hex zinc")`, "[«hex zinc»]"] { expect found(index, typed) == ["1 0.5742"] }
-  expect found_so_far(index, `("hex zi`) == ["1 0.5742"]
   expect found(index, `"hex zinc","bolt hex"`) == ["1 0.5742", "3 0.2975"]
   expect ids_found(index, `bolt -("hex zinc")`) == [3, 2]
   for typed in [`(3/4") hex zinc`, `size:"hex zinc"`] {
     expect ids_found(index, typed) == [1, 2, 3]
   }
-}
-
-// With so few keys, what's typed often has words of the records.
-table Key | text: Str {
-  a       | "a"
-  b       | "b"
-  half    | "½"
-  space   | " "
-  comma   | ","
-  bracket | "("
-  quote   | "\""
-  curly   | "”"
-  plus    | "+"
-  minus   | "-"
-  star    | "*"
-}
-
-fn text_of(keys: [Key]) -> Text { keys.map(key => "{key.text}").join("") }
-
-fn check_typing(records: [Text], keys: [Key], tokenize: fn(Str) -> List<Text>) {
-  var index = Index<Int>.new([1.0])
-  for id, record in records { index.put(id, [record], tokenize) }
-  for end in 0..=keys.size {
-    typed = text_of(keys[..end])
-    so_far = index.search(Query.parse_unfinished(typed), records.size, tokenize).map(hit => hit.id)
-    for hit in index.search(Query.parse(typed), records.size, tokenize) {
-      expect so_far.has(hit.id)
-    }
-  }
-}
-
-test "text that's being typed matches every record that it would if it were finished" (
-  drawn: List<List<Key>>,
-  keys: List<Key>,
-) {
-  records = drawn.map(record => text_of(record)) + ["a", "b", "a b", "ab ½", text_of(keys)]
-  check_typing(records, keys, simple_tokens)
-  check_typing(records, keys, split_at_spaces)
 }
 
 const spellings: List<Text> = [

@@ -3,9 +3,9 @@
 
 import ranked_search { Hit, Index, Query, Suggestion, simple_tokens }
 
-// Each record has one field, of weight 1.
-pub fn index_of(records: [Str]) -> Index<Int> {
-  var index = Index<Int>.new([1.0])
+// Each record has one field.
+pub fn index_of(records: [Str], weight: F64 = 1.0) -> Index<Int> {
+  var index = Index<Int>.new([weight])
   for at, record in records { index.put(at + 1, [record], simple_tokens) }
   index
 }

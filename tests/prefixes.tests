@@ -1,7 +1,7 @@
 // Finding words by their beginnings, from the search box to the scores.
 
 import ranked_search { Index, Query, simple_tokens }
-import ./helpers { catalogue, found, hits_for, shown }
+import ./helpers { catalogue, found, hits_for, index_of, shown }
 import ./model { split_at_spaces }
 
 test "a word that ends in a star finds the words that begin with it" {
@@ -70,4 +70,9 @@ test "tokens are compared just as the tokeniser gave them" {
   index.put(2, ["c++ guide"], split_at_spaces)
   expect shown(index.search(Query.parse("C+*"), 10, split_at_spaces)) == ["1 0.6931"]
   expect shown(index.search(Query.parse("c*"), 10, split_at_spaces)) == ["2 0.6931"]
+}
+
+test "a prefix's last token is the last that the tokeniser returns" {
+  index = index_of(["hex zinc bolt", "zinc hexagon", "bolt"])
+  expect found(index, each("hex*", "hex-*", "hex**", `"hex *"`)) == ["2 0.4700", "1 0.3902"]
 }

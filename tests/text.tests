@@ -100,6 +100,11 @@ test "a phrase after a bracket or a comma stays together" {
   }
 }
 
+test "a sign after a bracket is text, and so are the quotes that follow it" {
+  index = index_of(["hex zinc bolt", "zinc hexagon", "bolt"])
+  expect found(index, `bolt (-"hex zinc")`) == ["1 1.5947", "3 0.5909", "2 0.4700"]
+}
+
 const spellings: List<Text> = [
   "i",
   "I",

@@ -1,7 +1,7 @@
 // Searching for text that's still being typed.
 
 import ranked_search { Index, Query, simple_tokens }
-import ./helpers { catalogue, found_so_far, ids_for, index_of, readme_mail }
+import ./helpers { catalogue, found, found_so_far, ids_for, index_of, readme_mail }
 import ./model { split_at_spaces }
 
 test "a word that's still being typed is a prefix, and the whole word scores more" {
@@ -44,6 +44,12 @@ test "a size that's being typed puts the exact one first" {
 test "a phrase that's being typed after a bracket stays together" {
   index = index_of(["hex zinc bolt", "zinc hex bolt", "bolt hex"])
   expect found_so_far(index, `("hex zi`) == ["1 0.5742"]
+}
+
+test "a quote that's only text doesn't stop a word from being completed" {
+  index = index_of([`3/4" pipe`, "4 elbows", "3/40 gauge"])
+  expect found(index, `3/4"`) == ["1 0.8943", "2 0.5235", "3 0.4471"]
+  expect found_so_far(index, `3/4"`) == ["1 1.4685", "3 1.0213", "2 0.5235"]
 }
 
 // With so few keys, what's typed often has words of the records.

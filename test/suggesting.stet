@@ -2,16 +2,10 @@
 
 import random { Rng }
 import ranked_search { Index, Query, Suggestion, simple_tokens }
-import ../bench/mailbox { Message, make_message, make_words }
+import ./helpers/timing { Disagreement, Mailbox, message_count }
 
-const count = 200_000
-
-// The top 10 may take this many times as long as a put. That's about four times what was asked for,
-// in case the machine is busy.
-const most_puts = 10_000
-
-data Disagreement { typed: Text }
-data TooSlow { what: Text, took: Duration, allowed: Duration }
+// The top 10 may take as long as this many puts.
+const usual_limit = 10_000
 
 // The top 10 are the start of the whole list, and a search for each finds its number of records.
 fn check(index: Index<Int>, typed: Str, top: [Suggestion]) {
@@ -23,31 +17,24 @@ fn check(index: Index<Int>, typed: Str, top: [Suggestion]) {
   }
 }
 
-// Each is asked for straight after some puts, which leave records waiting for their postings.
-fn time(what: Str, edit index: Index<Int>, texts: [Text], messages: [Message], allowed: Duration) {
+// Each is asked for straight after a run of puts.
+fn time(what: Str, edit mail: Mailbox, texts: [Text], most_puts: Int = usual_limit) {
   var rng = random.new(2), times = List<Duration>()
   for round, typed in texts {
-    for _ in 0..rng.between(1, 200) {
-      message = messages[rng.below(count)]
-      index.put(count + rng.below(1 << 40), [message.subject, message.body], simple_tokens)
-    }
-
+    mail.put_run(edit rng)
     before = Clock.monotonic()
-    top = index.suggest(typed, 10, simple_tokens)
+    top = mail.index.suggest(typed, 10, simple_tokens)
     times.push(Clock.monotonic() - before)
 
-    if round % 10 == 0 { check(index, typed, top) }
+    if round % 10 == 0 { check(mail.index, typed, top) }
   }
 
-  times.sort()
-  took = times[times.size / 2]
-  Console.print("{what.pad_end(28)}median {took}, slowest {times[times.size - 1]}")
-  if took > allowed { fail TooSlow { what, took, allowed } }
+  mail.check_times(what, times, most_puts)
 }
 
 // Returns the first few letters of 50 words, which are as likely as they're common.
-fn beginnings(edit rng: Rng, messages: [Message], size: Size) -> List<Text> {
-  List.filled_by(50, _ => "{messages[rng.below(count)].subject.first_chars(size)}")
+fn beginnings(edit rng: Rng, mail: Mailbox, size: Size) -> List<Text> {
+  List.filled_by(50, _ => "{mail.messages[rng.below(message_count)].subject.first_chars(size)}")
 }
 
 // One record is the first to have a million words, which all tie.
@@ -64,28 +51,21 @@ fn check_long_record() {
 }
 
 fn main() {
-  var rng = random.new(1), index = Index<Int>.new([3.0, 1.0])
-  words = make_words(edit rng)
-  messages = List.filled_by(count, _ => make_message(edit rng, words))
-  start = Clock.monotonic()
-  for id, message in messages {
-    index.put(id, [message.subject, message.body], simple_tokens)
-  }
-
-  allowed = (Clock.monotonic() - start) * most_puts / count
-  letters = beginnings(edit rng, messages, 1)
-  time("one letter", edit index, letters, messages, allowed)
-  time("three letters", edit index, beginnings(edit rng, messages, 3), messages, allowed)
+  var rng = random.new(1), mail = Mailbox.new(edit rng)
+  letters = beginnings(edit rng, mail, 1)
+  time("one letter", edit mail, letters)
+  triples = beginnings(edit rng, mail, 3)
+  time("three letters", edit mail, triples)
 
   // This is too few for a compaction, so every list starts with postings that don't count.
-  for id in 0..count * 9 / 20 { index.remove(id) }
-  time("the oldest 45% deleted", edit index, letters, messages, allowed)
+  for id in 0..message_count * 9 / 20 { mail.index.remove(id) }
+  time("the oldest 45% deleted", edit mail, letters)
 
-  for id, message in messages {
-    index.put(id, ["{message.subject} 7{id}", message.body], simple_tokens)
+  for id, message in mail.messages {
+    mail.index.put(id, ["{message.subject} 7{id}", message.body], simple_tokens)
   }
 
   // This reads 200,000 words' lists, where a letter matches a few tens of thousands at most.
-  time("a number in each, all tied", edit index, List.filled(50, "7"), messages, 4 * allowed)
+  time("a number in each, all tied", edit mail, List.filled(50, "7"), 4 * usual_limit)
   check_long_record()
 }

@@ -2,16 +2,12 @@
 // has been added, removed or renumbered on the way. Only proofs use this.
 
 import ./corpus { Corpus, term_is_under, terms_differ }
-import ./meaning {
-  Collection, has_phrase, has_prefix, has_token, is_match, length_of, occurrences, occurs_at,
-}
-import ./phrase as phrases {
-  Phrase, holders_of, holders_of_any, holds_any, phrase_before, phrase_for,
-}
+import ./meaning { Collection, has_phrase, has_prefix, has_token, is_match, length_of, occurrences }
+import ./phrase { Phrase, holders_of_any, holds_any, phrase_before, phrase_for }
 import ./query { Clause, Clauses }
 import ./search { sought_by }
 import ./shard { count_holders, is_held }
-import ./texts { is_match_at, is_phrase_at, occurrences_in }
+import ./texts { is_match_at }
 
 // Whether these are the records that are present, in order.
 pub spec fn is_listed(corpus: Corpus, all: Collection) -> Bool {

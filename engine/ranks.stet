@@ -67,19 +67,6 @@ pub spec fn is_top(truth: [F64?], limit: Int, record: Int) -> Bool {
   score_in(truth, record) is some(score) and not is_beaten(truth, limit, score, record)
 }
 
-pub proof fn worse_is_beaten(
-  truth: [F64?],
-  limit: Int,
-  score: F64,
-  record: Int,
-  worse: F64,
-  later: Int,
-) {
-  require is_beaten(truth, limit, score, record),
-    score > worse or (score == worse and record <= later)
-  claim is_beaten(truth, limit, worse, later)
-}
-
 // It's enough to find that many better records among some that are in order.
 pub proof fn enough_beat(
   truth: [F64?],

@@ -376,20 +376,7 @@ internal simd fn Texts.count_from(
 ) -> List<Found> {
   require phrase.size + endings.size >= 1
   proved require is_rising(endings)
-  claim every each in result {
-    first <= each.record < @record_count()
-      and 1 <= each.count == occurrences_in(@text(each.record), phrase, endings)
-  }
-
-  claim every record in Int(first)..@record_count() {
-    if occurrences_in(@text(record), phrase, endings) > 0 {
-      any each in result { each.record == record }
-    }
-  }
-
-  claim every j in 0..result.size {
-    every i in 0..j { result[i].record < result[j].record }
-  }
+  claim @is_found(first, @record_count(), phrase, result, endings)
 
   if not endings.is_empty() or repeats.is_repetitive(phrase) {
     return @count_in_each(first, phrase, endings)

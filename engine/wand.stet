@@ -10,7 +10,7 @@ import ./column { Column, Task, are_candidates, estimate_in, is_found, total_sco
 import ./estimate { Candidate, Units, is_order }
 import ./filter { Filter, are_before, are_over }
 import ./matcher { Matcher, are_for }
-import ./postings { Hit, no_record }
+import ./postings { no_record }
 import ./ranks { are_best, is_top, score_in }
 import ./stretch as stretches { Work, are_zeros }
 

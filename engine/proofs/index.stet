@@ -25,6 +25,29 @@ proof fn ranks_of_ids<Id: Key + Copy + Owned>(records: Corpus, ids: [Id?], end: 
   if end > 0 { ranks_of_ids(records, ids, end - 1) }
 }
 
+spec fn numbers_of<Id: Key + Copy + Owned>(index: Index<Id>, ids: [Id]) -> [u32] {
+  ids.map(id => index.numbers.get(id) else 0)
+}
+
+// The corpus has the listed records, and each one's place in the list is its rank there.
+proof fn records_are_listed<Id: Key + Copy + Owned>(index: Index<Id>, ids: [Id], all: Collection) {
+  require index.lists(ids, all)
+
+  spec numbers = numbers_of(index, ids)
+  claim faithful.is_listed(index.corpus, all) and faithful.are_numbers(index.corpus, numbers)
+  claim every at, id in ids {
+    index.numbers.get(id) == numbers[at] and index.corpus.rank_of(numbers[at]) == at
+  }
+
+  prove every record, slot in index.ids {
+    slot is none or any each in numbers { each == record }
+  } by {
+    if slot is some(id) { prove index.has(id) }
+  }
+
+  faithful.ranks_are_places(index.corpus, numbers)
+}
+
 proof fn hits_are_best<Id: Key + Copy + Owned>(
   index: Index<Id>,
   clauses: queries.Clauses,
@@ -43,33 +66,12 @@ proof fn hits_are_best<Id: Key + Copy + Owned>(
 
   claim ids.size == index.count() and are_best(placed(hits, ids), all.scores(clauses), limit)
 
-  numbers = ids.map(id => index.numbers.get(id) else 0)
-  prove every at, id in ids { index.numbers.get(id) == numbers[at] }
-  prove every record, slot in index.ids {
-    slot is none or any each in numbers { each == record }
-  } by {
-    if slot is some(id) { prove index.has(id) }
-  }
-
-  faithful.ranks_are_places(index.corpus, numbers)
+  records_are_listed(index, ids, all)
   faithful.scores_are_faithful(index.corpus, all, clauses)
   prove every at, each in placed(hits, ids) {
     each.record < ids.size and ids[each.record] == hits[at].id
   }
 
+  numbers = numbers_of(index, ids)
   ranks.best_are_renumbered(best, truth, placed(hits, ids), all.scores(clauses), numbers, limit)
-}
-
-proof fn records_are_listed<Id: Key + Copy + Owned>(index: Index<Id>, ids: [Id], all: Collection) {
-  require index.lists(ids, all)
-  claim faithful.is_listed(index.corpus, all)
-
-  numbers = ids.map(id => index.numbers.get(id) else 0)
-  prove every record, slot in index.ids {
-    slot is none or any each in numbers { each == record }
-  } by {
-    if slot is some(id) { prove index.has(id) }
-  }
-
-  faithful.ranks_are_places(index.corpus, numbers)
 }

@@ -51,11 +51,6 @@ pub spec fn Units.is_full(self, estimate: F32, score: F64) -> Bool {
   }
 }
 
-pub proof fn nothing_is_estimated(units: Units, scale: F64) {
-  require units.can_scale(scale)
-  claim units.is_estimate(0.0, 0.0)
-}
-
 // No sum of a record's estimates raises the floor above its score.
 pub proof fn sum_is_fair(units: Units, estimates: [F32], scores: [F64], order: [Size], sum: F32) {
   require units.are_estimates(estimates, scores), is_order(order, scores.size), order.size >= 1

@@ -365,17 +365,6 @@ pub proof fn list_extends(list: PostingList, texts: Texts, term: Int, from: Int,
   claim list.is_list_for(texts, term, to)
 }
 
-pub proof fn empty_is_right(texts: Texts, term: Int, end: Int) {
-  require 0 <= end <= min(texts.record_count(), no_record)
-  require every record in 0..end { texts.frequency(record, term) == 0 }
-  claim PostingList.new().is_list_for(texts, term, end)
-}
-
-pub proof fn empty_is_renumbered(numbers: [u32], texts: Texts) {
-  require numbers.size <= no_record
-  claim PostingList.new().is_renumbered(PostingList.new(), numbers, texts)
-}
-
 pub proof fn emptied_is_right(list: PostingList, texts: Texts, term: Int, end: Int) {
   require list.size == 0, list.is_list_for(texts, term, end)
   claim PostingList.new().is_list_for(texts, term, end)
@@ -416,14 +405,6 @@ pub proof fn renumbered_is_right(
   }
 }
 
-pub proof fn list_is_for(list: PostingList, texts: Texts, term: Int, end: Int) {
-  require list.is_list_for(texts, term, end)
-  claim list.is_summarized(record => texts.live_length(record))
-  claim every record: Int {
-    list.count_of(record) == if 0 <= record < end { texts.frequency(record, term) } else { 0 }
-  }
-}
-
 pub proof fn list_is_for_any(list: PostingList, texts: Texts, terms: [u32], end: Int) {
   require list.is_list_for_any(texts, terms, end)
   claim list.is_summarized(record => texts.live_length(record)) and end <= texts.record_count()
@@ -433,9 +414,4 @@ pub proof fn list_is_for_any(list: PostingList, texts: Texts, terms: [u32], end:
   }
 
   claim list.size > 0 or every record: Int { list.count_of(record) == 0 }
-}
-
-pub proof fn lengths_agree(list: PostingList, texts: Texts) {
-  require list.is_summarized(record => texts.live_length(record))
-  claim list.is_summarized(record => texts.length(record))
 }

@@ -97,7 +97,7 @@ proof fn count_is_whole(texts: Texts, record: Int, phrase: [u32], to: Int, endin
 }
 
 // `found` has just the records in `first..end` that have the phrase, in order.
-spec fn Texts.is_found(
+pub spec fn Texts.is_found(
   self,
   first: Int,
   end: Int,

@@ -81,7 +81,7 @@ pub type Corpus {
 
 // How many records and tokens are stored, including those that await compaction.
 pub spec fn Corpus.stored_size(self) -> Int {
-  @is_present.size + @fields.sum(texts => texts.term_count())
+  @is_present.size + @fields.sum(texts => texts.stored_tokens())
 }
 
 // A record's size is its tokens plus one, so that an empty record counts too.
@@ -194,13 +194,24 @@ pub spec fn Corpus.terms_before(self, record: Int, end: Int) -> [u32] {
   }
 }
 
-// This and `list` leave out the recent records.
-pub fn Corpus.records_with(self, term: u32) -> u32 {
-  claim result == count_holders(@fields, term, 0, @posted_count)
+// How many records have a term, given how many of the recent ones do. A search counts those for one
+// term at a time, in recent.stet, and a suggestion for all terms at once, in holders.stet.
+internal fn Corpus.holders(self, term: u32, recent_holders: Int) -> Int {
+  proved require recent_holders == count_holders(@fields, term, @posted_count, @is_present.size)
+  claim result == count_holders(@fields, term, 0, @is_present.size)
 
-  @shards[shard_of(term)].records_with(term)
+  proof shard.holders_join(@fields, term, @posted_count, @is_present.size)
+  @posted_holders(term) + recent_holders
 }
 
+// How many of the records that have their postings have a term.
+fn Corpus.posted_holders(self, term: u32) -> u32 {
+  claim result == count_holders(@fields, term, 0, @posted_count)
+
+  @shards[shard_of(term)].holders(term)
+}
+
+// This leaves out the recent records.
 pub fn Corpus.list(self, term: u32, field: Int) -> read PostingList? {
   claim if 0 <= field < @fields.size {
     (result else PostingList.new()).is_list_for(@fields[field], term, @posted_count)
@@ -259,8 +270,8 @@ pub fn Corpus.add(edit self, fields: [List<Text>]) -> u32 {
     invariant @fields.size == fields.size == @field_totals.size
     invariant @fields.sum(texts => texts.total())
       == (old @fields).sum(texts => texts.total()) + start
-    invariant @fields.sum(texts => texts.term_count())
-      == (old @fields).sum(texts => texts.term_count()) + start
+    invariant @fields.sum(texts => texts.stored_tokens())
+      == (old @fields).sum(texts => texts.stored_tokens()) + start
     invariant every field, total in @field_totals { total == @fields[field].total() }
     invariant every field in at..fields.size { identical(@fields[field], (old @fields)[field]) }
     invariant every field in 0..at {
@@ -293,12 +304,12 @@ pub fn Corpus.post_recent(edit self) {
   })
 
   if @recent_size == 0 { return }
-  (first, end, term_count, fields) =
+  (first, end, vocabulary_size, fields) =
     (@posted_count, @is_present.size, @vocabulary.size, @fields[..])
   each_on_cores(
     edit @shards,
     @recent_size,
-    (number, edit each) => each.add(number, fields, first, end, term_count),
+    (number, edit each) => each.add(number, fields, first, end, vocabulary_size),
   )
   (@posted_count, @recent_size) = (end, 0)
 }
@@ -334,8 +345,8 @@ pub fn Corpus.remove(edit self, record: u32) {
     invariant @fields.sum(texts => texts.total())
       == before.fields.sum(texts => texts.total())
         - before.fields[..at].sum(texts => Int(texts.live_length(record)))
-    invariant @fields.sum(texts => texts.term_count())
-      == before.fields.sum(texts => texts.term_count())
+    invariant @fields.sum(texts => texts.stored_tokens())
+      == before.fields.sum(texts => texts.stored_tokens())
     invariant every field, total in @field_totals { total == @fields[field].total() }
     invariant every field in at..@fields.size { identical(@fields[field], before.fields[field]) }
     invariant every field in 0..at {
@@ -365,7 +376,7 @@ pub fn Corpus.remove(edit self, record: u32) {
 // What compaction would free of a record that had these terms, and has just been removed. A term
 // that a later record takes up again stays counted, which only brings compaction forward.
 fn left_behind(terms: [u32], shards: [Shard], vocabulary: Vocabulary) -> Stock {
-  var unused = terms.filter(term => shards[shard_of(term)].records_with(term) == 0)
+  var unused = terms.filter(term => shards[shard_of(term)].holders(term) == 0)
   unused.sort()
   unused.dedup()
   long_bytes = unused.sum(term => Int(vocabulary.long_bytes_of(term)))
@@ -410,7 +421,7 @@ pub fn Corpus.compact(edit self) {
   @post_recent()
   spec before = self
   new_records = renumbering(@is_present)
-  new_terms = renumbering(List.filled_by(@vocabulary.size, term => @records_with(u32(term)) > 0))
+  new_terms = renumbering(List.filled_by(@vocabulary.size, term => @posted_holders(u32(term)) > 0))
   work = @live_size + @removed_size
   @vocabulary.renumber(new_terms)
   each_on_cores(edit @fields, work, (_, edit texts) => texts.renumber(new_records, new_terms))

@@ -11,7 +11,7 @@ fn Corpus.places(self, token: Str, field: Int) -> List<(u32, u32)> {
   list.postings().map(posting => (posting.record, posting.count))
 }
 
-fn Corpus.holders(self, token: Str) -> u32 { @records_with(@term(token) else return 0) }
+fn Corpus.posted_with(self, token: Str) -> u32 { @posted_holders(@term(token) else return 0) }
 
 fn Corpus.occurrences(self, record: u32, phrase: [Text]) -> u32 {
   @fields[1].occurrences(record, phrase.filter_map(token => @term(token)))
@@ -27,7 +27,7 @@ test "each field has its own postings and text" {
 
 test "a record counts once for a token, however often and wherever it has it" {
   corpus = sample()
-  expect corpus.holders("a") == 2 and corpus.holders("b") == 1
+  expect corpus.posted_with("a") == 2 and corpus.posted_with("b") == 1
   expect corpus.record_count == 2 and corpus.field_totals == [1, 6]
 }
 
@@ -35,7 +35,7 @@ test "removing a record takes it out of every statistic" {
   var corpus = sample()
   corpus.remove(0)
   expect corpus.is_present == [false, true]
-  expect corpus.holders("a") == 1 and corpus.holders("b") == 0
+  expect corpus.posted_with("a") == 1 and corpus.posted_with("b") == 0
   expect corpus.record_count == 1 and corpus.field_totals == [0, 2]
 }
 
@@ -51,7 +51,7 @@ test "compaction drops a removed record's postings and terms, and renumbers the 
   expect corpus.fields[1].lengths[..2] == [2, 0] and corpus.occurrences(0, ["c", "a"]) == 1
 
   corpus.remove(0)
-  expect corpus.holders("a") == 0 and corpus.holders("c") == 0
+  expect corpus.posted_with("a") == 0 and corpus.posted_with("c") == 0
 }
 
 test "compaction waits until about half of the long tokens' bytes are unused" {
@@ -72,11 +72,11 @@ test "only a small share of the records is ever recent, and none is after a remo
   for _ in 0..1000 {
     _ = corpus.add([["a"]])
     expect corpus.recent_count() <= corpus.record_count / recent_share
-    expect corpus.holders("a") == corpus.posted_count
+    expect corpus.posted_with("a") == corpus.posted_count
     most = max(most, corpus.recent_count())
   }
 
   expect most >= 10 and corpus.recent_count() > 0
   corpus.remove(999)
-  expect corpus.recent_count() == 0 and corpus.holders("a") == 999
+  expect corpus.recent_count() == 0 and corpus.posted_with("a") == 999
 }

@@ -4,7 +4,7 @@
 import ./corpus { Corpus }
 import ./phrase { holders_of }
 import ./postings { no_record }
-import ./shard { count_holders, holders_join, is_held }
+import ./shard { count_holders, is_held }
 
 // The recent records that have one term.
 data Recent { count: Int, first: Int, last: Int }
@@ -79,9 +79,7 @@ internal fn Holders.count(self, corpus: Corpus, term: u32) -> Int {
   proved require @is_for(corpus)
   claim result == holders_of(corpus, term)
 
-  // The records that have postings and the recent ones are counted apart.
-  proof holders_join(corpus.fields, term, corpus.posted_count, corpus.is_present.size)
-  corpus.records_with(term) + (@recent.get(term)?.count else 0)
+  corpus.holders(term, @recent.get(term)?.count else 0)
 }
 
 internal fn Holders.first(self, corpus: Corpus, term: u32) -> Int {

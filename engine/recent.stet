@@ -105,7 +105,7 @@ internal fn matches_of(corpus: Corpus, phrase: [u32], endings: [u32] = []) -> Li
 }
 
 // How many different records a term's matches are in.
-internal fn count_records(corpus: Corpus, matches: [Match], _term: u32) -> Int {
+internal fn count_holders_in(corpus: Corpus, matches: [Match], _term: u32) -> Int {
   proved require are_matches(matches, corpus, [_term], [])
   claim result == count_holders(corpus.fields, _term, corpus.posted_count, corpus.is_present.size)
 

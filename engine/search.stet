@@ -14,7 +14,6 @@ import ./query { Clause, Clauses }
 import ./ranks { are_best }
 import ./recent { Match, Tally }
 import ./rising
-import ./shard
 import ./texts { Texts }
 import ./wand { Goal, Ranking }
 
@@ -112,8 +111,7 @@ fn look_up_tokens(corpus: Corpus, tokens: List<Text>) -> (Phrase, List<Match>) {
 
     if not holders.has(term) {
       matches = recent.matches_of(corpus, [term])
-      holders[term] = corpus.records_with(term) + recent.count_records(corpus, matches, term)
-      proof shard.holders_join(corpus.fields, term, corpus.posted_count, corpus.is_present.size)
+      holders[term] = corpus.holders(term, recent.count_holders_in(corpus, matches, term))
     }
 
     matching = holders[term]

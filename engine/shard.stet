@@ -14,7 +14,7 @@ pub const shard_count = 1 << shard_bits
 // - How many records have the term.
 // - A mark, which is the shard's clock when the term was last added or removed.
 // - For each field, 1 more than the position of the term's list, or 0 if it has none there.
-const records_column = 0
+const holders_column = 0
 const mark_column = 1
 const first_list_column = 2
 
@@ -32,7 +32,7 @@ pub spec fn Shard.field_count(self) -> Int { @row_size - first_list_column }
 pub spec fn Shard.row_count(self) -> Int { @rows.size / max(@row_size, 1) }
 
 // What the shard has for a row's term. A row that isn't there has no records and empty lists.
-pub spec fn Shard.holders_at(self, row: Int) -> Int { cell(@rows, @row_size, row, records_column) }
+pub spec fn Shard.holders_at(self, row: Int) -> Int { cell(@rows, @row_size, row, holders_column) }
 
 pub spec fn Shard.list_at(self, row: Int, field: Int) -> PostingList {
   list_in(@lists, cell(@rows, @row_size, row, first_list_column + field))
@@ -86,11 +86,11 @@ pub inline fn shard_of(term: u32) -> Int { term % shard_count }
 
 inline fn Shard.row_start(self, term: u32) -> Int { (term >> shard_bits) * @row_size }
 
-// Returns 0 for a term that's newer than any that it has been given.
-pub fn Shard.records_with(self, term: u32) -> u32 {
+// How many of the records that it has been given have a term, which may be one that it hasn't seen.
+pub fn Shard.holders(self, term: u32) -> u32 {
   claim result == @holders_at(term / shard_count)
 
-  @rows.get(@row_start(term) + records_column) else 0
+  @rows.get(@row_start(term) + holders_column) else 0
 }
 
 pub fn Shard.list(self, term: u32, field: Int) -> read PostingList? {
@@ -143,14 +143,14 @@ internal simd fn Shard.add(
   fields: [Texts],
   first: Int,
   end: Int,
-  term_count: Size,
+  vocabulary_size: Size,
 ) {
   proved require 0 <= number < shard_count and 0 <= first <= end <= no_record
   proved require @is_right(number, fields, first) and are_present(fields, first, end)
   claim @is_right(number, fields, end)
 
-  @rows.grow_to(term_count.ceil_div(shard_count) * @row_size, 0)
-  proof rows_grown(old @rows, @rows, @row_size, term_count.ceil_div(shard_count))
+  @rows.grow_to(vocabulary_size.ceil_div(shard_count) * @row_size, 0)
+  proof rows_grown(old @rows, @rows, @row_size, vocabulary_size.ceil_div(shard_count))
   (terms, ends) = gather(number, fields, first, end)
   entries = @tally(terms, ends, first, end, number, fields)
   @post(entries, fields, number, first, end)
@@ -255,7 +255,7 @@ inline fn Shard.tally(
       0,
     )
     invariant every row: u32 {
-      cell(rows, row_size, row, records_column)
+      cell(rows, row_size, row, holders_column)
         == ready.holders_at(row)
           + count_holders(_fields, shard_count * row + _number, first, record)
     }
@@ -284,7 +284,7 @@ inline fn Shard.tally(
       }
 
       invariant every row: u32 {
-        cell(rows, row_size, row, records_column)
+        cell(rows, row_size, row, holders_column)
           == ready.holders_at(row)
             + count_holders(_fields, shard_count * row + _number, first, record)
             + Int(cell(rows, row_size, row, mark_column) > before_record)
@@ -407,7 +407,7 @@ inline fn Run.tally_term(
   is_new = Int(mark <= before_field)
   clock += is_new
   tick = max(mark, clock * is_new)
-  row[records_column] += u32(mark <= @before_record)
+  row[holders_column] += u32(mark <= @before_record)
   row[mark_column] = u32(tick)
   edit entry = entries[tick - @first_tick]
   entry = Entry { list, field: u32(@field), record: @record, count: entry.count + 1 }
@@ -506,7 +506,7 @@ inline fn Shard.uncount(edit self, term: u32) {
   }
 
   edit row = @rows.chunk(term >> shard_bits, @row_size)
-  row[records_column] -= u32(row[mark_column] != @clock)
+  row[holders_column] -= u32(row[mark_column] != @clock)
   row[mark_column] = @clock
   proof row_edited(old @rows, @rows, @row_size, own)
 }
@@ -555,12 +555,12 @@ internal fn Shard.move_in(edit self, edit other: Shard, term: u32) {
 
   row = other.rows.chunk(term >> shard_bits, @row_size)
   proof row_edited(other.rows, other.rows, @row_size, source)
-  @rows.push(row[records_column])
+  @rows.push(row[holders_column])
   @rows.push(0)
   for field, number in row[first_list_column..] {
     invariant @rows.size == old @rows.size + first_list_column + field
       and @rows[..old @rows.size] == old @rows
-    invariant @rows[old @rows.size + records_column] == row[records_column]
+    invariant @rows[old @rows.size + holders_column] == row[holders_column]
       and @rows[old @rows.size + mark_column] == 0
     invariant is_moving(
       old self,

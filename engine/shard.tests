@@ -8,7 +8,7 @@ test "the counts are right when the clock runs out" {
 
   for left in reverse 0..4 {
     uncount(edit shards, [0, 4, 0])
-    expect shards[0].records_with(0) == left and shards[0].records_with(4) == left
+    expect shards[0].holders(0) == left and shards[0].holders(4) == left
   }
 
   expect shards[0].list(0, 0)?.postings()

@@ -41,8 +41,8 @@ pub type Texts {
 // This includes the records that were removed since the last renumbering.
 pub spec fn Texts.record_count(self) -> Int { @starts.size - 1 }
 
-// How many terms are stored, for all of those records.
-pub spec fn Texts.term_count(self) -> Int { @middle.size }
+// How many tokens are stored, for all of those records.
+pub spec fn Texts.stored_tokens(self) -> Int { @middle.size }
 
 // The terms that a record was given.
 pub spec fn Texts.text(self, record: Int) -> [u32] {
@@ -114,7 +114,7 @@ pub spec fn Texts.has_kept(self, before: Texts) -> Bool {
 }
 
 pub fn Texts.new() -> Texts {
-  claim result.record_count() == 0 and result.term_count() == 0
+  claim result.record_count() == 0 and result.stored_tokens() == 0
 
   Texts {}
 }
@@ -122,7 +122,7 @@ pub fn Texts.new() -> Texts {
 // Adds the next record.
 pub simd fn Texts.push(edit self, terms: [u32]) {
   spec added = (old self).record_count()
-  claim @record_count() == added + 1 and @term_count() == (old self).term_count() + terms.size
+  claim @record_count() == added + 1 and @stored_tokens() == (old self).stored_tokens() + terms.size
   claim @text(added) == terms and @live_length(added) == terms.size
   claim every record in 0..added { @text(record) == (old self).text(record) }
   claim every record in 0..added { @live_length(record) == (old self).live_length(record) }
@@ -175,7 +175,7 @@ pub inline fn Texts.length(self, record: u32) -> u32 {
   @starts[Int(record) + 1] - @starts[record]
 }
 
-// How many terms the records from this one on have.
+// How many tokens the records from this one on have.
 pub fn Texts.size_from(self, record: u32) -> Int { @middle.size - @starts[record] }
 
 // Pushes the record's terms whose lowest 8 bits pass a test.
@@ -238,7 +238,8 @@ inline fn first_bits(count: Int) -> u64 {
 
 // Pushes the record's terms onto `terms`.
 pub simd fn Texts.remove(edit self, record: u32, edit terms: List<u32>) {
-  claim @record_count() == (old self).record_count() and @term_count() == (old self).term_count()
+  claim @record_count() == (old self).record_count()
+    and @stored_tokens() == (old self).stored_tokens()
   claim record < @record_count() and terms == old terms + @text(record)
   claim every each in 0..@record_count() { @text(each) == (old self).text(each) }
   claim every each in 0..@record_count() {

@@ -164,16 +164,16 @@ proof fn texts_are_compact(
   require is_compacted(before, fields, new_records, new_terms)
   claim kept_before(new_records, new_records.size) == before.record_count
   claim every field, each in fields {
-    each.term_count() == each.total() == before.fields[field].total()
+    each.stored_tokens() == each.total() == before.fields[field].total()
       and each.agrees_with(List.filled(before.record_count, true))
   }
 
-  claim fields.sum(texts => texts.term_count())
+  claim fields.sum(texts => texts.stored_tokens())
     == fields.sum(texts => texts.total())
     == before.fields.sum(texts => texts.total())
 
   prove every field, each in fields {
-    each.term_count() == each.total() == before.fields[field].total()
+    each.stored_tokens() == each.total() == before.fields[field].total()
       and every record in 0..each.record_count() {
         each.live_length(record) == each.text(record).size
       }

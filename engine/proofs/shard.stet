@@ -245,7 +245,7 @@ spec fn Run.mark(self, state: Tallied, row: Int) -> Int {
 }
 
 spec fn Run.holders(self, state: Tallied, row: Int) -> Int {
-  cell(state.rows, @row_size, row, records_column)
+  cell(state.rows, @row_size, row, holders_column)
 }
 
 spec fn Run.list(self, state: Tallied, row: Int) -> Int {

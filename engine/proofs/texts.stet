@@ -284,7 +284,7 @@ pub proof fn nothing_is_left_behind(
     after.is_renumbered(before, new_records, new_terms),
     is_renumbering(new_records)
   require every record, number in new_records { (number is not none) == is_present[record] }
-  claim after.term_count() == after.total() == before.total()
+  claim after.stored_tokens() == after.total() == before.total()
   claim every record in 0..after.record_count() {
     after.live_length(record) == after.text(record).size
   } by {

@@ -3,7 +3,7 @@
 import ./column { Column, Task, are_candidates, estimate_in }
 import ./estimate { Candidate }
 import ./matcher { Matcher, are_for }
-import ./postings { Hit, no_record }
+import ./postings { Sighting, no_record }
 
 // A required phrase has a matcher for each field that it may be in. Those are among the search's
 // scored matchers, and this is their range.
@@ -64,12 +64,12 @@ internal fn Filter.skip(self, edit matchers: [Matcher], start: Int, _task: Proof
   record
 }
 
-// Drops the candidates that aren't allowed. `hits` is only there to be reused.
+// Drops the candidates that aren't allowed. `sightings` is only there to be reused.
 internal fn Filter.apply(
   self,
   matchers: [Matcher],
   edit candidates: List<Candidate>,
-  edit hits: List<Hit>,
+  edit sightings: List<Sighting>,
   task: ProofOnly<Task>,
 ) {
   proved require are_for(matchers, task)
@@ -80,7 +80,10 @@ internal fn Filter.apply(
     is_kept_if(old candidates, candidates, record, @allows(task.columns, record))
   }
 
-  if not @excluded.is_empty() { keep(edit candidates, @excluded, false, edit hits, task) }
+  if not @excluded.is_empty() {
+    keep(edit candidates, @excluded, false, edit sightings, task)
+  }
+
   for done, range in @required {
     invariant every record: u32 {
       is_kept_if(
@@ -94,7 +97,7 @@ internal fn Filter.apply(
 
     fields = matchers[range.from..range.to]
 
-    keep(edit candidates, fields, true, edit hits, task)
+    keep(edit candidates, fields, true, edit sightings, task)
   }
 }
 
@@ -112,7 +115,7 @@ fn keep(
   edit candidates: List<Candidate>,
   matchers: [Matcher],
   if_found: Bool,
-  edit hits: List<Hit>,
+  edit sightings: List<Sighting>,
   _task: ProofOnly<Task>,
 ) {
   proved require are_over(matchers, _task.is_present)
@@ -129,14 +132,14 @@ fn keep(
       flag == has_any(matchers[..done], candidates[slot].record)
     }
 
-    each.find_among(candidates, edit hits)
+    each.find_among(candidates, edit sightings)
     spec before = is_found
-    for at, hit in hits {
+    for at, sighting in sightings {
       invariant every slot, flag in is_found {
-        flag == (before[slot] or any i in 0..at { hits[i].slot == slot })
+        flag == (before[slot] or any i in 0..at { sightings[i].slot == slot })
       }
 
-      is_found[hit.slot] = true
+      is_found[sighting.slot] = true
     }
   }
 

@@ -6,7 +6,7 @@ part proofs/matcher
 import ./bm25 { Scorer }
 import ./column { Column, Task, are_candidates, estimate_in, has_followed, is_there }
 import ./estimate { Candidate, Estimator, Units }
-import ./postings { Hit, PostingList, are_hits_among, are_rising, no_record, recounted }
+import ./postings { Sighting, PostingList, are_sightings_among, are_rising, no_record, recounted }
 import ./rising { is_rising }
 import ./texts { Texts, occurrences_in }
 
@@ -217,28 +217,28 @@ internal fn Matcher.bound_stretch(edit self, start: Int, end: Int) {
   }
 }
 
-// Sets `hits` to the records in a stretch that have the phrase, and moves past them. It may leave
-// out any whose estimate is less than `need`. Returns how many places it read.
+// Sets `sightings` to the records in a stretch that have the phrase, and moves past them. It may
+// leave out any whose estimate is less than `need`. Returns how many places it read.
 internal fn Matcher.collect(
   edit self,
   start: Int,
   end: Int,
   need: F32,
-  edit hits: List<Hit>,
+  edit sightings: List<Sighting>,
 ) -> Int {
   proved require @is_prepared() and @is_before(start) and 0 <= start <= end <= no_record
-  claim @is_moved(old self) and @is_before(end) and are_rising(hits)
-  claim every hit in hits {
-    start <= hit.record < end and hit.count == @column.count(hit.record)
+  claim @is_moved(old self) and @is_before(end) and are_rising(sightings)
+  claim every sighting in sightings {
+    start <= sighting.record < end and sighting.count == @column.count(sighting.record)
   }
 
   claim every record: u32 {
     if start <= record < end and @column.count(record) > 0 and @estimate_of(record) >= need {
-      any hit in hits { hit.record == record }
+      any sighting in sightings { sighting.record == record }
     }
   }
 
-  hits.clear()
+  sightings.clear()
   @seek(start)
   if @record >= end { return 0 }
   (from, cutoff) = (@place, @estimator.cutoff(need))
@@ -249,7 +249,7 @@ internal fn Matcher.collect(
       or (@lead.next_record(from) <= record < @lead.next_record(stop)) == (start <= record < end)
   }
 
-  visited = @lead.collect(from, stop, cutoff, @texts.lengths, edit hits, proof_only(@texts))
+  visited = @lead.collect(from, stop, cutoff, @texts.lengths, edit sightings, proof_only(@texts))
   prove every record: u32 {
     if @column.count(record) > 0 and @estimate_of(record) >= need {
       @lead.is_admitted(record, cutoff, @texts) and @is_let_through(cutoff, record)
@@ -258,7 +258,10 @@ internal fn Matcher.collect(
     cutoff_admits(self, need, record)
   }
 
-  @confirm(edit hits, hit => cutoff.passes(F32(hit.count), F32(@texts.lengths[hit.record])))
+  @confirm(
+    edit sightings,
+    sighting => cutoff.passes(F32(sighting.count), F32(@texts.lengths[sighting.record])),
+  )
   visited
 }
 
@@ -288,28 +291,29 @@ internal inline fn Matcher.add_to_table(
   place - from
 }
 
-pub inline fn Matcher.score(self, hit: Hit) -> F64 {
-  claim hit.count != @column.count(hit.record) or identical(result, @column.score(hit.record))
+pub inline fn Matcher.score(self, sighting: Sighting) -> F64 {
+  claim sighting.count != @column.count(sighting.record)
+    or identical(result, @column.score(sighting.record))
 
-  @scorer.score(hit.count, @texts.length(hit.record))
+  @scorer.score(sighting.count, @texts.length(sighting.record))
 }
 
-pub inline fn Matcher.estimate(self, hit: Hit) -> F32 {
-  claim if @is_prepared() and 1 <= hit.count == @column.count(hit.record) {
-    identical(result, @estimate_of(hit.record))
+pub inline fn Matcher.estimate(self, sighting: Sighting) -> F32 {
+  claim if @is_prepared() and 1 <= sighting.count == @column.count(sighting.record) {
+    identical(result, @estimate_of(sighting.record))
   }
 
-  proof unfold @column.estimate(@units, hit.record)
-  @estimator.estimate(F32(hit.count), F32(@texts.length(hit.record)))
+  proof unfold @column.estimate(@units, sighting.record)
+  @estimator.estimate(F32(sighting.count), F32(@texts.length(sighting.record)))
 }
 
 // Adds the phrase's estimate to each candidate that has it, and drops those that then have less
-// than `need`. `hits` is only there to be reused.
+// than `need`. `sightings` is only there to be reused.
 internal fn Matcher.add_estimates(
   self,
   edit candidates: List<Candidate>,
   need: F32,
-  edit hits: List<Hit>,
+  edit sightings: List<Sighting>,
 ) {
   proved require @is_prepared() and are_candidates(candidates, @column.is_present)
   claim has_followed(old candidates, candidates, @column, @units, need, none)
@@ -321,24 +325,24 @@ internal fn Matcher.add_estimates(
       dense_is_raised(self, (old candidates)[at], each, need)
     }
   } else {
-    @lead.look_up(candidates, edit hits)
+    @lead.look_up(candidates, edit sightings)
     prove every each in candidates { @is_worth_reading(each, need) } by {
       most_is_enough(self, each, need)
     }
 
     @confirm(
-      edit hits,
-      hit => candidates[hit.slot].estimate
-          + @estimator.at_most(F32(hit.count), F32(@texts.length(hit.record)))
+      edit sightings,
+      sighting => candidates[sighting.slot].estimate
+          + @estimator.at_most(F32(sighting.count), F32(@texts.length(sighting.record)))
         >= need,
     )
     prove every slot, each in candidates {
       @column.count(each.record) == 0
         or not (each.estimate + @estimate_of(each.record) >= need)
-        or any hit in hits { hit.slot == slot }
+        or any sighting in sightings { sighting.slot == slot }
     }
 
-    @raise(edit candidates, hits, proof_only(need))
+    @raise(edit candidates, sightings, proof_only(need))
   }
 
   spec raised = candidates
@@ -346,32 +350,37 @@ internal fn Matcher.add_estimates(
   proof raising_follows(self, old candidates, raised, candidates, need)
 }
 
-inline fn Matcher.raise(self, edit candidates: [Candidate], hits: [Hit], _need: ProofOnly<F32>) {
+inline fn Matcher.raise(
+  self,
+  edit candidates: [Candidate],
+  sightings: [Sighting],
+  _need: ProofOnly<F32>,
+) {
   proved require @is_prepared()
     and are_candidates(candidates, @column.is_present)
-    and are_rising(hits)
-  proved require every hit in hits {
-    hit.slot < candidates.size
-      and candidates[hit.slot].record == hit.record
-      and hit.count == @column.count(hit.record)
+    and are_rising(sightings)
+  proved require every sighting in sightings {
+    sighting.slot < candidates.size
+      and candidates[sighting.slot].record == sighting.record
+      and sighting.count == @column.count(sighting.record)
   }
 
   proved require every slot, each in candidates {
     @column.count(each.record) == 0
       or not (each.estimate + @estimate_of(each.record) >= _need)
-      or any hit in hits { hit.slot == slot }
+      or any sighting in sightings { sighting.slot == slot }
   }
 
   claim every at, each in candidates { @has_raised((old candidates)[at], each, _need) }
 
   proof column.estimates_are_safe(@column, @units)
-  for done, hit in hits {
+  for done, sighting in sightings {
     invariant every at, each in candidates {
       was = (old candidates)[at]
       each.record == was.record
         and identical(
           each.estimate,
-          if any i in 0..done { hits[i].slot == at } {
+          if any i in 0..done { sightings[i].slot == at } {
             was.estimate + @estimate_of(was.record)
           } else {
             was.estimate
@@ -379,106 +388,123 @@ inline fn Matcher.raise(self, edit candidates: [Candidate], hits: [Hit], _need: 
         )
     }
 
-    candidates[hit.slot].estimate += @estimate(hit)
+    candidates[sighting.slot].estimate += @estimate(sighting)
   }
 }
 
-// Sets `hits` to the candidates that have the phrase.
-internal fn Matcher.find_among(self, candidates: [Candidate], edit hits: List<Hit>) {
+// Sets `sightings` to the candidates that have the phrase.
+internal fn Matcher.find_among(self, candidates: [Candidate], edit sightings: List<Sighting>) {
   proved require estimate.are_in_order(candidates)
     and every each in candidates { is_there(@column.is_present, each.record) }
-  claim are_hits_among(hits, candidates, record => @column.count(record))
+  claim are_sightings_among(sightings, candidates, record => @column.count(record))
 
-  @lead.look_up(candidates, edit hits)
-  @confirm(edit hits, _ => true)
+  @lead.look_up(candidates, edit sightings)
+  @confirm(edit sightings, _ => true)
 }
 
-// Turns the lead's hits into the phrase's. Reading a record's text costs most, so that's done last,
-// and only if `is_wanted` accepts the most occurrences that the tokens' counts allow.
-inline fn Matcher.confirm(self, edit hits: List<Hit>, is_wanted: fn(Hit) -> Bool) {
-  proved require are_rising(hits)
-  proved require every hit in hits {
-    is_there(@column.is_present, hit.record) and hit.count == @lead.count_of(hit.record)
+// Turns the lead's sightings into the phrase's. Reading a record's text costs most, so that's done
+// last, and only if `is_wanted` accepts the most occurrences that the tokens' counts allow.
+inline fn Matcher.confirm(self, edit sightings: List<Sighting>, is_wanted: fn(Sighting) -> Bool) {
+  proved require are_rising(sightings)
+  proved require every sighting in sightings {
+    is_there(@column.is_present, sighting.record)
+      and sighting.count == @lead.count_of(sighting.record)
   }
 
-  claim are_among(hits, old hits) and every hit in hits { hit.count == @column.count(hit.record) }
-  claim every hit in old hits {
-    count = @column.count(hit.record)
-    if count > 0 and every more: u32 { more < count or is_wanted(Hit { ..hit, count: more }) } {
-      has_hit(hits, hit)
+  claim are_among(sightings, old sightings)
+    and every sighting in sightings { sighting.count == @column.count(sighting.record) }
+  claim every sighting in old sightings {
+    count = @column.count(sighting.record)
+    if count > 0 and every more: u32 {
+      more < count or is_wanted(Sighting { ..sighting, count: more })
+    } {
+      has_sighting(sightings, sighting)
     }
   }
 
   if @phrase.is_empty() { return }
   for follower in @followers {
-    invariant are_among(hits, old hits)
-      and every hit in hits { hit.count >= @column.count(hit.record) }
-    invariant every hit in old hits { @column.count(hit.record) == 0 or has_hit(hits, hit) }
+    invariant are_among(sightings, old sightings)
+      and every sighting in sightings { sighting.count >= @column.count(sighting.record) }
+    invariant every sighting in old sightings {
+      @column.count(sighting.record) == 0 or has_sighting(sightings, sighting)
+    }
 
-    proof postings.narrowed_has(follower, hits)
-    follower.narrow(edit hits)
+    proof postings.narrowed_has(follower, sightings)
+    follower.narrow(edit sightings)
   }
 
-  spec narrowed = hits
+  spec narrowed = sightings
   var size = 0
-  for at in 0..hits.size {
-    invariant 0 <= size <= at and hits.size == narrowed.size and hits[at..] == narrowed[at..]
-    invariant hits[..size] == narrowed[..at].filter(each => is_wanted(each))
+  for at in 0..sightings.size {
+    invariant 0 <= size <= at
+      and sightings.size == narrowed.size
+      and sightings[at..] == narrowed[at..]
+    invariant sightings[..size] == narrowed[..at].filter(each => is_wanted(each))
 
-    hit = hits[at]
-    hits[size] = hit
-    size += Int(is_wanted(hit))
+    sighting = sightings[at]
+    sightings[size] = sighting
+    size += Int(is_wanted(sighting))
   }
 
-  hits.truncate(size)
-  prove are_among(hits, old hits)
-    and every hit in narrowed { not is_wanted(hit) or has_hit(hits, hit) }
-  prove every hit in old hits {
-    count = @column.count(hit.record)
-    if count > 0 and every more: u32 { more < count or is_wanted(Hit { ..hit, count: more }) } {
-      has_hit(hits, hit)
+  sightings.truncate(size)
+  prove are_among(sightings, old sightings)
+    and every sighting in narrowed { not is_wanted(sighting) or has_sighting(sightings, sighting) }
+  prove every sighting in old sightings {
+    count = @column.count(sighting.record)
+    if count > 0 and every more: u32 {
+      more < count or is_wanted(Sighting { ..sighting, count: more })
+    } {
+      has_sighting(sightings, sighting)
     }
   } by {
-    if narrowed.first_where(each => each.record == hit.record and each.slot == hit.slot)
+    if narrowed.first_where(each => each.record == sighting.record and each.slot == sighting.slot)
         is some(own) {
-      prove own == Hit { ..hit, count: own.count } and is_wanted(Hit { ..hit, count: own.count })
+      prove own == Sighting { ..sighting, count: own.count }
+        and is_wanted(Sighting { ..sighting, count: own.count })
     }
   }
 
-  prove every hit in hits {
-    count_in(@texts, @phrase, @endings, hit) == @column.count(hit.record)
+  prove every sighting in sightings {
+    count_in(@texts, @phrase, @endings, sighting) == @column.count(sighting.record)
   }
 
-  proof postings.recounted_has(hits, each => count_in(@texts, @phrase, @endings, each))
-  count_phrase(@texts, @phrase, @endings, edit hits)
+  proof postings.recounted_has(sightings, each => count_in(@texts, @phrase, @endings, each))
+  count_phrase(@texts, @phrase, @endings, edit sightings)
 }
 
-// How many times a hit's record has the phrase.
-spec fn count_in(texts: Texts, phrase: [u32], endings: [u32], hit: Hit) -> u32 {
-  if hit.record < texts.record_count() {
-    u32(occurrences_in(texts.text(hit.record), phrase, endings))
+// How many times a sighting's record has the phrase.
+spec fn count_in(texts: Texts, phrase: [u32], endings: [u32], sighting: Sighting) -> u32 {
+  if sighting.record < texts.record_count() {
+    u32(occurrences_in(texts.text(sighting.record), phrase, endings))
   } else {
     0
   }
 }
 
-simd fn count_phrase(texts: Texts, phrase: [u32], endings: [u32], edit hits: List<Hit>) {
+simd fn count_phrase(texts: Texts, phrase: [u32], endings: [u32], edit sightings: List<Sighting>) {
   proved require is_rising(endings)
-  claim hits == recounted(old hits, each => count_in(texts, phrase, endings, each))
+  claim sightings == recounted(old sightings, each => count_in(texts, phrase, endings, each))
 
-  for hit in hits { texts.prefetch_start(hit.record) }
-  for hit in hits.first_items(8) { texts.prefetch_text(hit.record) }
+  for sighting in sightings { texts.prefetch_start(sighting.record) }
+  for sighting in sightings.first_items(8) { texts.prefetch_text(sighting.record) }
   var size = 0
-  for at in 0..hits.size {
-    invariant 0 <= size <= at and hits.size == old hits.size and hits[at..] == (old hits)[at..]
-    invariant hits[..size]
-      == recounted((old hits)[..at], each => count_in(texts, phrase, endings, each))
+  for at in 0..sightings.size {
+    invariant 0 <= size <= at
+      and sightings.size == old sightings.size
+      and sightings[at..] == (old sightings)[at..]
+    invariant sightings[..size]
+      == recounted((old sightings)[..at], each => count_in(texts, phrase, endings, each))
 
-    if at + 8 < hits.size { texts.prefetch_text(hits[at + 8].record) }
-    hit = Hit { ..hits[at], count: texts.occurrences(hits[at].record, phrase, endings) }
-    hits[size] = hit
-    size += Int(hit.count > 0)
+    if at + 8 < sightings.size { texts.prefetch_text(sightings[at + 8].record) }
+    sighting = Sighting {
+      ..sightings[at],
+      count: texts.occurrences(sightings[at].record, phrase, endings),
+    }
+
+    sightings[size] = sighting
+    size += Int(sighting.count > 0)
   }
 
-  hits.truncate(size)
+  sightings.truncate(size)
 }

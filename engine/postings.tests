@@ -106,33 +106,33 @@ test "each bound is the best score in its stretch" (seed: u32, average_length: u
   }
 }
 
-test "narrowing keeps the hits that the list has" (seed: u32, share: u8) {
+test "narrowing keeps the sightings that the list has" (seed: u32, share: u8) {
   set_time_limit(120s)
   postings = random_postings(seed)
-  var rng = random.new(seed), hits = List<Hit>(), expected = List<Hit>()
+  var rng = random.new(seed), sightings = List<Sighting>(), expected = List<Sighting>()
   for at, posting in postings {
-    hit = Hit {
+    sighting = Sighting {
       record: posting.record,
       count: if rng.chance(0.5) { 4 } else { 256 },
       slot: u32(at),
     }
 
-    if at > 0 and postings[at - 1].record < hit.record - 1 and rng.below(512) < share {
-      hits.push(Hit { ..hit, record: hit.record - 1 })
+    if at > 0 and postings[at - 1].record < sighting.record - 1 and rng.below(512) < share {
+      sightings.push(Sighting { ..sighting, record: sighting.record - 1 })
     }
 
     if rng.below(255) < share {
-      hits.push(hit)
-      expected.push(Hit { ..hit, count: min(hit.count, posting.count) })
+      sightings.push(sighting)
+      expected.push(Sighting { ..sighting, count: min(sighting.count, posting.count) })
     }
   }
 
   if postings.last()?.record != u32.max_value() {
-    hits.push(Hit { ..no_hit, record: u32.max_value(), count: 4 })
+    sightings.push(Sighting { ..no_sighting, record: u32.max_value(), count: 4 })
   }
 
-  pushed(postings).narrow(edit hits)
-  expect hits == expected
+  pushed(postings).narrow(edit sightings)
+  expect sightings == expected
 }
 
 test "collecting gives every posting in a range that passes" (
@@ -146,12 +146,19 @@ test "collecting gives every posting in a range that passes" (
   (start, end) = (Int(from) % 3000, min(Int(from) % 3000 + size, 20_000))
   cutoff = Units.new(2.2, 1).estimator(Scorer.new(1.0, 1.0, 200, 1)).cutoff(F32(need) / 255.0)
   list = pushed(postings)
-  var hits = List<Hit>()
+  var sightings = List<Sighting>()
   stop = if list.is_dense() { min(end, list.place_count()) } else { list.find(0, end) }
-  _ = list.collect(list.find(0, start), stop, cutoff, lengths, edit hits, proof_only(Texts.new()))
+  _ = list.collect(
+    list.find(0, start),
+    stop,
+    cutoff,
+    lengths,
+    edit sightings,
+    proof_only(Texts.new()),
+  )
 
   // A dense list may also give a posting whose count is too large to test.
-  found = hits.map(hit => Posting { record: hit.record, count: hit.count })
+  found = sightings.map(sighting => Posting { record: sighting.record, count: sighting.count })
   expect found.filter(
     each => each.count < 255 or cutoff.passes(F32(each.count), F32(lengths[each.record]))
   )
@@ -161,12 +168,12 @@ test "collecting gives every posting in a range that passes" (
     )
 }
 
-test "a table of many hits doesn't find record 0 in a list that lacks it" {
+test "a table of many sightings doesn't find record 0 in a list that lacks it" {
   var postings = spaced(100, 9)[1..].list()
   postings.push(Posting { record: each(1000, u32.max_value()), count: 1 })
-  var hits = List.filled_by(100, at => Hit { record: u32(9 * at), count: 1, slot: 0 })
-  pushed(postings).narrow(edit hits)
-  expect hits.size == 99
+  var sightings = List.filled_by(100, at => Sighting { record: u32(9 * at), count: 1, slot: 0 })
+  pushed(postings).narrow(edit sightings)
+  expect sightings.size == 99
 }
 
 // Record 80 has a count that doesn't fit in either form, record 160 has a length that doesn't fit,
@@ -190,7 +197,7 @@ test "each way of reading gives large counts and lengths their true estimates" {
     }
   }
 
-  var terms = List<u32>(), sums = List.filled(320, F32(0)), hits = List<Hit>()
+  var terms = List<u32>(), sums = List.filled(320, F32(0)), sightings = List<Sighting>()
   texts.remove(240, edit terms)
   list = PostingList.of(postings, record => texts.length(record))
   expect list.is_dense() == (gap == 1)
@@ -202,17 +209,18 @@ test "each way of reading gives large counts and lengths their true estimates" {
     postings.size,
     estimator.cutoff(expected[80]),
     texts.lengths,
-    edit hits,
+    edit sightings,
     proof_only(texts),
   )
-  expect hits == [Hit { record: 80, count: 1000, slot: 0 }]
+  expect sightings == [Sighting { record: 80, count: 1000, slot: 0 }]
 }
 
 test "looking up few candidates or many gives the postings that they have" {
   (postings, count) = (spaced(each(1, 10, 200), each(1, 14)), each(0, 5, 100, 4000))
   candidates = List.filled_by(count, at => Candidate { record: u32(3 * at), estimate: 0.0 })
-  var hits = [no_hit].list()
-  pushed(postings).look_up(candidates, edit hits)
+  var sightings = [no_sighting].list()
+  pushed(postings).look_up(candidates, edit sightings)
   shared = postings.filter(each => each.record % 3 == 0 and each.record < 3 * count)
-  expect hits == shared.map(each => Hit { record: each.record, count: 1, slot: each.record / 3 })
+  expect sightings
+    == shared.map(each => Sighting { record: each.record, count: 1, slot: each.record / 3 })
 }

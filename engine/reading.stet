@@ -4,42 +4,50 @@ part of postings
 
 // A posting that a search has found. `slot` is its position among the candidates that were looked
 // up.
-pub data Hit { record: u32, count: u32, slot: u32 }
+pub data Sighting { record: u32, count: u32, slot: u32 }
 
 // What a dense list holds for a count that doesn't fit.
 const large_mark = 255
 
-pub spec fn are_rising(hits: [Hit]) -> Bool {
-  every j in 0..hits.size {
-    hits[j].count >= 1 and every i in 0..j { hits[i].record < hits[j].record }
+pub spec fn are_rising(sightings: [Sighting]) -> Bool {
+  every j in 0..sightings.size {
+    sightings[j].count >= 1 and every i in 0..j { sightings[i].record < sightings[j].record }
   }
 }
 
-// The hits with their new counts, and without those whose new count is 0.
-pub spec fn recounted(hits: [Hit], count_for: fn(Hit) -> u32) -> [Hit] {
-  hit = hits.last() else return []
-  earlier = recounted(hits[..hits.size - 1], count_for)
-  if count_for(hit) == 0 { earlier } else { earlier + [Hit { ..hit, count: count_for(hit) }] }
+// The sightings with their new counts, and without those whose new count is 0.
+pub spec fn recounted(sightings: [Sighting], count_for: fn(Sighting) -> u32) -> [Sighting] {
+  sighting = sightings.last() else return []
+  earlier = recounted(sightings[..sightings.size - 1], count_for)
+  if count_for(sighting) == 0 {
+    earlier
+  } else {
+    earlier + [Sighting { ..sighting, count: count_for(sighting) }]
+  }
 }
 
-pub spec fn PostingList.narrowed(self, hits: [Hit]) -> [Hit] {
-  recounted(hits, hit => min(hit.count, @count_of(hit.record)))
+pub spec fn PostingList.narrowed(self, sightings: [Sighting]) -> [Sighting] {
+  recounted(sightings, sighting => min(sighting.count, @count_of(sighting.record)))
 }
 
-// Whether there's a hit, with its slot, for just the candidates whose count isn't 0.
-pub spec fn are_hits_among(hits: [Hit], candidates: [Candidate], count_of: fn(u32) -> u32) -> Bool {
-  are_rising(hits)
-    and (every hit in hits {
-      hit.slot < candidates.size
-        and candidates[hit.slot].record == hit.record
-        and hit.count == count_of(hit.record)
+// Whether there's a sighting, with its slot, for just the candidates whose count isn't 0.
+pub spec fn are_sightings_among(
+  sightings: [Sighting],
+  candidates: [Candidate],
+  count_of: fn(u32) -> u32,
+) -> Bool {
+  are_rising(sightings)
+    and (every sighting in sightings {
+      sighting.slot < candidates.size
+        and candidates[sighting.slot].record == sighting.record
+        and sighting.count == count_of(sighting.record)
     })
     and every slot, each in candidates {
-      count_of(each.record) == 0 or any hit in hits { hit.slot == slot }
+      count_of(each.record) == 0 or any sighting in sightings { sighting.slot == slot }
     }
 }
 
-const no_hit = Hit { record: 0, count: 0, slot: 0 }
+const no_sighting = Sighting { record: 0, count: 0, slot: 0 }
 
 // Pushes the postings in a range of places that pass the cutoff, and perhaps a few with large
 // counts that don't. It skips each block whose peaks don't pass, and returns how many places it
@@ -50,21 +58,23 @@ internal simd fn PostingList.collect(
   stop: Size,
   cutoff: Cutoff,
   lengths: [u16],
-  edit hits: List<Hit>,
+  edit sightings: List<Sighting>,
   _texts: ProofOnly<Texts>,
 ) -> Int {
-  proved require start <= stop <= @place_count() and hits.is_empty() and lengths == _texts.lengths
+  proved require start <= stop <= @place_count()
+    and sightings.is_empty()
+    and lengths == _texts.lengths
   proved require @is_summarized(record => _texts.live_length(record))
-  claim are_rising(hits)
-  claim every hit in hits {
-    @next_record(start) <= hit.record < @next_record(stop)
-      and hit.count == @count_of(hit.record)
-      and _texts.live_length(hit.record) > 0
+  claim are_rising(sightings)
+  claim every sighting in sightings {
+    @next_record(start) <= sighting.record < @next_record(stop)
+      and sighting.count == @count_of(sighting.record)
+      and _texts.live_length(sighting.record) > 0
   }
 
   claim every record: u32 {
     if @next_record(start) <= record < @next_record(stop) and @is_admitted(record, cutoff, _texts) {
-      any hit in hits { hit.record == record }
+      any sighting in sightings { sighting.record == record }
     }
   }
 
@@ -78,9 +88,25 @@ internal simd fn PostingList.collect(
         or @peaks_of(block, block + 1)
           .any(peak => cutoff.passes(F32(peak.count), F32(peak.length))) {
       if @is_dense() {
-        @collect_dense(from, to, cutoff, lengths, edit hits, proof_only(start), proof_only(_texts))
+        @collect_dense(
+          from,
+          to,
+          cutoff,
+          lengths,
+          edit sightings,
+          proof_only(start),
+          proof_only(_texts),
+        )
       } else {
-        @collect_sparse(from, to, cutoff, lengths, edit hits, proof_only(start), proof_only(_texts))
+        @collect_sparse(
+          from,
+          to,
+          cutoff,
+          lengths,
+          edit sightings,
+          proof_only(start),
+          proof_only(_texts),
+        )
       }
 
       visited += to - from
@@ -109,27 +135,28 @@ inline fn PostingList.collect_sparse(
   to: Int,
   cutoff: Cutoff,
   lengths: [u16],
-  edit hits: List<Hit>,
+  edit sightings: List<Sighting>,
   _start: ProofOnly<Size>,
   _texts: ProofOnly<Texts>,
 ) {
   proved require not @is_dense() and _start <= from <= to <= @places() and lengths == _texts.lengths
-  proved require @is_collected(hits, _start, from, cutoff, _texts)
-  claim @is_collected(hits, _start, to, cutoff, _texts)
+  proved require @is_collected(sightings, _start, from, cutoff, _texts)
+  claim @is_collected(sightings, _start, to, cutoff, _texts)
 
-  var size = hits.size
-  hits.grow_by(to - from, no_hit)
+  var size = sightings.size
+  sightings.grow_by(to - from, no_sighting)
   for place in from..to {
-    invariant 0 <= size <= hits.size and @is_collected(hits[..size], _start, place, cutoff, _texts)
+    invariant 0 <= size <= sightings.size
+      and @is_collected(sightings[..size], _start, place, cutoff, _texts)
 
     posting = @sparse_at(place)
-    hits[size] = Hit { record: posting.record, count: posting.count, slot: 0 }
+    sightings[size] = Sighting { record: posting.record, count: posting.count, slot: 0 }
     passes = cutoff.passes(F32(posting.count), F32(lengths[posting.record]))
     proof test_is_safe(self, posting.record, cutoff, _texts)
     size += Int(passes)
   }
 
-  hits.truncate(size)
+  sightings.truncate(size)
 }
 
 inline fn PostingList.collect_dense(
@@ -138,16 +165,16 @@ inline fn PostingList.collect_dense(
   to: Int,
   cutoff: Cutoff,
   lengths: [u16],
-  edit hits: List<Hit>,
+  edit sightings: List<Sighting>,
   _start: ProofOnly<Size>,
   _texts: ProofOnly<Texts>,
 ) {
   proved require @is_dense() and _start <= from < to <= @places() and lengths == _texts.lengths
-  proved require @is_collected(hits, _start, from, cutoff, _texts)
-  claim @is_collected(hits, _start, to, cutoff, _texts)
+  proved require @is_collected(sightings, _start, from, cutoff, _texts)
+  claim @is_collected(sightings, _start, to, cutoff, _texts)
 
   for base in from / 64 * 64..to by 64 {
-    invariant base + 64 > from and @is_collected(hits, _start, max(from, base), cutoff, _texts)
+    invariant base + 64 > from and @is_collected(sightings, _start, max(from, base), cutoff, _texts)
 
     counts = @bytes[base..base + 64]
     sizes = lengths[base..base + 64]
@@ -169,7 +196,7 @@ inline fn PostingList.collect_dense(
     spec var done = max(from, base)
     while chosen != 0 {
       invariant max(from, base) <= done <= min(base + 64, to)
-        and @is_collected(hits, _start, done, cutoff, _texts)
+        and @is_collected(sightings, _start, done, cutoff, _texts)
       invariant every k in 0..64 {
         has_bit(chosen, k) == (done <= base + k < to and has_bit(passing, k))
       }
@@ -180,7 +207,7 @@ inline fn PostingList.collect_dense(
       }
 
       record = u32(base + k)
-      hits.push(Hit { record, count: @full_count(record, counts[k]), slot: 0 })
+      sightings.push(Sighting { record, count: @full_count(record, counts[k]), slot: 0 })
       spec done = base + k + 1
       chosen = masks.clear_first_set_bit(chosen)
     }
@@ -404,150 +431,155 @@ internal fn PostingList.add_dense(
   }
 }
 
-// Sets `hits` to the postings of these candidates.
-internal fn PostingList.look_up(self, candidates: [Candidate], edit hits: List<Hit>) {
+// Sets `sightings` to the postings of these candidates.
+internal fn PostingList.look_up(self, candidates: [Candidate], edit sightings: List<Sighting>) {
   proved require estimate.are_in_order(candidates)
-  claim are_hits_among(hits, candidates, record => @count_of(record))
+  claim are_sightings_among(sightings, candidates, record => @count_of(record))
 
   // With far fewer postings than candidates, it's quicker to look for those among these.
   if candidates.size > 16 * Int(@size) and not @is_dense() {
-    hits.clear()
+    sightings.clear()
     var slot: Size = 0
     for place in 0..Int(@size) {
-      invariant slot <= candidates.size and are_rising(hits)
+      invariant slot <= candidates.size and are_rising(sightings)
       invariant every at in 0..slot { candidates[at].record < @next_record(place) }
-      invariant every hit in hits {
-        hit.slot < candidates.size
-          and candidates[hit.slot].record == hit.record
-          and hit.count == @count_of(hit.record)
-          and hit.record < @next_record(place)
+      invariant every sighting in sightings {
+        sighting.slot < candidates.size
+          and candidates[sighting.slot].record == sighting.record
+          and sighting.count == @count_of(sighting.record)
+          and sighting.record < @next_record(place)
       }
 
       invariant every at, each in candidates {
         @count_of(each.record) == 0
           or each.record >= @next_record(place)
-          or any hit in hits { hit.slot == at }
+          or any sighting in sightings { sighting.slot == at }
       }
 
       posting = @sparse_at(place)
       slot = rising.gallop(candidates, slot, posting.record, each => each.record)
       if candidates.get(slot)?.record != posting.record { continue }
-      hits.push(Hit { record: posting.record, count: posting.count, slot: u32(slot) })
+      sightings.push(Sighting { record: posting.record, count: posting.count, slot: u32(slot) })
     }
 
     return
   }
 
-  hits.truncate(candidates.size)
-  hits.grow_to(candidates.size, no_hit)
+  sightings.truncate(candidates.size)
+  sightings.grow_to(candidates.size, no_sighting)
   for slot, each in candidates {
-    hits[slot] = Hit { record: each.record, count: u32.max_value(), slot: u32(slot) }
+    sightings[slot] = Sighting { record: each.record, count: u32.max_value(), slot: u32(slot) }
   }
 
-  spec all = hits
-  @narrow(edit hits)
+  spec all = sightings
+  @narrow(edit sightings)
   proof narrowed_has(self, all)
 }
 
-// Keeps the hits whose records are in this list too, and lowers each count to this list's.
-internal simd fn PostingList.narrow(self, edit hits: List<Hit>) {
-  proved require are_rising(hits)
-  claim hits == @narrowed(old hits)
+// Keeps the sightings whose records are in this list too, and lowers each count to this list's.
+internal simd fn PostingList.narrow(self, edit sightings: List<Sighting>) {
+  proved require are_rising(sightings)
+  claim sightings == @narrowed(old sightings)
 
-  if @is_dense() { return @narrow_dense(edit hits) }
-  if hits.size <= lanes { return @narrow_by_search(0, @size, edit hits) }
+  if @is_dense() { return @narrow_dense(edit sightings) }
+  if sightings.size <= lanes { return @narrow_by_search(0, @size, edit sightings) }
 
-  from = @find(0, hits[0].record)
-  to = @find(from, Int(hits[hits.size - 1].record) + 1)
-  if hits.size >= least_for_table and hits.size * postings_per_search >= to - from {
-    @narrow_by_table(from, to, edit hits)
+  from = @find(0, sightings[0].record)
+  to = @find(from, Int(sightings[sightings.size - 1].record) + 1)
+  if sightings.size >= least_for_table and sightings.size * postings_per_search >= to - from {
+    @narrow_by_table(from, to, edit sightings)
   } else {
-    @narrow_by_search(from, to, edit hits)
+    @narrow_by_search(from, to, edit sightings)
   }
 }
 
-// Moves a hit down to `size` with its count lowered to a posting's, and keeps it if that's its
+// Moves a sighting down to `size` with its count lowered to a posting's, and keeps it if that's its
 // record's.
 inline fn PostingList.keep_if_same(
   self,
-  edit hits: [Hit],
+  edit sightings: [Sighting],
   edit size: Int,
   at: Int,
   posting: Posting,
-  _all: ProofOnly<List<Hit>>,
+  _all: ProofOnly<List<Sighting>>,
 ) {
-  proved require at < _all.size and @is_narrowing(_all, hits, at, size) and are_rising(_all)
+  proved require at < _all.size and @is_narrowing(_all, sightings, at, size) and are_rising(_all)
   proved require @count_of(_all[at].record)
     == if posting.record == _all[at].record { posting.count } else { 0 }
-  claim @is_narrowing(_all, hits, at + 1, size)
+  claim @is_narrowing(_all, sightings, at + 1, size)
 
-  hit = hits[at]
-  hits[size] = Hit { ..hit, count: min(hit.count, posting.count) }
-  size += Int((posting.record == hit.record) & (posting.count > 0))
+  sighting = sightings[at]
+  sightings[size] = Sighting { ..sighting, count: min(sighting.count, posting.count) }
+  size += Int((posting.record == sighting.record) & (posting.count > 0))
 }
 
-inline fn PostingList.narrow_dense(self, edit hits: List<Hit>) {
-  proved require @is_dense() and are_rising(hits)
-  claim hits == @narrowed(old hits)
+inline fn PostingList.narrow_dense(self, edit sightings: List<Sighting>) {
+  proved require @is_dense() and are_rising(sightings)
+  claim sightings == @narrowed(old sightings)
 
-  for hit in hits { @bytes.prefetch(hit.record) }
+  for sighting in sightings { @bytes.prefetch(sighting.record) }
   var size = 0
-  for at in 0..hits.size {
-    hit = hits[at]
-    count = @full_count(hit.record, @bytes.get(hit.record) else 0)
+  for at in 0..sightings.size {
+    sighting = sightings[at]
+    count = @full_count(sighting.record, @bytes.get(sighting.record) else 0)
     @keep_if_same(
-      edit hits,
+      edit sightings,
       edit size,
       at,
-      Posting { record: hit.record, count },
-      proof_only(old hits),
+      Posting { record: sighting.record, count },
+      proof_only(old sightings),
     )
   }
 
-  hits.truncate(size)
+  sightings.truncate(size)
 }
 
 // How many binary searches are run side by side, so that their reads from memory overlap.
 const lanes = 16
 
-// Only the places from `start` to just before `end` may have the hits' records.
-inline fn PostingList.narrow_by_search(self, start: Size, end: Size, edit hits: List<Hit>) {
-  proved require not @is_dense() and are_rising(hits) and @is_range_for(start, end, hits)
-  claim hits == @narrowed(old hits)
+// Only the places from `start` to just before `end` may have the sightings' records.
+inline fn PostingList.narrow_by_search(
+  self,
+  start: Size,
+  end: Size,
+  edit sightings: List<Sighting>,
+) {
+  proved require not @is_dense() and are_rising(sightings) and @is_range_for(start, end, sightings)
+  claim sightings == @narrowed(old sightings)
 
   var from = start, size = 0, base = 0
-  while base < hits.size {
-    invariant @is_narrowing(old hits, hits, base, size)
-    invariant base == hits.size or @is_range_for(from, end, (old hits)[base..])
+  while base < sightings.size {
+    invariant @is_narrowing(old sightings, sightings, base, size)
+    invariant base == sightings.size or @is_range_for(from, end, (old sightings)[base..])
 
-    group = min(lanes, hits.size - base)
-    to = if base + group == hits.size {
+    group = min(lanes, sightings.size - base)
+    to = if base + group == sightings.size {
       end
     } else {
-      @find(from, Int(hits[base + group - 1].record) + 1)
+      @find(from, Int(sightings[base + group - 1].record) + 1)
     }
 
-    spec wanted = (old hits)[base..base + group]
-    prove hits[base..base + group] == wanted and @is_range_for(from, to, wanted)
+    spec wanted = (old sightings)[base..base + group]
+    prove sightings[base..base + group] == wanted and @is_range_for(from, to, wanted)
     if from == to {
-      proof none_is_kept(self, old hits, base, base + group)
+      proof none_is_kept(self, old sightings, base, base + group)
     } else {
-      offsets = @search_lanes(from, to, hits[base..base + group])
+      offsets = @search_lanes(from, to, sightings[base..base + group])
       for k in 0..group {
         posting = @posting_in(@word_from(offsets[k]))
-        @keep_if_same(edit hits, edit size, base + k, posting, proof_only(old hits))
+        @keep_if_same(edit sightings, edit size, base + k, posting, proof_only(old sightings))
       }
     }
 
     (from, base) = (to, base + group)
   }
 
-  hits.truncate(size)
+  sightings.truncate(size)
 }
 
 // Each lane ends at the offset of the last place whose record isn't after its own, or else of
 // `from`.
-inline fn PostingList.search_lanes(self, from: Size, to: Size, wanted: [Hit]) -> [Int; lanes] {
+inline fn PostingList.search_lanes(self, from: Size, to: Size, wanted: [Sighting]) -> [Int; lanes] {
   proved require not @is_dense() and from < to <= @size and wanted.size <= lanes
   claim every k in 0..wanted.size { @is_lane(result[k], 1, from, to, wanted[k].record) }
 
@@ -594,23 +626,29 @@ const postings_per_search = 24
 const least_for_table = 64
 const table_size = 4096
 
-// Copies the postings of a window of records to a table, and looks up that window's hits. What
+// Copies the postings of a window of records to a table, and looks up that window's sightings. What
 // earlier windows left there does no harm, since it has other records.
-inline fn PostingList.narrow_by_table(self, start: Size, end: Size, edit hits: List<Hit>) {
-  proved require not @is_dense() and are_rising(hits) and @is_range_for(start, end, hits)
-  claim hits == @narrowed(old hits)
+inline fn PostingList.narrow_by_table(
+  self,
+  start: Size,
+  end: Size,
+  edit sightings: List<Sighting>,
+) {
+  proved require not @is_dense() and are_rising(sightings) and @is_range_for(start, end, sightings)
+  claim sightings == @narrowed(old sightings)
 
   (step, bits) = (Int(@place_size), @count_bits)
   var words = [u32(0); table_size], offset = step * start, at = 0, size = 0
   words[0] = 1 << bits  // A 0 there would look like record 0.
-  while at < hits.size {
-    invariant @is_narrowing(old hits, hits, at, size)
+  while at < sightings.size {
+    invariant @is_narrowing(old sightings, sightings, at, size)
       and @is_offset(offset)
       and start <= @place_at(offset) <= end
-    invariant at == hits.size or @is_window(words, start, @place_at(offset), hits[at].record)
+    invariant at == sightings.size
+      or @is_window(words, start, @place_at(offset), sightings[at].record)
 
-    spec first = Int(hits[at].record)
-    window_end = Int(hits[at].record) + table_size
+    spec first = Int(sightings[at].record)
+    window_end = Int(sightings[at].record) + table_size
     while offset < step * end {
       invariant @is_offset(offset) and start <= @place_at(offset) <= end
 
@@ -623,16 +661,16 @@ inline fn PostingList.narrow_by_table(self, start: Size, end: Size, edit hits: L
       offset += step
     }
 
-    while at < hits.size and hits[at].record < window_end {
-      invariant @is_narrowing(old hits, hits, at, size)
-        and (at == hits.size or hits[at].record >= first)
+    while at < sightings.size and sightings[at].record < window_end {
+      invariant @is_narrowing(old sightings, sightings, at, size)
+        and (at == sightings.size or sightings[at].record >= first)
 
-      posting = @posting_in(words[hits[at].record % table_size])
-      proof window_answers(self, words, start, @place_at(offset), first, hits[at].record)
-      @keep_if_same(edit hits, edit size, at, posting, proof_only(old hits))
+      posting = @posting_in(words[sightings[at].record % table_size])
+      proof window_answers(self, words, start, @place_at(offset), first, sightings[at].record)
+      @keep_if_same(edit sightings, edit size, at, posting, proof_only(old sightings))
       at += 1
     }
   }
 
-  hits.truncate(size)
+  sightings.truncate(size)
 }

@@ -10,7 +10,7 @@ import masks
 import ./column { Task, are_candidates, estimate_in, has_followed, is_stepped }
 import ./estimate { Candidate }
 import ./matcher { Matcher, are_for }
-import ./postings { Hit, are_rising, no_record }
+import ./postings { Sighting, are_rising, no_record }
 
 // The table of sums has this many records' at a time, which fit in the nearest cache.
 pub const table_size = 4096
@@ -18,7 +18,7 @@ pub const table_size = 4096
 // The lists are kept from one stretch to the next, to save allocating them.
 pub data Work {
   candidates: List<Candidate> = [],  // In order of record.
-  hits: List<Hit> = [],
+  sightings: List<Sighting> = [],
   spare: List<Candidate> = [],
   sums: List<F32> = [],  // They're all 0 between uses.
   visited: Int = 0,
@@ -35,55 +35,65 @@ internal fn Work.lead(edit self, edit leader: Matcher, start: Int, end: Int, nee
   is_whole = need <= 0.0
   if not is_whole { @follow(leader, need) }
   spec followed = @candidates
-  @visited += leader.collect(start, end, need, edit @hits)
-  if not @hits.is_empty() {
-    merge(@candidates, @hits, leader, need, edit @spare)
+  @visited += leader.collect(start, end, need, edit @sightings)
+  if not @sightings.is_empty() {
+    merge(@candidates, @sightings, leader, need, edit @spare)
     swap(edit @candidates, edit @spare)
   }
 
-  proof leading_follows(old @candidates, followed, @candidates, @hits, leader, need, start, end)
+  proof leading_follows(
+    old @candidates,
+    followed,
+    @candidates,
+    @sightings,
+    leader,
+    need,
+    start,
+    end,
+  )
 }
 
-// Sets `merged` to the earlier candidates and the hits' records, but for any hit that lacks `need`.
+// Sets `merged` to the earlier candidates and the sightings' records, but for any sighting that
+// lacks `need`.
 inline fn merge(
   earlier: [Candidate],
-  hits: [Hit],
+  sightings: [Sighting],
   leader: Matcher,
   need: F32,
   edit merged: List<Candidate>,
 ) {
-  proved require can_merge(earlier, hits, leader)
-  claim is_merged(merged, no_record, earlier, hits, leader, need)
+  proved require can_merge(earlier, sightings, leader)
+  claim is_merged(merged, no_record, earlier, sightings, leader, need)
 
-  merged.grow_to(earlier.size + hits.size, Candidate { record: 0, estimate: 0.0 })
+  merged.grow_to(earlier.size + sightings.size, Candidate { record: 0, estimate: 0.0 })
   edit room = merged[..]
   var at = 0, size = 0
-  for done, hit in hits {
+  for done, sighting in sightings {
     invariant 0 <= size <= room.size
-      and is_merging(room[..size], at, done, earlier, hits, leader, need)
+      and is_merging(room[..size], at, done, earlier, sightings, leader, need)
 
-    while at < earlier.size and earlier[at].record < hit.record {
+    while at < earlier.size and earlier[at].record < sighting.record {
       spec before = room[..size]
       room[size] = earlier[at]
-      proof earlier_is_kept(before, at, done, earlier, hits, leader, need)
+      proof earlier_is_kept(before, at, done, earlier, sightings, leader, need)
       (at, size) = (at + 1, size + 1)
     }
 
     spec before = room[..size]
     spec from = at
-    var sum = leader.estimate(hit)
-    if at < earlier.size and earlier[at].record == hit.record {
+    var sum = leader.estimate(sighting)
+    if at < earlier.size and earlier[at].record == sighting.record {
       sum = if need <= 0.0 { earlier[at].estimate + sum } else { earlier[at].estimate }
       at += 1
     }
 
-    room[size] = Candidate { record: hit.record, estimate: sum }
+    room[size] = Candidate { record: sighting.record, estimate: sum }
     size += Int(sum >= need)
-    proof hit_is_merged(before, from, at, done, sum, earlier, hits, leader, need)
+    proof sighting_is_merged(before, from, at, done, sum, earlier, sightings, leader, need)
   }
 
   merged.truncate(size)
-  proof rest_is_kept(merged, at, earlier, hits, leader, need)
+  proof rest_is_kept(merged, at, earlier, sightings, leader, need)
   merged.extend(earlier[at..])
 }
 
@@ -94,7 +104,9 @@ internal fn Work.follow(edit self, follower: Matcher, need: F32) {
   claim identical(@sums, old @sums)
 
   proof column.estimates_are_safe(follower.column, follower.units)
-  if not @candidates.is_empty() { follower.add_estimates(edit @candidates, need, edit @hits) }
+  if not @candidates.is_empty() {
+    follower.add_estimates(edit @candidates, need, edit @sightings)
+  }
 }
 
 pub spec fn are_zeros(sums: [F32]) -> Bool {

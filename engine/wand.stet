@@ -287,7 +287,7 @@ fn Search.sample(edit self, wanted: Size) {
   }
 
   spec all = @work.candidates
-  @filter.apply(@matchers, edit @work.candidates, edit @work.hits, @task)
+  @filter.apply(@matchers, edit @work.candidates, edit @work.sightings, @task)
   proof allowed_are_fair(self, all, sampled)
 }
 
@@ -426,7 +426,7 @@ fn Search.score_stretch(edit self, start: Int, end: Int, bar: F32, stretch: Proo
   }
 
   spec all = @work.candidates
-  @filter.apply(@matchers, edit @work.candidates, edit @work.hits, @task)
+  @filter.apply(@matchers, edit @work.candidates, edit @work.sightings, @task)
   proof steps_are_an_order(@steps, @matchers.size)
   proof allowed_are_fair(self, all, matchers_of(@steps))
   proof wanted_are_found(self, stretch, all, leaders)
@@ -634,8 +634,10 @@ fn move_first(edit steps: [Step], end: Size, is_chosen: fn(Step) -> Bool) -> Siz
 // Scores the records that are being kept.
 fn Search.true_scores(edit self, best: Best) -> List<F64> {
   proved require @is_for(best)
-  claim best.are_true(result)
-    and identical(self, Search { ..old self, work: Work { ..old @work, hits: @work.hits } })
+  claim best.are_true(result) and identical(self, Search {
+    ..old self,
+    work: Work { ..old @work, sightings: @work.sightings },
+  })
 
   var scores = List.filled(best.kept.size, 0.0)
   for done, each in @matchers {
@@ -643,11 +645,11 @@ fn Search.true_scores(edit self, best: Best) -> List<F64> {
       identical(score, total_score(@task.columns[..done], best.kept[slot].record))
     }
 
-    each.find_among(best.kept, edit @work.hits)
+    each.find_among(best.kept, edit @work.sightings)
     spec before = scores
-    for at, hit in @work.hits {
+    for at, sighting in @work.sightings {
       invariant every slot, score in scores {
-        is_done = any i in 0..at { @work.hits[i].slot == slot }
+        is_done = any i in 0..at { @work.sightings[i].slot == slot }
         identical(
           score,
           if is_done {
@@ -658,7 +660,7 @@ fn Search.true_scores(edit self, best: Best) -> List<F64> {
         )
       }
 
-      scores[hit.slot] += each.score(hit)
+      scores[sighting.slot] += each.score(sighting)
     }
   }
 

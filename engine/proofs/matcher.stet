@@ -211,12 +211,14 @@ proof fn raising_follows(
   }
 }
 
-spec fn has_hit(hits: [Hit], hit: Hit) -> Bool {
-  any each in hits { each.record == hit.record and each.slot == hit.slot }
+spec fn has_sighting(sightings: [Sighting], sighting: Sighting) -> Bool {
+  any each in sightings {
+    each.record == sighting.record and each.slot == sighting.slot
+  }
 }
 
-spec fn are_among(hits: [Hit], all: [Hit]) -> Bool {
-  are_rising(hits) and every hit in hits { has_hit(all, hit) }
+spec fn are_among(sightings: [Sighting], all: [Sighting]) -> Bool {
+  are_rising(sightings) and every sighting in sightings { has_sighting(all, sighting) }
 }
 
 pub proof fn has_none_before(matcher: Matcher, start: Int) {

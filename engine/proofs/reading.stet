@@ -2,72 +2,82 @@
 
 part of postings
 
-pub proof fn recounted_has(hits: [Hit], count_for: fn(Hit) -> u32) {
-  require are_rising(hits)
+pub proof fn recounted_has(sightings: [Sighting], count_for: fn(Sighting) -> u32) {
+  require are_rising(sightings)
 
-  spec kept = recounted(hits, count_for)
+  spec kept = recounted(sightings, count_for)
 
-  decreases hits.size
+  decreases sightings.size
 
   claim are_rising(kept)
   claim every each in kept {
-    any hit in hits {
-      hit.record == each.record and hit.slot == each.slot and count_for(hit) == each.count
+    any sighting in sightings {
+      sighting.record == each.record
+        and sighting.slot == each.slot
+        and count_for(sighting) == each.count
     }
   }
 
-  claim every hit in hits {
-    count_for(hit) == 0 or any each in kept {
-      hit.record == each.record and hit.slot == each.slot and count_for(hit) == each.count
+  claim every sighting in sightings {
+    count_for(sighting) == 0 or any each in kept {
+      sighting.record == each.record
+        and sighting.slot == each.slot
+        and count_for(sighting) == each.count
     }
   }
 
-  if hits.size > 0 { recounted_has(hits[..hits.size - 1], count_for) }
+  if sightings.size > 0 { recounted_has(sightings[..sightings.size - 1], count_for) }
 }
 
-pub proof fn narrowed_has(list: PostingList, hits: [Hit]) {
-  require are_rising(hits)
+pub proof fn narrowed_has(list: PostingList, sightings: [Sighting]) {
+  require are_rising(sightings)
 
-  spec kept = list.narrowed(hits)
+  spec kept = list.narrowed(sightings)
   claim are_rising(kept)
   claim every each in kept {
-    any hit in hits {
-      hit.record == each.record
-        and hit.slot == each.slot
-        and min(hit.count, list.count_of(hit.record)) == each.count
+    any sighting in sightings {
+      sighting.record == each.record
+        and sighting.slot == each.slot
+        and min(sighting.count, list.count_of(sighting.record)) == each.count
     }
   }
 
-  claim every hit in hits {
-    list.count_of(hit.record) == 0 or any each in kept {
-      hit.record == each.record
-        and hit.slot == each.slot
-        and min(hit.count, list.count_of(hit.record)) == each.count
+  claim every sighting in sightings {
+    list.count_of(sighting.record) == 0 or any each in kept {
+      sighting.record == each.record
+        and sighting.slot == each.slot
+        and min(sighting.count, list.count_of(sighting.record)) == each.count
     }
   }
 }
 
-// The state of a narrowing in place, once `done` of the hits have become `size`.
-spec fn PostingList.is_narrowing(self, all: [Hit], hits: [Hit], done: Int, size: Int) -> Bool {
-  0 <= size <= done <= hits.size == all.size
-    and (every at in done..hits.size { hits[at] == all[at] })
-    and hits[..size] == @narrowed(all[..done])
+// The state of a narrowing in place, once `done` of the sightings have become `size`.
+spec fn PostingList.is_narrowing(
+  self,
+  all: [Sighting],
+  sightings: [Sighting],
+  done: Int,
+  size: Int,
+) -> Bool {
+  0 <= size <= done <= sightings.size == all.size
+    and (every at in done..sightings.size { sightings[at] == all[at] })
+    and sightings[..size] == @narrowed(all[..done])
 }
 
-proof fn none_is_kept(list: PostingList, hits: [Hit], from: Int, to: Int) {
-  require 0 <= from <= to <= hits.size,
-    every hit in hits[from..to] { list.count_of(hit.record) == 0 }
+proof fn none_is_kept(list: PostingList, sightings: [Sighting], from: Int, to: Int) {
+  require 0 <= from <= to <= sightings.size,
+    every sighting in sightings[from..to] { list.count_of(sighting.record) == 0 }
   decreases to
-  claim list.narrowed(hits[..to]) == list.narrowed(hits[..from])
+  claim list.narrowed(sightings[..to]) == list.narrowed(sightings[..from])
 
-  if from < to { none_is_kept(list, hits, from, to - 1) }
+  if from < to { none_is_kept(list, sightings, from, to - 1) }
 }
 
-// Whether no place outside this range has one of the hits' records.
-spec fn PostingList.is_range_for(self, start: Int, end: Int, hits: [Hit]) -> Bool {
-  0 <= start <= end <= @places() and every hit in hits {
-    (every place in 0..start { @record_of(place) < hit.record })
-      and every place in end..@places() { @record_of(place) > hit.record }
+// Whether no place outside this range has one of the sightings' records.
+spec fn PostingList.is_range_for(self, start: Int, end: Int, sightings: [Sighting]) -> Bool {
+  0 <= start <= end <= @places() and every sighting in sightings {
+    (every place in 0..start { @record_of(place) < sighting.record })
+      and every place in end..@places() { @record_of(place) > sighting.record }
   }
 }
 
@@ -157,21 +167,21 @@ proof fn window_answers(
 // Whether these are postings of the places in `start..done`, with all that the cutoff admits.
 spec fn PostingList.is_collected(
   self,
-  hits: [Hit],
+  sightings: [Sighting],
   start: Int,
   done: Int,
   cutoff: Cutoff,
   texts: Texts,
 ) -> Bool {
-  are_rising(hits)
-    and (every hit in hits {
-      @next_record(start) <= hit.record < @next_record(done)
-        and hit.count == @count_of(hit.record)
-        and texts.live_length(hit.record) > 0
+  are_rising(sightings)
+    and (every sighting in sightings {
+      @next_record(start) <= sighting.record < @next_record(done)
+        and sighting.count == @count_of(sighting.record)
+        and texts.live_length(sighting.record) > 0
     })
     and every place in start..done {
       not @is_admitted(@record_of(place), cutoff, texts)
-        or any hit in hits { hit.record == @record_of(place) }
+        or any sighting in sightings { sighting.record == @record_of(place) }
     }
 }
 

@@ -2,23 +2,23 @@
 
 part of stretch
 
-spec fn can_merge(earlier: [Candidate], hits: [Hit], leader: Matcher) -> Bool {
+spec fn can_merge(earlier: [Candidate], sightings: [Sighting], leader: Matcher) -> Bool {
   leader.is_prepared()
     and are_candidates(earlier, leader.column.is_present)
-    and are_rising(hits)
-    and every hit in hits { hit.count == leader.column.count(hit.record) }
+    and are_rising(sightings)
+    and every sighting in sightings { sighting.count == leader.column.count(sighting.record) }
 }
 
 // What a merge leaves a record with, or 0 if it's left out.
 spec fn merged_estimate(
   record: Int,
   earlier: [Candidate],
-  hits: [Hit],
+  sightings: [Sighting],
   leader: Matcher,
   need: F32,
 ) -> F32 {
   (was, own) = (estimate_in(earlier, record), leader.estimate_of(record))
-  if not hits.any(hit => hit.record == record) { return was }
+  if not sightings.any(sighting => sighting.record == record) { return was }
   sum = if was == 0.0 { own } else if need <= 0.0 { was + own } else { was }
   if sum >= need { sum } else { 0.0 }
 }
@@ -28,47 +28,47 @@ spec fn is_merged(
   merged: [Candidate],
   end: Int,
   earlier: [Candidate],
-  hits: [Hit],
+  sightings: [Sighting],
   leader: Matcher,
   need: F32,
 ) -> Bool {
   are_candidates(merged, leader.column.is_present)
     and (every each in merged {
       each.record < end
-        and identical(each.estimate, merged_estimate(each.record, earlier, hits, leader, need))
+        and identical(each.estimate, merged_estimate(each.record, earlier, sightings, leader, need))
     })
     and every record: u32 {
       record >= end
-        or merged_estimate(record, earlier, hits, leader, need) == 0.0
+        or merged_estimate(record, earlier, sightings, leader, need) == 0.0
         or any each in merged { each.record == record }
     }
 }
 
-spec fn next_record(at: Int, done: Int, earlier: [Candidate], hits: [Hit]) -> Int {
+spec fn next_record(at: Int, done: Int, earlier: [Candidate], sightings: [Sighting]) -> Int {
   min(
     if 0 <= at < earlier.size { Int(earlier[at].record) } else { no_record },
-    if 0 <= done < hits.size { Int(hits[done].record) } else { no_record },
+    if 0 <= done < sightings.size { Int(sightings[done].record) } else { no_record },
   )
 }
 
-// The state of a merge that has taken `at` of the earlier candidates and `done` of the hits.
+// The state of a merge that has taken `at` of the earlier candidates and `done` of the sightings.
 spec fn is_merging(
   merged: [Candidate],
   at: Int,
   done: Int,
   earlier: [Candidate],
-  hits: [Hit],
+  sightings: [Sighting],
   leader: Matcher,
   need: F32,
 ) -> Bool {
   opaque
 
-  end = next_record(at, done, earlier, hits)
+  end = next_record(at, done, earlier, sightings)
   0 <= at <= earlier.size
-    and 0 <= done <= hits.size
+    and 0 <= done <= sightings.size
     and (every i in 0..at { earlier[i].record < end })
-    and (every i in 0..done { hits[i].record < end })
-    and is_merged(merged, end, earlier, hits, leader, need)
+    and (every i in 0..done { sightings[i].record < end })
+    and is_merged(merged, end, earlier, sightings, leader, need)
 }
 
 proof fn earlier_is_kept(
@@ -76,33 +76,34 @@ proof fn earlier_is_kept(
   at: Int,
   done: Int,
   earlier: [Candidate],
-  hits: [Hit],
+  sightings: [Sighting],
   leader: Matcher,
   need: F32,
 ) {
-  require can_merge(earlier, hits, leader),
-    is_merging(merged, at, done, earlier, hits, leader, need)
+  require can_merge(earlier, sightings, leader),
+    is_merging(merged, at, done, earlier, sightings, leader, need)
   require 0 <= at < earlier.size,
-    done == hits.size or (0 <= done < hits.size and earlier[at].record < hits[done].record)
-  claim is_merging(merged + [earlier[at]], at + 1, done, earlier, hits, leader, need)
+    done == sightings.size
+      or (0 <= done < sightings.size and earlier[at].record < sightings[done].record)
+  claim is_merging(merged + [earlier[at]], at + 1, done, earlier, sightings, leader, need)
 }
 
-proof fn hit_is_merged(
+proof fn sighting_is_merged(
   merged: [Candidate],
   from: Int,
   at: Int,
   done: Int,
   sum: F32,
   earlier: [Candidate],
-  hits: [Hit],
+  sightings: [Sighting],
   leader: Matcher,
   need: F32,
 ) {
-  require can_merge(earlier, hits, leader),
-    is_merging(merged, from, done, earlier, hits, leader, need)
-  require 0 <= done < hits.size, 0 <= from <= earlier.size
+  require can_merge(earlier, sightings, leader),
+    is_merging(merged, from, done, earlier, sightings, leader, need)
+  require 0 <= done < sightings.size, 0 <= from <= earlier.size
 
-  spec record = hits[done].record
+  spec record = sightings[done].record
   spec own = leader.estimate_of(record)
 
   require from == earlier.size or earlier[from].record >= record
@@ -117,7 +118,7 @@ proof fn hit_is_merged(
   }
 
   spec after = if sum >= need { merged + [Candidate { record, estimate: sum }] } else { merged }
-  claim is_merging(after, at, done + 1, earlier, hits, leader, need)
+  claim is_merging(after, at, done + 1, earlier, sightings, leader, need)
 
   column.estimates_are_safe(leader.column, leader.units)
   if from < earlier.size {
@@ -129,18 +130,18 @@ proof fn rest_is_kept(
   merged: [Candidate],
   at: Int,
   earlier: [Candidate],
-  hits: [Hit],
+  sightings: [Sighting],
   leader: Matcher,
   need: F32,
 ) {
-  require can_merge(earlier, hits, leader),
-    is_merging(merged, at, hits.size, earlier, hits, leader, need)
+  require can_merge(earlier, sightings, leader),
+    is_merging(merged, at, sightings.size, earlier, sightings, leader, need)
   decreases earlier.size - at
   claim 0 <= at <= earlier.size
-    and is_merged(merged + earlier[at..], no_record, earlier, hits, leader, need)
+    and is_merged(merged + earlier[at..], no_record, earlier, sightings, leader, need)
 
   if at < earlier.size {
-    rest_is_kept(merged + [earlier[at]], at + 1, earlier, hits, leader, need)
+    rest_is_kept(merged + [earlier[at]], at + 1, earlier, sightings, leader, need)
   }
 }
 
@@ -148,32 +149,32 @@ proof fn leading_follows(
   before: [Candidate],
   followed: [Candidate],
   after: [Candidate],
-  hits: [Hit],
+  sightings: [Sighting],
   leader: Matcher,
   need: F32,
   start: Int,
   end: Int,
 ) {
-  require are_candidates(before, leader.column.is_present), can_merge(followed, hits, leader)
+  require are_candidates(before, leader.column.is_present), can_merge(followed, sightings, leader)
   require if need <= 0.0 {
     identical(followed, before)
   } else {
     has_followed(before, followed, leader.column, leader.units, need, none)
   }
 
-  require every hit in hits { start <= hit.record < end }
+  require every sighting in sightings { start <= sighting.record < end }
   require every record: u32 {
     if start <= record < end
         and leader.column.count(record) > 0
         and leader.estimate_of(record) >= need {
-      any hit in hits { hit.record == record }
+      any sighting in sightings { sighting.record == record }
     }
   }
 
-  require if hits.is_empty() {
+  require if sightings.is_empty() {
     identical(after, followed)
   } else {
-    is_merged(after, no_record, followed, hits, leader, need)
+    is_merged(after, no_record, followed, sightings, leader, need)
   }
 
   claim has_followed(before, after, leader.column, leader.units, need, (start, end))

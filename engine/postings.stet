@@ -25,6 +25,7 @@ const dense_share = 8
 // allocator's blocks for short tokens, which would make those slow to allocate.
 const least_room = 10
 
+// A record has a term, or a phrase, `count` times.
 pub data Posting { record: u32, count: u32 }
 
 // A list is a row of places, in order of record, and has one of two forms:

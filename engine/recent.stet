@@ -134,10 +134,10 @@ data Row { score: F64 = 0.0, required: Size = 0, is_found: Bool = false }
 
 // Adds up the recent records' scores. It has to be given the required phrases, then the optional
 // ones and then the excluded ones.
-pub type Tally { first: Size, rows: List<Row>, required: Size = 0 }
+pub type RecentScores { first: Size, rows: List<Row>, required: Size = 0 }
 
 // Whether it has been given this many of the scored phrases, and this many of the excluded ones.
-pub spec fn Tally.is_at(
+pub spec fn RecentScores.is_at(
   self,
   corpus: Corpus,
   weights: [F64],
@@ -158,20 +158,20 @@ pub spec fn Tally.is_at(
     }
 }
 
-pub spec fn Tally.is_new(self, corpus: Corpus) -> Bool {
+pub spec fn RecentScores.is_new(self, corpus: Corpus) -> Bool {
   @first == corpus.posted_count
     and @rows.size == corpus.recent_count()
     and @required == 0
     and every row in @rows { identical(row, Row {}) }
 }
 
-pub fn Tally.new(corpus: Corpus) -> Tally {
+pub fn RecentScores.new(corpus: Corpus) -> RecentScores {
   claim result.is_new(corpus)
 
-  Tally { first: corpus.posted_count, rows: List.filled(corpus.recent_count(), Row {}) }
+  RecentScores { first: corpus.posted_count, rows: List.filled(corpus.recent_count(), Row {}) }
 }
 
-internal fn Tally.add(
+internal fn RecentScores.add(
   edit self,
   corpus: Corpus,
   weights: [F64],
@@ -225,7 +225,7 @@ internal fn Tally.add(
   if is_required { @required += 1 }
 }
 
-internal fn Tally.exclude(
+internal fn RecentScores.exclude(
   edit self,
   matches: [Match],
   _corpus: Corpus,
@@ -253,7 +253,7 @@ internal fn Tally.exclude(
 }
 
 // Whether it has each recent record's true score.
-pub spec fn Tally.is_done(self, truth: [F64?]) -> Bool {
+pub spec fn RecentScores.is_done(self, truth: [F64?]) -> Bool {
   truth.size == @first + @rows.size and every at, row in @rows {
     identical(
       truth[@first + at],
@@ -262,10 +262,10 @@ pub spec fn Tally.is_done(self, truth: [F64?]) -> Bool {
   }
 }
 
-pub spec fn Tally.earlier(self, truth: [F64?]) -> [F64?] { truth[..min(@first, truth.size)] }
+pub spec fn RecentScores.earlier(self, truth: [F64?]) -> [F64?] { truth[..min(@first, truth.size)] }
 
 // Merges the records that were found into the best of the earlier ones.
-internal fn Tally.merge_into(
+internal fn RecentScores.merge_into(
   self,
   edit best: List<Scored>,
   limit: Size,

@@ -12,7 +12,7 @@ import ./phrase as phrases { Phrase, Sought, has_one, phrase_before, phrase_for,
 import ./postings { PostingList }
 import ./query { Clause, Clauses }
 import ./ranks { are_best }
-import ./recent { Match, Tally }
+import ./recent { Match, RecentScores }
 import ./rising
 import ./texts { Texts }
 import ./wand { Goal, Ranking }
@@ -32,38 +32,38 @@ pub fn rank(corpus: Corpus, weights: [F64], clauses: Clauses, limit: Size) -> Ra
   prefixes = Prefixes.of(corpus, clauses)
   var scored = List<Matcher>(), filter = Filter { required: [], excluded: [] }
   scored.reserve(min(clauses.scored.size * weights.size, 64))
-  var tally = Tally.new(corpus)
+  var recent_scores = RecentScores.new(corpus)
   for at, clause in clauses.scored {
     invariant are_scored(scored, filter.required, corpus, weights, sought, at)
       and filter.excluded.is_empty()
-    invariant tally.is_at(corpus, weights, sought, at, 0)
+    invariant recent_scores.is_at(corpus, weights, sought, at, 0)
 
     (from, is_required) = (scored.size, at < clauses.required_count)
     completions = prefixes.get(clause, corpus)
     (phrase, matches) = look_up(corpus, clause, completions)
     spec (before, ranges) = (scored, filter.required)
     add_matchers(phrase, completions, corpus, weights, edit scored)
-    tally.add(corpus, weights, phrase, matches, is_required, sought, at)
+    recent_scores.add(corpus, weights, phrase, matches, is_required, sought, at)
     if is_required { filter.required.push(Required { from, to: scored.size }) }
     proof phrase_is_scored(before, scored, ranges, filter.required, corpus, weights, sought, at)
   }
 
   for at, clause in clauses.excluded {
-    // The matchers see to the records that have postings, and the tally to the recent ones.
+    // The matchers see to the records that have postings, and `recent_scores` to the recent ones.
     invariant are_found_by(filter.excluded, corpus, sought.excluded, at)
-    invariant tally.is_at(corpus, weights, sought, sought.scored.size, at)
+    invariant recent_scores.is_at(corpus, weights, sought, sought.scored.size, at)
 
     completions = prefixes.get(clause, corpus)
     (phrase, matches) = look_up(corpus, clause, completions)
     add_matchers(phrase, completions, corpus, weights, edit filter.excluded)
-    tally.exclude(matches, corpus, weights, sought, at)
+    recent_scores.exclude(matches, corpus, weights, sought, at)
   }
 
   truth: ProofOnly<List<F64?>> = proof_only(sought.truth(corpus, weights))
   goal: ProofOnly<Goal> = proof_only(goal_of(scored, corpus, truth))
   proof goal_is_met(scored, filter, corpus, weights, sought)
   var ranking = wand.rank(scored, filter, corpus.posted_count, limit, goal)
-  tally.merge_into(edit ranking.best, limit, truth)
+  recent_scores.merge_into(edit ranking.best, limit, truth)
   ranking
 }
 

@@ -6,6 +6,7 @@ part proofs/texts
 
 import masks
 import ./numbering { is_renumbering, kept_before, source_of }
+import ./postings { Posting }
 import ./repeats
 import ./rising { is_rising }
 
@@ -365,16 +366,14 @@ fn Texts.count_repetitive(self, record: u32, phrase: [u32], endings: [u32]) -> u
   u32(repeats.count(text, phrase, endings))
 }
 
-// A phrase occurs `count` times in this record.
-pub data Found { record: u32, count: u32 }
-
-// Returns the records from `first` on that have these terms in a row. It reads their texts as one.
+// Returns a posting for each record from `first` on that has the phrase. It reads their texts as
+// one.
 internal simd fn Texts.count_from(
   self,
   first: u32,
   phrase: [u32],
   endings: [u32] = [],
-) -> List<Found> {
+) -> List<Posting> {
   require phrase.size + endings.size >= 1
   proved require is_rising(endings)
   claim @is_found(first, @record_count(), phrase, result, endings)
@@ -383,7 +382,7 @@ internal simd fn Texts.count_from(
     return @count_in_each(first, phrase, endings)
   }
 
-  var found = List<Found>(), record = Int(first), count: u32 = 0, base = Int(@starts[first])
+  var found = List<Posting>(), record = Int(first), count: u32 = 0, base = Int(@starts[first])
   while base + phrase.size <= @middle.size {
     var places = @likely_places(base, phrase)
     spec likely = places
@@ -400,7 +399,7 @@ internal simd fn Texts.count_from(
         while @starts[record + 1] <= at {
           proof scan_leaves(self, first, record, at, phrase, found, count)
           if count > 0 {
-            found.push(Found { record: u32(record), count: replace(edit count, 0) })
+            found.push(Posting { record: u32(record), count: replace(edit count, 0) })
           }
 
           record += 1
@@ -419,20 +418,20 @@ internal simd fn Texts.count_from(
   }
 
   proof scan_ends(self, first, record, base, phrase, found, count)
-  if count > 0 { found.push(Found { record: u32(record), count }) }
+  if count > 0 { found.push(Posting { record: u32(record), count }) }
   found
 }
 
 // Does what `count_from` does, a record at a time.
-fn Texts.count_in_each(self, first: u32, phrase: [u32], endings: [u32]) -> List<Found> {
+fn Texts.count_in_each(self, first: u32, phrase: [u32], endings: [u32]) -> List<Posting> {
   require phrase.size + endings.size >= 1, first < @starts.size
   proved require is_rising(endings)
   claim @is_found(first, @record_count(), phrase, result, endings)
 
-  var found = List<Found>()
+  var found = List<Posting>()
   for record in Int(first)..@starts.size - 1 {
     count = @occurrences(u32(record), phrase, endings)
-    if count > 0 { found.push(Found { record: u32(record), count }) }
+    if count > 0 { found.push(Posting { record: u32(record), count }) }
   }
 
   found

@@ -39,12 +39,12 @@ test "a phrase that repeats itself is counted as a scan counts it" (
   expect repeats.is_repetitive(phrase)
 
   texts = texts_of(records)
-  var expected = List<Found>()
+  var expected = List<Posting>()
   for record, terms in records {
     count = plain_occurrences(terms, phrase)
     expect texts.occurrences(u32(record), phrase) == count
     if count > 0 {
-      expected.push(Found { record: u32(record), count: u32(count) })
+      expected.push(Posting { record: u32(record), count: u32(count) })
     }
   }
 
@@ -74,12 +74,12 @@ test "a phrase's endings are counted as if each were a phrase of its own" (
     terms_of(wanted.first_items(2)),
     List.filled(9, u32(0)),
   ] {
-    var expected = List<Found>()
+    var expected = List<Posting>()
     for record, terms in records {
       count = endings.sum(ending => plain_occurrences(terms, phrase + [ending]))
       expect texts.occurrences(u32(record), phrase, endings) == count
       if count > 0 {
-        expected.push(Found { record: u32(record), count: u32(count) })
+        expected.push(Posting { record: u32(record), count: u32(count) })
       }
     }
 
@@ -90,7 +90,7 @@ test "a phrase's endings are counted as if each were a phrase of its own" (
 test "a phrase's ending is never in the next record" {
   phrase = List.filled(each(1, 2, 9, 64), u32(7))
   texts = texts_of([phrase, [3], phrase + [3]])
-  expect texts.count_from(0, phrase, [3, 4]) == [Found { record: 2, count: 1 }]
+  expect texts.count_from(0, phrase, [3, 4]) == [Posting { record: 2, count: 1 }]
 }
 
 test "a length is exact however long it is, until its record is removed" {

@@ -102,7 +102,7 @@ pub spec fn Texts.is_found(
   first: Int,
   end: Int,
   phrase: [u32],
-  found: [Found],
+  found: [Posting],
   endings: [u32],
 ) -> Bool {
   0 <= first <= end <= @record_count()
@@ -128,7 +128,7 @@ spec fn Texts.is_scanned(
   record: Int,
   place: Int,
   phrase: [u32],
-  found: [Found],
+  found: [Posting],
   count: Int,
 ) -> Bool {
   @is_found(first, record, phrase, found, [])
@@ -148,7 +148,7 @@ proof fn scan_passes(
   from: Int,
   to: Int,
   phrase: [u32],
-  found: [Found],
+  found: [Posting],
   count: Int,
 ) {
   require texts.is_scanned(first, record, from, phrase, found, count), from <= to
@@ -162,7 +162,7 @@ proof fn scan_leaves(
   record: Int,
   place: Int,
   phrase: [u32],
-  found: [Found],
+  found: [Posting],
   count: Int,
 ) {
   require texts.is_scanned(first, record, place, phrase, found, count), phrase.size >= 1
@@ -181,7 +181,7 @@ proof fn scan_ends(
   record: Int,
   place: Int,
   phrase: [u32],
-  found: [Found],
+  found: [Posting],
   count: Int,
 ) {
   require texts.is_scanned(first, record, place, phrase, found, count), phrase.size >= 1

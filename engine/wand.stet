@@ -48,6 +48,10 @@ pub data Ranking { best: List<Scored>, visited: Int }
 // `rest` is the sum of the bounds of the steps after this one.
 type Step { matcher: Size, size: Int, bound: F32, rest: F32 = 0.0 }
 
+// The first `leaders` steps find a stretch's candidates, and the rest only add to them. The leaders
+// from `table_start` to just before `table_end` share a table, and the others take turns.
+type Plan { leaders: Size, table_start: Size = 0, table_end: Size = 0 }
+
 type Search {
   matchers: List<Matcher>,
   filter: Filter,
@@ -408,7 +412,7 @@ fn Search.score_stretch(edit self, start: Int, end: Int, bar: F32, stretch: Proo
   proved require every each in @matchers { is_bounded(each, start, end) }
   claim @is_like(old self) and are_before(@matchers, end) and stretch.are_found(@work.candidates)
 
-  (table_start, table_end, leaders) = @make_steps(end, bar, stretch)
+  Plan { leaders, table_start, table_end } = @make_steps(end, bar, stretch)
   @work.candidates.clear()
   @lead_in_turn(0, table_start, start, end, bar, stretch)
   if table_start < table_end {
@@ -433,13 +437,8 @@ fn Search.score_stretch(edit self, start: Int, end: Int, bar: F32, stretch: Proo
 }
 
 // Sets `steps` to the matchers that may have a record before `end`, in the order that they're to
-// be used. Returns what `plan` does.
-inline fn Search.make_steps(
-  edit self,
-  end: Int,
-  bar: F32,
-  stretch: ProofOnly<Stretch>,
-) -> (Size, Size, Size) {
+// be used, and returns the plan for them.
+inline fn Search.make_steps(edit self, end: Int, bar: F32, stretch: ProofOnly<Stretch>) -> Plan {
   proved require @is_in(stretch, stretch.start, end, bar) and are_before(@matchers, stretch.start)
   proved require every each in @matchers { is_bounded(each, stretch.start, end) }
   claim identical(self, Search { ..old self, steps: @steps })
@@ -463,7 +462,7 @@ inline fn Search.make_steps(
 
   plan = @plan(bar, stretch)
   spec planned = @steps
-  @steps[plan.2..].sort_with((a, b) => a.bound > b.bound)
+  @steps[plan.leaders..].sort_with((a, b) => a.bound > b.bound)
 
   proof steps_are_shuffled(stretch, planned, @steps)
 
@@ -553,44 +552,72 @@ inline fn Search.lead_by_table(
   proof table_is_scored(_stretch, old @work.candidates, @work.candidates, @steps, from, to, bar)
 }
 
-// Puts the leaders first in `steps`. Returns the range of those that are to share the table, and
-// how many there are in all. So long as there are enough leaders, this only affects the time taken.
-fn Search.plan(edit self, bar: F32, _stretch: ProofOnly<Stretch>) -> (Size, Size, Size) {
-  proved require @is_in(_stretch, _stretch.start, _stretch.end, bar) and _stretch.are_steps(@steps)
+// Chooses the leaders and how they're to be read, and puts them first in `steps`. So long as there
+// are enough leaders, this only affects the time taken.
+fn Search.plan(edit self, bar: F32, stretch: ProofOnly<Stretch>) -> Plan {
+  proved require @is_in(stretch, stretch.start, stretch.end, bar) and stretch.are_steps(@steps)
+  claim identical(self, Search { ..old self, steps: @steps }) and @is_plan(stretch, result)
+
+  needed = count_leaders(@steps, bar)
+  proof leaders_are_enough(stretch, @steps, needed)
+  postings = @steps[..needed].sum(step => step.size)
+  if @plan_by_required(postings, bar, stretch) is some(plan) { return plan }
+
+  // Only words can share the table, so the phrases go before them.
+  phrases = move_first(edit @steps, needed, step => @matchers[step.matcher].is_phrase())
+  proof steps_are_shuffled(stretch, old @steps, @steps)
+  prove stretch.has_leaders(@steps, needed) and @are_words(phrases, needed)
+  if @is_merging_cheaper(@steps[phrases..needed]) { return Plan { leaders: needed } }
+  @plan_by_table(phrases, needed, postings, bar, stretch)
+}
+
+// Every result has each required phrase, so the rarest one's matchers can lead alone. They do if
+// they have fewer postings than the usual leaders.
+inline fn Search.plan_by_required(
+  edit self,
+  postings: Int,
+  _bar: F32,
+  _stretch: ProofOnly<Stretch>,
+) -> Plan? {
+  proved require @is_in(_stretch, _stretch.start, _stretch.end, _bar) and _stretch.are_steps(@steps)
+  claim identical(self, Search { ..old self, steps: @steps })
+  claim if result is some(plan) { @is_plan(_stretch, plan) } else { identical(@steps, old @steps) }
+
+  range = try @filter.required.min_by(each => @size_of(each))
+  if @size_of(range) >= postings { return none }
+  leaders = move_first(edit @steps, @steps.size, step => range.from <= step.matcher < range.to)
+  proof steps_are_shuffled(_stretch, old @steps, @steps)
+  prove every record: u32 {
+    not _stretch.wants(record) or range.is_met(@task.columns, record)
+  }
+
+  Plan { leaders }
+}
+
+// Whether these words would take less time to lead in turn than to share the table.
+inline fn Search.is_merging_cheaper(self, words: [Step]) -> Bool {
+  words.sum(step => step.size) * merge_cost * (@steps.size - 1)
+    < max(@record_count, stretches.table_size) * table_cost
+}
+
+// Gives the table the words among the `needed` leaders, which have `postings` in all. Another word
+// joins them, though it needn't lead, if reading it whole is likely to be quicker than probing it.
+inline fn Search.plan_by_table(
+  edit self,
+  table_start: Size,
+  needed: Size,
+  postings: Int,
+  bar: F32,
+  _stretch: ProofOnly<Stretch>,
+) -> Plan {
+  proved require @is_plan(_stretch, Plan { leaders: needed, table_start, table_end: needed })
   claim identical(self, Search { ..old self, steps: @steps }) and @is_plan(_stretch, result)
 
-  var count = count_leaders(@steps, bar)
-  proof leaders_are_enough(_stretch, @steps, count)
-  postings = @steps[..count].sum(step => step.size)
-
-  // Every result has each required phrase, so the rarest one's matchers can lead alone.
-  if @filter.required.min_by(range => @size_of(range)) is some(range)
-      and @size_of(range) < postings {
-    leaders = move_first(edit @steps, @steps.size, step => range.from <= step.matcher < range.to)
-    proof steps_are_shuffled(_stretch, old @steps, @steps)
-    prove every record: u32 {
-      not _stretch.wants(record) or range.is_met(@task.columns, record)
-    }
-
-    return (0, 0, leaders)
-  }
-
-  phrases = move_first(edit @steps, count, step => @matchers[step.matcher].is_phrase())
-  proof steps_are_shuffled(_stretch, old @steps, @steps)
-  prove _stretch.has_leaders(@steps, count) and @are_words(phrases, count)
-  words = @steps[phrases..count].sum(step => step.size)
-  if words * merge_cost * (@steps.size - 1)
-      < max(@record_count, stretches.table_size) * table_cost {
-    return (0, 0, count)
-  }
-
-  // A word is read whole, though it needn't be, if that's likely to be quicker than probing it.
-  var rest = @steps[count..].sum(step => step.bound)
-  needed = count
+  var leaders = needed, rest = @steps[needed..].sum(step => step.bound)
   for at in needed..@steps.size {
-    invariant needed <= count <= at
+    invariant needed <= leaders <= at
       and @steps.size == old @steps.size
-      and @is_plan(_stretch, (phrases, count, count))
+      and @is_plan(_stretch, Plan { leaders, table_start, table_end: leaders })
 
     step = @steps[at]
     matcher = @matchers[step.matcher]
@@ -603,15 +630,19 @@ fn Search.plan(edit self, bar: F32, _stretch: ProofOnly<Stretch>) -> (Size, Size
 
     if matcher.is_phrase() or cost > postings * probe_cost { continue }
     spec before = @steps
-    @steps.swap(count, at)
+    @steps.swap(leaders, at)
     proof steps_are_shuffled(_stretch, before, @steps)
-    count += 1
+    leaders += 1
     rest -= step.bound
   }
 
-  var table_end = count
-  if count == needed and @matchers[@steps[count - 1].matcher].is_dense() { table_end -= 1 }
-  if table_end - phrases < 2 { (0, 0, count) } else { (phrases, table_end, count) }
+  var table_end = leaders
+  if leaders == needed and @matchers[@steps[leaders - 1].matcher].is_dense() { table_end -= 1 }
+  if table_end - table_start < 2 {
+    Plan { leaders }
+  } else {
+    Plan { leaders, table_start, table_end }
+  }
 }
 
 // Moves the chosen steps before `end` to the front, in the order that they're in, and returns how

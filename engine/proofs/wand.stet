@@ -281,11 +281,11 @@ spec fn has_same_words(before: [Matcher], after: [Matcher]) -> Bool {
     and every at, each in after { each.is_phrase() == before[at].is_phrase() }
 }
 
-spec fn Search.is_plan(self, stretch: Stretch, plan: (Size, Size, Size)) -> Bool {
-  plan.0 <= plan.1 <= plan.2
+spec fn Search.is_plan(self, stretch: Stretch, plan: Plan) -> Bool {
+  plan.table_start <= plan.table_end <= plan.leaders
     and stretch.are_steps(@steps)
-    and stretch.has_leaders(@steps, plan.2)
-    and @are_words(plan.0, plan.1)
+    and stretch.has_leaders(@steps, plan.leaders)
+    and @are_words(plan.table_start, plan.table_end)
 }
 
 // What the margins give for a record that scores as much as `level`, after any of the steps.

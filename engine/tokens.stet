@@ -1,4 +1,6 @@
-// The default tokeniser.
+// The default tokeniser. `split` cuts a text into runs at its ASCII separators, and most of those
+// are tokens already. `split_run` cuts the others into words and numerals, and `token_of` has the
+// steps that make a word a token.
 
 import masks
 import unicode
@@ -34,6 +36,8 @@ pub simd fn split(text: Str) -> List<Text> {
       var token: Text = copy ahead[..short_size]
       token.truncate(size)
       tokens.push(token)
+    } else if is_folded_word(ahead.bytes[..size]) {
+      tokens.push(ahead[..size])
     } else {
       split_run(ahead[..size], edit tokens)
     }
@@ -74,37 +78,85 @@ inline fn may_be_in_token(byte: u8) -> Bool {
 }
 
 fn split_run(run: Str, edit tokens: List<Text>) {
-  if is_folded_word(run.bytes) {
-    tokens.push(run)
-    return
-  }
-
-  var start = 0, saw_odd = false
+  var start = 0, oddities = Oddities {}
   for (at, c) in unicode.char_indices(run) {
     // A mark, such as an accent or a vowel sign, continues a word but doesn't begin one.
     kind = kind_of(c)
     if kind is :letter_or_digit or (start < at and kind is :mark) {
-      if c == 'İ' or c == dot_above { saw_odd = true }
+      if c == 'İ' or c == dot_above { oddities.has_dot = true }
       continue
     }
 
     // So does an invisible character, which is then left out of the token.
     if start < at and is_invisible(c) {
-      saw_odd = true
+      oddities.has_invisible = true
       continue
     }
 
-    if start < at { tokens.push(token_of(run[start..at], saw_odd)) }
-    start = at + c.utf8_size()
+    if start < at { tokens.push(token_of(run[start..at], oddities)) }
+    (start, oddities) = (at + c.utf8_size(), Oddities {})
     if kind is :numeral { tokens.push(folded(run[at..start])) }
   }
 
-  if start < run.size { tokens.push(token_of(run[start..], saw_odd)) }
+  if start < run.size { tokens.push(token_of(run[start..], oddities)) }
 }
 
-// Few words have an invisible character, an İ or a combining dot, so the rest skip those steps.
-inline fn token_of(word: Str, may_be_odd: Bool) -> Text {
-  if may_be_odd { without_dots_on_i(folded(respelled(word))) } else { folded(word) }
+// What one word has that calls for an extra step. Few words have either, so the rest skip those.
+data Oddities {
+  has_invisible: Bool = false,
+  has_dot: Bool = false,  // An İ or a combining dot above. Nothing else can put a dot on an i.
+}
+
+// A word loses its invisible characters, has its case folded, and then loses any dot on an i.
+inline fn token_of(word: Str, oddities: Oddities) -> Text {
+  visible: Str = if oddities.has_invisible { without_invisibles(word) } else { word }
+  if oddities.has_dot { folded_without_dots_on_i(visible) } else { folded(visible) }
+}
+
+// The soft hyphen, the zero-width joiner, the word joiner and the byte order mark. The zero-width
+// space and non-joiner do split a word, since people often type a space in their place.
+fn is_invisible(c: Char) -> Bool { c is '\u{ad}' | '\u{200d}' | '\u{2060}' | '\u{feff}' }
+
+fn without_invisibles(word: Str) -> Text {
+  var visible = ""
+  visible.reserve(word.size)
+  for c in word.chars {
+    if not is_invisible(c) { visible.push_char(c) }
+  }
+
+  visible
+}
+
+fn folded(word: Str) -> Text {
+  if word.is_ascii() { word } else { unicode.name_key(word) }
+}
+
+// The dots go after folding, which can make an i, as from ﬁ. Other marks may then combine with it.
+fn folded_without_dots_on_i(word: Str) -> Text {
+  // İ would fold to an i and a dot. Replacing it first spares most such words the rest of the work.
+  var undotted = ""
+  undotted.reserve(word.size)
+  for c in word.chars {
+    undotted.push_char(if c == 'İ' { 'i' } else { c })
+  }
+
+  if undotted.is_ascii() { return undotted }
+  key = unicode.name_key(undotted)
+  if not key.chars.has(dot_above) { return key }
+
+  var plain = "", is_on_i = false
+  for c in unicode.nfd(key).chars {
+    if is_on_i and c == dot_above { continue }
+    is_on_i = c == 'i' or (is_on_i and is_sorted_before_dot(c))
+    plain.push_char(c)
+  }
+
+  unicode.nfc(plain)
+}
+
+// A normal form puts a mark that's below a letter, such as ị's, before one that's above it.
+fn is_sorted_before_dot(c: Char) -> Bool {
+  kind_of(c) is :mark and unicode.nfd("{dot_above}{c}") == "{c}{dot_above}"
 }
 
 // Says which characters of two bytes are letters that folding leaves alone. None of those combines
@@ -139,43 +191,4 @@ inline fn kind_of(c: Char) -> Kind {
     :letter_number | :other_number => :numeral
     else => :other
   }
-}
-
-// The soft hyphen, the zero-width joiner, the word joiner and the byte order mark. The zero-width
-// space and non-joiner do split a word, since people often type a space in their place.
-fn is_invisible(c: Char) -> Bool { c is '\u{ad}' | '\u{200d}' | '\u{2060}' | '\u{feff}' }
-
-fn respelled(word: Str) -> Text {
-  var plain = ""
-  plain.reserve(word.size)
-  for c in word.chars {
-    if not is_invisible(c) {
-      plain.push_char(if c == 'İ' { 'i' } else { c })
-    }
-  }
-
-  plain
-}
-
-fn folded(word: Str) -> Text {
-  if word.is_ascii() { word } else { unicode.name_key(word) }
-}
-
-// This comes after folding, which can make an i, as from ﬁ. Other marks may then combine with it.
-fn without_dots_on_i(take key: Text) -> Text {
-  if key.is_ascii() or not key.chars.has(dot_above) { return key }
-
-  var plain = "", is_on_i = false
-  for c in unicode.nfd(key).chars {
-    if is_on_i and c == dot_above { continue }
-    is_on_i = c == 'i' or (is_on_i and is_sorted_before_dot(c))
-    plain.push_char(c)
-  }
-
-  unicode.nfc(plain)
-}
-
-// A normal form puts a mark that's below a letter, such as ị's, before one that's above it.
-fn is_sorted_before_dot(c: Char) -> Bool {
-  kind_of(c) is :mark and unicode.nfd("{dot_above}{c}") == "{c}{dot_above}"
 }

@@ -203,6 +203,15 @@ test "only a dot that's directly above an i is dropped" {
   for word in ["ż", "iż", "j\u{307}", "ı\u{307}", "í\u{307}"] { expect split(word) == [word] }
 }
 
+// A dash that isn't ASCII keeps both words in one run. The marks make folding split some letters.
+test "an odd word changes no later word of its run" {
+  for code in 0..0x2000 {
+    c = Char.of(u32(code)) else panic("the surrogates come later")
+    word = "i{c}\u{323}"
+    expect split("İ\u{ad}—{word}") == ["i"] + split(word) and split(word) == plain_split(word)
+  }
+}
+
 // Otherwise a search for a word that was suggested would look for some other word.
 test "each token reads back as itself" (drawn: Text, chosen: List<u8>) {
   for token in split("{drawn} {dotted_text(chosen)}") { expect split(token) == [token] }

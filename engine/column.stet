@@ -3,19 +3,14 @@
 
 import ./bm25 { Scorer }
 import ./estimate { Candidate, Units, are_in_order }
-import ./texts { Texts, occurrences_in }
+import ./phrase { Phrase, occurrences_in }
+import ./texts { Texts }
 
 // `is_present` has the records that have postings.
-pub spec data Column {
-  texts: Texts,
-  is_present: List<Bool>,
-  terms: List<u32>,
-  endings: List<u32>,
-  scorer: Scorer,
-}
+pub spec data Column { texts: Texts, is_present: List<Bool>, phrase: Phrase, scorer: Scorer }
 
 pub spec fn Column.is_sound(self) -> Bool {
-  @terms.size + @endings.size >= 1
+  not @phrase.is_empty()
     and @is_present.size <= min(@texts.record_count(), 1 << 32)
     and (every record, is_there in @is_present {
       @texts.live_length(record) == if is_there { @texts.text(record).size } else { 0 }
@@ -32,11 +27,11 @@ pub spec fn Column.count(self, record: Int) -> u32 {
 
   claim result == 0 or (is_there(@is_present, record) and @texts.live_length(record) > 0)
   claim if @is_sound() and is_there(@is_present, record) {
-    result == occurrences_in(@texts.text(record), @terms, @endings)
+    result == occurrences_in(@texts.text(record), @phrase)
   }
 
   if not is_there(@is_present, record) or @texts.live_length(record) == 0 { return 0 }
-  u32(occurrences_in(@texts.text(record), @terms, @endings))
+  u32(occurrences_in(@texts.text(record), @phrase))
 }
 
 pub spec fn Column.score(self, record: Int) -> F64 {

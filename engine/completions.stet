@@ -4,12 +4,13 @@
 part proofs/completions
 
 import ./corpus { Corpus }
-import ./phrase { holders_of_any, holds_any }
+import ./phrase { Phrase, occurrences_in }
 import ./postings { Posting, PostingList }
 import ./query { Clause, Clauses }
 import ./recent { Match }
 import ./rising { is_rising }
-import ./texts { Texts, count_any, occurrences_in, occurs_with_ending, one_more_is_counted }
+import ./sought { holders_of_any, holds_any }
+import ./texts { Texts, count_any, occurs_with_ending, one_more_is_counted }
 
 pub data Completions {
   terms: List<u32> = [],          // In order. Some may be in no record now.
@@ -23,7 +24,7 @@ pub spec fn Completions.is_for(self, corpus: Corpus, prefix: Str) -> Bool {
     and is_rising(@terms)
     and @holders == holders_of_any(corpus, @terms)
     and (@terms.is_empty()
-      or (@has_lists(corpus) and recent.are_matches(@matches, corpus, [], @terms)))
+      or (@has_lists(corpus) and recent.are_matches(@matches, corpus, Phrase { endings: @terms })))
 }
 
 pub spec fn Completions.has_lists(self, corpus: Corpus) -> Bool {
@@ -52,7 +53,7 @@ pub fn Completions.of(corpus: Corpus, prefix: Str) -> Completions {
     lists.push(PostingList.of_counts(counts, texts))
   }
 
-  matches = recent.matches_of(corpus, [], terms)
+  matches = recent.matches_of(corpus, Phrase { endings: terms })
   spec posted = is_holder
   for done, each in matches {
     invariant is_holder.size == posted.size and every record, flag in is_holder {
@@ -64,7 +65,9 @@ pub fn Completions.of(corpus: Corpus, prefix: Str) -> Completions {
 
   prove every record, flag in is_holder { flag == holds_any(corpus, record, terms) } by {
     holders_have_any(corpus, record, terms)
-    if record >= corpus.posted_count { matches_have_any(corpus, matches, record, terms) }
+    if record >= corpus.posted_count {
+      matches_have_any(corpus, matches, record, Phrase { endings: terms })
+    }
   }
 
   Completions { terms, lists, matches, holders: is_holder.count(flag => flag) }

@@ -1,3 +1,5 @@
+import ./phrase { Phrase }
+
 fn sample() -> Corpus {
   var corpus = Corpus.new(2)
   _ = corpus.add([["a"], ["b", "a", "c", "a"]])
@@ -13,8 +15,8 @@ fn Corpus.places(self, token: Str, field: Int) -> List<(u32, u32)> {
 
 fn Corpus.posted_with(self, token: Str) -> u32 { @posted_holders(@term(token) else return 0) }
 
-fn Corpus.occurrences(self, record: u32, phrase: [Text]) -> u32 {
-  @fields[1].occurrences(record, phrase.filter_map(token => @term(token)))
+fn Corpus.occurrences(self, record: u32, tokens: [Text]) -> u32 {
+  @fields[1].occurrences(record, Phrase { terms: tokens.filter_map(token => @term(token)) })
 }
 
 test "each field has its own postings and text" {

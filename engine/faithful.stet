@@ -3,11 +3,11 @@
 
 import ./corpus { Corpus, term_is_under, terms_differ }
 import ./meaning { Collection, has_phrase, has_prefix, has_token, is_match, length_of, occurrences }
-import ./phrase { Phrase, holders_of_any, holds_any, phrase_before, phrase_for }
+import ./phrase { Phrase, is_match_at }
 import ./query { Clause, Clauses }
 import ./search { sought_by }
 import ./shard { count_holders, is_held }
-import ./texts { is_match_at }
+import ./sought { holders_of_any, holds_any, phrase_before, phrase_for }
 
 // Whether these are the records that are present, in order.
 pub spec fn is_listed(corpus: Corpus, all: Collection) -> Bool {
@@ -111,9 +111,9 @@ proof fn totals_agree(corpus: Corpus, all: Collection, field: Int, end: Int) {
 proof fn phrases_agree(corpus: Corpus, all: Collection, tokens: List<Text>, end: Int) {
   require is_listed(corpus, all), 0 <= end <= tokens.size <= Size.max_items()
   decreases end
-  claim if phrase_before(corpus, tokens, end) is some(phrase) {
-    identical(phrase.rarity, all.rarity(tokens, end))
-      and every at in 0..end { corpus.term(tokens[at]) == phrase.terms[at] }
+  claim if phrase_before(corpus, tokens, end) is some(wanted) {
+    identical(wanted.rarity, all.rarity(tokens, end))
+      and every at in 0..end { corpus.term(tokens[at]) == wanted.phrase.terms[at] }
   } else {
     any at in 0..end {
       every record in all.records { not has_token(record, tokens[at]) }
@@ -140,11 +140,11 @@ spec fn stands_for(phrase: Phrase, clause: Clause, corpus: Corpus) -> Bool {
 proof fn clauses_agree(corpus: Corpus, all: Collection, clause: Clause) {
   require is_listed(corpus, all)
 
-  spec phrase = phrase_for(corpus, clause)
-  claim if phrase.is_empty() {
+  spec wanted = phrase_for(corpus, clause)
+  claim if wanted.phrase.is_empty() {
     every record in all.records { not has_phrase(record, clause) }
   } else {
-    stands_for(phrase, clause, corpus) and identical(phrase.rarity, all.rarity_of(clause))
+    stands_for(wanted.phrase, clause, corpus) and identical(wanted.rarity, all.rarity_of(clause))
   }
 
   phrases_agree(corpus, all, clause.tokens, clause.tokens.size)
@@ -172,7 +172,7 @@ proof fn occurrences_agree(
 ) {
   require is_spelled(corpus, terms, text), stands_for(phrase, clause, corpus), 0 <= end <= text.size
   decreases end
-  claim range_list(0, end).count(at => is_match_at(terms, at, phrase.terms, phrase.endings))
+  claim range_list(0, end).count(at => is_match_at(terms, at, phrase))
     == occurrences(text, clause, end)
 
   if end > 0 {
@@ -210,17 +210,17 @@ proof fn counts_agree(
 ) {
   require is_record(corpus, all, record, content), 0 <= field < content.size
 
-  spec phrase = phrase_for(corpus, clause)
+  spec wanted = phrase_for(corpus, clause)
   spec count = occurrences(content[field], clause, content[field].size)
-  claim phrase.count(corpus, field, record) == count
+  claim wanted.count(corpus, field, record) == count
   claim count == 0
-    or identical(phrase.scorer_in(corpus, all.weights, field), all.scorer(clause, field))
+    or identical(wanted.scorer_in(corpus, all.weights, field), all.scorer(clause, field))
 
   clauses_agree(corpus, all, clause)
   totals_agree(corpus, all, field, corpus.is_present.size)
-  if not phrase.is_empty() {
+  if not wanted.phrase.is_empty() {
     terms = corpus.fields[field].text(record)
-    occurrences_agree(corpus, terms, content[field], phrase, clause, terms.size)
+    occurrences_agree(corpus, terms, content[field], wanted.phrase, clause, terms.size)
   }
 }
 

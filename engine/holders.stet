@@ -2,9 +2,9 @@
 // reads the recent records once for them all.
 
 import ./corpus { Corpus }
-import ./phrase { holders_of }
 import ./postings { no_record }
 import ./shard { count_holders, is_held }
+import ./sought { holders_of }
 
 // The recent records that have one term.
 data Recent { count: Int, first: Int, last: Int }

@@ -1,22 +1,21 @@
-// Finds and scores one phrase in one field. A single word is a phrase of one token, and so is a
-// prefix of one token, whose list is those of its endings merged.
+// Finds and scores one phrase in one field. A prefix's last token has one list, which is those of
+// its endings merged.
 
 part proofs/matcher
 
 import ./bm25 { Scorer }
 import ./column { Column, Task, are_candidates, estimate_in, has_followed, is_there }
 import ./estimate { Candidate, Estimator, Units }
-import ./postings { Sighting, PostingList, are_sightings_among, are_rising, no_record, recounted }
-import ./rising { is_rising }
-import ./texts { Texts, occurrences_in }
+import ./phrase { Phrase, occurrences_in }
+import ./postings { PostingList, Sighting, are_rising, are_sightings_among, no_record, recounted }
+import ./texts { Texts }
 
 // The phrase's rarest token is its lead, and the others follow once each, from rare to common. A
 // phrase occurs no more often than its lead, so the lead's bounds hold for the phrase.
 pub type Matcher {
   lead: read PostingList,
   followers: List<read PostingList>,
-  phrase: List<u32>,  // This is empty for a single word.
-  endings: [u32],
+  phrase: Phrase?,  // With only one token there's none to look for, as the lead has its counts.
   texts: read Texts,
   pub readonly scorer: Scorer,
   estimator: Estimator = Estimator.unset(),
@@ -36,10 +35,10 @@ pub type Matcher {
     and identical(@column.texts, @texts)
     and identical(@column.scorer, @scorer)
   claim is_lead(@lead, @column) and every follower in @followers { has_room_for(follower, @column) }
-  claim if @phrase.is_empty() {
-    is_whole(@lead, @column)
+  claim if @phrase is some(phrase) {
+    identical(phrase, @column.phrase) and phrase.is_valid()
   } else {
-    @phrase == @column.terms and @endings == @column.endings and is_rising(@endings)
+    is_whole(@lead, @column)
   }
   claim @place <= @lead.place_count() and @record <= @lead.next_record(@place)
 
@@ -82,7 +81,7 @@ pub spec fn Matcher.is_moved(self, before: Matcher) -> Bool {
     and identical(@units, before.units)
     and identical(@estimator, before.estimator)
     and identical(@ceiling, before.ceiling)
-    and @phrase == before.phrase
+    and identical(@phrase, before.phrase)
 }
 
 internal fn Matcher.of_word(
@@ -94,63 +93,72 @@ internal fn Matcher.of_word(
   proved require column.is_sound()
     and identical(column.texts, texts)
     and identical(column.scorer, scorer)
-  proved require column.terms.size == 1
-    and column.endings.is_empty()
-    and list.is_list_for(texts, column.terms[0], column.is_present.size)
+  proved require column.phrase.terms.size == 1
+    and column.phrase.endings.is_empty()
+    and list.is_list_for(texts, column.phrase.terms[0], column.is_present.size)
   claim identical(result.column, column) and result.is_before(0)
 
   proof list_leads(list, column, 0)
-  Matcher { lead: list, followers: [], phrase: [], endings: [], texts, scorer, column }
+  Matcher { lead: list, followers: [], phrase: none, texts, scorer, column }
 }
 
-// Takes the list and the term of each of the phrase's tokens. If it has endings, their list is
-// last.
+// Takes the list of each of the phrase's tokens. If it has endings, their list is last.
 internal fn Matcher.of_phrase(
   take lists: List<read PostingList>,
-  phrase: [u32],
-  endings: [u32],
+  take phrase: Phrase,
   texts: read Texts,
   scorer: Scorer,
   column: ProofOnly<Column>,
 ) -> Matcher {
-  from lists, endings, texts
+  from lists, phrase, texts
   proved require column.is_sound()
     and identical(column.texts, texts)
     and identical(column.scorer, scorer)
-  proved require column.terms == phrase and column.endings == endings and is_rising(endings)
-  proved require lists.size == phrase.size + Int(not endings.is_empty())
+  proved require identical(column.phrase, phrase) and phrase.is_valid()
+  proved require lists.size == phrase.size()
   proved require every at, list in lists {
-    if at < phrase.size {
-      list.is_list_for(texts, phrase[at], column.is_present.size)
+    if at < phrase.terms.size {
+      list.is_list_for(texts, phrase.terms[at], column.is_present.size)
     } else {
-      list.is_list_for_any(texts, endings, column.is_present.size)
+      list.is_list_for_any(texts, phrase.endings, column.is_present.size)
     }
   }
 
   claim identical(result.column, column) and result.is_before(0)
 
   prove every at, list in lists { is_lead(list, column) } by {
-    if at < phrase.size { list_leads(list, column, at) } else { merged_list_leads(list, column) }
+    if at < phrase.terms.size {
+      list_leads(list, column, at)
+    } else {
+      merged_list_leads(list, column)
+    }
   }
 
   var followers = List<read PostingList>(), seen = Set<u32>()
   for at, list in lists {
     invariant every follower in followers {
-      is_lead(follower, column) and (not phrase.is_empty() or is_whole(follower, column))
+      is_lead(follower, column) and (phrase.size() > 1 or is_whole(follower, column))
     }
 
-    if at == phrase.size or seen.add(phrase[at]) { followers.push(list) }
+    if at == phrase.terms.size or seen.add(phrase.terms[at]) { followers.push(list) }
   }
 
   followers.sort_with((a, b) => a.size < b.size)
   lead = followers.remove(0)
-  Matcher { lead, followers, phrase, endings, texts, scorer, column }
+  Matcher {
+    lead,
+    followers,
+    phrase: if phrase.size() > 1 { phrase } else { none },
+    texts,
+    scorer,
+    column,
+  }
 }
 
 // How many postings there are to read.
 pub fn Matcher.size(self) -> Int { @lead.size }
 
-pub fn Matcher.is_phrase(self) -> Bool { not @phrase.is_empty() }
+pub fn Matcher.is_phrase(self) -> Bool { @phrase is not none }
 
 pub fn Matcher.is_dense(self) -> Bool { @lead.is_dense() }
 
@@ -422,7 +430,7 @@ inline fn Matcher.confirm(self, edit sightings: List<Sighting>, is_wanted: fn(Si
     }
   }
 
-  if @phrase.is_empty() { return }
+  phrase = @phrase else return
   for follower in @followers {
     invariant are_among(sightings, old sightings)
       and every sighting in sightings { sighting.count >= @column.count(sighting.record) }
@@ -466,25 +474,25 @@ inline fn Matcher.confirm(self, edit sightings: List<Sighting>, is_wanted: fn(Si
   }
 
   prove every sighting in sightings {
-    count_in(@texts, @phrase, @endings, sighting) == @column.count(sighting.record)
+    count_in(@texts, phrase, sighting) == @column.count(sighting.record)
   }
 
-  proof postings.recounted_has(sightings, each => count_in(@texts, @phrase, @endings, each))
-  count_phrase(@texts, @phrase, @endings, edit sightings)
+  proof postings.recounted_has(sightings, each => count_in(@texts, phrase, each))
+  count_phrase(@texts, phrase, edit sightings)
 }
 
 // How many times a sighting's record has the phrase.
-spec fn count_in(texts: Texts, phrase: [u32], endings: [u32], sighting: Sighting) -> u32 {
+spec fn count_in(texts: Texts, phrase: Phrase, sighting: Sighting) -> u32 {
   if sighting.record < texts.record_count() {
-    u32(occurrences_in(texts.text(sighting.record), phrase, endings))
+    u32(occurrences_in(texts.text(sighting.record), phrase))
   } else {
     0
   }
 }
 
-simd fn count_phrase(texts: Texts, phrase: [u32], endings: [u32], edit sightings: List<Sighting>) {
-  proved require is_rising(endings)
-  claim sightings == recounted(old sightings, each => count_in(texts, phrase, endings, each))
+simd fn count_phrase(texts: Texts, phrase: Phrase, edit sightings: List<Sighting>) {
+  proved require phrase.is_valid()
+  claim sightings == recounted(old sightings, each => count_in(texts, phrase, each))
 
   for sighting in sightings { texts.prefetch_start(sighting.record) }
   for sighting in sightings.first_items(8) { texts.prefetch_text(sighting.record) }
@@ -494,13 +502,10 @@ simd fn count_phrase(texts: Texts, phrase: [u32], endings: [u32], edit sightings
       and sightings.size == old sightings.size
       and sightings[at..] == (old sightings)[at..]
     invariant sightings[..size]
-      == recounted((old sightings)[..at], each => count_in(texts, phrase, endings, each))
+      == recounted((old sightings)[..at], each => count_in(texts, phrase, each))
 
     if at + 8 < sightings.size { texts.prefetch_text(sightings[at + 8].record) }
-    sighting = Sighting {
-      ..sightings[at],
-      count: texts.occurrences(sightings[at].record, phrase, endings),
-    }
+    sighting = Sighting { ..sightings[at], count: texts.occurrences(sightings[at].record, phrase) }
 
     sightings[size] = sighting
     size += Int(sighting.count > 0)

@@ -5,47 +5,33 @@ part proofs/recent
 
 import ./best { Scored, has_all, sort_by_score }
 import ./corpus { Corpus }
-import ./phrase { Phrase, Sought, has_each, has_one }
+import ./phrase { Phrase, occurrences_in }
 import ./ranks { are_best, are_ranked, are_scores, beats, score_in }
-import ./rising { is_rising }
 import ./shard { count_holders, is_held }
-import ./texts { Texts, occurrences_in }
+import ./sought { QueryPhrase, Sought, has_each, has_one }
+import ./texts { Texts }
 
 // A phrase occurs `count` times in this field of this record.
 pub data Match { record: u32, field: Size, count: u32 }
 
 // Whether each match is a recent record's true count, in one of the first few fields.
-spec fn are_right(
-  matches: [Match],
-  corpus: Corpus,
-  phrase: [u32],
-  endings: [u32],
-  field_count: Int,
-) -> Bool {
+spec fn are_right(matches: [Match], corpus: Corpus, phrase: Phrase, field_count: Int) -> Bool {
   require field_count <= corpus.fields.size
 
   every each in matches {
     each.field < field_count
       and corpus.posted_count <= each.record < corpus.fields[each.field].record_count()
-      and 1
-        <= each.count
-        == occurrences_in(corpus.fields[each.field].text(each.record), phrase, endings)
+      and 1 <= each.count == occurrences_in(corpus.fields[each.field].text(each.record), phrase)
   }
 }
 
 // Whether every recent record that has the phrase in one of the first few fields has a match there.
-spec fn are_all(
-  matches: [Match],
-  corpus: Corpus,
-  phrase: [u32],
-  endings: [u32],
-  field_count: Int,
-) -> Bool {
+spec fn are_all(matches: [Match], corpus: Corpus, phrase: Phrase, field_count: Int) -> Bool {
   require field_count <= corpus.fields.size
 
   every field in 0..field_count {
     every record in corpus.posted_count..corpus.fields[field].record_count() {
-      if occurrences_in(corpus.fields[field].text(record), phrase, endings) > 0 {
+      if occurrences_in(corpus.fields[field].text(record), phrase) > 0 {
         any each in matches { each.field == field and each.record == record }
       }
     }
@@ -61,34 +47,30 @@ spec fn are_in_order(matches: [Match]) -> Bool {
   }
 }
 
-pub spec fn are_matches(matches: [Match], corpus: Corpus, phrase: [u32], endings: [u32]) -> Bool {
-  are_right(matches, corpus, phrase, endings, corpus.fields.size)
-    and are_all(matches, corpus, phrase, endings, corpus.fields.size)
+pub spec fn are_matches(matches: [Match], corpus: Corpus, phrase: Phrase) -> Bool {
+  are_right(matches, corpus, phrase, corpus.fields.size)
+    and are_all(matches, corpus, phrase, corpus.fields.size)
     and are_in_order(matches)
 }
 
 pub spec fn are_for(matches: [Match], corpus: Corpus, phrase: Phrase) -> Bool {
-  if phrase.is_empty() {
-    matches.is_empty()
-  } else {
-    are_matches(matches, corpus, phrase.terms, phrase.endings)
-  }
+  if phrase.is_empty() { matches.is_empty() } else { are_matches(matches, corpus, phrase) }
 }
 
-internal fn matches_of(corpus: Corpus, phrase: [u32], endings: [u32] = []) -> List<Match> {
-  proved require is_rising(endings)
-  claim are_matches(result, corpus, phrase, endings)
+internal fn matches_of(corpus: Corpus, phrase: Phrase) -> List<Match> {
+  proved require phrase.is_valid()
+  claim are_matches(result, corpus, phrase)
 
   var matches = List<Match>()
   if corpus.recent_count() == 0 { return matches }
   for field, texts in corpus.fields {
-    invariant are_right(matches, corpus, phrase, endings, field) and are_in_order(matches)
+    invariant are_right(matches, corpus, phrase, field) and are_in_order(matches)
 
     // None is missed, as well as none wrong.
-    invariant are_all(matches, corpus, phrase, endings, field)
+    invariant are_all(matches, corpus, phrase, field)
 
     spec before = matches
-    all = texts.count_from(u32(corpus.posted_count), phrase, endings)
+    all = texts.count_from(u32(corpus.posted_count), phrase)
     for at, found in all {
       invariant matches.size == before.size + at and matches[..before.size] == before
       invariant every i in 0..at {
@@ -106,7 +88,7 @@ internal fn matches_of(corpus: Corpus, phrase: [u32], endings: [u32] = []) -> Li
 
 // How many different records a term's matches are in.
 internal fn count_holders_in(corpus: Corpus, matches: [Match], _term: u32) -> Int {
-  proved require are_matches(matches, corpus, [_term], [])
+  proved require are_matches(matches, corpus, Phrase { terms: [_term] })
   claim result == count_holders(corpus.fields, _term, corpus.posted_count, corpus.is_present.size)
 
   proof holders_match(corpus, matches, _term)
@@ -175,15 +157,15 @@ internal fn RecentScores.add(
   edit self,
   corpus: Corpus,
   weights: [F64],
-  phrase: Phrase,
+  wanted: QueryPhrase,
   matches: [Match],
   is_required: Bool,
   _sought: ProofOnly<Sought>,
   _done: Int,
 ) {
   proved require 0 <= _done < _sought.scored.size
-    and identical(phrase, _sought.scored[_done])
-    and are_for(matches, corpus, phrase)
+    and identical(wanted, _sought.scored[_done])
+    and are_for(matches, corpus, wanted.phrase)
   proved require @is_at(corpus, weights, _sought, _done, 0)
     and is_required == (_done < _sought.required_count)
   claim @is_at(corpus, weights, _sought, _done + 1, 0)
@@ -193,26 +175,26 @@ internal fn RecentScores.add(
       (was, has) = ((old @rows)[at], has_match(matches, done, @first + at))
       identical(
         row.score,
-        add_matches(matches, phrase, corpus, weights, @first + at, was.score, done),
+        add_matches(matches, wanted, corpus, weights, @first + at, was.score, done),
       )
         and row.is_found == (was.is_found or has)
         and row.required == was.required + Int(is_required and has and was.required == @required)
     }
 
     edit row = @rows[each.record - @first]
-    row.score += phrase.scorer(corpus, weights, each.field)
+    row.score += wanted.scorer(corpus, weights, each.field)
       .score(each.count, corpus.fields[each.field].length(each.record))
     row.is_found = true
     if is_required and row.required == @required { row.required += 1 }
   }
 
-  proof matches_are_counts(matches, corpus, phrase)
+  proof matches_are_counts(matches, corpus, wanted)
   prove every at, row in @rows {
     identical(row.score, _sought.total(corpus, weights, @first + at, _done + 1))
   } by {
     matches_add_up(
       matches,
-      phrase,
+      wanted,
       corpus,
       weights,
       @first + at,
@@ -234,7 +216,7 @@ internal fn RecentScores.exclude(
   _done: Int,
 ) {
   proved require 0 <= _done < _sought.excluded.size
-    and are_for(matches, _corpus, _sought.excluded[_done])
+    and are_for(matches, _corpus, _sought.excluded[_done].phrase)
   proved require @is_at(_corpus, _weights, _sought, _sought.scored.size, _done)
   claim @is_at(_corpus, _weights, _sought, _sought.scored.size, _done + 1)
 

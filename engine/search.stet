@@ -8,12 +8,12 @@ import ./completions { Completions, Prefixes }
 import ./corpus { Corpus }
 import ./filter { Filter, Required, are_before, are_over, has_any }
 import ./matcher { Matcher }
-import ./phrase as phrases { Phrase, Sought, has_one, phrase_before, phrase_for, phrase_of }
+import ./phrase { Phrase }
 import ./postings { PostingList }
 import ./query { Clause, Clauses }
 import ./ranks { are_best }
 import ./recent { Match, RecentScores }
-import ./rising
+import ./sought as phrases { QueryPhrase, Sought, has_one, phrase_before, phrase_for }
 import ./texts { Texts }
 import ./wand { Goal, Ranking }
 
@@ -40,10 +40,10 @@ pub fn rank(corpus: Corpus, weights: [F64], clauses: Clauses, limit: Size) -> Ra
 
     (from, is_required) = (scored.size, at < clauses.required_count)
     completions = prefixes.get(clause, corpus)
-    (phrase, matches) = look_up(corpus, clause, completions)
+    (wanted, matches) = look_up(corpus, clause, completions)
     spec (before, ranges) = (scored, filter.required)
-    add_matchers(phrase, completions, corpus, weights, edit scored)
-    recent_scores.add(corpus, weights, phrase, matches, is_required, sought, at)
+    add_matchers(wanted, completions, corpus, weights, edit scored)
+    recent_scores.add(corpus, weights, wanted, matches, is_required, sought, at)
     if is_required { filter.required.push(Required { from, to: scored.size }) }
     proof phrase_is_scored(before, scored, ranges, filter.required, corpus, weights, sought, at)
   }
@@ -54,8 +54,8 @@ pub fn rank(corpus: Corpus, weights: [F64], clauses: Clauses, limit: Size) -> Ra
     invariant recent_scores.is_at(corpus, weights, sought, sought.scored.size, at)
 
     completions = prefixes.get(clause, corpus)
-    (phrase, matches) = look_up(corpus, clause, completions)
-    add_matchers(phrase, completions, corpus, weights, edit filter.excluded)
+    (wanted, matches) = look_up(corpus, clause, completions)
+    add_matchers(wanted, completions, corpus, weights, edit filter.excluded)
     recent_scores.exclude(matches, corpus, weights, sought, at)
   }
 
@@ -67,94 +67,97 @@ pub fn rank(corpus: Corpus, weights: [F64], clauses: Clauses, limit: Size) -> Ra
   ranking
 }
 
-// Returns a phrase, and its matches in the recent records.
-inline fn look_up(
+// Returns a clause's phrase, and its matches in the recent records.
+fn look_up(
   corpus: Corpus,
   clause: Clause,
-  completions: Completions,
-) -> (Phrase, List<Match>) {
+  completions: read Completions,
+) -> (QueryPhrase, List<Match>) {
+  from completions
   proved require completions.suits(corpus, clause)
   claim identical(result.0, phrase_for(corpus, clause))
-    and recent.are_for(result.1, corpus, result.0)
-    and are_endings_of(result.0, completions, corpus)
+    and recent.are_for(result.1, corpus, result.0.phrase)
+    and are_endings_of(result.0.phrase, completions, corpus)
 
-  if clause.prefix is none { return look_up_tokens(corpus, clause.tokens) }
-  (earlier, _) = look_up_tokens(corpus, clause.tokens)
-  if earlier.terms.size < clause.tokens.size or completions.holders == 0 { return (Phrase {}, []) }
-  phrase = Phrase {
-    terms: earlier.terms,
-    endings: completions.terms,
-    rarity: earlier.rarity + bm25.rarity(completions.holders, corpus.record_count),
-  }
-
-  if phrase.terms.is_empty() { return (phrase, completions.matches) }
-  matches = recent.matches_of(corpus, phrase.terms, phrase.endings)
-  (phrase, matches)
-}
-
-fn look_up_tokens(corpus: Corpus, tokens: List<Text>) -> (Phrase, List<Match>) {
-  claim identical(result.0, phrase_of(corpus, tokens))
-    and recent.are_for(result.1, corpus, result.0)
-
-  var phrase = Phrase {}, matches = List<Match>()
+  var terms = List<u32>(), rarity = 0.0, word_matches = List<Match>()
   var holders = Map<u32, Int>()  // So a term that's repeated doesn't read the recent records again.
-  for at, token in tokens {
+  for at, token in clause.tokens {
     invariant every term, count in holders { count == phrases.holders_of(corpus, term) }
-    invariant (at == 0) == holders.is_empty()
-    invariant at != 1 or recent.are_matches(matches, corpus, phrase.terms, [])
-    invariant identical(phrase_before(corpus, tokens, at), some(phrase)) and phrase.terms.size == at
+    invariant (at == 0) == holders.is_empty() and (at > 0 or word_matches.is_empty())
+    invariant at != 1 or recent.are_matches(word_matches, corpus, Phrase { terms })
+    invariant terms.size == at
+      and identical(
+        phrase_before(corpus, clause.tokens, at),
+        some(QueryPhrase { phrase: Phrase { terms }, rarity }),
+      )
 
     term = corpus.term(token) else {
-      proof phrases.no_phrase_follows(corpus, tokens, at + 1)
-      return (Phrase {}, [])
+      proof phrases.no_phrase_follows(corpus, clause.tokens, at + 1)
+      return (QueryPhrase {}, [])
     }
 
-    if not holders.has(term) {
-      matches = recent.matches_of(corpus, [term])
-      holders[term] = corpus.holders(term, recent.count_holders_in(corpus, matches, term))
+    matching = holders.get(term) else {
+      word_matches = recent.matches_of(corpus, Phrase { terms: [term] })
+      counted = corpus.holders(term, recent.count_holders_in(corpus, word_matches, term))
+      holders[term] = counted
+      counted
     }
 
-    matching = holders[term]
     if matching == 0 {
-      proof phrases.no_phrase_follows(corpus, tokens, at + 1)
-      return (Phrase {}, [])
+      proof phrases.no_phrase_follows(corpus, clause.tokens, at + 1)
+      return (QueryPhrase {}, [])
     }
 
-    phrase.rarity += bm25.rarity(matching, corpus.record_count)
-    phrase.terms.push(term)
+    rarity += bm25.rarity(matching, corpus.record_count)
+    terms.push(term)
   }
 
-  if tokens.size > 1 { matches = recent.matches_of(corpus, phrase.terms) }
-  (phrase, matches)
+  // A prefix is the last token, and its completions are that token's terms.
+  if clause.prefix is not none {
+    if completions.holders == 0 { return (QueryPhrase {}, []) }
+    rarity += bm25.rarity(completions.holders, corpus.record_count)
+  }
+
+  // The matches of a single token were found when its holders were counted.
+  phrase = Phrase { terms, endings: completions.terms }
+  matches = if phrase.size() > 1 {
+    recent.matches_of(corpus, phrase)
+  } else if clause.prefix is none {
+    word_matches
+  } else {
+    completions.matches
+  }
+
+  (QueryPhrase { phrase, rarity }, matches)
 }
 
 // Adds a matcher for each field that has all of the phrase's terms.
 fn add_matchers(
-  phrase: Phrase,
+  wanted: QueryPhrase,
   completions: read Completions,
   corpus: read Corpus,
   weights: [F64],
   edit matchers: List<Matcher>,
 ) {
   from completions, corpus
-  proved require are_endings_of(phrase, completions, corpus)
-  claim has_added(old matchers, matchers, phrase, corpus, weights, corpus.fields.size)
+  proved require are_endings_of(wanted.phrase, completions, corpus)
+  claim has_added(old matchers, matchers, wanted, corpus, weights, corpus.fields.size)
 
   for field in 0..corpus.fields.size {
     // A field that gets no matcher would have added nothing to any record's score.
-    invariant has_added(old matchers, matchers, phrase, corpus, weights, field)
+    invariant has_added(old matchers, matchers, wanted, corpus, weights, field)
 
     spec before = matchers
-    if matcher_for(phrase, completions, corpus, weights, field) is some(each) {
+    if matcher_for(wanted, completions, corpus, weights, field) is some(each) {
       matchers.push(each)
     }
 
-    proof field_is_added(old matchers, before, matchers, phrase, corpus, weights, field)
+    proof field_is_added(old matchers, before, matchers, wanted, corpus, weights, field)
   }
 }
 
 inline fn matcher_for(
-  phrase: Phrase,
+  wanted: QueryPhrase,
   completions: read Completions,
   corpus: read Corpus,
   weights: [F64],
@@ -162,22 +165,22 @@ inline fn matcher_for(
 ) -> Matcher? {
   from completions, corpus
   require field < corpus.fields.size
-  proved require are_endings_of(phrase, completions, corpus)
+  proved require are_endings_of(wanted.phrase, completions, corpus)
   claim if result is some(each) {
-    is_for(each, phrase, corpus, weights, field)
+    is_for(each, wanted, corpus, weights, field)
   } else {
-    is_missing(phrase, corpus, field)
+    is_missing(wanted, corpus, field)
   }
 
   // A field with no tokens left can still have the postings of removed records.
   texts = corpus.fields[field]
   proof lengths_are_counted(texts, texts.record_count())
-  if phrase.is_empty() or corpus.field_totals[field] == 0 { return none }
-  scorer = phrase.scorer(corpus, weights, field)
-  column: ProofOnly<Column> = proof_only(column_of(phrase, corpus, weights, field))
-  if phrase.terms is [term] and phrase.endings.is_empty() {
+  if wanted.phrase.is_empty() or corpus.field_totals[field] == 0 { return none }
+  scorer = wanted.scorer(corpus, weights, field)
+  column: ProofOnly<Column> = proof_only(column_of(wanted, corpus, weights, field))
+  if wanted.phrase.terms is [term] and wanted.phrase.endings.is_empty() {
     list = corpus.list(term, field) else {
-      proof term_is_missing(phrase, corpus, field, 0)
+      proof term_is_missing(wanted, corpus, field, 0)
       return none
     }
 
@@ -185,26 +188,28 @@ inline fn matcher_for(
   }
 
   var lists = List<read PostingList>()
-  for at, term in phrase.terms {
+  for at, term in wanted.phrase.terms {
     invariant lists.size == at
 
     list = corpus.list(term, field) else {
-      proof term_is_missing(phrase, corpus, field, at)
+      proof term_is_missing(wanted, corpus, field, at)
       return none
     }
 
     lists.push(list)
   }
 
-  if not phrase.endings.is_empty() {
+  if not wanted.phrase.endings.is_empty() {
     merged = completions.lists[field]
     if merged.size == 0 {
-      proof endings_are_missing(phrase, merged, corpus, field)
+      proof endings_are_missing(wanted, merged, corpus, field)
       return none
     }
 
     lists.push(merged)
   }
 
-  Matcher.of_phrase(lists, phrase.terms, completions.terms, texts, scorer, column)
+  // The matcher outlives `wanted`, so it borrows the endings from where that does.
+  phrase = Phrase { terms: wanted.phrase.terms, endings: completions.terms }
+  Matcher.of_phrase(lists, phrase, texts, scorer, column)
 }

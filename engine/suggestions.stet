@@ -10,8 +10,8 @@ import ./corpus { Corpus, term_is_under, terms_differ }
 import ./faithful { is_listed, is_spelled }
 import ./holders { Holders, first_holder }
 import ./meaning { Collection, has_token }
-import ./phrase { holders_of }
 import ./shard
+import ./sought { holders_of }
 
 // A token, and how many records have it in any field.
 pub data Suggestion { word: Text, count: Size }

@@ -6,6 +6,7 @@ part proofs/texts
 
 import masks
 import ./numbering { is_renumbering, kept_before, source_of }
+import ./phrase { Phrase, are_terms_at, is_ending_at, is_match_at, occurrences_in }
 import ./postings { Posting }
 import ./repeats
 import ./rising { is_rising }
@@ -283,108 +284,85 @@ pub inline fn Texts.prefetch_text(self, record: u32) {
   for line in 0..6 { @low.prefetch(min(start + 64 * line, end)) }
 }
 
-// How often a text has these terms in a row, and then one of the endings if there are any. Those
-// are the terms that a prefix's last token stands for. The occurrences may overlap.
-pub spec fn occurrences_in(text: [u32], phrase: [u32], endings: [u32]) -> Int {
-  opaque
+internal inline fn Texts.occurrences(self, record: u32, phrase: Phrase) -> u32 {
+  require not phrase.is_empty()
+  proved require phrase.is_valid()
+  claim record < @record_count() and result == occurrences_in(@text(record), phrase)
 
-  claim 0 <= result <= text.size
-
-  range_list(0, text.size).count(at => is_match_at(text, at, phrase, endings))
-}
-
-pub spec fn is_match_at(text: [u32], at: Int, phrase: [u32], endings: [u32]) -> Bool {
-  is_phrase_at(text, at, phrase) and is_ending_at(text, at + phrase.size, endings)
-}
-
-pub spec fn is_ending_at(text: [u32], at: Int, endings: [u32]) -> Bool {
-  endings.is_empty() or (0 <= at < text.size and endings.has(text[at]))
-}
-
-pub spec fn is_phrase_at(text: [u32], at: Int, phrase: [u32]) -> Bool {
-  0 <= at <= text.size - phrase.size and text[at..at + phrase.size] == phrase
-}
-
-internal inline fn Texts.occurrences(self, record: u32, phrase: [u32], endings: [u32] = []) -> u32 {
-  require phrase.size + endings.size >= 1
-  proved require is_rising(endings)
-  claim record < @record_count() and result == occurrences_in(@text(record), phrase, endings)
-
-  if phrase.is_empty() { return @count_endings(record, endings) }
+  if phrase.terms.is_empty() { return @count_endings(record, phrase) }
   (start, stop) = (Int(@starts[record]), Int(@starts[Int(record) + 1]))
-  if phrase.size <= stop - start and repeats.is_repetitive(phrase) {
-    return @count_repetitive(record, phrase, endings)
+  if phrase.terms.size <= stop - start and repeats.is_repetitive(phrase.terms) {
+    return @count_repetitive(record, phrase)
   }
 
   var count: u32 = 0, base = start
-  while base + phrase.size <= stop {
-    invariant start <= base and count == @count_between(start, base, stop, phrase, endings)
+  while base + phrase.terms.size <= stop {
+    invariant start <= base and count == @count_between(start, base, stop, phrase)
 
-    var places = @likely_places(base, phrase)
+    var places = @likely_places(base, phrase.terms)
     spec likely = places
     spec var from = 0
     while places != 0 {
       invariant 0 <= from <= block_size
-        and count == @count_between(start, base + from, stop, phrase, endings)
+        and count == @count_between(start, base + from, stop, phrase)
       invariant every k in 0..64 { has_bit(places, k) == (k >= from and has_bit(likely, k)) }
 
       at = base + masks.first_set_bit(places)
-      proof none_between(self, start, base + from, at, stop, phrase, endings)
-      if @has_at(at, stop, phrase) and @has_ending(at + phrase.size, stop, endings) { count += 1 }
+      proof none_between(self, start, base + from, at, stop, phrase)
+      if @has_at(at, stop, phrase.terms)
+          and @has_ending(at + phrase.terms.size, stop, phrase.endings) {
+        count += 1
+      }
+
       spec from = at + 1 - base
       places = masks.clear_first_set_bit(places)
     }
 
-    proof none_between(self, start, base + from, base + block_size, stop, phrase, endings)
+    proof none_between(self, start, base + from, base + block_size, stop, phrase)
     base += block_size
   }
 
-  proof count_is_whole(self, record, phrase, base, endings)
+  proof count_is_whole(self, record, phrase, base)
   count
 }
 
-fn Texts.count_endings(self, record: u32, endings: [u32]) -> u32 {
-  require endings.size >= 1
-  proved require is_rising(endings)
-  claim record < @record_count() and result == occurrences_in(@text(record), [], endings)
+fn Texts.count_endings(self, record: u32, phrase: Phrase) -> u32 {
+  require phrase.terms.is_empty() and not phrase.endings.is_empty()
+  proved require phrase.is_valid()
+  claim record < @record_count() and result == occurrences_in(@text(record), phrase)
 
   (start, stop) = (Int(@starts[record]), Int(@starts[Int(record) + 1]))
   var count: u32 = 0
-  for at in start..stop { count += u32(@has_ending(at, stop, endings)) }
+  for at in start..stop { count += u32(@has_ending(at, stop, phrase.endings)) }
 
-  proof counts_agree_before(self, record, [], stop - start, endings)
+  proof counts_agree_before(self, record, phrase, stop - start)
   count
 }
 
-fn Texts.count_repetitive(self, record: u32, phrase: [u32], endings: [u32]) -> u32 {
-  require phrase.size >= 1
-  proved require is_rising(endings)
-  claim record < @record_count() and result == occurrences_in(@text(record), phrase, endings)
+fn Texts.count_repetitive(self, record: u32, phrase: Phrase) -> u32 {
+  require phrase.terms.size >= 1
+  proved require phrase.is_valid()
+  claim record < @record_count() and result == occurrences_in(@text(record), phrase)
 
   (start, stop) = (Int(@starts[record]), Int(@starts[Int(record) + 1]))
   text = List.filled_by(stop - start, at => @term(start + at))
-  u32(repeats.count(text, phrase, endings))
+  u32(repeats.count(text, phrase))
 }
 
 // Returns a posting for each record from `first` on that has the phrase. It reads their texts as
 // one.
-internal simd fn Texts.count_from(
-  self,
-  first: u32,
-  phrase: [u32],
-  endings: [u32] = [],
-) -> List<Posting> {
-  require phrase.size + endings.size >= 1
-  proved require is_rising(endings)
-  claim @is_found(first, @record_count(), phrase, result, endings)
+internal simd fn Texts.count_from(self, first: u32, phrase: Phrase) -> List<Posting> {
+  require not phrase.is_empty()
+  proved require phrase.is_valid()
+  claim @is_found(first, @record_count(), phrase, result)
 
-  if not endings.is_empty() or repeats.is_repetitive(phrase) {
-    return @count_in_each(first, phrase, endings)
+  if not phrase.endings.is_empty() or repeats.is_repetitive(phrase.terms) {
+    return @count_in_each(first, phrase)
   }
 
   var found = List<Posting>(), record = Int(first), count: u32 = 0, base = Int(@starts[first])
-  while base + phrase.size <= @middle.size {
-    var places = @likely_places(base, phrase)
+  while base + phrase.terms.size <= @middle.size {
+    var places = @likely_places(base, phrase.terms)
     spec likely = places
     spec var scanned = base
     while places != 0 {
@@ -395,7 +373,7 @@ internal simd fn Texts.count_from(
 
       at = base + masks.first_set_bit(places)
       proof scan_passes(self, first, record, scanned, at, phrase, found, count)
-      if @has_at(at, @middle.size, phrase) {
+      if @has_at(at, @middle.size, phrase.terms) {
         while @starts[record + 1] <= at {
           proof scan_leaves(self, first, record, at, phrase, found, count)
           if count > 0 {
@@ -405,7 +383,7 @@ internal simd fn Texts.count_from(
           record += 1
         }
 
-        count += u32(at + phrase.size <= @starts[record + 1])
+        count += u32(at + phrase.terms.size <= @starts[record + 1])
       }
 
       prove @is_scanned(first, record, at + 1, phrase, found, count)
@@ -423,30 +401,30 @@ internal simd fn Texts.count_from(
 }
 
 // Does what `count_from` does, a record at a time.
-fn Texts.count_in_each(self, first: u32, phrase: [u32], endings: [u32]) -> List<Posting> {
-  require phrase.size + endings.size >= 1, first < @starts.size
-  proved require is_rising(endings)
-  claim @is_found(first, @record_count(), phrase, result, endings)
+fn Texts.count_in_each(self, first: u32, phrase: Phrase) -> List<Posting> {
+  require not phrase.is_empty(), first < @starts.size
+  proved require phrase.is_valid()
+  claim @is_found(first, @record_count(), phrase, result)
 
   var found = List<Posting>()
   for record in Int(first)..@starts.size - 1 {
-    count = @occurrences(u32(record), phrase, endings)
+    count = @occurrences(u32(record), phrase)
     if count > 0 { found.push(Posting { record: u32(record), count }) }
   }
 
   found
 }
 
-// Sets a bit for each place in a block where the phrase may start, going by three of its terms'
-// lowest bits.
-inline fn Texts.likely_places(self, base: Int, phrase: [u32]) -> u64 {
-  require phrase.size >= 1
+// Sets a bit for each place in a block where these terms may start, going by the lowest bits of
+// three of them.
+inline fn Texts.likely_places(self, base: Int, terms: [u32]) -> u64 {
+  require terms.size >= 1
   claim every at in base..base + block_size {
-    if @is_at(at, phrase) { has_bit(result, at - base) }
+    if @is_at(at, terms) { has_bit(result, at - base) }
   }
 
-  (second, last) = (min(1, phrase.size - 1), phrase.size - 1)
-  lows = [u8.wrap(phrase[0]), u8.wrap(phrase[second]), u8.wrap(phrase[last])]
+  (second, last) = (min(1, terms.size - 1), terms.size - 1)
+  lows = [u8.wrap(terms[0]), u8.wrap(terms[second]), u8.wrap(terms[last])]
   span = @low[base..base + last + block_size]
   (head, next, tail) =
     (span[..block_size], span[second..second + block_size], span[last..last + block_size])
@@ -454,13 +432,13 @@ inline fn Texts.likely_places(self, base: Int, phrase: [u32]) -> u64 {
   masks.bitmask_x64(k => (head[k] == lows[0]) & (next[k] == lows[1]) & (tail[k] == lows[2]))
 }
 
-// Whether the phrase starts here, and ends by `stop`.
-inline fn Texts.has_at(self, at: Int, stop: Int, phrase: [u32]) -> Bool {
+// Whether these terms start here, and end by `stop`.
+inline fn Texts.has_at(self, at: Int, stop: Int, terms: [u32]) -> Bool {
   proved require at >= 0 and stop <= @middle.size
-  claim result == (at + phrase.size <= stop and @is_at(at, phrase))
+  claim result == (at + terms.size <= stop and @is_at(at, terms))
 
-  if at + phrase.size > stop { return false }
-  for offset, term in phrase {
+  if at + terms.size > stop { return false }
+  for offset, term in terms {
     if @term(at + offset) != term { return false }
   }
 

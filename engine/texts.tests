@@ -9,9 +9,9 @@ fn texts_of(records: [List<u32>]) -> Texts {
   texts
 }
 
-fn plain_occurrences(terms: [u32], phrase: [u32]) -> Int {
+fn plain_occurrences(terms: [u32], run: [u32]) -> Int {
   var count = 0
-  for start in 0..terms.size { count += Int(terms[start..].starts_with(phrase)) }
+  for start in 0..terms.size { count += Int(terms[start..].starts_with(run)) }
   count
 }
 
@@ -19,9 +19,9 @@ test "a phrase is counted as a scan counts it" (choices: List<List<u8>>, wanted:
   records = choices.map(each => terms_of(each).repeat(5))
   texts = texts_of(records)
   for size in [2, 3, 4, 5, wanted.size].filter(size => 2 <= size <= wanted.size) {
-    phrase = terms_of(wanted[..size])
+    run = terms_of(wanted[..size])
     for record, terms in records {
-      expect texts.occurrences(u32(record), phrase) == plain_occurrences(terms, phrase)
+      expect texts.occurrences(u32(record), Phrase { terms: run }) == plain_occurrences(terms, run)
     }
   }
 }
@@ -33,29 +33,30 @@ test "a phrase that repeats itself is counted as a scan counts it" (
   choices: List<List<Bool>>,
 ) {
   pieces = [[u32(0)] + piece.first_items(3).map(bit => u32(bit)), [0]]
-  phrase = pieces[0].repeat(9) + wanted.first_items(3).flat_map(bit => pieces[Int(bit)])
+  run = pieces[0].repeat(9) + wanted.first_items(3).flat_map(bit => pieces[Int(bit)])
   records =
     choices.map(bits => bits.flat_map(bit => if bit { pieces[1] } else { pieces[0].repeat(5) }))
-  expect repeats.is_repetitive(phrase)
+  expect repeats.is_repetitive(run)
 
   texts = texts_of(records)
   var expected = List<Posting>()
   for record, terms in records {
-    count = plain_occurrences(terms, phrase)
-    expect texts.occurrences(u32(record), phrase) == count
+    count = plain_occurrences(terms, run)
+    expect texts.occurrences(u32(record), Phrase { terms: run }) == count
     if count > 0 {
       expected.push(Posting { record: u32(record), count: u32(count) })
     }
   }
 
-  expect texts.count_from(0, phrase) == expected
+  expect texts.count_from(0, Phrase { terms: run }) == expected
 }
 
 test "a phrase is found anywhere in a block, and never runs into the next record" {
   before = List.filled(each(0..=130), u32(7))
   texts = texts_of([before + [1, 2, 3], before + [1, 2], [3]])
-  expect [0, 1, 2].map(record => texts.occurrences(u32(record), [1, 2, 3])) == [1, 0, 0]
-  expect texts.occurrences(0, before + [1, 2]) == 1
+  expect [0, 1, 2].map(record => texts.occurrences(u32(record), Phrase { terms: [1, 2, 3] }))
+    == [1, 0, 0]
+  expect texts.occurrences(0, Phrase { terms: before + [1, 2] }) == 1
 }
 
 // A phrase with endings is one of several plain phrases, which can't match in the same place.
@@ -68,7 +69,7 @@ test "a phrase's endings are counted as if each were a phrase of its own" (
   endings = Set.of(terms_of([last] + others.first_items(2))).keys().sorted()
   records = choices.map(each => List.filled(10, u32(0)) + terms_of(each).repeat(5))
   texts = texts_of(records)
-  for phrase in [
+  for run in [
     [],
     terms_of(wanted.first_items(1)),
     terms_of(wanted.first_items(2)),
@@ -76,21 +77,22 @@ test "a phrase's endings are counted as if each were a phrase of its own" (
   ] {
     var expected = List<Posting>()
     for record, terms in records {
-      count = endings.sum(ending => plain_occurrences(terms, phrase + [ending]))
-      expect texts.occurrences(u32(record), phrase, endings) == count
+      count = endings.sum(ending => plain_occurrences(terms, run + [ending]))
+      expect texts.occurrences(u32(record), Phrase { terms: run, endings }) == count
       if count > 0 {
         expected.push(Posting { record: u32(record), count: u32(count) })
       }
     }
 
-    expect texts.count_from(0, phrase, endings) == expected
+    expect texts.count_from(0, Phrase { terms: run, endings }) == expected
   }
 }
 
 test "a phrase's ending is never in the next record" {
-  phrase = List.filled(each(1, 2, 9, 64), u32(7))
-  texts = texts_of([phrase, [3], phrase + [3]])
-  expect texts.count_from(0, phrase, [3, 4]) == [Posting { record: 2, count: 1 }]
+  run = List.filled(each(1, 2, 9, 64), u32(7))
+  texts = texts_of([run, [3], run + [3]])
+  expect texts.count_from(0, Phrase { terms: run, endings: [3, 4] })
+    == [Posting { record: 2, count: 1 }]
 }
 
 test "a length is exact however long it is, until its record is removed" {
@@ -107,10 +109,10 @@ test "a scan of the last records finds each one's count" (
   skipped: u8,
 ) {
   records = choices.map(each => terms_of(each))
-  (first, phrase) = (min(skipped % 3, records.size), terms_of(wanted.first_items(2)))
-  if phrase.is_empty() { return }
+  (first, run) = (min(skipped % 3, records.size), terms_of(wanted.first_items(2)))
+  if run.is_empty() { return }
   var found = List.filled(records.size, 0)
-  for counted in texts_of(records).count_from(u32(first), phrase) {
+  for counted in texts_of(records).count_from(u32(first), Phrase { terms: run }) {
     expect counted.count > 0 and found[counted.record] == 0
     found[counted.record] = counted.count
   }
@@ -118,7 +120,7 @@ test "a scan of the last records finds each one's count" (
   expect found == List.filled_by(records.size, at => if at < first {
     0
   } else {
-    plain_occurrences(records[at], phrase)
+    plain_occurrences(records[at], run)
   })
 }
 

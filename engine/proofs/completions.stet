@@ -47,15 +47,16 @@ proof fn holders_have_any(corpus: Corpus, record: Int, terms: [u32]) {
     == has_any_before(corpus, record, terms, corpus.fields.size)
 }
 
-proof fn matches_have_any(corpus: Corpus, matches: [Match], record: Int, terms: [u32]) {
-  require corpus.posted_count <= record < corpus.is_present.size, not terms.is_empty()
-  require recent.are_matches(matches, corpus, [], terms)
+proof fn matches_have_any(corpus: Corpus, matches: [Match], record: Int, prefix: Phrase) {
+  require corpus.posted_count <= record < corpus.is_present.size
+  require prefix.terms.is_empty(), not prefix.is_empty()
+  require recent.are_matches(matches, corpus, prefix)
   claim (any each in matches { each.record == record })
-    == has_any_before(corpus, record, terms, corpus.fields.size)
+    == has_any_before(corpus, record, prefix.endings, corpus.fields.size)
 
   prove every each in corpus.fields {
-    occurrences_in(each.text(record), [], terms) == count_any(each.text(record), terms)
+    occurrences_in(each.text(record), prefix) == count_any(each.text(record), prefix.endings)
   } by {
-    occurs_with_ending(each.text(record), [], terms)
+    occurs_with_ending(each.text(record), prefix)
   }
 }

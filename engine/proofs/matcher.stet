@@ -27,34 +27,32 @@ spec fn is_whole(list: PostingList, column: Column) -> Bool {
 }
 
 proof fn list_leads(list: PostingList, column: Column, offset: Int) {
-  require column.is_sound(), 0 <= offset < column.terms.size
-  require list.is_list_for(column.texts, column.terms[offset], column.is_present.size)
-  claim is_lead(list, column)
-    and (column.terms.size + column.endings.size > 1 or is_whole(list, column))
+  require column.is_sound(), 0 <= offset < column.phrase.terms.size
+  require list.is_list_for(column.texts, column.phrase.terms[offset], column.is_present.size)
+  claim is_lead(list, column) and (column.phrase.size() > 1 or is_whole(list, column))
 
   prove every record in 0..column.is_present.size {
     if column.is_present[record] {
       column.count(record) <= list.count_of(record)
-        and (column.terms.size + column.endings.size > 1
-          or column.count(record) == list.count_of(record))
+        and (column.phrase.size() > 1 or column.count(record) == list.count_of(record))
     }
   } by {
-    texts.occurs_with_term(column.texts.text(record), column.terms, offset, column.endings)
+    texts.occurs_with_term(column.texts.text(record), column.phrase, offset)
   }
 }
 
 proof fn merged_list_leads(list: PostingList, column: Column) {
-  require column.is_sound(), not column.endings.is_empty()
-  require list.is_list_for_any(column.texts, column.endings, column.is_present.size)
-  claim is_lead(list, column) and (column.terms.size > 0 or is_whole(list, column))
+  require column.is_sound(), not column.phrase.endings.is_empty()
+  require list.is_list_for_any(column.texts, column.phrase.endings, column.is_present.size)
+  claim is_lead(list, column) and (column.phrase.terms.size > 0 or is_whole(list, column))
 
   prove every record in 0..column.is_present.size {
     if column.is_present[record] {
       column.count(record) <= list.count_of(record)
-        and (column.terms.size > 0 or column.count(record) == list.count_of(record))
+        and (column.phrase.terms.size > 0 or column.count(record) == list.count_of(record))
     }
   } by {
-    texts.occurs_with_ending(column.texts.text(record), column.terms, column.endings)
+    texts.occurs_with_ending(column.texts.text(record), column.phrase)
   }
 }
 
@@ -107,7 +105,7 @@ proof fn cutoff_admits(matcher: Matcher, need: F32, record: u32) {
 }
 
 proof fn word_estimates(matcher: Matcher) {
-  require matcher.is_prepared(), matcher.phrase.is_empty()
+  require matcher.is_prepared(), not matcher.is_phrase()
   claim matcher.lead.has_estimates(matcher.estimator, matcher.texts)
   claim every record: Int {
     identical(
@@ -134,9 +132,7 @@ spec fn Matcher.has_raised(self, before: Candidate, after: Candidate, need: F32)
 }
 
 proof fn dense_is_raised(matcher: Matcher, before: Candidate, after: Candidate, need: F32) {
-  require matcher.is_prepared(),
-    matcher.phrase.is_empty(),
-    before.estimate >= estimate.least_estimate
+  require matcher.is_prepared(), not matcher.is_phrase(), before.estimate >= estimate.least_estimate
   require is_there(matcher.column.is_present, before.record)
   require matcher.lead.is_raised(before, after, matcher.estimator, matcher.texts)
   claim matcher.has_raised(before, after, need)

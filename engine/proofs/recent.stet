@@ -3,14 +3,17 @@
 part of recent
 
 proof fn holders_match(corpus: Corpus, matches: [Match], term: u32) {
-  require are_matches(matches, corpus, [term], [])
+  spec word = Phrase { terms: [term] }
+
+  require are_matches(matches, corpus, word)
+
   claim every record in corpus.posted_count..corpus.is_present.size {
     is_held(corpus.fields, record, term) == has_match(matches, matches.size, record)
   } by {
     prove every each in corpus.fields {
-      occurrences_in(each.text(record), [term], []) == each.frequency(record, term)
+      occurrences_in(each.text(record), word) == each.frequency(record, term)
     } by {
-      texts.occurs_with_term(each.text(record), [term], 0, [])
+      texts.occurs_with_term(each.text(record), word, 0)
     }
   }
 }
@@ -53,32 +56,32 @@ spec fn has_match(matches: [Match], end: Int, record: Int) -> Bool {
 }
 
 // Whether the matches are the phrase's counts in the recent records, where those aren't 0.
-spec fn are_counts(matches: [Match], corpus: Corpus, phrase: Phrase) -> Bool {
+spec fn are_counts(matches: [Match], corpus: Corpus, wanted: QueryPhrase) -> Bool {
   are_in_order(matches)
     and (every each in matches {
       each.field < corpus.fields.size
-        and 1 <= each.count == phrase.count(corpus, each.field, each.record)
+        and 1 <= each.count == wanted.count(corpus, each.field, each.record)
     })
     and every field in 0..corpus.fields.size {
       every record in corpus.posted_count..corpus.is_present.size {
-        phrase.count(corpus, field, record) == 0
+        wanted.count(corpus, field, record) == 0
           or any each in matches { each.field == field and each.record == record }
       }
     }
 }
 
-proof fn matches_are_counts(matches: [Match], corpus: Corpus, phrase: Phrase) {
-  require are_for(matches, corpus, phrase)
-  claim are_counts(matches, corpus, phrase)
+proof fn matches_are_counts(matches: [Match], corpus: Corpus, wanted: QueryPhrase) {
+  require are_for(matches, corpus, wanted.phrase)
+  claim are_counts(matches, corpus, wanted)
   claim every record in corpus.posted_count..corpus.is_present.size {
-    has_match(matches, matches.size, record) == phrase.is_in(corpus, record)
+    has_match(matches, matches.size, record) == wanted.is_in(corpus, record)
   }
 }
 
 // Adds the scores of those of the first few matches that are a record's to a sum.
 spec fn add_matches(
   matches: [Match],
-  phrase: Phrase,
+  wanted: QueryPhrase,
   corpus: Corpus,
   weights: [F64],
   record: Int,
@@ -89,15 +92,15 @@ spec fn add_matches(
 
   if not (1 <= end <= matches.size) { return sum }
   (earlier, last) =
-    (add_matches(matches, phrase, corpus, weights, record, sum, end - 1), matches[end - 1])
+    (add_matches(matches, wanted, corpus, weights, record, sum, end - 1), matches[end - 1])
   if last.record != record or last.count == 0 or last.field >= corpus.fields.size { return earlier }
-  earlier + phrase.scorer_in(corpus, weights, last.field)
+  earlier + wanted.scorer_in(corpus, weights, last.field)
     .score(last.count, corpus.fields[last.field].live_length(record))
 }
 
 proof fn matches_add_up(
   matches: [Match],
-  phrase: Phrase,
+  wanted: QueryPhrase,
   corpus: Corpus,
   weights: [F64],
   record: Int,
@@ -105,22 +108,22 @@ proof fn matches_add_up(
   end: Int,
   fields: Int,
 ) {
-  require are_counts(matches, corpus, phrase),
+  require are_counts(matches, corpus, wanted),
     corpus.posted_count <= record < corpus.is_present.size
   require 0 <= end <= matches.size, 0 <= fields <= corpus.fields.size
   require every at, each in matches { each.record != record or (at < end) == (each.field < fields) }
   decreases end + fields
   claim identical(
-    add_matches(matches, phrase, corpus, weights, record, sum, end),
-    phrase.add(corpus, weights, record, sum, fields),
+    add_matches(matches, wanted, corpus, weights, record, sum, end),
+    wanted.add(corpus, weights, record, sum, fields),
   )
 
   if end > 0 and matches[end - 1].record != record {
-    matches_add_up(matches, phrase, corpus, weights, record, sum, end - 1, fields)
-  } else if fields > 0 and phrase.count(corpus, fields - 1, record) == 0 {
-    matches_add_up(matches, phrase, corpus, weights, record, sum, end, fields - 1)
+    matches_add_up(matches, wanted, corpus, weights, record, sum, end - 1, fields)
+  } else if fields > 0 and wanted.count(corpus, fields - 1, record) == 0 {
+    matches_add_up(matches, wanted, corpus, weights, record, sum, end, fields - 1)
   } else if end > 0 {
-    matches_add_up(matches, phrase, corpus, weights, record, sum, end - 1, fields - 1)
+    matches_add_up(matches, wanted, corpus, weights, record, sum, end - 1, fields - 1)
   }
 }
 

@@ -4,15 +4,14 @@ part of search
 
 spec fn posted_of(corpus: Corpus) -> [Bool] { corpus.is_present[..corpus.posted_count] }
 
-spec fn column_of(phrase: Phrase, corpus: Corpus, weights: [F64], field: Size) -> Column {
+spec fn column_of(wanted: QueryPhrase, corpus: Corpus, weights: [F64], field: Size) -> Column {
   require field < corpus.fields.size
 
   Column {
     texts: corpus.fields[field],
     is_present: posted_of(corpus),
-    terms: phrase.terms,
-    endings: phrase.endings,
-    scorer: phrase.scorer_in(corpus, weights, field),
+    phrase: wanted.phrase,
+    scorer: wanted.scorer_in(corpus, weights, field),
   }
 }
 
@@ -25,41 +24,48 @@ proof fn lengths_are_counted(texts: Texts, end: Int) {
   if end > 0 { lengths_are_counted(texts, end - 1) }
 }
 
-spec fn is_for(each: Matcher, phrase: Phrase, corpus: Corpus, weights: [F64], field: Size) -> Bool {
+spec fn is_for(
+  each: Matcher,
+  wanted: QueryPhrase,
+  corpus: Corpus,
+  weights: [F64],
+  field: Size,
+) -> Bool {
   field < corpus.fields.size
-    and identical(each.column, column_of(phrase, corpus, weights, field))
+    and identical(each.column, column_of(wanted, corpus, weights, field))
     and each.is_before(0)
 }
 
-spec fn is_missing(phrase: Phrase, corpus: Corpus, field: Int) -> Bool {
-  every record in 0..corpus.posted_count { phrase.count(corpus, field, record) == 0 }
+spec fn is_missing(wanted: QueryPhrase, corpus: Corpus, field: Int) -> Bool {
+  every record in 0..corpus.posted_count { wanted.count(corpus, field, record) == 0 }
 }
 
-proof fn term_is_missing(phrase: Phrase, corpus: Corpus, field: Int, at: Int) {
-  require 0 <= field < corpus.fields.size, 0 <= at < phrase.terms.size
-  require PostingList.new().is_list_for(corpus.fields[field], phrase.terms[at], corpus.posted_count)
-  claim is_missing(phrase, corpus, field)
+proof fn term_is_missing(wanted: QueryPhrase, corpus: Corpus, field: Int, at: Int) {
+  require 0 <= field < corpus.fields.size, 0 <= at < wanted.phrase.terms.size
+  require PostingList.new()
+    .is_list_for(corpus.fields[field], wanted.phrase.terms[at], corpus.posted_count)
+  claim is_missing(wanted, corpus, field)
 
-  prove every record in 0..corpus.posted_count { phrase.count(corpus, field, record) == 0 } by {
-    texts.occurs_with_term(corpus.fields[field].text(record), phrase.terms, at, phrase.endings)
+  prove every record in 0..corpus.posted_count { wanted.count(corpus, field, record) == 0 } by {
+    texts.occurs_with_term(corpus.fields[field].text(record), wanted.phrase, at)
   }
 }
 
 spec fn are_endings_of(phrase: Phrase, completions: Completions, corpus: Corpus) -> Bool {
   phrase.is_empty()
     or (phrase.endings == completions.terms
-      and rising.is_rising(phrase.endings)
+      and phrase.is_valid()
       and (phrase.endings.is_empty() or completions.has_lists(corpus)))
 }
 
-proof fn endings_are_missing(phrase: Phrase, merged: PostingList, corpus: Corpus, field: Int) {
-  require 0 <= field < corpus.fields.size, not phrase.endings.is_empty(), merged.size == 0
-  require merged.is_list_for_any(corpus.fields[field], phrase.endings, corpus.posted_count)
-  claim is_missing(phrase, corpus, field)
+proof fn endings_are_missing(wanted: QueryPhrase, merged: PostingList, corpus: Corpus, field: Int) {
+  require 0 <= field < corpus.fields.size, not wanted.phrase.endings.is_empty(), merged.size == 0
+  require merged.is_list_for_any(corpus.fields[field], wanted.phrase.endings, corpus.posted_count)
+  claim is_missing(wanted, corpus, field)
 
-  postings.list_is_for_any(merged, corpus.fields[field], phrase.endings, corpus.posted_count)
-  prove every record in 0..corpus.posted_count { phrase.count(corpus, field, record) == 0 } by {
-    texts.occurs_with_ending(corpus.fields[field].text(record), phrase.terms, phrase.endings)
+  postings.list_is_for_any(merged, corpus.fields[field], wanted.phrase.endings, corpus.posted_count)
+  prove every record in 0..corpus.posted_count { wanted.count(corpus, field, record) == 0 } by {
+    texts.occurs_with_ending(corpus.fields[field].text(record), wanted.phrase)
   }
 }
 
@@ -71,7 +77,7 @@ spec fn are_fresh(matchers: [Matcher], corpus: Corpus) -> Bool {
 spec fn has_added(
   before: [Matcher],
   after: [Matcher],
-  phrase: Phrase,
+  wanted: QueryPhrase,
   corpus: Corpus,
   weights: [F64],
   end: Int,
@@ -86,12 +92,12 @@ spec fn has_added(
     })
     and (every record in 0..corpus.posted_count {
       (any at in before.size..after.size { after[at].column.count(record) > 0 })
-        == any field in 0..end { phrase.count(corpus, field, record) > 0 }
+        == any field in 0..end { wanted.count(corpus, field, record) > 0 }
     })
     and every record in 0..corpus.posted_count {
       identical(
         total_score(columns_of(after), record),
-        phrase.add(corpus, weights, record, total_score(columns_of(before), record), end),
+        wanted.add(corpus, weights, record, total_score(columns_of(before), record), end),
       )
     }
 }
@@ -100,20 +106,20 @@ proof fn field_is_added(
   first: [Matcher],
   before: [Matcher],
   after: [Matcher],
-  phrase: Phrase,
+  wanted: QueryPhrase,
   corpus: Corpus,
   weights: [F64],
   field: Size,
 ) {
-  require has_added(first, before, phrase, corpus, weights, field)
+  require has_added(first, before, wanted, corpus, weights, field)
   require if after.size == before.size + 1 {
     identical(after[..before.size], before)
-      and is_for(after[before.size], phrase, corpus, weights, field)
+      and is_for(after[before.size], wanted, corpus, weights, field)
   } else {
-    identical(after, before) and is_missing(phrase, corpus, field)
+    identical(after, before) and is_missing(wanted, corpus, field)
   }
 
-  claim has_added(first, after, phrase, corpus, weights, field + 1)
+  claim has_added(first, after, wanted, corpus, weights, field + 1)
 
   if after.size > before.size {
     prove identical(columns_of(after)[..before.size], columns_of(before))
@@ -121,7 +127,12 @@ proof fn field_is_added(
 }
 
 // Whether the matchers find just the records that have one of the first few phrases.
-spec fn are_found_by(matchers: [Matcher], corpus: Corpus, phrases: [Phrase], end: Int) -> Bool {
+spec fn are_found_by(
+  matchers: [Matcher],
+  corpus: Corpus,
+  phrases: [QueryPhrase],
+  end: Int,
+) -> Bool {
   are_fresh(matchers, corpus) and every record in 0..corpus.posted_count {
     has_any(matchers, record) == has_one(phrases, end, corpus, record)
   }
@@ -132,7 +143,7 @@ proof fn phrase_is_found(
   after: [Matcher],
   corpus: Corpus,
   weights: [F64],
-  phrases: [Phrase],
+  phrases: [QueryPhrase],
   at: Int,
 ) {
   require 0 <= at < phrases.size, are_found_by(before, corpus, phrases, at)
@@ -140,10 +151,15 @@ proof fn phrase_is_found(
   claim are_found_by(after, corpus, phrases, at + 1)
 }
 
-spec fn is_range_for(range: Required, matchers: [Matcher], phrase: Phrase, corpus: Corpus) -> Bool {
+spec fn is_range_for(
+  range: Required,
+  matchers: [Matcher],
+  wanted: QueryPhrase,
+  corpus: Corpus,
+) -> Bool {
   range.to <= matchers.size and every record in 0..corpus.posted_count {
     (any at in range.from..range.to { matchers[at].column.count(record) > 0 })
-      == phrase.is_in(corpus, record)
+      == wanted.is_in(corpus, record)
   }
 }
 

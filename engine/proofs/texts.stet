@@ -2,10 +2,10 @@
 
 part of texts
 
-// Whether the stored terms have the phrase at this place, whichever records they belong to.
-spec fn Texts.is_at(self, at: Int, phrase: [u32]) -> Bool {
-  0 <= at <= @middle.size - phrase.size and every offset in 0..phrase.size {
-    term_in(@low, @middle, @high, at + offset) == phrase[offset]
+// Whether the stored terms have these ones at this place, whichever records they belong to.
+spec fn Texts.is_at(self, at: Int, terms: [u32]) -> Bool {
+  0 <= at <= @middle.size - terms.size and every offset in 0..terms.size {
+    term_in(@low, @middle, @high, at + offset) == terms[offset]
   }
 }
 
@@ -14,56 +14,42 @@ spec fn Texts.is_ending(self, at: Int, stop: Int, endings: [u32]) -> Bool {
 }
 
 // How many occurrences start in `from..to`, and end by `stop`.
-spec fn Texts.count_between(
-  self,
-  from: Int,
-  to: Int,
-  stop: Int,
-  phrase: [u32],
-  endings: [u32],
-) -> Int {
+spec fn Texts.count_between(self, from: Int, to: Int, stop: Int, phrase: Phrase) -> Int {
   decreases to - from
   claim result >= 0
 
   if to <= from { return 0 }
-  @count_between(from, to - 1, stop, phrase, endings) + Int(
-    to - 1 + phrase.size <= stop
-      and @is_at(to - 1, phrase)
-      and @is_ending(to - 1 + phrase.size, stop, endings)
+  @count_between(from, to - 1, stop, phrase) + Int(
+    to - 1 + phrase.terms.size <= stop
+      and @is_at(to - 1, phrase.terms)
+      and @is_ending(to - 1 + phrase.terms.size, stop, phrase.endings)
   )
 }
 
-proof fn none_between(
-  texts: Texts,
-  start: Int,
-  from: Int,
-  to: Int,
-  stop: Int,
-  phrase: [u32],
-  endings: [u32],
-) {
+proof fn none_between(texts: Texts, start: Int, from: Int, to: Int, stop: Int, phrase: Phrase) {
   require from <= to
-  require every at in from..to { at + phrase.size > stop or not texts.is_at(at, phrase) }
-  decreases to - from
-  claim texts.count_between(start, to, stop, phrase, endings)
-    == texts.count_between(start, from, stop, phrase, endings)
-
-  if from < to {
-    none_between(texts, start, from, to - 1, stop, phrase, endings)
+  require every at in from..to {
+    at + phrase.terms.size > stop or not texts.is_at(at, phrase.terms)
   }
+
+  decreases to - from
+  claim texts.count_between(start, to, stop, phrase)
+    == texts.count_between(start, from, stop, phrase)
+
+  if from < to { none_between(texts, start, from, to - 1, stop, phrase) }
 }
 
-proof fn same_place(texts: Texts, record: Int, phrase: [u32], at: Int, endings: [u32]) {
+proof fn same_place(texts: Texts, record: Int, phrase: Phrase, at: Int) {
   require 0 <= record < texts.record_count(), 0 <= at < texts.text(record).size
 
   spec place = texts.starts[record] + at
-  claim is_phrase_at(texts.text(record), at, phrase)
-    == (place + phrase.size <= texts.starts[record + 1] and texts.is_at(place, phrase))
-  claim is_ending_at(texts.text(record), at + phrase.size, endings)
-    == texts.is_ending(place + phrase.size, texts.starts[record + 1], endings)
+  claim are_terms_at(texts.text(record), at, phrase.terms)
+    == (place + phrase.terms.size <= texts.starts[record + 1] and texts.is_at(place, phrase.terms))
+  claim is_ending_at(texts.text(record), at + phrase.terms.size, phrase.endings)
+    == texts.is_ending(place + phrase.terms.size, texts.starts[record + 1], phrase.endings)
 }
 
-proof fn counts_agree_before(texts: Texts, record: Int, phrase: [u32], end: Int, endings: [u32]) {
+proof fn counts_agree_before(texts: Texts, record: Int, phrase: Phrase, end: Int) {
   require 0 <= record < texts.record_count(), 0 <= end <= texts.text(record).size
 
   spec start = Int(texts.starts[record])
@@ -71,47 +57,38 @@ proof fn counts_agree_before(texts: Texts, record: Int, phrase: [u32], end: Int,
 
   decreases end
 
-  claim texts.count_between(start, start + end, texts.starts[record + 1], phrase, endings)
-    == range_list(0, end).count(at => is_match_at(text, at, phrase, endings))
+  claim texts.count_between(start, start + end, texts.starts[record + 1], phrase)
+    == range_list(0, end).count(at => is_match_at(text, at, phrase))
 
   if end > 0 {
-    counts_agree_before(texts, record, phrase, end - 1, endings)
-    same_place(texts, record, phrase, end - 1, endings)
+    counts_agree_before(texts, record, phrase, end - 1)
+    same_place(texts, record, phrase, end - 1)
   }
 }
 
 // A scan may stop anywhere after the last place that leaves room for the phrase.
-proof fn count_is_whole(texts: Texts, record: Int, phrase: [u32], to: Int, endings: [u32]) {
-  require 0 <= record < texts.record_count(), phrase.size >= 1
+proof fn count_is_whole(texts: Texts, record: Int, phrase: Phrase, to: Int) {
+  require 0 <= record < texts.record_count(), phrase.terms.size >= 1
 
   spec start = Int(texts.starts[record])
   spec stop = Int(texts.starts[record + 1])
 
-  require to + phrase.size > stop
+  require to + phrase.terms.size > stop
 
-  claim texts.count_between(start, to, stop, phrase, endings)
-    == occurrences_in(texts.text(record), phrase, endings)
+  claim texts.count_between(start, to, stop, phrase) == occurrences_in(texts.text(record), phrase)
 
-  counts_agree_before(texts, record, phrase, stop - start, endings)
-  none_between(texts, start, min(to, stop), max(to, stop), stop, phrase, endings)
+  counts_agree_before(texts, record, phrase, stop - start)
+  none_between(texts, start, min(to, stop), max(to, stop), stop, phrase)
 }
 
 // `found` has just the records in `first..end` that have the phrase, in order.
-pub spec fn Texts.is_found(
-  self,
-  first: Int,
-  end: Int,
-  phrase: [u32],
-  found: [Posting],
-  endings: [u32],
-) -> Bool {
+pub spec fn Texts.is_found(self, first: Int, end: Int, phrase: Phrase, found: [Posting]) -> Bool {
   0 <= first <= end <= @record_count()
     and (every each in found {
-      first <= each.record < end
-        and 1 <= each.count == occurrences_in(@text(each.record), phrase, endings)
+      first <= each.record < end and 1 <= each.count == occurrences_in(@text(each.record), phrase)
     })
     and (every record in first..end {
-      if occurrences_in(@text(record), phrase, endings) > 0 {
+      if occurrences_in(@text(record), phrase) > 0 {
         any each in found { each.record == record }
       }
     })
@@ -127,17 +104,18 @@ spec fn Texts.is_scanned(
   first: Int,
   record: Int,
   place: Int,
-  phrase: [u32],
+  phrase: Phrase,
   found: [Posting],
   count: Int,
 ) -> Bool {
-  @is_found(first, record, phrase, found, [])
+  phrase.endings.is_empty()
+    and @is_found(first, record, phrase, found)
     and @starts[record] <= place
     and if record == @record_count() {
       count == 0
     } else {
-      count == @count_between(@starts[record], place, @starts[record + 1], phrase, [])
-        and every at in Int(@starts[record + 1])..place { not @is_at(at, phrase) }
+      count == @count_between(@starts[record], place, @starts[record + 1], phrase)
+        and every at in Int(@starts[record + 1])..place { not @is_at(at, phrase.terms) }
     }
 }
 
@@ -147,12 +125,12 @@ proof fn scan_passes(
   record: Int,
   from: Int,
   to: Int,
-  phrase: [u32],
+  phrase: Phrase,
   found: [Posting],
   count: Int,
 ) {
   require texts.is_scanned(first, record, from, phrase, found, count), from <= to
-  require every at in from..to { not texts.is_at(at, phrase) }
+  require every at in from..to { not texts.is_at(at, phrase.terms) }
   claim texts.is_scanned(first, record, to, phrase, found, count)
 }
 
@@ -161,18 +139,18 @@ proof fn scan_leaves(
   first: Int,
   record: Int,
   place: Int,
-  phrase: [u32],
+  phrase: Phrase,
   found: [Posting],
   count: Int,
 ) {
-  require texts.is_scanned(first, record, place, phrase, found, count), phrase.size >= 1
+  require texts.is_scanned(first, record, place, phrase, found, count), phrase.terms.size >= 1
   require record < texts.record_count(), texts.starts[record + 1] <= place
-  claim count == occurrences_in(texts.text(record), phrase, [])
+  claim count == occurrences_in(texts.text(record), phrase)
   claim if record + 1 < texts.record_count() {
-    texts.count_between(texts.starts[record + 1], place, texts.starts[record + 2], phrase, []) == 0
+    texts.count_between(texts.starts[record + 1], place, texts.starts[record + 2], phrase) == 0
   }
 
-  count_is_whole(texts, record, phrase, place, [])
+  count_is_whole(texts, record, phrase, place)
 }
 
 proof fn scan_ends(
@@ -180,22 +158,22 @@ proof fn scan_ends(
   first: Int,
   record: Int,
   place: Int,
-  phrase: [u32],
+  phrase: Phrase,
   found: [Posting],
   count: Int,
 ) {
-  require texts.is_scanned(first, record, place, phrase, found, count), phrase.size >= 1
-  require place + phrase.size > texts.middle.size
-  claim if record < texts.record_count() { count == occurrences_in(texts.text(record), phrase, []) }
+  require texts.is_scanned(first, record, place, phrase, found, count), phrase.terms.size >= 1
+  require place + phrase.terms.size > texts.middle.size
+  claim if record < texts.record_count() { count == occurrences_in(texts.text(record), phrase) }
   claim every later in record + 1..texts.record_count() {
-    occurrences_in(texts.text(later), phrase, []) == 0
+    occurrences_in(texts.text(later), phrase) == 0
   } by {
     start = texts.starts[later]
-    count_is_whole(texts, later, phrase, max(place, start), [])
-    none_between(texts, start, start, max(place, start), texts.starts[later + 1], phrase, [])
+    count_is_whole(texts, later, phrase, max(place, start))
+    none_between(texts, start, start, max(place, start), texts.starts[later + 1], phrase)
   }
 
-  if record < texts.record_count() { count_is_whole(texts, record, phrase, place, []) }
+  if record < texts.record_count() { count_is_whole(texts, record, phrase, place) }
 }
 
 proof fn low_parts(texts: Texts, record: Int) {
@@ -325,48 +303,47 @@ proof fn totals_stay(
 }
 
 // A phrase occurs no more often than any of its terms, and one of a single term as often as that.
-pub proof fn occurs_with_term(text: [u32], phrase: [u32], offset: Int, endings: [u32]) {
-  require 0 <= offset < phrase.size
-  claim occurrences_in(text, phrase, endings) <= count_term(text, phrase[offset])
-  claim phrase.size + endings.size > 1
-    or occurrences_in(text, phrase, endings) == count_term(text, phrase[0])
+pub proof fn occurs_with_term(text: [u32], phrase: Phrase, offset: Int) {
+  require 0 <= offset < phrase.terms.size
+  claim occurrences_in(text, phrase) <= count_term(text, phrase.terms[offset])
+  claim phrase.size() > 1 or occurrences_in(text, phrase) == count_term(text, phrase.terms[0])
 
-  occurs_before(text, phrase, offset, text.size, endings)
+  occurs_before(text, phrase, offset, text.size)
 }
 
-proof fn occurs_before(text: [u32], phrase: [u32], offset: Int, end: Int, endings: [u32]) {
-  require 0 <= offset < phrase.size, 0 <= end <= text.size
+proof fn occurs_before(text: [u32], phrase: Phrase, offset: Int, end: Int) {
+  require 0 <= offset < phrase.terms.size, 0 <= end <= text.size
 
-  spec found = range_list(0, end).count(at => is_match_at(text, at, phrase, endings))
+  spec found = range_list(0, end).count(at => is_match_at(text, at, phrase))
 
   decreases end
 
-  claim found <= count_term(text[..min(end + offset, text.size)], phrase[offset])
-  claim phrase.size + endings.size > 1 or found == count_term(text[..end], phrase[0])
+  claim found <= count_term(text[..min(end + offset, text.size)], phrase.terms[offset])
+  claim phrase.size() > 1 or found == count_term(text[..end], phrase.terms[0])
 
-  if end > 0 { occurs_before(text, phrase, offset, end - 1, endings) }
+  if end > 0 { occurs_before(text, phrase, offset, end - 1) }
 }
 
 // Nor does it occur more often than its endings, and with no other terms it occurs as often.
-pub proof fn occurs_with_ending(text: [u32], phrase: [u32], endings: [u32]) {
-  require not endings.is_empty()
-  claim occurrences_in(text, phrase, endings) <= count_any(text, endings)
-  claim phrase.size > 0 or occurrences_in(text, phrase, endings) == count_any(text, endings)
+pub proof fn occurs_with_ending(text: [u32], phrase: Phrase) {
+  require not phrase.endings.is_empty()
+  claim occurrences_in(text, phrase) <= count_any(text, phrase.endings)
+  claim phrase.terms.size > 0 or occurrences_in(text, phrase) == count_any(text, phrase.endings)
 
-  ends_before(text, phrase, endings, text.size)
+  ends_before(text, phrase, text.size)
 }
 
-proof fn ends_before(text: [u32], phrase: [u32], endings: [u32], end: Int) {
-  require not endings.is_empty(), 0 <= end <= text.size
+proof fn ends_before(text: [u32], phrase: Phrase, end: Int) {
+  require not phrase.endings.is_empty(), 0 <= end <= text.size
 
-  spec found = range_list(0, end).count(at => is_match_at(text, at, phrase, endings))
+  spec found = range_list(0, end).count(at => is_match_at(text, at, phrase))
 
   decreases end
 
-  claim found <= count_any(text[..min(end + phrase.size, text.size)], endings)
-  claim phrase.size > 0 or found == count_any(text[..end], endings)
+  claim found <= count_any(text[..min(end + phrase.terms.size, text.size)], phrase.endings)
+  claim phrase.terms.size > 0 or found == count_any(text[..end], phrase.endings)
 
-  if end > 0 { ends_before(text, phrase, endings, end - 1) }
+  if end > 0 { ends_before(text, phrase, end - 1) }
 }
 
 pub proof fn one_more_is_counted(text: [u32], terms: [u32], at: Int) {

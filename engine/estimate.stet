@@ -4,6 +4,7 @@
 part proofs/estimate, proofs/margins
 
 import ./bm25 { Scorer }
+import ./importers
 
 pub data Candidate { record: u32, estimate: F32 }
 

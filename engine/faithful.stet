@@ -188,7 +188,7 @@ proof fn occurrences_agree(
 
     if clause.prefix is some(prefix) and start + tokens.size < text.size {
       last = start + tokens.size
-      prove corpus.term(text[last]) == terms[last]  // An importer's proof needs this.
+      prove corpus.term(text[last]) == terms[last]  // For importers: see importers.stet.
       term_is_under(corpus, text[last], terms[last], prefix)
     }
   }

@@ -6,6 +6,7 @@
 
 import masks
 import ./bm25 { Scorer }
+import ./importers
 
 pub data Peak { count: u32, length: u32 } where count >= 1 and length >= 1
 
@@ -44,7 +45,7 @@ pub fn ceiling(peaks: [Peak], scorer: Scorer) -> F64 {
 }
 
 pub proof fn ceiling_is_safe(peaks: [Peak], scorer: Scorer, count: u32, length: u32) {
-  require peaks.size <= Size.max_items(), count >= 1, is_covered(peaks, count, length)
+  require importers.code_can_hold(peaks.size), count >= 1, is_covered(peaks, count, length)
   claim scorer.score(count, length) <= ceiling(peaks, scorer)
 
   at = peaks.find_where(peak => peak.count >= count and peak.length <= length) else return

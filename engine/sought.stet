@@ -2,6 +2,7 @@
 
 import ./bm25 { Scorer }
 import ./corpus { Corpus }
+import ./importers
 import ./phrase { Phrase, occurrences_in }
 import ./query { Clause }
 import ./shard { count_holders, is_held }
@@ -39,7 +40,8 @@ pub spec fn holders_of_any(corpus: Corpus, terms: [u32]) -> Int {
   range_list(0, corpus.is_present.size).count(record => holds_any(corpus, record, terms))
 }
 
-// The phrase of the first few tokens, unless one of those is in no record.
+// The phrase of the first few tokens, unless one of those is in no record. A Phrase is an ordinary
+// record, so it can't have more than `Size.max_items()` terms.
 pub spec fn phrase_before(corpus: Corpus, tokens: List<Text>, end: Int) -> QueryPhrase? {
   decreases end
   claim if result is some(wanted) {
@@ -49,7 +51,7 @@ pub spec fn phrase_before(corpus: Corpus, tokens: List<Text>, end: Int) -> Query
 
   if not (1 <= end <= min(tokens.size, Size.max_items())) { return QueryPhrase {} }
   earlier = phrase_before(corpus, tokens, end - 1) else return none
-  if tokens[end - 1].size > Size.max_items() { return none }  // No token is so long.
+  if not importers.code_can_hold(tokens[end - 1].size) { return none }
   term = corpus.term(tokens[end - 1]) else return none
   holders = holders_of(corpus, term)
   if not (1 <= holders <= corpus.record_count) { return none }

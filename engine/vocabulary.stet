@@ -2,6 +2,7 @@
 
 part proofs/vocabulary
 
+import ./importers
 import ./numbering { is_renumbering, kept_before }
 import ./rising { is_rising }
 
@@ -95,7 +96,7 @@ pub type Vocabulary {
   }
 
 pub spec fn Vocabulary.term_of(self, token: Str) -> u32? {
-  key = if token.size <= longest_short { key_of(token.bytes) } else { no_key }
+  key = if importers.code_can_hold(token.size) { key_of(token.bytes) } else { no_key }
   if key == no_key { @long.get(token) } else { @term_for(key) }
 }
 
@@ -160,7 +161,7 @@ pub spec fn Vocabulary.terms_under(self, prefix: Str) -> [u32] {
     result.has(term) == (term < @size and @is_under(term, prefix))
   }
 
-  if prefix.size > Size.max_items() { return [] }  // No token is so long.
+  if not importers.code_can_hold(prefix.size) { return [] }
   range_list(0, min(@size, 1 << 32)).map(term => u32(term)).filter(term => @is_under(term, prefix))
 }
 

@@ -3,11 +3,25 @@
 set -eu
 . test/helpers/importer.sh
 
-# A program that can reach a `pub` function's `proved require` has to prove it, and so nearly all of
-# the package's claims, which takes minutes. Such a function has to be `internal`.
+# engine/importers.stet gives the reasons for the first two checks.
 awk '/^[a-z ]*fn / { name = FILENAME ": " $0; is_pub = $1 == "pub" }
   is_pub && /^ *proved require/ { print "Importers would have to prove " name; is_pub = 0; found = 1 }
   END { exit found }' ./*.stet engine/*.stet engine/proofs/*.stet
+
+# keeps FILE FUNCTION TEXT checks that a function still has a line that an importer's proof needs.
+# Running that proof takes minutes, so it's left to slow/relying_on_claims.sh.
+keeps() {
+  sed -n "/^[a-z ]*fn $2(/,/^}/p" "engine/$1" | grep -qF "$3" && return
+  echo "$2 in engine/$1 has lost what importers need. See engine/importers.stet."
+  return 1
+}
+
+keeps vocabulary.stet Vocabulary.term_of importers.code_can_hold
+keeps vocabulary.stet Vocabulary.terms_under importers.code_can_hold
+keeps sought.stet phrase_before importers.code_can_hold
+keeps peaks.stet ceiling_is_safe importers.code_can_hold
+keeps proofs/margins.stet sum_over importers.is_among
+keeps faithful.stet occurrences_agree "For importers"
 
 awk '/^```stet/ { inside = 1; next } inside && /^```/ { exit } inside' README.md \
   | release readme "1 0.74" "2 0.24"

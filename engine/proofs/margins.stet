@@ -216,7 +216,7 @@ spec fn sum_over(scaled: [F64], members: [Size], end: Int) -> F64 {
 
   if end <= 0 { return 0.0 }
   before = sum_over(scaled, members, end - 1)
-  if members.any(member => member == end - 1) { before + scaled[end - 1] } else { before }
+  if importers.is_among(end - 1, members) { before + scaled[end - 1] } else { before }
 }
 
 proof fn sum_is_small(scaled: [F64], members: [Size], end: Int) {

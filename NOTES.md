@@ -39,18 +39,20 @@ None.
   start of the text or after a space, so `"Star Wars"-themed` excludes nothing, and the sign in
   `(-"hex zinc")` is text, as its quotes then are. A phrase that isn't closed runs to the end. A signed
   word with several tokens, such as `-e-mail`, is a phrase.
-- What follows a closing quote is a new word. So the tokeniser gets the `)` of `("hex zinc")`, which
-  `simple_tokens` drops.
-- To `Query.parse` an invisible character is text, which it passes to the tokeniser. So a sign or an
-  opening quote straight after one is inside a word, and is text too. So is a star straight before one.
-- Only the last star of `hex**` makes the prefix, and the tokeniser gets the other. It gets no spaces
-  that follow a phrase's star. A star after a closing quote is a word of its own.
+- The brackets, commas and semicolons before an opening quote are dropped. What follows a closing quote
+  is a new word. So the tokeniser gets the `)` of `("hex zinc")`, which `simple_tokens` drops.
+- To `Query.parse` an invisible character is text. So a sign or an opening quote straight after one is
+  inside a word, and is text too. So is a star straight before one. A tokeniser of your own gets them all.
+- Only the last star of `hex**` makes the prefix, and the tokeniser gets the other. Spaces may follow a
+  phrase's star, and the tokeniser doesn't get them. A star after a closing quote is a word of its own.
 - A prefix's last token is the last that the tokeniser returns, so with `simple_tokens` `hex-*` and
   `"hex *"` mean `hex*`. If a tokeniser returns an empty last token, every token begins with that, for
   suggestions too.
 - In text that's still being typed, a word that follows a closing quote with no space between is the
   last word. An unclosed phrase that ends in a space is read in the ordinary way. A quote that's
   only text, as in `3/4"`, doesn't stop the last word's tokens from being optional words (rule 11).
+- A numeral is a character of Unicode's class No or Nl. `simple_tokens` folds its case, doesn't turn it
+  into plain digits, and drops a mark after it, as after punctuation.
 - `simple_tokens` drops every dot that's directly above an i, even if the i also has a mark below it or
   comes from the ligature ﬁ. A dot above another accent, or on another letter, stays.
 - A field of weight 0 matches, and adds nothing, so a record can be found with a score of 0. The field

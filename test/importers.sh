@@ -24,7 +24,7 @@ keeps proofs/margins.stet sum_over importers.is_among
 keeps faithful.stet occurrences_agree "For importers"
 
 awk '/^```stet/ { inside = 1; next } inside && /^```/ { exit } inside' README.md \
-  | release readme "1 0.74" "2 0.24"
+  | release readme "1 0.74" "2 0.24" "[3, 1, 2]" "[1]" "[1]" "annual 3" "attached 1" "after 1"
 
 release suggesting "annual (1)" "attached (1)" <<'END'
 import local/ranked_search { Index, simple_tokens }

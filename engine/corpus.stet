@@ -200,6 +200,7 @@ internal fn Corpus.holders(self, term: u32, recent_holders: Int) -> Int {
   proved require recent_holders == count_holders(@fields, term, @posted_count, @is_present.size)
   claim result == count_holders(@fields, term, 0, @is_present.size)
 
+  // No record is both posted and recent, so the two counts add up.
   proof shard.holders_join(@fields, term, @posted_count, @is_present.size)
   @posted_holders(term) + recent_holders
 }

@@ -629,9 +629,7 @@ inline fn Search.plan_by_table(
     }
 
     if matcher.is_phrase() or cost > postings * probe_cost { continue }
-    spec before = @steps
     @steps.swap(leaders, at)
-    proof steps_are_shuffled(_stretch, before, @steps)
     leaders += 1
     rest -= step.bound
   }
